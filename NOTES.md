@@ -1,0 +1,19 @@
+# Notes
+
+## Open questions
+- **Can a form contradict itself through a blank?** Say that a child can't be married and a spouse
+  must be. A child who is a spouse, with marital status left blank, breaks neither rule outright,
+  but no answer to the blank would do. We report that form, since SPEC.md wants a consistent form to
+  really exist. The questions to ask are then among the answered ones, and never the blank.
+- **Should every smallest set be printed when several tie?** We print one, with the answers that
+  clash, so that the interviewer can see what else to ask if the first answer is confirmed.
+- **What about an answer that the question doesn't offer,** such as a typing slip? We ask that
+  question again, and count it in the set.
+
+## Rules that must always hold
+1. My recorded answers are never altered.
+2. If I ask the suggested questions again, some answers to them make the whole form consistent.
+3. I'm never sent back with more questions than it takes: no smaller set would do.
+4. A blank is unknown. It never makes a contradiction by itself, and I'm never told to ask it again.
+5. A form only passes if it can be completed without breaking a rule. One that couldn't be read or
+   checked never passes in silence.
