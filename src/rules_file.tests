@@ -1,0 +1,82 @@
+const questions = "question age: 0..3, unsure\nquestion marital status: single, married\n"
+
+fn answers_of(list: Str) -> List<Text> { parse("question q: {list}").questions[0].answers }
+
+fn conditions_of(list: Str) -> List<Condition> {
+  parse("{questions}forbid it: {list}").rules[0].conditions
+}
+
+// Returns what's wrong with a line that follows the two questions.
+fn problem_in(line: Str) -> Problem? {
+  _ = parse(questions + line) catch mistake {
+    expect mistake.line == 3
+    return mistake.problem
+  }
+
+  none
+}
+
+test "questions and rules are read, and comments and blank lines are skipped" {
+  text = "\u{feff}# Ages\r\n\r\n{questions}  forbid too young : age = 0..1;marital status=married"
+  expect parse(text) == Questionnaire {
+    questions: [
+      Question { name: "age", answers: ["0", "1", "2", "3", "unsure"] },
+      Question { name: "marital status", answers: ["single", "married"] },
+    ],
+    rules: [
+      Rule {
+        name: "too young",
+        conditions: [
+          Condition { question: 0, is_met_by: [true, true, false, false, false] },
+          Condition { question: 1, is_met_by: [false, true] },
+        ],
+      },
+    ],
+  }
+}
+
+test "a range keeps its leading zeros, and other dots are part of an answer" {
+  expect answers_of("08..10, 99 .. 100") == ["08", "09", "10", "99", "100"]
+  expect answers_of("other..., 1.5") == ["other...", "1.5"]
+  expect answers_of("9223372036854775807..9223372036854775807") == ["9223372036854775807"]
+}
+
+test "an accent is the same however it's encoded" {
+  expect answers_of("na\u{303}o") == ["n\u{e3}o"]
+}
+
+test "a condition lists the answers that meet it, or with != those that don't" {
+  expect conditions_of("age = unsure, 2..900")[0].is_met_by == [false, false, true, true, true]
+  expect conditions_of("age != 0, 3")[0].is_met_by == [false, true, true, false, true]
+}
+
+test "a mistake in a question is refused" {
+  expect problem_in("ask sex: female, male") == :unknown_line
+  expect problem_in("question sex") == :unknown_line
+  expect problem_in("question : yes") == :unknown_line
+  expect problem_in("question a=b: yes") == :bad_name
+  expect problem_in("question age: yes") == :repeated_question("age")
+  expect problem_in("question sex:") == :empty_answer
+  expect problem_in("question rooms: 1..3, 3") == :repeated_answer("3")
+  expect problem_in("question rooms: 3..1") == :bad_range("3..1")
+  expect problem_in("question rooms: -1..3") == :bad_range("-1..3")
+  expect problem_in("question rooms: 1..") == :bad_range("1..")
+  expect problem_in("question rooms: 0..100000") == :long_range("0..100000")
+}
+
+test "a mistake in a rule is refused" {
+  expect problem_in("forbid it:") == :bad_condition
+  expect problem_in("forbid it: age = 1;") == :bad_condition
+  expect problem_in("forbid it: sex = male") == :unknown_question("sex")
+  expect problem_in("forbid it: age = 1; age = 2") == :repeated_question("age")
+  expect problem_in("forbid it: age = 4") == :unknown_answer("age", "4")
+  expect problem_in("forbid it: age = 4..9") == :unknown_answer("age", "4..9")
+  expect problem_in("forbid it: age = 1,") == :empty_answer
+  expect problem_in("forbid it: marital status != single, married") == :never_met("marital status")
+}
+
+test "damaged text is read or refused, without a panic" (position: u8, insert: Text, cut: u8) {
+  text = "{questions}forbid it: age != 1..2, unsure; marital status = married\n"
+  at = Int(position) % text.size
+  _ = parse(text[..at] + insert + text[min(at + cut % 4, text.size)..]) catch _ { return }
+}
