@@ -1,0 +1,60 @@
+import random
+import ./rules_file
+import ./samples
+
+// The plain version, which looks at one answer at a time.
+fn plain_standing(rule: Rule, is_possible: [List<Bool>]) -> Standing {
+  var escaping = List<Size>()
+  for condition in rule.conditions {
+    var can_meet = false
+    for answer, is_met in condition.is_met_by {
+      if not is_possible[condition.question][answer] { continue }
+      if is_met { can_meet = true } else { _ = escaping.push_unique(condition.question) }
+    }
+
+    if not can_meet { return :kept }
+  }
+
+  match escaping {
+    [] => :broken
+    [question] => :hinges_on(question)
+    else => :open
+  }
+}
+
+test "a rule stands as the plain version says" (seed: u64) {
+  var rng = random.new(seed)
+  wide = samples.random_sample(edit rng).wide
+  packed = Packed.new(wide)
+  for _ in 0..10 {
+    var is_possible = List<List<Bool>>(), possible = List.filled(packed.word_count, u64(0))
+    for field in packed.fields {
+      var answers = List.filled(field.end - field.start, false)
+      for _ in 0..rng.between(1, 3) {
+        answer = rng.below(answers.size)
+        answers[answer] = true
+        possible[(field.start + answer) / 64] |= u64(1) << ((field.start + answer) % 64)
+      }
+
+      is_possible.push(answers)
+    }
+
+    for at, rule in wide.rules {
+      expect packed.standing(at, possible) == plain_standing(rule, is_possible)
+    }
+  }
+}
+
+test "a field's mask has just its own bits" (start: u8, extra: u8) {
+  field = Field { start, end: Int(start) + extra + 1 }
+  for at in 0..640 {
+    expect ((field.mask(at / 64) >> (at % 64)) & 1 == 1) == (field.start <= at < field.end)
+  }
+}
+
+test "every answer is possible for a blank, and for a question that's asked again" {
+  packed = Packed.new(rules_file.parse("question a: 1..3\nquestion b: 1..60\nquestion c: 1..4"))
+  expect packed.possible_answers([:answer(1), :answer(0), :answer(3)], []) == [0b1_010, 0b100]
+  expect packed.possible_answers([:blank, :answer(0), :answer(3)], [2])
+    == [(1 << 63) | 0b1_111, 0b111]
+}

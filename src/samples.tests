@@ -1,0 +1,78 @@
+// Random questionnaires and forms for the tests.
+import random { Rng }
+import ./questionnaire { Condition, Entry, Question, Questionnaire, Rule }
+
+// `small` has few enough forms to try them all. `wide` is the same questionnaire with each answer
+// split into several that the rules treat alike, so that its fields cross words.
+// `meanings[question][answer]` is the answer of `small` that one of `wide` stands for.
+pub data Sample { small: Questionnaire, wide: Questionnaire, meanings: List<List<Size>> }
+
+pub fn random_sample(edit rng: Rng, max_questions: Int = 7) -> Sample {
+  sizes = List.filled_by(rng.between(1, max_questions), _ => rng.between(1, 4))
+  small = Questionnaire {
+    questions: sizes.map(size => question_with(size)),
+    rules: List.filled_by(rng.below(3 * sizes.size), _ => random_rule(edit rng, sizes)),
+  }
+
+  meanings = sizes.map(size => random_meanings(edit rng, size))
+  wide = Questionnaire {
+    questions: meanings.map(answers => question_with(answers.size)),
+    rules: small.rules.map(rule => widened(rule, meanings)),
+  }
+
+  Sample { small, wide, meanings }
+}
+
+fn question_with(size: Size) -> Question {
+  Question { name: "question", answers: List.filled_by(size, answer => "{answer}") }
+}
+
+fn random_rule(edit rng: Rng, sizes: [Int]) -> Rule {
+  count = min(sizes.size, [1, 2, 2, 2, 2, 3, 3, 4][rng.below(8)])
+  var conditions = List<Condition>()
+  for question in rng.sample(List.filled_by(sizes.size, at => at), count) {
+    var is_met_by = List.filled_by(sizes[question], _ => rng.chance(0.25))
+    is_met_by[rng.below(is_met_by.size)] = true
+    conditions.push(Condition { question, is_met_by })
+  }
+
+  Rule { name: "rule", conditions }
+}
+
+fn random_meanings(edit rng: Rng, size: Size) -> List<Size> {
+  extra = [0, 0, rng.below(20), 64 - size, rng.below(200)][rng.below(5)]
+  var meanings: List<Size> = List.filled_by(size, answer => answer)
+  for _ in 0..extra { meanings.push(rng.below(size)) }
+  if rng.chance(0.5) { meanings.sort() } else { rng.shuffle(edit meanings) }
+  meanings
+}
+
+fn widened(rule: Rule, meanings: [List<Size>]) -> Rule {
+  conditions = rule.conditions.map(condition => Condition {
+    question: condition.question,
+    is_met_by: meanings[condition.question].map(meaning => condition.is_met_by[meaning]),
+  })
+
+  Rule { name: rule.name, conditions }
+}
+
+// Returns a form for `wide`.
+pub fn Sample.random_form(self, edit rng: Rng) -> List<Entry> {
+  blank_share = [0.0, 0.2, 0.5, 0.8][rng.below(4)]
+  @meanings.map(answers => {
+    if rng.chance(blank_share) {
+      Entry.blank
+    } else if rng.chance(0.03) {
+      Entry.unlisted
+    } else {
+      Entry.answer(rng.below(answers.size))
+    }
+  })
+}
+
+// Returns the form for `small` that a form for `wide` stands for.
+pub fn Sample.narrowed(self, form: [Entry]) -> List<Entry> {
+  List.filled_by(form.size, at => {
+    if form[at] is :answer(answer) { Entry.answer(@meanings[at][answer]) } else { form[at] }
+  })
+}
