@@ -24,6 +24,31 @@ pub fn Field.mask(self, word: Size) -> u64 {
   from_start & up_to_end
 }
 
+// Returns how many of the field's bits are set.
+pub fn Field.count(self, words: [u64]) -> Int {
+  var count = 0
+  for word in @first_word()..=@last_word() { count += (words[word] & @mask(word)).count_ones() }
+  count
+}
+
+pub fn Field.first_answer(self, words: [u64]) -> Size {
+  for word in @first_word()..=@last_word() {
+    bits = words[word] & @mask(word)
+    if bits != 0 { return 64 * word + bits.trailing_zeros() - @start }
+  }
+
+  panic("a question always has a possible answer")
+}
+
+pub fn Field.keep_only(self, answer: Size, edit words: [u64]) {
+  for word in @first_word()..=@last_word() { words[word] &= ~@mask(word) }
+  words[(@start + answer) >> 6] |= bit(@start + answer)
+}
+
+fn Field.fill(self, edit words: [u64]) {
+  for word in @first_word()..=@last_word() { words[word] |= @mask(word) }
+}
+
 // One word of a rule. A rule only stores the words that its questions are in, and has no bits for
 // other questions, not even in `tops`.
 pub data Part { word: Size, forbidden: u64 = 0, escapes: u64 = 0, tops: u64 = 0 }
@@ -103,8 +128,14 @@ pub fn Packed.possible_answers(self, form: [Entry], asked: [Size]) -> List<u64> 
   possible
 }
 
-fn Field.fill(self, edit words: [u64]) {
-  for word in @first_word()..=@last_word() { words[word] |= @mask(word) }
+// Returns the questions that have any of these answers, in order.
+pub fn Packed.questions_in(self, words: [u64]) -> List<Size> {
+  var questions = List<Size>()
+  for question, field in @fields {
+    if field.count(words) > 0 { questions.push(question) }
+  }
+
+  questions
 }
 
 pub inline fn Packed.parts_of(self, rule: Size) -> [Part] {
