@@ -8,12 +8,18 @@ import ./questionnaire { Condition, Entry, Question, Questionnaire, Rule }
 pub data Sample { small: Questionnaire, wide: Questionnaire, meanings: List<List<Size>> }
 
 pub fn random_sample(edit rng: Rng, max_questions: Int = 7) -> Sample {
-  sizes = List.filled_by(rng.between(1, max_questions), _ => rng.between(1, 4))
-  small = Questionnaire {
-    questions: sizes.map(size => question_with(size)),
-    rules: List.filled_by(rng.below(3 * sizes.size), _ => random_rule(edit rng, sizes)),
+  sizes = List.filled_by(rng.between(max_questions / 2, max_questions), _ => {
+    [1, 2, 2, 3, 3, 3, 4, 4][rng.below(8)]
+  })
+
+  // So many rules would seldom allow any form, so most samples drop those that one form breaks.
+  var rules = List.filled_by(rng.below(8 * sizes.size), _ => random_rule(edit rng, sizes))
+  if rng.chance(0.9) {
+    allowed = sizes.map(size => rng.below(size))
+    rules.retain(rule => rule.conditions.any(each => not each.is_met_by[allowed[each.question]]))
   }
 
+  small = Questionnaire { questions: sizes.map(size => question_with(size)), rules }
   meanings = sizes.map(size => random_meanings(edit rng, size))
   wide = Questionnaire {
     questions: meanings.map(answers => question_with(answers.size)),
@@ -28,7 +34,7 @@ fn question_with(size: Size) -> Question {
 }
 
 fn random_rule(edit rng: Rng, sizes: [Int]) -> Rule {
-  count = min(sizes.size, [1, 2, 2, 2, 2, 3, 3, 4][rng.below(8)])
+  count = min(sizes.size, if rng.chance(0.03) { 1 } else { [2, 2, 2, 3, 3, 4][rng.below(6)] })
   var conditions = List<Condition>()
   for question in rng.sample(List.filled_by(sizes.size, at => at), count) {
     var is_met_by = List.filled_by(sizes[question], _ => rng.chance(0.25))
@@ -58,7 +64,7 @@ fn widened(rule: Rule, meanings: [List<Size>]) -> Rule {
 
 // Returns a form for `wide`.
 pub fn Sample.random_form(self, edit rng: Rng) -> List<Entry> {
-  blank_share = [0.0, 0.2, 0.5, 0.8][rng.below(4)]
+  blank_share = [0.0, 0.0, 0.2, 0.4, 0.7][rng.below(5)]
   @meanings.map(answers => {
     if rng.chance(blank_share) {
       Entry.blank

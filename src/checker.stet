@@ -1,0 +1,75 @@
+// Finds the fewest questions to ask again.
+//
+// Any set that mends a form has a question from each of its conflicts, so no set is smaller than
+// the smallest cover of the conflicts that are known. If that cover mends the form, it's the
+// answer. If not, trying it shows a new conflict, and the search goes round again.
+import ./completion { complete }
+import ./cover { smallest_cover }
+import ./packed { Packed }
+import ./questionnaire { Entry, Questionnaire, is_consistent, keeps_others }
+
+pub type Checker { pub readonly questionnaire: Questionnaire, packed: Packed }
+
+// Returns none if the rules allow no form at all, when even a blank one would be a contradiction.
+pub fn Checker.new(take questionnaire: Questionnaire) -> Checker? {
+  packed = Packed.new(questionnaire)
+  blank_form = List.filled(questionnaire.questions.size, Entry.blank)
+  if complete(packed, blank_form, []) is :conflict(_) { return none }
+  Checker { questionnaire, packed }
+}
+
+// `asked` is in order, and is empty if the form is consistent. `filled` shows that it's enough.
+pub data Advice { asked: List<Size>, filled: List<Size> }
+
+pub fn Checker.advise(self, form: [Entry]) -> Advice {
+  // The questions admit a consistent form that keeps every other recorded answer. This holds
+  // because the result is checked on every call. That no smaller set does is only tested.
+  claim is_consistent(@questionnaire, result.filled)
+  claim keeps_others(form, result.asked, result.filled)
+
+  advice = search(@packed, form)
+  if not @questionnaire.is_mended(form, advice.asked, advice.filled) {
+    panic("the packed search disagrees with the plain rules")
+  }
+
+  advice
+}
+
+fn search(packed: Packed, form: [Entry]) -> Advice {
+  var conflicts = List<List<Size>>()
+  for question, entry in form {
+    if entry is :unlisted { conflicts.push([question]) }
+  }
+
+  var fewest = smallest_cover(conflicts)
+  var best = mend(packed, form, fewest, edit conflicts)
+  while best.asked.size > fewest.size {
+    fewest = smallest_cover(conflicts)
+    if fewest.size == best.asked.size { break }
+    advice = mend(packed, form, fewest, edit conflicts)
+    if advice.asked.size < best.asked.size { best = advice }
+  }
+
+  best
+}
+
+// Adds questions to `asked` until they mend the form, and notes each conflict on the way. Finding a
+// smallest cover is the slow part, so it pays to collect many conflicts before doing it again.
+fn mend(
+  packed: Packed,
+  form: [Entry],
+  take asked: List<Size>,
+  edit conflicts: List<List<Size>>,
+) -> Advice {
+  loop {
+    match complete(packed, form, asked) {
+      :filled(filled) => return Advice { asked: asked.sorted(), filled }
+      :conflict(questions) => {
+        busiest = questions.max_by(question => conflicts.count(other => other.has(question)))
+          else panic("the rules allow some form, so a conflict has a question")
+        asked.push(busiest)
+        conflicts.push(questions)
+      }
+    }
+  }
+}

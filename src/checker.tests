@@ -1,0 +1,68 @@
+import random
+import ./model
+import ./rules_file
+import ./samples
+
+fn checker_for(rules: Str) -> Checker {
+  Checker.new(rules_file.parse(rules)) else panic("these rules allow some form")
+}
+
+const family = """
+  question age: child, adult
+  question married: no, yes
+  question school: primary, none
+  question relation: child, spouse
+  forbid a child isn't married: age = child; married = yes
+  forbid only children are at primary school: age = adult; school = primary
+  forbid a spouse is married: relation = spouse; married = no
+  """
+
+test "a consistent form needs nothing, and nor does a blank one" {
+  checker = checker_for(family)
+  expect checker.advise([:answer(1), :answer(1), :answer(1), :answer(1)]).asked == []
+  expect checker.advise([:blank, :blank, :blank, :blank]).asked == []
+}
+
+test "a question isn't enough if changing it would break another rule" {
+  checker = checker_for(family)
+  expect checker.advise([:answer(0), :answer(1), :answer(0), :answer(0)]).asked == [1]
+  expect checker.advise([:answer(0), :answer(1), :answer(1), :answer(1)]).asked == [0]
+  expect checker.advise([:answer(0), :answer(1), :answer(0), :answer(1)]).asked.size == 2
+}
+
+test "an unlisted answer is asked again" {
+  expect checker_for(family).advise([:blank, :blank, :unlisted, :blank]).asked == [2]
+}
+
+test "the advice is as short as the model's, and the model can mend the form with it" (seed: u64) {
+  var rng = random.new(seed)
+  sample = samples.random_sample(edit rng)
+  consistent = model.consistent_forms(sample.small)
+  expect (Checker.new(sample.wide) is none) == consistent.is_empty()
+  checker = Checker.new(sample.wide) else return
+  for _ in 0..10 {
+    form = sample.random_form(edit rng)
+    recorded = sample.narrowed(form)
+    enough = consistent.map(filled => model.changes(recorded, filled))
+    asked = checker.advise(form).asked
+    expect enough.has(asked)
+    expect enough.all(other => other.size >= asked.size)
+  }
+}
+
+test "erasing an answer saves at most one question, and never costs one" (seed: u64) {
+  var rng = random.new(seed)
+  sample = samples.random_sample(edit rng, max_questions: 30)
+  checker = Checker.new(sample.wide) else return
+  var form = sample.random_form(edit rng)
+  var before = checker.advise(form).asked.size
+  for question in 0..form.size {
+    form[question] = :blank
+    asked = checker.advise(form).asked
+    expect before - 1 <= asked.size <= before
+    expect asked.all(at => form[at] != :blank)
+    before = asked.size
+  }
+
+  expect before == 0
+}
