@@ -19,7 +19,8 @@ pub fn Checker.new(take questionnaire: Questionnaire) -> Checker? {
 }
 
 // `asked` is in order, and is empty if the form is consistent. `filled` shows that it's enough.
-pub data Advice { asked: List<Size>, filled: List<Size> }
+// Each question in `asked` is in at least one of the `conflicts`.
+pub data Advice { asked: List<Size>, filled: List<Size>, conflicts: List<List<Size>> = [] }
 
 pub fn Checker.advise(self, form: [Entry]) -> Advice {
   // The questions admit a consistent form that keeps every other recorded answer. This holds
@@ -33,6 +34,39 @@ pub fn Checker.advise(self, form: [Entry]) -> Advice {
   }
 
   advice
+}
+
+// `questions` are those whose recorded answers can't stand together.
+pub data Reason { kind: ReasonKind, questions: List<Size> }
+
+// An implied conflict takes several rules, and whatever answers the other questions might have.
+pub type ReasonKind = unlisted | broken_rule(Size) | implied
+
+// Lists the form's unlisted answers and the rules that it breaks outright. For each question to ask
+// that's in none of those, it adds the smallest known conflict.
+pub fn Checker.reasons(self, form: [Entry], advice: Advice) -> List<Reason> {
+  var reasons = List<Reason>()
+  for question, entry in form {
+    if entry is :unlisted {
+      reasons.push(Reason { kind: :unlisted, questions: [question] })
+    }
+  }
+
+  possible = @packed.possible_answers(form, [])
+  for rule in 0..@packed.rule_count {
+    if @packed.standing(rule, possible) is :broken {
+      reasons.push(Reason { kind: :broken_rule(rule), questions: @packed.escaping_questions(rule) })
+    }
+  }
+
+  for question in advice.asked {
+    if reasons.any(reason => reason.questions.has(question)) { continue }
+    candidates = advice.conflicts.filter(conflict => conflict.has(question))
+    questions = candidates.min_by(each => each.size) else panic("only a conflict adds a question")
+    reasons.push(Reason { kind: :implied, questions })
+  }
+
+  reasons
 }
 
 fn search(packed: Packed, form: [Entry]) -> Advice {
@@ -50,7 +84,7 @@ fn search(packed: Packed, form: [Entry]) -> Advice {
     if advice.asked.size < best.asked.size { best = advice }
   }
 
-  best
+  Advice { ..best, conflicts }
 }
 
 // Adds questions to `asked` until they mend the form, and notes each conflict on the way. Finding a

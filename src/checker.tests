@@ -50,6 +50,32 @@ test "the advice is as short as the model's, and the model can mend the form wit
   }
 }
 
+test "each reason is true, no broken rule is left out, and each question has a reason" (seed: u64) {
+  var rng = random.new(seed)
+  sample = samples.random_sample(edit rng)
+  consistent = model.consistent_forms(sample.small)
+  checker = Checker.new(sample.wide) else return
+  form = sample.random_form(edit rng)
+  recorded = sample.narrowed(form)
+  advice = checker.advise(form)
+  reasons = checker.reasons(form, advice)
+  expect advice.asked.all(question => reasons.any(reason => reason.questions.has(question)))
+  for reason in reasons {
+    expect consistent.all(filled => {
+      model.changes(recorded, filled).any(question => reason.questions.has(question))
+    })
+  }
+
+  for at, rule in sample.small.rules {
+    is_broken = rule.conditions.all(condition => match recorded[condition.question] {
+      :answer(answer) => condition.is_met_by[answer]
+      :blank | :unlisted => not condition.is_met_by.has(false)
+    })
+
+    expect is_broken == reasons.any(reason => reason.kind == :broken_rule(at))
+  }
+}
+
 test "erasing an answer saves at most one question, and never costs one" (seed: u64) {
   var rng = random.new(seed)
   sample = samples.random_sample(edit rng, max_questions: 30)

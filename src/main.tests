@@ -25,9 +25,15 @@ fn refusal(message: Str) -> CommandResult {
 test "the sample, whose forms are left as they were" with scenarios {
   stdout = """
     house 1/2 (line 3): ask again: age
+      a child has never married: age = 4; marital status = married
+      secondary school starts at 13: age = 4; schooling = secondary
+      work is only recorded from 10: age = 4; work = fishing
     house 2/1 (line 5): ask again: sex
+      only women give birth: sex = male; children born = 2
     house 3/1 (line 6): ask again: can read
+      the rules together forbid: can read = no; work = teaching
     house 3/2 (line 7): ask again: marital status
+      not one of the listed answers: marital status = maried
     6 forms: 2 consistent, 4 to revisit
 
     """
@@ -50,6 +56,7 @@ test "a row that can't be checked doesn't pass, or hold up the others" with scen
   stdout = """
     a\u{fffd}[2J (line 2): not checked: it has 2 cells, not 3
     (line 3): ask again: age
+      a child isn't married: age = 13; married = yes
     2 forms: 0 consistent, 1 to revisit, 1 not checked
 
     """

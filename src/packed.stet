@@ -138,6 +138,22 @@ pub fn Packed.questions_in(self, words: [u64]) -> List<Size> {
   questions
 }
 
+// Returns the questions that have an answer that escapes the rule, in order.
+pub fn Packed.escaping_questions(self, rule: Size) -> List<Size> {
+  var questions = List<Size>(), carry: u64 = 0
+  for part in @parts_of(rule) {
+    escaping = occupied_fields(part.escapes, part.tops, carry)
+    carry = escaping.carry
+    var rest = escaping.tops
+    while rest != 0 {
+      questions.push(@question_at[64 * part.word + rest.trailing_zeros()])
+      rest &= rest - 1
+    }
+  }
+
+  questions
+}
+
 pub inline fn Packed.parts_of(self, rule: Size) -> [Part] {
   @parts[@first_part[rule]..@first_part[rule + 1]]
 }

@@ -1,7 +1,8 @@
 // Checks each form in turn, and words the results for the census team.
 import printf
-import ./checker { Checker }
+import ./checker { Checker, Reason }
 import ./forms_file { Reader }
+import ./questionnaire { Questionnaire }
 
 pub data Totals { consistent: Size = 0, to_revisit: Size = 0, not_checked: Size = 0 }
 
@@ -15,15 +16,18 @@ pub fn check_forms(checker: Checker, edit forms: Reader, print: fn(Str)) -> Tota
         print(heading(forms, "not checked: it has {cells.with_noun("cell")}, not {expected}"))
       }
       :form(form) => {
-        asked = checker.advise(form).asked
-        if asked.is_empty() {
+        advice = checker.advise(form)
+        if advice.asked.is_empty() {
           totals.consistent += 1
           continue
         }
 
         totals.to_revisit += 1
-        names = asked.map(question => checker.questionnaire.questions[question].name)
+        names = advice.asked.map(question => checker.questionnaire.questions[question].name)
         print(heading(forms, "ask again: {names.join("; ")}"))
+        for reason in checker.reasons(form, advice) {
+          print(explanation(reason, checker.questionnaire, forms))
+        }
       }
     }
   }
@@ -33,6 +37,17 @@ pub fn check_forms(checker: Checker, edit forms: Reader, print: fn(Str)) -> Tota
 
 fn heading(forms: Reader, verdict: Str) -> Text {
   printf.replace_control_chars("{forms.form_name()} (line {forms.line()}): {verdict}".trim_start())
+}
+
+fn explanation(reason: Reason, questionnaire: Questionnaire, forms: Reader) -> Text {
+  label = match reason.kind {
+    :unlisted => "not one of the listed answers"
+    :broken_rule(rule) => questionnaire.rules[rule].name[..]
+    :implied => "the rules together forbid"
+  }
+
+  answers = reason.questions.map(at => "{questionnaire.questions[at].name} = {forms.recorded(at)}")
+  printf.replace_control_chars("  {label}: {answers.join("; ")}")
 }
 
 pub fn Totals.summary(self) -> Text {
