@@ -53,8 +53,8 @@ pub fn Checker.reasons(self, form: [Entry], advice: Advice) -> List<Reason> {
   }
 
   possible = @packed.possible_answers(form, [])
-  for rule in 0..@packed.rule_count {
-    if @packed.standing(rule, possible) is :broken {
+  for rule, is_kept in @packed.kept_rules(possible) {
+    if not is_kept and @packed.standing(rule, possible) is :broken {
       reasons.push(Reason { kind: :broken_rule(rule), questions: @packed.escaping_questions(rule) })
     }
   }

@@ -16,7 +16,8 @@ pub type Outcome =
 // The open questions are those that have no usable answer, and those in `asked`. A conflict never
 // includes one, so it's empty if the rules allow no form at all.
 pub fn complete(packed: Packed, form: [Entry], asked: [Size]) -> Outcome {
-  var search = Search { possible: packed.possible_answers(form, asked) }
+  possible = packed.possible_answers(form, asked)
+  var search = Search { was_kept: packed.kept_rules(possible), possible }
   var broken = search.apply_every_rule(packed)
   loop {
     if (broken else search.follow_steps(packed)) is some(rule) {
@@ -42,6 +43,7 @@ type Cause = rule(Size) | guess | lesson(List<u64>)
 
 type Search {
   possible: List<u64>,
+  was_kept: List<Bool>,  // A rule that was kept at the start stays kept, whatever is ruled out.
   steps: List<Step> = [],
   saved: List<u64> = [],  // For each step, the words of its field as they were before it.
   followed: Size = 0,     // How many of the steps have had their questions' rules applied since.
@@ -72,6 +74,8 @@ fn Search.follow_steps(edit self, packed: Packed) -> Size? {
 
 // Returns false if the rule is broken.
 inline fn Search.apply(edit self, packed: Packed, rule: Size) -> Bool {
+  if @was_kept[rule] { return true }
+
   standing = packed.standing(rule, @possible)
   if standing is :hinges_on(question) {
     field = packed.fields[question]

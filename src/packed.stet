@@ -51,7 +51,7 @@ fn Field.fill(self, edit words: [u64]) {
 
 // One word of a rule. A rule only stores the words that its questions are in, and has no bits for
 // other questions, not even in `tops`.
-pub data Part { word: Size, forbidden: u64 = 0, escapes: u64 = 0, tops: u64 = 0 }
+pub data Part { rule: Size, word: Size, forbidden: u64 = 0, escapes: u64 = 0, tops: u64 = 0 }
 
 // How a rule stands, given the answers that are still possible.
 pub type Standing =
@@ -81,7 +81,7 @@ pub fn Packed.new(questionnaire: Questionnaire) -> Packed {
   var parts = List<Part>(), first_part: List<Size> = [0]
   for at, rule in questionnaire.rules {
     for condition in rule.conditions { rules_about[condition.question].push(at) }
-    parts.append(pack_rule(rule, fields))
+    parts.append(pack_rule(at, rule, fields))
     first_part.push(parts.size)
   }
 
@@ -90,13 +90,13 @@ pub fn Packed.new(questionnaire: Questionnaire) -> Packed {
   Packed { fields, word_count, rule_count, rules_about, question_at, parts, first_part }
 }
 
-fn pack_rule(rule: Rule, fields: [Field]) -> List<Part> {
+fn pack_rule(position: Size, rule: Rule, fields: [Field]) -> List<Part> {
   var parts = List<Part>()
   for condition in rule.conditions.sorted_by(each => each.question) {
     field = fields[condition.question]
     for answer, is_met in condition.is_met_by {
       at = field.start + answer
-      if parts.last()?.word != at >> 6 { parts.push(Part { word: at >> 6 }) }
+      if parts.last()?.word != at >> 6 { parts.push(Part { rule: position, word: at >> 6 }) }
 
       edit part = parts[parts.size - 1]
       if is_met { part.forbidden |= bit(at) } else { part.escapes |= bit(at) }
@@ -156,6 +156,20 @@ pub fn Packed.escaping_questions(self, rule: Size) -> List<Size> {
 
 pub inline fn Packed.parts_of(self, rule: Size) -> [Part] {
   @parts[@first_part[rule]..@first_part[rule + 1]]
+}
+
+// Says for each rule whether it's kept. Nearly all are, and this finds that out sooner than
+// `standing` would, since it has no branch to mispredict. A rule's last part ends a field, so
+// nothing carries into the next rule.
+pub fn Packed.kept_rules(self, possible: [u64]) -> List<Bool> {
+  var is_kept = List.filled(@rule_count, false), carry: u64 = 0
+  for part in @parts {
+    meeting = occupied_fields(possible[part.word] & part.forbidden, part.tops, carry)
+    is_kept[part.rule] |= meeting.tops != part.tops
+    carry = meeting.carry
+  }
+
+  is_kept
 }
 
 pub inline fn Packed.standing(self, rule: Size, possible: [u64]) -> Standing {

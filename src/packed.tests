@@ -39,9 +39,9 @@ test "a rule stands as the plain version says" (seed: u64) {
       is_possible.push(answers)
     }
 
-    for at, rule in wide.rules {
-      expect packed.standing(at, possible) == plain_standing(rule, is_possible)
-    }
+    expected = wide.rules.map(rule => plain_standing(rule, is_possible))
+    expect List.filled_by(wide.rules.size, rule => packed.standing(rule, possible)) == expected
+    expect packed.kept_rules(possible) == expected.map(standing => standing is :kept)
   }
 }
 
