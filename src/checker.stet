@@ -22,13 +22,15 @@ pub fn Checker.new(take questionnaire: Questionnaire) -> Checker? {
 // Each question in `asked` is in at least one of the `conflicts`.
 pub data Advice { asked: List<Size>, filled: List<Size>, conflicts: List<List<Size>> = [] }
 
-pub fn Checker.advise(self, form: [Entry]) -> Advice {
+// Returns none if the form needs more than `limit` questions. None needs more than it has.
+pub fn Checker.advise(self, form: [Entry], limit: Size) -> Advice? {
   // The questions admit a consistent form that keeps every other recorded answer. This holds
   // because the result is checked on every call. That no smaller set does is only tested.
-  claim is_consistent(@questionnaire, result.filled)
-  claim keeps_others(form, result.asked, result.filled)
+  claim if result is some(found) {
+    is_consistent(@questionnaire, found.filled) and keeps_others(form, found.asked, found.filled)
+  }
 
-  advice = search(@packed, form)
+  advice = try search(@packed, form, limit)
   if not @questionnaire.is_mended(form, advice.asked, advice.filled) {
     panic("the packed search disagrees with the plain rules")
   }
@@ -69,22 +71,25 @@ pub fn Checker.reasons(self, form: [Entry], advice: Advice) -> List<Reason> {
   reasons
 }
 
-fn search(packed: Packed, form: [Entry]) -> Advice {
+fn search(packed: Packed, form: [Entry], limit: Size) -> Advice? {
   var conflicts = List<List<Size>>()
   for question, entry in form {
     if entry is :unlisted { conflicts.push([question]) }
   }
 
-  var fewest = smallest_cover(conflicts)
-  var best = mend(packed, form, fewest, edit conflicts)
-  while best.asked.size > fewest.size {
-    fewest = smallest_cover(conflicts)
-    if fewest.size == best.asked.size { break }
+  // From here on, only sets of at most `room` questions are of any use.
+  var best: Advice? = none, room: Int = limit
+  while room >= 0 and smallest_cover(conflicts, room) is some(fewest) {
     advice = mend(packed, form, fewest, edit conflicts)
-    if advice.asked.size < best.asked.size { best = advice }
+    if advice.asked.size <= room {
+      room = advice.asked.size - 1
+      best = advice
+    }
+
+    if room < fewest.size { break }
   }
 
-  Advice { ..best, conflicts }
+  Advice { ..try best, conflicts }
 }
 
 // Adds questions to `asked` until they mend the form, and notes each conflict on the way. Finding a

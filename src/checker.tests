@@ -7,6 +7,10 @@ fn checker_for(rules: Str) -> Checker {
   Checker.new(rules_file.parse(rules)) else panic("these rules allow some form")
 }
 
+fn Checker.full_advice(self, form: [Entry]) -> Advice {
+  @advise(form, form.size) else panic("asking every question is enough")
+}
+
 const family = """
   question age: child, adult
   question married: no, yes
@@ -19,19 +23,19 @@ const family = """
 
 test "a consistent form needs nothing, and nor does a blank one" {
   checker = checker_for(family)
-  expect checker.advise([:answer(1), :answer(1), :answer(1), :answer(1)]).asked == []
-  expect checker.advise([:blank, :blank, :blank, :blank]).asked == []
+  expect checker.full_advice([:answer(1), :answer(1), :answer(1), :answer(1)]).asked == []
+  expect checker.full_advice([:blank, :blank, :blank, :blank]).asked == []
 }
 
 test "a question isn't enough if changing it would break another rule" {
   checker = checker_for(family)
-  expect checker.advise([:answer(0), :answer(1), :answer(0), :answer(0)]).asked == [1]
-  expect checker.advise([:answer(0), :answer(1), :answer(1), :answer(1)]).asked == [0]
-  expect checker.advise([:answer(0), :answer(1), :answer(0), :answer(1)]).asked.size == 2
+  expect checker.full_advice([:answer(0), :answer(1), :answer(0), :answer(0)]).asked == [1]
+  expect checker.full_advice([:answer(0), :answer(1), :answer(1), :answer(1)]).asked == [0]
+  expect checker.full_advice([:answer(0), :answer(1), :answer(0), :answer(1)]).asked.size == 2
 }
 
 test "an unlisted answer is asked again" {
-  expect checker_for(family).advise([:blank, :blank, :unlisted, :blank]).asked == [2]
+  expect checker_for(family).full_advice([:blank, :blank, :unlisted, :blank]).asked == [2]
 }
 
 test "the advice is as short as the model's, and the model can mend the form with it" (seed: u64) {
@@ -44,9 +48,16 @@ test "the advice is as short as the model's, and the model can mend the form wit
     form = sample.random_form(edit rng)
     recorded = sample.narrowed(form)
     enough = consistent.map(filled => model.changes(recorded, filled))
-    asked = checker.advise(form).asked
+    asked = checker.full_advice(form).asked
     expect enough.has(asked)
     expect enough.all(other => other.size >= asked.size)
+
+    limit = rng.below(form.size + 1)
+    match checker.advise(form, limit) {
+      some(advice) =>
+        expect enough.has(advice.asked) and advice.asked.size == asked.size and asked.size <= limit
+      none => expect asked.size > limit
+    }
   }
 }
 
@@ -57,7 +68,7 @@ test "each reason is true, no broken rule is left out, and each question has a r
   checker = Checker.new(sample.wide) else return
   form = sample.random_form(edit rng)
   recorded = sample.narrowed(form)
-  advice = checker.advise(form)
+  advice = checker.full_advice(form)
   reasons = checker.reasons(form, advice)
   expect advice.asked.all(question => reasons.any(reason => reason.questions.has(question)))
   for reason in reasons {
@@ -81,10 +92,10 @@ test "erasing an answer saves at most one question, and never costs one" (seed: 
   sample = samples.random_sample(edit rng, max_questions: 30)
   checker = Checker.new(sample.wide) else return
   var form = sample.random_form(edit rng)
-  var before = checker.advise(form).asked.size
+  var before = checker.full_advice(form).asked.size
   for question in 0..form.size {
     form[question] = :blank
-    asked = checker.advise(form).asked
+    asked = checker.full_advice(form).asked
     expect before - 1 <= asked.size <= before
     expect asked.all(at => form[at] != :blank)
     before = asked.size

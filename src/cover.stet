@@ -4,8 +4,8 @@
 // question, and tries each group with and without its busiest question. It abandons a subset as
 // soon as that can't beat the best so far.
 
-// The result is in order. No conflict may be empty.
-pub fn smallest_cover(conflicts: [List<Size>]) -> List<Size> {
+// Returns the cover in order, or none if it would have more than `limit` questions.
+pub fn smallest_cover(conflicts: [List<Size>], limit: Size) -> List<Size>? {
   require conflicts.all(conflict => not conflict.is_empty())
 
   if conflicts.is_empty() { return [] }
@@ -22,7 +22,7 @@ pub fn smallest_cover(conflicts: [List<Size>]) -> List<Size> {
     }
   }
 
-  cover = cover_within(sets, questions.size) else panic("all the questions make a cover")
+  cover = try cover_within(sets, limit)
   cover.map(member => questions[member]).sorted()
 }
 

@@ -24,21 +24,27 @@ fn covers(cover: [Size], conflicts: [List<Size>]) -> Bool {
   conflicts.all(conflict => conflict.any(question => cover.has(question)))
 }
 
+fn full_cover(conflicts: [List<Size>]) -> List<Size> {
+  smallest_cover(conflicts, conflicts.size) else panic("a question from each conflict is enough")
+}
+
 test "small cases" {
-  expect smallest_cover([]) == []
-  expect smallest_cover([[7], [7], [3, 9]]) == [3, 7]
-  expect smallest_cover([[1, 5], [5, 900], [2, 5]]) == [5]
+  expect full_cover([]) == []
+  expect full_cover([[7], [7], [3, 9]]) == [3, 7]
+  expect full_cover([[1, 5], [5, 900], [2, 5]]) == [5]
 }
 
 test "the busiest question needn't be in the cover" {
-  expect smallest_cover([[0, 1], [0, 2], [0, 3], [1, 4], [2, 5], [3, 6]]) == [1, 2, 3]
+  expect full_cover([[0, 1], [0, 2], [0, 3], [1, 4], [2, 5], [3, 6]]) == [1, 2, 3]
 }
 
 test "a cover is as small as the plain version's" (seed: u64) {
   var rng = random.new(seed)
   conflicts = random_conflicts(edit rng)
-  cover = smallest_cover(conflicts)
+  cover = full_cover(conflicts)
   expect covers(cover, conflicts) and cover.size == plain_smallest_size(conflicts)
+  expect smallest_cover(conflicts, cover.size)?.size == cover.size
+  if cover.size > 0 { expect smallest_cover(conflicts, cover.size - 1) is none }
 }
 
 test "separate groups are covered when their questions are mixed across words" (seed: u64) {
@@ -49,7 +55,7 @@ test "separate groups are covered when their questions are mixed across words" (
     conflicts.append(own.map(conflict => conflict.map(question => Size(8 * question + group))))
   }
 
-  cover = smallest_cover(conflicts)
+  cover = full_cover(conflicts)
   expect covers(cover, conflicts) and cover.size == smallest
 }
 
@@ -60,5 +66,5 @@ test "a hundred triangles that are joined by one question" {
     conflicts.append([[a, a + 1], [a + 1, a + 2], [a, a + 2], [0, a]])
   }
 
-  expect smallest_cover(conflicts).size == 200
+  expect full_cover(conflicts).size == 200
 }

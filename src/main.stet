@@ -1,4 +1,4 @@
-// boatcheck RULES FORMS
+// boatcheck RULES FORMS [--max N]
 //
 // Checks census forms against impossible combinations of answers, and names the fewest questions to
 // ask again. It exits with 0 if every form is consistent, with 1 if there are questions to ask, and
@@ -17,9 +17,13 @@ claim never uses programs
 
 // Checks the census forms in the CSV file FORMS against the questions and forbidden combinations in
 // RULES, and names the fewest questions to ask again.
-data Options { rules: cli.File, forms: cli.File }
+data Options {
+  rules: cli.File,
+  forms: cli.File,
+  max: Size?,  // just flag a form that needs more than N questions, which is quicker
+}
 
-Options is cli.Cli { rules as "RULES", forms as "FORMS" }
+Options is cli.Cli { rules as "RULES", forms as "FORMS", max as "--max N" }
 
 type BadInput { path: Path, message: Text }
 
@@ -44,11 +48,12 @@ fn load_rules(path: Path) -> Checker {
     else fail BadInput { path, message: "no form could keep all the rules" }
 }
 
-fn check_file(checker: Checker, path: Path) -> report.Totals {
+fn check_file(checker: Checker, path: Path, max_asked: Size?) -> report.Totals {
+  limit = max_asked else checker.questionnaire.questions.size
   text = read_text(path)
   {
     var forms = forms_file.Reader.new(text, checker.questionnaire.questions)
-    report.check_forms(checker, edit forms, line => Console.print(line))
+    report.check_forms(checker, edit forms, limit, line => Console.print(line))
   } catch problem {
     fail BadInput { path, message: problem.message() }
   }
@@ -56,7 +61,11 @@ fn check_file(checker: Checker, path: Path) -> report.Totals {
 
 fn main() -> u8 {
   options = cli.read<Options>("boatcheck") catch e { return cli.report(e) }
-  totals = check_file(load_rules(options.rules.path()), options.forms.path()) catch bad {
+  totals = check_file(
+    load_rules(options.rules.path()),
+    options.forms.path(),
+    options.max,
+  ) catch bad {
     return io.report(2, "boatcheck: {system.unquoted_line("{bad.path.display()}: {bad.message}")}")
   }
 

@@ -52,6 +52,21 @@ test "consistent forms are only counted" with scenarios {
   })
 }
 
+test "--max flags the forms that need more questions than that" with scenarios {
+  forms = "id,age,married\na,200,maybe\nb,200,no\n"
+  stdout = """
+    a (line 2): needs more than 1 question asked again
+    b (line 3): ask again: age
+      not one of the listed answers: age = 200
+    2 forms: 0 consistent, 2 to revisit
+
+    """
+  with_tool(() => {
+    expect check(rules, forms, "--max 1") == CommandResult { exit_code: 1, stdout }
+    expect check(rules, forms, "--max -1").exit_code == 2
+  })
+}
+
 test "a row that can't be checked doesn't pass, or hold up the others" with scenarios {
   stdout = """
     a\u{fffd}[2J (line 2): not checked: it has 2 cells, not 3

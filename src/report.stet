@@ -7,7 +7,7 @@ import ./questionnaire { Questionnaire }
 pub data Totals { consistent: Size = 0, to_revisit: Size = 0, not_checked: Size = 0 }
 
 // Prints what's wrong with each form as it's found. A consistent form is only counted.
-pub fn check_forms(checker: Checker, edit forms: Reader, print: fn(Str)) -> Totals {
+pub fn check_forms(checker: Checker, edit forms: Reader, limit: Size, print: fn(Str)) -> Totals {
   var totals = Totals {}
   while forms.next_row() is some(row) {
     match row {
@@ -15,18 +15,19 @@ pub fn check_forms(checker: Checker, edit forms: Reader, print: fn(Str)) -> Tota
         totals.not_checked += 1
         print(heading(forms, "not checked: it has {cells.with_noun("cell")}, not {expected}"))
       }
-      :form(form) => {
-        advice = checker.advise(form)
-        if advice.asked.is_empty() {
-          totals.consistent += 1
-          continue
+      :form(form) => match checker.advise(form, limit) {
+        some(advice) if advice.asked.is_empty() => totals.consistent += 1
+        some(advice) => {
+          totals.to_revisit += 1
+          names = advice.asked.map(question => checker.questionnaire.questions[question].name)
+          print(heading(forms, "ask again: {names.join("; ")}"))
+          for reason in checker.reasons(form, advice) {
+            print(explanation(reason, checker.questionnaire, forms))
+          }
         }
-
-        totals.to_revisit += 1
-        names = advice.asked.map(question => checker.questionnaire.questions[question].name)
-        print(heading(forms, "ask again: {names.join("; ")}"))
-        for reason in checker.reasons(form, advice) {
-          print(explanation(reason, checker.questionnaire, forms))
+        none => {
+          totals.to_revisit += 1
+          print(heading(forms, "needs more than {limit.with_noun("question")} asked again"))
         }
       }
     }
