@@ -1,0 +1,93 @@
+#!/usr/bin/env python3
+"""Runs the built program, $PROGRAM, on large inputs whose answers are known, and times it."""
+import os
+import random
+import re
+import subprocess
+import time
+from pathlib import Path
+
+SAMPLE_RULES = (Path(__file__).parent.parent / "sample/rules.txt").read_text()
+QUESTIONS = re.findall(r"^question (.*?):", SAMPLE_RULES, re.MULTILINE)
+
+# People under the sample's rules. Those with mistakes have all their smallest sets, found by hand.
+CONSISTENT = [
+    "41,female,head,married,3,yes,primary,fishing",
+    "9,female,child,,,,,",
+    "67,male,parent,widowed,0,no,none,farming",
+    ",,spouse,,2,,,teaching",
+    ",,,,,,,",
+]
+MISTAKEN = {
+    "4,male,spouse,married,0,yes,secondary,fishing": [{"age"}],
+    "9,female,spouse,,0,yes,primary,none": [{"age"}, {"relation to head"}],
+    "29,female,head,married,1,no,,teaching": [{"can read"}, {"work"}],
+    "5,male,child,single,2,no,university,none": [{"children born", "schooling"}],
+}
+
+
+def check(title, rules, header, rows):
+    """Returns the set of questions to ask for each form that has any."""
+    Path("rules").write_text("\n".join(rules))
+    Path("forms").write_text("\n".join([",".join(["id", *header]), *rows]))
+    start = time.monotonic()
+    run = subprocess.run([os.environ["PROGRAM"], "rules", "forms"], capture_output=True, text=True)
+    print(f"{title}: {time.monotonic() - start:.2f} s")
+
+    assert run.returncode == 1 and run.stderr == "", (run.returncode, run.stderr)
+    found = re.findall(r"^(\S+) \(line \d+\): ask again: (.*)$", run.stdout, re.MULTILINE)
+    assert run.stdout.endswith(f" {len(rows) - len(found)} consistent, {len(found)} to revisit\n")
+    return {form: set(names.split("; ")) for form, names in found}
+
+
+def households(form_count=50_000, people=40):
+    name = re.compile(rf"\b({'|'.join(QUESTIONS)})(?=:| !?=)")
+    rules = [name.sub(rf"\1 {person}", SAMPLE_RULES) for person in range(people)]
+    header = [f"{question} {person}" for person in range(people) for question in QUESTIONS]
+
+    # Everyone in the first household has a mistake, and elsewhere one person in a hundred does.
+    rng = random.Random(1)
+    mistaken = list(MISTAKEN)
+    forms = [
+        [rng.choice(mistaken if at == 0 or rng.random() < 0.01 else CONSISTENT) for _ in range(people)]
+        for at in range(form_count)
+    ]
+    rows = [f"{at},{','.join(form)}" for at, form in enumerate(forms)]
+    advice = check(f"{form_count:,} forms of {len(header)} questions", rules, header, rows)
+
+    for at, form in enumerate(forms):
+        asked = [set() for _ in form]
+        for numbered in advice.get(str(at), []):
+            question, person = numbered.rsplit(" ", 1)
+            asked[int(person)].add(question)
+        for answers, questions in zip(form, asked):
+            assert questions in MISTAKEN.get(answers, [set()]), (at, answers, questions)
+
+
+def long_chain(length=5_000):
+    header = [f"q{at}" for at in range(length)]
+    rules = [f"question {name}: no, yes" for name in header]
+    rules += [f"forbid it: q{at} = yes; q{at + 1} = no" for at in range(length - 1)]
+    blanks = "," * (length - 1)
+    rows = [f"broken,yes{blanks}no", f"fine,no{blanks}yes", f"blank,{blanks}"]
+    advice = check(f"a conflict through {length - 2:,} blanks", rules, header, rows)
+    assert advice in [{"broken": {header[0]}}, {"broken": {header[-1]}}], advice
+
+
+def longest_range():
+    rules = [
+        "question town: 0..99999",
+        "question state: AM, PA",
+        "question river: yes, no",
+        "forbid it: state = AM; town != 99999",
+        "forbid it: river = no; town = 1..99999",
+    ]
+    rows = ["a,99999,AM,yes", "b,,PA,no", "c,99998,AM,no", "d,5,,no"]
+    advice = check("a question with 100,000 answers", rules, ["town", "state", "river"], rows)
+    assert advice.keys() == {"c", "d"} and len(advice["c"]) == 2, advice
+    assert advice["d"] in [{"town"}, {"river"}], advice
+
+
+households()
+long_chain()
+longest_range()
