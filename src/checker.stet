@@ -22,7 +22,7 @@ pub fn Checker.new(take questionnaire: Questionnaire) -> Checker? {
 // Each question in `asked` is in at least one of the `conflicts`.
 pub data Advice { asked: List<Size>, filled: List<Size>, conflicts: List<List<Size>> = [] }
 
-// Returns none if the form needs more than `limit` questions. None needs more than it has.
+// Returns none if the form needs more than `limit` questions asked again.
 pub fn Checker.advise(self, form: [Entry], limit: Size) -> Advice? {
   // The questions admit a consistent form that keeps every other recorded answer. This holds
   // because the result is checked on every call. That no smaller set does is only tested.
@@ -41,7 +41,7 @@ pub fn Checker.advise(self, form: [Entry], limit: Size) -> Advice? {
 // `questions` are those whose recorded answers can't stand together.
 pub data Reason { kind: ReasonKind, questions: List<Size> }
 
-// An implied conflict takes several rules, and whatever answers the other questions might have.
+// An implied conflict breaks one rule or another, whatever answers the other questions have.
 pub type ReasonKind = unlisted | broken_rule(Size) | implied
 
 // Lists the form's unlisted answers and the rules that it breaks outright. For each question to ask

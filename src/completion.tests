@@ -26,6 +26,15 @@ test "answers conflict if they leave a blank with no answer" {
   expect complete_text(spouses, form, asked: [1]) == :filled([0, 0, 0, 1])
 }
 
+test "a question is guessed again if a failed guess leaves it several answers" {
+  var rules = "question a: 0..2\nquestion b: 0..1\nquestion c: 0..1\nforbid it: a = 1; b = 0\n"
+  for (b, c) in [(0, 0), (0, 1), (1, 0), (1, 1)] {
+    rules.add("forbid it: a = 0; b = {b}; c = {c}\n")
+  }
+
+  expect complete_text(rules, [:blank, :blank, :blank]) == :filled([1, 1, 0])
+}
+
 // Retrying each guess in turn would take 2^200 tries.
 test "guesses that have no part in a conflict aren't retried" {
   var rules = ""

@@ -57,6 +57,7 @@ test "separate groups are covered when their questions are mixed across words" (
 
   cover = full_cover(conflicts)
   expect covers(cover, conflicts) and cover.size == smallest
+  if smallest > 0 { expect smallest_cover(conflicts, smallest - 1) is none }
 }
 
 // Each triangle needs two questions where the bound says one, so it matters that they're separated.
