@@ -2,7 +2,7 @@
 //
 // Checks census forms against impossible combinations of answers, and names the fewest questions to
 // ask again. It exits with 0 if every form is consistent, with 1 if there are questions to ask, and
-// with 2 if something couldn't be read.
+// with 2 if something couldn't be read or written.
 import cli
 import io
 import system
@@ -48,27 +48,33 @@ fn load_rules(path: Path) -> Checker {
     else fail BadInput { path, message: "no form could keep all the rules" }
 }
 
-fn check_file(checker: Checker, path: Path, max_asked: Size?) -> report.Totals {
-  limit = max_asked else checker.questionnaire.questions.size
+// Each line is written at once, so that a slow form doesn't hold back the earlier ones' results.
+fn print(line: Str) { io.write_stdout("{line}\n") }
+
+fn run(options: Options) -> u8 {
+  checker = load_rules(options.rules.path())
+  limit = options.max else checker.questionnaire.questions.size
+  path = options.forms.path()
   text = read_text(path)
-  {
+  totals = {
     var forms = forms_file.Reader.new(text, checker.questionnaire.questions)
-    report.check_forms(checker, edit forms, limit, line => Console.print(line))
-  } catch problem {
+    report.check_forms(checker, edit forms, limit, line => print(line))
+  } catch forms_file.Problem(problem) {
     fail BadInput { path, message: problem.message() }
   }
+
+  print(totals.summary())
+  totals.exit_code()
 }
 
 fn main() -> u8 {
   options = cli.read<Options>("boatcheck") catch e { return cli.report(e) }
-  totals = check_file(
-    load_rules(options.rules.path()),
-    options.forms.path(),
-    options.max,
-  ) catch bad {
-    return io.report(2, "boatcheck: {system.unquoted_line("{bad.path.display()}: {bad.message}")}")
-  }
+  run(options) catch failure {
+    message = match failure {
+      BadInput(bad) => "{bad.path.display()}: {bad.message}"
+      io.Error(error) => "the report is incomplete: {error.reason}"
+    }
 
-  Console.print(totals.summary())
-  totals.exit_code()
+    io.report(2, "boatcheck: {system.unquoted_line(message)}")
+  }
 }

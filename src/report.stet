@@ -7,7 +7,12 @@ import ./questionnaire { Questionnaire }
 pub data Totals { consistent: Size = 0, to_revisit: Size = 0, not_checked: Size = 0 }
 
 // Prints what's wrong with each form as it's found. A consistent form is only counted.
-pub fn check_forms(checker: Checker, edit forms: Reader, limit: Size, print: fn(Str)) -> Totals {
+pub fn check_forms<E>(
+  checker: Checker,
+  edit forms: Reader,
+  limit: Size,
+  print: fn(Str) fails E,
+) -> Totals {
   var totals = Totals {}
   while forms.next_row() is some(row) {
     match row {

@@ -49,8 +49,8 @@ def households(form_count=50_000, people=40):
     rng = random.Random(1)
     mistaken = list(MISTAKEN)
     forms = [
-        [rng.choice(mistaken if at == 0 or rng.random() < 0.01 else CONSISTENT) for _ in range(people)]
-        for at in range(form_count)
+        [rng.choice(mistaken if rng.random() < share else CONSISTENT) for _ in range(people)]
+        for share in [1] + [0.01] * (form_count - 1)
     ]
     rows = [f"{at},{','.join(form)}" for at, form in enumerate(forms)]
     advice = check(f"{form_count:,} forms of {len(header)} questions", rules, header, rows)

@@ -32,5 +32,10 @@ expect_exit 0 "$PROGRAM" rules.txt first.csv
 expect_exit 2 "$PROGRAM" rules.txt missing
 expect_text err 'no such file or folder'
 
+if [ -e /dev/full ]; then
+  expect_exit 2 sh -c '"$PROGRAM" rules.txt forms.csv > /dev/full'
+  expect_text err 'the report is incomplete'
+fi
+
 expect_exit 0 "$PROGRAM" --help
 expect_text out 'RULES FORMS'
