@@ -17,3 +17,18 @@
 4. A blank is unknown. It never makes a contradiction by itself, and I'm never told to ask it again.
 5. A form only passes if it can be completed without breaking a rule. One that couldn't be read or
    checked never passes in silence.
+
+## Other rules
+- Names and answers are compared exactly, apart from spaces around them and how an accent is
+  encoded. So `Sim` isn't `sim`, and `07` isn't `7`.
+- In a question, `01..12` stands for answers with as many digits as its first number has. One range
+  stands for at most 100,000 answers, so that a slip can't fill the memory.
+- In a rule, a range names those of the question's answers that are numbers within it.
+- A rule comes after its questions, and mentions each just once. It's refused if it names an answer
+  that doesn't exist, or has a condition that no answer meets.
+- Rules that allow no form at all are refused, since they'd make even a blank form a contradiction.
+- A row with the wrong number of cells is reported as not checked, and the others are still checked.
+  After a stray quote the rows can't be told apart, so checking stops there, with no summary.
+- Questions are printed in the order of the rules file. The same rules and answers always get the
+  same set, whatever other forms are in the file.
+- A form that's flagged by `--max` counts as one to revisit.
