@@ -1,11 +1,14 @@
 #!/usr/bin/env python3
 """Runs the built program, $PROGRAM, on large inputs whose answers are known, and times it."""
+import hashlib
 import os
 import random
 import re
 import subprocess
 import time
 from pathlib import Path
+
+import census
 
 SAMPLE_RULES = (Path(__file__).parent.parent / "sample/rules.txt").read_text()
 QUESTIONS = re.findall(r"^question (.*?):", SAMPLE_RULES, re.MULTILINE)
@@ -26,18 +29,39 @@ MISTAKEN = {
 }
 
 
-def check(title, rules, header, rows):
-    """Returns the set of questions to ask for each form that has any."""
-    Path("rules").write_text("\n".join(rules))
-    Path("forms").write_text("\n".join([",".join(["id", *header]), *rows]))
+def report_on(title, rules, forms):
+    Path("rules").write_text(rules, encoding="utf-8")
+    Path("forms").write_text(forms, encoding="utf-8")
     start = time.monotonic()
-    run = subprocess.run([os.environ["PROGRAM"], "rules", "forms"], capture_output=True, text=True)
+    run = subprocess.run([os.environ["PROGRAM"], "rules", "forms"], capture_output=True)
     print(f"{title}: {time.monotonic() - start:.2f} s")
 
-    assert run.returncode == 1 and run.stderr == "", (run.returncode, run.stderr)
-    found = re.findall(r"^(\S+) \(line \d+\): ask again: (.*)$", run.stdout, re.MULTILINE)
-    assert run.stdout.endswith(f" {len(rows) - len(found)} consistent, {len(found)} to revisit\n")
+    assert run.returncode == 1 and run.stderr == b"", (run.returncode, run.stderr)
+    return run.stdout.decode()
+
+
+def advice_in(report, form_count):
+    """Returns the set of questions to ask for each form that has any."""
+    found = re.findall(r"^(\S+) \(line \d+\): ask again: (.*)$", report, re.MULTILINE)
+    assert report.endswith(f" {form_count - len(found)} consistent, {len(found)} to revisit\n")
     return {form: set(names.split("; ")) for form, names in found}
+
+
+def check(title, rules, header, rows):
+    forms = "\n".join([",".join(["id", *header]), *rows])
+    return advice_in(report_on(title, "\n".join(rules), forms), len(rows))
+
+
+def district():
+    rules, forms, miskeyed = census.make()
+    report = report_on("a district's census", rules, forms)
+
+    # Each form was consistent until it was miskeyed.
+    for form, asked in advice_in(report, len(miskeyed)).items():
+        assert len(asked) <= miskeyed[int(form[1:])], (form, asked)
+
+    # This is the report from before the program was tuned, so it also pins the choice among ties.
+    assert hashlib.sha256(report.encode()).hexdigest().startswith("ac82612d13cecd0f")
 
 
 def households(form_count=50_000, people=40):
@@ -88,6 +112,7 @@ def longest_range():
     assert advice["d"] in [{"town"}, {"river"}], advice
 
 
+district()
 households()
 long_chain()
 longest_range()
