@@ -1,5 +1,8 @@
 // These tests run the real main on a simulated machine.
+import random
 import server/scenarios { CommandResult, read_file, run_command, write_file }
+import ./plain/command as plain
+import ./sample_files
 
 const sample_rules: [u8] = embed "../sample/rules.txt"
 const sample_forms: [u8] = embed "../sample/forms.csv"
@@ -101,4 +104,18 @@ test "a forms file that can't be read is refused" with scenarios {
       == refusal("forms: line 3: a quote isn't closed, so checking stopped here")
     expect run_command("rules missing") == refusal("missing: no such file or folder")
   })
+}
+
+test "the sample's report is the plain version's" with scenarios {
+  expected = plain.run(sample_rules.utf8_lossy(), sample_forms, none)
+  with_tool(() => { expect check(sample_rules, sample_forms) == expected })
+}
+
+test "any files get the plain version's report" (seed: u64) with scenarios {
+  var rng = random.new(seed)
+  files = sample_files.random_files(edit rng)
+  max = if rng.chance(0.3) { Size.of(rng.below(4)) } else { none }
+  options = if max is some(limit) { "--max {limit}" } else { "" }
+  expected = plain.run(files.rules, files.forms, max)
+  with_tool(() => { expect check(files.rules, files.forms, options) == expected })
 }

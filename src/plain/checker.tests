@@ -1,0 +1,121 @@
+// Finds the fewest questions to ask again.
+//
+// Any set that mends a form has a question from each of its conflicts, so no set is smaller than
+// the smallest cover of the conflicts that are known. If that cover mends the form, it's the
+// answer. If not, trying it shows a new conflict, and the search goes round again.
+import ./completion { complete }
+import ./cover { smallest_cover }
+import ./packed { Packed }
+import ./rules_file
+import ../questionnaire { Entry, Questionnaire, is_consistent, keeps_others }
+
+pub type Checker { pub readonly questionnaire: Questionnaire, packed: Packed }
+
+// Returns none if the rules allow no form at all, when even a blank one would be a contradiction.
+pub fn Checker.new(take questionnaire: Questionnaire) -> Checker? {
+  packed = Packed.new(questionnaire)
+  blank_form = List.filled(questionnaire.questions.size, Entry.blank)
+  if complete(packed, blank_form, []) is :conflict(_) { return none }
+  Checker { questionnaire, packed }
+}
+
+// `asked` is in order, and is empty if the form is consistent. `filled` shows that it's enough.
+// Each question in `asked` is in at least one of the `conflicts`.
+pub data Advice { asked: List<Size>, filled: List<Size>, conflicts: List<List<Size>> = [] }
+
+// Returns none if the form needs more than `limit` questions asked again.
+pub fn Checker.advise(self, form: [Entry], limit: Size) -> Advice? {
+  // The questions admit a consistent form that keeps every other recorded answer. This holds
+  // because the result is checked on every call. That no smaller set does is only tested.
+  claim if result is some(found) {
+    is_consistent(@questionnaire, found.filled) and keeps_others(form, found.asked, found.filled)
+  }
+
+  advice = try search(@packed, form, limit)
+  if not @questionnaire.is_mended(form, advice.asked, advice.filled) {
+    panic("the packed search disagrees with the plain rules")
+  }
+
+  advice
+}
+
+// `questions` are those whose recorded answers can't stand together.
+pub data Reason { kind: ReasonKind, questions: List<Size> }
+
+// An implied conflict breaks one rule or another, whatever answers the other questions have.
+pub type ReasonKind = unlisted | broken_rule(Size) | implied
+
+// Lists the form's unlisted answers and the rules that it breaks outright. For each question to ask
+// that's in none of those, it adds the smallest known conflict.
+pub fn Checker.reasons(self, form: [Entry], advice: Advice) -> List<Reason> {
+  var reasons = List<Reason>()
+  for question, entry in form {
+    if entry is :unlisted {
+      reasons.push(Reason { kind: :unlisted, questions: [question] })
+    }
+  }
+
+  possible = @packed.possible_answers(form, [])
+  for rule, is_kept in @packed.kept_rules(possible) {
+    if not is_kept and @packed.standing(rule, possible) is :broken {
+      reasons.push(Reason { kind: :broken_rule(rule), questions: @packed.escaping_questions(rule) })
+    }
+  }
+
+  for question in advice.asked {
+    if reasons.any(reason => reason.questions.has(question)) { continue }
+    candidates = advice.conflicts.filter(conflict => conflict.has(question))
+    questions = candidates.min_by(each => each.size) else panic("only a conflict adds a question")
+    reasons.push(Reason { kind: :implied, questions })
+  }
+
+  reasons
+}
+
+fn search(packed: Packed, form: [Entry], limit: Size) -> Advice? {
+  var conflicts = List<List<Size>>()
+  for question, entry in form {
+    if entry is :unlisted { conflicts.push([question]) }
+  }
+
+  // From here on, only sets of at most `room` questions are of any use.
+  var best: Advice? = none, room: Int = limit
+  while room >= 0 and smallest_cover(conflicts, room) is some(fewest) {
+    advice = mend(packed, form, fewest, edit conflicts)
+    if advice.asked.size <= room {
+      room = advice.asked.size - 1
+      best = advice
+    }
+
+    if room < fewest.size { break }
+  }
+
+  Advice { ..try best, conflicts }
+}
+
+// Adds questions to `asked` until they mend the form, and notes each conflict on the way. Finding a
+// smallest cover is the slow part, so it pays to collect many conflicts before doing it again.
+fn mend(
+  packed: Packed,
+  form: [Entry],
+  take asked: List<Size>,
+  edit conflicts: List<List<Size>>,
+) -> Advice {
+  loop {
+    match complete(packed, form, asked) {
+      :filled(filled) => return Advice { asked: asked.sorted(), filled }
+      :conflict(questions) => {
+        busiest = questions.max_by(question => conflicts.count(other => other.has(question)))
+          else panic("the rules allow some form, so a conflict has a question")
+        asked.push(busiest)
+        conflicts.push(questions)
+      }
+    }
+  }
+}
+
+test "the advice for a form that breaks a rule is checked" {
+  rules = "question a: 0..1\nquestion b: 0..1\nforbid it: a = 0; b = 0"
+  checker = Checker.new(rules_file.parse(rules)) else panic("these rules allow some form")
+  expect checker.advise([:answer(0), :answer(0)], 2)?.asked == [0]
+}

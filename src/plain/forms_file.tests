@@ -1,0 +1,76 @@
+// Reads forms from CSV: a header, and then a row for each form. The first column names the form.
+// Each question needs a column with its name, and other columns are ignored.
+import csv
+import unicode
+import ../questionnaire { Entry, Question }
+
+// A problem that stops the reading.
+pub type Problem =
+  | no_header
+  | missing_column(Text)
+  | repeated_column(Text)
+  | bad_csv(csv.ParseError)
+
+pub fn Problem.message(self) -> Text {
+  match self {
+    :no_header => "there's no header row"
+    :missing_column(name) => "there's no column for the question \"{name}\""
+    :repeated_column(name) => "there's more than one column for the question \"{name}\""
+    :bad_csv(error) => "line {error.line}: {error.kind.message()}, so checking stopped here"
+  }
+}
+
+// A form has an entry for each question. A row with the wrong number of cells isn't read as one,
+// since its answers may be in the wrong columns.
+pub type Row = form(List<Entry>) | misshapen(cells: Size, expected: Size)
+
+pub type Reader { rows: csv.Reader, header_size: Size, columns: List<Column> }
+
+// Where one question's cell is in a row, and the position of each of the question's answers.
+type Column { position: Size, answers: Map<Text, Size> }
+
+pub fn Reader.new(text: Str, questions: [Question]) -> Reader {
+  var rows = csv.reader(text, csv.guess_separator(text))
+  if not advance(edit rows) { fail Problem.no_header }
+
+  header = rows.row.map(name => normalized(name))
+  var columns = List<Column>()
+  for question in questions {
+    position = header.find(question.name) else fail Problem.missing_column(question.name)
+    if header[position + 1..].has(question.name) { fail Problem.repeated_column(question.name) }
+
+    var answers = Map<Text, Size>()
+    for at, answer in question.answers { answers[answer] = at }
+    columns.push(Column { position, answers })
+  }
+
+  Reader { rows, header_size: header.size, columns }
+}
+
+pub fn Reader.next_row(edit self) -> Row? {
+  if not advance(edit @rows) { return none }
+  if @rows.row.size != @header_size { return :misshapen(@rows.row.size, @header_size) }
+  :form(@columns.map(column => column.entry(@rows.row[column.position])))
+}
+
+// These describe the latest row, just as it was recorded.
+pub fn Reader.line(self) -> Size { @rows.line }
+pub fn Reader.form_name(self) -> Str { @rows.row[0] }
+pub fn Reader.recorded(self, question: Size) -> Str { @rows.row[@columns[question].position] }
+
+fn Column.entry(self, cell: Str) -> Entry {
+  if cell.is_empty() { return :blank }
+  if @answers.get(cell) is some(answer) { return :answer(answer) }
+
+  // Few cells get this far, and normalizing is slow.
+  tidied = normalized(cell)
+  if tidied.is_empty() { return :blank }
+  if @answers.get(tidied) is some(answer) { :answer(answer) } else { :unlisted }
+}
+
+// Names and answers are in this form when they come from the rules file.
+fn normalized(cell: Str) -> Text { unicode.nfc(unicode.trim(cell)) }
+
+fn advance(edit rows: csv.Reader) -> Bool {
+  rows.next() catch error { fail Problem.bad_csv(error) }
+}
