@@ -29,7 +29,10 @@ pub fn complete(packed: Packed, form: [Entry], asked: [Size]) -> Outcome {
 
       broken = none
     } else if not search.guess(packed) {
-      return :filled(packed.fields.map(field => field.first_answer(search.possible)))
+      return :filled(List.filled_by(form.size, question => {
+        if form[question] is :answer(answer) and not asked.has(question) { return answer }
+        packed.groups[question][packed.fields[question].first_group(search.possible)]
+      }))
     }
   }
 }
@@ -95,7 +98,7 @@ fn Search.guess(edit self, packed: Packed) -> Bool {
     if field.count(@possible) == 1 { continue }
 
     @begin_step(field, Step { question, cause: :guess })
-    field.keep_only(field.first_answer(@possible), edit @possible)
+    field.keep_only(field.first_group(@possible), edit @possible)
     @settled = question + 1
     return true
   }

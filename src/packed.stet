@@ -5,6 +5,9 @@
 //     form             0 1 0  0 1      1 1 1     the answers that are still possible
 //     rule             1 1 0  0 1      - - -     the answers that are forbidden together
 //     its escapes      0 0 1  1 0      - - -     any one of these keeps the rule
+//
+// Neighboring answers that no rule tells apart are a group, and share their bit. So thousands of
+// towns may take just two.
 import ./carry { occupied_fields }
 import ./questionnaire { Entry, Questionnaire, Rule }
 
@@ -31,7 +34,7 @@ pub fn Field.count(self, words: [u64]) -> Int {
   count
 }
 
-pub fn Field.first_answer(self, words: [u64]) -> Size {
+pub fn Field.first_group(self, words: [u64]) -> Size {
   for word in @first_word()..=@last_word() {
     bits = words[word] & @mask(word)
     if bits != 0 { return 64 * word + bits.trailing_zeros() - @start }
@@ -40,9 +43,9 @@ pub fn Field.first_answer(self, words: [u64]) -> Size {
   panic("a question always has a possible answer")
 }
 
-pub fn Field.keep_only(self, answer: Size, edit words: [u64]) {
+pub fn Field.keep_only(self, group: Size, edit words: [u64]) {
   for word in @first_word()..=@last_word() { words[word] &= ~@mask(word) }
-  words[(@start + answer) >> 6] |= bit(@start + answer)
+  words[(@start + group) >> 6] |= bit(@start + group)
 }
 
 fn Field.fill(self, edit words: [u64]) {
@@ -62,6 +65,7 @@ pub type Standing =
 
 pub type Packed {
   pub readonly fields: List<Field>,
+  pub readonly groups: List<List<Size>>,  // For each question, each group's first answer.
   pub readonly word_count: Size,
   pub readonly rule_count: Size,
   pub readonly rules_about: List<List<Size>>,  // For each question, the rules that mention it.
@@ -71,35 +75,66 @@ pub type Packed {
 }
 
 pub fn Packed.new(questionnaire: Questionnaire) -> Packed {
+  groups = find_groups(questionnaire)
   var fields = List<Field>(), question_at = List<Size>()
-  for at, question in questionnaire.questions {
-    fields.push(Field { start: question_at.size, end: question_at.size + question.answers.size })
-    question_at.grow_by(question.answers.size, at)
+  for question, firsts in groups {
+    fields.push(Field { start: question_at.size, end: question_at.size + firsts.size })
+    question_at.grow_by(firsts.size, question)
   }
 
   var rules_about = List.filled(fields.size, List<Size>())
   var parts = List<Part>(), first_part: List<Size> = [0]
   for at, rule in questionnaire.rules {
     for condition in rule.conditions { rules_about[condition.question].push(at) }
-    parts.append(pack_rule(at, rule, fields))
+    parts.append(pack_rule(at, rule, fields, groups))
     first_part.push(parts.size)
   }
 
   word_count = question_at.size.ceil_div(64)
   rule_count = questionnaire.rules.size
-  Packed { fields, word_count, rule_count, rules_about, question_at, parts, first_part }
+  Packed { fields, groups, word_count, rule_count, rules_about, question_at, parts, first_part }
 }
 
-fn pack_rule(position: Size, rule: Rule, fields: [Field]) -> List<Part> {
+fn find_groups(questionnaire: Questionnaire) -> List<List<Size>> {
+  var differs_from_next = questionnaire.questions.map(each => List.filled(each.answers.size, false))
+  for rule in questionnaire.rules {
+    for condition in rule.conditions {
+      mark_changes(condition.is_met_by, edit differs_from_next[condition.question])
+    }
+  }
+
+  differs_from_next.map(changes => {
+    var firsts: List<Size> = [0]
+    for answer, is_last in changes {
+      if is_last { firsts.push(answer + 1) }
+    }
+
+    firsts
+  })
+}
+
+fn mark_changes(is_met_by: [Bool], edit changes: [Bool]) {
+  require changes.size == is_met_by.size
+
+  for answer in 0..is_met_by.size - 1 {
+    changes[answer] |= is_met_by[answer] != is_met_by[answer + 1]
+  }
+}
+
+pub fn Packed.group_of(self, question: Size, answer: Size) -> Size {
+  @groups[question].partition_point(first => first <= answer) - 1
+}
+
+fn pack_rule(position: Size, rule: Rule, fields: [Field], groups: [List<Size>]) -> List<Part> {
   var parts = List<Part>()
   for condition in rule.conditions.sorted_by(each => each.question) {
     field = fields[condition.question]
-    for answer, is_met in condition.is_met_by {
-      at = field.start + answer
+    for group, answer in groups[condition.question] {
+      at = field.start + group
       if parts.last()?.word != at >> 6 { parts.push(Part { rule: position, word: at >> 6 }) }
 
       edit part = parts[parts.size - 1]
-      if is_met { part.forbidden |= bit(at) } else { part.escapes |= bit(at) }
+      if condition.is_met_by[answer] { part.forbidden |= bit(at) } else { part.escapes |= bit(at) }
       if at == field.end - 1 { part.tops |= bit(at) }
     }
   }
@@ -116,8 +151,7 @@ pub fn Packed.possible_answers(self, form: [Entry], asked: [Size]) -> List<u64> 
   var possible = List.filled(@word_count, u64(0))
   for question, field in @fields {
     if form[question] is :answer(answer) {
-      at = field.start + answer
-      if at >= field.end { panic("a form only has answers that its questions offer") }
+      at = field.start + @group_of(question, answer)
       possible[at >> 6] |= bit(at)
     } else {
       field.fill(edit possible)

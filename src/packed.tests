@@ -28,12 +28,13 @@ test "a rule stands as the plain version says" (seed: u64) {
   packed = Packed.new(wide)
   for _ in 0..10 {
     var is_possible = List<List<Bool>>(), possible = List.filled(packed.word_count, u64(0))
-    for field in packed.fields {
-      var answers = List.filled(field.end - field.start, false)
+    for question, field in packed.fields {
+      var answers = List.filled(wide.questions[question].answers.size, false)
       for _ in 0..rng.between(1, 3) {
         answer = rng.below(answers.size)
         answers[answer] = true
-        possible[(field.start + answer) / 64] |= u64(1) << ((field.start + answer) % 64)
+        at = field.start + packed.group_of(question, answer)
+        possible[at / 64] |= u64(1) << (at % 64)
       }
 
       is_possible.push(answers)
@@ -53,8 +54,21 @@ test "a field's mask has just its own bits" (start: u8, extra: u8) {
 }
 
 test "every answer is possible for a blank, and for a question that's asked again" {
-  packed = Packed.new(rules_file.parse("question a: 1..3\nquestion b: 1..60\nquestion c: 1..4"))
+  var rules = "question a: 1..3\nquestion b: 1..60\nquestion c: 1..4\nforbid it: a = 2; c = 1, 3\n"
+  for answer in 1..60 by 2 { rules.add("forbid it: a = 2; b = {answer}\n") }
+  packed = Packed.new(rules_file.parse(rules))
   expect packed.possible_answers([:answer(1), :answer(0), :answer(3)], []) == [0b1_010, 0b100]
   expect packed.possible_answers([:blank, :answer(0), :answer(3)], [2])
     == [(1 << 63) | 0b1_111, 0b111]
+}
+
+test "neighboring answers share a bit unless a rule tells them apart" {
+  packed = Packed.new(rules_file.parse("""
+    question age: 0..120
+    question town: 1..5570
+    forbid it: age = 0..13
+    forbid it: age = 10..20, 120
+    """))
+  expect packed.groups == [[0, 10, 14, 21, 120], [0]]
+  expect [0, 9, 10, 119, 120].map(age => packed.group_of(0, age)) == [0, 0, 1, 3, 4]
 }
