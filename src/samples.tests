@@ -1,5 +1,7 @@
 // Random questionnaires and forms for the tests.
 import random { Rng }
+import ./form { Form, code_of }
+import ./packed { Packed }
 import ./questionnaire { Condition, Entry, Question, Questionnaire, Rule }
 
 // `small` has few enough forms to try them all. `wide` is the same questionnaire with each answer
@@ -81,4 +83,65 @@ pub fn Sample.narrowed(self, form: [Entry]) -> List<Entry> {
   List.filled_by(form.size, at => {
     if form[at] is :answer(answer) { Entry.answer(@meanings[at][answer]) } else { form[at] }
   })
+}
+
+pub fn form_of(entries: [Entry], packed: Packed) -> Form {
+  var form = Form.blank(entries.size)
+  for question, entry in entries {
+    match entry {
+      :blank => {}
+      :unlisted => form.unlisted.push(question)
+      :answer(answer) => {
+        form.codes[question] = code_of(packed.group_of(question, answer))
+        form.used = question + 1
+      }
+    }
+  }
+
+  form
+}
+
+// A questionnaire that has the same questions and rules for each of several places, and more rules
+// that tie each place to earlier ones. It's too large to try all its forms, but allows `allowed`.
+pub data Household { questionnaire: Questionnaire, allowed: List<Size> }
+
+pub fn random_household(edit rng: Rng) -> Household {
+  person = List.filled_by(rng.between(2, 12), _ => [1, 2, 2, 3, 3, 4, 6, 9][rng.below(8)])
+  within = List.filled_by(rng.below([3, 8, 40][rng.below(3)] * person.size), _ => {
+    random_rule(edit rng, person)
+  })
+
+  var sizes = List<Int>(), rules = List<Rule>()
+  for _ in 0..rng.between(1, 8) {
+    for rule in within {
+      conditions =
+        rule.conditions.map(each => { Condition { ..each, question: each.question + sizes.size } })
+
+      rules.push(Rule { name: rule.name, conditions })
+    }
+
+    sizes.extend(person)
+    for _ in 0..rng.below(8) { rules.push(random_rule(edit rng, sizes)) }
+  }
+
+  allowed = sizes.map(size => Size(rng.below(size)))
+  rules.retain(rule => rule.conditions.any(each => not each.is_met_by[allowed[each.question]]))
+  if rng.chance(0.3) { rng.shuffle(edit rules) }
+  questions = sizes.map(size => question_with(size))
+  Household { questionnaire: Questionnaire { questions, rules }, allowed }
+}
+
+// Returns the allowed form with a few slips, some blanks, and often nothing in its last places.
+pub fn Household.random_form(self, edit rng: Rng) -> List<Entry> {
+  blank_share = [0.0, 0.05, 0.2, 0.6][rng.below(4)]
+  var form =
+    @allowed.map(answer => if rng.chance(blank_share) { Entry.blank } else { :answer(answer) })
+  for _ in 0..rng.below(6) {
+    at = rng.below(form.size)
+    answer = rng.below(@questionnaire.questions[at].answers.size)
+    form[at] = if rng.chance(0.1) { :unlisted } else { :answer(answer) }
+  }
+
+  if rng.chance(0.7) { form[rng.below(form.size)..].fill(:blank) }
+  form
 }

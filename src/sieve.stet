@@ -1,0 +1,187 @@
+// Sets aside the rules that a form can't break, so that the search only has to test the few others.
+//
+// Each answer has a row of bits, for the rules that it escapes. A rule is *live* unless a recorded
+// answer escapes it. The rules are sorted by their last questions, and cut into windows of a
+// vector's width. Rules tend to be about nearby questions, so most need a row in just one window.
+import ./form { Code, code_of }
+import ./packed { Packed }
+import ./questionnaire { Questionnaire, Rule }
+
+const window_size = 256
+type Bits = [u64; 4]
+const no_bits: Bits = [0; 4]
+
+// A question's rows in one window. The row for a code is `first_row + code`, and the one before
+// those has the rules that mention the question.
+type Member { question: Size, window: Size, first_row: Size }
+
+// The questions in start..end have their first rows in this window, and `visitors` are earlier.
+type Window { rules: List<Size>, start: Size, end: Size, visitors: List<Member> = [] }
+
+pub type Sieve {
+  windows: List<Window> = [],
+  rows: List<Bits> = [],
+  first_rows: List<u32> = [],            // For each question, its first row in its first window.
+  memberships: List<List<Member>> = [],  // For each question, its windows in order.
+}
+
+pub fn Sieve.new(questionnaire: Questionnaire, packed: Packed) -> Sieve {
+  lasts = questionnaire.rules.map(rule => last_question(rule))
+  var order: List<Size> = List.filled_by(lasts.size, rule => rule)
+  order.sort_by_int(rule => lasts[rule])
+
+  var sieve = Sieve { memberships: List.filled(packed.fields.size, []) }
+  crossings = count_crossings(order, packed)
+  var from = 0
+  while from < order.size {
+    to = window_end(from, crossings)
+    sieve.add_window(order[from..to], lasts[order[to - 1]] + 1, questionnaire, packed)
+    from = to
+  }
+
+  sieve
+}
+
+fn last_question(rule: Rule) -> Size {
+  rule.conditions.max_by(each => each.question)?.question else panic("a rule has a condition")
+}
+
+// For each place where `order` could be cut, counts the questions that have rules on both sides.
+fn count_crossings(order: [Size], packed: Packed) -> List<Int> {
+  var positions = List.filled(order.size, 0), counts = List.filled(order.size + 1, 0)
+  for position, rule in order { positions[rule] = position }
+  for rules in packed.rules_about {
+    first = rules.min_by(rule => positions[rule]) else continue
+    last = rules.max_by(rule => positions[rule]) else continue
+    counts[positions[first] + 1] += 1
+    counts[positions[last] + 1] -= 1
+  }
+
+  for at in 1..counts.size { counts[at] += counts[at - 1] }
+  counts
+}
+
+// A window is at least half full, and ends where the fewest questions would have to visit the next.
+fn window_end(from: Size, crossings: [Int]) -> Size {
+  var best = min(from + window_size, crossings.size - 1)
+  for end in reverse from + window_size / 2..best {
+    if crossings[end] < crossings[best] { best = end }
+  }
+
+  best
+}
+
+fn Sieve.add_window(
+  edit self,
+  rules: [Size],
+  end: Size,
+  questionnaire: Questionnaire,
+  packed: Packed,
+) {
+  start = @first_rows.size
+  @windows.push(Window { rules, start, end })
+  for question in start..end {
+    @first_rows.push(u32(@add_member(question, packed).first_row))
+  }
+
+  window = @windows.size - 1
+  for at, rule in rules {
+    (word, bit) = (at >> 6, u64(1) << (at & 63))
+    for condition in questionnaire.rules[rule].conditions {
+      question = condition.question
+      if @memberships[question].last()?.window != window {
+        visitor = @add_member(question, packed)
+        @windows[window].visitors.push(visitor)
+      }
+
+      first_row = @memberships[question][@memberships[question].size - 1].first_row
+      @rows[first_row - 1][word] |= bit
+      for group, answer in packed.groups[question] {
+        @rows[first_row + code_of(group)][word] |= if condition.is_met_by[answer] { 0 } else { bit }
+      }
+    }
+  }
+}
+
+// Gives a question its rows in the latest window.
+fn Sieve.add_member(edit self, question: Size, packed: Packed) -> Member {
+  member = Member { question, window: @windows.size - 1, first_row: @rows.size + 1 }
+  @rows.grow_by(2 + packed.groups[question].size, no_bits)
+  @memberships[question].push(member)
+  member
+}
+
+// What's left to decide about a form: whether the `open` questions can be answered so as to keep
+// the `rules`. Both are in order. The recorded answers meet their conditions in all these rules.
+pub type Doubts {
+  pub readonly rules: List<Size> = [],
+  pub readonly open: List<Size> = [],
+  live: List<Bits>,
+}
+
+pub fn Doubts.new(sieve: Sieve) -> Doubts {
+  Doubts { live: List.filled(sieve.windows.size, no_bits) }
+}
+
+// Finds every live rule, and every question that has no answer.
+pub simd fn Sieve.find_all_doubts(self, codes: [Code], edit doubts: Doubts) {
+  for at, window in @windows {
+    doubts.live[at] = without(first_bits(window.rules.size), @escaped(window, codes, window.end))
+  }
+
+  doubts.open.clear()
+  for question in 0..@memberships.size {
+    if codes[question] == form.no_answer { doubts.open.push(question) }
+  }
+
+  @list_rules(@windows.size, edit doubts)
+}
+
+// Returns the rules in a window that the answers before question `end` escape.
+inline fn Sieve.escaped(self, window: Window, codes: [Code], end: Size) -> Bits {
+  var escaped = no_bits
+  rows = @rows[..]
+  own_codes = codes[window.start..end]
+  first_rows = @first_rows[window.start..end]
+  for at, code in own_codes {
+    row = rows[Int(first_rows[at]) + Int(code)]
+    for k in 0..4 { escaped[k] |= row[k] }
+  }
+
+  for visitor in window.visitors {
+    row = rows[visitor.first_row + Int(codes[visitor.question])]
+    for k in 0..4 { escaped[k] |= row[k] }
+  }
+
+  escaped
+}
+
+fn Sieve.list_rules(self, window_count: Size, edit doubts: Doubts) {
+  doubts.rules.clear()
+  for at, window in @windows[..window_count] {
+    for word in 0..4 {
+      var rest = doubts.live[at][word]
+      while rest != 0 {
+        doubts.rules.push(window.rules[64 * word + rest.trailing_zeros()])
+        rest &= rest - 1
+      }
+    }
+  }
+
+  doubts.rules.sort()
+}
+
+fn first_bits(count: Size) -> Bits {
+  var bits = no_bits
+  for k in 0..4 {
+    if count > 64 * k { bits[k] = u64.max_value() >> max(64 * (k + 1) - count, 0) }
+  }
+
+  bits
+}
+
+inline fn without(bits: Bits, others: Bits) -> Bits {
+  var rest = no_bits
+  for k in 0..4 { rest[k] = bits[k] & ~others[k] }
+  rest
+}

@@ -1,0 +1,43 @@
+import random
+import ./questionnaire { Entry }
+import ./rules_file
+import ./samples
+
+fn all_doubts(sieve: Sieve, packed: Packed, entries: [Entry]) -> Doubts {
+  var doubts = Doubts.new(sieve)
+  sieve.find_all_doubts(samples.form_of(entries, packed).codes, edit doubts)
+  doubts
+}
+
+fn positions_where<T>(items: [T], test: fn(T) -> Bool) -> List<Size> {
+  List.filled_by(items.size, at => Size(at)).filter(at => test(items[at]))
+}
+
+test "a rule is live unless a recorded answer escapes it" (seed: u64) {
+  var rng = random.new(seed)
+  household = samples.random_household(edit rng)
+  packed = Packed.new(household.questionnaire)
+  sieve = Sieve.new(household.questionnaire, packed)
+  for _ in 0..5 {
+    entries = household.random_form(edit rng)
+    doubts = all_doubts(sieve, packed, entries)
+    expect doubts.open == positions_where(entries, entry => entry is not :answer(_))
+    expect doubts.rules == positions_where(household.questionnaire.rules, rule => {
+      not rule.conditions.any(
+        each => entries[each.question] is :answer(at) and not each.is_met_by[at]
+      )
+    })
+  }
+}
+
+test "one question's rules may fill several windows" {
+  var rules = "question a: 0..1\nquestion b: 0..699\nquestion c: 0..1\n"
+  for answer in 0..700 { rules.add("forbid it: a = 1; b = {answer}\n") }
+  questionnaire = rules_file.parse(rules)
+  packed = Packed.new(questionnaire)
+  sieve = Sieve.new(questionnaire, packed)
+  expect sieve.windows.size == 3
+  expect all_doubts(sieve, packed, [:answer(1), :answer(699), :blank]).rules == [699]
+  expect all_doubts(sieve, packed, [:answer(0), :blank, :blank]).rules == []
+  expect all_doubts(sieve, packed, [:answer(1), :blank, :blank]).rules.size == 700
+}
