@@ -3,40 +3,35 @@
 // Any set that mends a form has a question from each of its conflicts, so no set is smaller than
 // the smallest cover of the conflicts that are known. If that cover mends the form, it's the
 // answer. If not, trying it shows a new conflict, and the search goes round again.
-import ./completion { complete }
+import ./completion { Search }
 import ./cover { smallest_cover }
+import ./form { Code, Form, no_answer }
 import ./packed { Packed }
-import ./questionnaire { Entry, Questionnaire, is_consistent, keeps_others }
+import ./questionnaire { Questionnaire }
+import ./sieve { Doubts, Sieve }
 
-pub type Checker { pub readonly questionnaire: Questionnaire, packed: Packed }
+pub type Checker { pub readonly packed: Packed, sieve: Sieve }
 
 // Returns none if the rules allow no form at all, when even a blank one would be a contradiction.
-pub fn Checker.new(take questionnaire: Questionnaire) -> Checker? {
+pub fn Checker.new(questionnaire: Questionnaire) -> Checker? {
   packed = Packed.new(questionnaire)
-  blank_form = List.filled(questionnaire.questions.size, Entry.blank)
-  if complete(packed, blank_form, []) is :conflict(_) { return none }
-  Checker { questionnaire, packed }
+  checker = Checker { sieve: Sieve.new(questionnaire, packed), packed }
+  var workspace = Workspace.new(checker)
+  blank = Form.blank(questionnaire.questions.size)
+  if checker.find_conflict(blank.codes, edit workspace) is none { checker } else { none }
 }
 
-// `asked` is in order, and is empty if the form is consistent. `filled` shows that it's enough.
-// Each question in `asked` is in at least one of the `conflicts`.
-pub data Advice { asked: List<Size>, filled: List<Size>, conflicts: List<List<Size>> = [] }
+// Memory that's reused from form to form. No result depends on what's left in it.
+pub type Workspace { doubts: Doubts, search: Search }
 
-// Returns none if the form needs more than `limit` questions asked again.
-pub fn Checker.advise(self, form: [Entry], limit: Size) -> Advice? {
-  // The questions admit a consistent form that keeps every other recorded answer. This holds
-  // because the result is checked on every call. That no smaller set does is only tested.
-  claim if result is some(found) {
-    is_consistent(@questionnaire, found.filled) and keeps_others(form, found.asked, found.filled)
-  }
-
-  advice = try search(@packed, form, limit)
-  if not @questionnaire.is_mended(form, advice.asked, advice.filled) {
-    panic("the packed search disagrees with the plain rules")
-  }
-
-  advice
+pub fn Workspace.new(checker: Checker) -> Workspace {
+  Workspace { doubts: Doubts.new(checker.sieve), search: Search.new(checker.packed) }
 }
+
+// `asked` is in order, and is empty if the form is consistent. The `reasons` are the form's
+// unlisted answers, the rules that it breaks outright, and a conflict for each question that's in
+// none of those.
+pub data Advice { asked: List<Size>, reasons: List<Reason> }
 
 // `questions` are those whose recorded answers can't stand together.
 pub data Reason { kind: ReasonKind, questions: List<Size> }
@@ -44,71 +39,94 @@ pub data Reason { kind: ReasonKind, questions: List<Size> }
 // An implied conflict breaks one rule or another, whatever answers the other questions have.
 pub type ReasonKind = unlisted | broken_rule(Size) | implied
 
-// Lists the form's unlisted answers and the rules that it breaks outright. For each question to ask
-// that's in none of those, it adds the smallest known conflict.
-pub fn Checker.reasons(self, form: [Entry], advice: Advice) -> List<Reason> {
-  var reasons = List<Reason>()
-  for question, entry in form {
-    if entry is :unlisted {
-      reasons.push(Reason { kind: :unlisted, questions: [question] })
-    }
+// Returns none if the form needs more than `limit` questions asked again.
+pub fn Checker.advise(self, form: Form, limit: Size, edit workspace: Workspace) -> Advice? {
+  if form.unlisted.size > limit { return none }
+
+  var reasons = form.unlisted.map(question => Reason { kind: :unlisted, questions: [question] })
+  first_conflict = @find_conflict(form.codes, edit workspace)
+    else return Advice { asked: form.unlisted, reasons }
+
+  for rule in workspace.search.broken_rules(
+    @packed, workspace.doubts.rules, workspace.doubts.open,
+  ) {
+    reasons.push(Reason { kind: :broken_rule(rule), questions: @packed.escaping_questions(rule) })
   }
 
-  possible = @packed.possible_answers(form, [])
-  for rule, is_kept in @packed.kept_rules(possible) {
-    if not is_kept and @packed.standing(rule, possible) is :broken {
-      reasons.push(Reason { kind: :broken_rule(rule), questions: @packed.escaping_questions(rule) })
-    }
-  }
+  var conflicts: List<List<Size>> = form.unlisted.map(question => [question])
+  var asked = copy form.unlisted
+  add_conflict(first_conflict, edit asked, edit conflicts)
+  asked = try @fewest_questions(form, asked, limit, edit conflicts, edit workspace)
 
-  for question in advice.asked {
+  for question in asked {
     if reasons.any(reason => reason.questions.has(question)) { continue }
-    candidates = advice.conflicts.filter(conflict => conflict.has(question))
+    candidates = conflicts.filter(conflict => conflict.has(question))
     questions = candidates.min_by(each => each.size) else panic("only a conflict adds a question")
     reasons.push(Reason { kind: :implied, questions })
   }
 
-  reasons
+  Advice { asked, reasons }
 }
 
-fn search(packed: Packed, form: [Entry], limit: Size) -> Advice? {
-  var conflicts = List<List<Size>>()
-  for question, entry in form {
-    if entry is :unlisted { conflicts.push([question]) }
-  }
-
+// `first_try` is the form's unlisted answers, which every set has, and one question more.
+fn Checker.fewest_questions(
+  self,
+  form: Form,
+  take first_try: List<Size>,
+  limit: Size,
+  edit conflicts: List<List<Size>>,
+  edit workspace: Workspace,
+) -> List<Size>? {
   // From here on, only sets of at most `room` questions are of any use.
-  var best: Advice? = none, room: Int = limit
-  while room >= 0 and smallest_cover(conflicts, room) is some(fewest) {
-    advice = mend(packed, form, fewest, edit conflicts)
-    if advice.asked.size <= room {
-      room = advice.asked.size - 1
-      best = advice
+  var best: List<Size>? = none, room: Int = limit, fewest = first_try
+  loop {
+    at_least = fewest.size
+    asked = @mend(form, fewest, edit conflicts, edit workspace)
+    if asked.size <= room {
+      room = asked.size - 1
+      best = asked
     }
 
-    if room < fewest.size { break }
+    if room < at_least { return best }
+    fewest = smallest_cover(conflicts, room) else return best
   }
-
-  Advice { ..try best, conflicts }
 }
 
 // Adds questions to `asked` until they mend the form, and notes each conflict on the way. Finding a
 // smallest cover is the slow part, so it pays to collect many conflicts before doing it again.
-fn mend(
-  packed: Packed,
-  form: [Entry],
+fn Checker.mend(
+  self,
+  form: Form,
   take asked: List<Size>,
   edit conflicts: List<List<Size>>,
-) -> Advice {
+  edit workspace: Workspace,
+) -> List<Size> {
+  var codes = copy form.codes
   loop {
-    match complete(packed, form, asked) {
-      :filled(filled) => return Advice { asked: asked.sorted(), filled }
-      :conflict(questions) => {
-        busiest = questions.max_by(question => conflicts.count(other => other.has(question)))
-          else panic("the rules allow some form, so a conflict has a question")
-        asked.push(busiest)
-        conflicts.push(questions)
-      }
-    }
+    for question in asked { codes[question] = no_answer }
+    conflict = @find_conflict(codes, edit workspace) else break
+    add_conflict(conflict, edit asked, edit conflicts)
   }
+
+  asked.sort()
+  asked
+}
+
+// Asks the conflict's question that's in the most of the earlier ones.
+fn add_conflict(
+  take conflict: List<Size>,
+  edit asked: List<Size>,
+  edit conflicts: List<List<Size>>,
+) {
+  busiest = conflict.max_by(question => conflicts.count(other => other.has(question)))
+    else panic("the rules allow some form, so a conflict has a question")
+  asked.push(busiest)
+  conflicts.push(conflict)
+}
+
+// Returns questions, in order, whose answers no consistent form has all of, or none if the form can
+// be completed. It leaves the form's doubts in the workspace.
+fn Checker.find_conflict(self, codes: [Code], edit workspace: Workspace) -> List<Size>? {
+  @sieve.find_all_doubts(codes, edit workspace.doubts)
+  workspace.search.find_conflict(@packed, workspace.doubts.rules, workspace.doubts.open)
 }

@@ -1,5 +1,7 @@
 import random
 import ./model
+import ./plain/checker as plain
+import ./questionnaire { Entry }
 import ./rules_file
 import ./samples
 
@@ -7,8 +9,13 @@ fn checker_for(rules: Str) -> Checker {
   Checker.new(rules_file.parse(rules)) else panic("these rules allow some form")
 }
 
+fn Checker.advice_within(self, entries: [Entry], limit: Size) -> Advice? {
+  var workspace = Workspace.new(self)
+  @advise(Form.of(entries, @packed), limit, edit workspace)
+}
+
 fn Checker.full_advice(self, form: [Entry]) -> Advice {
-  @advise(form, form.size) else panic("asking every question is enough")
+  @advice_within(form, form.size) else panic("asking every question is enough")
 }
 
 const family = """
@@ -53,7 +60,7 @@ test "the advice is as short as the model's, and the model can mend the form wit
     expect enough.all(other => other.size >= asked.size)
 
     limit = rng.below(form.size + 1)
-    match checker.advise(form, limit) {
+    match checker.advice_within(form, limit) {
       some(advice) =>
         expect enough.has(advice.asked) and advice.asked.size == asked.size and asked.size <= limit
       none => expect asked.size > limit
@@ -69,7 +76,7 @@ test "each reason is true, no broken rule is left out, and each question has a r
   form = sample.random_form(edit rng)
   recorded = sample.narrowed(form)
   advice = checker.full_advice(form)
-  reasons = checker.reasons(form, advice)
+  reasons = advice.reasons
   expect advice.asked.all(question => reasons.any(reason => reason.questions.has(question)))
   for reason in reasons {
     expect consistent.all(filled => {
@@ -102,4 +109,33 @@ test "erasing an answer saves at most one question, and never costs one" (seed: 
   }
 
   expect before == 0
+}
+
+// The plain version fills in each form, and checks that against the unpacked rules.
+fn expect_plain_advice(questionnaire: Questionnaire, forms: [List<Entry>], limit: Size) {
+  plain_checker = plain.Checker.new(questionnaire)
+  expect (Checker.new(questionnaire) is none) == (plain_checker is none)
+  expected = plain_checker else return
+  checker = Checker.new(questionnaire) else return
+  var workspace = Workspace.new(checker)
+  for entries in forms {
+    advice = checker.advise(Form.of(entries, checker.packed), limit, edit workspace)
+    expect advice.map(found => "{found.asked} {found.reasons}")
+      == expected.advise(entries, limit)
+        .map(found => "{found.asked} {expected.reasons(entries, found)}")
+  }
+}
+
+test "a tangled form gets just the plain version's advice" (seed: u64) {
+  var rng = random.new(seed)
+  sample = samples.random_sample(edit rng, max_questions: 20)
+  forms = List.filled_by(6, _ => sample.random_form(edit rng))
+  expect_plain_advice(sample.wide, forms, rng.below(20))
+}
+
+test "a household gets just the plain version's advice" (seed: u64) {
+  var rng = random.new(seed)
+  household = samples.random_household(edit rng)
+  forms = List.filled_by(10, _ => household.random_form(edit rng))
+  expect_plain_advice(household.questionnaire, forms, rng.below(12))
 }

@@ -7,35 +7,6 @@
 // It stops at the latest guess that ruled one of them out, so it doesn't retry unrelated guesses.
 // If there's no such guess, only the recorded answers stand in the way.
 import ./packed { Field, Packed }
-import ./questionnaire { Entry }
-
-pub type Outcome =
-  | filled(List<Size>)    // An answer for each question.
-  | conflict(List<Size>)  // Questions, in order, whose answers no consistent form has all of.
-
-// The open questions are those that have no usable answer, and those in `asked`. A conflict never
-// includes one, so it's empty if the rules allow no form at all.
-pub fn complete(packed: Packed, form: [Entry], asked: [Size]) -> Outcome {
-  possible = packed.possible_answers(form, asked)
-  var search = Search { was_kept: packed.kept_rules(possible), possible }
-  var broken = search.apply_every_rule(packed)
-  loop {
-    if (broken else search.follow_steps(packed)) is some(rule) {
-      var escapes = List.filled(packed.word_count, u64(0))
-      for part in packed.parts_of(rule) { escapes[part.word] = part.escapes }
-      if not search.revise_guess(packed, edit escapes) {
-        return :conflict(packed.questions_in(escapes))
-      }
-
-      broken = none
-    } else if not search.guess(packed) {
-      return :filled(List.filled_by(form.size, question => {
-        if form[question] is :answer(answer) and not asked.has(question) { return answer }
-        packed.groups[question][packed.fields[question].first_group(search.possible)]
-      }))
-    }
-  }
-}
 
 // A step rules out some of one question's answers.
 type Step { question: Size, cause: Cause }
@@ -44,18 +15,66 @@ type Step { question: Size, cause: Cause }
 // was possible, so that this question had to supply one.
 type Cause = rule(Size) | guess | lesson(List<u64>)
 
-type Search {
-  possible: List<u64>,
-  was_kept: List<Bool>,  // A rule that was kept at the start stays kept, whatever is ruled out.
+// One search is used again and again, so that its lists are only allocated once.
+pub type Search {
+  pub readonly has_guessed: Bool = false,  // Whether the latest search had to guess.
+  possible: List<u64>,                     // Only the open questions have bits here.
+  escapes: List<u64>,
+  is_given: List<Bool>,  // For each rule, whether it's one of those to keep.
   steps: List<Step> = [],
   saved: List<u64> = [],  // For each step, the words of its field as they were before it.
   followed: Size = 0,     // How many of the steps have had their questions' rules applied since.
   settled: Size = 0,      // The questions before this one each have just one possible answer.
 }
 
+pub fn Search.new(packed: Packed) -> Search {
+  words = List.filled(packed.word_count, u64(0))
+  Search { possible: words, escapes: words, is_given: List.filled(packed.rule_count, false) }
+}
+
+// Returns none if the `open` questions can be answered so as to keep the `rules`, even though every
+// other question meets its conditions in them. Otherwise it returns a conflict: some of those other
+// questions, in order, one of which would have to change. It's empty if that wouldn't help either.
+// `rules` and `open` are in order.
+pub fn Search.find_conflict(edit self, packed: Packed, rules: [Size], open: [Size]) -> List<Size>? {
+  @begin(packed, open)
+  for rule in rules { @is_given[rule] = true }
+  is_completed = @complete(packed, rules, open)
+  for rule in rules { @is_given[rule] = false }
+  if is_completed { none } else { packed.questions_in(@escapes) }
+}
+
+// Returns those of the `rules` that no open question can escape.
+pub fn Search.broken_rules(edit self, packed: Packed, rules: [Size], open: [Size]) -> List<Size> {
+  @begin(packed, open)
+  rules.filter(rule => packed.standing(rule, @possible) is :broken)
+}
+
+fn Search.begin(edit self, packed: Packed, open: [Size]) {
+  @possible.fill(0)
+  for question in open { packed.fields[question].fill(edit @possible) }
+  @steps.clear()
+  @saved.clear()
+  (@has_guessed, @followed, @settled) = (false, 0, 0)
+}
+
+fn Search.complete(edit self, packed: Packed, rules: [Size], open: [Size]) -> Bool {
+  var broken = @apply_all(packed, rules)
+  loop {
+    if (broken else @follow_steps(packed)) is some(rule) {
+      @escapes.fill(0)
+      for part in packed.parts_of(rule) { @escapes[part.word] = part.escapes }
+      if not @revise_guess(packed) { return false }
+      broken = none
+    } else if not @guess(packed, open) {
+      return true
+    }
+  }
+}
+
 // Returns a rule that's broken, if it meets one.
-fn Search.apply_every_rule(edit self, packed: Packed) -> Size? {
-  for rule in 0..packed.rule_count {
+fn Search.apply_all(edit self, packed: Packed, rules: [Size]) -> Size? {
+  for rule in rules {
     if not @apply(packed, rule) { return rule }
   }
 
@@ -68,7 +87,7 @@ fn Search.follow_steps(edit self, packed: Packed) -> Size? {
     question = @steps[@followed].question
     @followed += 1
     for rule in packed.rules_about[question] {
-      if not @apply(packed, rule) { return rule }
+      if @is_given[rule] and not @apply(packed, rule) { return rule }
     }
   }
 
@@ -77,8 +96,6 @@ fn Search.follow_steps(edit self, packed: Packed) -> Size? {
 
 // Returns false if the rule is broken.
 inline fn Search.apply(edit self, packed: Packed, rule: Size) -> Bool {
-  if @was_kept[rule] { return true }
-
   standing = packed.standing(rule, @possible)
   if standing is :hinges_on(question) {
     field = packed.fields[question]
@@ -92,14 +109,14 @@ inline fn Search.apply(edit self, packed: Packed, rule: Size) -> Bool {
 }
 
 // Gives the next unsettled question its first possible answer. Returns false if all are settled.
-fn Search.guess(edit self, packed: Packed) -> Bool {
-  for question in @settled..packed.fields.size {
+fn Search.guess(edit self, packed: Packed, open: [Size]) -> Bool {
+  for question in open[open.partition_point(each => each < @settled)..] {
     field = packed.fields[question]
     if field.count(@possible) == 1 { continue }
 
     @begin_step(field, Step { question, cause: :guess })
     field.keep_only(field.first_group(@possible), edit @possible)
-    @settled = question + 1
+    (@has_guessed, @settled) = (true, question + 1)
     return true
   }
 
@@ -108,35 +125,35 @@ fn Search.guess(edit self, packed: Packed) -> Bool {
 
 // Undoes steps as far as a guess that's to blame, and limits its question to the answers in
 // `escapes`. Returns false if no guess is to blame.
-fn Search.revise_guess(edit self, packed: Packed, edit escapes: List<u64>) -> Bool {
+fn Search.revise_guess(edit self, packed: Packed) -> Bool {
   while @steps.pop() is some(step) {
     field = packed.fields[step.question]
-    if not @undo_step(field, escapes) { continue }
+    if not @undo_step(field) { continue }
 
     match step.cause {
       :guess => {
-        @learn(field, step.question, escapes)
+        @learn(field, step.question)
         return true
       }
       // The answers that this step ruled out are only any use along with an escape of its cause.
       :rule(rule) => for part in packed.parts_of(rule) {
-        escapes[part.word] |= part.escapes & ~field.mask(part.word)
+        @escapes[part.word] |= part.escapes & ~field.mask(part.word)
       }
-      :lesson(others) => for word, bits in others { escapes[word] |= bits }
+      :lesson(others) => for word, bits in others { @escapes[word] |= bits }
     }
 
-    for word in field.first_word()..=field.last_word() { escapes[word] &= ~@possible[word] }
+    for word in field.first_word()..=field.last_word() { @escapes[word] &= ~@possible[word] }
   }
 
   false
 }
 
-fn Search.learn(edit self, field: Field, question: Size, escapes: [u64]) {
+fn Search.learn(edit self, field: Field, question: Size) {
   (@followed, @settled) = (@steps.size, question)
-  others = List.filled_by(escapes.size, word => escapes[word] & ~field.mask(word))
+  others = List.filled_by(@escapes.size, word => @escapes[word] & ~field.mask(word))
   @begin_step(field, Step { question, cause: :lesson(others) })
   for word in field.first_word()..=field.last_word() {
-    @possible[word] &= escapes[word] | ~field.mask(word)
+    @possible[word] &= @escapes[word] | ~field.mask(word)
   }
 }
 
@@ -146,11 +163,11 @@ fn Search.begin_step(edit self, field: Field, take step: Step) {
 }
 
 // Returns true if that makes one of the escapes possible again.
-fn Search.undo_step(edit self, field: Field, escapes: [u64]) -> Bool {
+fn Search.undo_step(edit self, field: Field) -> Bool {
   var restored: u64 = 0
   for word in reverse field.first_word()..field.last_word() + 1 {
     @possible[word] = @saved.pop() else panic("each step saves its words")
-    restored |= @possible[word] & escapes[word]
+    restored |= @possible[word] & @escapes[word]
   }
 
   restored != 0

@@ -1,10 +1,34 @@
 import random
+import ./form { Form, no_answer }
 import ./model
+import ./questionnaire { Entry, Questionnaire }
 import ./rules_file
 import ./samples
+import ./sieve { Doubts, Sieve }
+
+type Outcome = filled(List<Size>) | conflict(List<Size>)
+
+// The open questions are those that have no usable answer, and those in `asked`.
+fn complete(questionnaire: Questionnaire, entries: [Entry], asked: [Size]) -> Outcome {
+  packed = Packed.new(questionnaire)
+  sieve = Sieve.new(questionnaire, packed)
+  var codes = Form.of(entries, packed).codes
+  var doubts = Doubts.new(sieve)
+  var search = Search.new(packed)
+  for question in asked { codes[question] = no_answer }
+  sieve.find_all_doubts(codes, edit doubts)
+  if search.find_conflict(packed, doubts.rules, doubts.open) is some(questions) {
+    return :conflict(questions)
+  }
+
+  :filled(List.filled_by(entries.size, question => {
+    if entries[question] is :answer(answer) and not asked.has(question) { return answer }
+    packed.groups[question][packed.fields[question].first_group(search.possible)]
+  }))
+}
 
 fn complete_text(rules: Str, form: [Entry], asked: [Size] = []) -> Outcome {
-  complete(Packed.new(rules_file.parse(rules)), form, asked)
+  complete(rules_file.parse(rules), form, asked)
 }
 
 const spouses = """
@@ -49,13 +73,12 @@ test "guesses that have no part in a conflict aren't retried" {
 test "a filled form is consistent, and no consistent form has a conflict's answers" (seed: u64) {
   var rng = random.new(seed)
   sample = samples.random_sample(edit rng)
-  packed = Packed.new(sample.wide)
   consistent = model.consistent_forms(sample.small)
   for _ in 0..10 {
     form = sample.random_form(edit rng)
     asked = [rng.below(form.size), rng.below(form.size)][..rng.below(3)].map(at => Size(at))
     is_open = List.filled_by(form.size, at => asked.has(at) or form[at] is not :answer(_))
-    match complete(packed, form, asked) {
+    match complete(sample.wide, form, asked) {
       :filled(filled) => {
         expect consistent.has(List.filled_by(form.size, at => sample.meanings[at][filled[at]]))
         expect model.changes(form, filled).all(question => is_open[question])

@@ -8,6 +8,7 @@ import io
 import system
 import ./checker { Checker }
 import ./forms_file
+import ./questionnaire { Questionnaire }
 import ./report
 import ./rules_file
 
@@ -34,7 +35,7 @@ fn read_text(path: Path) -> Text {
   }
 }
 
-fn load_rules(path: Path) -> Checker {
+fn load_rules(path: Path) -> Questionnaire {
   text = read_text(path)
   questionnaire = rules_file.parse(text) catch mistake {
     fail BadInput { path, message: "line {mistake.line}: {mistake.problem.message()}" }
@@ -44,21 +45,22 @@ fn load_rules(path: Path) -> Checker {
     fail BadInput { path, message: "there are no questions" }
   }
 
-  Checker.new(questionnaire)
-    else fail BadInput { path, message: "no form could keep all the rules" }
+  questionnaire
 }
 
 // Each line is written at once, so that a slow form doesn't hold back the earlier ones' results.
 fn print(line: Str) { io.write_stdout("{line}\n") }
 
 fn run(options: Options) -> u8 {
-  checker = load_rules(options.rules.path())
-  limit = options.max else checker.questionnaire.questions.size
+  questionnaire = load_rules(options.rules.path())
+  checker = Checker.new(questionnaire)
+    else fail BadInput { path: options.rules.path(), message: "no form could keep all the rules" }
+  limit = options.max else questionnaire.questions.size
   path = options.forms.path()
   text = read_text(path)
   totals = {
-    var forms = forms_file.Reader.new(text, checker.questionnaire.questions)
-    report.check_forms(checker, edit forms, limit, line => print(line))
+    var forms = forms_file.Reader.new(text, questionnaire.questions)
+    report.check_forms(questionnaire, checker, edit forms, limit, line => print(line))
   } catch forms_file.Problem(problem) {
     fail BadInput { path, message: problem.message() }
   }

@@ -9,7 +9,7 @@
 // Neighboring answers that no rule tells apart are a group, and share their bit. So thousands of
 // towns may take just two.
 import ./carry { occupied_fields }
-import ./questionnaire { Entry, Questionnaire, Rule }
+import ./questionnaire { Questionnaire, Rule }
 
 // A question's bits, which are those in start..end.
 pub data Field { start: Size, end: Size } where start < end
@@ -48,13 +48,13 @@ pub fn Field.keep_only(self, group: Size, edit words: [u64]) {
   words[(@start + group) >> 6] |= bit(@start + group)
 }
 
-fn Field.fill(self, edit words: [u64]) {
+pub fn Field.fill(self, edit words: [u64]) {
   for word in @first_word()..=@last_word() { words[word] |= @mask(word) }
 }
 
 // One word of a rule. A rule only stores the words that its questions are in, and has no bits for
 // other questions, not even in `tops`.
-pub data Part { rule: Size, word: Size, forbidden: u64 = 0, escapes: u64 = 0, tops: u64 = 0 }
+pub data Part { word: Size, forbidden: u64 = 0, escapes: u64 = 0, tops: u64 = 0 }
 
 // How a rule stands, given the answers that are still possible.
 pub type Standing =
@@ -70,6 +70,7 @@ pub type Packed {
   pub readonly rule_count: Size,
   pub readonly rules_about: List<List<Size>>,  // For each question, the rules that mention it.
   question_at: List<Size>,                     // For each bit, the question that it belongs to.
+  tops: List<u64>,                             // The top bit of each field.
   parts: List<Part>,                           // Each rule's parts in turn, in order of word.
   first_part: List<Size>,                      // Where each rule starts, and where the last ends.
 }
@@ -86,13 +87,25 @@ pub fn Packed.new(questionnaire: Questionnaire) -> Packed {
   var parts = List<Part>(), first_part: List<Size> = [0]
   for at, rule in questionnaire.rules {
     for condition in rule.conditions { rules_about[condition.question].push(at) }
-    parts.append(pack_rule(at, rule, fields, groups))
+    parts.append(pack_rule(rule, fields, groups))
     first_part.push(parts.size)
   }
 
   word_count = question_at.size.ceil_div(64)
+  var tops = List.filled(word_count, u64(0))
+  for field in fields { tops[field.last_word()] |= bit(field.end - 1) }
   rule_count = questionnaire.rules.size
-  Packed { fields, groups, word_count, rule_count, rules_about, question_at, parts, first_part }
+  Packed {
+    fields,
+    groups,
+    word_count,
+    rule_count,
+    rules_about,
+    question_at,
+    tops,
+    parts,
+    first_part,
+  }
 }
 
 fn find_groups(questionnaire: Questionnaire) -> List<List<Size>> {
@@ -125,13 +138,13 @@ pub fn Packed.group_of(self, question: Size, answer: Size) -> Size {
   @groups[question].partition_point(first => first <= answer) - 1
 }
 
-fn pack_rule(position: Size, rule: Rule, fields: [Field], groups: [List<Size>]) -> List<Part> {
+fn pack_rule(rule: Rule, fields: [Field], groups: [List<Size>]) -> List<Part> {
   var parts = List<Part>()
   for condition in rule.conditions.sorted_by(each => each.question) {
     field = fields[condition.question]
     for group, answer in groups[condition.question] {
       at = field.start + group
-      if parts.last()?.word != at >> 6 { parts.push(Part { rule: position, word: at >> 6 }) }
+      if parts.last()?.word != at >> 6 { parts.push(Part { word: at >> 6 }) }
 
       edit part = parts[parts.size - 1]
       if condition.is_met_by[answer] { part.forbidden |= bit(at) } else { part.escapes |= bit(at) }
@@ -145,28 +158,13 @@ fn pack_rule(position: Size, rule: Rule, fields: [Field], groups: [List<Size>]) 
 // Returns a position's bit within its word.
 inline fn bit(at: Size) -> u64 { u64(1) << (at & 63) }
 
-// Returns the answers that are possible: the recorded one, or all of them if there isn't one or
-// the question is in `asked`.
-pub fn Packed.possible_answers(self, form: [Entry], asked: [Size]) -> List<u64> {
-  var possible = List.filled(@word_count, u64(0))
-  for question, field in @fields {
-    if form[question] is :answer(answer) {
-      at = field.start + @group_of(question, answer)
-      possible[at >> 6] |= bit(at)
-    } else {
-      field.fill(edit possible)
-    }
-  }
-
-  for question in asked { @fields[question].fill(edit possible) }
-  possible
-}
-
 // Returns the questions that have any of these answers, in order.
 pub fn Packed.questions_in(self, words: [u64]) -> List<Size> {
-  var questions = List<Size>()
-  for question, field in @fields {
-    if field.count(words) > 0 { questions.push(question) }
+  var questions = List<Size>(), carry: u64 = 0
+  for word, bits in words {
+    found = occupied_fields(bits, @tops[word], carry)
+    carry = found.carry
+    @add_questions(word, found.tops, edit questions)
   }
 
   questions
@@ -178,41 +176,33 @@ pub fn Packed.escaping_questions(self, rule: Size) -> List<Size> {
   for part in @parts_of(rule) {
     escaping = occupied_fields(part.escapes, part.tops, carry)
     carry = escaping.carry
-    var rest = escaping.tops
-    while rest != 0 {
-      questions.push(@question_at[64 * part.word + rest.trailing_zeros()])
-      rest &= rest - 1
-    }
+    @add_questions(part.word, escaping.tops, edit questions)
   }
 
   questions
+}
+
+inline fn Packed.add_questions(self, word: Size, tops: u64, edit questions: List<Size>) {
+  var rest = tops
+  while rest != 0 {
+    questions.push(@question_at[64 * word + rest.trailing_zeros()])
+    rest &= rest - 1
+  }
 }
 
 pub inline fn Packed.parts_of(self, rule: Size) -> [Part] {
   @parts[@first_part[rule]..@first_part[rule + 1]]
 }
 
-// Says for each rule whether it's kept. Nearly all are, and this finds that out sooner than
-// `standing` would, since it has no branch to mispredict. A rule's last part ends a field, so
-// nothing carries into the next rule.
-pub fn Packed.kept_rules(self, possible: [u64]) -> List<Bool> {
-  var is_kept = List.filled(@rule_count, false), carry: u64 = 0
-  for part in @parts {
-    meeting = occupied_fields(possible[part.word] & part.forbidden, part.tops, carry)
-    is_kept[part.rule] |= meeting.tops != part.tops
-    carry = meeting.carry
-  }
-
-  is_kept
-}
-
+// A question that has no bits in `possible` is taken to meet its condition. So the recorded answers
+// can be left out, if the rule is one that they all meet.
 pub inline fn Packed.standing(self, rule: Size, possible: [u64]) -> Standing {
   var meeting_carry: u64 = 0, escaping_carry: u64 = 0, standing = Standing.broken
   for part in @parts_of(rule) {
     meeting = occupied_fields(possible[part.word] & part.forbidden, part.tops, meeting_carry)
-    if meeting.tops != part.tops { return :kept }
-
     escaping = occupied_fields(possible[part.word] & part.escapes, part.tops, escaping_carry)
+    if escaping.tops & ~meeting.tops != 0 { return :kept }
+
     (meeting_carry, escaping_carry) = (meeting.carry, escaping.carry)
     if escaping.tops == 0 { continue }
 

@@ -42,7 +42,6 @@ test "a rule stands as the plain version says" (seed: u64) {
 
     expected = wide.rules.map(rule => plain_standing(rule, is_possible))
     expect List.filled_by(wide.rules.size, rule => packed.standing(rule, possible)) == expected
-    expect packed.kept_rules(possible) == expected.map(standing => standing is :kept)
   }
 }
 
@@ -53,13 +52,11 @@ test "a field's mask has just its own bits" (start: u8, extra: u8) {
   }
 }
 
-test "every answer is possible for a blank, and for a question that's asked again" {
-  var rules = "question a: 1..3\nquestion b: 1..60\nquestion c: 1..4\nforbid it: a = 2; c = 1, 3\n"
-  for answer in 1..60 by 2 { rules.add("forbid it: a = 2; b = {answer}\n") }
-  packed = Packed.new(rules_file.parse(rules))
-  expect packed.possible_answers([:answer(1), :answer(0), :answer(3)], []) == [0b1_010, 0b100]
-  expect packed.possible_answers([:blank, :answer(0), :answer(3)], [2])
-    == [(1 << 63) | 0b1_111, 0b111]
+test "a question that has no possible answers is taken to meet its condition" {
+  packed =
+    Packed.new(rules_file.parse("question a: 0..1\nquestion b: 0..1\nforbid it: a = 0; b = 0"))
+  expect [0b00_00, 0b11_00, 0b01_00, 0b10_00].map(bits => packed.standing(0, [u64(bits)]))
+    == [:broken, :hinges_on(1), :broken, :kept]
 }
 
 test "neighboring answers share a bit unless a rule tells them apart" {

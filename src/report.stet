@@ -1,6 +1,7 @@
 // Checks each form in turn, and words the results for the census team.
 import printf
-import ./checker { Checker, Reason }
+import ./checker { Checker, Reason, Workspace }
+import ./form { Form }
 import ./forms_file { Reader }
 import ./questionnaire { Questionnaire }
 
@@ -8,27 +9,30 @@ pub data Totals { consistent: Size = 0, to_revisit: Size = 0, not_checked: Size 
 
 // Prints what's wrong with each form as it's found. A consistent form is only counted.
 pub fn check_forms<E>(
+  questionnaire: Questionnaire,
   checker: Checker,
   edit forms: Reader,
   limit: Size,
   print: fn(Str) fails E,
 ) -> Totals {
-  var totals = Totals {}
+  var totals = Totals {}, workspace = Workspace.new(checker)
   while forms.next_row() is some(row) {
     match row {
       :misshapen(cells, expected) => {
         totals.not_checked += 1
         print(heading(forms, "not checked: it has {cells.with_noun("cell")}, not {expected}"))
       }
-      :form(form) => match checker.advise(form, limit) {
+      :form(entries) => match checker.advise(
+        Form.of(entries, checker.packed),
+        limit,
+        edit workspace,
+      ) {
         some(advice) if advice.asked.is_empty() => totals.consistent += 1
         some(advice) => {
           totals.to_revisit += 1
-          names = advice.asked.map(question => checker.questionnaire.questions[question].name)
+          names = advice.asked.map(question => questionnaire.questions[question].name)
           print(heading(forms, "ask again: {names.join("; ")}"))
-          for reason in checker.reasons(form, advice) {
-            print(explanation(reason, checker.questionnaire, forms))
-          }
+          for reason in advice.reasons { print(explanation(reason, questionnaire, forms)) }
         }
         none => {
           totals.to_revisit += 1

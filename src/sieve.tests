@@ -1,11 +1,12 @@
 import random
+import ./form { Form }
 import ./questionnaire { Entry }
 import ./rules_file
 import ./samples
 
 fn all_doubts(sieve: Sieve, packed: Packed, entries: [Entry]) -> Doubts {
   var doubts = Doubts.new(sieve)
-  sieve.find_all_doubts(samples.form_of(entries, packed).codes, edit doubts)
+  sieve.find_all_doubts(Form.of(entries, packed).codes, edit doubts)
   doubts
 }
 

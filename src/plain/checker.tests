@@ -5,9 +5,10 @@
 // answer. If not, trying it shows a new conflict, and the search goes round again.
 import ./completion { complete }
 import ./cover { smallest_cover }
+import ./mended { is_consistent, is_mended, keeps_others }
 import ./packed { Packed }
 import ./rules_file
-import ../questionnaire { Entry, Questionnaire, is_consistent, keeps_others }
+import ../questionnaire { Entry, Questionnaire }
 
 pub type Checker { pub readonly questionnaire: Questionnaire, packed: Packed }
 
@@ -32,7 +33,7 @@ pub fn Checker.advise(self, form: [Entry], limit: Size) -> Advice? {
   }
 
   advice = try search(@packed, form, limit)
-  if not @questionnaire.is_mended(form, advice.asked, advice.filled) {
+  if not is_mended(@questionnaire, form, advice.asked, advice.filled) {
     panic("the packed search disagrees with the plain rules")
   }
 
