@@ -127,6 +127,14 @@ fn add_conflict(
 // Returns questions, in order, whose answers no consistent form has all of, or none if the form can
 // be completed. It leaves the form's doubts in the workspace.
 fn Checker.find_conflict(self, codes: [Code], edit workspace: Workspace) -> List<Size>? {
-  @sieve.find_all_doubts(codes, edit workspace.doubts)
-  workspace.search.find_conflict(@packed, workspace.doubts.rules, workspace.doubts.open)
+  edit doubts = workspace.doubts
+  @sieve.find_doubts(codes, edit doubts)
+  if doubts.rules.is_empty() { return none }
+  conflict = try workspace.search.find_conflict(@packed, doubts.rules, doubts.open)
+  if not workspace.search.has_guessed { return conflict }
+
+  // What the sieve set aside can't affect a search until it guesses. After that it can change which
+  // conflict is found, and so which set is printed, and that shouldn't depend on a shortcut.
+  @sieve.find_all_doubts(codes, edit doubts)
+  workspace.search.find_conflict(@packed, doubts.rules, doubts.open)
 }

@@ -3,7 +3,11 @@
 // Each answer has a row of bits, for the rules that it escapes. A rule is *live* unless a recorded
 // answer escapes it. The rules are sorted by their last questions, and cut into windows of a
 // vector's width. Rules tend to be about nearby questions, so most need a row in just one window.
-import ./form { Code, code_of }
+//
+// A blank is *harmless* if one of its answers escapes all of its live rules. Those rules are set
+// aside too, since that answer keeps them whatever else is chosen. For most forms, none are left.
+import masks
+import ./form { Code, code_of, no_answer }
 import ./packed { Packed }
 import ./questionnaire { Questionnaire, Rule }
 
@@ -13,7 +17,7 @@ const no_bits: Bits = [0; 4]
 
 // A question's rows in one window. The row for a code is `first_row + code`, and the one before
 // those has the rules that mention the question.
-type Member { question: Size, window: Size, first_row: Size }
+type Member { question: Size, window: Size, first_row: Size, group_count: Size }
 
 // The questions in start..end have their first rows in this window, and `visitors` are earlier.
 type Window { rules: List<Size>, start: Size, end: Size, visitors: List<Member> = [] }
@@ -105,8 +109,9 @@ fn Sieve.add_window(
 
 // Gives a question its rows in the latest window.
 fn Sieve.add_member(edit self, question: Size, packed: Packed) -> Member {
-  member = Member { question, window: @windows.size - 1, first_row: @rows.size + 1 }
-  @rows.grow_by(2 + packed.groups[question].size, no_bits)
+  group_count = packed.groups[question].size
+  member = Member { question, window: @windows.size - 1, first_row: @rows.size + 1, group_count }
+  @rows.grow_by(2 + group_count, no_bits)
   @memberships[question].push(member)
   member
 }
@@ -131,10 +136,58 @@ pub simd fn Sieve.find_all_doubts(self, codes: [Code], edit doubts: Doubts) {
 
   doubts.open.clear()
   for question in 0..@memberships.size {
-    if codes[question] == form.no_answer { doubts.open.push(question) }
+    if codes[question] == no_answer { doubts.open.push(question) }
   }
 
-  @list_rules(@windows.size, edit doubts)
+  @list_rules(edit doubts)
+}
+
+// The same, but without the harmless blanks and their rules.
+pub simd fn Sieve.find_doubts(self, codes: [Code], edit doubts: Doubts) {
+  for at, window in @windows {
+    doubts.live[at] = without(first_bits(window.rules.size), @escaped(window, codes, window.end))
+  }
+
+  doubts.open.clear()
+  end = @first_rows.size
+  for start in 0..end by 64 {
+    block = codes[start..start + 64]
+    var blanks = masks.bitmask_x64(k => block[k] == no_answer) & low_bits(end - start)
+    while blanks != 0 {
+      question = start + blanks.trailing_zeros()
+      if not @set_aside_if_harmless(question, edit doubts.live) { doubts.open.push(question) }
+      blanks &= blanks - 1
+    }
+  }
+
+  var left = no_bits
+  for live in doubts.live {
+    for k in 0..4 { left[k] |= live[k] }
+  }
+
+  if is_empty(left) { doubts.rules.clear() } else { @list_rules(edit doubts) }
+}
+
+inline fn Sieve.set_aside_if_harmless(self, question: Size, edit live: [Bits]) -> Bool {
+  members = @memberships[question][..]
+  for group in 0..members[0].group_count {
+    var left = no_bits
+    for member in members {
+      mentioning = @rows[member.first_row - 1]
+      escaped = @rows[member.first_row + code_of(group)]
+      rules = live[member.window]
+      for k in 0..4 { left[k] |= rules[k] & mentioning[k] & ~escaped[k] }
+    }
+
+    if not is_empty(left) { continue }
+    for member in members {
+      live[member.window] = without(live[member.window], @rows[member.first_row - 1])
+    }
+
+    return true
+  }
+
+  false
 }
 
 // Returns the rules in a window that the answers before question `end` escape.
@@ -156,9 +209,9 @@ inline fn Sieve.escaped(self, window: Window, codes: [Code], end: Size) -> Bits 
   escaped
 }
 
-fn Sieve.list_rules(self, window_count: Size, edit doubts: Doubts) {
+fn Sieve.list_rules(self, edit doubts: Doubts) {
   doubts.rules.clear()
-  for at, window in @windows[..window_count] {
+  for at, window in @windows {
     for word in 0..4 {
       var rest = doubts.live[at][word]
       while rest != 0 {
@@ -173,11 +226,19 @@ fn Sieve.list_rules(self, window_count: Size, edit doubts: Doubts) {
 
 fn first_bits(count: Size) -> Bits {
   var bits = no_bits
-  for k in 0..4 {
-    if count > 64 * k { bits[k] = u64.max_value() >> max(64 * (k + 1) - count, 0) }
-  }
+  for k in 0..4 { bits[k] = low_bits(count - 64 * k) }
 
   bits
+}
+
+inline fn low_bits(count: Int) -> u64 {
+  if count <= 0 { 0 } else { u64.max_value() >> max(64 - count, 0) }
+}
+
+inline fn is_empty(bits: Bits) -> Bool {
+  var any: u64 = 0
+  for k in 0..4 { any |= bits[k] }
+  any == 0
 }
 
 inline fn without(bits: Bits, others: Bits) -> Bits {

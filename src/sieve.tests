@@ -42,3 +42,20 @@ test "one question's rules may fill several windows" {
   expect all_doubts(sieve, packed, [:answer(0), :blank, :blank]).rules == []
   expect all_doubts(sieve, packed, [:answer(1), :blank, :blank]).rules.size == 700
 }
+
+test "a blank is set aside with its rules just if one answer would keep them all" {
+  questionnaire = rules_file.parse("""
+    question age: child, adult
+    question relation: head, spouse
+    question married: no, yes
+    forbid a child isn't married: age = child; married = yes
+    forbid a spouse is married: relation = spouse; married = no
+    """)
+  packed = Packed.new(questionnaire)
+  sieve = Sieve.new(questionnaire, packed)
+  var doubts = Doubts.new(sieve)
+  sieve.find_doubts(Form.of([:answer(0), :answer(0), :blank], packed).codes, edit doubts)
+  expect doubts.rules == [] and doubts.open == []
+  sieve.find_doubts(Form.of([:answer(0), :answer(1), :blank], packed).codes, edit doubts)
+  expect doubts.rules == [0, 1] and doubts.open == [2]
+}
