@@ -5,6 +5,7 @@
 // answer. If not, trying it shows a new conflict, and the search goes round again.
 import ./completion { Search }
 import ./cover { smallest_cover }
+import ./effort { Effort }
 import ./form { Code, Form, no_answer }
 import ./packed { Packed }
 import ./questionnaire { Questionnaire }
@@ -16,16 +17,20 @@ pub type Checker { pub readonly packed: Packed, sieve: Sieve }
 pub fn Checker.new(questionnaire: Questionnaire) -> Checker? {
   packed = Packed.new(questionnaire)
   checker = Checker { sieve: Sieve.new(questionnaire, packed), packed }
-  var workspace = Workspace.new(checker)
+  var workspace = Workspace.new(checker, Effort.unlimited())
   blank = Form.blank(questionnaire.questions.size)
-  if checker.find_conflict(blank.codes, edit workspace) is none { checker } else { none }
+  conflict = checker.find_conflict(blank.codes, 0, edit workspace) catch _ {
+    panic("the effort is unlimited")
+  }
+
+  if conflict is none { checker } else { none }
 }
 
 // Memory that's reused from form to form. No result depends on what's left in it.
-pub type Workspace { doubts: Doubts, search: Search }
+pub type Workspace { doubts: Doubts, search: Search, effort: Effort }
 
-pub fn Workspace.new(checker: Checker) -> Workspace {
-  Workspace { doubts: Doubts.new(checker.sieve), search: Search.new(checker.packed) }
+pub fn Workspace.new(checker: Checker, effort: Effort) -> Workspace {
+  Workspace { doubts: Doubts.new(checker.sieve), search: Search.new(checker.packed), effort }
 }
 
 // `asked` is in order, and is empty if the form is consistent. The `reasons` are the form's
@@ -39,12 +44,13 @@ pub data Reason { kind: ReasonKind, questions: List<Size> }
 // An implied conflict breaks one rule or another, whatever answers the other questions have.
 pub type ReasonKind = unlisted | broken_rule(Size) | implied
 
-// Returns none if the form needs more than `limit` questions asked again.
+// Returns none if the form needs more than `limit` questions asked again. It fails if the workspace
+// runs out of effort.
 pub fn Checker.advise(self, form: Form, limit: Size, edit workspace: Workspace) -> Advice? {
   if form.unlisted.size > limit { return none }
 
   var reasons = form.unlisted.map(question => Reason { kind: :unlisted, questions: [question] })
-  first_conflict = @find_conflict(form.codes, edit workspace)
+  first_conflict = @find_conflict(form.codes, form.used, edit workspace)
     else return Advice { asked: form.unlisted, reasons }
 
   for rule in workspace.search.broken_rules(
@@ -104,7 +110,7 @@ fn Checker.mend(
   var codes = copy form.codes
   loop {
     for question in asked { codes[question] = no_answer }
-    conflict = @find_conflict(codes, edit workspace) else break
+    conflict = @find_conflict(codes, form.used, edit workspace) else break
     add_conflict(conflict, edit asked, edit conflicts)
   }
 
@@ -126,15 +132,21 @@ fn add_conflict(
 
 // Returns questions, in order, whose answers no consistent form has all of, or none if the form can
 // be completed. It leaves the form's doubts in the workspace.
-fn Checker.find_conflict(self, codes: [Code], edit workspace: Workspace) -> List<Size>? {
+fn Checker.find_conflict(
+  self,
+  codes: [Code],
+  used: Size,
+  edit workspace: Workspace,
+) -> List<Size>? {
   edit doubts = workspace.doubts
-  @sieve.find_doubts(codes, edit doubts)
+  @sieve.find_doubts(codes, used, edit doubts)
   if doubts.rules.is_empty() { return none }
-  conflict = try workspace.search.find_conflict(@packed, doubts.rules, doubts.open)
+  conflict =
+    try workspace.search.find_conflict(@packed, doubts.rules, doubts.open, edit workspace.effort)
   if not workspace.search.has_guessed { return conflict }
 
   // What the sieve set aside can't affect a search until it guesses. After that it can change which
   // conflict is found, and so which set is printed, and that shouldn't depend on a shortcut.
   @sieve.find_all_doubts(codes, edit doubts)
-  workspace.search.find_conflict(@packed, doubts.rules, doubts.open)
+  workspace.search.find_conflict(@packed, doubts.rules, doubts.open, edit workspace.effort)
 }

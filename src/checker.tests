@@ -10,7 +10,7 @@ fn checker_for(rules: Str) -> Checker {
 }
 
 fn Checker.advice_within(self, entries: [Entry], limit: Size) -> Advice? {
-  var workspace = Workspace.new(self)
+  var workspace = Workspace.new(self, Effort.unlimited())
   @advise(Form.of(entries, @packed), limit, edit workspace)
 }
 
@@ -117,7 +117,7 @@ fn expect_plain_advice(questionnaire: Questionnaire, forms: [List<Entry>], limit
   expect (Checker.new(questionnaire) is none) == (plain_checker is none)
   expected = plain_checker else return
   checker = Checker.new(questionnaire) else return
-  var workspace = Workspace.new(checker)
+  var workspace = Workspace.new(checker, Effort.unlimited())
   for entries in forms {
     advice = checker.advise(Form.of(entries, checker.packed), limit, edit workspace)
     expect advice.map(found => "{found.asked} {found.reasons}")

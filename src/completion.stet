@@ -6,7 +6,8 @@
 // a set of `escapes`: answers that aren't possible now, one of which every consistent form has.
 // It stops at the latest guess that ruled one of them out, so it doesn't retry unrelated guesses.
 // If there's no such guess, only the recorded answers stand in the way.
-import ./packed { Field, Packed }
+import ./effort { Effort }
+import ./packed { Field, Packed, bit }
 
 // A step rules out some of one question's answers.
 type Step { question: Size, cause: Cause }
@@ -20,7 +21,7 @@ pub type Search {
   pub readonly has_guessed: Bool = false,  // Whether the latest search had to guess.
   possible: List<u64>,                     // Only the open questions have bits here.
   escapes: List<u64>,
-  is_given: List<Bool>,  // For each rule, whether it's one of those to keep.
+  given: List<u64>,  // A bit for each of the rules to keep.
   steps: List<Step> = [],
   saved: List<u64> = [],  // For each step, the words of its field as they were before it.
   followed: Size = 0,     // How many of the steps have had their questions' rules applied since.
@@ -29,19 +30,29 @@ pub type Search {
 
 pub fn Search.new(packed: Packed) -> Search {
   words = List.filled(packed.word_count, u64(0))
-  Search { possible: words, escapes: words, is_given: List.filled(packed.rule_count, false) }
+  Search {
+    possible: words,
+    escapes: words,
+    given: List.filled(packed.rule_count.ceil_div(64), u64(0)),
+  }
 }
 
 // Returns none if the `open` questions can be answered so as to keep the `rules`, even though every
 // other question meets its conditions in them. Otherwise it returns a conflict: some of those other
 // questions, in order, one of which would have to change. It's empty if that wouldn't help either.
 // `rules` and `open` are in order.
-pub fn Search.find_conflict(edit self, packed: Packed, rules: [Size], open: [Size]) -> List<Size>? {
+pub fn Search.find_conflict(
+  edit self,
+  packed: Packed,
+  rules: [Size],
+  open: [Size],
+  edit effort: Effort,
+) -> List<Size>? {
+  effort.spend(rules.size + open.size + packed.word_count)
   @begin(packed, open)
-  for rule in rules { @is_given[rule] = true }
-  is_completed = @complete(packed, rules, open)
-  for rule in rules { @is_given[rule] = false }
-  if is_completed { none } else { packed.questions_in(@escapes) }
+  @given.fill(0)
+  for rule in rules { @given[rule >> 6] |= bit(rule) }
+  if @complete(packed, rules, open, edit effort) { none } else { packed.questions_in(@escapes) }
 }
 
 // Returns those of the `rules` that no open question can escape.
@@ -58,10 +69,16 @@ fn Search.begin(edit self, packed: Packed, open: [Size]) {
   (@has_guessed, @followed, @settled) = (false, 0, 0)
 }
 
-fn Search.complete(edit self, packed: Packed, rules: [Size], open: [Size]) -> Bool {
+fn Search.complete(
+  edit self,
+  packed: Packed,
+  rules: [Size],
+  open: [Size],
+  edit effort: Effort,
+) -> Bool {
   var broken = @apply_all(packed, rules)
   loop {
-    if (broken else @follow_steps(packed)) is some(rule) {
+    if (broken else @follow_steps(packed, edit effort)) is some(rule) {
       @escapes.fill(0)
       for part in packed.parts_of(rule) { @escapes[part.word] = part.escapes }
       if not @revise_guess(packed) { return false }
@@ -82,12 +99,13 @@ fn Search.apply_all(edit self, packed: Packed, rules: [Size]) -> Size? {
 }
 
 // Applies the rules that the latest steps affect, until there are no new steps or one is broken.
-fn Search.follow_steps(edit self, packed: Packed) -> Size? {
+fn Search.follow_steps(edit self, packed: Packed, edit effort: Effort) -> Size? {
   while @followed < @steps.size {
     question = @steps[@followed].question
     @followed += 1
+    effort.spend(packed.rules_about[question].size)
     for rule in packed.rules_about[question] {
-      if @is_given[rule] and not @apply(packed, rule) { return rule }
+      if @given[rule >> 6] & bit(rule) != 0 and not @apply(packed, rule) { return rule }
     }
   }
 

@@ -17,7 +17,8 @@ fn complete(questionnaire: Questionnaire, entries: [Entry], asked: [Size]) -> Ou
   var search = Search.new(packed)
   for question in asked { codes[question] = no_answer }
   sieve.find_all_doubts(codes, edit doubts)
-  if search.find_conflict(packed, doubts.rules, doubts.open) is some(questions) {
+  var effort = Effort.unlimited()
+  if search.find_conflict(packed, doubts.rules, doubts.open, edit effort) is some(questions) {
     return :conflict(questions)
   }
 

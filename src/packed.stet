@@ -156,7 +156,7 @@ fn pack_rule(rule: Rule, fields: [Field], groups: [List<Size>]) -> List<Part> {
 }
 
 // Returns a position's bit within its word.
-inline fn bit(at: Size) -> u64 { u64(1) << (at & 63) }
+pub inline fn bit(at: Size) -> u64 { u64(1) << (at & 63) }
 
 // Returns the questions that have any of these answers, in order.
 pub fn Packed.questions_in(self, words: [u64]) -> List<Size> {
@@ -188,6 +188,11 @@ inline fn Packed.add_questions(self, word: Size, tops: u64, edit questions: List
     questions.push(@question_at[64 * word + rest.trailing_zeros()])
     rest &= rest - 1
   }
+}
+
+pub fn Packed.last_question(self, rule: Size) -> Size {
+  last = @parts[@first_part[rule + 1] - 1]
+  @question_at[64 * last.word + last.tops.bit_width() - 1]
 }
 
 pub inline fn Packed.parts_of(self, rule: Size) -> [Part] {

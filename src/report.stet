@@ -1,6 +1,7 @@
 // Checks each form in turn, and words the results for the census team.
 import printf
 import ./checker { Checker, Reason, Workspace }
+import ./effort { Effort }
 import ./form { Form }
 import ./forms_file { Reader }
 import ./questionnaire { Questionnaire }
@@ -15,7 +16,7 @@ pub fn check_forms<E>(
   limit: Size,
   print: fn(Str) fails E,
 ) -> Totals {
-  var totals = Totals {}, workspace = Workspace.new(checker)
+  var totals = Totals {}, workspace = Workspace.new(checker, Effort.unlimited())
   while forms.next_row() is some(row) {
     match row {
       :misshapen(cells, expected) => {
@@ -26,7 +27,9 @@ pub fn check_forms<E>(
         Form.of(entries, checker.packed),
         limit,
         edit workspace,
-      ) {
+      ) catch _ {
+        panic("the effort is unlimited")
+      } {
         some(advice) if advice.asked.is_empty() => totals.consistent += 1
         some(advice) => {
           totals.to_revisit += 1

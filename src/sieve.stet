@@ -9,7 +9,8 @@
 import masks
 import ./form { Code, code_of, no_answer }
 import ./packed { Packed }
-import ./questionnaire { Questionnaire, Rule }
+import ./questionnaire { Questionnaire }
+import ./tails { find_tails }
 
 const window_size = 256
 type Bits = [u64; 4]
@@ -20,9 +21,14 @@ const no_bits: Bits = [0; 4]
 type Member { question: Size, window: Size, first_row: Size, group_count: Size }
 
 // The questions in start..end have their first rows in this window, and `visitors` are earlier.
-type Window { rules: List<Size>, start: Size, end: Size, visitors: List<Member> = [] }
+type Window { rules: List<Size>, all: Bits, start: Size, end: Size, visitors: List<Member> = [] }
+
+// What's left when a blank tail is set aside: the questions before `end`, the rules in some whole
+// windows, and `more` rules from the next.
+type Reach { end: Size, whole_windows: Size, more: Bits }
 
 pub type Sieve {
+  reaches: List<Reach> = [],  // For each count of questions that a form may use.
   windows: List<Window> = [],
   rows: List<Bits> = [],
   first_rows: List<u32> = [],            // For each question, its first row in its first window.
@@ -30,7 +36,7 @@ pub type Sieve {
 }
 
 pub fn Sieve.new(questionnaire: Questionnaire, packed: Packed) -> Sieve {
-  lasts = questionnaire.rules.map(rule => last_question(rule))
+  lasts = List.filled_by(packed.rule_count, rule => packed.last_question(rule))
   var order: List<Size> = List.filled_by(lasts.size, rule => rule)
   order.sort_by_int(rule => lasts[rule])
 
@@ -43,11 +49,25 @@ pub fn Sieve.new(questionnaire: Questionnaire, packed: Packed) -> Sieve {
     from = to
   }
 
+  sieve.add_reaches(packed)
   sieve
 }
 
-fn last_question(rule: Rule) -> Size {
-  rule.conditions.max_by(each => each.question)?.question else panic("a rule has a condition")
+// Works out the reach of a form that uses no questions, of one that uses the first, and so on.
+fn Sieve.add_reaches(edit self, packed: Packed) {
+  var window = 0, kept = 0
+  for end in find_tails(packed) {
+    // Pass over the rules that end before this tail.
+    while window < @windows.size {
+      rules = @windows[window].rules[..]
+      while kept < rules.size and packed.last_question(rules[kept]) < end { kept += 1 }
+      if kept < rules.size { break }
+      (window, kept) = (window + 1, 0)
+    }
+
+    reach = Reach { end: min(end, @first_rows.size), whole_windows: window, more: first_bits(kept) }
+    @reaches.grow_to(end + 1, reach)
+  }
 }
 
 // For each place where `order` could be cut, counts the questions that have rules on both sides.
@@ -83,7 +103,7 @@ fn Sieve.add_window(
   packed: Packed,
 ) {
   start = @first_rows.size
-  @windows.push(Window { rules, start, end })
+  @windows.push(Window { rules, all: first_bits(rules.size), start, end })
   for question in start..end {
     @first_rows.push(u32(@add_member(question, packed).first_row))
   }
@@ -131,7 +151,7 @@ pub fn Doubts.new(sieve: Sieve) -> Doubts {
 // Finds every live rule, and every question that has no answer.
 pub simd fn Sieve.find_all_doubts(self, codes: [Code], edit doubts: Doubts) {
   for at, window in @windows {
-    doubts.live[at] = without(first_bits(window.rules.size), @escaped(window, codes, window.end))
+    doubts.live[at] = without(window.all, @escaped(window, codes, window.end))
   }
 
   doubts.open.clear()
@@ -142,14 +162,21 @@ pub simd fn Sieve.find_all_doubts(self, codes: [Code], edit doubts: Doubts) {
   @list_rules(edit doubts)
 }
 
-// The same, but without the harmless blanks and their rules.
-pub simd fn Sieve.find_doubts(self, codes: [Code], edit doubts: Doubts) {
+// The same, but without a blank tail, the harmless blanks, and their rules. The questions from
+// `used` on have no answer.
+pub simd fn Sieve.find_doubts(self, codes: [Code], used: Size, edit doubts: Doubts) {
+  Reach { end, whole_windows, more } = @reaches[used]
   for at, window in @windows {
-    doubts.live[at] = without(first_bits(window.rules.size), @escaped(window, codes, window.end))
+    doubts.live[at] = if at < whole_windows {
+      without(window.all, @escaped(window, codes, window.end))
+    } else if at == whole_windows and not is_empty(more) {
+      without(more, @escaped(window, codes, end))
+    } else {
+      no_bits
+    }
   }
 
   doubts.open.clear()
-  end = @first_rows.size
   for start in 0..end by 64 {
     block = codes[start..start + 64]
     var blanks = masks.bitmask_x64(k => block[k] == no_answer) & low_bits(end - start)

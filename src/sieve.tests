@@ -54,8 +54,8 @@ test "a blank is set aside with its rules just if one answer would keep them all
   packed = Packed.new(questionnaire)
   sieve = Sieve.new(questionnaire, packed)
   var doubts = Doubts.new(sieve)
-  sieve.find_doubts(Form.of([:answer(0), :answer(0), :blank], packed).codes, edit doubts)
+  sieve.find_doubts(Form.of([:answer(0), :answer(0), :blank], packed).codes, 2, edit doubts)
   expect doubts.rules == [] and doubts.open == []
-  sieve.find_doubts(Form.of([:answer(0), :answer(1), :blank], packed).codes, edit doubts)
+  sieve.find_doubts(Form.of([:answer(0), :answer(1), :blank], packed).codes, 2, edit doubts)
   expect doubts.rules == [0, 1] and doubts.open == [2]
 }

@@ -1,0 +1,44 @@
+// Finds the questionnaire's tails. A *tail* is all the questions from some one on, if they can be
+// answered so as to keep every rule that mentions them, whatever the earlier answers are.
+//
+// A household's form has places for more people than most have. If the places that it leaves blank
+// are a tail, then they and their rules can be ignored.
+import ./completion { Search }
+import ./effort { Effort }
+import ./packed { Packed }
+
+// Missing a tail only costs time, so it isn't worth more than this for each question and rule.
+const effort_per_item = 100
+
+// Returns where each tail starts, in order. The last is the empty one, after every question.
+pub fn find_tails(packed: Packed) -> List<Size> {
+  var starts: List<Size> = [packed.fields.size]
+  add_longer_tails(packed, edit starts) catch _ {}
+  starts.reverse()
+  starts
+}
+
+// A tail has already kept its rules, so a longer one only has to keep those that end before it.
+fn add_longer_tails(packed: Packed, edit starts: List<Size>) {
+  var search = Search.new(packed), rules = List<Size>(), open = List<Size>()
+  var effort = Effort.of(effort_per_item * (packed.fields.size + packed.rule_count))
+  var latest_to_try = packed.fields.size
+  for start in reverse 0..packed.fields.size {
+    effort.spend(open.size)
+    open.insert(0, start)
+    for rule in packed.rules_about[start] {
+      if packed.last_question(rule) == start { rules.push(rule) }
+    }
+
+    if start > latest_to_try { continue }
+    rules.sort()
+    if search.find_conflict(packed, rules, open, edit effort) is some(conflict) {
+      // The next tail has to have one of the conflict's questions.
+      latest_to_try = conflict.last() else return
+    } else {
+      starts.push(start)
+      rules.clear()
+      open.clear()
+    }
+  }
+}
