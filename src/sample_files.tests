@@ -40,7 +40,7 @@ const stems: List<Text> = [
   "an answer that is longer than a whole block of the sixty-four bytes ",
 ]
 
-fn random_answers(edit rng: Rng, count: Size) -> List<Text> {
+pub fn random_answers(edit rng: Rng, count: Size) -> List<Text> {
   stem = stems[rng.below(stems.size)]
   is_mixed = rng.chance(0.3)
   List.filled_by(count, at => "{if is_mixed { stems[rng.below(stems.size)] } else { stem }}{at}")

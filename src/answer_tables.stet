@@ -1,0 +1,113 @@
+// Hash tables from the text of a cell to its code, laid out so that many cells can be looked up at
+// once. A slot is two words, which hold both an answer and its code.
+import ./form { Code, code_of, no_answer }
+
+// The bytes of a short cell, each XORed with the separator, and then zeros. So no byte of the cell
+// is zero, and the key of an empty cell is the same as an empty slot.
+pub data Key { low: u64, high: u64 }
+
+const max_key_size = 14
+pub const code_shift = 48  // A slot has its code above its key.
+pub const key_bits: u64 = (1 << code_shift) - 1
+
+// Where a question's slots are, and how a key picks one. The default is a table with no answers.
+pub data Hash { multiplier: u32 = 0, shift: u32 = 31, first_slot: u32 = 0 }
+
+pub inline fn fold(low: u64, high: u64) -> u32 {
+  sum = low +% high
+  u32.wrap(sum) +% u32.wrap(sum >> 29)
+}
+
+pub inline fn home_slot(folded: u32, multiplier: u32, shift: u32) -> u32 {
+  (folded *% multiplier) >> (shift & 31)
+}
+
+// An answer whose home slot is taken is in the next free one. `others` has those that fit no slot.
+pub type Table { pub readonly hash: Hash, others: Map<Text, Code> }
+
+pub type Tables { pub readonly separator: u8, pub readonly words: List<u64> }
+
+pub fn Tables.new(separator: u8) -> Tables { Tables { separator, words: [0, 0] } }
+
+// `groups` has the first answer of each group.
+pub fn Tables.add(edit self, answers: [Text], groups: [Size]) -> Table {
+  var slots = List<Key>(), folded = List<u32>(), others = Map<Text, Code>(), group = 0
+  for at, answer in answers {
+    if groups.get(group + 1) == at { group += 1 }
+    code = code_of(group)
+    if @key_of(answer) is some(key) and code <= u16.max_value() {
+      slots.push(Key { low: key.low, high: key.high | (u64(code) << code_shift) })
+      folded.push(fold(key.low, key.high))
+    } else {
+      others[answer] = code
+    }
+  }
+
+  hash = Hash { ..choose_hash(folded), first_slot: u32(@words.size / 2) }
+  @words.grow_by(2 * hash.slot_count(), 0)
+  for at, slot in slots {
+    var free = Int(home_slot(folded[at], hash.multiplier, hash.shift))
+    while free == 0 or @words[hash.word_of(free)] != 0 { free = hash.next_slot(free) }
+    @words[hash.word_of(free)] = slot.low
+    @words[hash.word_of(free) + 1] = slot.high
+  }
+
+  Table { hash, others }
+}
+
+fn Hash.slot_count(self) -> Int { 1 << (32 - Int(@shift)) }
+fn Hash.word_of(self, slot: Int) -> Int { 2 * (Int(@first_slot) + slot) }
+fn Hash.next_slot(self, slot: Int) -> Int { (slot + 1) & (@slot_count() - 1) }
+
+// Looks for a hash that gives each key a slot of its own, in as small a table as it can. With many
+// keys that's hopeless, and it settles for a table that's at most half full.
+fn choose_hash(folded: [u32]) -> Hash {
+  fewest_bits = u64(2 * folded.size + 1).bit_width()
+  var multiplier: u32 = 0x9e37_79b1
+  for bits in fewest_bits..if folded.size <= 256 { fewest_bits + 4 } else { 0 } {
+    shift = u32(32 - bits)
+    var taken_in_try = List.filled(1 << bits, 0)
+    for attempt in 1..=64 {
+      multiplier = (multiplier *% 1_664_525 +% 1_013_904_222) | 1
+      taken_in_try[0] = attempt  // This is an empty cell's slot.
+      is_perfect = folded.all(key => {
+        replace(edit taken_in_try[home_slot(key, multiplier, shift)], attempt) != attempt
+      })
+
+      if is_perfect { return Hash { multiplier, shift } }
+    }
+  }
+
+  Hash { multiplier: 0x9e37_79b1, shift: u32(32 - fewest_bits) }
+}
+
+// Returns none if the cell isn't exactly one of the table's answers, and isn't empty either.
+pub fn Tables.find(self, table: Table, cell: [u8]) -> Code? {
+  if cell.is_empty() { return no_answer }
+
+  if @key_of(cell) is some(key) {
+    hash = table.hash
+    var slot = Int(home_slot(fold(key.low, key.high), hash.multiplier, hash.shift))
+    loop {
+      (low, high) = (@words[hash.word_of(slot)], @words[hash.word_of(slot) + 1])
+      if low == key.low and high & key_bits == key.high { return Code(high >> code_shift) }
+      if low == 0 and slot != 0 { break }
+      slot = hash.next_slot(slot)
+    }
+  }
+
+  try table.others.get(try cell.utf8())
+}
+
+fn Tables.key_of(self, cell: [u8]) -> Key? {
+  if cell.size > max_key_size { return none }
+
+  var low: u64 = 0, high: u64 = 0
+  for at, byte in cell {
+    if byte == @separator { return none }
+    shifted = u64(byte ^ @separator) << (8 * (at & 7))
+    if at < 8 { low |= shifted } else { high |= shifted }
+  }
+
+  Key { low, high }
+}
