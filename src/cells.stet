@@ -1,0 +1,220 @@
+// Splits a simple row of CSV, and looks up its cells sixteen at a time. A simple row ends in LF or
+// CR LF, and has no other CR and no quote.
+//
+// It finds the separators in each block of 64 bytes, copies the 16 bytes after each, and then works
+// on the copies in vectors. So no branch depends on how long a cell is, or on what's in it.
+import masks
+import ./answer_tables { Hash, Key, Tables, code_shift, fold, home_slot, key_bits }
+import ./form { Code, no_answer }
+
+const block_size = 64
+const lanes = 16
+
+// A row's text has to be followed by `stopper`, and then by any bytes up to this many in all.
+pub const padding = block_size + 32
+pub const stopper: u8 = '"'
+
+// This many cells are copied from each block without counting them. Most blocks have fewer.
+const usual_cells = 18
+
+// The hashes of sixteen columns.
+pub type Hashes { multipliers: [u32; lanes], shifts: [u32; lanes], first_slots: [u32; lanes] }
+
+pub fn in_lanes(columns: [Hash]) -> List<Hashes> {
+  columns.chunks(lanes).map(chunk => {
+    var hashes = Hashes { multipliers: [0; lanes], shifts: [0; lanes], first_slots: [0; lanes] }
+    for k, hash in chunk {
+      hashes.multipliers[k] = hash.multiplier
+      hashes.shifts[k] = hash.shift
+      hashes.first_slots[k] = hash.first_slot
+    }
+
+    hashes
+  })
+}
+
+// `cells_before` counts the separators in the row's earlier blocks.
+type Block { separators: u64, cells_before: Size }
+
+// The keys of sixteen cells, and the words of their home slots.
+type Keys { lows: [u64; lanes], highs: [u64; lanes], words: [u32; lanes] }
+
+// The latest row. A cell that isn't in its home slot is among the `missed`, with no answer.
+pub type Cells {
+  pub codes: List<Code>,
+  pub readonly missed: List<Size> = [],
+  pub readonly used: Size = 0,  // The cells from this one on are empty.
+  count: Size,
+  text_size: Size = 0,
+  blocks: List<Block> = [],
+  starts: List<[u64; 2]>,  // The first 16 bytes of each cell.
+  keys: List<Keys>,
+}
+
+pub fn Cells.new(count: Size) -> Cells {
+  Cells {
+    codes: List.filled(count.round_up(lanes), no_answer),
+    count,
+    starts: List.filled(count + 2 * block_size, [0, 0]),
+    keys: List.filled(count.ceil_div(lanes), Keys {
+      lows: [0; lanes],
+      highs: [0; lanes],
+      words: [0; lanes],
+    }),
+  }
+}
+
+// Reads the row at the start of `text`, and returns its size with its line ending. Returns none if
+// it isn't simple, is a blank line, or has the wrong number of cells.
+pub simd fn Cells.read(edit self, text: [u8], tables: Tables, hashes: [Hashes]) -> Size? {
+  last_filled = try @find_separators(text, tables.separator)
+  ending = if text[@text_size] == '\r' { 2 } else { 1 }
+  if @text_size == 0 or text[@text_size + ending - 1] != '\n' { return none }
+
+  used_before = @used
+  @copy_starts(text, last_filled)
+  @make_keys(tables.separator, hashes)
+  @look_up(tables.words)
+  for at in @used.round_up(lanes)..used_before by lanes { @codes[at..at + lanes].fill(no_answer) }
+  @text_size + ending
+}
+
+// Scans as far as a line break or a quote. If that has the right number of cells, it returns the
+// offset of the last byte that's in one, or 0 if they're all empty.
+inline fn Cells.find_separators(edit self, text: [u8], separator: u8) -> Size? {
+  @blocks.clear()
+  var at: Size = 0, cells_before: Size = 0, filled_at: Size = 0, filled: u64 = 1
+  loop {
+    block = text[at..at + block_size]
+    stops = masks.bitmask_x64(k => (block[k] == '\n') | (block[k] == '\r') | (block[k] == stopper))
+    in_row = (stops -% 1) & ~stops
+    separators = masks.bitmask_x64(k => block[k] == separator) & in_row
+    @blocks.push(Block { separators, cells_before })
+    cells_before += separators.count_ones()
+    others = in_row & ~separators
+    filled_at = if others != 0 { at } else { filled_at }
+    filled = if others != 0 { others } else { filled }
+    if stops != 0 {
+      @text_size = at + stops.trailing_zeros()
+      return if cells_before + 1 == @count { filled_at + filled.bit_width() - 1 } else { none }
+    }
+
+    at += block_size
+  }
+}
+
+// Copies the start of each cell, as far as the one that has the byte at `last_filled`.
+inline fn Cells.copy_starts(edit self, text: [u8], last_filled: Size) {
+  for half in 0..2 { @starts[0][half] = text.load_le64(8 * half) }
+
+  last_block = last_filled >> 6
+  before_last = (u64(1) << (last_filled & 63)) - 1
+  var used: Size = 1
+  for at, block in @blocks[..last_block + 1] {
+    bytes = text[block_size * at..][..padding]
+    edit starts = @starts[used..][..2 * block_size]
+    var rest = block.separators & if at == last_block { before_last } else { u64.max_value() }
+    used += rest.count_ones()
+    for cell in 0..usual_cells { copy_next(bytes, edit rest, edit starts[cell]) }
+
+    var copied = usual_cells
+    while rest != 0 {
+      edit more = starts[copied..copied + 8]
+      for cell in 0..8 { copy_next(bytes, edit rest, edit more[cell]) }
+      copied += 8
+    }
+  }
+
+  @used = used
+}
+
+// Copies what follows the first of the separators, and drops that one. If there are none, it copies
+// something that's never used.
+inline fn copy_next(bytes: [u8], edit separators: u64, edit start: [u64; 2]) {
+  at = separators.trailing_zeros() + 1
+  for half in 0..2 { start[half] = bytes.load_le64(at + 8 * half) }
+  separators &= separators -% 1
+}
+
+const each_byte: u64 = 0x0101_0101_0101_0101
+
+// The key of a long cell has more bytes than any slot's, and the key of the row's last cell has its
+// line break, so they're both missed.
+inline fn Cells.make_keys(edit self, separator: u8, hashes: [Hashes]) {
+  separators = each_byte *% u64(separator)
+  for at, edit keys in @keys[..@used.ceil_div(lanes)] {
+    starts = @starts[lanes * at..][..lanes]
+    var lows = [u64(0); lanes], highs = [u64(0); lanes], folded = [u32(0); lanes]
+    for k in 0..lanes {
+      (low, high) = (starts[k][0] ^ separators, starts[k][1] ^ separators)
+      (low_zeros, high_zeros) = (zero_bytes(low), zero_bytes(high))
+      lows[k] = low & (low_zeros ^ (low_zeros -% 1))
+      highs[k] = if low_zeros == 0 { high & (high_zeros ^ (high_zeros -% 1)) } else { 0 }
+    }
+
+    for k in 0..lanes { folded[k] = fold(lows[k], highs[k]) }
+    for k in 0..lanes { keys.lows[k] = lows[k] }
+    for k in 0..lanes { keys.highs[k] = highs[k] }
+    hash = hashes[at]
+    for k in 0..lanes {
+      folded[k] = home_slot(folded[k], hash.multipliers[k], hash.shifts[k]) +% hash.first_slots[k]
+    }
+
+    for k in 0..lanes { keys.words[k] = folded[k] <<% 1 }
+  }
+}
+
+// The lowest bit of the result is the top bit of the word's first zero byte.
+inline fn zero_bytes(word: u64) -> u64 { (word -% each_byte) & ~word & (each_byte << 7) }
+
+inline fn Cells.look_up(edit self, words: [u64]) {
+  @missed.clear()
+  for at, keys in @keys[..@used.ceil_div(lanes)] {
+    var slots = [[u64(0); 2]; lanes]
+    for k in 0..lanes {
+      slot = words[Int(keys.words[k])..][..2]
+      for half in 0..2 { slots[k][half] = slot[half] }
+    }
+
+    // A code has 16 bits, so the next bit up can say that the cell was missed.
+    var found = [u32(0); lanes]
+    for k in 0..lanes {
+      difference = (slots[k][0] ^ keys.lows[k]) | ((slots[k][1] & key_bits) ^ keys.highs[k])
+      found[k] = if difference == 0 { u32(slots[k][1] >> code_shift) } else { 1 << 16 }
+    }
+
+    used_lanes = u32(min(@used - lanes * at, lanes))
+    for k in 0..lanes {
+      found[k] = if u32(k) < used_lanes { found[k] } else { no_answer }
+    }
+
+    edit codes = @codes[lanes * at..][..lanes]
+    for k in 0..lanes { codes[k] = found[k] & 0xffff }
+
+    var missed = masks.bitmask_x16(k => found[k] > 0xffff)
+    while missed != 0 {
+      @missed.push(lanes * at + missed.trailing_zeros())
+      missed &= missed - 1
+    }
+  }
+}
+
+// Returns a cell of the latest row, given the same text as `read` was.
+pub inline fn Cells.cell(self, text: [u8], column: Size) -> [u8] {
+  from text
+
+  start = if column == 0 { 0 } else { @separator_after(column - 1) + 1 }
+  end = if column + 1 == @count { @text_size } else { @separator_after(column) }
+  text[start..end]
+}
+
+inline fn Cells.separator_after(self, column: Size) -> Size {
+  var at = 0
+  if column >= @blocks[0].separators.count_ones() {
+    at = @blocks.partition_point(block => block.cells_before <= column) - 1
+  }
+
+  var rest = @blocks[at].separators
+  for _ in @blocks[at].cells_before..column { rest &= rest -% 1 }
+  block_size * at + rest.trailing_zeros()
+}
