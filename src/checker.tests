@@ -11,7 +11,7 @@ fn checker_for(rules: Str) -> Checker {
 
 fn Checker.advice_within(self, entries: [Entry], limit: Size) -> Advice? {
   var workspace = Workspace.new(self, Effort.unlimited())
-  @advise(Form.of(entries, @packed), limit, edit workspace)
+  @advise(samples.form_of(entries, @packed), limit, edit workspace)
 }
 
 fn Checker.full_advice(self, form: [Entry]) -> Advice {
@@ -119,7 +119,7 @@ fn expect_plain_advice(questionnaire: Questionnaire, forms: [List<Entry>], limit
   checker = Checker.new(questionnaire) else return
   var workspace = Workspace.new(checker, Effort.unlimited())
   for entries in forms {
-    advice = checker.advise(Form.of(entries, checker.packed), limit, edit workspace)
+    advice = checker.advise(samples.form_of(entries, checker.packed), limit, edit workspace)
     expect advice.map(found => "{found.asked} {found.reasons}")
       == expected.advise(entries, limit)
         .map(found => "{found.asked} {expected.reasons(entries, found)}")

@@ -1,5 +1,5 @@
 import random
-import ./form { Form, no_answer }
+import ./form { no_answer }
 import ./model
 import ./questionnaire { Entry, Questionnaire }
 import ./rules_file
@@ -12,7 +12,7 @@ type Outcome = filled(List<Size>) | conflict(List<Size>)
 fn complete(questionnaire: Questionnaire, entries: [Entry], asked: [Size]) -> Outcome {
   packed = Packed.new(questionnaire)
   sieve = Sieve.new(questionnaire, packed)
-  var codes = Form.of(entries, packed).codes
+  var codes = samples.form_of(entries, packed).codes
   var doubts = Doubts.new(sieve)
   var search = Search.new(packed)
   for question in asked { codes[question] = no_answer }

@@ -1,6 +1,4 @@
 // A form as the checker takes it. One is filled in again for each row, so that none is allocated.
-import ./packed { Packed }
-import ./questionnaire { Entry }
 
 // What's recorded for a question: `no_answer`, or 1 more than the group that its answer is in.
 pub type Code = u32
@@ -18,18 +16,6 @@ pub fn Form.blank(question_count: Size) -> Form {
 
 pub inline fn code_of(group: Size) -> Code { Code(group + 1) }
 
-pub fn Form.of(entries: [Entry], packed: Packed) -> Form {
-  var form = Form.blank(entries.size)
-  for question, entry in entries {
-    match entry {
-      :blank => {}
-      :unlisted => form.unlisted.push(question)
-      :answer(answer) => {
-        form.codes[question] = code_of(packed.group_of(question, answer))
-        form.used = question + 1
-      }
-    }
-  }
-
-  form
+pub fn Form.count_used(edit self) {
+  @used = @codes.find_last_where(code => code != no_answer).map(last => last + 1) else 0
 }

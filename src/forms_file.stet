@@ -1,76 +1,119 @@
-// Reads forms from CSV: a header, and then a row for each form. The first column names the form.
-// Each question needs a column with its name, and other columns are ignored.
+// Reads the rows under the header as forms. Nearly all are simple, and are read by Cells. The rest
+// go to the csv library.
 import csv
-import unicode
-import ./questionnaire { Entry, Question }
+import ./cells { Cells }
+import ./form { Form, no_answer }
+import ./layout { Layout, Problem, row_size }
+import ./source { Buffer, Source }
 
-// A problem that stops the reading.
-pub type Problem =
-  | no_header
-  | missing_column(Text)
-  | repeated_column(Text)
-  | bad_csv(csv.ParseError)
+// A row with the wrong number of cells isn't read as a form, since its answers may be in the wrong
+// columns.
+pub type Row = form | misshapen(cells: Size, expected: Size)
 
-pub fn Problem.message(self) -> Text {
-  match self {
-    :no_header => "there's no header row"
-    :missing_column(name) => "there's no column for the question \"{name}\""
-    :repeated_column(name) => "there's more than one column for the question \"{name}\""
-    :bad_csv(error) => "line {error.line}: {error.kind.message()}, so checking stopped here"
+// Lines are counted from where the reader started, so the first is 0.
+pub type Reader {
+  pub readonly form: Form,      // The latest row, if that was a form.
+  pub readonly line: Size = 0,  // Where the latest row starts.
+  pub readonly next_line: Size = 0,
+  buffer: Buffer,
+  buffer_size: Size,
+  end: Size,
+  cells: Cells,
+  simple_size: Size = 0,       // A simple row stays unread in the buffer until the next one.
+  other_row: List<Text> = [],  // The latest row, if it wasn't simple.
+}
+
+// It reads the rows that start at offsets in start..end, where `start` is the start of a row.
+pub fn Reader.new(layout: Layout, start: Size, end: Size, buffer_size: Size) -> Reader {
+  Reader {
+    form: Form.blank(layout.columns.size),
+    buffer: Buffer.new(start),
+    buffer_size,
+    end,
+    cells: Cells.new(layout.questions.size),
   }
 }
 
-// A form has an entry for each question. A row with the wrong number of cells isn't read as one,
-// since its answers may be in the wrong columns.
-pub type Row = form(List<Entry>) | misshapen(cells: Size, expected: Size)
+// Returns the offset after the latest row.
+pub fn Reader.position(self) -> Size { @buffer.position() + @simple_size }
 
-pub type Reader { rows: csv.Reader, header_size: Size, columns: List<Column> }
+pub fn Reader.next_row(edit self, layout: Layout, source: Source) -> Row? {
+  @buffer.skip(replace(edit @simple_size, 0))
+  while @buffer.position() < @end {
+    @line = @next_line
+    if @cells.read(@buffer.padded(), layout.tables, layout.hashes) is some(size) {
+      (@simple_size, @next_line) = (size, @line + 1)
+      @take_simple_row(layout)
+      return :form
+    }
 
-// Where one question's cell is in a row, and the position of each of the question's answers.
-type Column { position: Size, answers: Map<Text, Size> }
-
-pub fn Reader.new(text: Str, questions: [Question]) -> Reader {
-  var rows = csv.reader(text, csv.guess_separator(text))
-  if not advance(edit rows) { fail Problem.no_header }
-
-  header = rows.row.map(name => normalized(name))
-  var columns = List<Column>()
-  for question in questions {
-    position = header.find(question.name) else fail Problem.missing_column(question.name)
-    if header[position + 1..].has(question.name) { fail Problem.repeated_column(question.name) }
-
-    var answers = Map<Text, Size>()
-    for at, answer in question.answers { answers[answer] = at }
-    columns.push(Column { position, answers })
+    size = row_size(@buffer.unread())
+    if size is none and @refill(source) { continue }
+    if @read_other_row(size else @buffer.unread().size, layout) is some(row) { return row }
   }
 
-  Reader { rows, header_size: header.size, columns }
+  none
 }
 
-pub fn Reader.next_row(edit self) -> Row? {
-  if not advance(edit @rows) { return none }
-  if @rows.row.size != @header_size { return :misshapen(@rows.row.size, @header_size) }
-  :form(@columns.map(column => column.entry(@rows.row[column.position])))
+// The last row may run past the end, so it reads a little more.
+fn Reader.refill(edit self, source: Source) -> Bool {
+  @buffer.refill(source, min(@buffer_size, @end - @buffer.position() + 2048))
 }
 
-// These describe the latest row, just as it was recorded.
-pub fn Reader.line(self) -> Size { @rows.line }
-pub fn Reader.form_name(self) -> Str { @rows.row[0] }
-pub fn Reader.recorded(self, question: Size) -> Str { @rows.row[@columns[question].position] }
+inline fn Reader.take_simple_row(edit self, layout: Layout) {
+  @form.unlisted.clear()
+  for column in @cells.missed {
+    cell = @cells.cell(@buffer.padded(), column)
+    if layout.questions[column] is some(question) {
+      code = layout.code_of(question, cell)
+      if code is none { @form.unlisted.push(question) }
+      @cells.codes[column] = code else no_answer
+    } else if not cell.is_ascii() and cell.utf8() is none {
+      fail Problem.not_utf8
+    }
+  }
 
-fn Column.entry(self, cell: Str) -> Entry {
-  if cell.is_empty() { return :blank }
-  if @answers.get(cell) is some(answer) { return :answer(answer) }
-
-  // Few cells get this far, and normalizing is slow.
-  tidied = normalized(cell)
-  if tidied.is_empty() { return :blank }
-  if @answers.get(tidied) is some(answer) { :answer(answer) } else { :unlisted }
+  count = layout.columns.size
+  if layout.is_in_order {
+    first = layout.columns[0]
+    @form.codes[..count].copy_from(@cells.codes[first..first + count])
+    @form.used = (@cells.used - first).clamp(0, count)
+  } else {
+    for question, column in layout.columns { @form.codes[question] = @cells.codes[column] }
+    @form.unlisted.sort()
+    @form.count_used()
+  }
 }
 
-// Names and answers are in this form when they come from the rules file.
-fn normalized(cell: Str) -> Text { unicode.nfc(unicode.trim(cell)) }
+// Returns none for a blank line.
+fn Reader.read_other_row(edit self, size: Size, layout: Layout) -> Row? {
+  text = @buffer.unread()[..size].utf8() else fail Problem.not_utf8
+  is_blank_line = text == "\n" or text == "\r\n"
+  var rows = csv.reader_with_blank_lines(text, layout.separator)
+  _ = rows.next() catch error {
+    fail Problem.bad_csv(csv.ParseError { ..error, line: @line + error.line - 1 })
+  }
 
-fn advance(edit rows: csv.Reader) -> Bool {
-  rows.next() catch error { fail Problem.bad_csv(error) }
+  @other_row = rows.row
+  @next_line += text.count("\n")
+  @buffer.skip(size)
+  if is_blank_line { return none }
+  if @other_row.size != layout.questions.size {
+    return :misshapen(@other_row.size, layout.questions.size)
+  }
+
+  @form.unlisted.clear()
+  for question, column in layout.columns {
+    code = layout.code_of(question, @other_row[column])
+    if code is none { @form.unlisted.push(question) }
+    @form.codes[question] = code else no_answer
+  }
+
+  @form.count_used()
+  :form
+}
+
+// Returns a cell of the latest row, just as it was recorded. It's valid UTF-8.
+pub fn Reader.recorded(self, column: Size) -> [u8] {
+  if @simple_size > 0 { @cells.cell(@buffer.padded(), column) } else { @other_row[column].bytes }
 }

@@ -1,12 +1,33 @@
+import ./questionnaire { Entry, Question }
+
 const questions: List<Question> = [
   Question { name: "idade", answers: ["0", "1", "2"] },
   Question { name: "sabe ler", answers: ["sim", "n\u{e3}o"] },
 ]
 
-fn rows_of(text: Str) -> List<Row> {
-  var reader = Reader.new(text, questions), rows = List<Row>()
-  while reader.next_row() is some(row) { rows.push(row) }
+// Each answer is in a group of its own.
+fn layout_of(text: Str) -> Layout { Layout.new(text, questions, [[0, 1, 2], [0, 1]]) }
+
+type Read = form(List<Entry>) | misshapen(cells: Size, expected: Size)
+
+fn rows_of(text: Str) -> List<Read> {
+  layout = layout_of(text)
+  source = Source.memory(copy text.bytes)
+  var reader = Reader.new(layout, layout.header_bytes, text.size, each(1, 4096))
+  var rows = List<Read>()
+  while reader.next_row(layout, source) is some(row) {
+    rows.push(match row {
+      :misshapen(cells, expected) => :misshapen(cells, expected)
+      :form => :form(List.filled_by(questions.size, question => entry_of(reader.form, question)))
+    })
+  }
+
   rows
+}
+
+fn entry_of(form: Form, question: Size) -> Entry {
+  if form.codes[question] != no_answer { return :answer(Int(form.codes[question]) - 1) }
+  if form.unlisted.has(question) { :unlisted } else { :blank }
 }
 
 test "columns are found by name, and others are ignored" {
@@ -30,9 +51,12 @@ test "a row of the wrong length isn't taken for a form, and reading goes on" {
 }
 
 test "the latest row is described as it was recorded" {
-  var reader = Reader.new("id,sabe ler,idade\n\ncasa 7, Sim,1\n", questions)
-  _ = reader.next_row()
-  expect reader.line() == 3 and reader.form_name() == "casa 7" and reader.recorded(1) == " Sim"
+  text = "id,sabe ler,idade\n\n{each("casa 7", `"casa 7"`)}, Sim,1\n"
+  layout = layout_of(text)
+  var reader = Reader.new(layout, layout.header_bytes, text.size, 4096)
+  _ = reader.next_row(layout, :memory(copy text.bytes))
+  expect layout.header_lines == 1 and reader.line == 1
+  expect reader.recorded(0) == "casa 7".bytes and reader.recorded(layout.columns[1]) == " Sim".bytes
 }
 
 test "a bad header or a stray quote stops the reading" {

@@ -7,10 +7,10 @@ import cli
 import io
 import system
 import ./checker { Checker }
-import ./forms_file
+import ./layout { Problem }
 import ./questionnaire { Questionnaire }
-import ./report
 import ./rules_file
+import ./survey { Job }
 
 // The recorded answers are never altered: files are only read, and no other program is run.
 claim never uses files except [files.read]
@@ -30,7 +30,7 @@ type BadInput { path: Path, message: Text }
 
 fn read_text(path: Path) -> Text {
   io.read_text(path) catch e {
-    message = if e.reason is :not_utf8 { "save this file as UTF-8" } else { "{e.reason}" }
+    message = if e.reason is :not_utf8 { Problem.not_utf8.message() } else { "{e.reason}" }
     fail BadInput { path, message }
   }
 }
@@ -48,24 +48,18 @@ fn load_rules(path: Path) -> Questionnaire {
   questionnaire
 }
 
-// Each line is written at once, so that a slow form doesn't hold back the earlier ones' results.
-fn print(line: Str) { io.write_stdout("{line}\n") }
-
 fn run(options: Options) -> u8 {
   questionnaire = load_rules(options.rules.path())
   checker = Checker.new(questionnaire)
     else fail BadInput { path: options.rules.path(), message: "no form could keep all the rules" }
   limit = options.max else questionnaire.questions.size
   path = options.forms.path()
-  text = read_text(path)
-  totals = {
-    var forms = forms_file.Reader.new(text, questionnaire.questions)
-    report.check_forms(questionnaire, checker, edit forms, limit, line => print(line))
-  } catch forms_file.Problem(problem) {
+  job = Job { questionnaire, checker, limit }
+  totals = job.check(read_text(path)) catch Problem(problem) {
     fail BadInput { path, message: problem.message() }
   }
 
-  print(totals.summary())
+  io.write_stdout("{totals.summary()}\n")
   totals.exit_code()
 }
 

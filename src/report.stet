@@ -1,66 +1,114 @@
-// Checks each form in turn, and words the results for the census team.
+// Words the results for the census team.
 import printf
-import ./checker { Checker, Reason, Workspace }
-import ./effort { Effort }
-import ./form { Form }
+import ./checker { Advice }
 import ./forms_file { Reader }
 import ./questionnaire { Questionnaire }
 
 pub data Totals { consistent: Size = 0, to_revisit: Size = 0, not_checked: Size = 0 }
 
-// Prints what's wrong with each form as it's found. A consistent form is only counted.
-pub fn check_forms<E>(
+// What's wrong with some rows. A consistent form is only counted. The text has gaps for the rows'
+// line numbers, since a reader that starts in the middle of the file doesn't know them.
+pub type Report {
+  pub readonly totals: Totals = Totals {},
+  text: List<u8> = [],
+  gaps: List<Gap> = [],
+}
+
+type Gap { at: Size, line: Size }
+
+pub fn Report.new() -> Report { Report {} }
+
+pub fn Report.add_misshapen(edit self, row: Reader, cells: Size, expected: Size) {
+  @totals.not_checked += 1
+  @add_heading(row)
+  @text.extend("not checked: it has {cells.with_noun("cell")}, not {expected}\n")
+}
+
+pub fn Report.add_over_limit(edit self, row: Reader, limit: Size) {
+  @totals.to_revisit += 1
+  @add_heading(row)
+  @text.extend("needs more than {limit.with_noun("question")} asked again\n")
+}
+
+pub inline fn Report.add_consistent(edit self) { @totals.consistent += 1 }
+
+// `columns` has each question's column.
+pub fn Report.add_advice(
+  edit self,
+  row: Reader,
+  advice: Advice,
   questionnaire: Questionnaire,
-  checker: Checker,
-  edit forms: Reader,
-  limit: Size,
-  print: fn(Str) fails E,
-) -> Totals {
-  var totals = Totals {}, workspace = Workspace.new(checker, Effort.unlimited())
-  while forms.next_row() is some(row) {
-    match row {
-      :misshapen(cells, expected) => {
-        totals.not_checked += 1
-        print(heading(forms, "not checked: it has {cells.with_noun("cell")}, not {expected}"))
-      }
-      :form(entries) => match checker.advise(
-        Form.of(entries, checker.packed),
-        limit,
-        edit workspace,
-      ) catch _ {
-        panic("the effort is unlimited")
-      } {
-        some(advice) if advice.asked.is_empty() => totals.consistent += 1
-        some(advice) => {
-          totals.to_revisit += 1
-          names = advice.asked.map(question => questionnaire.questions[question].name)
-          print(heading(forms, "ask again: {names.join("; ")}"))
-          for reason in advice.reasons { print(explanation(reason, questionnaire, forms)) }
-        }
-        none => {
-          totals.to_revisit += 1
-          print(heading(forms, "needs more than {limit.with_noun("question")} asked again"))
-        }
-      }
+  columns: [Size],
+) {
+  @totals.to_revisit += 1
+  @add_heading(row)
+  @add_line((edit line) => {
+    for at, question in advice.asked {
+      line.extend(if at == 0 { "ask again: " } else { "; " })
+      line.extend(questionnaire.questions[question].name)
     }
-  }
+  })
 
-  totals
+  for reason in advice.reasons {
+    @add_line((edit line) => {
+      line.extend("  ")
+      line.extend(match reason.kind {
+        :unlisted => "not one of the listed answers"
+        :broken_rule(rule) => questionnaire.rules[rule].name[..]
+        :implied => "the rules together forbid"
+      })
+
+      line.extend(": ")
+      for at, question in reason.questions {
+        if at > 0 { line.extend("; ") }
+        line.extend(questionnaire.questions[question].name)
+        line.extend(" = ")
+        line.extend(row.recorded(columns[question]))
+      }
+    })
+  }
 }
 
-fn heading(forms: Reader, verdict: Str) -> Text {
-  printf.replace_control_chars("{forms.form_name()} (line {forms.line()}): {verdict}".trim_start())
+fn Report.add_heading(edit self, row: Reader) {
+  start = @text.size
+  @text.extend(row.recorded(0).trim_start())
+  @make_safe_from(start)
+  @text.extend(if @text.size > start { " (line " } else { "(line " })
+  @gaps.push(Gap { at: @text.size, line: row.line })
+  @text.extend("): ")
 }
 
-fn explanation(reason: Reason, questionnaire: Questionnaire, forms: Reader) -> Text {
-  label = match reason.kind {
-    :unlisted => "not one of the listed answers"
-    :broken_rule(rule) => questionnaire.rules[rule].name[..]
-    :implied => "the rules together forbid"
+inline fn Report.add_line(edit self, write: fn(edit List<u8>)) {
+  start = @text.size
+  write(edit @text)
+  @make_safe_from(start)
+  @text.push('\n')
+}
+
+// Replaces the control characters in the end of the text.
+fn Report.make_safe_from(edit self, start: Size) {
+  // Printable ASCII and Latin-1's accented letters, which start with 0xc3, need no closer look.
+  doubtful =
+    @text[start..].count(byte => (byte < ' ') | (byte == 0x7f) | (byte == 0xc2) | (byte > 0xc3))
+  if doubtful == 0 { return }
+
+  safe = printf.replace_control_chars(@text[start..].utf8_lossy())
+  @text.truncate(start)
+  @text.extend(safe)
+}
+
+// Moves the text so far to `out`. `first_line` is the number of the line where the reader started.
+pub fn Report.move_text(edit self, first_line: Size, edit out: List<u8>) {
+  var from = 0
+  for gap in @gaps {
+    out.extend(@text[from..gap.at])
+    out.extend_number(first_line + gap.line, 10)
+    from = gap.at
   }
 
-  answers = reason.questions.map(at => "{questionnaire.questions[at].name} = {forms.recorded(at)}")
-  printf.replace_control_chars("  {label}: {answers.join("; ")}")
+  out.extend(@text[from..])
+  @text.clear()
+  @gaps.clear()
 }
 
 pub fn Totals.summary(self) -> Text {

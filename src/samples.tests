@@ -1,5 +1,7 @@
 // Random questionnaires and forms for the tests.
 import random { Rng }
+import ./form { Form, code_of }
+import ./packed { Packed }
 import ./questionnaire { Condition, Entry, Question, Questionnaire, Rule }
 
 // `small` has few enough forms to try them all. `wide` is the same questionnaire with each answer
@@ -81,6 +83,22 @@ pub fn Sample.narrowed(self, form: [Entry]) -> List<Entry> {
   List.filled_by(form.size, at => {
     if form[at] is :answer(answer) { Entry.answer(@meanings[at][answer]) } else { form[at] }
   })
+}
+
+pub fn form_of(entries: [Entry], packed: Packed) -> Form {
+  var form = Form.blank(entries.size)
+  for question, entry in entries {
+    match entry {
+      :blank => {}
+      :unlisted => form.unlisted.push(question)
+      :answer(answer) => {
+        form.codes[question] = code_of(packed.group_of(question, answer))
+        form.used = question + 1
+      }
+    }
+  }
+
+  form
 }
 
 // A questionnaire that has the same questions and rules for each of several places, and more rules

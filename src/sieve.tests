@@ -1,12 +1,11 @@
 import random
-import ./form { Form }
 import ./questionnaire { Entry }
 import ./rules_file
 import ./samples
 
 fn all_doubts(sieve: Sieve, packed: Packed, entries: [Entry]) -> Doubts {
   var doubts = Doubts.new(sieve)
-  sieve.find_all_doubts(Form.of(entries, packed).codes, edit doubts)
+  sieve.find_all_doubts(samples.form_of(entries, packed).codes, edit doubts)
   doubts
 }
 
@@ -54,8 +53,8 @@ test "a blank is set aside with its rules just if one answer would keep them all
   packed = Packed.new(questionnaire)
   sieve = Sieve.new(questionnaire, packed)
   var doubts = Doubts.new(sieve)
-  sieve.find_doubts(Form.of([:answer(0), :answer(0), :blank], packed).codes, 2, edit doubts)
+  sieve.find_doubts(samples.form_of([:answer(0), :answer(0), :blank], packed).codes, 2, edit doubts)
   expect doubts.rules == [] and doubts.open == []
-  sieve.find_doubts(Form.of([:answer(0), :answer(1), :blank], packed).codes, 2, edit doubts)
+  sieve.find_doubts(samples.form_of([:answer(0), :answer(1), :blank], packed).codes, 2, edit doubts)
   expect doubts.rules == [0, 1] and doubts.open == [2]
 }

@@ -1,0 +1,141 @@
+// Reads the header of a file of forms, which says where each question's answers are. The first
+// column names the form. Each question needs a column with its name, and others are ignored.
+import csv
+import unicode
+import ./answer_tables { Hash, Table, Tables }
+import ./cells { Hashes, in_lanes }
+import ./form { Code }
+import ./questionnaire { Question }
+
+// A problem that stops the reading.
+pub type Problem =
+  | not_utf8
+  | no_header
+  | missing_column(Text)
+  | repeated_column(Text)
+  | bad_csv(csv.ParseError)
+
+pub fn Problem.message(self) -> Text {
+  match self {
+    :not_utf8 => "save this file as UTF-8"
+    :no_header => "there's no header row"
+    :missing_column(name) => "there's no column for the question \"{name}\""
+    :repeated_column(name) => "there's more than one column for the question \"{name}\""
+    :bad_csv(error) => "line {error.line}: {error.kind.message()}, so checking stopped here"
+  }
+}
+
+// Turns a problem that a reader found into one whose line is counted from the top of the file.
+pub fn Problem.after(self, first_line: Size) -> Problem {
+  :bad_csv(error) = self else return self
+  :bad_csv(csv.ParseError { ..error, line: first_line + error.line })
+}
+
+pub type Layout {
+  pub readonly separator: csv.Separator,
+  pub readonly header_bytes: Size,
+  pub readonly header_lines: Size,
+  pub readonly columns: List<Size>,     // For each question, its column.
+  pub readonly questions: List<Size?>,  // For each column, its question.
+  pub readonly is_in_order: Bool,       // Whether the questions' columns are in order, with no gap.
+  pub readonly tables: Tables,
+  pub readonly hashes: List<Hashes>,
+  distinct_tables: List<Table>,
+  table_of: List<Size>,  // For each question, which of those it has.
+}
+
+// `groups` has the first answer of each group, for each question.
+pub fn Layout.new(text: Str, questions: [Question], groups: [List<Size>]) -> Layout {
+  separator = csv.guess_separator(text)
+  var rows = csv.reader(text, separator)
+  if not (rows.next() catch error { fail Problem.bad_csv(error) }) { fail Problem.no_header }
+
+  columns = find_columns(rows.row, questions)
+  var tables = Tables.new(separator)
+  (distinct_tables, table_of) = add_tables(questions, groups, edit tables)
+  var question_at: List<Size?> = List.filled(rows.row.size, none)
+  for question, column in columns { question_at[column] = question }
+  hashes = question_at.map(at => at.map(each => distinct_tables[table_of[each]].hash) else Hash {})
+
+  var header_bytes = 0
+  for _ in 1..rows.line {
+    header_bytes += text.bytes[header_bytes..].find_or_end('\n') + 1
+  }
+
+  header_bytes += row_size(text.bytes[header_bytes..]) else text.size - header_bytes
+
+  Layout {
+    separator,
+    header_bytes,
+    header_lines: text.bytes[..header_bytes].count(byte => byte == '\n'),
+    is_in_order: columns == List.filled_by(columns.size, question => columns[0] + question),
+    columns,
+    questions: question_at,
+    tables,
+    hashes: in_lanes(hashes),
+    distinct_tables,
+    table_of,
+  }
+}
+
+fn find_columns(header: [Text], questions: [Question]) -> List<Size> {
+  // A name that's repeated has no column.
+  var columns = Map<Text, Size?>()
+  for column, cell in header {
+    name = normalized(cell)
+    columns[name] = if columns.has(name) { none } else { column }
+  }
+
+  questions.map(question => {
+    column = columns.get(question.name) else fail Problem.missing_column(question.name)
+    column else fail Problem.repeated_column(question.name)
+  })
+}
+
+// A household's places ask the same questions, which share a table so that it stays in the cache.
+fn add_tables(
+  questions: [Question],
+  groups: [List<Size>],
+  edit tables: Tables,
+) -> (List<Table>, List<Size>) {
+  var distinct = List<Table>()
+  var table_of = List<Size>()
+  var latest = Map<(Text, Size, List<Size>), Size>()
+  for at, question in questions {
+    edit similar =
+      latest.get_or_insert((question.answers[0], question.answers.size, groups[at]), at)
+    if similar < at and questions[similar].answers == question.answers {
+      table_of.push(table_of[similar])
+    } else {
+      similar = at
+      table_of.push(distinct.size)
+      distinct.push(tables.add(question.answers, groups[at]))
+    }
+  }
+
+  (distinct, table_of)
+}
+
+// Returns the code for a question's cell, or none if it has an answer that isn't listed.
+pub fn Layout.code_of(self, question: Size, cell: [u8]) -> Code? {
+  table = @distinct_tables[@table_of[question]]
+  if @tables.find(table, cell) is some(code) { return code }
+
+  // Few cells get this far, and normalizing is slow.
+  @tables.find(table, normalized(cell.utf8() else fail Problem.not_utf8))
+}
+
+// Names and answers are in this form when they come from the rules file.
+fn normalized(cell: Str) -> Text { unicode.nfc(unicode.trim(cell)) }
+
+const quote_or_line_break = ascii_set("\"\n")
+
+// Returns the size of the first row, which ends with an LF that's outside quotes.
+pub fn row_size(text: [u8]) -> Size? {
+  var at = 0, is_quoted = false
+  loop {
+    at += try text[at..].find_in(quote_or_line_break)
+    if text[at] == '"' { is_quoted = not is_quoted } else if not is_quoted { return at + 1 }
+    at += 1
+  }
+}
