@@ -94,7 +94,7 @@ fn Checker.fewest_questions(
     }
 
     if room < at_least { return best }
-    fewest = smallest_cover(conflicts, room) else return best
+    fewest = smallest_cover(conflicts, room, edit workspace.effort) else return best
   }
 }
 
@@ -111,6 +111,7 @@ fn Checker.mend(
   loop {
     for question in asked { codes[question] = no_answer }
     conflict = @find_conflict(codes, form.used, edit workspace) else break
+    workspace.effort.spend(conflict.size * conflicts.size)
     add_conflict(conflict, edit asked, edit conflicts)
   }
 
@@ -138,6 +139,7 @@ fn Checker.find_conflict(
   used: Size,
   edit workspace: Workspace,
 ) -> List<Size>? {
+  workspace.effort.spend(used)
   edit doubts = workspace.doubts
   @sieve.find_doubts(codes, used, edit doubts)
   if doubts.rules.is_empty() { return none }

@@ -3,9 +3,10 @@
 // It takes the questions that it has no choice about, splits what's left into groups that share no
 // question, and tries each group with and without its busiest question. It abandons a subset as
 // soon as that can't beat the best so far.
+import ./effort { Effort }
 
 // Returns the cover in order, or none if it would have more than `limit` questions.
-pub fn smallest_cover(conflicts: [List<Size>], limit: Size) -> List<Size>? {
+pub fn smallest_cover(conflicts: [List<Size>], limit: Size, edit effort: Effort) -> List<Size>? {
   require conflicts.all(conflict => not conflict.is_empty())
 
   if conflicts.is_empty() { return [] }
@@ -22,12 +23,13 @@ pub fn smallest_cover(conflicts: [List<Size>], limit: Size) -> List<Size>? {
     }
   }
 
-  cover = try cover_within(sets, limit)
+  cover = try cover_within(sets, limit, edit effort)
   cover.map(member => questions[member]).sorted()
 }
 
 // Returns a smallest cover, or none if that would have more than `limit` members.
-fn cover_within(take sets: Sets, limit: Int) -> List<Size>? {
+fn cover_within(take sets: Sets, limit: Int, edit effort: Effort) -> List<Size>? {
+  effort.spend(100 + 10 * sets.words.size)
   var cover = sets.take_obvious_members()
   groups = separate_groups(sets)
   bounds = groups.map(group => group.lower_bound())
@@ -35,7 +37,7 @@ fn cover_within(take sets: Sets, limit: Int) -> List<Size>? {
   if spare < 0 { return none }
 
   for at, group in take groups {
-    members = try cover_group(group, bounds[at], bounds[at] + spare)
+    members = try cover_group(group, bounds[at], bounds[at] + spare, edit effort)
     spare -= members.size - bounds[at]
     cover.extend(members)
   }
@@ -44,16 +46,16 @@ fn cover_within(take sets: Sets, limit: Int) -> List<Size>? {
 }
 
 // The same, for sets that each have several members, and that need at least `bound` to cover.
-fn cover_group(take group: Sets, bound: Int, limit: Int) -> List<Size>? {
+fn cover_group(take group: Sets, bound: Int, limit: Int, edit effort: Effort) -> List<Size>? {
   busiest = group.busiest_member()
   var others = copy group
   others.retain(set => set[busiest >> 6] & bit(busiest) == 0)
-  with_it = cover_within(others, limit - 1).map(rest => rest + [busiest])
+  with_it = cover_within(others, limit - 1, edit effort).map(rest => rest + [busiest])
 
   to_beat = with_it?.size else limit + 1
   if to_beat == bound { return with_it }
   for word in busiest >> 6..group.words.size by group.width { group.words[word] &= ~bit(busiest) }
-  cover_within(group, to_beat - 1) else with_it
+  cover_within(group, to_beat - 1, edit effort) else with_it
 }
 
 // Sets of bits, one after another, with `width` words for each. None is empty.

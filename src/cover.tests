@@ -24,8 +24,13 @@ fn covers(cover: [Size], conflicts: [List<Size>]) -> Bool {
   conflicts.all(conflict => conflict.any(question => cover.has(question)))
 }
 
+fn cover_of(conflicts: [List<Size>], limit: Size) -> List<Size>? {
+  var effort = Effort.unlimited()
+  smallest_cover(conflicts, limit, edit effort)
+}
+
 fn full_cover(conflicts: [List<Size>]) -> List<Size> {
-  smallest_cover(conflicts, conflicts.size) else panic("a question from each conflict is enough")
+  cover_of(conflicts, conflicts.size) else panic("a question from each conflict is enough")
 }
 
 test "small cases" {
@@ -43,8 +48,8 @@ test "a cover is as small as the plain version's" (seed: u64) {
   conflicts = random_conflicts(edit rng)
   cover = full_cover(conflicts)
   expect covers(cover, conflicts) and cover.size == plain_smallest_size(conflicts)
-  expect smallest_cover(conflicts, cover.size)?.size == cover.size
-  if cover.size > 0 { expect smallest_cover(conflicts, cover.size - 1) is none }
+  expect cover_of(conflicts, cover.size)?.size == cover.size
+  if cover.size > 0 { expect cover_of(conflicts, cover.size - 1) is none }
 }
 
 test "separate groups are covered when their questions are mixed across words" (seed: u64) {
@@ -57,7 +62,7 @@ test "separate groups are covered when their questions are mixed across words" (
 
   cover = full_cover(conflicts)
   expect covers(cover, conflicts) and cover.size == smallest
-  if smallest > 0 { expect smallest_cover(conflicts, smallest - 1) is none }
+  if smallest > 0 { expect cover_of(conflicts, smallest - 1) is none }
 }
 
 // Each triangle needs two questions where the bound says one, so it matters that they're separated.

@@ -23,7 +23,8 @@ pub type Reader {
   other_row: List<Text> = [],  // The latest row, if it wasn't simple.
 }
 
-// It reads the rows that start at offsets in start..end, where `start` is the start of a row.
+// It reads the rows that start at offsets in start..end. A row has to start at `start`, unless
+// `skip_line` is called first.
 pub fn Reader.new(layout: Layout, start: Size, end: Size, buffer_size: Size) -> Reader {
   Reader {
     form: Form.blank(layout.columns.size),
@@ -34,12 +35,21 @@ pub fn Reader.new(layout: Layout, start: Size, end: Size, buffer_size: Size) -> 
   }
 }
 
+// Moves past the next line break, or as far as the end. The line isn't counted.
+pub fn Reader.skip_line(edit self, source: Source) {
+  while @buffer.position() < @end and @refill(source) {
+    found = @buffer.unread().find('\n')
+    @buffer.skip(found.map(at => at + 1) else @buffer.unread().size)
+    if found is not none { return }
+  }
+}
+
 // Returns the offset after the latest row.
 pub fn Reader.position(self) -> Size { @buffer.position() + @simple_size }
 
 pub fn Reader.next_row(edit self, layout: Layout, source: Source) -> Row? {
   @buffer.skip(replace(edit @simple_size, 0))
-  while @buffer.position() < @end {
+  while @buffer.position() < min(@end, source.size()) {
     @line = @next_line
     if @cells.read(@buffer.padded(), layout.tables, layout.hashes) is some(size) {
       (@simple_size, @next_line) = (size, @line + 1)

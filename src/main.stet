@@ -10,7 +10,7 @@ import ./checker { Checker }
 import ./layout { Problem }
 import ./questionnaire { Questionnaire }
 import ./rules_file
-import ./survey { Job }
+import ./survey { Job, Sizes }
 
 // The recorded answers are never altered: files are only read, and no other program is run.
 claim never uses files except [files.read]
@@ -48,14 +48,14 @@ fn load_rules(path: Path) -> Questionnaire {
   questionnaire
 }
 
-fn run(options: Options) -> u8 {
+fn run(options: Options, sizes: Sizes) -> u8 {
   questionnaire = load_rules(options.rules.path())
   checker = Checker.new(questionnaire)
     else fail BadInput { path: options.rules.path(), message: "no form could keep all the rules" }
   limit = options.max else questionnaire.questions.size
   path = options.forms.path()
-  job = Job { questionnaire, checker, limit }
-  totals = job.check(read_text(path)) catch Problem(problem) {
+  job = Job { questionnaire, checker, limit, sizes }
+  totals = job.check_text(read_text(path)) catch Problem(problem) {
     fail BadInput { path, message: problem.message() }
   }
 
@@ -63,9 +63,11 @@ fn run(options: Options) -> u8 {
   totals.exit_code()
 }
 
-fn main() -> u8 {
+fn main() -> u8 { run_command_line(Sizes {}) }
+
+fn run_command_line(sizes: Sizes) -> u8 {
   options = cli.read<Options>("boatcheck") catch e { return cli.report(e) }
-  run(options) catch failure {
+  run(options, sizes) catch failure {
     message = match failure {
       BadInput(bad) => "{bad.path.display()}: {bad.message}"
       io.Error(error) => "the report is incomplete: {error.reason}"

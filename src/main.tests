@@ -111,11 +111,22 @@ test "the sample's report is the plain version's" with scenarios {
   with_tool(() => { expect check(sample_rules, sample_forms) == expected })
 }
 
-test "any files get the plain version's report" (seed: u64) with scenarios {
+fn expect_plain_report(seed: u64, max_rows: Int) {
   var rng = random.new(seed)
-  files = sample_files.random_files(edit rng)
+  files = sample_files.random_files(edit rng, max_rows)
   max = if rng.chance(0.3) { Size.of(rng.below(4)) } else { none }
   options = if max is some(limit) { "--max {limit}" } else { "" }
-  expected = plain.run(files.rules, files.forms, max)
-  with_tool(() => { expect check(files.rules, files.forms, options) == expected })
+  expect check(files.rules, files.forms, options) == plain.run(files.rules, files.forms, max)
+}
+
+test "any files get the plain version's report" (seed: u64) with scenarios {
+  with_tool(() => expect_plain_report(seed, 12))
+}
+
+fn main_in_small_pieces() -> u8 {
+  run_command_line(Sizes { piece: 97, buffer: 50, effort: 3000 })
+}
+
+test "so do they in small pieces, some of which are too slow" (seed: u64) with scenarios {
+  scenarios.run(main_in_small_pieces, autostart: false, () => expect_plain_report(seed, 50))
 }

@@ -97,9 +97,14 @@ fn Report.make_safe_from(edit self, start: Size) {
   @text.extend(safe)
 }
 
-// Moves the text so far to `out`. `first_line` is the number of the line where the reader started.
-pub fn Report.move_text(edit self, first_line: Size, edit out: List<u8>) {
-  var from = 0
+// Removes and returns the text so far. `first_line` is the number of the line where the reader
+// started.
+pub fn Report.take_text(edit self, first_line: Size) -> List<u8> {
+  var out = List<u8>(), from = 0
+  if @gaps.last() is some(last) {
+    out.reserve(@text.size + @gaps.size * (u64(first_line + last.line).ilog10() + 1))
+  }
+
   for gap in @gaps {
     out.extend(@text[from..gap.at])
     out.extend_number(first_line + gap.line, 10)
@@ -109,6 +114,13 @@ pub fn Report.move_text(edit self, first_line: Size, edit out: List<u8>) {
   out.extend(@text[from..])
   @text.clear()
   @gaps.clear()
+  out
+}
+
+pub fn Totals.add(edit self, other: Totals) {
+  @consistent += other.consistent
+  @to_revisit += other.to_revisit
+  @not_checked += other.not_checked
 }
 
 pub fn Totals.summary(self) -> Text {
