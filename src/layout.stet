@@ -6,6 +6,7 @@ import ./answer_tables { Hash, Table, Tables }
 import ./cells { Hashes, in_lanes }
 import ./form { Code }
 import ./questionnaire { Question }
+import ./source { Buffer, Source }
 
 // A problem that stops the reading.
 pub type Problem =
@@ -127,6 +128,25 @@ pub fn Layout.code_of(self, question: Size, cell: [u8]) -> Code? {
 
 // Names and answers are in this form when they come from the rules file.
 fn normalized(cell: Str) -> Text { unicode.nfc(unicode.trim(cell)) }
+
+// The separator is guessed from twenty rows, and this leaves some to spare.
+const rows_for_layout = 24
+
+// Returns enough of the file for `Layout.new`.
+pub fn first_rows(source: Source) -> Text {
+  var buffer = Buffer.new(0), size = 0, count = 0
+  while count < rows_for_layout {
+    if row_size(buffer.unread()[size..]) is some(more) {
+      size += more
+      if more > "\r\n".size { count += 1 }
+    } else if not buffer.refill(source, 32 << 10) {
+      size = buffer.unread().size
+      break
+    }
+  }
+
+  buffer.unread()[..size].utf8() else fail Problem.not_utf8
+}
 
 const quote_or_line_break = ascii_set("\"\n")
 

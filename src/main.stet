@@ -55,7 +55,7 @@ fn run(options: Options, sizes: Sizes) -> u8 {
   limit = options.max else questionnaire.questions.size
   path = options.forms.path()
   job = Job { questionnaire, checker, limit, sizes }
-  totals = job.check_text(read_text(path)) catch Problem(problem) {
+  totals = (job.check_file(path) else job.check_text(read_text(path))) catch Problem(problem) {
     fail BadInput { path, message: problem.message() }
   }
 

@@ -127,6 +127,29 @@ fn main_in_small_pieces() -> u8 {
   run_command_line(Sizes { piece: 97, buffer: 50, effort: 3000 })
 }
 
+fn main_in_small_patient_pieces() -> u8 { run_command_line(Sizes { piece: 200, buffer: 70 }) }
+
+test "so do they when they're read a piece at a time" (seed: u64) with scenarios {
+  scenarios.run(main_in_small_patient_pieces, autostart: false, () => expect_plain_report(seed, 50))
+}
+
 test "so do they in small pieces, some of which are too slow" (seed: u64) with scenarios {
   scenarios.run(main_in_small_pieces, autostart: false, () => expect_plain_report(seed, 50))
+}
+
+test "a file that stops being UTF-8 far from its start gets no report" with scenarios {
+  forms =
+    "id,age,married\n" + "a form with a long name,9,yes\n".repeat(40) + "b,20,no\n".repeat(400)
+  scenarios.run(main_in_small_patient_pieces, autostart: false, () => {
+    for (before, after) in [
+      ("", ",9,no\n"),
+      ("a,", ",no\n"),
+      ("a,9,", "\n"),
+      ("", "\n"),
+      ("a\"\"\n", ""),
+    ] {
+      expect check(rules, concat([forms, before, [0xe3], after]))
+        == refusal("forms: save this file as UTF-8")
+    }
+  })
 }

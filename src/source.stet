@@ -1,17 +1,20 @@
 // The bytes of a file of forms, and a buffer that moves along them.
+import io
 import ./cells { padding, stopper }
 
-pub type Source = memory(List<u8>)
+pub type Source = memory(List<u8>) | file(io.File, size: Size)
 
 pub fn Source.size(self) -> Size {
   match self {
     :memory(bytes) => bytes.size
+    :file(_, size) => size
   }
 }
 
 fn Source.read(self, at: Size, edit into: [u8]) {
   match self {
     :memory(bytes) => into.copy_from(bytes[at..at + into.size])
+    :file(file, _) => if file.read_at(at, edit into) < into.size { fail file.error(:changed) }
   }
 }
 

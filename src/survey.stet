@@ -4,12 +4,17 @@
 // piece's first row starts after a line break, which is wrong if that's inside quotes. So a piece's
 // report is only used if the rows before it ended where it began. If they didn't, or if the piece
 // was slow or had a problem, it's checked again in its turn.
+//
+// A file that isn't UTF-8 gets no report at all. So either the whole text is read before anything
+// is printed, or the file is read as it's checked and the report is held until the end. The second
+// way takes far less time and memory, and falls back on the first if anything is out of the
+// ordinary.
 import cores
 import io
 import ./checker { Checker, Workspace }
 import ./effort { Effort, TooSlow }
 import ./forms_file { Reader, Row }
-import ./layout { Layout, Problem }
+import ./layout { Layout, Problem, first_rows }
 import ./questionnaire { Questionnaire }
 import ./report { Report, Totals }
 import ./source { Source }
@@ -23,8 +28,22 @@ pub data Job { questionnaire: Questionnaire, checker: Checker, limit: Size, size
 // The rows from offset `start` to `end`.
 type Piece { start: Size, end: Size, line_count: Size, report: Report }
 
+// A core's try at the piece that ends at `end`. It has no result if the piece was slow or had a
+// problem, which may just be because the guess was wrong.
+type Guess { end: Size, piece: Piece? }
+
+fn Guess.piece_at(take self, position: Size) -> Piece? {
+  if @piece?.start == position { @piece } else { none }
+}
+
 // The rows before `position` have been reported.
-type Progress { position: Size, line: Size, totals: Totals = Totals {} }
+type Progress {
+  position: Size,
+  line: Size,
+  totals: Totals = Totals {},
+  held: List<List<u8>> = [],
+  held_bytes: Size = 0,
+}
 
 fn Progress.new(layout: Layout) -> Progress {
   Progress { position: layout.header_bytes, line: layout.header_lines + 1 }
@@ -38,22 +57,65 @@ fn Progress.add(edit self, take piece: Piece) -> List<u8> {
   text
 }
 
+// Returns none, and prints nothing, if the file has to go to `check_text`. That's if it's small,
+// isn't a regular file, changes meanwhile, or has a problem, a slow form or a very long report.
+pub fn Job.check_file(self, path: Path) -> Totals? {
+  progress = {
+    stat = try io.stat(path)
+    if stat.kind != :file or stat.size <= @sizes.piece { return none }
+    source = Source.file(io.open(path), Size(stat.size))
+    checked = @check_quietly(source)
+    if io.stat(path) != stat { return none }
+    checked
+  } catch _ {
+    return none
+  }
+
+  for text in progress.held { print(text) }
+  progress.totals
+}
+
+data ReportTooLong {}
+
+fn Job.check_quietly(self, source: Source) -> Progress {
+  layout = @layout_of(first_rows(source))
+  starts = @piece_starts(layout, source)
+  cores.fold(
+    starts,
+    :in_order,
+    Progress.new(layout),
+    from => @guess_piece(from, layout, source),
+    (edit progress, take guess) => {
+      end = guess.end
+      piece = guess.piece_at(progress.position) else {
+        var reader = Reader.new(layout, progress.position, end, @sizes.buffer)
+        @check_rows(edit reader, layout, source, Effort.of(@sizes.effort), (edit _) => {})
+      }
+
+      text = progress.add(piece)
+      progress.held_bytes += text.size
+      if progress.held_bytes > source.size() { fail ReportTooLong {} }
+      progress.held.push(text)
+    },
+  )
+}
+
+fn Job.layout_of(self, text: Str) -> Layout {
+  Layout.new(text, @questionnaire.questions, @checker.packed.groups)
+}
+
 pub fn Job.check_text(self, take text: Text) -> Totals {
-  layout = Layout.new(text, @questionnaire.questions, @checker.packed.groups)
+  layout = @layout_of(text)
   source = Source.memory(text.into_bytes())
   progress = cores.fold(
     @piece_starts(layout, source),
     :in_order,
     Progress.new(layout),
-    from => (from, @guess_piece(from, layout, source)),
-    (edit progress, take result) => {
-      (from, guessed) = take result
-      piece = if take guessed is some(found) and found.start == progress.position {
-        found
-      } else {
-        @print_patiently(progress.position, from + @sizes.piece, progress.line, layout, source)
-      }
-
+    from => @guess_piece(from, layout, source),
+    (edit progress, take guess) => {
+      end = guess.end
+      piece = guess.piece_at(progress.position)
+        else @print_patiently(progress.position, end, progress.line, layout, source)
       print(progress.add(piece))
     },
   )
@@ -70,15 +132,17 @@ fn Job.piece_starts(self, layout: Layout, source: Source) -> List<Size> {
   List.filled_by(count, at => layout.header_bytes + at * @sizes.piece)
 }
 
-// Returns none if the piece is slow or has a problem, which may just be because the guess is wrong.
-fn Job.guess_piece(self, from: Size, layout: Layout, source: Source) -> Piece? {
-  {
-    var reader = Reader.new(layout, from - 1, from + @sizes.piece, @sizes.buffer)
+fn Job.guess_piece(self, from: Size, layout: Layout, source: Source) -> Guess {
+  end = from + @sizes.piece
+  piece = {
+    var reader = Reader.new(layout, from - 1, end, @sizes.buffer)
     reader.skip_line(source)
     @check_rows(edit reader, layout, source, Effort.of(@sizes.effort), (edit _) => {})
   } catch _ {
-    return none
+    return Guess { end, piece: none }
   }
+
+  Guess { end, piece }
 }
 
 // Prints each form's lines at once, so that a slow form doesn't hold back the earlier ones'
@@ -107,13 +171,13 @@ fn Job.print_patiently(
   }
 }
 
-inline fn Job.check_rows<E>(
+inline fn Job.check_rows(
   self,
   edit reader: Reader,
   layout: Layout,
   source: Source,
   effort: Effort,
-  after_row: fn(edit Report) fails E,
+  after_row: fn(edit Report) fails io.Error,
 ) -> Piece {
   start = reader.position()
   var workspace = Workspace.new(@checker, effort), report = Report.new()
