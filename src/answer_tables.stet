@@ -6,6 +6,11 @@ import ./form { Code, code_of, no_answer }
 // is zero, and the key of an empty cell is the same as an empty slot.
 pub data Key { low: u64, high: u64 }
 
+// Whether the key has the whole of a cell, and that's ASCII.
+pub inline fn Key.is_short_ascii(self) -> Bool {
+  ((@low | @high) & 0x8080_8080_8080_8080) | (@high >> 56) == 0
+}
+
 const max_key_size = 14
 pub const code_shift = 48  // A slot has its code above its key.
 pub const key_bits: u64 = (1 << code_shift) - 1
@@ -25,17 +30,25 @@ pub inline fn home_slot(folded: u32, multiplier: u32, shift: u32) -> u32 {
 // An answer whose home slot is taken is in the next free one. `others` has those that fit no slot.
 pub type Table { pub readonly hash: Hash, others: Map<Text, Code> }
 
-pub type Tables { pub readonly separator: u8, pub readonly words: List<u64> }
+// Any u16 is the position of a slot's first word, or at least is in range, so reading a slot needs
+// no guard. The slots that aren't used are never touched, and take no memory.
+const slot_capacity = 1 << 15
+pub const word_count = 2 * slot_capacity + 1
 
-pub fn Tables.new(separator: u8) -> Tables { Tables { separator, words: [0, 0] } }
+pub type Tables { pub readonly separator: u8, pub readonly words: List<u64>, slots_used: Size = 2 }
+
+pub fn Tables.new(separator: u8) -> Tables {
+  Tables { separator, words: List.filled(word_count, 0) }
+}
 
 // `groups` has the first answer of each group.
 pub fn Tables.add(edit self, answers: [Text], groups: [Size]) -> Table {
   var slots = List<Key>(), folded = List<u32>(), others = Map<Text, Code>(), group = 0
+  has_room = @slots_used + (1 << fewest_bits(answers.size)) <= slot_capacity
   for at, answer in answers {
     if groups.get(group + 1) == at { group += 1 }
     code = code_of(group)
-    if @key_of(answer) is some(key) and code <= u16.max_value() {
+    if has_room and @key_of(answer) is some(key) {
       slots.push(Key { low: key.low, high: key.high | (u64(code) << code_shift) })
       folded.push(fold(key.low, key.high))
     } else {
@@ -43,8 +56,10 @@ pub fn Tables.add(edit self, answers: [Text], groups: [Size]) -> Table {
     }
   }
 
-  hash = Hash { ..choose_hash(folded), first_slot: u32(@words.size / 2) }
-  @words.grow_by(2 * hash.slot_count(), 0)
+  if slots.is_empty() { return Table { hash: Hash {}, others } }
+
+  hash = Hash { ..choose_hash(folded, slot_capacity - @slots_used), first_slot: u32(@slots_used) }
+  @slots_used += hash.slot_count()
   for at, slot in slots {
     var free = Int(home_slot(folded[at], hash.multiplier, hash.shift))
     while free == 0 or @words[hash.word_of(free)] != 0 { free = hash.next_slot(free) }
@@ -61,10 +76,11 @@ fn Hash.next_slot(self, slot: Int) -> Int { (slot + 1) & (@slot_count() - 1) }
 
 // Looks for a hash that gives each key a slot of its own, in as small a table as it can. With many
 // keys that's hopeless, and it settles for a table that's at most half full.
-fn choose_hash(folded: [u32]) -> Hash {
-  fewest_bits = u64(2 * folded.size + 1).bit_width()
+fn choose_hash(folded: [u32], room: Size) -> Hash {
+  fewest = fewest_bits(folded.size)
   var multiplier: u32 = 0x9e37_79b1
-  for bits in fewest_bits..if folded.size <= 256 { fewest_bits + 4 } else { 0 } {
+  for bits in fewest..fewest + 4 {
+    if folded.size > 256 or 1 << bits > room { break }
     shift = u32(32 - bits)
     var taken_in_try = List.filled(1 << bits, 0)
     for attempt in 1..=64 {
@@ -78,25 +94,28 @@ fn choose_hash(folded: [u32]) -> Hash {
     }
   }
 
-  Hash { multiplier: 0x9e37_79b1, shift: u32(32 - fewest_bits) }
+  Hash { multiplier: 0x9e37_79b1, shift: u32(32 - fewest) }
 }
+
+fn fewest_bits(key_count: Size) -> Int { u64(2 * key_count + 1).bit_width() }
 
 // Returns none if the cell isn't exactly one of the table's answers, and isn't empty either.
 pub fn Tables.find(self, table: Table, cell: [u8]) -> Code? {
   if cell.is_empty() { return no_answer }
 
-  if @key_of(cell) is some(key) {
-    hash = table.hash
-    var slot = Int(home_slot(fold(key.low, key.high), hash.multiplier, hash.shift))
-    loop {
-      (low, high) = (@words[hash.word_of(slot)], @words[hash.word_of(slot) + 1])
-      if low == key.low and high & key_bits == key.high { return Code(high >> code_shift) }
-      if low == 0 and slot != 0 { break }
-      slot = hash.next_slot(slot)
-    }
-  }
+  if @key_of(cell) is some(key) and @find_key(table.hash, key) is some(code) { return code }
+  if table.others.is_empty() { none } else { try table.others.get(try cell.utf8()) }
+}
 
-  try table.others.get(try cell.utf8())
+// Only looks in the slots.
+pub inline fn Tables.find_key(self, hash: Hash, key: Key) -> Code? {
+  var slot = Int(home_slot(fold(key.low, key.high), hash.multiplier, hash.shift))
+  loop {
+    (low, high) = (@words[hash.word_of(slot)], @words[hash.word_of(slot) + 1])
+    if low == key.low and high & key_bits == key.high { return Code(high >> code_shift) }
+    if low == 0 and slot != 0 { return none }
+    slot = hash.next_slot(slot)
+  }
 }
 
 fn Tables.key_of(self, cell: [u8]) -> Key? {

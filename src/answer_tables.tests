@@ -26,7 +26,7 @@ test "every answer is found in its own table, and no other is" (seed: u64) {
   }
 }
 
-test "a question may have more groups than a slot can count" {
+test "a question may have more answers than there are slots" {
   answers = List.filled_by(70_000, at => "{at}")
   var tables = Tables.new(',')
   table = tables.add(answers, each_in_its_own_group(answers))

@@ -4,7 +4,7 @@
 // It finds the separators in each block of 64 bytes, copies the 16 bytes after each, and then works
 // on the copies in vectors. So no branch depends on how long a cell is, or on what's in it.
 import masks
-import ./answer_tables { Hash, Key, Tables, code_shift, fold, home_slot, key_bits }
+import ./answer_tables { Hash, Key, Tables, code_shift, fold, home_slot, key_bits, word_count }
 import ./form { Code, no_answer }
 
 const block_size = 64
@@ -37,7 +37,7 @@ pub fn in_lanes(columns: [Hash]) -> List<Hashes> {
 type Block { separators: u64, cells_before: Size }
 
 // The keys of sixteen cells, and the words of their home slots.
-type Keys { lows: [u64; lanes], highs: [u64; lanes], words: [u32; lanes] }
+type Keys { lows: [u64; lanes], highs: [u64; lanes], words: [u16; lanes] }
 
 // The latest row. A cell that isn't in its home slot is among the `missed`, with no answer.
 pub type Cells {
@@ -74,7 +74,7 @@ pub simd fn Cells.read(edit self, text: [u8], tables: Tables, hashes: [Hashes]) 
   used_before = @used
   @copy_starts(text, last_filled)
   @make_keys(tables.separator, hashes)
-  @look_up(tables.words)
+  @look_up(tables.words[..word_count])
   for at in @used.round_up(lanes)..used_before by lanes { @codes[at..at + lanes].fill(no_answer) }
   @text_size + ending
 }
@@ -160,7 +160,7 @@ inline fn Cells.make_keys(edit self, separator: u8, hashes: [Hashes]) {
       folded[k] = home_slot(folded[k], hash.multipliers[k], hash.shifts[k]) +% hash.first_slots[k]
     }
 
-    for k in 0..lanes { keys.words[k] = folded[k] <<% 1 }
+    for k in 0..lanes { keys.words[k] = u16.wrap(folded[k] <<% 1) }
   }
 }
 
@@ -168,12 +168,14 @@ inline fn Cells.make_keys(edit self, separator: u8, hashes: [Hashes]) {
 inline fn zero_bytes(word: u64) -> u64 { (word -% each_byte) & ~word & (each_byte << 7) }
 
 inline fn Cells.look_up(edit self, words: [u64]) {
+  require words.size == word_count
+
   @missed.clear()
   for at, keys in @keys[..@used.ceil_div(lanes)] {
     var slots = [[u64(0); 2]; lanes]
     for k in 0..lanes {
-      slot = words[Int(keys.words[k])..][..2]
-      for half in 0..2 { slots[k][half] = slot[half] }
+      word = Int(keys.words[k])
+      for half in 0..2 { slots[k][half] = words[word + half] }
     }
 
     // A code has 16 bits, so the next bit up can say that the cell was missed.
@@ -197,6 +199,11 @@ inline fn Cells.look_up(edit self, words: [u64]) {
       missed &= missed - 1
     }
   }
+}
+
+pub inline fn Cells.key(self, column: Size) -> Key {
+  keys = @keys[column / lanes]
+  Key { low: keys.lows[column % lanes], high: keys.highs[column % lanes] }
 }
 
 // Returns a cell of the latest row, given the same text as `read` was.

@@ -73,12 +73,13 @@ fn Reader.refill(edit self, source: Source) -> Bool {
 inline fn Reader.take_simple_row(edit self, layout: Layout) {
   @form.unlisted.clear()
   for column in @cells.missed {
-    cell = @cells.cell(@buffer.padded(), column)
+    key = @cells.key(column)
     if layout.questions[column] is some(question) {
-      code = layout.code_of(question, cell)
+      code = layout.code_of_key(question, key)
+        else layout.code_of(question, @cells.cell(@buffer.padded(), column))
       if code is none { @form.unlisted.push(question) }
       @cells.codes[column] = code else no_answer
-    } else if not cell.is_ascii() and cell.utf8() is none {
+    } else if not key.is_short_ascii() and @cells.cell(@buffer.padded(), column).utf8() is none {
       fail Problem.not_utf8
     }
   }
@@ -86,8 +87,9 @@ inline fn Reader.take_simple_row(edit self, layout: Layout) {
   count = layout.columns.size
   if layout.is_in_order {
     first = layout.columns[0]
-    @form.codes[..count].copy_from(@cells.codes[first..first + count])
-    @form.used = (@cells.used - first).clamp(0, count)
+    used = (@cells.used - first).clamp(0, count)
+    changed = max(replace(edit @form.used, used), used)
+    @form.codes[..changed].copy_from(@cells.codes[first..first + changed])
   } else {
     for question, column in layout.columns { @form.codes[question] = @cells.codes[column] }
     @form.unlisted.sort()

@@ -2,7 +2,7 @@
 // column names the form. Each question needs a column with its name, and others are ignored.
 import csv
 import unicode
-import ./answer_tables { Hash, Table, Tables }
+import ./answer_tables { Hash, Key, Table, Tables }
 import ./cells { Hashes, in_lanes }
 import ./form { Code }
 import ./questionnaire { Question }
@@ -115,6 +115,11 @@ fn add_tables(
   }
 
   (distinct, table_of)
+}
+
+// Returns the code for a question's cell, if its key is all that it takes to find that.
+pub inline fn Layout.code_of_key(self, question: Size, key: Key) -> Code? {
+  @tables.find_key(@distinct_tables[@table_of[question]].hash, key)
 }
 
 // Returns the code for a question's cell, or none if it has an answer that isn't listed.

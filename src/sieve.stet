@@ -17,22 +17,26 @@ type Bits = [u64; 4]
 const no_bits: Bits = [0; 4]
 
 // A question's rows in one window. The row for a code is `first_row + code`, and the one before
-// those has the rules that mention the question.
-type Member { question: Size, window: Size, first_row: Size, group_count: Size }
+// those has the rules that mention the question. Empty rows make the groups up to a multiple of 4.
+type Member { question: Size, window: Size, first_row: Size }
+
+// A question's rows in its first window, and in the later ones that it visits.
+type Home { window: Size, first_row: Size, group_count: Size, visits: List<Member> = [] }
 
 // The questions in start..end have their first rows in this window, and `visitors` are earlier.
 type Window { rules: List<Size>, all: Bits, start: Size, end: Size, visitors: List<Member> = [] }
 
-// What's left when a blank tail is set aside: the questions before `end`, the rules in some whole
-// windows, and `more` rules from the next.
-type Reach { end: Size, whole_windows: Size, more: Bits }
+// What's left when a blank tail is set aside: the questions before `end`, and the rules in the
+// first windows, though the last of those may only have some of its own.
+type Reach { end: Size, window_count: Size, last_rules: Bits }
 
 pub type Sieve {
+  question_count: Size,
   reaches: List<Reach> = [],  // For each count of questions that a form may use.
   windows: List<Window> = [],
   rows: List<Bits> = [],
-  first_rows: List<u32> = [],            // For each question, its first row in its first window.
-  memberships: List<List<Member>> = [],  // For each question, its windows in order.
+  homes: List<Home> = [],      // For each question, as far as the last that has a rule.
+  first_rows: List<u32> = [],  // Their first rows again, side by side.
 }
 
 pub fn Sieve.new(questionnaire: Questionnaire, packed: Packed) -> Sieve {
@@ -40,7 +44,7 @@ pub fn Sieve.new(questionnaire: Questionnaire, packed: Packed) -> Sieve {
   var order: List<Size> = List.filled_by(lasts.size, rule => rule)
   order.sort_by_int(rule => lasts[rule])
 
-  var sieve = Sieve { memberships: List.filled(packed.fields.size, []) }
+  var sieve = Sieve { question_count: packed.fields.size }
   crossings = count_crossings(order, packed)
   var from = 0
   while from < order.size {
@@ -65,7 +69,18 @@ fn Sieve.add_reaches(edit self, packed: Packed) {
       (window, kept) = (window + 1, 0)
     }
 
-    reach = Reach { end: min(end, @first_rows.size), whole_windows: window, more: first_bits(kept) }
+    reach = if window == 0 and kept == 0 {
+      Reach { end: 0, window_count: 0, last_rules: no_bits }
+    } else if kept == 0 {
+      Reach {
+        end: @windows[window - 1].end,
+        window_count: window,
+        last_rules: @windows[window - 1].all,
+      }
+    } else {
+      Reach { end, window_count: window + 1, last_rules: first_bits(kept) }
+    }
+
     @reaches.grow_to(end + 1, reach)
   }
 }
@@ -104,36 +119,44 @@ fn Sieve.add_window(
 ) {
   start = @first_rows.size
   @windows.push(Window { rules, all: first_bits(rules.size), start, end })
+  window = @windows.size - 1
   for question in start..end {
-    @first_rows.push(u32(@add_member(question, packed).first_row))
+    group_count = packed.groups[question].size
+    first_row = @add_rows(group_count)
+    @homes.push(Home { window, first_row, group_count })
+    @first_rows.push(u32(first_row))
   }
 
-  window = @windows.size - 1
   for at, rule in rules {
     (word, bit) = (at >> 6, u64(1) << (at & 63))
     for condition in questionnaire.rules[rule].conditions {
-      question = condition.question
-      if @memberships[question].last()?.window != window {
-        visitor = @add_member(question, packed)
-        @windows[window].visitors.push(visitor)
-      }
-
-      first_row = @memberships[question][@memberships[question].size - 1].first_row
+      first_row = @first_row_in(window, condition.question)
       @rows[first_row - 1][word] |= bit
-      for group, answer in packed.groups[question] {
+      for group, answer in packed.groups[condition.question] {
         @rows[first_row + code_of(group)][word] |= if condition.is_met_by[answer] { 0 } else { bit }
       }
     }
   }
 }
 
-// Gives a question its rows in the latest window.
-fn Sieve.add_member(edit self, question: Size, packed: Packed) -> Member {
-  group_count = packed.groups[question].size
-  member = Member { question, window: @windows.size - 1, first_row: @rows.size + 1, group_count }
-  @rows.grow_by(2 + group_count, no_bits)
-  @memberships[question].push(member)
-  member
+// `window` is the latest. If the question isn't in it yet, it becomes a visitor.
+fn Sieve.first_row_in(edit self, window: Size, question: Size) -> Size {
+  if @homes[question].window == window { return @homes[question].first_row }
+  if @homes[question].visits.last() is some(visit) and visit.window == window {
+    return visit.first_row
+  }
+
+  member = Member { question, window, first_row: @add_rows(@homes[question].group_count) }
+  @homes[question].visits.push(member)
+  @windows[window].visitors.push(member)
+  member.first_row
+}
+
+// Returns the first row of a new member.
+fn Sieve.add_rows(edit self, group_count: Size) -> Size {
+  first_row = @rows.size + 1
+  @rows.grow_by(2 + group_count.round_up(4), no_bits)
+  first_row
 }
 
 // What's left to decide about a form: whether the `open` questions can be answered so as to keep
@@ -155,66 +178,84 @@ pub simd fn Sieve.find_all_doubts(self, codes: [Code], edit doubts: Doubts) {
   }
 
   doubts.open.clear()
-  for question in 0..@memberships.size {
+  for question in 0..@question_count {
     if codes[question] == no_answer { doubts.open.push(question) }
   }
 
-  @list_rules(edit doubts)
+  @list_rules(@windows.size, edit doubts)
 }
 
 // The same, but without a blank tail, the harmless blanks, and their rules. The questions from
 // `used` on have no answer.
 pub simd fn Sieve.find_doubts(self, codes: [Code], used: Size, edit doubts: Doubts) {
-  Reach { end, whole_windows, more } = @reaches[used]
-  for at, window in @windows {
-    doubts.live[at] = if at < whole_windows {
-      without(window.all, @escaped(window, codes, window.end))
-    } else if at == whole_windows and not is_empty(more) {
-      without(more, @escaped(window, codes, end))
-    } else {
-      no_bits
-    }
+  reach = @reaches[used]
+  edit live = doubts.live[..reach.window_count]
+  for at, window in @windows[..reach.window_count] {
+    rules = if at + 1 == live.size { reach.last_rules } else { window.all }
+    live[at] = without(rules, @escaped(window, codes, min(window.end, reach.end)))
   }
 
   doubts.open.clear()
-  for start in 0..end by 64 {
+  for start in 0..reach.end by 64 {
     block = codes[start..start + 64]
-    var blanks = masks.bitmask_x64(k => block[k] == no_answer) & low_bits(end - start)
+    var blanks = masks.bitmask_x64(k => block[k] == no_answer) & low_bits(reach.end - start)
     while blanks != 0 {
       question = start + blanks.trailing_zeros()
-      if not @set_aside_if_harmless(question, edit doubts.live) { doubts.open.push(question) }
+      if not @set_aside_if_harmless(question, edit live) { doubts.open.push(question) }
       blanks &= blanks - 1
     }
   }
 
   var left = no_bits
-  for live in doubts.live {
-    for k in 0..4 { left[k] |= live[k] }
+  for rules in live {
+    for k in 0..4 { left[k] |= rules[k] }
   }
 
-  if is_empty(left) { doubts.rules.clear() } else { @list_rules(edit doubts) }
+  if is_empty(left) { doubts.rules.clear() } else { @list_rules(reach.window_count, edit doubts) }
 }
 
+// It tries four groups at a time, so that for most questions there's just one try to predict.
 inline fn Sieve.set_aside_if_harmless(self, question: Size, edit live: [Bits]) -> Bool {
-  members = @memberships[question][..]
-  for group in 0..members[0].group_count {
-    var left = no_bits
-    for member in members {
-      mentioning = @rows[member.first_row - 1]
-      escaped = @rows[member.first_row + code_of(group)]
-      rules = live[member.window]
-      for k in 0..4 { left[k] |= rules[k] & mentioning[k] & ~escaped[k] }
+  home = @homes[question]
+  for group in 0..home.group_count by 4 {
+    var left = [u64(0); 16]
+    @add_rules_left(home.first_row, group, live[home.window], edit left)
+    for visit in home.visits {
+      if visit.window < live.size {
+        @add_rules_left(visit.first_row, group, live[visit.window], edit left)
+      }
     }
 
-    if not is_empty(left) { continue }
-    for member in members {
-      live[member.window] = without(live[member.window], @rows[member.first_row - 1])
+    var is_clear = masks.bitmask_x16(k => left[k] == 0)
+    is_clear &= is_clear >> 2
+    if is_clear & (is_clear >> 1) & 0x1111 == 0 { continue }
+
+    live[home.window] = without(live[home.window], @rows[home.first_row - 1])
+    for visit in home.visits {
+      if visit.window < live.size {
+        live[visit.window] = without(live[visit.window], @rows[visit.first_row - 1])
+      }
     }
 
     return true
   }
 
   false
+}
+
+// For each of four groups, adds the question's live rules that the group doesn't escape.
+inline fn Sieve.add_rules_left(
+  self,
+  first_row: Size,
+  group: Size,
+  live: Bits,
+  edit left: [u64; 16],
+) {
+  var own = no_bits
+  mentioning = @rows[first_row - 1]
+  for k in 0..4 { own[k] = live[k] & mentioning[k] }
+  rows = @rows[first_row + 1 + group..][..4]
+  for k in 0..16 { left[k] |= own[k % 4] & ~rows[k / 4][k % 4] }
 }
 
 // Returns the rules in a window that the answers before question `end` escape.
@@ -236,9 +277,9 @@ inline fn Sieve.escaped(self, window: Window, codes: [Code], end: Size) -> Bits 
   escaped
 }
 
-fn Sieve.list_rules(self, edit doubts: Doubts) {
+fn Sieve.list_rules(self, window_count: Size, edit doubts: Doubts) {
   doubts.rules.clear()
-  for at, window in @windows {
+  for at, window in @windows[..window_count] {
     for word in 0..4 {
       var rest = doubts.live[at][word]
       while rest != 0 {
