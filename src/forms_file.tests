@@ -1,12 +1,14 @@
 import ./questionnaire { Entry, Question }
 
-const questions: List<Question> = [
-  Question { name: "idade", answers: ["0", "1", "2"] },
-  Question { name: "sabe ler", answers: ["sim", "n\u{e3}o"] },
-]
+fn questions() -> List<Question> {
+  [
+    Question { name: "idade", answers: Frozen.of(["0", "1", "2"]) },
+    Question { name: "sabe ler", answers: Frozen.of(["sim", "n\u{e3}o"]) },
+  ]
+}
 
 // Each answer is in a group of its own.
-fn layout_of(text: Str) -> Layout { Layout.new(text, questions, [[0, 1, 2], [0, 1]]) }
+fn layout_of(text: Str) -> Layout { Layout.new(text, questions(), [[0, 1, 2], [0, 1]]) }
 
 type Read = form(List<Entry>) | misshapen(cells: Size, expected: Size)
 
@@ -18,7 +20,7 @@ fn rows_of(text: Str) -> List<Read> {
   while reader.next_row(layout, source) is some(row) {
     rows.push(match row {
       :misshapen(cells, expected) => :misshapen(cells, expected)
-      :form => :form(List.filled_by(questions.size, question => entry_of(reader.form, question)))
+      :form => :form(List.filled_by(questions().size, question => entry_of(reader.form, question)))
     })
   }
 

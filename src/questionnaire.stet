@@ -4,7 +4,8 @@
 
 pub data Questionnaire { questions: List<Question>, rules: List<Rule> }
 
-pub data Question { name: Text, answers: List<Text> }
+// Questions that offer the same answers may share them.
+pub data Question { name: Text, answers: Frozen<List<Text>> }
 
 // A combination of answers that can't happen. A form breaks the rule if it meets every condition.
 // No two of the conditions are about the same question.

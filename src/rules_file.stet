@@ -42,91 +42,139 @@ pub fn Problem.message(self) -> Text {
 }
 
 pub fn parse(text: Str) -> Questionnaire {
-  var questions = Map<Text, Asked>(), rules = List<Rule>()
   normalized = unicode.nfc(text.trim_prefix("\u{feff}"))
+  var parser = Parser {}
   for at, line in normalized.lines() {
-    parse_line(unicode.trim(line), edit questions, edit rules) catch problem {
-      fail Mistake { line: at + 1, problem }
-    }
+    parser.add_line(unicode.trim(line)) catch problem { fail Mistake { line: at + 1, problem } }
   }
 
-  Questionnaire {
-    questions: questions.map((name, asked) => Question { name, answers: asked.answers.keys() }),
-    rules,
-  }
+  Questionnaire { questions: take parser.questions, rules: take parser.rules }
 }
 
-// A question's position, and the position of each of its answers.
-type Asked { position: Size, answers: Map<Text, Size> }
+// A household's places repeat the same lists of answers, so each different one is only read once.
+type Parser {
+  questions: List<Question> = [],
+  rules: List<Rule> = [],
+  asked: Map<Text, Asked> = Map(),  // By the question's name.
+  offers: List<Offer> = [],
+  offer_of: Map<Text, Size> = Map(),  // By the list's text.
+}
 
-fn parse_line(line: Str, edit questions: Map<Text, Asked>, edit rules: List<Rule>) {
+// The positions of a question and of its offer.
+type Asked { question: Size, offer: Size }
+
+// The answers that a question offers.
+type Offer {
+  answers: Frozen<List<Text>>,
+  numbers: List<Int>,  // The number that each answer is, or else `not_a_number`.
+  positions: Map<Text, Size>,  // A single range leaves this empty until it's needed.
+  selections: Map<Text, List<Bool>> = Map(),  // For each list in a condition, the answers it names.
+}
+
+const not_a_number = -1
+
+fn Parser.add_line(edit self, line: Str) {
   if line.is_empty() or line.starts_with("#") { return }
 
   (head, some(body)) = line.cut(':') else fail Problem.unknown_line
-  [keyword, _, ..] = head.words().list() else fail Problem.unknown_line
+  var words = head.words()
+  keyword = words.next() else fail Problem.unknown_line
+  if words.next() is none { fail Problem.unknown_line }
   name = unicode.trim(head.trim_prefix(keyword))
   match keyword {
-    "question" => {
-      if name.has('=') or name.has(';') or name.ends_with("!") { fail Problem.bad_name }
-      if questions.has(name) { fail Problem.repeated_question(name) }
-      questions[name] = Asked { position: questions.size, answers: parse_answers(body) }
+    "question" => @add_question(name, body)
+    "forbid" => {
+      conditions = @parse_conditions(body)
+      @rules.push(Rule { name, conditions })
     }
-    "forbid" => rules.push(Rule { name, conditions: parse_conditions(body, questions) })
     else => fail Problem.unknown_line
   }
 }
 
-fn parse_answers(list: Str) -> Map<Text, Size> {
-  var answers = Map<Text, Size>()
-  for item in split_items(list) {
-    for answer in expand(item) {
-      if answers.has(answer) { fail Problem.repeated_answer(answer) }
-      answers[answer] = answers.size
-    }
+fn Parser.add_question(edit self, name: Str, list: Str) {
+  if name.has('=') or name.has(';') or name.ends_with("!") { fail Problem.bad_name }
+  if @asked.has(name) { fail Problem.repeated_question(name) }
+
+  offer = @offer_of.get(list) else @offers.size
+  if offer == @offers.size {
+    @offers.push(parse_offer(list))
+    @offer_of[list] = offer
   }
 
-  answers
+  @asked[name] = Asked { question: @questions.size, offer }
+  @questions.push(Question { name, answers: @offers[offer].answers })
 }
 
-// Returns the answers that an item stands for. Those of 01..12 all have two digits.
-fn expand(item: Str) -> List<Text> {
-  range = parse_range(item) else return [item]
-  if range.high - range.low >= max_range_size { fail Problem.long_range(item) }
-  List.filled_by(range.high - range.low + 1, step => (range.low + step).zero_pad(range.digits))
+fn parse_offer(list: Str) -> Offer {
+  items = split_items(list)
+  var answers = List<Text>(), numbers = List<Int>(), positions = Map<Text, Size>()
+  for item in items {
+    if parse_range(item) is some(range) {
+      if range.high - range.low >= max_range_size { fail Problem.long_range(item) }
+
+      // The answers of 01..12 all have two digits.
+      for step in 0..=range.high - range.low {
+        answers.push((range.low + step).zero_pad(range.digits))
+        numbers.push(range.low + step)
+      }
+    } else {
+      answers.push(item)
+      numbers.push(item.parse_digits(10) else not_a_number)
+    }
+
+    if items.size > 1 { add_positions(answers, edit positions) }
+  }
+
+  Offer { answers: Frozen.of(answers), numbers, positions }
 }
 
-fn parse_conditions(list: Str, questions: Map<Text, Asked>) -> List<Condition> {
+// Adds the answers that `positions` doesn't have yet.
+fn add_positions(answers: [Text], edit positions: Map<Text, Size>) {
+  for at in positions.size..answers.size {
+    if positions.get_or_insert(answers[at], at) != at { fail Problem.repeated_answer(answers[at]) }
+  }
+}
+
+fn Parser.parse_conditions(edit self, list: Str) -> List<Condition> {
   var conditions = List<Condition>()
   for text in list.split(';') {
     (left, some(right)) = text.cut('=') else fail Problem.bad_condition
     name = unicode.trim(left.trim_suffix("!"))
-    asked = questions.get(name) else fail Problem.unknown_question(name)
-    if conditions.any(other => other.question == asked.position) {
-      fail Problem.repeated_question(name)
+    Asked { question, offer } = @asked.get(name) else fail Problem.unknown_question(name)
+    if conditions.any(other => other.question == question) { fail Problem.repeated_question(name) }
+
+    var is_met_by = @offers[offer].select(right, name)
+    if left.ends_with("!") {
+      for edit is_met in is_met_by { is_met = not is_met }
+      if not is_met_by.has(true) { fail Problem.never_met(name) }
     }
 
-    is_listed = select_answers(right, name, asked.answers)
-    is_met_by = if left.ends_with("!") { is_listed.map(listed => not listed) } else { is_listed }
-    if not is_met_by.has(true) { fail Problem.never_met(name) }
-    conditions.push(Condition { question: asked.position, is_met_by })
+    conditions.push(Condition { question, is_met_by })
   }
 
   conditions
 }
 
-// Says whether the list names each answer. Here a range names the answers that are numbers in it.
-fn select_answers(list: Str, question: Str, answers: Map<Text, Size>) -> List<Bool> {
-  var is_listed = List.filled(answers.size, false)
-  for item in split_items(list) {
-    named = match parse_range(item) {
-      some(range) => answers.filter_map((answer, at) => if range.has(answer) { at } else { none })
-      none => if answers.get(item) is some(at) { [at] } else { [] }
-    }
+// Says whether the list names each answer, and it has to name some. Here a range names the answers
+// that are numbers in it.
+fn Offer.select(edit self, list: Str, question: Str) -> List<Bool> {
+  if @selections.get(list) is some(known) { return known }
 
-    if named.is_empty() { fail Problem.unknown_answer(question, item) }
-    for at in named { is_listed[at] = true }
+  var is_listed = List.filled(@answers.size, false)
+  for item in split_items(list) {
+    if parse_range(item) is some(range) {
+      if not @numbers.any(number => range.has(number)) {
+        fail Problem.unknown_answer(question, item)
+      }
+
+      for at, number in @numbers { is_listed[at] |= range.has(number) }
+    } else {
+      add_positions(@answers, edit @positions)
+      is_listed[@positions.get(item) else fail Problem.unknown_answer(question, item)] = true
+    }
   }
 
+  @selections[list] = is_listed
   is_listed
 }
 
@@ -139,9 +187,7 @@ fn split_items(list: Str) -> List<Str> {
 // The whole numbers from low to high, with both ends. `digits` is how many low was written with.
 type Range { low: Int, high: Int, digits: Size }
 
-fn Range.has(self, answer: Str) -> Bool {
-  answer.parse_digits(10) is some(number) and @low <= number <= @high
-}
+inline fn Range.has(self, number: Int) -> Bool { (@low <= number) & (number <= @high) }
 
 // Returns none for an ordinary answer, which is any that doesn't have a digit before its dots.
 fn parse_range(item: Str) -> Range? {

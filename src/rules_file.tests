@@ -1,3 +1,6 @@
+import random
+import ./plain/rules_file as plain
+
 const questions = "question age: 0..3, unsure\nquestion marital status: single, married\n"
 
 fn answers_of(list: Str) -> List<Text> { parse("question q: {list}").questions[0].answers }
@@ -20,8 +23,8 @@ test "questions and rules are read, and comments and blank lines are skipped" {
   text = "\u{feff}# Ages\r\n\r\n{questions}  forbid too young : age = 0..1;marital status=married"
   expect parse(text) == Questionnaire {
     questions: [
-      Question { name: "age", answers: ["0", "1", "2", "3", "unsure"] },
-      Question { name: "marital status", answers: ["single", "married"] },
+      Question { name: "age", answers: Frozen.of(["0", "1", "2", "3", "unsure"]) },
+      Question { name: "marital status", answers: Frozen.of(["single", "married"]) },
     ],
     rules: [
       Rule {
@@ -79,4 +82,31 @@ test "damaged text is read or refused, without a panic" (position: u8, insert: T
   text = "{questions}forbid it: age != 1..2, unsure; marital status = married\n"
   at = Int(position) % text.size
   _ = parse(text[..at] + insert + text[min(at + cut % 4, text.size)..]) catch _ { return }
+}
+
+// Each is a list for a question or a condition. Several are mistakes as one or the other.
+const lists: List<Text> = [
+  "0..3", " 0..3", "00..03", "2", "02", "1..2, 3", "1..2, 2", "a, 2, 007", "a", "a, a", "7..9",
+  "3..1", "a,", "0..9, 0..100000",
+]
+
+test "rules are read or refused just as the plain version does it" (seed: u64) {
+  var rng = random.new(seed), text = ""
+  for _ in 0..40 {
+    (name, list) = ("q{rng.below(4)}", lists[rng.below(lists.size)])
+    line = if rng.chance(0.3) {
+      "question {name}: {list}\n"
+    } else {
+      "forbid it: {name} {["=", "!="][rng.below(2)]} {list}\n"
+    }
+
+    expected = plain.parse(text + line) catch mistake {
+      expect parse(text + line) fails Mistake { .. }
+      _ = parse(text + line) catch own { expect "{own}" == "{mistake}" }
+      continue
+    }
+
+    text.add(line)
+    expect parse(text) == expected
+  }
 }

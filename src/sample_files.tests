@@ -11,7 +11,10 @@ pub fn random_files(edit rng: Rng, max_rows: Int = 12) -> Files {
   var questionnaire = copy sample.wide
   questionnaire.rules.truncate(60)
   for at, edit question in questionnaire.questions {
-    question = Question { name: "q{at}", answers: random_answers(edit rng, question.answers.size) }
+    question = Question {
+      name: "q{at}",
+      answers: Frozen.of(random_answers(edit rng, question.answers.size)),
+    }
   }
 
   forms = List.filled_by(rng.below(max_rows), _ => sample.random_form(edit rng))

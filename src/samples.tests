@@ -32,7 +32,7 @@ pub fn random_sample(edit rng: Rng, max_questions: Int = 7) -> Sample {
 }
 
 fn question_with(size: Size) -> Question {
-  Question { name: "question", answers: List.filled_by(size, answer => "{answer}") }
+  Question { name: "question", answers: Frozen.of(List.filled_by(size, answer => "{answer}")) }
 }
 
 fn random_rule(edit rng: Rng, sizes: [Int]) -> Rule {

@@ -51,7 +51,10 @@ pub fn parse(text: Str) -> Questionnaire {
   }
 
   Questionnaire {
-    questions: questions.map((name, asked) => Question { name, answers: asked.answers.keys() }),
+    questions: questions.map((name, asked) => Question {
+      name,
+      answers: Frozen.of(asked.answers.keys()),
+    }),
     rules,
   }
 }
