@@ -11,6 +11,8 @@ pub inline fn Key.is_short_ascii(self) -> Bool {
   ((@low | @high) & 0x8080_8080_8080_8080) | (@high >> 56) == 0
 }
 
+pub const each_byte: u64 = 0x0101_0101_0101_0101
+
 const max_key_size = 14
 pub const code_shift = 48  // A slot has its code above its key.
 pub const key_bits: u64 = (1 << code_shift) - 1
@@ -119,14 +121,13 @@ pub inline fn Tables.find_key(self, hash: Hash, key: Key) -> Code? {
 }
 
 fn Tables.key_of(self, cell: [u8]) -> Key? {
-  if cell.size > max_key_size { return none }
+  if cell.size > max_key_size or cell.has(@separator) { return none }
 
-  var low: u64 = 0, high: u64 = 0
-  for at, byte in cell {
-    if byte == @separator { return none }
-    shifted = u64(byte ^ @separator) << (8 * (at & 7))
-    if at < 8 { low |= shifted } else { high |= shifted }
-  }
+  middle = min(cell.size, 8)
+  Key { low: @word_of_key(cell[..middle]), high: @word_of_key(cell[middle..]) }
+}
 
-  Key { low, high }
+inline fn Tables.word_of_key(self, bytes: [u8]) -> u64 {
+  if bytes.is_empty() { return 0 }
+  bytes.load_le64_padded() ^ ((each_byte *% u64(@separator)) >> (64 - 8 * bytes.size))
 }

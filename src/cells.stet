@@ -4,7 +4,9 @@
 // It finds the separators in each block of 64 bytes, copies the 16 bytes after each, and then works
 // on the copies in vectors. So no branch depends on how long a cell is, or on what's in it.
 import masks
-import ./answer_tables { Hash, Key, Tables, code_shift, fold, home_slot, key_bits, word_count }
+import ./answer_tables {
+  Hash, Key, Tables, code_shift, each_byte, fold, home_slot, key_bits, word_count,
+}
 import ./form { Code, no_answer }
 
 const block_size = 64
@@ -135,8 +137,6 @@ inline fn copy_next(bytes: [u8], edit separators: u64, edit start: [u64; 2]) {
   for half in 0..2 { start[half] = bytes.load_le64(at + 8 * half) }
   separators &= separators -% 1
 }
-
-const each_byte: u64 = 0x0101_0101_0101_0101
 
 // The key of a long cell has more bytes than any slot's, and the key of the row's last cell has its
 // line break, so they're both missed.

@@ -87,7 +87,7 @@ pub fn Packed.new(questionnaire: Questionnaire) -> Packed {
   var parts = List<Part>(), first_part: List<Size> = [0]
   for at, rule in questionnaire.rules {
     for condition in rule.conditions { rules_about[condition.question].push(at) }
-    parts.append(pack_rule(rule, fields, groups))
+    pack_rule(rule, fields, groups, edit parts)
     first_part.push(parts.size)
   }
 
@@ -138,21 +138,25 @@ pub fn Packed.group_of(self, question: Size, answer: Size) -> Size {
   @groups[question].partition_point(first => first <= answer) - 1
 }
 
-fn pack_rule(rule: Rule, fields: [Field], groups: [List<Size>]) -> List<Part> {
-  var parts = List<Part>()
-  for condition in rule.conditions.sorted_by(each => each.question) {
+fn pack_rule(rule: Rule, fields: [Field], groups: [List<Size>], edit parts: List<Part>) {
+  start = parts.size
+  for condition in rule.conditions {
     field = fields[condition.question]
-    for group, answer in groups[condition.question] {
-      at = field.start + group
-      if parts.last()?.word != at >> 6 { parts.push(Part { word: at >> 6 }) }
+    for word in field.first_word()..=field.last_word() {
+      (low, high) = (max(field.start, 64 * word), min(field.end, 64 * word + 64))
+      var forbidden: u64 = 0
+      for answer in reverse groups[condition.question][low - field.start..high - field.start] {
+        forbidden = (forbidden <<% 1) | u64(Int(condition.is_met_by[answer]))
+      }
 
-      edit part = parts[parts.size - 1]
-      if condition.is_met_by[answer] { part.forbidden |= bit(at) } else { part.escapes |= bit(at) }
-      if at == field.end - 1 { part.tops |= bit(at) }
+      at = start + parts[start..].partition_point(part => part.word < word)
+      if parts.get(at)?.word != word { parts.insert(at, Part { word }) }
+      edit part = parts[at]
+      part.forbidden |= forbidden <<% (low & 63)
+      part.escapes |= field.mask(word) & ~part.forbidden
+      if high == field.end { part.tops |= bit(high - 1) }
     }
   }
-
-  parts
 }
 
 // Returns a position's bit within its word.

@@ -7,7 +7,7 @@
 // A blank is *harmless* if one of its answers escapes all of its live rules. Those rules are set
 // aside too, since that answer keeps them whatever else is chosen. For most forms, none are left.
 import masks
-import ./form { Code, code_of, no_answer }
+import ./form { Code, no_answer }
 import ./packed { Packed }
 import ./questionnaire { Questionnaire }
 import ./tails { find_tails }
@@ -132,8 +132,9 @@ fn Sieve.add_window(
     for condition in questionnaire.rules[rule].conditions {
       first_row = @first_row_in(window, condition.question)
       @rows[first_row - 1][word] |= bit
-      for group, answer in packed.groups[condition.question] {
-        @rows[first_row + code_of(group)][word] |= if condition.is_met_by[answer] { 0 } else { bit }
+      answers = packed.groups[condition.question][..]
+      for group, edit row in @rows[first_row + 1..][..answers.size] {
+        row[word] |= u64(Int(not condition.is_met_by[answers[group]])) << (at & 63)
       }
     }
   }
