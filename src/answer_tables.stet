@@ -30,7 +30,11 @@ pub inline fn home_slot(folded: u32, multiplier: u32, shift: u32) -> u32 {
 }
 
 // An answer whose home slot is taken is in the next free one. `others` has those that fit no slot.
-pub type Table { pub readonly hash: Hash, others: Map<Text, Code> }
+pub type Table {
+  pub readonly hash: Hash,
+  pub readonly is_large: Bool = false,
+  others: Map<Text, Code>,
+}
 
 // Any u16 is the position of a slot's first word, or at least is in range, so reading a slot needs
 // no guard. The slots that aren't used are never touched, and take no memory.
@@ -69,12 +73,18 @@ pub fn Tables.add(edit self, answers: [Text], groups: [Size]) -> Table {
     @words[hash.word_of(free) + 1] = slot.high
   }
 
-  Table { hash, others }
+  Table { hash, is_large: slots.size > max_perfect_keys, others }
+}
+
+inline fn Hash.home_of(self, key: Key) -> Int {
+  Int(home_slot(fold(key.low, key.high), @multiplier, @shift))
 }
 
 fn Hash.slot_count(self) -> Int { 1 << (32 - Int(@shift)) }
 fn Hash.word_of(self, slot: Int) -> Int { 2 * (Int(@first_slot) + slot) }
 fn Hash.next_slot(self, slot: Int) -> Int { (slot + 1) & (@slot_count() - 1) }
+
+const max_perfect_keys = 256
 
 // Looks for a hash that gives each key a slot of its own, in as small a table as it can. With many
 // keys that's hopeless, and it settles for a table that's at most half full.
@@ -82,7 +92,7 @@ fn choose_hash(folded: [u32], room: Size) -> Hash {
   fewest = fewest_bits(folded.size)
   var multiplier: u32 = 0x9e37_79b1
   for bits in fewest..fewest + 4 {
-    if folded.size > 256 or 1 << bits > room { break }
+    if folded.size > max_perfect_keys or 1 << bits > room { break }
     shift = u32(32 - bits)
     var taken_in_try = List.filled(1 << bits, 0)
     for attempt in 1..=64 {
@@ -109,9 +119,13 @@ pub fn Tables.find(self, table: Table, cell: [u8]) -> Code? {
   if table.others.is_empty() { none } else { try table.others.get(try cell.utf8()) }
 }
 
+pub inline fn Tables.prefetch(self, hash: Hash, key: Key) {
+  @words.prefetch(hash.word_of(hash.home_of(key)))
+}
+
 // Only looks in the slots.
 pub inline fn Tables.find_key(self, hash: Hash, key: Key) -> Code? {
-  var slot = Int(home_slot(fold(key.low, key.high), hash.multiplier, hash.shift))
+  var slot = hash.home_of(key)
   loop {
     (low, high) = (@words[hash.word_of(slot)], @words[hash.word_of(slot) + 1])
     if low == key.low and high & key_bits == key.high { return Code(high >> code_shift) }

@@ -5,7 +5,7 @@
 // on the copies in vectors. So no branch depends on how long a cell is, or on what's in it.
 import masks
 import ./answer_tables {
-  Hash, Key, Tables, code_shift, each_byte, fold, home_slot, key_bits, word_count,
+  Hash, Key, Table, Tables, code_shift, each_byte, fold, home_slot, key_bits, word_count,
 }
 import ./form { Code, no_answer }
 
@@ -19,20 +19,34 @@ pub const stopper: u8 = '"'
 // This many cells are copied from each block without counting them. Most blocks have fewer.
 const usual_cells = 18
 
-// The hashes of sixteen columns.
-pub type Hashes { multipliers: [u32; lanes], shifts: [u32; lanes], first_slots: [u32; lanes] }
+// How each column's cells are looked up. A large table is seldom in the cache, so its slot is only
+// prefetched, and the cell is missed. By the time that it's looked for again, the slot has come.
+pub type Columns { lanes: List<Hashes> = [], large: List<(Size, Hash)> = [] }
 
-pub fn in_lanes(columns: [Hash]) -> List<Hashes> {
-  columns.chunks(lanes).map(chunk => {
-    var hashes = Hashes { multipliers: [0; lanes], shifts: [0; lanes], first_slots: [0; lanes] }
-    for k, hash in chunk {
-      hashes.multipliers[k] = hash.multiplier
-      hashes.shifts[k] = hash.shift
-      hashes.first_slots[k] = hash.first_slot
+// The hashes of sixteen columns.
+type Hashes {
+  multipliers: [u32; lanes] = [0; lanes],
+  shifts: [u32; lanes] = [0; lanes],
+  first_slots: [u32; lanes] = [0; lanes],
+}
+
+// `table_of` says which table each column has, if it has one.
+pub fn Columns.new(tables: [Table], table_of: [Size?]) -> Columns {
+  var columns = Columns { lanes: List.filled(table_of.size.ceil_div(lanes), Hashes {}) }
+  for column, position in table_of {
+    table = tables[position else continue]
+    if table.is_large {
+      columns.large.push((column, table.hash))
+      continue
     }
 
-    hashes
-  })
+    edit hashes = columns.lanes[column / lanes]
+    hashes.multipliers[column % lanes] = table.hash.multiplier
+    hashes.shifts[column % lanes] = table.hash.shift
+    hashes.first_slots[column % lanes] = table.hash.first_slot
+  }
+
+  columns
 }
 
 // `cells_before` counts the separators in the row's earlier blocks.
@@ -68,14 +82,19 @@ pub fn Cells.new(count: Size) -> Cells {
 
 // Reads the row at the start of `text`, and returns its size with its line ending. Returns none if
 // it isn't simple, is a blank line, or has the wrong number of cells.
-pub simd fn Cells.read(edit self, text: [u8], tables: Tables, hashes: [Hashes]) -> Size? {
+pub simd fn Cells.read(edit self, text: [u8], tables: Tables, columns: Columns) -> Size? {
   last_filled = try @find_separators(text, tables.separator)
   ending = if text[@text_size] == '\r' { 2 } else { 1 }
   if @text_size == 0 or text[@text_size + ending - 1] != '\n' { return none }
 
   used_before = @used
   @copy_starts(text, last_filled)
-  @make_keys(tables.separator, hashes)
+  @make_keys(tables.separator, columns.lanes)
+  for (column, hash) in columns.large {
+    if column >= @used { break }
+    tables.prefetch(hash, @key(column))
+  }
+
   @look_up(tables.words[..word_count])
   for at in @used.round_up(lanes)..used_before by lanes { @codes[at..at + lanes].fill(no_answer) }
   @text_size + ending
@@ -160,7 +179,7 @@ inline fn Cells.make_keys(edit self, separator: u8, hashes: [Hashes]) {
       folded[k] = home_slot(folded[k], hash.multipliers[k], hash.shifts[k]) +% hash.first_slots[k]
     }
 
-    for k in 0..lanes { keys.words[k] = u16.wrap(folded[k] <<% 1) }
+    for k in 0..lanes { keys.words[k] = u16(folded[k] <<% 1) }
   }
 }
 

@@ -51,7 +51,7 @@ pub fn Reader.next_row(edit self, layout: Layout, source: Source) -> Row? {
   @buffer.skip(replace(edit @simple_size, 0))
   while @buffer.position() < min(@end, source.size()) {
     @line = @next_line
-    if @cells.read(@buffer.padded(), layout.tables, layout.hashes) is some(size) {
+    if @cells.read(@buffer.padded(), layout.tables, layout.lookups) is some(size) {
       (@simple_size, @next_line) = (size, @line + 1)
       @take_simple_row(layout)
       return :form

@@ -2,8 +2,8 @@
 // column names the form. Each question needs a column with its name, and others are ignored.
 import csv
 import unicode
-import ./answer_tables { Hash, Key, Table, Tables }
-import ./cells { Hashes, in_lanes }
+import ./answer_tables { Key, Table, Tables }
+import ./cells { Columns }
 import ./form { Code }
 import ./questionnaire { Question }
 import ./source { Buffer, Source }
@@ -40,7 +40,7 @@ pub type Layout {
   pub readonly questions: List<Size?>,  // For each column, its question.
   pub readonly is_in_order: Bool,       // Whether the questions' columns are in order, with no gap.
   pub readonly tables: Tables,
-  pub readonly hashes: List<Hashes>,
+  pub readonly lookups: Columns,
   distinct_tables: List<Table>,
   table_of: List<Size>,  // For each question, which of those it has.
 }
@@ -56,7 +56,6 @@ pub fn Layout.new(text: Str, questions: [Question], groups: [List<Size>]) -> Lay
   (distinct_tables, table_of) = add_tables(questions, groups, edit tables)
   var question_at: List<Size?> = List.filled(rows.row.size, none)
   for question, column in columns { question_at[column] = question }
-  hashes = question_at.map(at => at.map(each => distinct_tables[table_of[each]].hash) else Hash {})
 
   var header_bytes = 0
   for _ in 1..rows.line {
@@ -73,7 +72,7 @@ pub fn Layout.new(text: Str, questions: [Question], groups: [List<Size>]) -> Lay
     columns,
     questions: question_at,
     tables,
-    hashes: in_lanes(hashes),
+    lookups: Columns.new(distinct_tables, question_at.map(at => at.map(each => table_of[each]))),
     distinct_tables,
     table_of,
   }

@@ -16,6 +16,10 @@ const window_size = 256
 type Bits = [u64; 4]
 const no_bits: Bits = [0; 4]
 
+// The first rows are *near*: their words' positions fit in a u16, and reading one needs no guard.
+// That many words are always allocated, though those that aren't used take no memory.
+const near_words = 1 << 16
+
 // A question's rows in one window. The row for a code is `first_row + code`, and the one before
 // those has the rules that mention the question. Empty rows make the groups up to a multiple of 4.
 type Member { question: Size, window: Size, first_row: Size }
@@ -23,8 +27,13 @@ type Member { question: Size, window: Size, first_row: Size }
 // A question's rows in its first window, and in the later ones that it visits.
 type Home { window: Size, first_row: Size, group_count: Size, visits: List<Member> = [] }
 
-// The questions in start..end have their first rows in this window, and `visitors` are earlier.
-type Window { rules: List<Size>, all: Bits, start: Size, end: Size, visitors: List<Member> = [] }
+// It's the home of the questions in start..end. `others` has its visitors, and any of its own
+// questions whose rows aren't near.
+type Window { rules: List<Size>, all: Bits, start: Size, end: Size, others: List<Member> = [] }
+
+// For 64 questions, the position of a code's near row is `first_word + code * stride`. Both are 0
+// if the rows aren't near, which leads to an empty row.
+type NearRows { first_words: [u16; 64] = [0; 64], strides: [u16; 64] = [0; 64] }
 
 // What's left when a blank tail is set aside: the questions before `end`, and the rules in the
 // first windows, though the last of those may only have some of its own.
@@ -32,11 +41,12 @@ type Reach { end: Size, window_count: Size, last_rules: Bits }
 
 pub type Sieve {
   question_count: Size,
-  reaches: List<Reach> = [],  // For each count of questions that a form may use.
+  words: List<u64>,
+  row_count: Size = 1,
+  near_rows: List<NearRows>,
   windows: List<Window> = [],
-  rows: List<Bits> = [],
-  homes: List<Home> = [],      // For each question, as far as the last that has a rule.
-  first_rows: List<u32> = [],  // Their first rows again, side by side.
+  homes: List<Home> = [],     // For each question, as far as the last that has a rule.
+  reaches: List<Reach> = [],  // For each count of questions that a form may use.
 }
 
 pub fn Sieve.new(questionnaire: Questionnaire, packed: Packed) -> Sieve {
@@ -44,7 +54,12 @@ pub fn Sieve.new(questionnaire: Questionnaire, packed: Packed) -> Sieve {
   var order: List<Size> = List.filled_by(lasts.size, rule => rule)
   order.sort_by_int(rule => lasts[rule])
 
-  var sieve = Sieve { question_count: packed.fields.size }
+  var sieve = Sieve {
+    question_count: packed.fields.size,
+    words: List.filled(near_words + 4, 0),
+    near_rows: List.filled(packed.fields.size.ceil_div(64), NearRows {}),
+  }
+
   crossings = count_crossings(order, packed)
   var from = 0
   while from < order.size {
@@ -117,24 +132,29 @@ fn Sieve.add_window(
   questionnaire: Questionnaire,
   packed: Packed,
 ) {
-  start = @first_rows.size
+  start = @homes.size
   @windows.push(Window { rules, all: first_bits(rules.size), start, end })
   window = @windows.size - 1
   for question in start..end {
     group_count = packed.groups[question].size
     first_row = @add_rows(group_count)
     @homes.push(Home { window, first_row, group_count })
-    @first_rows.push(u32(first_row))
+    if 4 * @row_count <= near_words {
+      @near_rows[question / 64].first_words[question % 64] = u16(4 * first_row)
+      @near_rows[question / 64].strides[question % 64] = 4
+    } else {
+      @windows[window].others.push(Member { question, window, first_row })
+    }
   }
 
   for at, rule in rules {
     (word, bit) = (at >> 6, u64(1) << (at & 63))
     for condition in questionnaire.rules[rule].conditions {
       first_row = @first_row_in(window, condition.question)
-      @rows[first_row - 1][word] |= bit
-      answers = packed.groups[condition.question][..]
-      for group, edit row in @rows[first_row + 1..][..answers.size] {
-        row[word] |= u64(Int(not condition.is_met_by[answers[group]])) << (at & 63)
+      @words[4 * (first_row - 1) + word] |= bit
+      edit words = @words[4 * (first_row + 1) + word..]
+      for group, answer in packed.groups[condition.question] {
+        words[4 * group] |= u64(Int(not condition.is_met_by[answer])) << (at & 63)
       }
     }
   }
@@ -149,15 +169,23 @@ fn Sieve.first_row_in(edit self, window: Size, question: Size) -> Size {
 
   member = Member { question, window, first_row: @add_rows(@homes[question].group_count) }
   @homes[question].visits.push(member)
-  @windows[window].visitors.push(member)
+  @windows[window].others.push(member)
   member.first_row
 }
 
 // Returns the first row of a new member.
 fn Sieve.add_rows(edit self, group_count: Size) -> Size {
-  first_row = @rows.size + 1
-  @rows.grow_by(2 + group_count.round_up(4), no_bits)
+  first_row = @row_count + 1
+  @row_count += 2 + group_count.round_up(4)
+  @words.grow_to(4 * @row_count, 0)
   first_row
+}
+
+inline fn Sieve.row(self, row: Size) -> Bits {
+  words = @words[4 * row..4 * row + 4]
+  var bits = no_bits
+  for k in 0..4 { bits[k] = words[k] }
+  bits
 }
 
 // What's left to decide about a form: whether the `open` questions can be answered so as to keep
@@ -166,16 +194,21 @@ pub type Doubts {
   pub readonly rules: List<Size> = [],
   pub readonly open: List<Size> = [],
   live: List<Bits>,
+  near_rows: List<u16>,  // For each question, the position of its answer's row.
 }
 
 pub fn Doubts.new(sieve: Sieve) -> Doubts {
-  Doubts { live: List.filled(sieve.windows.size, no_bits) }
+  Doubts {
+    live: List.filled(sieve.windows.size, no_bits),
+    near_rows: List.filled(64 * sieve.near_rows.size, 0),
+  }
 }
 
 // Finds every live rule, and every question that has no answer.
 pub simd fn Sieve.find_all_doubts(self, codes: [Code], edit doubts: Doubts) {
+  @find_near_rows(codes, @question_count, edit doubts.near_rows)
   for at, window in @windows {
-    doubts.live[at] = without(window.all, @escaped(window, codes, window.end))
+    doubts.live[at] = without(window.all, @escaped(window, codes, doubts.near_rows[..window.end]))
   }
 
   doubts.open.clear()
@@ -190,10 +223,12 @@ pub simd fn Sieve.find_all_doubts(self, codes: [Code], edit doubts: Doubts) {
 // `used` on have no answer.
 pub simd fn Sieve.find_doubts(self, codes: [Code], used: Size, edit doubts: Doubts) {
   reach = @reaches[used]
+  @find_near_rows(codes, reach.end, edit doubts.near_rows)
   edit live = doubts.live[..reach.window_count]
   for at, window in @windows[..reach.window_count] {
     rules = if at + 1 == live.size { reach.last_rules } else { window.all }
-    live[at] = without(rules, @escaped(window, codes, min(window.end, reach.end)))
+    live[at] =
+      without(rules, @escaped(window, codes, doubts.near_rows[..min(window.end, reach.end)]))
   }
 
   doubts.open.clear()
@@ -231,10 +266,10 @@ inline fn Sieve.set_aside_if_harmless(self, question: Size, edit live: [Bits]) -
     is_clear &= is_clear >> 2
     if is_clear & (is_clear >> 1) & 0x1111 == 0 { continue }
 
-    live[home.window] = without(live[home.window], @rows[home.first_row - 1])
+    live[home.window] = without(live[home.window], @row(home.first_row - 1))
     for visit in home.visits {
       if visit.window < live.size {
-        live[visit.window] = without(live[visit.window], @rows[visit.first_row - 1])
+        live[visit.window] = without(live[visit.window], @row(visit.first_row - 1))
       }
     }
 
@@ -253,25 +288,35 @@ inline fn Sieve.add_rules_left(
   edit left: [u64; 16],
 ) {
   var own = no_bits
-  mentioning = @rows[first_row - 1]
+  mentioning = @row(first_row - 1)
   for k in 0..4 { own[k] = live[k] & mentioning[k] }
-  rows = @rows[first_row + 1 + group..][..4]
-  for k in 0..16 { left[k] |= own[k % 4] & ~rows[k / 4][k % 4] }
+  start = 4 * (first_row + 1 + group)
+  rows = @words[start..start + 16]
+  for k in 0..16 { left[k] |= own[k % 4] & ~rows[k] }
 }
 
-// Returns the rules in a window that the answers before question `end` escape.
-inline fn Sieve.escaped(self, window: Window, codes: [Code], end: Size) -> Bits {
+inline fn Sieve.find_near_rows(self, codes: [Code], end: Size, edit positions: [u16]) {
+  for at, near in @near_rows[..end.ceil_div(64)] {
+    block = codes[64 * at..64 * at + 64]
+    edit found = positions[64 * at..64 * at + 64]
+
+    // Nothing is lost by wrapping, since a code only counts if all its question's rows are near.
+    for k in 0..64 {
+      found[k] = near.first_words[k] +% u16.wrap(block[k]) *% near.strides[k]
+    }
+  }
+}
+
+// Returns the rules in a window that the answers escape, as far as `near_rows` goes.
+inline fn Sieve.escaped(self, window: Window, codes: [Code], near_rows: [u16]) -> Bits {
   var escaped = no_bits
-  rows = @rows[..]
-  own_codes = codes[window.start..end]
-  first_rows = @first_rows[window.start..end]
-  for at, code in own_codes {
-    row = rows[Int(first_rows[at]) + Int(code)]
-    for k in 0..4 { escaped[k] |= row[k] }
+  words = @words[..near_words + 4]
+  for position in near_rows[window.start..] {
+    for k in 0..4 { escaped[k] |= words[Int(position) + k] }
   }
 
-  for visitor in window.visitors {
-    row = rows[visitor.first_row + Int(codes[visitor.question])]
+  for member in window.others {
+    row = @row(member.first_row + Int(codes[member.question]))
     for k in 0..4 { escaped[k] |= row[k] }
   }
 

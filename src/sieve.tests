@@ -58,3 +58,19 @@ test "a blank is set aside with its rules just if one answer would keep them all
   sieve.find_doubts(samples.form_of([:answer(0), :answer(1), :blank], packed).codes, 2, edit doubts)
   expect doubts.rules == [0, 1] and doubts.open == [2]
 }
+
+test "a question may have more rows than are near, and so may those after it" {
+  odd_towns = List.filled_by(10_000, half => "{2 * half + 1}").join(",")
+  questionnaire = rules_file.parse("""
+    question a: 0..1
+    question town: 0..19999
+    question b: 0..1
+    forbid it: a = 1; town = {odd_towns}; b = 1
+    """)
+  packed = Packed.new(questionnaire)
+  sieve = Sieve.new(questionnaire, packed)
+  for (a, town, b) in [(1, 1, 1), (1, 19_999, 1), (0, 1, 1), (1, 19_998, 1), (1, 16_385, 0)] {
+    rules = all_doubts(sieve, packed, [:answer(a), :answer(town), :answer(b)]).rules
+    expect rules.size == a * (town % 2) * b
+  }
+}
