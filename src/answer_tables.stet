@@ -37,9 +37,10 @@ pub type Table {
 }
 
 // Any u16 is the position of a slot's first word, or at least is in range, so reading a slot needs
-// no guard. The slots that aren't used are never touched, and take no memory.
+// no guard. There are more words than that takes, because a list of a megabyte or more is given
+// fresh pages, and those that aren't used then cost nothing.
 const slot_capacity = 1 << 15
-pub const word_count = 2 * slot_capacity + 1
+pub const word_count = 1 << 17
 
 pub type Tables { pub readonly separator: u8, pub readonly words: List<u64>, slots_used: Size = 2 }
 
@@ -50,6 +51,8 @@ pub fn Tables.new(separator: u8) -> Tables {
 // `groups` has the first answer of each group.
 pub fn Tables.add(edit self, answers: [Text], groups: [Size]) -> Table {
   var slots = List<Key>(), folded = List<u32>(), others = Map<Text, Code>(), group = 0
+  slots.reserve(answers.size)
+  folded.reserve(answers.size)
   has_room = @slots_used + (1 << fewest_bits(answers.size)) <= slot_capacity
   for at, answer in answers {
     if groups.get(group + 1) == at { group += 1 }
@@ -87,26 +90,32 @@ fn Hash.next_slot(self, slot: Int) -> Int { (slot + 1) & (@slot_count() - 1) }
 const max_perfect_keys = 256
 
 // Looks for a hash that gives each key a slot of its own, in as small a table as it can. With many
-// keys that's hopeless, and it settles for a table that's at most half full.
+// keys that's hopeless, and it takes the best of a few, in a table that's at most half full.
 fn choose_hash(folded: [u32], room: Size) -> Hash {
   fewest = fewest_bits(folded.size)
-  var multiplier: u32 = 0x9e37_79b1
-  for bits in fewest..fewest + 4 {
-    if folded.size > max_perfect_keys or 1 << bits > room { break }
+  (most, tries) = if folded.size > max_perfect_keys { (fewest, 6) } else { (fewest + 3, 24) }
+  var best = Hash {}, best_collisions = folded.size + 1, multiplier: u32 = 0x9e37_79b1
+  for bits in fewest..=most {
+    if 1 << bits > room { break }
+
     shift = u32(32 - bits)
-    var taken_in_try = List.filled(1 << bits, 0)
-    for attempt in 1..=64 {
+    var taken_in_try = List.filled(1 << bits, u8(0))
+    for attempt in 1..=u8(tries) {
       multiplier = (multiplier *% 1_664_525 +% 1_013_904_222) | 1
       taken_in_try[0] = attempt  // This is an empty cell's slot.
-      is_perfect = folded.all(key => {
-        replace(edit taken_in_try[home_slot(key, multiplier, shift)], attempt) != attempt
+      collisions = folded.count(key => {
+        replace(edit taken_in_try[home_slot(key, multiplier, shift)], attempt) == attempt
       })
 
-      if is_perfect { return Hash { multiplier, shift } }
+      if collisions < best_collisions {
+        (best, best_collisions) = (Hash { multiplier, shift }, collisions)
+      }
+
+      if collisions == 0 { return best }
     }
   }
 
-  Hash { multiplier: 0x9e37_79b1, shift: u32(32 - fewest) }
+  best
 }
 
 fn fewest_bits(key_count: Size) -> Int { u64(2 * key_count + 1).bit_width() }

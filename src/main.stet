@@ -8,7 +8,6 @@ import io
 import system
 import ./checker { Checker }
 import ./layout { Problem }
-import ./questionnaire { Questionnaire }
 import ./rules_file
 import ./survey { Job, Sizes }
 
@@ -35,9 +34,9 @@ fn read_text(path: Path) -> Text {
   }
 }
 
-fn load_rules(path: Path) -> Questionnaire {
-  text = read_text(path)
-  questionnaire = rules_file.parse(text) catch mistake {
+fn load_job(options: Options, sizes: Sizes) -> Job {
+  path = options.rules.path()
+  questionnaire = rules_file.parse(read_text(path)) catch rules_file.Mistake(mistake) {
     fail BadInput { path, message: "line {mistake.line}: {mistake.problem.message()}" }
   }
 
@@ -45,16 +44,16 @@ fn load_rules(path: Path) -> Questionnaire {
     fail BadInput { path, message: "there are no questions" }
   }
 
-  questionnaire
+  checker = Checker.new(questionnaire)
+    else fail BadInput { path, message: "no form could keep all the rules" }
+  rule_names = questionnaire.rules.map(rule => rule.name)
+  limit = options.max else questionnaire.questions.size
+  Job { questions: take questionnaire.questions, rule_names, checker, limit, sizes }
 }
 
 fn run(options: Options, sizes: Sizes) -> u8 {
-  questionnaire = load_rules(options.rules.path())
-  checker = Checker.new(questionnaire)
-    else fail BadInput { path: options.rules.path(), message: "no form could keep all the rules" }
-  limit = options.max else questionnaire.questions.size
+  job = load_job(options, sizes)
   path = options.forms.path()
-  job = Job { questionnaire, checker, limit, sizes }
   totals = (job.check_file(path) else job.check_text(read_text(path))) catch Problem(problem) {
     fail BadInput { path, message: problem.message() }
   }

@@ -2,7 +2,7 @@
 import printf
 import ./checker { Advice }
 import ./forms_file { Reader }
-import ./questionnaire { Questionnaire }
+import ./questionnaire { Question }
 
 pub data Totals { consistent: Size = 0, to_revisit: Size = 0, not_checked: Size = 0 }
 
@@ -37,7 +37,8 @@ pub fn Report.add_advice(
   edit self,
   row: Reader,
   advice: Advice,
-  questionnaire: Questionnaire,
+  questions: [Question],
+  rule_names: [Text],
   columns: [Size],
 ) {
   @totals.to_revisit += 1
@@ -45,7 +46,7 @@ pub fn Report.add_advice(
   @add_line((edit line) => {
     for at, question in advice.asked {
       line.extend(if at == 0 { "ask again: " } else { "; " })
-      line.extend(questionnaire.questions[question].name)
+      line.extend(questions[question].name)
     }
   })
 
@@ -54,14 +55,14 @@ pub fn Report.add_advice(
       line.extend("  ")
       line.extend(match reason.kind {
         :unlisted => "not one of the listed answers"
-        :broken_rule(rule) => questionnaire.rules[rule].name[..]
+        :broken_rule(rule) => rule_names[rule][..]
         :implied => "the rules together forbid"
       })
 
       line.extend(": ")
       for at, question in reason.questions {
         if at > 0 { line.extend("; ") }
-        line.extend(questionnaire.questions[question].name)
+        line.extend(questions[question].name)
         line.extend(" = ")
         line.extend(row.recorded(columns[question]))
       }

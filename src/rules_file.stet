@@ -112,6 +112,9 @@ fn parse_offer(list: Str) -> Offer {
     if parse_range(item) is some(range) {
       if range.high - range.low >= max_range_size { fail Problem.long_range(item) }
 
+      answers.reserve(range.high - range.low + 1)
+      numbers.reserve(range.high - range.low + 1)
+
       // The answers of 01..12 all have two digits.
       for step in 0..=range.high - range.low {
         answers.push((range.low + step).zero_pad(range.digits))

@@ -17,8 +17,10 @@ type Bits = [u64; 4]
 const no_bits: Bits = [0; 4]
 
 // The first rows are *near*: their words' positions fit in a u16, and reading one needs no guard.
-// That many words are always allocated, though those that aren't used take no memory.
 const near_words = 1 << 16
+
+// A list of a megabyte or more is given fresh pages, and those that aren't used then cost nothing.
+const min_words = 1 << 17
 
 // A question's rows in one window. The row for a code is `first_row + code`, and the one before
 // those has the rules that mention the question. Empty rows make the groups up to a multiple of 4.
@@ -56,7 +58,7 @@ pub fn Sieve.new(questionnaire: Questionnaire, packed: Packed) -> Sieve {
 
   var sieve = Sieve {
     question_count: packed.fields.size,
-    words: List.filled(near_words + 4, 0),
+    words: List.filled(min_words, 0),
     near_rows: List.filled(packed.fields.size.ceil_div(64), NearRows {}),
   }
 
@@ -310,7 +312,7 @@ inline fn Sieve.find_near_rows(self, codes: [Code], end: Size, edit positions: [
 // Returns the rules in a window that the answers escape, as far as `near_rows` goes.
 inline fn Sieve.escaped(self, window: Window, codes: [Code], near_rows: [u16]) -> Bits {
   var escaped = no_bits
-  words = @words[..near_words + 4]
+  words = @words[..min_words]
   for position in near_rows[window.start..] {
     for k in 0..4 { escaped[k] |= words[Int(position) + k] }
   }

@@ -15,7 +15,7 @@ import ./checker { Checker, Workspace }
 import ./effort { Effort, TooSlow }
 import ./forms_file { Reader, Row }
 import ./layout { Layout, Problem, first_rows }
-import ./questionnaire { Questionnaire }
+import ./questionnaire { Question }
 import ./report { Report, Totals }
 import ./source { Source }
 
@@ -23,7 +23,13 @@ import ./source { Source }
 pub data Sizes { piece: Size = 512 << 10, buffer: Size = 64 << 10, effort: Size = 50_000_000 }
 
 // A form that needs more than `limit` questions is just flagged.
-pub data Job { questionnaire: Questionnaire, checker: Checker, limit: Size, sizes: Sizes }
+pub data Job {
+  questions: List<Question>,
+  rule_names: List<Text>,
+  checker: Checker,
+  limit: Size,
+  sizes: Sizes,
+}
 
 // The rows from offset `start` to `end`.
 type Piece { start: Size, end: Size, line_count: Size, report: Report }
@@ -100,9 +106,7 @@ fn Job.check_quietly(self, source: Source) -> Progress {
   )
 }
 
-fn Job.layout_of(self, text: Str) -> Layout {
-  Layout.new(text, @questionnaire.questions, @checker.packed.groups)
-}
+fn Job.layout_of(self, text: Str) -> Layout { Layout.new(text, @questions, @checker.packed.groups) }
 
 pub fn Job.check_text(self, take text: Text) -> Totals {
   layout = @layout_of(text)
@@ -201,7 +205,7 @@ inline fn Job.check_row(
     :misshapen(cells, expected) => report.add_misshapen(reader, cells, expected)
     :form => match @checker.advise(reader.form, @limit, edit workspace) {
       some(advice) if advice.asked.is_empty() => report.add_consistent()
-      some(advice) => report.add_advice(reader, advice, @questionnaire, layout.columns)
+      some(advice) => report.add_advice(reader, advice, @questions, @rule_names, layout.columns)
       none => report.add_over_limit(reader, @limit)
     }
   }
