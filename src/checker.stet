@@ -10,13 +10,20 @@ import ./form { Code, Form, no_answer }
 import ./packed { Packed }
 import ./questionnaire { Questionnaire }
 import ./sieve { Doubts, Sieve }
+import ./stand_ins
+import ./tails { find_tails }
 
-pub type Checker { pub readonly packed: Packed, sieve: Sieve }
+// With more blanks than this among 64 questions, it's quicker to start from stand-ins.
+const many_blanks = 16
+
+pub type Checker { pub readonly packed: Packed, sieve: Sieve, stand_ins: List<Code> }
 
 // Returns none if the rules allow no form at all, when even a blank one would be a contradiction.
 pub fn Checker.new(questionnaire: Questionnaire) -> Checker? {
   packed = Packed.new(questionnaire)
-  checker = Checker { sieve: Sieve.new(questionnaire, packed), packed }
+  tails = find_tails(packed)
+  sieve = Sieve.new(questionnaire, packed, tails.starts)
+  checker = Checker { packed, sieve, stand_ins: tails.answers }
   var workspace = Workspace.new(checker, Effort.unlimited())
   blank = Form.blank(questionnaire.questions.size)
   conflict = checker.find_conflict(blank.codes, 0, edit workspace) catch _ {
@@ -141,13 +148,15 @@ fn Checker.find_conflict(
 ) -> List<Size>? {
   workspace.effort.spend(used)
   edit doubts = workspace.doubts
-  @sieve.find_doubts(codes, used, edit doubts)
+  is_sifted = @sieve.try_to_find_doubts(codes, used, many_blanks, edit doubts)
+    or stand_ins.find_doubts(@sieve, @packed, @stand_ins, codes, used, edit doubts)
+  if not is_sifted { @sieve.find_doubts(codes, used, edit doubts) }
   if doubts.rules.is_empty() { return none }
   conflict =
     try workspace.search.find_conflict(@packed, doubts.rules, doubts.open, edit workspace.effort)
   if not workspace.search.has_guessed { return conflict }
 
-  // What the sieve set aside can't affect a search until it guesses. After that it can change which
+  // What was set aside can't affect a search until it guesses. After that it can change which
   // conflict is found, and so which set is printed, and that shouldn't depend on a shortcut.
   @sieve.find_all_doubts(codes, edit doubts)
   workspace.search.find_conflict(@packed, doubts.rules, doubts.open, edit workspace.effort)

@@ -55,6 +55,11 @@ pub fn Search.find_conflict(
   if @complete(packed, rules, open, edit effort) { none } else { packed.questions_in(@escapes) }
 }
 
+// Returns the group that the latest search chose for an open question, if it found no conflict.
+pub fn Search.chosen_group(self, packed: Packed, question: Size) -> Size {
+  packed.fields[question].first_group(@possible)
+}
+
 // Returns those of the `rules` that no open question can escape.
 pub fn Search.broken_rules(edit self, packed: Packed, rules: [Size], open: [Size]) -> List<Size> {
   @begin(packed, open)

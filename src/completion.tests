@@ -11,7 +11,7 @@ type Outcome = filled(List<Size>) | conflict(List<Size>)
 // The open questions are those that have no usable answer, and those in `asked`.
 fn complete(questionnaire: Questionnaire, entries: [Entry], asked: [Size]) -> Outcome {
   packed = Packed.new(questionnaire)
-  sieve = Sieve.new(questionnaire, packed)
+  sieve = Sieve.new(questionnaire, packed, [packed.fields.size])
   var codes = samples.form_of(entries, packed).codes
   var doubts = Doubts.new(sieve)
   var search = Search.new(packed)
@@ -24,7 +24,7 @@ fn complete(questionnaire: Questionnaire, entries: [Entry], asked: [Size]) -> Ou
 
   :filled(List.filled_by(entries.size, question => {
     if entries[question] is :answer(answer) and not asked.has(question) { return answer }
-    packed.groups[question][packed.fields[question].first_group(search.possible)]
+    packed.groups[question][search.chosen_group(packed, question)]
   }))
 }
 

@@ -168,7 +168,7 @@ pub fn Packed.questions_in(self, words: [u64]) -> List<Size> {
   for word, bits in words {
     found = occupied_fields(bits, @tops[word], carry)
     carry = found.carry
-    @add_questions(word, found.tops, edit questions)
+    @each_top(word, found.tops, question => questions.push(question))
   }
 
   questions
@@ -180,18 +180,22 @@ pub fn Packed.escaping_questions(self, rule: Size) -> List<Size> {
   for part in @parts_of(rule) {
     escaping = occupied_fields(part.escapes, part.tops, carry)
     carry = escaping.carry
-    @add_questions(part.word, escaping.tops, edit questions)
+    @each_top(part.word, escaping.tops, question => questions.push(question))
   }
 
   questions
 }
 
-inline fn Packed.add_questions(self, word: Size, tops: u64, edit questions: List<Size>) {
+inline fn Packed.each_top(self, word: Size, tops: u64, visit: fn(Size)) {
   var rest = tops
   while rest != 0 {
-    questions.push(@question_at[64 * word + rest.trailing_zeros()])
+    visit(@question_at[64 * word + rest.trailing_zeros()])
     rest &= rest - 1
   }
+}
+
+pub inline fn Packed.each_question(self, rule: Size, visit: fn(Size)) {
+  for part in @parts_of(rule) { @each_top(part.word, part.tops, visit) }
 }
 
 pub fn Packed.last_question(self, rule: Size) -> Size {

@@ -10,7 +10,6 @@ import masks
 import ./form { Code, no_answer }
 import ./packed { Packed }
 import ./questionnaire { Questionnaire }
-import ./tails { find_tails }
 
 const window_size = 256
 type Bits = [u64; 4]
@@ -51,7 +50,8 @@ pub type Sieve {
   reaches: List<Reach> = [],  // For each count of questions that a form may use.
 }
 
-pub fn Sieve.new(questionnaire: Questionnaire, packed: Packed) -> Sieve {
+// `tails` has where each tail starts, in order.
+pub fn Sieve.new(questionnaire: Questionnaire, packed: Packed, tails: [Size]) -> Sieve {
   lasts = List.filled_by(packed.rule_count, rule => packed.last_question(rule))
   var order: List<Size> = List.filled_by(lasts.size, rule => rule)
   order.sort_by_int(rule => lasts[rule])
@@ -70,14 +70,14 @@ pub fn Sieve.new(questionnaire: Questionnaire, packed: Packed) -> Sieve {
     from = to
   }
 
-  sieve.add_reaches(packed)
+  sieve.add_reaches(packed, tails)
   sieve
 }
 
 // Works out the reach of a form that uses no questions, of one that uses the first, and so on.
-fn Sieve.add_reaches(edit self, packed: Packed) {
+fn Sieve.add_reaches(edit self, packed: Packed, tails: [Size]) {
   var window = 0, kept = 0
-  for end in find_tails(packed) {
+  for end in tails {
     // Pass over the rules that end before this tail.
     while window < @windows.size {
       rules = @windows[window].rules[..]
@@ -223,7 +223,18 @@ pub simd fn Sieve.find_all_doubts(self, codes: [Code], edit doubts: Doubts) {
 
 // The same, but without a blank tail, the harmless blanks, and their rules. The questions from
 // `used` on have no answer.
-pub simd fn Sieve.find_doubts(self, codes: [Code], used: Size, edit doubts: Doubts) {
+pub fn Sieve.find_doubts(self, codes: [Code], used: Size, edit doubts: Doubts) {
+  _ = @try_to_find_doubts(codes, used, 64, edit doubts)
+}
+
+// The same, but it gives up and returns false at a block of 64 questions with over `max_blanks`.
+pub simd fn Sieve.try_to_find_doubts(
+  self,
+  codes: [Code],
+  used: Size,
+  max_blanks: Size,
+  edit doubts: Doubts,
+) -> Bool {
   reach = @reaches[used]
   @find_near_rows(codes, reach.end, edit doubts.near_rows)
   edit live = doubts.live[..reach.window_count]
@@ -237,6 +248,7 @@ pub simd fn Sieve.find_doubts(self, codes: [Code], used: Size, edit doubts: Doub
   for start in 0..reach.end by 64 {
     block = codes[start..start + 64]
     var blanks = masks.bitmask_x64(k => block[k] == no_answer) & low_bits(reach.end - start)
+    if blanks.count_ones() > max_blanks { return false }
     while blanks != 0 {
       question = start + blanks.trailing_zeros()
       if not @set_aside_if_harmless(question, edit live) { doubts.open.push(question) }
@@ -250,6 +262,7 @@ pub simd fn Sieve.find_doubts(self, codes: [Code], used: Size, edit doubts: Doub
   }
 
   if is_empty(left) { doubts.rules.clear() } else { @list_rules(reach.window_count, edit doubts) }
+  true
 }
 
 // It tries four groups at a time, so that for most questions there's just one try to predict.

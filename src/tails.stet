@@ -5,21 +5,25 @@
 // are a tail, then they and their rules can be ignored.
 import ./completion { Search }
 import ./effort { Effort }
+import ./form { Code, Form, code_of }
 import ./packed { Packed }
 
 // Missing a tail only costs time, so it isn't worth more than this for each question and rule.
 const effort_per_item = 100
 
-// Returns where each tail starts, in order. The last is the empty one, after every question.
-pub fn find_tails(packed: Packed) -> List<Size> {
-  var starts: List<Size> = [packed.fields.size]
-  add_longer_tails(packed, edit starts) catch _ {}
-  starts.reverse()
-  starts
+// `starts` is in order, and ends with the empty tail, after every question. `answers` is a form's
+// codes, with the answers that were found for each tail.
+pub data Tails { starts: List<Size>, answers: List<Code> }
+
+pub fn find_tails(packed: Packed) -> Tails {
+  var tails = Tails { starts: [packed.fields.size], answers: Form.blank(packed.fields.size).codes }
+  add_longer_tails(packed, edit tails) catch _ {}
+  tails.starts.reverse()
+  tails
 }
 
 // A tail has already kept its rules, so a longer one only has to keep those that end before it.
-fn add_longer_tails(packed: Packed, edit starts: List<Size>) {
+fn add_longer_tails(packed: Packed, edit tails: Tails) {
   var search = Search.new(packed), rules = List<Size>(), open = List<Size>()
   var effort = Effort.of(effort_per_item * (packed.fields.size + packed.rule_count))
   var latest_to_try = packed.fields.size
@@ -36,7 +40,11 @@ fn add_longer_tails(packed: Packed, edit starts: List<Size>) {
       // The next tail has to have one of the conflict's questions.
       latest_to_try = conflict.last() else return
     } else {
-      starts.push(start)
+      tails.starts.push(start)
+      for question in open {
+        tails.answers[question] = code_of(search.chosen_group(packed, question))
+      }
+
       rules.clear()
       open.clear()
     }

@@ -12,7 +12,7 @@ test "a place is a tail if someone could fill it whatever the head's age" {
     forbid it: head's age = young; relation = child; age = old
     forbid it: head's age = old; relation = parent; age = young
     """
-  expect find_tails(Packed.new(rules_file.parse(rules))) == [0, 1, 3]
+  expect find_tails(Packed.new(rules_file.parse(rules))).starts == [0, 1, 3]
 }
 
 test "the tails are those that the model can answer without the earlier questions' help" (
@@ -21,7 +21,7 @@ test "the tails are those that the model can answer without the earlier question
   var rng = random.new(seed)
   var small = samples.random_sample(edit rng, max_questions: 5).small
   small.rules.truncate(rng.below(12))
-  starts = find_tails(Packed.new(small))
+  starts = find_tails(Packed.new(small)).starts
   for start in 0..=small.questions.size {
     shortened = small.rules.map(rule => {
       Rule { ..rule, conditions: rule.conditions.filter(each => each.question >= start) }
@@ -45,5 +45,5 @@ test "the search for tails gives up on a hard one" {
     }
   }
 
-  expect find_tails(Packed.new(rules_file.parse(rules))) == [12]
+  expect find_tails(Packed.new(rules_file.parse(rules))).starts == [12]
 }
