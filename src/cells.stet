@@ -50,15 +50,14 @@ pub fn Columns.new(tables: [Table], table_of: [Size?]) -> Columns {
 }
 
 // `cells_before` counts the separators in the row's earlier blocks.
-type Block { separators: u64, cells_before: Size }
+type Block { separators: u64, cells_before: Int }
 
-// The keys of sixteen cells, and the words of their home slots.
-type Keys { lows: [u64; lanes], highs: [u64; lanes], words: [u16; lanes] }
+// The keys of sixteen cells, the words of their home slots, and a bit for each that's missed.
+type Keys { lows: [u64; lanes], highs: [u64; lanes], words: [u16; lanes], missed: u16 = 0 }
 
-// The latest row. A cell that isn't in its home slot is among the `missed`, with no answer.
+// The latest row. A cell that isn't in its home slot is *missed*, and has no answer.
 pub type Cells {
-  pub codes: List<Code>,
-  pub readonly missed: List<Size> = [],
+  pub readonly codes: List<Code>,
   pub readonly used: Size = 0,  // The cells from this one on are empty.
   count: Size,
   text_size: Size = 0,
@@ -88,7 +87,7 @@ pub simd fn Cells.read(edit self, text: [u8], tables: Tables, columns: Columns) 
   if @text_size == 0 or text[@text_size + ending - 1] != '\n' { return none }
 
   used_before = @used
-  @copy_starts(text, last_filled)
+  @copy_starts(text, tables.separator, last_filled)
   @make_keys(tables.separator, columns.lanes)
   for (column, hash) in columns.large {
     if column >= @used { break }
@@ -104,7 +103,7 @@ pub simd fn Cells.read(edit self, text: [u8], tables: Tables, columns: Columns) 
 // offset of the last byte that's in one, or 0 if they're all empty.
 inline fn Cells.find_separators(edit self, text: [u8], separator: u8) -> Size? {
   @blocks.clear()
-  var at: Size = 0, cells_before: Size = 0, filled_at: Size = 0, filled: u64 = 1
+  var at: Size = 0, cells_before = 0, filled_at: Size = 0, filled: u64 = 1
   loop {
     block = text[at..at + block_size]
     stops = masks.bitmask_x64(k => (block[k] == '\n') | (block[k] == '\r') | (block[k] == stopper))
@@ -125,16 +124,17 @@ inline fn Cells.find_separators(edit self, text: [u8], separator: u8) -> Size? {
 }
 
 // Copies the start of each cell, as far as the one that has the byte at `last_filled`.
-inline fn Cells.copy_starts(edit self, text: [u8], last_filled: Size) {
+inline fn Cells.copy_starts(edit self, text: [u8], separator: u8, last_filled: Size) {
   for half in 0..2 { @starts[0][half] = text.load_le64(8 * half) }
 
   last_block = last_filled >> 6
-  before_last = (u64(1) << (last_filled & 63)) - 1
+  last_separators = @blocks[last_block].separators
+  @blocks[last_block].separators &= (u64(1) << (last_filled & 63)) - 1
   var used: Size = 1
   for at, block in @blocks[..last_block + 1] {
-    bytes = text[block_size * at..][..padding]
-    edit starts = @starts[used..][..2 * block_size]
-    var rest = block.separators & if at == last_block { before_last } else { u64.max_value() }
+    bytes = text[block_size * at..block_size * at + padding]
+    edit starts = @starts[used..used + 2 * block_size]
+    var rest = block.separators
     used += rest.count_ones()
     for cell in 0..usual_cells { copy_next(bytes, edit rest, edit starts[cell]) }
 
@@ -144,6 +144,14 @@ inline fn Cells.copy_starts(edit self, text: [u8], last_filled: Size) {
       for cell in 0..8 { copy_next(bytes, edit rest, edit more[cell]) }
       copied += 8
     }
+  }
+
+  @blocks[last_block].separators = last_separators
+
+  // The rest of the last sixteen are empty cells.
+  edit spare = @starts[used..used + lanes]
+  for cell in 0..lanes {
+    for half in 0..2 { spare[cell][half] = each_byte *% u64(separator) }
   }
 
   @used = used
@@ -179,7 +187,8 @@ inline fn Cells.make_keys(edit self, separator: u8, hashes: [Hashes]) {
       folded[k] = home_slot(folded[k], hash.multipliers[k], hash.shifts[k]) +% hash.first_slots[k]
     }
 
-    for k in 0..lanes { keys.words[k] = u16(folded[k] <<% 1) }
+    // There are only 1 << 15 slots, so nothing is lost by wrapping.
+    for k in 0..lanes { keys.words[k] = u16.wrap(folded[k] <<% 1) }
   }
 }
 
@@ -189,8 +198,7 @@ inline fn zero_bytes(word: u64) -> u64 { (word -% each_byte) & ~word & (each_byt
 inline fn Cells.look_up(edit self, words: [u64]) {
   require words.size == word_count
 
-  @missed.clear()
-  for at, keys in @keys[..@used.ceil_div(lanes)] {
+  for at, edit keys in @keys[..@used.ceil_div(lanes)] {
     var slots = [[u64(0); 2]; lanes]
     for k in 0..lanes {
       word = Int(keys.words[k])
@@ -204,23 +212,26 @@ inline fn Cells.look_up(edit self, words: [u64]) {
       found[k] = if difference == 0 { u32(slots[k][1] >> code_shift) } else { 1 << 16 }
     }
 
-    used_lanes = u32(min(@used - lanes * at, lanes))
-    for k in 0..lanes {
-      found[k] = if u32(k) < used_lanes { found[k] } else { no_answer }
-    }
-
     edit codes = @codes[lanes * at..][..lanes]
     for k in 0..lanes { codes[k] = found[k] & 0xffff }
+    keys.missed = masks.bitmask_x16(k => found[k] > 0xffff)
+  }
+}
 
-    var missed = masks.bitmask_x16(k => found[k] > 0xffff)
+// Replaces the code of each cell that was missed, in order, with what `find` returns. That's given
+// these cells, the column and its key.
+pub inline fn Cells.find_missed<E>(edit self, find: fn(Cells, Size, Key) -> Code fails E) {
+  for at in 0..@used.ceil_div(lanes) {
+    var missed = @keys[at].missed
     while missed != 0 {
-      @missed.push(lanes * at + missed.trailing_zeros())
+      column = lanes * at + missed.trailing_zeros()
+      @codes[column] = find(self, column, @key(column))
       missed &= missed - 1
     }
   }
 }
 
-pub inline fn Cells.key(self, column: Size) -> Key {
+inline fn Cells.key(self, column: Size) -> Key {
   keys = @keys[column / lanes]
   Key { low: keys.lows[column % lanes], high: keys.highs[column % lanes] }
 }

@@ -3,6 +3,16 @@ import ./sample_files
 
 fn padded(text: Str) -> List<u8> { concat([text, [stopper], ",".repeat(padding - 1)]) }
 
+fn Cells.missed(edit self) -> List<Size> {
+  var columns = List<Size>()
+  @find_missed((_, column, _) => {
+    columns.push(column)
+    no_answer
+  })
+
+  columns
+}
+
 test "a row is left alone unless it's simple and has the right number of cells" {
   var cells = Cells.new(2)
   columns = Columns.new([], [none, none])
@@ -23,7 +33,9 @@ test "a short answer isn't missed, unless it ends the row" {
   table = tables.add(["no", "fourteen bytes", "fourteen bytes!"], [0, 1, 2])
   columns = Columns.new([table], List<Size?>.filled(5, 0))
   _ = cells.read(padded("no,,fourteen bytes,fourteen bytes!,no\n"), tables, columns)
-  expect cells.codes[..5] == [1, 0, 2, 0, 0] and cells.missed == [3, 4]
+  expect cells.codes[..5] == [1, 0, 2, 0, 0]
+  missed = cells.missed()
+  expect missed == [3, 4]
 }
 
 test "each cell is where a split puts it, and has its own code or is missed" (seed: u64) {
@@ -45,9 +57,10 @@ test "each cell is where a split puts it, and has its own code or is missed" (se
     text = padded(line + line)
     expect cells.read(text, tables, columns) == line.size
     expect row[cells.used..].all(cell => cell.is_empty())
+    missed = cells.missed()
     for column, cell in row {
       expect cells.cell(text, column) == cell.bytes
-      expected = if cells.missed.has(column) { no_answer } else { tables.find(table, cell) }
+      expected = if missed.has(column) { no_answer } else { tables.find(table, cell) }
       expect cells.codes[column] == expected
     }
   }

@@ -72,17 +72,18 @@ fn Reader.refill(edit self, source: Source) -> Bool {
 
 inline fn Reader.take_simple_row(edit self, layout: Layout) {
   @form.unlisted.clear()
-  for column in @cells.missed {
-    key = @cells.key(column)
-    if layout.questions[column] is some(question) {
-      code = layout.code_of_key(question, key)
-        else layout.code_of(question, @cells.cell(@buffer.padded(), column))
-      if code is none { @form.unlisted.push(question) }
-      @cells.codes[column] = code else no_answer
-    } else if not key.is_short_ascii() and @cells.cell(@buffer.padded(), column).utf8() is none {
+  text = @buffer.padded()
+  edit unlisted = @form.unlisted
+  @cells.find_missed((cells, column, key) => {
+    question = layout.questions[column] else {
+      if key.is_short_ascii() or cells.cell(text, column).utf8() is not none { return no_answer }
       fail Problem.not_utf8
     }
-  }
+
+    code = layout.code_of_key(question, key) else layout.code_of(question, cells.cell(text, column))
+    if code is none { unlisted.push(question) }
+    code else no_answer
+  })
 
   count = layout.columns.size
   if layout.is_in_order {

@@ -127,7 +127,8 @@ pub fn Layout.code_of(self, question: Size, cell: [u8]) -> Code? {
   if @tables.find(table, cell) is some(code) { return code }
 
   // Few cells get this far, and normalizing is slow.
-  @tables.find(table, normalized(cell.utf8() else fail Problem.not_utf8))
+  trimmed = unicode.trim(cell.utf8() else fail Problem.not_utf8)
+  @tables.find(table, trimmed) else @tables.find(table, normalized(trimmed))
 }
 
 // Names and answers are in this form when they come from the rules file.
