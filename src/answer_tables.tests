@@ -32,3 +32,14 @@ test "a question may have more answers than there are slots" {
   table = tables.add(answers, each_in_its_own_group(answers))
   for at in 65_000..70_000 { expect tables.find(table, answers[at]) == code_of(at) }
 }
+
+test "answers are still found when the slots run out" {
+  var tables = Tables.new(',')
+  for list in 0..150 {
+    answers = List.filled_by(if list < 140 { 100 } else { 3 }, at => "{list} {at * at}")
+    table = tables.add(answers, each_in_its_own_group(answers))
+    for at, answer in answers { expect tables.find(table, answer) == code_of(at) }
+  }
+
+  expect tables.slots_used > slot_capacity - 256
+}

@@ -1,5 +1,5 @@
 // The searches can take exponential time. An allowance of effort lets a caller that has something
-// better to do find that out early. A unit is about one test of a rule, or a few nanoseconds.
+// better to do find that out early. A unit is about one test of a rule.
 
 pub type Effort { left: Int? }
 

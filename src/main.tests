@@ -1,5 +1,6 @@
 // These tests run the real main on a simulated machine.
 import random
+import sim
 import server/scenarios { CommandResult, read_file, run_command, write_file }
 import ./plain/command as plain
 import ./sample_files
@@ -151,5 +152,24 @@ test "a file that stops being UTF-8 far from its start gets no report" with scen
       expect check(rules, concat([forms, before, [0xe3], after]))
         == refusal("forms: save this file as UTF-8")
     }
+  })
+}
+
+test "a file that's saved again during the check isn't mixed with its old self" with scenarios {
+  first = "id,age,married\n" + "a,9,yes\nb,20,no\n".repeat(40)
+  second = "id,age,married\n" + each("c,30,no\n".repeat(20), "d,200,no\n".repeat(100))
+  operation = each(1..=30)
+  scenarios.run(main_in_small_patient_pieces, autostart: false, () => {
+    write_file("rules", rules)
+    write_file("forms", first)
+    (result, saved) = sim.pause_at_file_operation(
+      operation,
+      1m,
+      () => run_command("rules forms"),
+      _ => write_file("forms", second),
+    )
+
+    if operation == 30 { expect saved is none }  // So no operation was left out.
+    expect result == plain.run(rules, first, none) or result == plain.run(rules, second, none)
   })
 }

@@ -4,6 +4,7 @@ import hashlib
 import os
 import random
 import re
+import select
 import subprocess
 import time
 from pathlib import Path
@@ -112,7 +113,50 @@ def longest_range():
     assert advice["d"] in [{"town"}, {"river"}], advice
 
 
+def odd_files():
+    """The same forms get the same advice however they're written, and through a pipe."""
+    rules, forms, _ = census.make(3_000)
+    expected = report_on("3,000 forms of the census", rules, forms)
+    piped = subprocess.run(
+        [os.environ["PROGRAM"], "rules", "/dev/stdin"], input=forms.encode(), capture_output=True
+    )
+    assert piped.stdout.decode() == expected, piped.stderr
+
+    # Most pieces of this file start inside a note, on a line that looks like a row.
+    header, *rows = forms.splitlines()
+    noted = [f"{header},note"] + [f'{row},"\n{rows[12]},\n{rows[12]},\n"' for row in rows]
+    report = report_on("notes of several lines", rules, "\r\n".join(noted))
+    assert report == re.sub(r"(?<=\(line )\d+", lambda line: str(4 * int(line[0]) - 6), expected)
+
+
+def slow_form(filler_count):
+    """A form that would take hours doesn't hold back the result for an earlier one."""
+    seats = [f"q{at}" for at in range(16)]
+    rules = ["question strict: no, yes"] + [f"question {seat}: 1..15" for seat in seats]
+    for at, seat in enumerate(seats):
+        for other in seats[:at]:
+            rules += [f"forbid it: strict = yes; {seat} = {n}; {other} = {n}" for n in range(1, 16)]
+
+    blanks = "," * len(seats)
+    rows = [f"fine,no{blanks}"] * filler_count + [f"slip,maybe{blanks}", f"slow,yes{blanks}"]
+    Path("rules").write_text("\n".join(rules))
+    Path("forms").write_text("\n".join([",".join(["id", "strict", *seats]), *rows]))
+    start = time.monotonic()
+    with subprocess.Popen([os.environ["PROGRAM"], "rules", "forms"], stdout=subprocess.PIPE) as run:
+        try:
+            assert select.select([run.stdout], [], [], 60)[0], "nothing was printed"
+            line = run.stdout.readline().decode()
+        finally:
+            run.kill()
+
+    print(f"a slip before a slow form, after {filler_count:,}: {time.monotonic() - start:.2f} s")
+    assert line == f"slip (line {filler_count + 2}): ask again: strict\n", line
+
+
 district()
+odd_files()
+slow_form(0)
+slow_form(50_000)
 households()
 long_chain()
 longest_range()
