@@ -155,12 +155,21 @@ pub fn first_rows(source: Source) -> Text {
 
 const quote_or_line_break = ascii_set("\"\n")
 
-// Returns the size of the first row, which ends with an LF that's outside quotes.
+// Returns the size of the first row, which ends with an LF that's outside quotes. A quote in the
+// middle of a cell is a mistake, and isn't taken to open one, or the row could be the whole file.
 pub fn row_size(text: [u8]) -> Size? {
   var at = 0, is_quoted = false
   loop {
     at += try text[at..].find_in(quote_or_line_break)
-    if text[at] == '"' { is_quoted = not is_quoted } else if not is_quoted { return at + 1 }
+    if text[at] == '"' {
+      is_quoted = not is_quoted and (at == 0 or may_precede_quote(text[at - 1]))
+    } else if not is_quoted {
+      return at + 1
+    }
+
     at += 1
   }
 }
+
+// That's any separator, the first of two quotes, or the end of a byte-order mark.
+fn may_precede_quote(byte: u8) -> Bool { byte is ',' | ';' | '\t' | '|' | '"' | 0xbf }

@@ -173,3 +173,30 @@ test "a file that's saved again during the check isn't mixed with its old self" 
     expect result == plain.run(rules, first, none) or result == plain.run(rules, second, none)
   })
 }
+
+test "any jumble of quotes and line breaks is read as the plain version reads it" (seed: u64)
+    with scenarios {
+  var rng = random.new(seed)
+  var forms = ["id,age,married\n", "\"id\";age;married", ""][rng.below(3)] + ""
+  bits = [
+    ",",
+    ",",
+    "\"",
+    "\"\"",
+    "\n",
+    "\n",
+    "\r\n",
+    "\r",
+    ";",
+    "9",
+    "yes",
+    "a,9,yes\n",
+    "\u{feff}",
+  ]
+  for _ in 0..rng.below(30) { forms.add(bits[rng.below(bits.size)]) }
+  scenarios.run(main_in_tiny_pieces, autostart: false, () => {
+    expect check(rules, forms) == plain.run(rules, forms, none)
+  })
+}
+
+fn main_in_tiny_pieces() -> u8 { run_command_line(Sizes { piece: 5, buffer: 3 }) }
