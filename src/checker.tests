@@ -1,7 +1,7 @@
 import random
+import ./entry { Entry }
 import ./model
 import ./plain/checker as plain
-import ./questionnaire { Entry }
 import ./rules_file
 import ./samples
 

@@ -1,7 +1,8 @@
 import random
+import ./entry { Entry }
 import ./form { no_answer }
 import ./model
-import ./questionnaire { Entry, Questionnaire }
+import ./questionnaire { Questionnaire }
 import ./rules_file
 import ./samples
 import ./sieve { Doubts, Sieve }

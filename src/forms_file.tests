@@ -1,4 +1,5 @@
-import ./questionnaire { Entry, Question }
+import ./entry { Entry }
+import ./questionnaire { Question }
 
 fn questions() -> List<Question> {
   [

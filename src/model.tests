@@ -1,6 +1,7 @@
 // The plain version of the searches, which tries every form that there is. It's written from
 // SPEC.md, and calls none of the program's functions.
-import ./questionnaire { Entry, Questionnaire }
+import ./entry { Entry }
+import ./questionnaire { Questionnaire }
 
 pub fn consistent_forms(questionnaire: Questionnaire) -> List<List<Size>> {
   var forms: List<List<Size>> = [[]]

@@ -134,10 +134,6 @@ fn mark_changes(is_met_by: [Bool], edit changes: [Bool]) {
   }
 }
 
-pub fn Packed.group_of(self, question: Size, answer: Size) -> Size {
-  @groups[question].partition_point(first => first <= answer) - 1
-}
-
 fn pack_rule(rule: Rule, fields: [Field], groups: [List<Size>], edit parts: List<Part>) {
   start = parts.size
   for condition in rule.conditions {

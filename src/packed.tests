@@ -33,7 +33,7 @@ test "a rule stands as the plain version says" (seed: u64) {
       for _ in 0..rng.between(1, 3) {
         answer = rng.below(answers.size)
         answers[answer] = true
-        at = field.start + packed.group_of(question, answer)
+        at = field.start + samples.group_of(packed, question, answer)
         possible[at / 64] |= u64(1) << (at % 64)
       }
 
@@ -67,5 +67,5 @@ test "neighboring answers share a bit unless a rule tells them apart" {
     forbid it: age = 10..20, 120
     """))
   expect packed.groups == [[0, 10, 14, 21, 120], [0]]
-  expect [0, 9, 10, 119, 120].map(age => packed.group_of(0, age)) == [0, 0, 1, 3, 4]
+  expect [0, 9, 10, 119, 120].map(age => samples.group_of(packed, 0, age)) == [0, 0, 1, 3, 4]
 }

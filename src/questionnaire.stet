@@ -13,6 +13,3 @@ pub data Rule { name: Text, conditions: List<Condition> }
 
 // `is_met_by` has an item for each of the question's answers.
 pub data Condition { question: Size, is_met_by: List<Bool> }
-
-// What a form has for one question. An unlisted answer is one that the question doesn't offer.
-pub type Entry = blank | answer(Size) | unlisted

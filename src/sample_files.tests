@@ -1,7 +1,8 @@
 // Random pairs of files for the tests. They favor what real files seldom have.
 import random { Rng }
 import unicode
-import ./questionnaire { Entry, Question, Questionnaire }
+import ./entry { Entry }
+import ./questionnaire { Question, Questionnaire }
 import ./samples
 
 pub data Files { rules: Text, forms: List<u8> }

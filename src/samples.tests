@@ -1,8 +1,9 @@
 // Random questionnaires and forms for the tests.
 import random { Rng }
+import ./entry { Entry }
 import ./form { Form, code_of }
 import ./packed { Packed }
-import ./questionnaire { Condition, Entry, Question, Questionnaire, Rule }
+import ./questionnaire { Condition, Question, Questionnaire, Rule }
 
 // `small` has few enough forms to try them all. `wide` is the same questionnaire with each answer
 // split into several that the rules treat alike, so that its fields cross words.
@@ -85,6 +86,10 @@ pub fn Sample.narrowed(self, form: [Entry]) -> List<Entry> {
   })
 }
 
+pub fn group_of(packed: Packed, question: Size, answer: Size) -> Size {
+  packed.groups[question].partition_point(first => first <= answer) - 1
+}
+
 pub fn form_of(entries: [Entry], packed: Packed) -> Form {
   var form = Form.blank(entries.size)
   for question, entry in entries {
@@ -92,7 +97,7 @@ pub fn form_of(entries: [Entry], packed: Packed) -> Form {
       :blank => {}
       :unlisted => form.unlisted.push(question)
       :answer(answer) => {
-        form.codes[question] = code_of(packed.group_of(question, answer))
+        form.codes[question] = code_of(group_of(packed, question, answer))
         form.used = question + 1
       }
     }

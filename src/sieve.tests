@@ -1,5 +1,5 @@
 import random
-import ./questionnaire { Entry }
+import ./entry { Entry }
 import ./rules_file
 import ./samples
 

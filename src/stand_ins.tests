@@ -17,7 +17,7 @@ test "whatever the stand-ins are, the doubts lead to the same verdict as all the
     form = samples.form_of(household.random_form(edit rng), packed)
     var stand_ins = List.filled(form.codes.size, no_answer)
     for question, groups in packed.groups {
-      allowed = packed.group_of(question, household.allowed[question])
+      allowed = samples.group_of(packed, question, household.allowed[question])
       stand_ins[question] = code_of(if rng.chance(0.9) { allowed } else { rng.below(groups.size) })
     }
 

@@ -3,12 +3,13 @@
 // Any set that mends a form has a question from each of its conflicts, so no set is smaller than
 // the smallest cover of the conflicts that are known. If that cover mends the form, it's the
 // answer. If not, trying it shows a new conflict, and the search goes round again.
+import ../entry { Entry }
+import ../questionnaire { Questionnaire }
 import ./completion { complete }
 import ./cover { smallest_cover }
 import ./mended { is_consistent, is_mended, keeps_others }
 import ./packed { Packed }
 import ./rules_file
-import ../questionnaire { Entry, Questionnaire }
 
 pub type Checker { pub readonly questionnaire: Questionnaire, packed: Packed }
 

@@ -6,8 +6,8 @@
 // a set of `escapes`: answers that aren't possible now, one of which every consistent form has.
 // It stops at the latest guess that ruled one of them out, so it doesn't retry unrelated guesses.
 // If there's no such guess, only the recorded answers stand in the way.
+import ../entry { Entry }
 import ./packed { Field, Packed }
-import ../questionnaire { Entry }
 
 pub type Outcome =
   | filled(List<Size>)    // An answer for each question.

@@ -2,7 +2,8 @@
 // Each question needs a column with its name, and other columns are ignored.
 import csv
 import unicode
-import ../questionnaire { Entry, Question }
+import ../entry { Entry }
+import ../questionnaire { Question }
 
 // A problem that stops the reading.
 pub type Problem =

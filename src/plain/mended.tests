@@ -1,5 +1,6 @@
-// What it means to mend a form.
-import ../questionnaire { Condition, Entry, Question, Questionnaire, Rule }
+// What it means to mend a form. The plain version checks each of its results against this.
+import ../entry { Entry }
+import ../questionnaire { Condition, Question, Questionnaire, Rule }
 
 // Tests that `filled` has an answer to every question and breaks no rule, and that it only departs
 // from the form at its blanks and at the questions in `asked`.

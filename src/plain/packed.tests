@@ -6,7 +6,8 @@
 //     rule             1 1 0  0 1      - - -     the answers that are forbidden together
 //     its escapes      0 0 1  1 0      - - -     any one of these keeps the rule
 import ../carry { occupied_fields }
-import ../questionnaire { Entry, Questionnaire, Rule }
+import ../entry { Entry }
+import ../questionnaire { Questionnaire, Rule }
 
 // A question's bits, which are those in start..end.
 pub data Field { start: Size, end: Size } where start < end

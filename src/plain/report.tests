@@ -1,8 +1,8 @@
 // Checks each form in turn, and words the results for the census team.
 import printf
+import ../questionnaire { Questionnaire }
 import ./checker { Checker, Reason }
 import ./forms_file { Reader }
-import ../questionnaire { Questionnaire }
 
 pub data Totals { consistent: Size = 0, to_revisit: Size = 0, not_checked: Size = 0 }
 
