@@ -9,6 +9,9 @@
   clash, so that the interviewer can see what else to ask if the first answer is confirmed.
 - **What about an answer that the question doesn't offer,** such as a typing slip? We ask that
   question again, and count it in the set.
+- **Does "every possible answer a bit" mean a bit of its own?** We let neighboring answers share one
+  if no rule tells them apart. And the carry trick only tests the rules that an index of the answers
+  leaves in doubt, which for most consistent forms is none. Neither changes any result.
 
 ## Rules that must always hold
 1. My recorded answers are never altered.
@@ -31,4 +34,6 @@
   After a stray quote the rows can't be told apart, so checking stops there, with no summary.
 - Questions are printed in the order of the rules file. The same rules and answers always get the
   same set, whatever other forms are in the file.
+- A slow form holds back the results for earlier ones by a second or so at most. A file that isn't
+  UTF-8 gets no results at all, however late its first bad byte comes.
 - A form that's flagged by `--max` counts as one to revisit.

@@ -40,33 +40,46 @@ form, each question needs a column with its name, and other columns are ignored.
 unanswered question, which could have any answer.
 
 ## Speed
-On one core of a server, 50,000 forms of 320 questions under 480 rules take 3 seconds, and about as
-much memory as their file, 55 MB. The search can take exponential time, though: forms of pure noise
-that need over 30 changes under 3,000 tangled rules hadn't finished after 30 seconds. With
-`--max 10`, a form that needs more than 10 questions is just flagged, and those took milliseconds.
+A district's census of 100,000 forms, with 246 questions under 1,410 rules, is a file of 63 MB. On a
+server's four cores it takes about 50 ms and 7 MB, and on one of them 130 ms. It hasn't been timed
+on an old laptop. `python3 test/census.py FOLDER` makes those files.
+
+Quoted cells, or a space beside every separator, make that 5 to 12 times slower. The forms are read
+whole, and take at least their own size in memory, if they come through a pipe, can't all be read,
+have a slow form, or get a report that's longer than they are.
+
+The search can take exponential time, though, on a form of pure noise under thousands of tangled
+rules. With `--max 10`, a form that needs more than 10 questions is just flagged, which takes
+milliseconds.
 
 ## How far it's checked
 **Proved**
 - The program writes no file and runs no other program, so it can't alter the recorded answers.
 - For every word and every layout of questions in it, the carry trick finds the same questions as a
-  scan of one bit at a time. Packing the rules and joining the words are only tested.
-
-**Checked on every form.** Before a form passes or gets its questions, the program fills in a whole
-form, changing only the blanks and those questions, and checks it against the unpacked rules. It
-panics if that fails. It's proved that this check is right and that the search can't skip it.
+  scan of one bit at a time. Packing the rules, joining the words, and choosing which rules to test
+  are only tested.
 
 **Only tested**
-- That no smaller set would do, that a blank is never blamed, and that the listed clashes are real.
+- That a form that passes can be completed, that the suggested questions admit a consistent form,
+  that no smaller set would do, that a blank is never blamed, and that the listed clashes are real.
   These are compared with a model that tries every form of small random questionnaires, and the sets
-  also with large inputs whose answers are known.
-- Reading the two files, and printing the report.
+  also with large inputs whose answers are known. The program doesn't check them as it runs.
+- That the report is the same, byte for byte, as that of the plain version in src/plain/, on random
+  files and on the census. The plain version fills in each whole form, and checks that against the
+  unpacked rules.
+- Reading the two files, dividing the work among cores, and printing the report.
 
 ## The code
 | In src/ | What it has |
 |-|-|
-| questionnaire.stet | Questions and rules, unpacked, and the check of each result |
+| questionnaire.stet, rules_file.stet | Questions and rules, unpacked, and the file that they come from |
 | carry.stet, packed.stet | A bit for each answer, and rules that are tested a word at a time |
+| form.stet, sieve.stet | A form, and the few rules that its answers leave to be tested |
+| tails.stet, stand_ins.stet | Two ways to set aside the places that a household leaves blank |
 | completion.stet | Fills in the open questions, or finds the answers that conflict |
 | cover.stet | The search for a smallest set that has a question from each conflict |
-| checker.stet | Alternates those two until the set mends the form |
-| rules_file.stet, forms_file.stet, report.stet, main.stet | Input and output |
+| checker.stet, effort.stet | Alternates those two searches until the set mends the form |
+| answer_tables.stet, cells.stet | Splits a row, and looks up its answers in vectors |
+| source.stet, layout.stet, forms_file.stet | The bytes, the header and the rows of the forms |
+| survey.stet, report.stet, main.stet | Checks the file in pieces on every core, and prints the report |
+| plain/ | The program before it was tuned, for the tests |
