@@ -34,6 +34,6 @@
   After a stray quote the rows can't be told apart, so checking stops there, with no summary.
 - Questions are printed in the order of the rules file. The same rules and answers always get the
   same set, whatever other forms are in the file.
-- A slow form holds back the results for earlier ones by a second or so at most. A file that isn't
-  UTF-8 gets no results at all, however late its first bad byte comes.
+- The results for earlier forms don't wait for a slow one to finish. A file that isn't UTF-8 gets no
+  results at all, however late its first bad byte comes.
 - A form that's flagged by `--max` counts as one to revisit.

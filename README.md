@@ -44,9 +44,9 @@ A district's census of 100,000 forms, with 246 questions under 1,410 rules, is a
 server's four cores it takes about 50 ms and 7 MB, and on one of them 130 ms. It hasn't been timed
 on an old laptop. `python3 test/census.py FOLDER` makes those files.
 
-Quoted cells, or a space beside every separator, make that 5 to 12 times slower. The forms are read
-whole, and take at least their own size in memory, if they come through a pipe, can't all be read,
-have a slow form, or get a report that's longer than they are.
+Quoting every cell makes that about 5 times slower, and cells that all need their spaces and accents
+tidied about 12 times. The forms are read whole, and take at least their own size in memory, if they
+come through a pipe, can't all be read, have a slow form, or get a report longer than they are.
 
 The search can take exponential time, though, on a form of pure noise under thousands of tangled
 rules. With `--max 10`, a form that needs more than 10 questions is just flagged, which takes
