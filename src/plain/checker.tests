@@ -7,7 +7,7 @@ import ../entry { Entry }
 import ../questionnaire { Questionnaire }
 import ./completion { complete }
 import ./cover { smallest_cover }
-import ./mended { is_consistent, is_mended, keeps_others }
+import ../mended { is_consistent, is_mended, keeps_others }
 import ./packed { Packed }
 import ./rules_file
 
