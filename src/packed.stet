@@ -6,9 +6,9 @@
 //     rule             1 1 0  0 1      - - -     the answers that are forbidden together
 //     its escapes      0 0 1  1 0      - - -     any one of these keeps the rule
 //
-// Neighboring answers that no rule tells apart are a group, and share their bit. So thousands of
-// towns may take just two.
+// The answers in a group share their bit.
 import ./carry { occupied_fields }
+import ./groups { find_groups }
 import ./questionnaire { Questionnaire, Rule }
 
 // A question's bits, which are those in start..end.
@@ -76,6 +76,8 @@ pub type Packed {
 }
 
 pub fn Packed.new(questionnaire: Questionnaire) -> Packed {
+  require questionnaire.is_well_formed()
+
   groups = find_groups(questionnaire)
   var fields = List<Field>(), question_at = List<Size>()
   for question, firsts in groups {
@@ -105,32 +107,6 @@ pub fn Packed.new(questionnaire: Questionnaire) -> Packed {
     tops,
     parts,
     first_part,
-  }
-}
-
-fn find_groups(questionnaire: Questionnaire) -> List<List<Size>> {
-  var differs_from_next = questionnaire.questions.map(each => List.filled(each.answers.size, false))
-  for rule in questionnaire.rules {
-    for condition in rule.conditions {
-      mark_changes(condition.is_met_by, edit differs_from_next[condition.question])
-    }
-  }
-
-  differs_from_next.map(changes => {
-    var firsts: List<Size> = [0]
-    for answer, is_last in changes {
-      if is_last { firsts.push(answer + 1) }
-    }
-
-    firsts
-  })
-}
-
-fn mark_changes(is_met_by: [Bool], edit changes: [Bool]) {
-  require changes.size == is_met_by.size
-
-  for answer in 0..is_met_by.size - 1 {
-    changes[answer] |= is_met_by[answer] != is_met_by[answer + 1]
   }
 }
 

@@ -13,3 +13,13 @@ pub data Rule { name: Text, conditions: List<Condition> }
 
 // `is_met_by` has an item for each of the question's answers.
 pub data Condition { question: Size, is_met_by: List<Bool> }
+
+// Every question offers an answer, and every condition is about one of the questions' answers.
+pub fn Questionnaire.is_well_formed(self) -> Bool {
+  (@questions.all(question => question.answers.size > 0)) and @rules.all(rule => {
+    rule.conditions.all(condition => {
+      condition.question < @questions.size
+        and condition.is_met_by.size == @questions[condition.question].answers.size
+    })
+  })
+}
