@@ -8,6 +8,7 @@
 //
 // The answers in a group share their bit.
 import ./carry { occupied_fields }
+import ./coded { Coded }
 import ./groups { find_groups }
 import ./questionnaire { Questionnaire, Rule }
 
@@ -64,6 +65,7 @@ pub type Standing =
   | broken           // None could.
 
 pub type Packed {
+  pub readonly coded: ProofOnly<Coded>,
   pub readonly fields: List<Field>,
   pub readonly groups: List<List<Size>>,  // For each question, each group's first answer.
   pub readonly word_count: Size,
@@ -74,9 +76,12 @@ pub type Packed {
   parts: List<Part>,                           // Each rule's parts in turn, in order of word.
   first_part: List<Size>,                      // Where each rule starts, and where the last ends.
 }
+  claim @coded.is_valid() and @coded.groups == @groups
+  claim @fields.size == @groups.size and @rule_count == @coded.questionnaire.rules.size
 
 pub fn Packed.new(questionnaire: Questionnaire) -> Packed {
   require questionnaire.is_well_formed()
+  claim identical(result.coded.questionnaire, questionnaire)
 
   groups = find_groups(questionnaire)
   var fields = List<Field>(), question_at = List<Size>()
@@ -98,6 +103,7 @@ pub fn Packed.new(questionnaire: Questionnaire) -> Packed {
   for field in fields { tops[field.last_word()] |= bit(field.end - 1) }
   rule_count = questionnaire.rules.size
   Packed {
+    coded: proof_only(Coded { questionnaire, groups }),
     fields,
     groups,
     word_count,

@@ -1,0 +1,203 @@
+// What it means to mend a form, said again in terms of codes, which are all that the checker sees.
+// `means_the_same` proves that nothing is lost on the way.
+import ./entry { Entry }
+import ./form { Code, Form, no_answer }
+import ./groups { are_alike, are_firsts, are_groups, is_in_group }
+import ./mended { can_mend, is_consistent, keeps_others }
+import ./questionnaire { Questionnaire }
+
+// A questionnaire, and the first answer of each group, for each question.
+pub spec data Coded { questionnaire: Questionnaire, groups: List<List<Size>> }
+
+pub spec fn Coded.is_valid(self) -> Bool {
+  opaque
+  @questionnaire.is_well_formed() and are_groups(@questionnaire, @groups)
+}
+
+// The form has the right code for each of the recorded answers. It's the reader's job to see to it.
+pub spec fn Coded.is_read_as(self, recorded: [Entry], form: Form) -> Bool {
+  recorded.size == @groups.size and @accepts(form) and every question, entry in recorded {
+    form.unlisted.has(question) == (entry is :unlisted)
+      and if entry is :answer(answer) {
+        @has_code(question, answer, form.codes[question])
+      } else {
+        form.codes[question] == no_answer
+      }
+  }
+}
+
+pub spec fn Coded.has_code(self, question: Int, answer: Int, code: Int) -> Bool {
+  0 <= question < min(@groups.size, @questionnaire.questions.size)
+    and answer < @questionnaire.questions[question].answers.size
+    and is_in_group(@groups[question], answer, code - 1)
+}
+
+// The form is one that could have been read.
+pub spec fn Coded.accepts(self, form: Form) -> Bool {
+  @are_codes(form.codes)
+    and (every question in form.used..@groups.size { form.codes[question] == no_answer })
+    and form.unlisted.all_distinct(question => question)
+    and every question in form.unlisted {
+      question < @groups.size and form.codes[question] == no_answer
+    }
+}
+
+pub spec fn Coded.are_codes(self, codes: [Code]) -> Bool {
+  codes.size >= @groups.size
+    and every question in 0..@groups.size { codes[question] <= @groups[question].size }
+}
+
+// This answer to the question fails to meet one of the rule's conditions.
+pub spec fn Coded.is_escape(self, rule: Int, question: Int, code: Int) -> Bool {
+  opaque
+  0 <= rule < @questionnaire.rules.size
+    and 0 <= question < @groups.size
+    and 1 <= code <= @groups[question].size
+    and any condition in @questionnaire.rules[rule].conditions {
+      condition.question == question
+        and condition.is_met_by.get(@groups[question][code - 1]) == false
+    }
+}
+
+// A code for each question. One that no answer has says that any answer would do.
+pub spec data Choice { codes: List<Int> }
+
+pub spec fn Coded.keeps(self, rule: Int, choice: Choice) -> Bool {
+  any question in 0..choice.codes.size { @is_escape(rule, question, choice.codes[question]) }
+}
+
+pub spec fn Coded.allows(self, choice: Choice) -> Bool {
+  choice.codes.size == @groups.size
+    and every rule in 0..@questionnaire.rules.size { @keeps(rule, choice) }
+}
+
+// The choice has every answer in `codes`, except for the questions in `asked`.
+pub spec fn Choice.agrees_with(self, codes: [Code], asked: [Size]) -> Bool {
+  @codes.size <= codes.size and every question in 0..@codes.size {
+    codes[question] == no_answer or asked.has(question) or @codes[question] == codes[question]
+  }
+}
+
+pub spec fn Coded.can_complete(self, codes: [Code], asked: [Size]) -> Bool {
+  opaque
+  any choice: Choice { @allows(choice) and choice.agrees_with(codes, asked) }
+}
+
+pub spec fn Coded.is_enough(self, form: Form, asked: [Size]) -> Bool {
+  (every question in form.unlisted { asked.has(question) }) and @can_complete(form.codes, asked)
+}
+
+pub proof fn means_the_same(coded: Coded, recorded: [Entry], form: Form, asked: [Size]) {
+  require coded.is_valid(), coded.is_read_as(recorded, form)
+  claim can_mend(coded.questionnaire, recorded, asked) == coded.is_enough(form, asked)
+
+  prove every filled: List<Size> {
+    if is_consistent(coded.questionnaire, filled) and keeps_others(recorded, asked, filled) {
+      coded.is_enough(form, asked)
+    }
+  } by {
+    answers_have_codes(coded, recorded, form, asked, filled)
+  }
+
+  prove every choice: Choice {
+    if coded.is_enough(form, asked)
+        and coded.allows(choice)
+        and choice.agrees_with(form.codes, asked) {
+      can_mend(coded.questionnaire, recorded, asked)
+    }
+  } by {
+    codes_have_answers(coded, recorded, form, asked, choice)
+  }
+
+  unfold coded.can_complete(form.codes, asked)
+}
+
+spec fn group_of(firsts: [Size], answer: Int) -> Int {
+  claim if firsts.size > 0 and firsts[0] <= answer { is_in_group(firsts, answer, result) }
+
+  if firsts.size <= 1 or firsts[firsts.size - 1] <= answer { return firsts.size - 1 }
+  group_of(firsts[..firsts.size - 1], answer)
+}
+
+proof fn answers_have_codes(
+  coded: Coded,
+  recorded: [Entry],
+  form: Form,
+  asked: [Size],
+  filled: [Size],
+) {
+  require coded.is_valid(), coded.is_read_as(recorded, form)
+  require is_consistent(coded.questionnaire, filled), keeps_others(recorded, asked, filled)
+  claim coded.is_enough(form, asked)
+
+  unfold coded.is_valid()
+  choice = Choice {
+    codes: range_list(0, filled.size).map(at => group_of(coded.groups[at], filled[at]) + 1),
+  }
+
+  prove choice.codes.size == filled.size
+  prove every at in 0..filled.size { coded.has_code(at, filled[at], choice.codes[at]) }
+  prove every rule in 0..coded.questionnaire.rules.size { coded.keeps(rule, choice) } by {
+    prove every condition in coded.questionnaire.rules[rule].conditions {
+      if filled.get(condition.question) is some(answer)
+          and condition.is_met_by.get(answer) == false {
+        coded.is_escape(rule, condition.question, choice.codes[condition.question])
+      }
+    } by {
+      unfold are_alike(condition.is_met_by, coded.groups[condition.question])
+      unfold coded.is_escape(rule, condition.question, choice.codes[condition.question])
+    }
+  }
+
+  prove coded.allows(choice) and choice.agrees_with(form.codes, asked)
+  unfold coded.can_complete(form.codes, asked)
+}
+
+// The answer that a code stands for: the recorded one if that has the code, or its group's first.
+spec fn answer_for(coded: Coded, question: Int, code: Int, entry: Entry) -> Size {
+  if entry is :answer(answer) and coded.has_code(question, answer, code) { return answer }
+  firsts = coded.groups.get(question) else return 0
+  firsts.get(code - 1) else 0
+}
+
+proof fn codes_have_answers(
+  coded: Coded,
+  recorded: [Entry],
+  form: Form,
+  asked: [Size],
+  choice: Choice,
+) {
+  require coded.is_valid(), coded.is_read_as(recorded, form), coded.is_enough(form, asked)
+  require coded.allows(choice), choice.agrees_with(form.codes, asked)
+  claim can_mend(coded.questionnaire, recorded, asked)
+
+  unfold coded.is_valid()
+  filled =
+    range_list(0, recorded.size).map(at => answer_for(coded, at, choice.codes[at], recorded[at]))
+  prove filled.size == recorded.size
+  prove every at in 0..filled.size {
+    filled[at] < coded.questionnaire.questions[at].answers.size
+      and if 1 <= choice.codes[at] <= coded.groups[at].size {
+        is_in_group(coded.groups[at], filled[at], choice.codes[at] - 1)
+      }
+  }
+
+  prove every at, rule in coded.questionnaire.rules {
+    any condition in rule.conditions {
+      filled.get(condition.question) is some(answer) and condition.is_met_by.get(answer) == false
+    }
+  } by {
+    prove coded.keeps(at, choice)
+    prove every question in 0..filled.size {
+      if coded.is_escape(at, question, choice.codes[question]) {
+        any each in rule.conditions {
+          each.question == question and each.is_met_by.get(filled[question]) == false
+        }
+      }
+    } by {
+      unfold coded.is_escape(at, question, choice.codes[question])
+    }
+  }
+
+  prove is_consistent(coded.questionnaire, filled) and keeps_others(recorded, asked, filled)
+}
