@@ -7,9 +7,12 @@
 // A blank is *harmless* if one of its answers escapes all of its live rules. Those rules are set
 // aside too, since that answer keeps them whatever else is chosen. For most forms, none are left.
 import masks
+import ./coded { Coded }
 import ./form { Code, no_answer }
 import ./packed { Packed }
-import ./questionnaire { Questionnaire }
+import ./questionnaire { Condition, Questionnaire }
+
+part proofs/sieve
 
 const window_size = 256
 type Bits = [u64; 4]
@@ -41,6 +44,8 @@ type NearRows { first_words: [u16; 64] = [0; 64], strides: [u16; 64] = [0; 64] }
 type Reach { end: Size, window_count: Size, last_rules: Bits }
 
 pub type Sieve {
+  pub readonly coded: ProofOnly<Coded>,
+  labels: ProofOnly<List<Label?>>,  // One for each row.
   question_count: Size,
   words: List<u64>,
   row_count: Size = 1,
@@ -52,11 +57,16 @@ pub type Sieve {
 
 // `tails` has where each tail starts, in order.
 pub fn Sieve.new(questionnaire: Questionnaire, packed: Packed, tails: [Size]) -> Sieve {
+  proved require identical(questionnaire, packed.coded.questionnaire)
+  claim identical(result.coded, packed.coded) and result.has_true_tables()
+
   lasts = List.filled_by(packed.rule_count, rule => packed.last_question(rule))
   var order: List<Size> = List.filled_by(lasts.size, rule => rule)
   order.sort_by_int(rule => lasts[rule])
 
   var sieve = Sieve {
+    coded: packed.coded,
+    labels: proof_only([some(Label { window: 0, question: 0, code: 0 })]),
     question_count: packed.fields.size,
     words: List.filled(min_words, 0),
     near_rows: List.filled(packed.fields.size.ceil_div(64), NearRows {}),
@@ -65,11 +75,18 @@ pub fn Sieve.new(questionnaire: Questionnaire, packed: Packed, tails: [Size]) ->
   crossings = count_crossings(order, packed)
   var from = 0
   while from < order.size {
+    invariant identical(sieve.coded, packed.coded) and sieve.is_true_so_far() and from <= order.size
+    invariant every window in sieve.windows { is_filled(window) and window.end <= sieve.homes.size }
+    invariant every at in 0..from {
+      any window in sieve.windows { window.rules.has(order[at]) }
+    }
+
     to = window_end(from, crossings)
     sieve.add_window(order[from..to], lasts[order[to - 1]] + 1, questionnaire, packed)
     from = to
   }
 
+  prove every rule in 0..lasts.size { order.has(rule) }
   sieve.add_reaches(packed, tails)
   sieve
 }
@@ -134,53 +151,145 @@ fn Sieve.add_window(
   questionnaire: Questionnaire,
   packed: Packed,
 ) {
+  require rules.size <= window_size
+  proved require identical(@coded, packed.coded) and identical(questionnaire, @coded.questionnaire)
+  proved require @is_true_so_far() and every window in @windows { window.end <= @homes.size }
+  claim @is_true_so_far() and every window in @windows { window.end <= @homes.size }
+  claim @windows.size == old @windows.size + 1
+  claim have_same_rules(@windows[..old @windows.size], old @windows)
+  claim @windows[old @windows.size].rules == rules and is_filled(@windows[old @windows.size])
+
   start = @homes.size
+  spec before = @windows
   @windows.push(Window { rules, all: first_bits(rules.size), start, end })
+  proof rows_stay_true(@coded, @words, @labels, before, @windows)
+  spec windows = @windows
   window = @windows.size - 1
   for question in start..end {
-    group_count = packed.groups[question].size
-    first_row = @add_rows(group_count)
-    @homes.push(Home { window, first_row, group_count })
-    if 4 * @row_count <= near_words {
-      @near_rows[question / 64].first_words[question % 64] = u16(4 * first_row)
-      @near_rows[question / 64].strides[question % 64] = 4
-    } else {
-      @windows[window].others.push(Member { question, window, first_row })
-    }
+    invariant @is_true_so_far() and have_same_rules(@windows, windows) and @homes.size == question
+
+    @add_home(window, packed.groups[question].size)
   }
 
-  for at, rule in rules {
-    (word, bit) = (at >> 6, u64(1) << (at & 63))
+  for slot, rule in rules {
+    invariant @is_true_so_far()
+      and have_same_rules(@windows, windows)
+      and @homes.size >= max(start, end)
+
     for condition in questionnaire.rules[rule].conditions {
+      invariant @is_true_so_far()
+        and have_same_rules(@windows, windows)
+        and @homes.size >= max(start, end)
+
       first_row = @first_row_in(window, condition.question)
-      @words[4 * (first_row - 1) + word] |= bit
-      edit words = @words[4 * (first_row + 1) + word..]
-      for group, answer in packed.groups[condition.question] {
-        words[4 * group] |= u64(Int(not condition.is_met_by[answer])) << (at & 63)
-      }
+      @add_condition(first_row, slot, condition, packed.groups[condition.question])
     }
+  }
+}
+
+// Makes the latest window the next question's home.
+fn Sieve.add_home(edit self, window: Size, group_count: Size) {
+  proved require @is_true_so_far() and window == @windows.size - 1
+  proved require @coded.groups.get(@homes.size)?.size == group_count
+  proved require every earlier in @windows[..window] { earlier.end <= @homes.size }
+  claim @is_true_so_far() and have_same_rules(@windows, old @windows)
+  claim @homes.size == old @homes.size + 1
+
+  question = @homes.size
+  first_row = @add_rows(window, question, group_count)
+  @homes.push(Home { window, first_row, group_count })
+  if 4 * @row_count <= near_words {
+    @near_rows[question / 64].first_words[question % 64] = u16(4 * first_row)
+    @near_rows[question / 64].strides[question % 64] = 4
+  } else {
+    @windows[window].others.push(Member { question, window, first_row })
+    proof rows_stay_true(@coded, @words, @labels, old @windows, @windows)
   }
 }
 
 // `window` is the latest. If the question isn't in it yet, it becomes a visitor.
 fn Sieve.first_row_in(edit self, window: Size, question: Size) -> Size {
+  proved require @is_true_so_far()
+  claim @is_true_so_far() and have_same_rules(@windows, old @windows)
+  claim @homes.size == old @homes.size and has_rows(@coded, @labels, window, question, result)
+
   if @homes[question].window == window { return @homes[question].first_row }
   if @homes[question].visits.last() is some(visit) and visit.window == window {
     return visit.first_row
   }
 
-  member = Member { question, window, first_row: @add_rows(@homes[question].group_count) }
+  first_row = @add_rows(window, question, @homes[question].group_count)
+  member = Member { question, window, first_row }
   @homes[question].visits.push(member)
   @windows[window].others.push(member)
-  member.first_row
+  proof rows_stay_true(@coded, @words, @labels, old @windows, @windows)
+  first_row
 }
 
 // Returns the first row of a new member.
-fn Sieve.add_rows(edit self, group_count: Size) -> Size {
+fn Sieve.add_rows(edit self, _window: Size, _question: Size, group_count: Size) -> Size {
+  proved require @is_true_so_far() and @coded.groups.get(_question)?.size == group_count
+  claim @is_true_so_far() and has_rows(@coded, @labels, _window, _question, result)
+
   first_row = @row_count + 1
   @row_count += 2 + group_count.round_up(4)
   @words.grow_to(4 * @row_count, 0)
+  @labels = proof_only(
+    @labels + [none] + range_list(0, @row_count - first_row)
+      .map(code => { some(Label { window: _window, question: _question, code }) })
+  )
+  prove every row in 0..old @row_count { @labels[row] == (old @labels)[row] }
+  prove are_true_rows(@coded, @words, @labels, @windows) by {
+    unfold are_true_rows(@coded, @words, @labels, @windows)
+    unfold are_true_rows(@coded, old @words, old @labels, @windows)
+  }
+
   first_row
+}
+
+// Sets the bit of the rule in `slot`, in the rows of the question that the condition is about.
+inline fn Sieve.add_condition(
+  edit self,
+  first_row: Size,
+  slot: Size,
+  condition: Condition,
+  firsts: [Size],
+) {
+  require slot < window_size
+  proved require @is_true_so_far() and @coded.groups.get(condition.question) == some(firsts)
+  proved require has_rows(@coded, @labels, @windows.size - 1, condition.question, first_row)
+  proved require @windows.last()?.rules.get(slot) is some(rule)
+    and @coded.questionnaire.rules.get(rule) is some(whole)
+    and whole.conditions.has(condition)
+  claim @is_true_so_far()
+
+  word = slot >> 6
+  @words[4 * (first_row - 1) + word] |= u64(1) << (slot & 63)
+  prove are_true_rows(@coded, @words, @labels, @windows) by {
+    unfold are_true_rows(@coded, @words, @labels, @windows)
+    unfold are_true_rows(@coded, old @words, @labels, @windows)
+  }
+
+  for group, answer in firsts {
+    invariant are_true_rows(@coded, @words, @labels, @windows) and @words.size == old @words.size
+
+    spec before = @words
+    at = 4 * (first_row + 1 + group) + word
+    @words[at] |= u64(Int(not condition.is_met_by[answer])) << (slot & 63)
+    prove every other in 0..64 {
+      has_bit(@words[at], other)
+        == (has_bit(before[at], other) or (other == slot % 64 and not condition.is_met_by[answer]))
+    }
+
+    prove if not condition.is_met_by[answer] {
+      @coded.is_escape(@windows[@windows.size - 1].rules[slot], condition.question, group + 1)
+    }
+
+    prove are_true_rows(@coded, @words, @labels, @windows) by {
+      unfold are_true_rows(@coded, @words, @labels, @windows)
+      unfold are_true_rows(@coded, before, @labels, @windows)
+    }
+  }
 }
 
 inline fn Sieve.row(self, row: Size) -> Bits {
@@ -354,6 +463,8 @@ fn Sieve.list_rules(self, window_count: Size, edit doubts: Doubts) {
 }
 
 fn first_bits(count: Size) -> Bits {
+  claim every slot in 0..window_size { has_slot(result, slot) == (slot < count) }
+
   var bits = no_bits
   for k in 0..4 { bits[k] = low_bits(count - 64 * k) }
 
@@ -361,6 +472,8 @@ fn first_bits(count: Size) -> Bits {
 }
 
 inline fn low_bits(count: Int) -> u64 {
+  claim every at in 0..64 { has_bit(result, at) == (at < count) }
+
   if count <= 0 { 0 } else { u64.max_value() >> max(64 - count, 0) }
 }
 
