@@ -16,14 +16,13 @@ import ./tails { find_tails }
 // With more blanks than this among 64 questions, it's quicker to start from stand-ins.
 const many_blanks = 16
 
-pub type Checker { pub readonly packed: Packed, sieve: Sieve, stand_ins: List<Code> }
+pub type Checker { pub readonly packed: Packed, sieve: Sieve }
 
 // Returns none if the rules allow no form at all, when even a blank one would be a contradiction.
 pub fn Checker.new(questionnaire: Questionnaire) -> Checker? {
   packed = Packed.new(questionnaire)
-  tails = find_tails(packed)
-  sieve = Sieve.new(questionnaire, packed, tails.starts)
-  checker = Checker { packed, sieve, stand_ins: tails.answers }
+  sieve = Sieve.new(questionnaire, packed, find_tails(packed))
+  checker = Checker { packed, sieve }
   var workspace = Workspace.new(checker, Effort.unlimited())
   blank = Form.blank(questionnaire.questions.size)
   conflict = checker.find_conflict(blank.codes, 0, edit workspace) catch _ {
@@ -149,7 +148,7 @@ fn Checker.find_conflict(
   workspace.effort.spend(used)
   edit doubts = workspace.doubts
   is_sifted = @sieve.try_to_find_doubts(codes, used, many_blanks, edit doubts)
-    or stand_ins.find_doubts(@sieve, @packed, @stand_ins, codes, used, edit doubts)
+    or stand_ins.find_doubts(@sieve, @packed, @sieve.stand_ins, codes, used, edit doubts)
   if not is_sifted { @sieve.find_doubts(codes, used, edit doubts) }
   if doubts.rules.is_empty() { return none }
   conflict =

@@ -6,13 +6,14 @@ import ./questionnaire { Questionnaire }
 import ./rules_file
 import ./samples
 import ./sieve { Doubts, Sieve }
+import ./tails { Tails }
 
 type Outcome = filled(List<Size>) | conflict(List<Size>)
 
 // The open questions are those that have no usable answer, and those in `asked`.
 fn complete(questionnaire: Questionnaire, entries: [Entry], asked: [Size]) -> Outcome {
   packed = Packed.new(questionnaire)
-  sieve = Sieve.new(questionnaire, packed, [packed.fields.size])
+  sieve = Sieve.new(questionnaire, packed, Tails.only_empty(packed))
   var codes = samples.form_of(entries, packed).codes
   var doubts = Doubts.new(sieve)
   var search = Search.new(packed)

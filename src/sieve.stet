@@ -11,6 +11,7 @@ import ./coded { Coded }
 import ./form { Code, no_answer }
 import ./packed { Packed }
 import ./questionnaire { Condition, Questionnaire }
+import ./tails { Tails }
 
 part proofs/sieve
 
@@ -45,7 +46,8 @@ type Reach { end: Size, window_count: Size, last_rules: Bits }
 
 pub type Sieve {
   pub readonly coded: ProofOnly<Coded>,
-  labels: ProofOnly<List<Label?>>,  // One for each row.
+  labels: ProofOnly<List<Label?>>,     // One for each row.
+  pub readonly stand_ins: List<Code>,  // The answers that were found for the tails.
   question_count: Size,
   words: List<u64>,
   row_count: Size = 1,
@@ -55,10 +57,10 @@ pub type Sieve {
   reaches: List<Reach> = [],  // For each count of questions that a form may use.
 }
 
-// `tails` has where each tail starts, in order.
-pub fn Sieve.new(questionnaire: Questionnaire, packed: Packed, tails: [Size]) -> Sieve {
+// It panics unless the tails' answers do keep the rules that are set aside with them.
+pub fn Sieve.new(questionnaire: Questionnaire, packed: Packed, tails: Tails) -> Sieve {
   proved require identical(questionnaire, packed.coded.questionnaire)
-  claim identical(result.coded, packed.coded) and result.has_true_tables()
+  claim identical(result.coded, packed.coded) and result.is_sound()
 
   lasts = List.filled_by(packed.rule_count, rule => packed.last_question(rule))
   var order: List<Size> = List.filled_by(lasts.size, rule => rule)
@@ -67,6 +69,7 @@ pub fn Sieve.new(questionnaire: Questionnaire, packed: Packed, tails: [Size]) ->
   var sieve = Sieve {
     coded: packed.coded,
     labels: proof_only([some(Label { window: 0, question: 0, code: 0 })]),
+    stand_ins: tails.answers,
     question_count: packed.fields.size,
     words: List.filled(min_words, 0),
     near_rows: List.filled(packed.fields.size.ceil_div(64), NearRows {}),
@@ -87,8 +90,82 @@ pub fn Sieve.new(questionnaire: Questionnaire, packed: Packed, tails: [Size]) ->
   }
 
   prove every rule in 0..lasts.size { order.has(rule) }
-  sieve.add_reaches(packed, tails)
+  sieve.add_reaches(packed, tails.starts)
+  if not sieve.has_safe_reaches(questionnaire, packed.groups) {
+    panic("a tail's answers don't keep its rules")
+  }
+
   sieve
+}
+
+// Tests that each rule that's out of a form's reach is escaped by a stand-in that's out of it too.
+fn Sieve.has_safe_reaches(self, questionnaire: Questionnaire, groups: [List<Size>]) -> Bool {
+  proved require identical(questionnaire, @coded.questionnaire) and groups == @coded.groups
+  claim if result { @are_reaches_safe() }
+
+  keepers =
+    List.filled_by(questionnaire.rules.size, rule => @last_keeper(rule, questionnaire, groups))
+
+  prove every rule, keeper in keepers {
+    every start in 0..keeper + 1 { @has_stand_in_from(rule, start) }
+  }
+
+  // For each window, the earliest keeper that a rule there or in a later window relies on.
+  var earliest = List.filled(@windows.size + 1, Int.max_value())
+  for at, window in reverse @windows {
+    invariant earliest.size == @windows.size + 1
+    invariant every first in at..@windows.size {
+      every later in first..@windows.size {
+        every rule in @windows[later].rules {
+          rule < keepers.size and earliest[first] <= keepers[rule]
+        }
+      }
+    }
+
+    earliest[at] = min(earliest[at + 1], window.rules.map(rule => keepers[rule]).min() else 0)
+  }
+
+  for used, reach in @reaches {
+    invariant every fewer in 0..used { @is_safe(@reaches[fewer], max(fewer, @reaches[fewer].end)) }
+
+    start = max(used, reach.end)
+    if earliest[reach.window_count] < start { return false }
+    if reach.window_count == 0 { continue }
+    rules = @windows[reach.window_count - 1].rules[..]
+    for slot, rule in rules {
+      invariant every done in 0..slot {
+        has_slot(reach.last_rules, done) or @has_stand_in_from(rules[done], start)
+      }
+
+      is_in_reach = (reach.last_rules[slot / 64] >> (slot % 64)) & 1 == 1
+      if not is_in_reach and keepers[rule] < start { return false }
+    }
+  }
+
+  true
+}
+
+// Returns the last question whose stand-in escapes the rule, or -1 if none does.
+fn Sieve.last_keeper(self, rule: Size, questionnaire: Questionnaire, groups: [List<Size>]) -> Int {
+  proved require identical(questionnaire, @coded.questionnaire) and groups == @coded.groups
+  claim result < 0
+    or (result < @stand_ins.size and @coded.is_escape(rule, result, @stand_ins[result]))
+
+  var last = -1
+  for condition in questionnaire.rules[rule].conditions {
+    code = @stand_ins[condition.question]
+    if code != no_answer and not condition.is_met_by[groups[condition.question][code - 1]] {
+      last = max(last, condition.question)
+    }
+  }
+
+  last
+}
+
+// The sieve only sets aside rules that can be kept.
+pub spec fn Sieve.is_sound(self) -> Bool {
+  opaque
+  @has_true_tables() and @are_reaches_safe()
 }
 
 // Works out the reach of a form that uses no questions, of one that uses the first, and so on.

@@ -17,7 +17,7 @@ test "a rule is live unless a recorded answer escapes it" (seed: u64) {
   var rng = random.new(seed)
   household = samples.random_household(edit rng)
   packed = Packed.new(household.questionnaire)
-  sieve = Sieve.new(household.questionnaire, packed, [packed.fields.size])
+  sieve = Sieve.new(household.questionnaire, packed, Tails.only_empty(packed))
   for _ in 0..5 {
     entries = household.random_form(edit rng)
     doubts = all_doubts(sieve, packed, entries)
@@ -35,7 +35,7 @@ test "one question's rules may fill several windows" {
   for answer in 0..700 { rules.add("forbid it: a = 1; b = {answer}\n") }
   questionnaire = rules_file.parse(rules)
   packed = Packed.new(questionnaire)
-  sieve = Sieve.new(questionnaire, packed, [packed.fields.size])
+  sieve = Sieve.new(questionnaire, packed, Tails.only_empty(packed))
   expect sieve.windows.size == 3
   expect all_doubts(sieve, packed, [:answer(1), :answer(699), :blank]).rules == [699]
   expect all_doubts(sieve, packed, [:answer(0), :blank, :blank]).rules == []
@@ -51,7 +51,7 @@ test "a blank is set aside with its rules just if one answer would keep them all
     forbid a spouse is married: relation = spouse; married = no
     """)
   packed = Packed.new(questionnaire)
-  sieve = Sieve.new(questionnaire, packed, [packed.fields.size])
+  sieve = Sieve.new(questionnaire, packed, Tails.only_empty(packed))
   var doubts = Doubts.new(sieve)
   sieve.find_doubts(samples.form_of([:answer(0), :answer(0), :blank], packed).codes, 2, edit doubts)
   expect doubts.rules == [] and doubts.open == []
@@ -68,9 +68,23 @@ test "a question may have more rows than are near, and so may those after it" {
     forbid it: a = 1; town = {odd_towns}; b = 1
     """)
   packed = Packed.new(questionnaire)
-  sieve = Sieve.new(questionnaire, packed, [packed.fields.size])
+  sieve = Sieve.new(questionnaire, packed, Tails.only_empty(packed))
   for (a, town, b) in [(1, 1, 1), (1, 19_999, 1), (0, 1, 1), (1, 19_998, 1), (1, 16_385, 0)] {
     rules = all_doubts(sieve, packed, [:answer(a), :answer(town), :answer(b)]).rules
     expect rules.size == a * (town % 2) * b
+  }
+}
+
+test "a tail is only trusted if its answers keep its rules by themselves" {
+  questionnaire = rules_file.parse("""
+    question a: 0..1
+    question b: 0..1
+    forbid it: a = 1; b = 1
+    """)
+  packed = Packed.new(questionnaire)
+  var sieve = Sieve.new(questionnaire, packed, Tails { starts: [1, 2], answers: [0, 1] })
+  for (stand_ins, is_safe) in [([2, 1], true), ([0, 2], false), ([0, 0], false), ([1, 2], false)] {
+    sieve.stand_ins = stand_ins.map(code => Code(code))
+    expect sieve.has_safe_reaches(questionnaire, packed.groups) == is_safe
   }
 }

@@ -11,7 +11,7 @@ test "whatever the stand-ins are, the doubts lead to the same verdict as all the
   var rng = random.new(seed), effort = Effort.unlimited()
   household = samples.random_household(edit rng)
   packed = Packed.new(household.questionnaire)
-  sieve = Sieve.new(household.questionnaire, packed, find_tails(packed).starts)
+  sieve = Sieve.new(household.questionnaire, packed, find_tails(packed))
   var doubts = Doubts.new(sieve), search = Search.new(packed)
   for _ in 0..10 {
     form = samples.form_of(household.random_form(edit rng), packed)

@@ -15,8 +15,12 @@ const effort_per_item = 100
 // codes, with the answers that were found for each tail.
 pub data Tails { starts: List<Size>, answers: List<Code> }
 
+pub fn Tails.only_empty(packed: Packed) -> Tails {
+  Tails { starts: [packed.fields.size], answers: Form.blank(packed.fields.size).codes }
+}
+
 pub fn find_tails(packed: Packed) -> Tails {
-  var tails = Tails { starts: [packed.fields.size], answers: Form.blank(packed.fields.size).codes }
+  var tails = Tails.only_empty(packed)
   add_longer_tails(packed, edit tails) catch _ {}
   tails.starts.reverse()
   tails

@@ -114,6 +114,28 @@ spec fn have_same_rules(windows: [Window], before: [Window]) -> Bool {
   }
 }
 
+spec fn Sieve.are_reaches_safe(self) -> Bool {
+  every used, reach in @reaches { @is_safe(reach, max(used, reach.end)) }
+}
+
+// Each rule is either in reach, or escaped by the stand-in for a question from `start` on.
+spec fn Sieve.is_safe(self, reach: Reach, start: Int) -> Bool {
+  every at, window in @windows {
+    every slot, rule in window.rules {
+      at + 1 < reach.window_count
+        or (at + 1 == reach.window_count and has_slot(reach.last_rules, slot))
+        or @has_stand_in_from(rule, start)
+    }
+  }
+}
+
+spec fn Sieve.has_stand_in_from(self, rule: Int, start: Int) -> Bool {
+  opaque
+  any question in max(start, 0)..@stand_ins.size {
+    @coded.is_escape(rule, question, @stand_ins[question])
+  }
+}
+
 proof fn rows_stay_true(
   coded: Coded,
   words: [u64],
