@@ -17,6 +17,7 @@ import ./tails { find_tails }
 const many_blanks = 16
 
 pub type Checker { pub readonly packed: Packed, sieve: Sieve }
+  claim @sieve.is_sound() and identical(@sieve.coded, @packed.coded)
 
 // Returns none if the rules allow no form at all, when even a blank one would be a contradiction.
 pub fn Checker.new(questionnaire: Questionnaire) -> Checker? {

@@ -62,6 +62,14 @@ pub spec fn Coded.is_escape(self, rule: Int, question: Int, code: Int) -> Bool {
 // A code for each question. One that no answer has says that any answer would do.
 pub spec data Choice { codes: List<Int> }
 
+pub spec fn Choice.with_code(self, question: Int, code: Int) -> Choice {
+  if 0 <= question < @codes.size {
+    Choice { codes: @codes.with_item_at(question, code) }
+  } else {
+    self
+  }
+}
+
 pub spec fn Coded.keeps(self, rule: Int, choice: Choice) -> Bool {
   any question in 0..choice.codes.size { @is_escape(rule, question, choice.codes[question]) }
 }

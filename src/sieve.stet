@@ -7,13 +7,14 @@
 // A blank is *harmless* if one of its answers escapes all of its live rules. Those rules are set
 // aside too, since that answer keeps them whatever else is chosen. For most forms, none are left.
 import masks
-import ./coded { Coded }
+import ./bits { lowest_bit }
+import ./coded { Choice, Coded }
 import ./form { Code, no_answer }
 import ./packed { Packed }
 import ./questionnaire { Condition, Questionnaire }
 import ./tails { Tails }
 
-part proofs/sieve
+part proofs/sieve_tables, proofs/sifting
 
 const window_size = 256
 type Bits = [u64; 4]
@@ -166,6 +167,13 @@ fn Sieve.last_keeper(self, rule: Size, questionnaire: Questionnaire, groups: [Li
 pub spec fn Sieve.is_sound(self) -> Bool {
   opaque
   @has_true_tables() and @are_reaches_safe()
+}
+
+// The questions from `used` on have no answer, or else their stand-ins.
+pub spec fn Sieve.accepts(self, codes: [Code], used: Int) -> Bool {
+  @coded.are_codes(codes) and every question in max(used, 0)..@coded.groups.size {
+    codes[question] == no_answer or @stand_ins.get(question) == codes[question]
+  }
 }
 
 // Works out the reach of a form that uses no questions, of one that uses the first, and so on.
@@ -370,6 +378,8 @@ inline fn Sieve.add_condition(
 }
 
 inline fn Sieve.row(self, row: Size) -> Bits {
+  claim is_row(@words, row, result)
+
   words = @words[4 * row..4 * row + 4]
   var bits = no_bits
   for k in 0..4 { bits[k] = words[k] }
@@ -396,7 +406,7 @@ pub fn Doubts.new(sieve: Sieve) -> Doubts {
 pub simd fn Sieve.find_all_doubts(self, codes: [Code], edit doubts: Doubts) {
   @find_near_rows(codes, @question_count, edit doubts.near_rows)
   for at, window in @windows {
-    doubts.live[at] = without(window.all, @escaped(window, codes, doubts.near_rows[..window.end]))
+    doubts.live[at] = without(window.all, @escaped(at, codes, doubts.near_rows[..window.end]))
   }
 
   doubts.open.clear()
@@ -410,6 +420,9 @@ pub simd fn Sieve.find_all_doubts(self, codes: [Code], edit doubts: Doubts) {
 // The same, but without a blank tail, the harmless blanks, and their rules. The questions from
 // `used` on have no answer.
 pub fn Sieve.find_doubts(self, codes: [Code], used: Size, edit doubts: Doubts) {
+  proved require @is_sound()
+  claim if @accepts(codes, used) and doubts.rules.is_empty() { @coded.can_complete(codes, []) }
+
   _ = @try_to_find_doubts(codes, used, 64, edit doubts)
 }
 
@@ -421,57 +434,126 @@ pub simd fn Sieve.try_to_find_doubts(
   max_blanks: Size,
   edit doubts: Doubts,
 ) -> Bool {
-  reach = @reaches[used]
-  @find_near_rows(codes, reach.end, edit doubts.near_rows)
-  edit live = doubts.live[..reach.window_count]
-  for at, window in @windows[..reach.window_count] {
-    rules = if at + 1 == live.size { reach.last_rules } else { window.all }
-    live[at] =
-      without(rules, @escaped(window, codes, doubts.near_rows[..min(window.end, reach.end)]))
+  proved require @is_sound()
+  claim result or max_blanks < 64
+
+  // A form that's left with no doubts can be completed.
+  claim if result and @accepts(codes, used) and doubts.rules.is_empty() {
+    @coded.can_complete(codes, [])
   }
+
+  reach = @reaches[used]
+  @find_live_rules(codes, reach, edit doubts)
+
+  // The answers that keep the rules that have been set aside.
+  var choice: ProofOnly<Choice> = proof_only(@first_choice(codes, max(used, reach.end)))
+  edit live = doubts.live[..reach.window_count]
+  spec is_valid = @accepts(codes, used)
+  proof if is_valid { first_choice_is_enough(self, codes, used, live) }
 
   doubts.open.clear()
   for start in 0..reach.end by 64 {
+    invariant choice.codes.size == @coded.groups.size
+    invariant if is_valid {
+      @has_sifted(live, choice)
+        and choice.agrees_with(codes, [])
+        and every later in start..min(reach.end, choice.codes.size) {
+          choice.codes[later] == codes[later]
+        }
+    }
+
     block = codes[start..start + 64]
     var blanks = masks.bitmask_x64(k => block[k] == no_answer) & low_bits(reach.end - start)
     if blanks.count_ones() > max_blanks { return false }
     while blanks != 0 {
+      invariant choice.codes.size == @coded.groups.size
+      invariant every k in 0..64 {
+        if has_bit(blanks, k) { start + k < reach.end and codes[start + k] == no_answer }
+      }
+
+      invariant if is_valid {
+        @has_sifted(live, choice)
+          and choice.agrees_with(codes, [])
+          and every later in start..min(reach.end, choice.codes.size) {
+            if later >= start + 64 or has_bit(blanks, later - start) {
+              choice.codes[later] == codes[later]
+            }
+          }
+      }
+
+      proof lowest_bit(blanks)
       question = start + blanks.trailing_zeros()
-      if not @set_aside_if_harmless(question, edit live) { doubts.open.push(question) }
+      if not @set_aside_if_harmless(question, edit live, edit choice) { doubts.open.push(question) }
       blanks &= blanks - 1
     }
   }
 
-  var left = no_bits
-  for rules in live {
-    for k in 0..4 { left[k] |= rules[k] }
+  proof if is_valid and (every rules in live { rules == no_bits }) {
+    nothing_is_live(self, codes, live, choice)
   }
 
-  if is_empty(left) { doubts.rules.clear() } else { @list_rules(reach.window_count, edit doubts) }
+  if is_all_empty(live) {
+    doubts.rules.clear()
+  } else {
+    @list_rules(reach.window_count, edit doubts)
+  }
+
   true
 }
 
-// It tries four groups at a time, so that for most questions there's just one try to predict.
-inline fn Sieve.set_aside_if_harmless(self, question: Size, edit live: [Bits]) -> Bool {
-  home = @homes[question]
-  for group in 0..home.group_count by 4 {
-    var left = [u64(0); 16]
-    @add_rules_left(home.first_row, group, live[home.window], edit left)
-    for visit in home.visits {
-      if visit.window < live.size {
-        @add_rules_left(visit.first_row, group, live[visit.window], edit left)
-      }
+inline fn Sieve.find_live_rules(self, codes: [Code], reach: Reach, edit doubts: Doubts) {
+  proved require @is_sound()
+  claim reach.window_count <= min(doubts.live.size, @windows.size)
+  claim if @coded.are_codes(codes) {
+    every at in 0..reach.window_count { @is_live_or_escaped(at, reach, doubts.live[at], codes) }
+  }
+
+  proof unfold @is_sound()
+  @find_near_rows(codes, reach.end, edit doubts.near_rows)
+  edit live = doubts.live[..reach.window_count]
+  for at, window in @windows[..reach.window_count] {
+    invariant if @coded.are_codes(codes) {
+      every done in 0..at { @is_live_or_escaped(done, reach, live[done], codes) }
     }
 
+    rules = if at + 1 == live.size { reach.last_rules } else { window.all }
+    live[at] = without(rules, @escaped(at, codes, doubts.near_rows[..min(window.end, reach.end)]))
+  }
+}
+
+// It tries four groups at a time, so that for most questions there's just one try to predict.
+inline fn Sieve.set_aside_if_harmless(
+  self,
+  question: Size,
+  edit live: [Bits],
+  edit choice: ProofOnly<Choice>,
+) -> Bool {
+  proved require @is_sound()
+  claim question < @coded.groups.size and choice.codes.size == old choice.codes.size
+  claim every other, code in choice.codes { other == question or code == (old choice.codes)[other] }
+  claim if @has_sifted(old live, old choice) and (old choice.codes).get(question) == 0 {
+    @has_sifted(live, choice)
+  }
+
+  proof unfold @is_sound()
+  home = @homes[question]
+  for group in 0..home.group_count by 4 {
+    invariant live == old live and identical(choice, old choice) and group % 4 == 0
+
+    left = @rules_left(home, group, live)
     var is_clear = masks.bitmask_x16(k => left[k] == 0)
+    spec zeros = is_clear
     is_clear &= is_clear >> 2
     if is_clear & (is_clear >> 1) & 0x1111 == 0 { continue }
 
-    live[home.window] = without(live[home.window], @row(home.first_row - 1))
-    for visit in home.visits {
-      if visit.window < live.size {
-        live[visit.window] = without(live[visit.window], @row(visit.first_row - 1))
-      }
+    proof four_bits_are_set(zeros)
+    prove any lane in 0..4 { is_lane_clear(left, lane) }
+    spec lane = range_list(0, 4).find_where(each => is_lane_clear(left, each)) else 0
+    prove 0 <= lane < 4 and is_lane_clear(left, lane)
+    @set_aside(home, edit live)
+    choice = proof_only(choice.with_code(question, group + lane + 1))
+    proof if @has_sifted(old live, old choice) and (old choice.codes).get(question) == 0 {
+      harmless_blank_keeps_its_rules(self, question, group + lane + 1, old live, live, old choice)
     }
 
     return true
@@ -480,7 +562,35 @@ inline fn Sieve.set_aside_if_harmless(self, question: Size, edit live: [Bits]) -
   false
 }
 
-// For each of four groups, adds the question's live rules that the group doesn't escape.
+// For each of four groups, returns the question's live rules that the group doesn't escape. The
+// windows are merged, since it only matters whether there are any.
+inline fn Sieve.rules_left(self, home: Home, group: Size, live: [Bits]) -> [u64; 16] {
+  claim every lane in 0..4 {
+    if is_lane_clear(result, lane) { @escapes_its_rules(home, group + lane + 1, live) }
+  }
+
+  var left = [u64(0); 16]
+  @add_rules_left(home.first_row, group, live[home.window], edit left)
+  for at, visit in home.visits {
+    invariant every lane in 0..4 {
+      if is_lane_clear(left, lane) {
+        escapes_in(@words, home.first_row, group + lane + 1, live[home.window])
+          and every done in home.visits[..at] {
+            done.window >= live.size
+              or escapes_in(@words, done.first_row, group + lane + 1, live[done.window])
+          }
+      }
+    }
+
+    if visit.window < live.size {
+      @add_rules_left(visit.first_row, group, live[visit.window], edit left)
+    }
+  }
+
+  left
+}
+
+// The same for one window.
 inline fn Sieve.add_rules_left(
   self,
   first_row: Size,
@@ -488,16 +598,55 @@ inline fn Sieve.add_rules_left(
   live: Bits,
   edit left: [u64; 16],
 ) {
+  claim every lane in 0..4 {
+    if is_lane_clear(left, lane) {
+      is_lane_clear(old left, lane) and escapes_in(@words, first_row, group + lane + 1, live)
+    }
+  }
+
   var own = no_bits
   mentioning = @row(first_row - 1)
   for k in 0..4 { own[k] = live[k] & mentioning[k] }
   start = 4 * (first_row + 1 + group)
   rows = @words[start..start + 16]
   for k in 0..16 { left[k] |= own[k % 4] & ~rows[k] }
+  prove every k in 0..16 { left[k] == (old left)[k] | (own[k % 4] & ~rows[k]) }
+  prove every lane in 0..4 {
+    if is_lane_clear(left, lane) {
+      every k in 0..4 {
+        (old left)[4 * lane + k] == 0
+          and live[k]
+              & @words[4 * (first_row - 1) + k]
+              & ~@words[4 * (first_row + group + lane + 1) + k]
+            == 0
+      }
+    }
+  }
+}
+
+// Takes the rules that mention a question out of `live`.
+inline fn Sieve.set_aside(self, home: Home, edit live: [Bits]) {
+  claim @drops_only(home, old live, live)
+
+  live[home.window] = without(live[home.window], @row(home.first_row - 1))
+  for visit in home.visits {
+    invariant @drops_only(home, old live, live)
+
+    if visit.window < live.size {
+      live[visit.window] = without(live[visit.window], @row(visit.first_row - 1))
+    }
+  }
 }
 
 inline fn Sieve.find_near_rows(self, codes: [Code], end: Size, edit positions: [u16]) {
+  claim end <= positions.size and @are_positions(codes, positions[..end])
+
   for at, near in @near_rows[..end.ceil_div(64)] {
+    invariant 64 * at <= min(positions.size, codes.size)
+    invariant every question in 0..64 * at {
+      positions[question] == @position_of(question, codes[question])
+    }
+
     block = codes[64 * at..64 * at + 64]
     edit found = positions[64 * at..64 * at + 64]
 
@@ -509,27 +658,66 @@ inline fn Sieve.find_near_rows(self, codes: [Code], end: Size, edit positions: [
 }
 
 // Returns the rules in a window that the answers escape, as far as `near_rows` goes.
-inline fn Sieve.escaped(self, window: Window, codes: [Code], near_rows: [u16]) -> Bits {
+inline fn Sieve.escaped(self, at: Size, codes: [Code], near_rows: [u16]) -> Bits {
+  spec is_valid = @is_sound()
+    and @coded.are_codes(codes)
+    and @are_positions(codes, near_rows)
+    and at < @windows.size
+    and near_rows.size <= min(@windows[at].end, @homes.size)
+  claim if is_valid { @are_escaped(at, result, codes) }
+
+  window = @windows[at]
   var escaped = no_bits
   words = @words[..min_words]
-  for position in near_rows[window.start..] {
+  for done, position in near_rows[window.start..] {
+    invariant if is_valid { @are_escaped(at, escaped, codes) }
+
+    spec before = escaped
     for k in 0..4 { escaped[k] |= words[Int(position) + k] }
+    proof if is_valid {
+      near_row_is_escaped(self, at, window.start + done, codes, position)
+      union_is_escaped(self, at, before, Int(position) / 4, escaped, codes)
+    }
   }
 
   for member in window.others {
+    invariant if is_valid { @are_escaped(at, escaped, codes) }
+
+    spec before = escaped
     row = @row(member.first_row + Int(codes[member.question]))
     for k in 0..4 { escaped[k] |= row[k] }
+    proof if is_valid {
+      unfold @is_sound()
+      row_is_true(self, at, member.question, member.first_row, codes[member.question])
+      union_is_escaped(self, at, before, member.first_row + codes[member.question], escaped, codes)
+    }
   }
 
   escaped
 }
 
 fn Sieve.list_rules(self, window_count: Size, edit doubts: Doubts) {
+  claim if doubts.rules.is_empty() {
+    every at in 0..min(window_count, doubts.live.size) { doubts.live[at] == no_bits }
+  }
+
   doubts.rules.clear()
   for at, window in @windows[..window_count] {
+    invariant if doubts.rules.is_empty() {
+      every done in 0..at { doubts.live[done] == no_bits }
+    }
+
+    spec had_none = doubts.rules.is_empty()
     for word in 0..4 {
+      invariant if doubts.rules.is_empty() {
+        had_none and every done in 0..word { doubts.live[at][done] == 0 }
+      }
+
+      spec has_none = doubts.rules.is_empty()
       var rest = doubts.live[at][word]
       while rest != 0 {
+        invariant if doubts.rules.is_empty() { has_none and rest == doubts.live[at][word] }
+
         doubts.rules.push(window.rules[64 * word + rest.trailing_zeros()])
         rest &= rest - 1
       }
@@ -554,13 +742,32 @@ inline fn low_bits(count: Int) -> u64 {
   if count <= 0 { 0 } else { u64.max_value() >> max(64 - count, 0) }
 }
 
-inline fn is_empty(bits: Bits) -> Bool {
+inline fn is_all_empty(live: [Bits]) -> Bool {
+  claim if result {
+    every rules in live { rules == no_bits }
+  }
+
+  var left = no_bits
+  for at, rules in live {
+    invariant every k in 0..4 {
+      if left[k] == 0 {
+        every done in 0..at { live[done][k] == 0 }
+      }
+    }
+
+    for k in 0..4 { left[k] |= rules[k] }
+  }
+
   var any: u64 = 0
-  for k in 0..4 { any |= bits[k] }
+  for k in 0..4 { any |= left[k] }
   any == 0
 }
 
 inline fn without(bits: Bits, others: Bits) -> Bits {
+  claim every slot in 0..window_size {
+    has_slot(result, slot) == (has_slot(bits, slot) and not has_slot(others, slot))
+  }
+
   var rest = no_bits
   for k in 0..4 { rest[k] = bits[k] & ~others[k] }
   rest

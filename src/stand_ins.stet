@@ -20,6 +20,7 @@ pub simd fn find_doubts(
   edit doubts: Doubts,
 ) -> Bool {
   require stand_ins.size == codes.size
+  proved require sieve.is_sound()
 
   var filled = copy codes
   for at, edit code in filled {

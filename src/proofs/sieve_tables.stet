@@ -11,7 +11,7 @@ spec fn has_slot(bits: Bits, slot: Int) -> Bool {
 // The tables never say that an answer escapes a rule when it doesn't, and leave no rule out.
 spec fn Sieve.has_true_tables(self) -> Bool {
   @is_true_so_far()
-    and (every window in @windows { is_filled(window) })
+    and (every window in @windows { is_filled(window) and window.end <= @homes.size })
     and every rule in 0..@coded.questionnaire.rules.size {
       any window in @windows { window.rules.has(rule) }
     }
@@ -30,7 +30,8 @@ spec fn Sieve.is_true_so_far(self) -> Bool {
 }
 
 spec fn is_filled(window: Window) -> Bool {
-  every slot in 0..window.rules.size { has_slot(window.all, slot) }
+  window.rules.size <= window_size
+    and every slot in 0..window.rules.size { has_slot(window.all, slot) }
 }
 
 // A row with no label has the rules that mention a question. No proof depends on those.
