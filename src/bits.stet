@@ -8,3 +8,8 @@ pub proof fn lowest_bit(word: u64) {
     has_bit(word & (word - 1), at) == (has_bit(word, at) and at != word.trailing_zeros())
   } by bits
 }
+
+// Bit `at` of a list of words is set, counting from the lowest bit of the first.
+pub spec fn has(words: [u64], at: Int) -> Bool {
+  0 <= at < 64 * words.size and has_bit(words[at / 64], at % 64)
+}

@@ -3,10 +3,11 @@
 // Any set that mends a form has a question from each of its conflicts, so no set is smaller than
 // the smallest cover of the conflicts that are known. If that cover mends the form, it's the
 // answer. If not, trying it shows a new conflict, and the search goes round again.
+import ./coded { adds_to, fewer_answers_can_be_completed }
 import ./completion { Search }
 import ./cover { smallest_cover }
 import ./effort { Effort }
-import ./form { Code, Form, no_answer }
+import ./form { Code, Form, code_of, no_answer }
 import ./packed { Packed }
 import ./questionnaire { Questionnaire }
 import ./sieve { Doubts, Sieve }
@@ -34,10 +35,15 @@ pub fn Checker.new(questionnaire: Questionnaire) -> Checker? {
 }
 
 // Memory that's reused from form to form. No result depends on what's left in it.
-pub type Workspace { doubts: Doubts, search: Search, effort: Effort }
+pub type Workspace { doubts: Doubts, search: Search, filled: List<Code>, effort: Effort }
 
 pub fn Workspace.new(checker: Checker, effort: Effort) -> Workspace {
-  Workspace { doubts: Doubts.new(checker.sieve), search: Search.new(checker.packed), effort }
+  Workspace {
+    doubts: Doubts.new(checker.sieve),
+    search: Search.new(checker.packed),
+    filled: Form.blank(checker.packed.fields.size).codes,
+    effort,
+  }
 }
 
 // `asked` is in order, and is empty if the form is consistent. The `reasons` are the form's
@@ -146,18 +152,72 @@ fn Checker.find_conflict(
   used: Size,
   edit workspace: Workspace,
 ) -> List<Size>? {
+  spec is_valid = @sieve.accepts(codes, used)
+  claim if is_valid and succeeds and result is none { @packed.coded.can_complete(codes, []) }
+
   workspace.effort.spend(used)
   edit doubts = workspace.doubts
+  edit filled = workspace.filled
   is_sifted = @sieve.try_to_find_doubts(codes, used, many_blanks, edit doubts)
-    or stand_ins.find_doubts(@sieve, @packed, @sieve.stand_ins, codes, used, edit doubts)
-  if not is_sifted { @sieve.find_doubts(codes, used, edit doubts) }
-  if doubts.rules.is_empty() { return none }
-  conflict =
-    try workspace.search.find_conflict(@packed, doubts.rules, doubts.open, edit workspace.effort)
+  has_stand_ins = not is_sifted
+    and stand_ins.find_doubts(
+      @sieve,
+      @packed,
+      @sieve.stand_ins,
+      codes,
+      used,
+      edit filled,
+      edit doubts,
+    )
+  if not is_sifted and not has_stand_ins { @sieve.find_doubts(codes, used, edit doubts) }
+  if doubts.rules.is_empty() {
+    proof if is_valid and has_stand_ins {
+      fewer_answers_can_be_completed(@packed.coded, filled, codes, [])
+    }
+
+    return none
+  }
+
+  conflict = workspace.search.find_conflict(
+    @packed,
+    doubts.rules,
+    doubts.open,
+    edit workspace.effort,
+  ) else {
+    if not has_stand_ins { filled.copy_from(codes) }
+    @confirm(workspace.search, used, edit filled, edit doubts)
+    proof if is_valid {
+      fewer_answers_can_be_completed(@packed.coded, filled, codes, [])
+    }
+
+    return none
+  }
+
   if not workspace.search.has_guessed { return conflict }
 
   // What was set aside can't affect a search until it guesses. After that it can change which
   // conflict is found, and so which set is printed, and that shouldn't depend on a shortcut.
   @sieve.find_all_doubts(codes, edit doubts)
   workspace.search.find_conflict(@packed, doubts.rules, doubts.open, edit workspace.effort)
+    else panic("a conflict under some of the rules is one under them all")
+}
+
+// The search isn't taken at its word. This fills in the answers that it chose for the open
+// questions, and panics unless the sieve is then left with no doubts.
+fn Checker.confirm(self, search: Search, used: Size, edit codes: [Code], edit doubts: Doubts) {
+  claim adds_to(codes, old codes)
+  claim if @sieve.accepts(old codes, used) { @packed.coded.can_complete(codes, []) }
+
+  var now_used = used
+  for question in doubts.open {
+    invariant adds_to(codes, old codes)
+    invariant if @sieve.accepts(old codes, used) { @sieve.accepts(codes, now_used) }
+
+    if codes[question] != no_answer { panic("an open question has no answer") }
+    codes[question] = code_of(search.chosen_group(@packed, question))
+    now_used = max(now_used, question + 1)
+  }
+
+  @sieve.find_doubts(codes, now_used, edit doubts)
+  if not doubts.rules.is_empty() { panic("the search's answers break a rule") }
 }

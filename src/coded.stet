@@ -91,6 +91,30 @@ pub spec fn Coded.can_complete(self, codes: [Code], asked: [Size]) -> Bool {
   any choice: Choice { @allows(choice) and choice.agrees_with(codes, asked) }
 }
 
+// `filled` has every answer that `codes` has.
+pub spec fn adds_to(filled: [Code], codes: [Code]) -> Bool {
+  filled.size == codes.size and every at, code in codes { code == no_answer or filled[at] == code }
+}
+
+// Erasing an answer can't stop a form from being completed, and nor can asking it again.
+pub proof fn fewer_answers_can_be_completed(
+  coded: Coded,
+  filled: [Code],
+  codes: [Code],
+  asked: [Size],
+) {
+  require coded.can_complete(filled, []), filled.size == codes.size
+  require every at, code in codes { code == no_answer or asked.has(at) or filled[at] == code }
+  claim coded.can_complete(codes, asked)
+
+  unfold coded.can_complete(filled, [])
+  prove every choice: Choice {
+    if choice.agrees_with(filled, []) { choice.agrees_with(codes, asked) }
+  }
+
+  unfold coded.can_complete(codes, asked)
+}
+
 pub spec fn Coded.is_enough(self, form: Form, asked: [Size]) -> Bool {
   (every question in form.unlisted { asked.has(question) }) and @can_complete(form.codes, asked)
 }

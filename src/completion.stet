@@ -57,6 +57,8 @@ pub fn Search.find_conflict(
 
 // Returns the group that the latest search chose for an open question, if it found no conflict.
 pub fn Search.chosen_group(self, packed: Packed, question: Size) -> Size {
+  claim question < packed.groups.size and result < packed.groups[question].size
+
   packed.fields[question].first_group(@possible)
 }
 

@@ -7,6 +7,7 @@
 //     its escapes      0 0 1  1 0      - - -     any one of these keeps the rule
 //
 // The answers in a group share their bit.
+import ./bits { lowest_bit }
 import ./carry { occupied_fields }
 import ./coded { Coded }
 import ./groups { find_groups }
@@ -20,6 +21,8 @@ pub fn Field.last_word(self) -> Size { (@end - 1) >> 6 }
 
 // Returns the field's bits in one word.
 pub fn Field.mask(self, word: Size) -> u64 {
+  claim every at in 0..64 { has_bit(result, at) == (@start <= 64 * word + at < @end) }
+
   if not @first_word() <= word <= @last_word() { return 0 }
 
   all = u64.max_value()
@@ -36,8 +39,11 @@ pub fn Field.count(self, words: [u64]) -> Int {
 }
 
 pub fn Field.first_group(self, words: [u64]) -> Size {
+  claim result < @end - @start
+
   for word in @first_word()..=@last_word() {
     bits = words[word] & @mask(word)
+    proof if bits != 0 { lowest_bit(bits) }
     if bits != 0 { return 64 * word + bits.trailing_zeros() - @start }
   }
 
@@ -78,6 +84,7 @@ pub type Packed {
 }
   claim @coded.is_valid() and @coded.groups == @groups
   claim @fields.size == @groups.size and @rule_count == @coded.questionnaire.rules.size
+  claim every question, field in @fields { field.end - field.start == @groups[question].size }
 
 pub fn Packed.new(questionnaire: Questionnaire) -> Packed {
   require questionnaire.is_well_formed()

@@ -60,6 +60,8 @@ pub type Sieve {
 
 // It panics unless the tails' answers do keep the rules that are set aside with them.
 pub fn Sieve.new(questionnaire: Questionnaire, packed: Packed, tails: Tails) -> Sieve {
+  require tails.answers.size >= packed.groups.size
+  require every question, firsts in packed.groups { tails.answers[question] <= firsts.size }
   proved require identical(questionnaire, packed.coded.questionnaire)
   claim identical(result.coded, packed.coded) and result.is_sound()
 
@@ -166,7 +168,7 @@ fn Sieve.last_keeper(self, rule: Size, questionnaire: Questionnaire, groups: [Li
 // The sieve only sets aside rules that can be kept.
 pub spec fn Sieve.is_sound(self) -> Bool {
   opaque
-  @has_true_tables() and @are_reaches_safe()
+  @has_true_tables() and @are_reaches_safe() and @coded.are_codes(@stand_ins)
 }
 
 // The questions from `used` on have no answer, or else their stand-ins.

@@ -3,6 +3,7 @@
 // Each blank gets a stand-in answer, and any that's in a rule that's still live is made blank
 // again. Once no live rule mentions a stand-in, those that are left keep all of their own rules
 // whatever else is chosen, just as a harmless blank's answer does.
+import ./coded { adds_to }
 import ./form { Code, no_answer }
 import ./packed { Packed }
 import ./sieve { Doubts, Sieve }
@@ -10,28 +11,41 @@ import ./sieve { Doubts, Sieve }
 // Each round can spread the blanks one rule further, and a long chain is quicker to search.
 const max_rounds = 6
 
-// Finds a form's doubts, as `Sieve.find_doubts` does. Returns false if it gives up.
+// Finds a form's doubts, as `Sieve.find_doubts` does, and leaves the form with the stand-ins that
+// it kept in `filled`. Returns false if it gives up.
 pub simd fn find_doubts(
   sieve: Sieve,
   packed: Packed,
   stand_ins: [Code],
   codes: [Code],
   used: Size,
+  edit filled: [Code],
   edit doubts: Doubts,
 ) -> Bool {
-  require stand_ins.size == codes.size
-  proved require sieve.is_sound()
+  require stand_ins.size == codes.size, filled.size == codes.size
+  proved require sieve.is_sound() and stand_ins == sieve.stand_ins
+  claim if sieve.accepts(codes, used) { sieve.accepts(filled, used) and adds_to(filled, codes) }
+  claim if result and sieve.accepts(codes, used) and doubts.rules.is_empty() {
+    sieve.coded.can_complete(filled, [])
+  }
 
-  var filled = copy codes
-  for at, edit code in filled {
-    code = if code == no_answer { stand_ins[at] } else { code }
+  proof unfold sieve.is_sound()
+  for at, code in codes {
+    filled[at] = if code == no_answer { stand_ins[at] } else { code }
   }
 
   for _ in 0..max_rounds {
+    invariant has_stand_ins(filled, codes, stand_ins)
+
     sieve.find_doubts(filled, used, edit doubts)
     var is_settled = true
-    for rule in doubts.rules {
+    spec sifted = filled
+    for at, rule in doubts.rules {
+      invariant has_stand_ins(filled, codes, stand_ins) and (at > 0 or filled == sifted)
+
       packed.each_question(rule, question => {
+        invariant has_stand_ins(filled, codes, stand_ins)
+
         if filled[question] != codes[question] {
           (filled[question], is_settled) = (no_answer, false)
         }
@@ -42,4 +56,10 @@ pub simd fn find_doubts(
   }
 
   false
+}
+
+spec fn has_stand_ins(filled: [Code], codes: [Code], stand_ins: [Code]) -> Bool {
+  filled.size == codes.size == stand_ins.size and every at, code in filled {
+    code == codes[at] or (codes[at] == no_answer and code == stand_ins[at])
+  }
 }

@@ -21,7 +21,11 @@ test "whatever the stand-ins are, the doubts lead to the same verdict as all the
       stand_ins[question] = code_of(if rng.chance(0.9) { allowed } else { rng.below(groups.size) })
     }
 
-    if not find_doubts(sieve, packed, stand_ins, form.codes, form.used, edit doubts) { continue }
+    var filled = List.filled(form.codes.size, no_answer)
+    if not find_doubts(sieve, packed, stand_ins, form.codes, form.used, edit filled, edit doubts) {
+      continue
+    }
+
     found = search.find_conflict(packed, doubts.rules, doubts.open, edit effort)
     has_guessed = search.has_guessed
     sieve.find_all_doubts(form.codes, edit doubts)
