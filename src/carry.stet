@@ -10,10 +10,23 @@ pub data Occupied { tops: u64, carry: u64 }
 // same addition carried on, so pass in the last word's `carry`.
 pub inline fn occupied_fields(bits: u64, tops: u64, carry: u64) -> Occupied {
   claim if carry <= 1 { result == scan_fields(bits, tops, carry) } by bits
+  claim result.carry <= 1
 
   lower_bits = bits & ~tops
   sum = lower_bits +% ~tops +% carry
   Occupied { tops: (sum | bits) & tops, carry: (lower_bits | (~tops & ~sum)) >> 63 }
+}
+
+// A set bit, or a carry into the word, is reported at the next top bit, or else is carried out.
+pub proof fn finds_field(bits: u64, tops: u64, carry: u64, from: u8, top: u8) {
+  require carry <= 1, from <= top <= 64, has_bit(bits, from) or (from == 0 and carry == 1)
+  require every at in 0..64 {
+    if from <= at < top { not has_bit(tops, at) }
+  }
+
+  spec found = occupied_fields(bits, tops, carry)
+  claim if has_bit(tops, top) { has_bit(found.tops, top) } by bits
+  claim if top == 64 { found.carry == 1 } by bits
 }
 
 // The same job, done a bit at a time.

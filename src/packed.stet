@@ -7,11 +7,13 @@
 //     its escapes      0 0 1  1 0      - - -     any one of these keeps the rule
 //
 // The answers in a group share their bit.
-import ./bits { lowest_bit }
-import ./carry { occupied_fields }
-import ./coded { Coded }
+import ./bits { add, has, lowest_bit }
+import ./carry { finds_field, occupied_fields }
+import ./coded { Choice, Coded }
 import ./groups { find_groups }
-import ./questionnaire { Questionnaire, Rule }
+import ./questionnaire { Condition, Questionnaire, Rule }
+
+part proofs/packing
 
 // A question's bits, which are those in start..end.
 pub data Field { start: Size, end: Size } where start < end
@@ -85,32 +87,54 @@ pub type Packed {
   claim @coded.is_valid() and @coded.groups == @groups
   claim @fields.size == @groups.size and @rule_count == @coded.questionnaire.rules.size
   claim every question, field in @fields { field.end - field.start == @groups[question].size }
+  claim is_laid_out(@fields, @question_at) and are_tops(@tops, @fields, @question_at)
+  claim @tops.size == @word_count and @first_part.size == @rule_count + 1
+  claim every rule in 0..@rule_count { is_packed(@coded, @fields, @parts, @first_part, rule) }
 
 pub fn Packed.new(questionnaire: Questionnaire) -> Packed {
   require questionnaire.is_well_formed()
   claim identical(result.coded.questionnaire, questionnaire)
 
   groups = find_groups(questionnaire)
+  spec coded = Coded { questionnaire, groups }
   var fields = List<Field>(), question_at = List<Size>()
   for question, firsts in groups {
+    invariant fields.size == question and is_laid_out(fields, question_at)
+    invariant every done, field in fields { field.end - field.start == groups[done].size }
+
+    proof unfold is_laid_out(fields, question_at)
     fields.push(Field { start: question_at.size, end: question_at.size + firsts.size })
     question_at.grow_by(firsts.size, question)
+    proof unfold is_laid_out(fields, question_at)
   }
 
   var rules_about = List.filled(fields.size, List<Size>())
   var parts = List<Part>(), first_part: List<Size> = [0]
   for at, rule in questionnaire.rules {
+    invariant first_part.size == at + 1 and first_part[at] == parts.size
+    invariant every done in 0..at { is_packed(coded, fields, parts, first_part, done) }
+
     for condition in rule.conditions { rules_about[condition.question].push(at) }
-    pack_rule(rule, fields, groups, edit parts)
+    spec before = parts
+    spec firsts_before = first_part
+    parts.append(pack_rule(rule, fields, groups))
     first_part.push(parts.size)
+    prove every done in 0..at { is_packed(coded, fields, parts, first_part, done) } by {
+      unfold is_packed(coded, fields, before, firsts_before, done)
+      prove parts[first_part[done]..first_part[done + 1]]
+        == before[first_part[done]..first_part[done + 1]]
+      unfold is_packed(coded, fields, parts, first_part, done)
+    }
+
+    prove parts[before.size..parts.size] == pack_rule(rule, fields, groups)
+    proof unfold is_packed(coded, fields, parts, first_part, at)
   }
 
   word_count = question_at.size.ceil_div(64)
-  var tops = List.filled(word_count, u64(0))
-  for field in fields { tops[field.last_word()] |= bit(field.end - 1) }
+  tops = find_tops(fields, question_at)
   rule_count = questionnaire.rules.size
   Packed {
-    coded: proof_only(Coded { questionnaire, groups }),
+    coded: proof_only(coded),
     fields,
     groups,
     word_count,
@@ -123,24 +147,128 @@ pub fn Packed.new(questionnaire: Questionnaire) -> Packed {
   }
 }
 
-fn pack_rule(rule: Rule, fields: [Field], groups: [List<Size>], edit parts: List<Part>) {
-  start = parts.size
-  for condition in rule.conditions {
-    field = fields[condition.question]
-    for word in field.first_word()..=field.last_word() {
-      (low, high) = (max(field.start, 64 * word), min(field.end, 64 * word + 64))
-      var forbidden: u64 = 0
-      for answer in reverse groups[condition.question][low - field.start..high - field.start] {
-        forbidden = (forbidden <<% 1) | u64(Int(condition.is_met_by[answer]))
-      }
+fn find_tops(fields: [Field], question_at: [Size]) -> List<u64> {
+  proved require is_laid_out(fields, question_at)
+  claim result.size == question_at.size.ceil_div(64) and are_tops(result, fields, question_at)
 
-      at = start + parts[start..].partition_point(part => part.word < word)
-      if parts.get(at)?.word != word { parts.insert(at, Part { word }) }
-      edit part = parts[at]
-      part.forbidden |= forbidden <<% (low & 63)
-      part.escapes |= field.mask(word) & ~part.forbidden
-      if high == field.end { part.tops |= bit(high - 1) }
+  proof unfold is_laid_out(fields, question_at)
+  var tops = List.filled(question_at.size.ceil_div(64), u64(0))
+  for done, field in fields {
+    invariant tops.size == question_at.size.ceil_div(64)
+    invariant every at, question in question_at {
+      has(tops, at) == (question < done and at + 1 == fields[question].end)
     }
+
+    add(edit tops, field.end - 1)
+  }
+
+  proof unfold are_tops(tops, fields, question_at)
+  tops
+}
+
+fn pack_rule(rule: Rule, fields: [Field], groups: [List<Size>]) -> List<Part> {
+  claim every condition in rule.conditions { has_condition(result, condition, fields, groups) }
+
+  var parts = List<Part>()
+  for done, condition in rule.conditions {
+    invariant every each in rule.conditions[..done] { has_condition(parts, each, fields, groups) }
+
+    pack_condition(condition, fields[condition.question], groups[condition.question], edit parts)
+  }
+
+  parts
+}
+
+fn pack_condition(condition: Condition, field: Field, firsts: [Size], edit parts: List<Part>) {
+  claim keeps_escapes(old parts, parts)
+  claim has_escapes_before(field.end, parts, condition, field, firsts)
+
+  for word in field.first_word()..field.last_word() + 1 {
+    invariant keeps_escapes(old parts, parts)
+    invariant has_escapes_before(min(64 * word, field.end), parts, condition, field, firsts)
+
+    forbidden = forbidden_bits(condition, field, firsts, word)
+    tops = if word == field.last_word() { bit(field.end - 1) } else { 0 }
+    add_part(Part { word, forbidden, escapes: field.mask(word) & ~forbidden, tops }, edit parts)
+  }
+}
+
+// Returns the bits in one of a field's words whose answers meet the condition.
+inline fn forbidden_bits(condition: Condition, field: Field, firsts: [Size], word: Size) -> u64 {
+  require field.first_word() <= word <= field.last_word()
+  claim every at in 0..64 {
+    if has_bit(result, at) { is_met(condition, firsts, 64 * word + at - field.start) }
+  }
+
+  (low, high) = (max(field.start, 64 * word), min(field.end, 64 * word + 64))
+  var forbidden: u64 = 0
+  for at in low..high {
+    invariant every k in 0..64 {
+      if has_bit(forbidden, k) { is_met(condition, firsts, 64 * word + k - field.start) }
+    }
+
+    forbidden |= u64(Int(condition.is_met_by[firsts[at - field.start]])) << (at & 63)
+  }
+
+  forbidden
+}
+
+// Merges a part with any that's for the same word.
+inline fn add_part(new: Part, edit parts: List<Part>) {
+  claim keeps_escapes(old parts, parts)
+  claim every at in 0..64 {
+    if has_bit(new.escapes, at) { has_escape(parts, 64 * new.word + at) }
+  }
+
+  at = parts.partition_point(part => part.word < new.word)
+  if parts.get(at)?.word != new.word {
+    parts.insert(at, new)
+    prove every part in old parts { parts.has(part) }
+    prove parts[at] == new
+    return
+  }
+
+  edit part = parts[at]
+  part.forbidden |= new.forbidden
+  part.escapes |= new.escapes
+  part.tops |= new.tops
+}
+
+// The choice has the answer whose bit this is.
+pub spec fn Packed.picks(self, choice: Choice, at: Int) -> Bool {
+  opaque
+  @question_at.get(at) is some(question)
+    and @fields.get(question) is some(field)
+    and choice.codes.get(question) == at - field.start + 1
+}
+
+// Every consistent form has one of these answers.
+pub spec fn Packed.implies(self, words: [u64]) -> Bool {
+  opaque
+  every choice: Choice {
+    if @coded.allows(choice) {
+      any at in 0..64 * @word_count { @picks(choice, at) and has(words, at) }
+    }
+  }
+}
+
+// Every consistent form has one of the parts' escapes.
+pub spec fn Packed.implies_escape(self, parts: [Part]) -> Bool {
+  opaque
+  every choice: Choice {
+    if @coded.allows(choice) {
+      any at in 0..64 * @word_count { @picks(choice, at) and has_escape(parts, at) }
+    }
+  }
+}
+
+pub spec fn has_escape(parts: [Part], at: Int) -> Bool {
+  at >= 0 and any part in parts { part.word == at / 64 and has_bit(part.escapes, at % 64) }
+}
+
+pub spec fn Packed.has_questions_in(self, words: [u64], questions: [Size]) -> Bool {
+  every at, question in @question_at {
+    if has(words, at) { questions.has(question) }
   }
 }
 
@@ -149,14 +277,38 @@ pub inline fn bit(at: Size) -> u64 { u64(1) << (at & 63) }
 
 // Returns the questions that have any of these answers, in order.
 pub fn Packed.questions_in(self, words: [u64]) -> List<Size> {
+  require words.size == @word_count
+  claim @has_questions_in(words, result)
+
   var questions = List<Size>(), carry: u64 = 0
   for word, bits in words {
+    invariant carry <= 1 and @has_questions_before(word, words, questions, carry)
+
     found = occupied_fields(bits, @tops[word], carry)
+    spec before = questions
+    @add_questions(word, found.tops, edit questions)
+    proof word_is_searched(self, words, word, carry, before, questions)
     carry = found.carry
-    @each_top(word, found.tops, question => questions.push(question))
   }
 
+  proof unfold is_laid_out(@fields, @question_at)
+  proof unfold are_tops(@tops, @fields, @question_at)
   questions
+}
+
+inline fn Packed.add_questions(self, word: Size, tops: u64, edit questions: List<Size>) {
+  claim every question in old questions { questions.has(question) }
+  claim @has_tops(word, tops, questions)
+
+  var rest = tops
+  while rest != 0 {
+    invariant every question in old questions { questions.has(question) }
+    invariant @has_tops(word, tops & ~rest, questions)
+
+    proof lowest_bit(rest)
+    questions.push(@question_at[64 * word + rest.trailing_zeros()])
+    rest &= rest - 1
+  }
 }
 
 // Returns the questions that have an answer that escapes the rule, in order.
@@ -165,7 +317,7 @@ pub fn Packed.escaping_questions(self, rule: Size) -> List<Size> {
   for part in @parts_of(rule) {
     escaping = occupied_fields(part.escapes, part.tops, carry)
     carry = escaping.carry
-    @each_top(part.word, escaping.tops, question => questions.push(question))
+    @add_questions(part.word, escaping.tops, edit questions)
   }
 
   questions
@@ -189,6 +341,9 @@ pub fn Packed.last_question(self, rule: Size) -> Size {
 }
 
 pub inline fn Packed.parts_of(self, rule: Size) -> [Part] {
+  claim @implies_escape(result)
+
+  proof rule_is_implied(self, rule)
   @parts[@first_part[rule]..@first_part[rule + 1]]
 }
 
