@@ -26,7 +26,16 @@ pub proof fn finds_field(bits: u64, tops: u64, carry: u64, from: u8, top: u8) {
 
   spec found = occupied_fields(bits, tops, carry)
   claim if has_bit(tops, top) { has_bit(found.tops, top) } by bits
-  claim if top == 64 { found.carry == 1 } by bits
+  claim if top == 64 { found.carry == 1 } by {
+    prove tops >> from == 0 by bits
+    carries_out(bits, tops, carry, from)
+  }
+}
+
+proof fn carries_out(bits: u64, tops: u64, carry: u64, from: u8) {
+  require carry <= 1, from < 64, tops >> from == 0
+  require has_bit(bits, from) or (from == 0 and carry == 1)
+  claim occupied_fields(bits, tops, carry).carry == 1 by { cases from }
 }
 
 // The same job, done a bit at a time.

@@ -154,6 +154,7 @@ fn Checker.find_conflict(
 ) -> List<Size>? {
   spec is_valid = @sieve.accepts(codes, used)
   claim if is_valid and succeeds and result is none { @packed.coded.can_complete(codes, []) }
+  claim if succeeds and result is some(conflict) { @packed.coded.is_conflict(codes, conflict) }
 
   workspace.effort.spend(used)
   edit doubts = workspace.doubts
@@ -178,7 +179,7 @@ fn Checker.find_conflict(
     return none
   }
 
-  conflict = workspace.search.find_conflict(
+  var conflict = workspace.search.find_conflict(
     @packed,
     doubts.rules,
     doubts.open,
@@ -193,13 +194,23 @@ fn Checker.find_conflict(
     return none
   }
 
-  if not workspace.search.has_guessed { return conflict }
-
   // What was set aside can't affect a search until it guesses. After that it can change which
   // conflict is found, and so which set is printed, and that shouldn't depend on a shortcut.
-  @sieve.find_all_doubts(codes, edit doubts)
-  workspace.search.find_conflict(@packed, doubts.rules, doubts.open, edit workspace.effort)
-    else panic("a conflict under some of the rules is one under them all")
+  if workspace.search.has_guessed {
+    @sieve.find_all_doubts(codes, edit doubts)
+    conflict = workspace.search.find_conflict(
+      @packed,
+      doubts.rules,
+      doubts.open,
+      edit workspace.effort,
+    ) else panic("a conflict under some of the rules is one under them all")
+  }
+
+  if not workspace.search.rules_out(@packed, conflict, codes) {
+    panic("a conflict is only among the recorded answers")
+  }
+
+  conflict
 }
 
 // The search isn't taken at its word. This fills in the answers that it chose for the open

@@ -91,6 +91,19 @@ pub spec fn Coded.can_complete(self, codes: [Code], asked: [Size]) -> Bool {
   any choice: Choice { @allows(choice) and choice.agrees_with(codes, asked) }
 }
 
+// These questions all have answers in `codes`, and no consistent form has all of those answers.
+pub spec fn Coded.is_conflict(self, codes: [Code], questions: [Size]) -> Bool {
+  opaque
+  (every question in questions {
+    question < min(@groups.size, codes.size) and codes[question] != no_answer
+  })
+    and every choice: Choice {
+      if @allows(choice) {
+        any question in questions { choice.codes[question] != codes[question] }
+      }
+    }
+}
+
 // `filled` has every answer that `codes` has.
 pub spec fn adds_to(filled: [Code], codes: [Code]) -> Bool {
   filled.size == codes.size and every at, code in codes { code == no_answer or filled[at] == code }

@@ -7,13 +7,15 @@
 // It stops at the latest guess that ruled one of them out, so it doesn't retry unrelated guesses.
 // If there's no such guess, only the recorded answers stand in the way.
 import ./effort { Effort }
-import ./packed { Field, Packed, bit }
+import ./escapes { copy_escapes, trade_by_lesson, trade_by_rule }
+import ./form { Code, no_answer }
+import ./packed { Field, Packed, bit, lacking_answers_conflict }
 
 // A step rules out some of one question's answers.
 type Step { question: Size, cause: Cause }
 
-// A lesson comes from a guess that failed. It holds the other questions' escapes, none of which
-// was possible, so that this question had to supply one.
+// A lesson comes from a guess that failed. It holds the escapes as they were then. None of the
+// other questions' was possible, so that this question had to supply one.
 type Cause = rule(Size) | guess | lesson(List<u64>)
 
 // One search is used again and again, so that its lists are only allocated once.
@@ -48,11 +50,35 @@ pub fn Search.find_conflict(
   open: [Size],
   edit effort: Effort,
 ) -> List<Size>? {
+  claim if succeeds and result is some(conflict) { @explains(packed, conflict) }
+
   effort.spend(rules.size + open.size + packed.word_count)
   @begin(packed, open)
   @given.fill(0)
   for rule in rules { @given[rule >> 6] |= bit(rule) }
   if @complete(packed, rules, open, edit effort) { none } else { packed.questions_in(@escapes) }
+}
+
+// Every consistent form has one of the escapes, and they're all answers to these questions.
+pub spec fn Search.explains(self, packed: Packed, questions: [Size]) -> Bool {
+  packed.implies(@escapes) and packed.has_questions_in(@escapes, questions)
+}
+
+// Tests that each of the latest conflict's questions has a recorded answer, which isn't an escape.
+pub fn Search.rules_out(self, packed: Packed, conflict: [Size], codes: [Code]) -> Bool {
+  proved require @explains(packed, conflict)
+  claim if result { packed.coded.is_conflict(codes, conflict) }
+
+  for at, question in conflict {
+    invariant every done in conflict[..at] { packed.lacks_answer(@escapes, codes, done) }
+
+    if codes[question] == no_answer { return false }
+    recorded = packed.fields[question].start + Int(codes[question]) - 1
+    if @escapes[recorded >> 6] & bit(recorded) != 0 { return false }
+  }
+
+  proof lacking_answers_conflict(packed, @escapes, codes, conflict)
+  true
 }
 
 // Returns the group that the latest search chose for an open question, if it found no conflict.
@@ -69,6 +95,8 @@ pub fn Search.broken_rules(edit self, packed: Packed, rules: [Size], open: [Size
 }
 
 fn Search.begin(edit self, packed: Packed, open: [Size]) {
+  claim @steps.is_empty()
+
   @possible.fill(0)
   for question in open { packed.fields[question].fill(edit @possible) }
   @steps.clear()
@@ -83,11 +111,15 @@ fn Search.complete(
   open: [Size],
   edit effort: Effort,
 ) -> Bool {
+  proved require are_sound(packed, @steps)
+  claim if succeeds and not result { packed.implies(@escapes) }
+
   var broken = @apply_all(packed, rules)
   loop {
+    invariant are_sound(packed, @steps)
+
     if (broken else @follow_steps(packed, edit effort)) is some(rule) {
-      @escapes.fill(0)
-      for part in packed.parts_of(rule) { @escapes[part.word] = part.escapes }
+      copy_escapes(packed, rule, edit @escapes)
       if not @revise_guess(packed) { return false }
       broken = none
     } else if not @guess(packed, open) {
@@ -98,6 +130,8 @@ fn Search.complete(
 
 // Returns a rule that's broken, if it meets one.
 fn Search.apply_all(edit self, packed: Packed, rules: [Size]) -> Size? {
+  claim if are_sound(packed, old @steps) { are_sound(packed, @steps) }
+
   for rule in rules {
     if not @apply(packed, rule) { return rule }
   }
@@ -107,6 +141,8 @@ fn Search.apply_all(edit self, packed: Packed, rules: [Size]) -> Size? {
 
 // Applies the rules that the latest steps affect, until there are no new steps or one is broken.
 fn Search.follow_steps(edit self, packed: Packed, edit effort: Effort) -> Size? {
+  claim if are_sound(packed, old @steps) { are_sound(packed, @steps) }
+
   while @followed < @steps.size {
     question = @steps[@followed].question
     @followed += 1
@@ -121,6 +157,8 @@ fn Search.follow_steps(edit self, packed: Packed, edit effort: Effort) -> Size? 
 
 // Returns false if the rule is broken.
 inline fn Search.apply(edit self, packed: Packed, rule: Size) -> Bool {
+  claim if are_sound(packed, old @steps) { are_sound(packed, @steps) }
+
   standing = packed.standing(rule, @possible)
   if standing is :hinges_on(question) {
     field = packed.fields[question]
@@ -135,6 +173,8 @@ inline fn Search.apply(edit self, packed: Packed, rule: Size) -> Bool {
 
 // Gives the next unsettled question its first possible answer. Returns false if all are settled.
 fn Search.guess(edit self, packed: Packed, open: [Size]) -> Bool {
+  claim if are_sound(packed, old @steps) { are_sound(packed, @steps) }
+
   for question in open[open.partition_point(each => each < @settled)..] {
     field = packed.fields[question]
     if field.count(@possible) == 1 { continue }
@@ -151,38 +191,48 @@ fn Search.guess(edit self, packed: Packed, open: [Size]) -> Bool {
 // Undoes steps as far as a guess that's to blame, and limits its question to the answers in
 // `escapes`. Returns false if no guess is to blame.
 fn Search.revise_guess(edit self, packed: Packed) -> Bool {
+  proved require are_sound(packed, @steps) and packed.implies(@escapes)
+  claim are_sound(packed, @steps) and packed.implies(@escapes)
+
   while @steps.pop() is some(step) {
+    invariant are_sound(packed, @steps) and packed.implies(@escapes)
+
     field = packed.fields[step.question]
     if not @undo_step(field) { continue }
 
+    // The answers that a step ruled out are only any use along with an escape of its cause.
     match step.cause {
       :guess => {
         @learn(field, step.question)
         return true
       }
-      // The answers that this step ruled out are only any use along with an escape of its cause.
-      :rule(rule) => for part in packed.parts_of(rule) {
-        @escapes[part.word] |= part.escapes & ~field.mask(part.word)
-      }
-      :lesson(others) => for word, bits in others { @escapes[word] |= bits }
+      :rule(rule) => trade_by_rule(packed, step.question, rule, @possible, edit @escapes)
+      :lesson(lesson) => trade_by_lesson(packed, step.question, lesson, @possible, edit @escapes)
     }
-
-    for word in field.first_word()..=field.last_word() { @escapes[word] &= ~@possible[word] }
   }
 
   false
 }
 
+spec fn are_sound(packed: Packed, steps: [Step]) -> Bool {
+  every step in steps {
+    if step.cause is :lesson(lesson) { packed.implies(lesson) }
+  }
+}
+
 fn Search.learn(edit self, field: Field, question: Size) {
+  claim identical(@steps, old @steps + [Step { question, cause: :lesson(@escapes) }])
+
   (@followed, @settled) = (@steps.size, question)
-  others = List.filled_by(@escapes.size, word => @escapes[word] & ~field.mask(word))
-  @begin_step(field, Step { question, cause: :lesson(others) })
+  @begin_step(field, Step { question, cause: :lesson(@escapes) })
   for word in field.first_word()..=field.last_word() {
     @possible[word] &= @escapes[word] | ~field.mask(word)
   }
 }
 
 fn Search.begin_step(edit self, field: Field, take step: Step) {
+  claim identical(@steps, old @steps + [step])
+
   @steps.push(step)
   for word in field.first_word()..=field.last_word() { @saved.push(@possible[word]) }
 }

@@ -10,6 +10,7 @@
 import ./bits { add, has, lowest_bit }
 import ./carry { finds_field, occupied_fields }
 import ./coded { Choice, Coded }
+import ./form { Code, no_answer }
 import ./groups { find_groups }
 import ./questionnaire { Condition, Questionnaire, Rule }
 
@@ -18,12 +19,14 @@ part proofs/packing
 // A question's bits, which are those in start..end.
 pub data Field { start: Size, end: Size } where start < end
 
+pub spec fn Field.has(self, at: Int) -> Bool { @start <= at < @end }
+
 pub fn Field.first_word(self) -> Size { @start >> 6 }
 pub fn Field.last_word(self) -> Size { (@end - 1) >> 6 }
 
 // Returns the field's bits in one word.
 pub fn Field.mask(self, word: Size) -> u64 {
-  claim every at in 0..64 { has_bit(result, at) == (@start <= 64 * word + at < @end) }
+  claim every at in 0..64 { has_bit(result, at) == @has(64 * word + at) }
 
   if not @first_word() <= word <= @last_word() { return 0 }
 
@@ -270,6 +273,13 @@ pub spec fn Packed.has_questions_in(self, words: [u64], questions: [Size]) -> Bo
   every at, question in @question_at {
     if has(words, at) { questions.has(question) }
   }
+}
+
+// The question has a recorded answer, which isn't one of those in `words`.
+pub spec fn Packed.lacks_answer(self, words: [u64], codes: [Code], question: Size) -> Bool {
+  question < min(@fields.size, codes.size)
+    and codes[question] != no_answer
+    and not has(words, @fields[question].start + codes[question] - 1)
 }
 
 // Returns a position's bit within its word.

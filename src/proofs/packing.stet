@@ -158,3 +158,43 @@ proof fn word_is_searched(
     prove if top < 64 { has_bit(found.tops, top) and questions.has(question) }
   }
 }
+
+// Conflicts
+
+pub proof fn picks_one_answer(packed: Packed, choice: Choice, question: Size) {
+  require question < packed.fields.size
+
+  spec field = packed.fields[question]
+  claim every at in field.start..field.end {
+    if packed.picks(choice, at) { choice.codes.get(question) == at - field.start + 1 }
+  } by {
+    unfold is_laid_out(packed.fields, packed.question_at)
+    unfold packed.picks(choice, at)
+  }
+}
+
+pub proof fn lacking_answers_conflict(
+  packed: Packed,
+  words: [u64],
+  codes: [Code],
+  questions: [Size],
+) {
+  require packed.implies(words), packed.has_questions_in(words, questions)
+  require every question in questions { packed.lacks_answer(words, codes, question) }
+  claim packed.coded.is_conflict(codes, questions)
+
+  unfold packed.implies(words)
+  prove every choice: Choice {
+    every at in 0..64 * packed.word_count {
+      if packed.coded.allows(choice) and packed.picks(choice, at) and has(words, at) {
+        any question in questions { choice.codes[question] != codes[question] }
+      }
+    }
+  } by {
+    unfold packed.picks(choice, at)
+    own = packed.question_at[at]
+    prove questions.has(own) and choice.codes[own] != codes[own]
+  }
+
+  unfold packed.coded.is_conflict(codes, questions)
+}
