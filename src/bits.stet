@@ -14,11 +14,157 @@ pub spec fn has(words: [u64], at: Int) -> Bool {
   0 <= at < 64 * words.size and has_bit(words[at / 64], at % 64)
 }
 
+// Returns a position's bit within its word.
+pub inline fn bit(at: Size) -> u64 { u64(1) << (at & 63) }
+
 pub inline fn add(edit words: [u64], at: Size) {
   claim at < 64 * words.size
   claim every other in 0..64 * words.size {
     has(words, other) == (other == at or has(old words, other))
   }
 
-  words[at >> 6] |= u64(1) << (at & 63)
+  words[at >> 6] |= bit(at)
+}
+
+// Returns true if that adds anything.
+pub inline fn add_all(edit set: [u64], other: [u64]) -> Bool {
+  require other.size == set.size
+  claim every at in 0..64 * set.size { has(set, at) == (has(old set, at) or has(other, at)) }
+  claim result or set == old set
+
+  var added: u64 = 0
+  for word, bits in other {
+    invariant every done in 0..word { set[done] == (old set)[done] | other[done] }
+    invariant every later in word..set.size { set[later] == (old set)[later] }
+    invariant if added == 0 {
+      every done in 0..word { set[done] == (old set)[done] }
+    }
+
+    added |= bits & ~set[word]
+    set[word] |= bits
+  }
+
+  added != 0
+}
+
+pub spec fn share(set: [u64], other: [u64]) -> Bool {
+  opaque
+  any member in 0..64 * set.size { has(set, member) and has(other, member) }
+}
+
+pub inline fn overlaps(set: [u64], other: [u64]) -> Bool {
+  claim result == share(set, other)
+
+  var common: u64 = 0
+  for word, bits in set {
+    invariant word <= other.size
+    invariant (common == 0) == every done in 0..word { set[done] & other[done] == 0 }
+
+    common |= bits & other[word]
+  }
+
+  prove every word in 0..set.size {
+    if set[word] & other[word] != 0 { share(set, other) }
+  } by {
+    lowest_bit(set[word] & other[word])
+    member = 64 * word + (set[word] & other[word]).trailing_zeros()
+    prove has(set, member) and has(other, member)
+  }
+
+  proof unfold share(set, other)
+  common != 0
+}
+
+// Tests that the set has exactly one member.
+pub inline fn is_single(set: [u64]) -> Bool {
+  claim if result { has_at_most_one(set) }
+
+  var count = 0
+  for word, bits in set {
+    invariant count >= 0
+      and if count == 0 {
+        every done in 0..word { set[done] == 0 }
+      }
+
+    invariant if count == 1 { has_at_most_one(set[..word]) }
+
+    if bits != 0 {
+      count += if bits & (bits - 1) == 0 { 1 } else { 2 }
+    }
+
+    proof if bits != 0 { lowest_bit(bits) }
+  }
+
+  count == 1
+}
+
+pub spec fn has_at_most_one(set: [u64]) -> Bool {
+  every at in 0..64 * set.size {
+    every other in 0..64 * set.size {
+      if has(set, at) and has(set, other) { at == other }
+    }
+  }
+}
+
+pub inline fn first_member(set: [u64]) -> Size {
+  claim has(set, result)
+
+  word = set.find_where(bits => bits != 0) else panic("no set is empty")
+  proof lowest_bit(set[word])
+  64 * word + set[word].trailing_zeros()
+}
+
+pub inline fn each_member(set: [u64], visit: fn(Size)) {
+  for word, bits in set {
+    var rest = bits
+    while rest != 0 {
+      visit(64 * word + rest.trailing_zeros())
+      rest &= rest - 1
+    }
+  }
+}
+
+// Adds the set's members to the end of a list.
+pub inline fn list_members(set: [u64], edit members: List<Size>) {
+  spec start = old members.size
+  claim members.size >= start and members[..start] == old members
+  claim lists(members[start..], set)
+
+  for word, bits in set {
+    invariant members.size >= start and members[..start] == old members
+    invariant lists_part(members[start..], set, word, set.get(word) else 0)
+
+    var rest = bits
+    while rest != 0 {
+      invariant members.size >= start and members[..start] == old members
+      invariant lists_part(members[start..], set, word, rest)
+      invariant every at in 0..64 {
+        if has_bit(rest, at) { has_bit(bits, at) }
+      }
+
+      proof lowest_bit(rest)
+      spec before = members[start..]
+      members.push(64 * word + rest.trailing_zeros())
+      prove members[start..] == before + [members[members.size - 1]]
+      rest &= rest - 1
+    }
+  }
+}
+
+// `members` has each of the set's members once.
+pub spec fn lists(members: [Size], set: [u64]) -> Bool { lists_part(members, set, set.size, 0) }
+
+// The same for the words before `word`, and for that word's members that aren't in `rest`.
+spec fn lists_part(members: [Size], set: [u64], word: Int, rest: u64) -> Bool {
+  members.all_distinct(member => member)
+    and (every member in members { is_listed(set, word, rest, member) })
+    and every at in 0..64 * set.size {
+      if is_listed(set, word, rest, at) {
+        any member in members { member == at }
+      }
+    }
+}
+
+spec fn is_listed(set: [u64], word: Int, rest: u64, at: Int) -> Bool {
+  has(set, at) and (at / 64 < word or (at / 64 == word and not has_bit(rest, at % 64)))
 }

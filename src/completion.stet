@@ -6,10 +6,11 @@
 // a set of `escapes`: answers that aren't possible now, one of which every consistent form has.
 // It stops at the latest guess that ruled one of them out, so it doesn't retry unrelated guesses.
 // If there's no such guess, only the recorded answers stand in the way.
+import ./bits { bit }
 import ./effort { Effort }
 import ./escapes { copy_escapes, trade_by_lesson, trade_by_rule }
 import ./form { Code, no_answer }
-import ./packed { Field, Packed, bit, lacking_answers_conflict }
+import ./packed { Field, Packed, lacking_answers_conflict }
 
 // A step rules out some of one question's answers.
 type Step { question: Size, cause: Cause }

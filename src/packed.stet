@@ -7,7 +7,7 @@
 //     its escapes      0 0 1  1 0      - - -     any one of these keeps the rule
 //
 // The answers in a group share their bit.
-import ./bits { add, has, lowest_bit }
+import ./bits { add, bit, has, lowest_bit }
 import ./carry { finds_field, occupied_fields }
 import ./coded { Choice, Coded }
 import ./form { Code, no_answer }
@@ -281,9 +281,6 @@ pub spec fn Packed.lacks_answer(self, words: [u64], codes: [Code], question: Siz
     and codes[question] != no_answer
     and not has(words, @fields[question].start + codes[question] - 1)
 }
-
-// Returns a position's bit within its word.
-pub inline fn bit(at: Size) -> u64 { u64(1) << (at & 63) }
 
 // Returns the questions that have any of these answers, in order.
 pub fn Packed.questions_in(self, words: [u64]) -> List<Size> {
