@@ -20,7 +20,7 @@ fn plain_smallest_size(conflicts: [List<Size>]) -> Int {
   smallest
 }
 
-fn covers(cover: [Size], conflicts: [List<Size>]) -> Bool {
+fn is_cover(cover: [Size], conflicts: [List<Size>]) -> Bool {
   conflicts.all(conflict => conflict.any(question => cover.has(question)))
 }
 
@@ -47,7 +47,7 @@ test "a cover is as small as the plain version's" (seed: u64) {
   var rng = random.new(seed)
   conflicts = random_conflicts(edit rng)
   cover = full_cover(conflicts)
-  expect covers(cover, conflicts) and cover.size == plain_smallest_size(conflicts)
+  expect is_cover(cover, conflicts) and cover.size == plain_smallest_size(conflicts)
   expect cover_of(conflicts, cover.size)?.size == cover.size
   if cover.size > 0 { expect cover_of(conflicts, cover.size - 1) is none }
 }
@@ -61,7 +61,7 @@ test "separate groups are covered when their questions are mixed across words" (
   }
 
   cover = full_cover(conflicts)
-  expect covers(cover, conflicts) and cover.size == smallest
+  expect is_cover(cover, conflicts) and cover.size == smallest
   if smallest > 0 { expect cover_of(conflicts, smallest - 1) is none }
 }
 

@@ -1,0 +1,351 @@
+// Why no cover is smaller than the one that's found.
+part of cover
+
+spec data Members { list: List<Size> }
+
+spec fn hits(members: [Size], set: [u64]) -> Bool {
+  any member in members { has(set, member) }
+}
+
+spec fn hits_all(members: [Size], sets: [[u64]]) -> Bool {
+  every set in sets { hits(members, set) }
+}
+
+// It takes at least `count` members to hit all the sets.
+spec fn needs(sets: [[u64]], count: Int) -> Bool {
+  opaque
+  every members: Members {
+    if hits_all(members.list, sets) { members.list.size >= count }
+  }
+}
+
+proof fn is_needed(sets: [[u64]], count: Int, members: [Size]) {
+  require needs(sets, count), hits_all(members, sets)
+  claim members.size >= count
+
+  unfold needs(sets, count)
+  prove Members { list: members }.list == members
+}
+
+spec fn is_best(sets: [[u64]], limit: Int, found: List<Size>?) -> Bool {
+  match found {
+    some(members) => members.size <= limit and hits_all(members, sets) and needs(sets, members.size)
+    none => needs(sets, limit + 1)
+  }
+}
+
+proof fn needs_fewer(sets: [[u64]], count: Int, fewer: Int) {
+  require needs(sets, count), fewer <= count
+  claim needs(sets, fewer)
+
+  unfold needs(sets, count)
+  unfold needs(sets, fewer)
+}
+
+// Conflicts as sets
+
+spec fn stands_for(set: [u64], conflict: [Size], questions: [Size]) -> Bool {
+  (every question in conflict { has(set, member_for(question, questions)) })
+    and every member in 0..64 * set.size {
+      if has(set, member) {
+        any question in conflict { member_for(question, questions) == member }
+      }
+    }
+}
+
+proof fn conflicts_need_as_many(
+  conflicts: [List<Size>],
+  questions: List<Size>,
+  sets: [[u64]],
+  count: Int,
+) {
+  require needs(sets, count)
+  require every set in sets {
+    any conflict in conflicts { stands_for(set, conflict, questions) }
+  }
+
+  claim takes_at_least(conflicts, count)
+
+  prove every asked: List<Size> {
+    if covers(asked, conflicts) { asked.size >= count }
+  } by {
+    members = asked.map(question => member_for(question, questions))
+    prove every at, question in asked { members[at] == member_for(question, questions) }
+    prove hits_all(members, sets)
+    is_needed(sets, count, members)
+  }
+
+  unfold takes_at_least(conflicts, count)
+}
+
+// Taking the obvious members
+
+// Covering `rest` and adding `taken` is as good a way as any to cover `sets`.
+spec fn reduces(sets: [[u64]], taken: [Size], rest: [[u64]]) -> Bool {
+  opaque
+  (every members: Members {
+    if hits_all(members.list, rest) { hits_all(taken + members.list, sets) }
+  })
+    and every members: Members {
+      if hits_all(members.list, sets) {
+        any fewer: Members {
+          hits_all(fewer.list, rest) and taken.size + fewer.list.size <= members.list.size
+        }
+      }
+    }
+}
+
+proof fn reduces_to_itself(sets: [[u64]]) {
+  claim reduces(sets, [], sets)
+
+  unfold reduces(sets, [], sets)
+}
+
+proof fn reduces_again(sets: [[u64]], taken: [Size], middle: [[u64]], more: [Size], rest: [[u64]]) {
+  require reduces(sets, taken, middle), reduces(middle, more, rest)
+  claim reduces(sets, taken + more, rest)
+
+  prove every members: Members {
+    if hits_all(members.list, rest) { hits_all(taken + more + members.list, sets) }
+  } by {
+    covers_what_was_reduced(middle, more, rest, members.list)
+    covers_what_was_reduced(sets, taken, middle, more + members.list)
+    prove taken + (more + members.list) == taken + more + members.list
+  }
+
+  unfold reduces(sets, taken, middle)
+  unfold reduces(middle, more, rest)
+  unfold reduces(sets, taken + more, rest)
+}
+
+proof fn covers_what_was_reduced(sets: [[u64]], taken: [Size], rest: [[u64]], members: [Size]) {
+  require reduces(sets, taken, rest), hits_all(members, rest)
+  claim hits_all(taken + members, sets)
+
+  unfold reduces(sets, taken, rest)
+  prove hits_all(Members { list: members }.list, rest)
+}
+
+proof fn needs_what_was_taken(sets: [[u64]], taken: [Size], rest: [[u64]], count: Int) {
+  require reduces(sets, taken, rest), needs(rest, count)
+  claim needs(sets, taken.size + count)
+
+  unfold reduces(sets, taken, rest)
+  unfold needs(rest, count)
+  unfold needs(sets, taken.size + count)
+}
+
+spec fn is_shared_in(sets: [[u64]], member: Int) -> Bool {
+  any at in 0..sets.size {
+    any other in 0..at { has(sets[at], member) and has(sets[other], member) }
+  }
+}
+
+// The set has lost no shared member, and still has some member.
+spec fn is_trimmed(set: [u64], whole: [u64], sets: [[u64]]) -> Bool {
+  set.size == whole.size
+    and (any member in 0..64 * set.size { has(set, member) })
+    and every member in 0..64 * set.size {
+      if has(set, member) {
+        has(whole, member)
+      } else {
+        not (has(whole, member) and is_shared_in(sets, member))
+      }
+    }
+}
+
+spec fn some_member(set: [u64]) -> Int {
+  claim result >= 0
+    and if (any member in 0..64 * set.size { has(set, member) }) { has(set, result) }
+
+  range_list(0, 64 * set.size).find_where(member => has(set, member)) else 0
+}
+
+// A member that's been dropped is replaced by one that's left in its set.
+spec fn replacement(member: Size, sets: [[u64]], rest: [[u64]]) -> Size {
+  at = sets.find_where(set => has(set, member)) else return member
+  if at >= rest.size or has(rest[at], member) { return member }
+  Size.of(some_member(rest[at])) else member
+}
+
+proof fn lone_members_are_needless(sets: List<List<u64>>, rest: List<List<u64>>) {
+  require rest.size == sets.size,
+    every at, set in rest { set.size <= 1 << 48 and is_trimmed(set, sets[at], sets) }
+  claim reduces(sets, [], rest)
+
+  prove every members: Members {
+    if hits_all(members.list, sets) {
+      any fewer: Members {
+        hits_all(fewer.list, rest) and fewer.list.size <= members.list.size
+      }
+    }
+  } by {
+    replaced = Members { list: members.list.map(member => replacement(member, sets, rest)) }
+    prove every at in 0..rest.size {
+      every index, member in members.list {
+        if has(sets[at], member) { has(rest[at], replaced.list[index]) }
+      }
+    } by {
+      first = sets.find_where(set => has(set, member)) else 0
+      prove first == at or (first < at and is_shared_in(sets, member))
+      prove is_trimmed(rest[first], sets[first], sets) and is_trimmed(rest[at], sets[at], sets)
+    }
+
+    prove hits_all(replaced.list, rest)
+  }
+
+  prove every members: Members {
+    if hits_all(members.list, rest) { hits_all(members.list, sets) }
+  }
+
+  unfold reduces(sets, [], rest)
+}
+
+spec fn are_only_members(taken: [u64], sets: [[u64]]) -> Bool {
+  every member in 0..64 * taken.size {
+    if has(taken, member) {
+      any set in sets { has(set, member) and has_at_most_one(set) }
+    }
+  }
+}
+
+proof fn only_members_are_needed(sets: [[u64]], taken: [u64], listed: [Size], rest: [[u64]]) {
+  require are_only_members(taken, sets), lists(listed, taken)
+  require every set in rest { sets.has(set) and not share(set, taken) }
+  require every set in sets { share(set, taken) or rest.has(set) }
+  claim reduces(sets, listed, rest)
+
+  prove every members: Members {
+    if hits_all(members.list, sets) {
+      any fewer: Members {
+        hits_all(fewer.list, rest) and listed.size + fewer.list.size <= members.list.size
+      }
+    }
+  } by {
+    inside = members.list.filter(member => has(taken, member))
+    outside = Members { list: members.list.filter(member => not has(taken, member)) }
+    prove every member in listed { inside.has(member) }
+    pigeonhole(listed, member => member, inside)
+    prove inside.size + outside.list.size == members.list.size
+    prove every set in rest { hits(outside.list, set) } by { unfold share(set, taken) }
+    prove hits_all(outside.list, rest)
+  }
+
+  prove every set in sets {
+    if share(set, taken) { hits(listed, set) }
+  } by {
+    unfold share(set, taken)
+  }
+
+  prove every members: Members {
+    if hits_all(members.list, rest) { hits_all(listed + members.list, sets) }
+  }
+
+  unfold reduces(sets, listed, rest)
+}
+
+// Separate groups
+
+spec fn mentions(sets: [[u64]], member: Int) -> Bool {
+  any set in sets { has(set, member) }
+}
+
+spec fn are_apart(sets: [[u64]], others: [[u64]]) -> Bool {
+  opaque
+  every member: Size { not (mentions(sets, member) and mentions(others, member)) }
+}
+
+spec fn is_within(set: [u64], other: [u64]) -> Bool {
+  every member in 0..64 * set.size {
+    if has(set, member) { has(other, member) }
+  }
+}
+
+spec fn are_among(part: [[u64]], sets: [[u64]]) -> Bool {
+  every set in part { sets.has(set) }
+}
+
+spec fn are_separate(groups: [Sets]) -> Bool {
+  every at in 0..groups.size {
+    every other in 0..at { are_apart(groups[other].rows, groups[at].rows) }
+  }
+}
+
+proof fn groups_need_their_sum(groups: [Sets], counts: [Int], members: [Size]) {
+  require are_separate(groups), counts.size == groups.size
+  require every at, group in groups {
+    needs(group.rows, counts[at]) and hits_all(members, group.rows)
+  }
+
+  claim members.size >= counts.sum()
+
+  if groups.is_empty() { return }
+  last = groups.size - 1
+  inside = members.filter(member => mentions(groups[last].rows, member))
+  outside = members.filter(member => not mentions(groups[last].rows, member))
+  prove inside.size + outside.size == members.size
+  prove hits_all(inside, groups[last].rows)
+  is_needed(groups[last].rows, counts[last], inside)
+  prove every at in 0..last { hits_all(outside, groups[at].rows) } by {
+    unfold are_apart(groups[at].rows, groups[last].rows)
+  }
+
+  groups_need_their_sum(groups[..last], counts[..last], outside)
+}
+
+proof fn sets_need_the_sum(sets: [[u64]], groups: [Sets], counts: [Int]) {
+  require are_separate(groups), counts.size == groups.size
+  require every at, group in groups {
+    needs(group.rows, counts[at]) and are_among(group.rows, sets)
+  }
+
+  claim needs(sets, counts.sum())
+
+  prove every members: Members {
+    if hits_all(members.list, sets) { members.list.size >= counts.sum() }
+  } by {
+    groups_need_their_sum(groups, counts, members.list)
+  }
+
+  unfold needs(sets, counts.sum())
+}
+
+// With and without one member
+
+proof fn needs_either_way(sets: [[u64]], member: Size, others: [[u64]], rest: [[u64]], count: Int) {
+  require every set in others { sets.has(set) and not has(set, member) }
+  require rest.size == sets.size, every at, set in rest { is_without(set, sets[at], member) }
+  require needs(others, count - 1), needs(rest, count)
+  claim needs(sets, count)
+
+  prove every members: Members {
+    if hits_all(members.list, sets) { members.list.size >= count }
+  } by {
+    if members.list.has(member) {
+      fewer = members.list.filter(each => each != member)
+      prove fewer.size < members.list.size and hits_all(fewer, others)
+      is_needed(others, count - 1, fewer)
+    } else {
+      prove hits_all(members.list, rest)
+      is_needed(rest, count, members.list)
+    }
+  }
+
+  unfold needs(sets, count)
+}
+
+// The lower bound
+
+// Every cover has at least `count` members in `used`.
+spec fn needs_within(sets: [[u64]], used: [u64], count: Int) -> Bool {
+  every members: Members {
+    if hits_all(members.list, sets) { members.list.count(member => has(used, member)) >= count }
+  }
+}
+
+proof fn one_more_is_needed(members: [Size], set: [u64], before: [u64], used: [u64]) {
+  require hits(members, set), not share(set, before), is_within(set, used), is_within(before, used)
+  claim members.count(member => has(used, member)) > members.count(member => has(before, member))
+
+  unfold share(set, before)
+}
