@@ -3,16 +3,20 @@
 // Any set that mends a form has a question from each of its conflicts, so no set is smaller than
 // the smallest cover of the conflicts that are known. If that cover mends the form, it's the
 // answer. If not, trying it shows a new conflict, and the search goes round again.
-import ./coded { adds_to, fewer_answers_can_be_completed }
+import ./coded { Coded, adds_to, fewer_answers_can_be_completed, means_the_same }
 import ./completion { Search }
-import ./cover { smallest_cover }
+import ./cover { covers, smallest_cover, takes_at_least }
 import ./effort { Effort }
+import ./entry { Entry }
 import ./form { Code, Form, code_of, no_answer }
+import ./mended { can_mend, is_consistent }
 import ./packed { Packed }
 import ./questionnaire { Questionnaire }
 import ./sieve { Doubts, Sieve }
 import ./stand_ins
 import ./tails { find_tails }
+
+part proofs/advice
 
 // With more blanks than this among 64 questions, it's quicker to start from stand-ins.
 const many_blanks = 16
@@ -22,6 +26,9 @@ pub type Checker { pub readonly packed: Packed, sieve: Sieve }
 
 // Returns none if the rules allow no form at all, when even a blank one would be a contradiction.
 pub fn Checker.new(questionnaire: Questionnaire) -> Checker? {
+  claim (result is not none) == any filled: List<Size> { is_consistent(questionnaire, filled) }
+  claim if result is some(checker) { identical(checker.packed.coded.questionnaire, questionnaire) }
+
   packed = Packed.new(questionnaire)
   sieve = Sieve.new(questionnaire, packed, find_tails(packed))
   checker = Checker { packed, sieve }
@@ -31,6 +38,7 @@ pub fn Checker.new(questionnaire: Questionnaire) -> Checker? {
     panic("the effort is unlimited")
   }
 
+  proof blank_form_decides(checker.packed.coded, blank, conflict)
   if conflict is none { checker } else { none }
 }
 
@@ -59,12 +67,71 @@ pub type ReasonKind = unlisted | broken_rule(Size) | implied
 
 // Returns none if the form needs more than `limit` questions asked again. It fails if the workspace
 // runs out of effort.
+//
+// Each claim is about any answers that may have been `recorded` on the form, given its codes.
 pub fn Checker.advise(self, form: Form, limit: Size, edit workspace: Workspace) -> Advice? {
+  spec coded = @packed.coded
+  spec rules = coded.questionnaire
+
+  // If I ask these questions again, some answers to them make the whole form consistent.
+  claim every recorded: List<Entry> {
+    if succeeds and result is some(advice) and coded.is_read_as(recorded, form) {
+      can_mend(rules, recorded, advice.asked) and advice.asked.size <= limit
+    }
+  } by {
+    advice_means_the_same(coded, recorded, form)
+  }
+
+  // No smaller set would do. If there's no advice, no set within the limit would.
+  claim every recorded: List<Entry> {
+    every other: List<Size> {
+      if succeeds and coded.is_read_as(recorded, form) and can_mend(rules, recorded, other) {
+        other.size >= (result?.asked.size else limit + 1)
+      }
+    }
+  } by {
+    advice_means_the_same(coded, recorded, form)
+  }
+
+  // I'm never told to ask a blank again.
+  claim every recorded: List<Entry> {
+    if succeeds and result is some(advice) and coded.is_read_as(recorded, form) {
+      every question in advice.asked { question < recorded.size and recorded[question] != :blank }
+    }
+  }
+
+  // A form passes just if it can be completed as it stands, whatever the limit is.
+  claim every recorded: List<Entry> {
+    if succeeds and coded.is_read_as(recorded, form) {
+      (result is some(advice) and advice.asked.is_empty()) == can_mend(rules, recorded, [])
+    }
+  } by {
+    advice_means_the_same(coded, recorded, form)
+  }
+
+  @advise_by_codes(form, limit, edit workspace)
+}
+
+inline fn Checker.advise_by_codes(
+  self,
+  form: Form,
+  limit: Size,
+  edit workspace: Workspace,
+) -> Advice? {
+  spec coded = @packed.coded
+  claim if succeeds and coded.accepts(form) { is_best(coded, form, limit, result?.asked) }
+
+  proof if coded.accepts(form) { unlisted_are_needed(coded, form) }
   if form.unlisted.size > limit { return none }
 
   var reasons = form.unlisted.map(question => Reason { kind: :unlisted, questions: [question] })
-  first_conflict = @find_conflict(form.codes, form.used, edit workspace)
-    else return Advice { asked: form.unlisted, reasons }
+  first_conflict = @find_conflict(form.codes, form.used, edit workspace) else {
+    proof if coded.accepts(form) {
+      fewer_answers_can_be_completed(coded, form.codes, form.codes, form.unlisted)
+    }
+
+    return Advice { asked: form.unlisted, reasons }
+  }
 
   for rule in workspace.search.broken_rules(
     @packed, workspace.doubts.rules, workspace.doubts.open,
@@ -74,17 +141,23 @@ pub fn Checker.advise(self, form: Form, limit: Size, edit workspace: Workspace) 
 
   var conflicts: List<List<Size>> = form.unlisted.map(question => [question])
   var asked = copy form.unlisted
+  proof conflict_is_binding(coded, form, form.codes, first_conflict)
+  proof unlisted_are_binding(coded, form, conflicts)
+  proof if coded.accepts(form) { one_more_is_needed(coded, form, first_conflict) }
   add_conflict(first_conflict, edit asked, edit conflicts)
   asked = try @fewest_questions(form, asked, limit, edit conflicts, edit workspace)
+  add_implied_reasons(asked, conflicts, edit reasons)
+  Advice { asked, reasons }
+}
 
+// Adds the smallest known conflict for each question that has no reason yet.
+fn add_implied_reasons(asked: [Size], conflicts: [List<Size>], edit reasons: List<Reason>) {
   for question in asked {
     if reasons.any(reason => reason.questions.has(question)) { continue }
     candidates = conflicts.filter(conflict => conflict.has(question))
     questions = candidates.min_by(each => each.size) else panic("only a conflict adds a question")
     reasons.push(Reason { kind: :implied, questions })
   }
-
-  Advice { asked, reasons }
 }
 
 // `first_try` is the form's unlisted answers, which every set has, and one question more.
@@ -96,9 +169,30 @@ fn Checker.fewest_questions(
   edit conflicts: List<List<Size>>,
   edit workspace: Workspace,
 ) -> List<Size>? {
+  spec coded = @packed.coded
+  spec is_valid = coded.accepts(form)
+  proved require if is_valid {
+    are_conflicts(coded, form, conflicts)
+      and is_a_start(coded, form, first_try)
+      and needs(coded, form, first_try.size)
+  }
+
+  claim if succeeds and is_valid { is_best(coded, form, limit, result) }
+
   // From here on, only sets of at most `room` questions are of any use.
   var best: List<Size>? = none, room: Int = limit, fewest = first_try
   loop {
+    invariant room <= limit and room + 1 == (best?.size else limit + 1)
+    invariant if is_valid {
+      are_conflicts(coded, form, conflicts)
+        and is_a_start(coded, form, fewest)
+        and needs(coded, form, fewest.size)
+    }
+
+    invariant if is_valid and best is some(found) {
+      is_a_start(coded, form, found) and coded.is_enough(form, found)
+    }
+
     at_least = fewest.size
     asked = @mend(form, fewest, edit conflicts, edit workspace)
     if asked.size <= room {
@@ -107,7 +201,12 @@ fn Checker.fewest_questions(
     }
 
     if room < at_least { return best }
-    fewest = smallest_cover(conflicts, room, edit workspace.effort) else return best
+    cover = smallest_cover(conflicts, room, edit workspace.effort)
+    proof if is_valid {
+      cover_is_needed(coded, form, conflicts, cover?.size else room + 1)
+    }
+
+    fewest = cover else return best
   }
 }
 
@@ -120,15 +219,45 @@ fn Checker.mend(
   edit conflicts: List<List<Size>>,
   edit workspace: Workspace,
 ) -> List<Size> {
+  spec coded = @packed.coded
+  spec is_valid = coded.accepts(form)
+  proved require if is_valid {
+    are_conflicts(coded, form, conflicts) and is_a_start(coded, form, asked)
+  }
+
+  claim if succeeds and is_valid {
+    are_conflicts(coded, form, conflicts)
+      and is_a_start(coded, form, result)
+      and coded.is_enough(form, result)
+  }
+
   var codes = copy form.codes
   loop {
-    for question in asked { codes[question] = no_answer }
+    invariant is_erased(codes, form.codes, asked)
+    invariant if is_valid {
+      are_conflicts(coded, form, conflicts) and is_a_start(coded, form, asked)
+    }
+
+    for question in asked {
+      invariant is_erased(codes, form.codes, asked)
+
+      codes[question] = no_answer
+    }
+
+    prove if is_valid { @sieve.accepts(codes, form.used) }
     conflict = @find_conflict(codes, form.used, edit workspace) else break
+    proof conflict_is_binding(coded, form, codes, conflict)
     workspace.effort.spend(conflict.size * conflicts.size)
     add_conflict(conflict, edit asked, edit conflicts)
   }
 
+  spec unsorted = asked
   asked.sort()
+  prove every question in unsorted { asked.has(question) }
+  proof if is_valid {
+    fewer_answers_can_be_completed(coded, codes, form.codes, asked)
+  }
+
   asked
 }
 
@@ -138,6 +267,9 @@ fn add_conflict(
   edit asked: List<Size>,
   edit conflicts: List<List<Size>>,
 ) {
+  claim conflicts == old conflicts + [conflict]
+  claim any question in conflict { asked == old asked + [question] }
+
   busiest = conflict.max_by(question => conflicts.count(other => other.has(question)))
     else panic("the rules allow some form, so a conflict has a question")
   asked.push(busiest)

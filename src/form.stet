@@ -11,6 +11,9 @@ pub data Form {
 }
 
 pub fn Form.blank(question_count: Size) -> Form {
+  claim result.codes.size >= question_count and result.unlisted.is_empty()
+  claim every code in result.codes { code == no_answer }
+
   Form { codes: List.filled(question_count.round_up(64), no_answer) }
 }
 
