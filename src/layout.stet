@@ -2,9 +2,10 @@
 // column names the form. Each question needs a column with its name, and others are ignored.
 import csv
 import unicode
-import ./answer_tables { Key, Table, Tables }
+import ./answer_tables { Key, Table, Tables, is_code_of, key_gives_code }
 import ./cells { Columns }
 import ./form { Code }
+import ./groups { are_firsts }
 import ./questionnaire { Question }
 import ./source { Buffer, Source }
 
@@ -43,10 +44,38 @@ pub type Layout {
   pub readonly lookups: Columns,
   distinct_tables: List<Table>,
   table_of: List<Size>,  // For each question, which of those it has.
+  pub readonly offered: ProofOnly<List<Question>>,
+  pub readonly groups: ProofOnly<List<List<Size>>>,
+}
+  claim @columns.size == @offered.size and @tables.separator == @separator
+  claim have_tables(@offered, @groups, @tables, @distinct_tables, @table_of)
+
+pub spec fn divide_answers(groups: [List<Size>], questions: [Question]) -> Bool {
+  groups.size == questions.size
+    and every at, firsts in groups { are_firsts(firsts, questions[at].answers.size) }
+}
+
+// Each question has a table of its own answers.
+spec fn have_tables(
+  questions: [Question],
+  groups: [List<Size>],
+  tables: Tables,
+  distinct: [Table],
+  table_of: [Size],
+) -> Bool {
+  table_of.size == questions.size == groups.size and every at, question in questions {
+    distinct.get(table_of[at]) is some(table)
+      and tables.holds(table)
+      and table.answers == question.answers
+      and table.groups == groups[at]
+  }
 }
 
 // `groups` has the first answer of each group, for each question.
 pub fn Layout.new(text: Str, questions: [Question], groups: [List<Size>]) -> Layout {
+  proved require divide_answers(groups, questions)
+  claim if succeeds { result.offered == questions and result.groups == groups }
+
   separator = csv.guess_separator(text)
   var rows = csv.reader(text, separator)
   if not (rows.next() catch error { fail Problem.bad_csv(error) }) { fail Problem.no_header }
@@ -75,13 +104,25 @@ pub fn Layout.new(text: Str, questions: [Question], groups: [List<Size>]) -> Lay
     lookups: Columns.new(distinct_tables, question_at.map(at => at.map(each => table_of[each]))),
     distinct_tables,
     table_of,
+    offered: proof_only(questions),
+    groups: proof_only(groups),
   }
 }
 
 fn find_columns(header: [Text], questions: [Question]) -> List<Size> {
+  claim if succeeds {
+    result.size == questions.size and every at, column in result {
+      column < header.size and normalized(header[column]) == questions[at].name
+    }
+  }
+
   // A name that's repeated has no column.
   var columns = Map<Text, Size?>()
   for column, cell in header {
+    invariant every known, found in columns {
+      if found is some(at) { at < column and normalized(header[at]) == known }
+    }
+
     name = normalized(cell)
     columns[name] = if columns.has(name) { none } else { column }
   }
@@ -98,10 +139,18 @@ fn add_tables(
   groups: [List<Size>],
   edit tables: Tables,
 ) -> (List<Table>, List<Size>) {
+  proved require divide_answers(groups, questions)
+  claim have_tables(questions, groups, tables, result.0, result.1)
+  claim tables.separator == old tables.separator
+
   var distinct = List<Table>()
   var table_of = List<Size>()
   var latest = Map<(Text, Size, List<Size>), Size>()
   for at, question in questions {
+    invariant have_tables(questions[..at], groups[..at], tables, distinct, table_of)
+    invariant every key, earlier in latest { earlier < at and groups[earlier] == key.2 }
+    invariant tables.separator == old tables.separator
+
     edit similar =
       latest.get_or_insert((question.answers[0], question.answers.size, groups[at]), at)
     if similar < at and questions[similar].answers == question.answers {
@@ -116,19 +165,60 @@ fn add_tables(
   (distinct, table_of)
 }
 
+inline fn Layout.table(self, question: Size) -> read Table {
+  claim question < @offered.size and question < @groups.size and @tables.holds(result)
+  claim result.answers == @offered[question].answers and result.groups == @groups[question]
+
+  @distinct_tables[@table_of[question]]
+}
+
 // Returns the code for a question's cell, if its key is all that it takes to find that.
 pub inline fn Layout.code_of_key(self, question: Size, key: Key) -> Code? {
-  @tables.find_key(@distinct_tables[@table_of[question]].hash, key)
+  claim every cell: List<u8> {
+    if result is some(code) and key.is_only_for(cell, @separator) {
+      @has_code(question, cell, code)
+    }
+  } by {
+    key_gives_code(@table(question), key, result else 0, cell, @separator)
+    prove spellings(cell)[0] == cell
+  }
+
+  @tables.find_key(@table(question), key)
 }
 
 // Returns the code for a question's cell, or none if it has an answer that isn't listed.
 pub fn Layout.code_of(self, question: Size, cell: [u8]) -> Code? {
-  table = @distinct_tables[@table_of[question]]
+  claim if succeeds and result is some(code) { @has_code(question, cell, code) }
+  claim if succeeds and result is none {
+    every spelling in spellings(cell) { not spelling.is_empty() }
+  }
+
+  table = @table(question)
   if @tables.find(table, cell) is some(code) { return code }
 
   // Few cells get this far, and normalizing is slow.
-  trimmed = unicode.trim(cell.utf8() else fail Problem.not_utf8)
-  @tables.find(table, trimmed) else @tables.find(table, normalized(trimmed))
+  text = trimmed(cell) else fail Problem.not_utf8
+  prove spellings(cell) == [cell, text.bytes, unicode.nfc_spec(text.bytes)]
+  @tables.find(table, text) else @tables.find(table, unicode.nfc(text))
+}
+
+// Returns none if the cell isn't UTF-8.
+fn trimmed(cell: [u8]) -> Str? { unicode.trim(try cell.utf8()) }
+
+// Some spelling of the cell is empty and has no code, or is an answer and has its group's code.
+pub spec fn Layout.has_code(self, question: Size, cell: [u8], code: Int) -> Bool {
+  offered = @offered.get(question) else return false
+  groups = @groups.get(question) else return false
+  any spelling in spellings(cell) { is_code_of(offered.answers, groups, spelling, code) }
+}
+
+// A cell is taken as it's written, or else without the spaces around it, or else normalized too.
+pub spec fn spellings(cell: [u8]) -> [[u8]] {
+  claim result.size > 0 and result[0] == cell
+
+  if cell.size > 1 << 48 { return [cell] }
+  text = trimmed(cell) else return [cell]
+  [cell, text.bytes, unicode.nfc_spec(text.bytes)]
 }
 
 // Names and answers are in this form when they come from the rules file.

@@ -6,7 +6,6 @@
 import cli
 import io
 import system
-import ./checker { Checker }
 import ./layout { Problem }
 import ./rules_file
 import ./survey { Job, Sizes }
@@ -44,11 +43,8 @@ fn load_job(options: Options, sizes: Sizes) -> Job {
     fail BadInput { path, message: "there are no questions" }
   }
 
-  checker = Checker.new(questionnaire)
+  Job.new(questionnaire, options.max, sizes)
     else fail BadInput { path, message: "no form could keep all the rules" }
-  rule_names = questionnaire.rules.map(rule => rule.name)
-  limit = options.max else questionnaire.questions.size
-  Job { questions: take questionnaire.questions, rule_names, checker, limit, sizes }
 }
 
 fn run(options: Options, sizes: Sizes) -> u8 {

@@ -15,7 +15,7 @@ import ./checker { Checker, Workspace }
 import ./effort { Effort, TooSlow }
 import ./forms_file { Reader, Row }
 import ./layout { Layout, Problem, first_rows }
-import ./questionnaire { Question }
+import ./questionnaire { Question, Questionnaire }
 import ./report { Report, Totals }
 import ./source { Source }
 
@@ -23,12 +23,21 @@ import ./source { Source }
 pub data Sizes { piece: Size = 512 << 10, buffer: Size = 48 << 10, effort: Size = 15_000_000 }
 
 // A form that needs more than `limit` questions is just flagged.
-pub data Job {
+pub type Job {
   questions: List<Question>,
   rule_names: List<Text>,
   checker: Checker,
   limit: Size,
   sizes: Sizes,
+}
+  claim @questions == @checker.packed.coded.questionnaire.questions
+
+// Returns none if the rules allow no form at all. With no `limit`, no form is just flagged.
+pub fn Job.new(take questionnaire: Questionnaire, limit: Size?, sizes: Sizes) -> Job? {
+  checker = try Checker.new(questionnaire)
+  rule_names = questionnaire.rules.map(rule => rule.name)
+  questions = take questionnaire.questions
+  Job { rule_names, checker, limit: limit else questions.size, questions, sizes }
 }
 
 // The rows from offset `start` to `end`.
@@ -106,7 +115,10 @@ fn Job.check_quietly(self, source: Source) -> Progress {
   )
 }
 
-fn Job.layout_of(self, text: Str) -> Layout { Layout.new(text, @questions, @checker.packed.groups) }
+fn Job.layout_of(self, text: Str) -> Layout {
+  proof unfold @checker.packed.coded.is_valid()
+  Layout.new(text, @questions, @checker.packed.groups)
+}
 
 pub fn Job.check_text(self, take text: Text) -> Totals {
   layout = @layout_of(text)
