@@ -9,6 +9,22 @@ pub proof fn lowest_bit(word: u64) {
   } by bits
 }
 
+pub proof fn below_lowest_bit(word: u64) {
+  spec lowest = word.trailing_zeros()
+  claim lowest == 64 or has_bit(word, lowest) by bits
+  claim every at in 0..64 {
+    has_bit((word -% 1) & ~word, at) == (at < lowest) and not (at < lowest and has_bit(word, at))
+  } by bits
+}
+
+pub proof fn highest_bit(word: u64) {
+  require word != 0
+  claim has_bit(word, word.bit_width() - 1) by bits
+  claim every at in 0..64 {
+    if has_bit(word, at) { at < word.bit_width() }
+  } by bits
+}
+
 // Bit `at` of a list of words is set, counting from the lowest bit of the first.
 pub spec fn has(words: [u64], at: Int) -> Bool {
   0 <= at < 64 * words.size and has_bit(words[at / 64], at % 64)

@@ -7,7 +7,12 @@ import masks
 import ./answer_tables {
   Hash, Key, Table, Tables, code_shift, each_byte, fold, home_slot, key_bits, word_count,
 }
+import ./bits { below_lowest_bit, highest_bit }
 import ./form { Code, no_answer }
+import ./ranks { count_is_rank, drop_lowest, is_rest, rank, rank_grows }
+import ./splits { column_at, columns_grow, counts_parts, is_the_part, start_of, starts_cell }
+
+part proofs/rows
 
 const block_size = 64
 const lanes = 16
@@ -59,7 +64,7 @@ type Keys { lows: [u64; lanes], highs: [u64; lanes], words: [u16; lanes], missed
 pub type Cells {
   pub readonly codes: List<Code>,
   pub readonly used: Size = 0,  // The cells from this one on are empty.
-  count: Size,
+  pub readonly count: Size,
   text_size: Size = 0,
   blocks: List<Block> = [],
   starts: List<[u64; 2]>,  // The first 16 bytes of each cell.
@@ -79,9 +84,23 @@ pub fn Cells.new(count: Size) -> Cells {
   }
 }
 
+// The latest row is the first `size` bytes of the text, and is one line.
+pub spec fn Cells.is_row(self, text: [u8], size: Int) -> Bool {
+  @text_size < size <= text.size
+    and (text[@text_size..size] == "\n".bytes or text[@text_size..size] == "\r\n".bytes)
+    and every byte in text[..@text_size] { not is_stop(byte) }
+}
+
+// The latest row's cells, given the same text as `read` was.
+pub spec fn Cells.parts(self, text: [u8], separator: u8) -> [[u8]] {
+  text[..min(@text_size, text.size)].parts(separator)
+}
+
 // Reads the row at the start of `text`, and returns its size with its line ending. Returns none if
 // it isn't simple, is a blank line, or has the wrong number of cells.
 pub simd fn Cells.read(edit self, text: [u8], tables: Tables, columns: Columns) -> Size? {
+  claim if result is some(size) { @is_split(text, tables.separator) and @is_row(text, size) }
+
   last_filled = try @find_separators(text, tables.separator)
   ending = if text[@text_size] == '\r' { 2 } else { 1 }
   if @text_size == 0 or text[@text_size + ending - 1] != '\n' { return none }
@@ -102,25 +121,56 @@ pub simd fn Cells.read(edit self, text: [u8], tables: Tables, columns: Columns) 
 // Scans as far as a line break or a quote. If that has the right number of cells, it returns the
 // offset of the last byte that's in one, or 0 if they're all empty.
 inline fn Cells.find_separators(edit self, text: [u8], separator: u8) -> Size? {
+  claim if result is some(last_filled) {
+    @is_split(text, separator) and @is_blank_after(text, separator, last_filled)
+  }
+
   @blocks.clear()
   var at: Size = 0, cells_before = 0, filled_at: Size = 0, filled: u64 = 1
   loop {
-    block = text[at..at + block_size]
-    stops = masks.bitmask_x64(k => (block[k] == '\n') | (block[k] == '\r') | (block[k] == stopper))
-    in_row = (stops -% 1) & ~stops
-    separators = masks.bitmask_x64(k => block[k] == separator) & in_row
+    invariant at == 64 * @blocks.size
+      and at <= text.size
+      and cells_before == column_at(text, separator, at)
+    invariant every done, block in @blocks { is_block(block, text, separator, done, at) }
+    invariant every earlier in 0..at { not is_stop(text[earlier]) }
+    invariant filled != 0 and filled_at + filled.bit_width() - 1 < max(at, 1)
+    invariant every later in filled_at + filled.bit_width()..at { text[later] == separator }
+
+    Scan { size, separators, others } = scan(text[at..at + block_size], separator)
+    spec end = at + size
     @blocks.push(Block { separators, cells_before })
+    proof block_is_counted(@blocks[@blocks.size - 1], text, separator, @blocks.size - 1, end, size)
+    proof count_is_rank(separators)
     cells_before += separators.count_ones()
-    others = in_row & ~separators
+    proof if others != 0 { highest_bit(others) }
     filled_at = if others != 0 { at } else { filled_at }
     filled = if others != 0 { others } else { filled }
-    if stops != 0 {
-      @text_size = at + stops.trailing_zeros()
+    if size < block_size {
+      @text_size = at + size
       return if cells_before + 1 == @count { filled_at + filled.bit_width() - 1 } else { none }
     }
 
     at += block_size
   }
+}
+
+// A block's first `size` bytes are in the row, and each is either a separator or one of the others.
+type Scan { size: Size, separators: u64, others: u64 }
+
+inline fn scan(block: [u8], separator: u8) -> Scan {
+  require block.size == block_size
+  claim result.size == 64 or (result.size < 64 and is_stop(block[result.size]))
+  claim every k in 0..64 {
+    has_bit(result.separators, k) == (k < result.size and block[k] == separator)
+      and has_bit(result.others, k) == (k < result.size and block[k] != separator)
+      and (k >= result.size or not is_stop(block[k]))
+  }
+
+  stops = masks.bitmask_x64(k => (block[k] == '\n') | (block[k] == '\r') | (block[k] == stopper))
+  in_row = (stops -% 1) & ~stops
+  proof below_lowest_bit(stops)
+  separators = masks.bitmask_x64(k => block[k] == separator) & in_row
+  Scan { size: stops.trailing_zeros(), separators, others: in_row & ~separators }
 }
 
 // Copies the start of each cell, as far as the one that has the byte at `last_filled`.
@@ -239,19 +289,43 @@ inline fn Cells.key(self, column: Size) -> Key {
 // Returns a cell of the latest row, given the same text as `read` was.
 pub inline fn Cells.cell(self, text: [u8], column: Size) -> [u8] {
   from text
+  claim every separator: u8 {
+    if @is_split(text, separator) and column < @count {
+      @parts(text, separator).get(column) == some(result)
+    }
+  }
 
   start = if column == 0 { 0 } else { @separator_after(column - 1) + 1 }
   end = if column + 1 == @count { @text_size } else { @separator_after(column) }
+  prove every separator: u8 {
+    if @is_split(text, separator) and column < @count {
+      start <= end <= text.size and @parts(text, separator).get(column) == some(text[start..end])
+    }
+  } by {
+    is_between_separators(self, text, separator, column, start, end)
+  }
+
   text[start..end]
 }
 
 inline fn Cells.separator_after(self, column: Size) -> Size {
+  claim @is_separator(column, result)
+
   var at = 0
   if column >= @blocks[0].separators.count_ones() {
     at = @blocks.partition_point(block => block.cells_before <= column) - 1
   }
 
-  var rest = @blocks[at].separators
-  for _ in @blocks[at].cells_before..column { rest &= rest -% 1 }
+  block = @blocks[at]
+  var rest = block.separators
+  for dropped in 0..column - block.cells_before {
+    invariant is_rest(block.separators, rest, dropped)
+
+    proof drop_lowest(block.separators, rest, dropped)
+    rest &= rest -% 1
+  }
+
+  proof count_is_rank(@blocks[0].separators)
+  proof separator_is_found(self, column, at, rest)
   block_size * at + rest.trailing_zeros()
 }
