@@ -3,12 +3,11 @@ import ./sample_files
 
 fn padded(text: Str) -> List<u8> { concat([text, [stopper], ",".repeat(padding - 1)]) }
 
-fn Cells.missed(edit self) -> List<Size> {
+fn Cells.missed(self) -> List<Size> {
   var columns = List<Size>()
-  @find_missed((_, column, _) => {
+  while @next_missed(columns.last().map(last => last + 1) else 0) is some(column) {
     columns.push(column)
-    no_answer
-  })
+  }
 
   columns
 }
@@ -61,7 +60,7 @@ test "each cell is where a split puts it, and has its own code or is missed" (se
     for column, cell in row {
       expect cells.cell(text, column) == cell.bytes
       expected = if missed.has(column) { no_answer } else { tables.find(table, cell) }
-      expect cells.codes[column] == expected
+      expect (if column < cells.used { cells.codes[column] } else { no_answer }) == expected
     }
   }
 }

@@ -71,28 +71,37 @@ fn Reader.refill(edit self, source: Source) -> Bool {
 }
 
 inline fn Reader.take_simple_row(edit self, layout: Layout) {
-  @form.unlisted.clear()
-  text = @buffer.padded()
-  edit unlisted = @form.unlisted
-  @cells.find_missed((cells, column, key) => {
-    question = layout.questions[column] else {
-      if key.is_short_ascii() or cells.cell(text, column).utf8() is not none { return no_answer }
-      fail Problem.not_utf8
-    }
-
-    code = layout.code_of_key(question, key) else layout.code_of(question, cells.cell(text, column))
-    if code is none { unlisted.push(question) }
-    code else no_answer
-  })
-
   count = layout.columns.size
   if layout.is_in_order {
     first = layout.columns[0]
     used = (@cells.used - first).clamp(0, count)
-    changed = max(replace(edit @form.used, used), used)
-    @form.codes[..changed].copy_from(@cells.codes[first..first + changed])
+    @form.codes[..used].copy_from(@cells.codes[first..first + used])
+    @form.codes[used..max(@form.used, used)].fill(no_answer)
+    @form.used = used
   } else {
-    for question, column in layout.columns { @form.codes[question] = @cells.codes[column] }
+    for question, column in layout.columns {
+      @form.codes[question] = if column < @cells.used { @cells.codes[column] } else { no_answer }
+    }
+  }
+
+  @form.unlisted.clear()
+  text = @buffer.padded()
+  var from: Size = 0
+  while @cells.next_missed(from) is some(column) {
+    from = column + 1
+    key = @cells.key(column)
+    question = layout.questions[column] else {
+      if key.is_short_ascii() or @cells.cell(text, column).utf8() is not none { continue }
+      fail Problem.not_utf8
+    }
+
+    code =
+      layout.code_of_key(question, key) else layout.code_of(question, @cells.cell(text, column))
+    if code is none { @form.unlisted.push(question) }
+    @form.codes[question] = code else no_answer
+  }
+
+  if not layout.is_in_order {
     @form.unlisted.sort()
     @form.count_used()
   }
