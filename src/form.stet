@@ -19,6 +19,12 @@ pub fn Form.blank(question_count: Size) -> Form {
 
 pub inline fn code_of(group: Size) -> Code { Code(group + 1) }
 
+pub spec fn Form.has_used_right(self) -> Bool {
+  every question in @used..@codes.size { @codes[question] == no_answer }
+}
+
 pub fn Form.count_used(edit self) {
+  claim @has_used_right()
+
   @used = @codes.find_last_where(code => code != no_answer).map(last => last + 1) else 0
 }

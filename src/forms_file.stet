@@ -2,8 +2,9 @@
 // go to the csv library.
 import csv
 import ./cells { Cells }
-import ./form { Form, no_answer }
-import ./layout { Layout, Problem, row_size }
+import ./form { Code, Form, no_answer }
+import ./layout { Layout, Problem, found_cell_has_code, row_size }
+import ./reading { has_read, has_read_before, has_read_cell }
 import ./source { Buffer, Source }
 
 // A row with the wrong number of cells isn't read as a form, since its answers may be in the wrong
@@ -21,6 +22,16 @@ pub type Reader {
   cells: Cells,
   simple_size: Size = 0,       // A simple row stays unread in the buffer until the next one.
   other_row: List<Text> = [],  // The latest row, if it wasn't simple.
+}
+  claim @form.has_used_right()
+
+// The latest row's cells. Those of a simple row are the parts between its separators.
+pub spec fn Reader.row(self, layout: Layout) -> [[u8]] {
+  if @simple_size > 0 {
+    @cells.parts(@buffer.rest(), layout.separator)
+  } else {
+    @other_row.map(cell => cell.bytes)
+  }
 }
 
 // It reads the rows that start at offsets in start..end. A row has to start at `start`, unless
@@ -48,12 +59,17 @@ pub fn Reader.skip_line(edit self, source: Source) {
 pub fn Reader.position(self) -> Size { @buffer.position() + @simple_size }
 
 pub fn Reader.next_row(edit self, layout: Layout, source: Source) -> Row? {
+  require @cells.count == layout.questions.size
+  claim if succeeds and result == :form { has_read(@form, @row(layout), layout) }
+
   @buffer.skip(replace(edit @simple_size, 0))
   while @buffer.position() < min(@end, source.size()) {
+    invariant @simple_size == 0 and @cells.count == layout.questions.size
+
     @line = @next_line
     if @cells.read(@buffer.padded(), layout.tables, layout.lookups) is some(size) {
       (@simple_size, @next_line) = (size, @line + 1)
-      @take_simple_row(layout)
+      take_simple_row(@cells, @buffer.padded(), layout, edit @form)
       return :form
     }
 
@@ -70,45 +86,96 @@ fn Reader.refill(edit self, source: Source) -> Bool {
   @buffer.refill(source, min(@buffer_size, @end - @buffer.position() + 2048))
 }
 
-inline fn Reader.take_simple_row(edit self, layout: Layout) {
-  count = layout.columns.size
-  if layout.is_in_order {
-    first = layout.columns[0]
-    used = (@cells.used - first).clamp(0, count)
-    @form.codes[..used].copy_from(@cells.codes[first..first + used])
-    @form.codes[used..max(@form.used, used)].fill(no_answer)
-    @form.used = used
-  } else {
-    for question, column in layout.columns {
-      @form.codes[question] = if column < @cells.used { @cells.codes[column] } else { no_answer }
-    }
+inline fn take_simple_row(cells: Cells, text: [u8], layout: Layout, edit form: Form) {
+  spec row = cells.parts(text, layout.separator)
+  proved require cells.is_split(text, layout.separator) and cells.count == layout.questions.size
+  proved require cells.has_looked_up(text, layout.tables, layout.lookups) and form.has_used_right()
+  claim form.has_used_right()
+  claim if succeeds { has_read(form, row, layout) }
+
+  copy_codes(cells, layout, edit form)
+  form.unlisted.clear()
+  prove every question, column in layout.columns {
+    (column < cells.used and cells.is_missed(column)) or has_read_cell(question, form, row, layout)
+  } by {
+    found_cell_has_code(layout, cells, question, row[column])
   }
 
-  @form.unlisted.clear()
-  text = @buffer.padded()
   var from: Size = 0
-  while @cells.next_missed(from) is some(column) {
+  while cells.next_missed(from) is some(column) {
+    invariant form.has_used_right() and has_read_before(from, form, row, layout)
+    invariant every question, own in layout.columns {
+      if own < cells.used { question < form.used }
+    }
+
+    invariant every question, own in layout.columns {
+      (from <= own < cells.used and cells.is_missed(own))
+        or has_read_cell(question, form, row, layout)
+    }
+
     from = column + 1
-    key = @cells.key(column)
+    key = cells.key(column)
     question = layout.questions[column] else {
-      if key.is_short_ascii() or @cells.cell(text, column).utf8() is not none { continue }
+      if key.is_short_ascii() or cells.cell(text, column).utf8() is not none { continue }
       fail Problem.not_utf8
     }
 
-    code =
-      layout.code_of_key(question, key) else layout.code_of(question, @cells.cell(text, column))
-    if code is none { @form.unlisted.push(question) }
-    @form.codes[question] = code else no_answer
+    prove cells.is_looked_up(column, row[column], layout.tables, layout.lookups)
+      and not form.unlisted.has(question)
+    code = layout.code_of_key(question, key) else layout.code_of(question, cells.cell(text, column))
+    record(question, code, edit form)
+    prove has_read_cell(question, form, row, layout)
   }
 
+  prove has_read(form, row, layout)
   if not layout.is_in_order {
-    @form.unlisted.sort()
-    @form.count_used()
+    spec before = form.unlisted
+    form.unlisted.sort()
+    prove every question in before { form.unlisted.has(question) }
+    prove every question in form.unlisted { before.has(question) }
+    form.count_used()
   }
+}
+
+// Gives each question the code of its cell, even if that was missed.
+inline fn copy_codes(cells: Cells, layout: Layout, edit form: Form) {
+  proved require form.has_used_right()
+  require form.codes.size >= layout.columns.size
+  claim form.has_used_right() and every question, column in layout.columns {
+    question < form.codes.size
+      and if column < cells.used {
+        question < form.used and cells.codes.get(column) == form.codes[question]
+      } else {
+        form.codes[question] == no_answer
+      }
+  }
+
+  if layout.is_in_order {
+    first = layout.columns[0]
+    used = (cells.used - first).clamp(0, layout.columns.size)
+    form.codes[..used].copy_from(cells.codes[first..first + used])
+    form.codes[used..max(form.used, used)].fill(no_answer)
+    form.used = used
+  } else {
+    form.used = form.codes.size
+    for question, column in layout.columns {
+      form.codes[question] = if column < cells.used { cells.codes[column] } else { no_answer }
+    }
+  }
+}
+
+// A question that has no code has an unlisted answer.
+inline fn record(question: Size, code: Code?, edit form: Form) {
+  if code is none { form.unlisted.push(question) }
+  form.codes[question] = code else no_answer
 }
 
 // Returns none for a blank line.
 fn Reader.read_other_row(edit self, size: Size, layout: Layout) -> Row? {
+  claim if succeeds and result == :form {
+    has_read(@form, @other_row.map(cell => cell.bytes), layout)
+  }
+
   text = @buffer.unread()[..size].utf8() else fail Problem.not_utf8
   is_blank_line = text == "\n" or text == "\r\n"
   var rows = csv.reader_with_blank_lines(text, layout.separator)
@@ -124,15 +191,26 @@ fn Reader.read_other_row(edit self, size: Size, layout: Layout) -> Row? {
     return :misshapen(@other_row.size, layout.questions.size)
   }
 
-  @form.unlisted.clear()
+  take_other_row(@other_row, layout, edit @form)
+  :form
+}
+
+fn take_other_row(cells: [Text], layout: Layout, edit form: Form) {
+  spec row = cells.map(cell => cell.bytes)
+  claim form.has_used_right()
+  claim if succeeds { has_read(form, row, layout) }
+
+  form.unlisted.clear()
+  form.used = form.codes.size
   for question, column in layout.columns {
-    code = layout.code_of(question, @other_row[column])
-    if code is none { @form.unlisted.push(question) }
-    @form.codes[question] = code else no_answer
+    invariant form.used == form.codes.size and form.unlisted.all_distinct(each => each)
+    invariant every earlier in form.unlisted { earlier < question }
+    invariant every done in 0..question { has_read_cell(done, form, row, layout) }
+
+    record(question, layout.code_of(question, cells[column]), edit form)
   }
 
-  @form.count_used()
-  :form
+  form.count_used()
 }
 
 // Returns a cell of the latest row, just as it was recorded. It's valid UTF-8.

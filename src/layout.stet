@@ -3,8 +3,8 @@
 import csv
 import unicode
 import ./answer_tables { Key, Table, Tables, is_code_of, key_gives_code }
-import ./cells { Columns }
-import ./form { Code }
+import ./cells { Cells, Columns, found_code_is_true }
+import ./form { Code, no_answer }
 import ./groups { are_firsts }
 import ./questionnaire { Question }
 import ./source { Buffer, Source }
@@ -49,6 +49,20 @@ pub type Layout {
 }
   claim @columns.size == @offered.size and @tables.separator == @separator
   claim have_tables(@offered, @groups, @tables, @distinct_tables, @table_of)
+  claim are_inverses(@columns, @questions)
+  claim if @is_in_order {
+    every question, column in @columns { column == @columns[0] + question }
+  }
+  claim every question, column in @columns {
+    @lookups.suits(column, @distinct_tables[@table_of[question]].hash)
+  }
+
+spec fn are_inverses(columns: [Size], questions: [Size?]) -> Bool {
+  (every question, column in columns { column < questions.size and questions[column] == question })
+    and every column, found in questions {
+      if found is some(question) { columns.get(question) == column }
+    }
+}
 
 pub spec fn divide_answers(groups: [List<Size>], questions: [Question]) -> Bool {
   groups.size == questions.size
@@ -83,8 +97,7 @@ pub fn Layout.new(text: Str, questions: [Question], groups: [List<Size>]) -> Lay
   columns = find_columns(rows.row, questions)
   var tables = Tables.new(separator)
   (distinct_tables, table_of) = add_tables(questions, groups, edit tables)
-  var question_at: List<Size?> = List.filled(rows.row.size, none)
-  for question, column in columns { question_at[column] = question }
+  question_at = questions_by_column(columns, rows.row.size)
 
   var header_bytes = 0
   for _ in 1..rows.line {
@@ -131,6 +144,20 @@ fn find_columns(header: [Text], questions: [Question]) -> List<Size> {
     column = columns.get(question.name) else fail Problem.missing_column(question.name)
     column else fail Problem.repeated_column(question.name)
   })
+}
+
+fn questions_by_column(columns: [Size], count: Size) -> List<Size?> {
+  claim are_inverses(columns, result)
+
+  var questions: List<Size?> = List.filled(count, none)
+  for question, column in columns {
+    invariant are_inverses(columns[..question], questions)
+
+    if questions[column] is not none { panic("no two questions have the same name") }
+    questions[column] = question
+  }
+
+  questions
 }
 
 // A household's places ask the same questions, which share a table so that it stays in the cache.
@@ -189,9 +216,7 @@ pub inline fn Layout.code_of_key(self, question: Size, key: Key) -> Code? {
 // Returns the code for a question's cell, or none if it has an answer that isn't listed.
 pub fn Layout.code_of(self, question: Size, cell: [u8]) -> Code? {
   claim if succeeds and result is some(code) { @has_code(question, cell, code) }
-  claim if succeeds and result is none {
-    every spelling in spellings(cell) { not spelling.is_empty() }
-  }
+  claim if succeeds and result is none { not is_blank(cell) }
 
   table = @table(question)
   if @tables.find(table, cell) is some(code) { return code }
@@ -219,6 +244,31 @@ pub spec fn spellings(cell: [u8]) -> [[u8]] {
   if cell.size > 1 << 48 { return [cell] }
   text = trimmed(cell) else return [cell]
   [cell, text.bytes, unicode.nfc_spec(text.bytes)]
+}
+
+pub spec fn is_blank(cell: [u8]) -> Bool {
+  any spelling in spellings(cell) { spelling.is_empty() }
+}
+
+// A cell that the vectors didn't miss has its code.
+pub proof fn found_cell_has_code(layout: Layout, cells: Cells, question: Size, cell: [u8]) {
+  require question < layout.columns.size
+
+  spec column = layout.columns[question]
+
+  require cells.is_looked_up(column, cell, layout.tables, layout.lookups)
+
+  claim if column >= cells.used { layout.has_code(question, cell, no_answer) }
+  claim if column < cells.used and not cells.is_missed(column) {
+    layout.has_code(question, cell, cells.codes[column])
+  }
+
+  table = layout.distinct_tables[layout.table_of[question]]
+  prove spellings(cell)[0] == cell
+  if column < cells.used and not cells.is_missed(column) {
+    found_code_is_true(cells, column, cell, layout.tables, layout.lookups, table)
+    key_gives_code(table, cells.key(column), cells.codes[column], cell, layout.separator)
+  }
 }
 
 // Names and answers are in this form when they come from the rules file.

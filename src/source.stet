@@ -27,8 +27,14 @@ pub fn Buffer.new(position: Size) -> Buffer {
 
 pub inline fn Buffer.position(self) -> Size { @offset + @at }
 pub inline fn Buffer.unread(self) -> [u8] { @bytes[@at..@filled] }
-pub inline fn Buffer.padded(self) -> [u8] { @bytes[@at..] }
 pub inline fn Buffer.skip(edit self, size: Size) { @at += size }
+pub spec fn Buffer.rest(self) -> [u8] { @bytes[min(@at, @bytes.size)..] }
+
+pub inline fn Buffer.padded(self) -> [u8] {
+  claim result == @rest()
+
+  @bytes[@at..]
+}
 
 // Reads about `wanted` bytes from the position on, and more than it had. Returns false, and changes
 // nothing, if it already has the rest of the source.

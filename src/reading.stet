@@ -1,0 +1,94 @@
+// What it means for a form to have been read from a row's cells.
+import ./coded { Coded }
+import ./entry { Entry }
+import ./form { Form, no_answer }
+import ./groups { is_in_group }
+import ./layout { Layout, is_blank, spellings }
+
+// Each entry is what's in its question's cell. An unlisted answer is only known not to be a blank.
+pub spec fn are_written(recorded: [Entry], cells: [[u8]], layout: Layout) -> Bool {
+  recorded.size == layout.columns.size and every question, entry in recorded {
+    cells.get(layout.columns[question]) is some(cell) and match entry {
+      :blank => is_blank(cell)
+      :answer(at) => layout.offered[question].answers.get(at) is some(answer)
+        and spellings(cell).has(answer.bytes)
+      :unlisted => not is_blank(cell)
+    }
+  }
+}
+
+// The same, in terms of the form's codes.
+pub spec fn has_read(form: Form, cells: [[u8]], layout: Layout) -> Bool {
+  form.has_used_right() and has_read_before(layout.questions.size, form, cells, layout)
+}
+
+// The same for the questions whose columns are before `end`, which have all the unlisted answers.
+pub spec fn has_read_before(end: Int, form: Form, cells: [[u8]], layout: Layout) -> Bool {
+  form.unlisted.all_distinct(question => question)
+    and (every question in form.unlisted {
+      layout.columns.get(question) is some(column) and column < end
+    })
+    and every question, column in layout.columns {
+      if column < end { has_read_cell(question, form, cells, layout) }
+    }
+}
+
+pub spec fn has_read_cell(question: Size, form: Form, cells: [[u8]], layout: Layout) -> Bool {
+  layout.columns.get(question) is some(column)
+    and cells.get(column) is some(cell)
+    and form.codes.get(question) is some(code)
+    and if form.unlisted.has(question) {
+      code == no_answer and not is_blank(cell)
+    } else {
+      layout.has_code(question, cell, code)
+    }
+}
+
+// This is what `Checker.advise` asks of a form.
+pub proof fn codes_are_as_written(form: Form, cells: [[u8]], layout: Layout, coded: Coded) {
+  require has_read(form, cells, layout)
+  require layout.offered == coded.questionnaire.questions, layout.groups == coded.groups
+  claim any recorded: List<Entry> {
+    are_written(recorded, cells, layout) and coded.is_read_as(recorded, form)
+  }
+
+  recorded =
+    range_list(0, layout.columns.size).map(question => entry_of(question, form, cells, layout))
+  prove recorded.size == layout.columns.size
+  prove every question, entry in recorded {
+    form.unlisted.has(question) == (entry is :unlisted) and match entry {
+      :answer(at) =>
+        is_answer(at, question, form, cells, layout) and at < layout.offered[question].answers.size
+      :blank => form.codes[question] == no_answer and is_blank(cells[layout.columns[question]])
+      :unlisted =>
+        form.codes[question] == no_answer and not is_blank(cells[layout.columns[question]])
+    }
+  } by {
+    prove has_read_cell(question, form, cells, layout)
+    if not form.unlisted.has(question) and form.codes[question] != no_answer {
+      prove any at in 0..layout.offered[question].answers.size {
+        is_answer(at, question, form, cells, layout)
+      }
+    }
+  }
+
+  prove are_written(recorded, cells, layout) and coded.is_read_as(recorded, form)
+}
+
+spec fn entry_of(question: Int, form: Form, cells: [[u8]], layout: Layout) -> Entry {
+  offered = layout.offered.get(question) else return :blank
+  if form.unlisted.has(Size(question)) { return :unlisted }
+  at = range_list(0, offered.answers.size)
+      .find_where(each => is_answer(each, question, form, cells, layout))
+    else return :blank
+  :answer(Size(at))
+}
+
+spec fn is_answer(at: Int, question: Int, form: Form, cells: [[u8]], layout: Layout) -> Bool {
+  layout.columns.get(question) is some(column)
+    and cells.get(column) is some(cell)
+    and form.codes.get(question) is some(code)
+    and layout.offered[question].answers.get(at) is some(answer)
+    and spellings(cell).has(answer.bytes)
+    and is_in_group(layout.groups[question], at, code - 1)
+}
