@@ -118,7 +118,12 @@ pub fn Report.take_text(edit self, first_line: Size) -> List<u8> {
   out
 }
 
+pub spec fn Totals.count(self) -> Int { @consistent + @to_revisit + @not_checked }
+
 pub fn Totals.add(edit self, other: Totals) {
+  claim @count() == (old self).count() + other.count()
+    and @consistent == old @consistent + other.consistent
+
   @consistent += other.consistent
   @to_revisit += other.to_revisit
   @not_checked += other.not_checked

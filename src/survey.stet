@@ -13,9 +13,12 @@ import cores
 import io
 import ./checker { Checker, Workspace }
 import ./effort { Effort, TooSlow }
+import ./entry { Entry }
 import ./forms_file { Reader, Row }
 import ./layout { Layout, Problem, first_rows }
+import ./mended { can_mend }
 import ./questionnaire { Question, Questionnaire }
+import ./reading { are_written, codes_are_as_written, has_read }
 import ./report { Report, Totals }
 import ./source { Source }
 
@@ -115,7 +118,13 @@ fn Job.check_quietly(self, source: Source) -> Progress {
   )
 }
 
+spec fn Job.suits(self, layout: Layout) -> Bool {
+  layout.offered == @questions and layout.groups == @checker.packed.groups
+}
+
 fn Job.layout_of(self, text: Str) -> Layout {
+  claim if succeeds { @suits(result) }
+
   proof unfold @checker.packed.coded.is_valid()
   Layout.new(text, @questions, @checker.packed.groups)
 }
@@ -149,6 +158,8 @@ fn Job.piece_starts(self, layout: Layout, source: Source) -> List<Size> {
 }
 
 fn Job.guess_piece(self, from: Size, layout: Layout, source: Source) -> Guess {
+  proved require @suits(layout)
+
   end = from + @sizes.piece
   piece = {
     var reader = Reader.new(layout, from - 1, end, @sizes.buffer)
@@ -171,6 +182,8 @@ fn Job.print_patiently(
   layout: Layout,
   source: Source,
 ) -> Piece {
+  proved require @suits(layout)
+
   var reader = Reader.new(layout, start, end, @sizes.buffer)
   @check_rows(
     edit reader,
@@ -195,6 +208,8 @@ inline fn Job.check_rows(
   effort: Effort,
   after_row: fn(edit Report) fails io.Error,
 ) -> Piece {
+  proved require @suits(layout)
+
   start = reader.position()
   var workspace = Workspace.new(@checker, effort), report = Report.new()
   while reader.next_row(layout, source) is some(row) {
@@ -213,6 +228,22 @@ inline fn Job.check_row(
   edit workspace: Workspace,
   edit report: Report,
 ) {
+  spec cells = reader.row(layout)
+  proved require @suits(layout) and if row is :form { has_read(reader.form, cells, layout) }
+
+  // Every row is counted, and only as consistent if what's written in it can be completed.
+  claim if succeeds { report.totals.count() == (old report.totals).count() + 1 }
+  claim if report.totals.consistent != old report.totals.consistent {
+    row is :form and any recorded: List<Entry> {
+      are_written(recorded, cells, layout)
+        and can_mend(@checker.packed.coded.questionnaire, recorded, [])
+    }
+  }
+
+  proof if row is :form {
+    codes_are_as_written(reader.form, cells, layout, @checker.packed.coded)
+  }
+
   match row {
     :misshapen(cells, expected) => report.add_misshapen(reader, cells, expected)
     :form => match @checker.advise(reader.form, @limit, edit workspace) {
