@@ -3,7 +3,7 @@
 import ./form { Code, code_of, no_answer }
 import ./groups { are_firsts, is_in_group }
 
-part proofs/slots
+part proofs/slots, proofs/probes
 
 // The bytes of a short cell, each XORed with the separator, and then zeros. So no byte of the cell
 // is zero, and the key of an empty cell is the same as an empty slot.
@@ -60,11 +60,12 @@ pub type Tables { pub readonly separator: u8, pub readonly words: List<u64>, slo
     if at < 4 or at >= 2 * @slots_used { word == 0 }
   }
 
-// Whatever is found in the table has the right code.
+// Each of the table's answers can be found, and whatever is found has the right code.
 pub spec fn Tables.holds(self, table: Table) -> Bool {
   opaque
   table.hash.first_slot + table.hash.slot_count() <= @slots_used
     and table.has_true_slots(@words, @separator)
+    and table.has_every_answer(@words, @separator)
     and every answer, code in table.others {
       is_code_of(table.answers, table.groups, answer.bytes, code)
     }
@@ -84,8 +85,7 @@ pub fn Tables.add(edit self, answers: [Text], groups: [Size]) -> Table {
   claim every earlier: Table {
     if (old self).holds(earlier) { @holds(earlier) }
   } by {
-    unfold (old self).holds(earlier)
-    unfold @holds(earlier)
+    earlier_table_is_kept(old self, self, earlier)
   }
 
   var table = Table {
@@ -104,14 +104,26 @@ pub fn Tables.add(edit self, answers: [Text], groups: [Size]) -> Table {
     invariant is_in_group(groups, max(at - 1, 0), group)
     invariant every slot in slots { empty.has_entry(slot, @separator) }
     invariant every other, code in table.others { is_code_of(answers, groups, other.bytes, code) }
+    invariant folded.size == slots.size and every each, slot in slots {
+      slot.low != 0 and folded[each] == fold(slot.low, slot.high & key_bits)
+    }
+
+    invariant every done in answers[..at] {
+      table.others.has(done)
+        or any slot in slots { key_of(done, @separator) == slot.without_code() }
+    }
 
     if groups.get(group + 1) == at { group += 1 }
     prove is_in_group(groups, at, group)
     code = code_of(group)
-    if has_room and not answer.has('\n') and @key_of(answer) is some(key) {
+    if has_room
+        and not answer.has('\n')
+        and key_of(answer, @separator) is some(key)
+        and key.low != 0 {
       slot = key.with_code(u16(code))
       proof unfold empty.has_key(key, code, @separator)
       slots.push(slot)
+      prove slots[slots.size - 1].without_code() == key
       folded.push(fold(key.low, key.high))
     } else {
       table.others[answer] = code
@@ -151,7 +163,12 @@ inline fn Key.with_code(self, code: u16) -> Key {
 fn fill_slots(table: Table, slots: [Key], folded: [u32], _separator: u8, edit words: [u64]) {
   proved require every slot in slots { table.has_entry(slot, _separator) }
   proved require table.has_true_slots(words, _separator)
+  proved require folded.size == slots.size and every at, slot in slots {
+    slot.low != 0 and folded[at] == fold(slot.low, slot.high & key_bits)
+  }
+
   claim table.has_true_slots(words, _separator)
+  claim every slot in slots { table.hash.can_find(words, slot.without_code()) }
   claim every at, word in words {
     table.hash.word_of(0) <= at < table.hash.word_of(table.hash.slot_count())
       or word == (old words)[at]
@@ -160,6 +177,7 @@ fn fill_slots(table: Table, slots: [Key], folded: [u32], _separator: u8, edit wo
   hash = table.hash
   for at, slot in slots {
     invariant table.has_true_slots(words, _separator)
+    invariant every done in slots[..at] { hash.can_find(words, done.without_code()) }
     invariant every other, word in words {
       hash.word_of(0) <= other < hash.word_of(hash.slot_count()) or word == (old words)[other]
     }
@@ -167,12 +185,20 @@ fn fill_slots(table: Table, slots: [Key], folded: [u32], _separator: u8, edit wo
     var free = Int(home_slot(folded[at], hash.multiplier, hash.shift))
     while free == 0 or words[hash.word_of(free)] != 0 {
       invariant 0 <= free < hash.slot_count()
+        and hash.has_clear_way(words, slot.without_code(), free)
 
       free = hash.next_slot(free)
     }
 
+    spec before = words
     words[hash.word_of(free)] = slot.low
     words[hash.word_of(free) + 1] = slot.high
+    prove every done in slots[..at] { hash.can_find(words, done.without_code()) } by {
+      is_still_found(hash, before, words, done.without_code())
+    }
+
+    prove hash.leads_to(words, slot.without_code(), free)
+    proof unfold hash.can_find(words, slot.without_code())
   }
 }
 
@@ -186,7 +212,11 @@ fn Hash.slot_count(self) -> Int { 1 << (32 - Int(@shift)) }
 fn Hash.word_of(self, slot: Int) -> Int { 2 * (Int(@first_slot) + slot) }
 
 fn Hash.next_slot(self, slot: Int) -> Int {
-  claim 0 <= result < @slot_count()
+  claim if 0 <= slot < @slot_count() {
+    result == if slot + 1 == @slot_count() { 0 } else { slot + 1 }
+  } by {
+    cases @shift
+  }
 
   (slot + 1) & (@slot_count() - 1)
 }
@@ -226,14 +256,18 @@ fn fewest_bits(key_count: Size) -> Int { u64(2 * key_count + 1).bit_width() }
 
 // Returns none if the cell isn't exactly one of the table's answers, and isn't empty either.
 pub fn Tables.find(self, table: Table, cell: [u8]) -> Code? {
-  claim result is not none or not cell.is_empty()
+  claim if result is none { not cell.is_empty() }
+  claim if @holds(table) and result is none {
+    every answer in table.answers { answer.bytes != cell }
+  }
+
   claim if @holds(table) and result is some(code) {
     is_code_of(table.answers, table.groups, cell, code)
   }
 
   if cell.is_empty() { return no_answer }
 
-  if @key_of(cell) is some(key) and @find_key(table, key) is some(code) {
+  if key_of(cell, @separator) is some(key) and @find_key(table, key) is some(code) {
     proof key_has_one_cell(key, cell, @separator)
     proof if @holds(table) { key_gives_code(table, key, code, cell, @separator) }
     return code
@@ -250,12 +284,19 @@ pub inline fn Tables.prefetch(self, hash: Hash, key: Key) {
 // Only looks in the slots.
 pub inline fn Tables.find_key(self, table: Table, key: Key) -> Code? {
   claim if @holds(table) and result is some(code) { table.has_key(key, code, @separator) }
+  claim if table.hash.can_find(@words, key) { result is not none }
 
   proof unfold @holds(table)
+  proof unfold table.hash.can_find(@words, key)
   hash = table.hash
   var slot = hash.home_of(key)
   loop {
     invariant 0 <= slot < hash.slot_count()
+    invariant every end in 0..hash.slot_count() {
+      if hash.leads_to(@words, key, end) {
+        slot == end or is_on_the_way(hash.home_of(key), slot, end)
+      }
+    }
 
     prove if @holds(table) {
       table.is_true_slot(@words, hash.first_slot + slot, @separator)
@@ -268,23 +309,23 @@ pub inline fn Tables.find_key(self, table: Table, key: Key) -> Code? {
   }
 }
 
-fn Tables.key_of(self, cell: [u8]) -> Key? {
-  claim if result is some(key) { key.is_for(cell, @separator) }
+fn key_of(cell: [u8], separator: u8) -> Key? {
+  claim if result is some(key) { key.is_for(cell, separator) }
 
-  if cell.size > max_key_size or cell.has(@separator) { return none }
+  if cell.size > max_key_size or cell.has(separator) { return none }
 
   middle = min(cell.size, 8)
-  Key { low: @word_of_key(cell[..middle]), high: @word_of_key(cell[middle..]) }
+  Key { low: word_of_key(cell[..middle], separator), high: word_of_key(cell[middle..], separator) }
 }
 
-inline fn Tables.word_of_key(self, bytes: [u8]) -> u64 {
+inline fn word_of_key(bytes: [u8], separator: u8) -> u64 {
   require bytes.size <= 8
   claim every k in 0..8 {
-    byte_of(result, k) == if k < bytes.size { bytes[k] ^ @separator } else { 0 }
+    byte_of(result, k) == if k < bytes.size { bytes[k] ^ separator } else { 0 }
   }
 
   if bytes.is_empty() { return 0 }
-  xor_first_bytes(bytes.load_le64_padded(), @separator, u8(bytes.size))
+  xor_first_bytes(bytes.load_le64_padded(), separator, u8(bytes.size))
 }
 
 inline fn xor_first_bytes(word: u64, byte: u8, count: u8) -> u64 {

@@ -216,7 +216,7 @@ pub inline fn Layout.code_of_key(self, question: Size, key: Key) -> Code? {
 // Returns the code for a question's cell, or none if it has an answer that isn't listed.
 pub fn Layout.code_of(self, question: Size, cell: [u8]) -> Code? {
   claim if succeeds and result is some(code) { @has_code(question, cell, code) }
-  claim if succeeds and result is none { not is_blank(cell) }
+  claim if succeeds and result is none { @is_unlisted(question, cell) }
 
   table = @table(question)
   if @tables.find(table, cell) is some(code) { return code }
@@ -235,6 +235,11 @@ pub spec fn Layout.has_code(self, question: Size, cell: [u8], code: Int) -> Bool
   offered = @offered.get(question) else return false
   groups = @groups.get(question) else return false
   any spelling in spellings(cell) { is_code_of(offered.answers, groups, spelling, code) }
+}
+
+pub spec fn Layout.is_unlisted(self, question: Size, cell: [u8]) -> Bool {
+  offered = @offered.get(question) else return false
+  not is_blank(cell) and every answer in offered.answers { not spellings(cell).has(answer.bytes) }
 }
 
 // A cell is taken as it's written, or else without the spaces around it, or else normalized too.

@@ -5,14 +5,14 @@ import ./form { Form, no_answer }
 import ./groups { is_in_group }
 import ./layout { Layout, is_blank, spellings }
 
-// Each entry is what's in its question's cell. An unlisted answer is only known not to be a blank.
+// Each entry is what's in its question's cell.
 pub spec fn are_written(recorded: [Entry], cells: [[u8]], layout: Layout) -> Bool {
   recorded.size == layout.columns.size and every question, entry in recorded {
     cells.get(layout.columns[question]) is some(cell) and match entry {
       :blank => is_blank(cell)
       :answer(at) => layout.offered[question].answers.get(at) is some(answer)
         and spellings(cell).has(answer.bytes)
-      :unlisted => not is_blank(cell)
+      :unlisted => layout.is_unlisted(question, cell)
     }
   }
 }
@@ -38,7 +38,7 @@ pub spec fn has_read_cell(question: Size, form: Form, cells: [[u8]], layout: Lay
     and cells.get(column) is some(cell)
     and form.codes.get(question) is some(code)
     and if form.unlisted.has(question) {
-      code == no_answer and not is_blank(cell)
+      code == no_answer and layout.is_unlisted(question, cell)
     } else {
       layout.has_code(question, cell, code)
     }
@@ -60,8 +60,8 @@ pub proof fn codes_are_as_written(form: Form, cells: [[u8]], layout: Layout, cod
       :answer(at) =>
         is_answer(at, question, form, cells, layout) and at < layout.offered[question].answers.size
       :blank => form.codes[question] == no_answer and is_blank(cells[layout.columns[question]])
-      :unlisted =>
-        form.codes[question] == no_answer and not is_blank(cells[layout.columns[question]])
+      :unlisted => form.codes[question] == no_answer
+        and layout.is_unlisted(question, cells[layout.columns[question]])
     }
   } by {
     prove has_read_cell(question, form, cells, layout)
