@@ -110,3 +110,13 @@ test "a blank form is filled just if the rules allow some form" (seed: u64) {
     :conflict(questions) => expect questions.is_empty() and consistent.is_empty()
   }
 }
+
+test "a conflict isn't accepted for a form that left one of its questions blank, or escapes it" {
+  questionnaire = rules_file.parse(spouses)
+  packed = Packed.new(questionnaire)
+  var search = Search.new(packed), effort = Effort.unlimited()
+  conflict = search.find_conflict(packed, [0, 1], [2], edit effort) else panic("no answer would do")
+  expect conflict == [0, 1] and search.rules_out(packed, conflict, [1, 2, no_answer, 1])
+  expect not search.rules_out(packed, conflict, [1, no_answer, no_answer, 1])
+  expect not search.rules_out(packed, conflict, [2, 2, no_answer, 1])
+}

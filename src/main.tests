@@ -2,8 +2,11 @@
 import random
 import sim
 import server/scenarios { CommandResult, read_file, run_command, write_file }
+import ./entry { Entry }
+import ./model
 import ./plain/command as plain
 import ./sample_files
+import ./samples
 
 const sample_rules: [u8] = embed "../sample/rules.txt"
 const sample_forms: [u8] = embed "../sample/forms.csv"
@@ -136,6 +139,66 @@ test "so do they when they're read a piece at a time" (seed: u64) with scenarios
 
 test "so do they in small pieces, some of which are too slow" (seed: u64) with scenarios {
   scenarios.run(main_in_small_pieces, autostart: false, () => expect_plain_report(seed, 50))
+}
+
+// The plain version shares this program's way of reading rules and wording a report, and no proof
+// covers those. The model shares neither.
+test "the printed questions are one of the model's smallest sets" (seed: u64) with scenarios {
+  var rng = random.new(seed)
+  sample = samples.random_sample(edit rng, max_questions: 5)
+  consistent = model.consistent_forms(sample.small)
+  var questionnaire = copy sample.wide
+  for at, edit question in questionnaire.questions { question.name = "q{at}" }
+  forms = List.filled_by(12, _ => sample.random_form(edit rng))
+  var text = "id,{questionnaire.questions.map(question => question.name).join(",")}\n"
+  for at, form in forms {
+    text.add("f{at},{form.map(entry => cell_for(entry)).join(",")}\n")
+  }
+
+  limit = rng.below(6)
+
+  scenarios.run(main_in_small_patient_pieces, autostart: false, () => {
+    result = check(sample_files.rules_text(questionnaire), text, "--max {limit}")
+    if consistent.is_empty() {
+      expect result == refusal("rules: no form could keep all the rules")
+      return
+    }
+
+    var to_revisit = 0
+    for at, form in forms {
+      enough = consistent.map(filled => model.changes(sample.narrowed(form), filled))
+      printed =
+        result.stdout.lines().filter_map(line => line.strip_prefix("f{at} (line {at + 2}): "))
+      expect_smallest(printed, enough, limit)
+      to_revisit += printed.size
+    }
+
+    expect result.stdout.ends_with(
+      "12 forms: {12 - to_revisit} consistent, {to_revisit} to revisit\n"
+    )
+    expect result.exit_code == if to_revisit > 0 { 1 } else { 0 }
+  })
+}
+
+fn cell_for(entry: Entry) -> Text {
+  match entry {
+    :blank => ""
+    :answer(answer) => "{answer}"
+    :unlisted => "?"
+  }
+}
+
+fn expect_smallest(printed: [Str], enough: [List<Size>], limit: Int) {
+  fewest = enough.map(set => set.size).min() else panic("the rules allow some form")
+  if fewest == 0 {
+    expect printed.is_empty()
+  } else if fewest > limit {
+    expect printed == ["needs more than {limit.with_noun("question")} asked again"]
+  } else {
+    expect enough.any(set => {
+      set.size == fewest and printed == ["ask again: {set.map(at => "q{at}").join("; ")}"]
+    })
+  }
 }
 
 test "a file that stops being UTF-8 far from its start gets no report" with scenarios {
