@@ -28,10 +28,14 @@ pub fn Sets.all_empty(width: Size, size: Size) -> Sets {
 }
 
 pub inline fn Sets.set(self, at: Size) -> [u64] {
-  claim at < @size and result == @rows[at]
+  require at < @size
+  claim result == @rows[at]
 
   proof unfold are_in_turn(@rows, @words, @width)
-  @words[at * @width..at * @width + @width]
+  proof fits(at, @size, @width)
+
+  // Nothing is lost by wrapping, and a test for it would slow down every loop over the sets.
+  @words[at *% @width..][..@width]
 }
 
 inline fn Sets.put(edit self, at: Size, word: Size, bits: u64) {
@@ -39,7 +43,8 @@ inline fn Sets.put(edit self, at: Size, word: Size, bits: u64) {
   claim @rows == (old @rows).with_item_at(at, (old @rows)[at].with_item_at(word, bits))
 
   proof unfold are_in_turn(@rows, @words, @width)
-  @words[at * @width + word] = bits
+  proof fits(at, @size, @width)
+  @words[at *% @width +% word] = bits
   @rows = proof_only(@rows.with_item_at(at, @rows[at].with_item_at(word, bits)))
   prove every other in 0..@size {
     @rows[other] == @words[other * @width..other * @width + @width]
@@ -138,7 +143,7 @@ pub fn Sets.retain(edit self, other: [u64], should_overlap: Bool) {
 
     if overlaps(@set(at), other) != should_overlap { continue }
     spec before = @rows
-    @copy_set(at, kept)
+    if kept < at { @copy_set(at, kept) }
     prove @rows[..kept + 1] == before[..kept] + [(old @rows)[at]]
     kept += 1
   }
