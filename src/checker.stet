@@ -201,6 +201,8 @@ fn Checker.fewest_questions(
     }
 
     if room < at_least { return best }
+
+    // allow(slow-guard): the search goes through the conflicts many times over.
     cover = smallest_cover(conflicts, room, edit workspace.effort)
     proof if is_valid {
       cover_is_needed(coded, form, conflicts, cover?.size else room + 1)
@@ -277,7 +279,7 @@ fn add_conflict(
 }
 
 // Returns questions, in order, whose answers no consistent form has all of, or none if the form can
-// be completed. It leaves the form's doubts in the workspace.
+// be completed. After a conflict, it leaves the form's doubts in the workspace.
 fn Checker.find_conflict(
   self,
   codes: [Code],

@@ -37,6 +37,11 @@ pub type Job {
 
 // Returns none if the rules allow no form at all. With no `limit`, no form is just flagged.
 pub fn Job.new(take questionnaire: Questionnaire, limit: Size?, sizes: Sizes) -> Job? {
+  claim if result is some(job) {
+    identical(job.checker.packed.coded.questionnaire, questionnaire)
+      and job.limit == (limit else questionnaire.questions.size)
+  }
+
   checker = try Checker.new(questionnaire)
   rule_names = questionnaire.rules.map(rule => rule.name)
   questions = take questionnaire.questions
