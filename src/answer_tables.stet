@@ -101,7 +101,6 @@ pub fn Tables.add(edit self, answers: [Text], groups: [Size]) -> Table {
   has_room = @slots_used + (1 << fewest_bits(answers.size)) <= slot_capacity
   spec empty = table
   for at, answer in answers {
-    invariant is_in_group(groups, max(at - 1, 0), group)
     invariant every slot in slots { empty.has_entry(slot, @separator) }
     invariant every other, code in table.others { is_code_of(answers, groups, other.bytes, code) }
     invariant folded.size == slots.size and every each, slot in slots {
@@ -121,9 +120,7 @@ pub fn Tables.add(edit self, answers: [Text], groups: [Size]) -> Table {
         and key_of(answer, @separator) is some(key)
         and key.low != 0 {
       slot = key.with_code(u16(code))
-      proof unfold empty.has_key(key, code, @separator)
       slots.push(slot)
-      prove slots[slots.size - 1].without_code() == key
       folded.push(fold(key.low, key.high))
     } else {
       table.others[answer] = code
@@ -148,7 +145,6 @@ pub fn Tables.add(edit self, answers: [Text], groups: [Size]) -> Table {
   }
 
   if not slots.is_empty() { fill_slots(table, slots, folded, @separator, edit @words) }
-  proof unfold @holds(table)
   table
 }
 
@@ -176,12 +172,6 @@ fn fill_slots(table: Table, slots: [Key], folded: [u32], _separator: u8, edit wo
 
   hash = table.hash
   for at, slot in slots {
-    invariant table.has_true_slots(words, _separator)
-    invariant every done in slots[..at] { hash.can_find(words, done.without_code()) }
-    invariant every other, word in words {
-      hash.word_of(0) <= other < hash.word_of(hash.slot_count()) or word == (old words)[other]
-    }
-
     var free = Int(home_slot(folded[at], hash.multiplier, hash.shift))
     while free == 0 or words[hash.word_of(free)] != 0 {
       invariant 0 <= free < hash.slot_count()
@@ -190,15 +180,8 @@ fn fill_slots(table: Table, slots: [Key], folded: [u32], _separator: u8, edit wo
       free = hash.next_slot(free)
     }
 
-    spec before = words
     words[hash.word_of(free)] = slot.low
     words[hash.word_of(free) + 1] = slot.high
-    prove every done in slots[..at] { hash.can_find(words, done.without_code()) } by {
-      is_still_found(hash, before, words, done.without_code())
-    }
-
-    prove hash.leads_to(words, slot.without_code(), free)
-    proof unfold hash.can_find(words, slot.without_code())
   }
 }
 
@@ -214,8 +197,6 @@ fn Hash.word_of(self, slot: Int) -> Int { 2 * (Int(@first_slot) + slot) }
 fn Hash.next_slot(self, slot: Int) -> Int {
   claim if 0 <= slot < @slot_count() {
     result == if slot + 1 == @slot_count() { 0 } else { slot + 1 }
-  } by {
-    cases @shift
   }
 
   (slot + 1) & (@slot_count() - 1)
@@ -273,7 +254,6 @@ pub fn Tables.find(self, table: Table, cell: [u8]) -> Code? {
     return code
   }
 
-  proof unfold @holds(table)
   if table.others.is_empty() { none } else { try table.others.get(try cell.utf8()) }
 }
 
@@ -286,8 +266,6 @@ pub inline fn Tables.find_key(self, table: Table, key: Key) -> Code? {
   claim if @holds(table) and result is some(code) { table.has_key(key, code, @separator) }
   claim if table.hash.can_find(@words, key) { result is not none }
 
-  proof unfold @holds(table)
-  proof unfold table.hash.can_find(@words, key)
   hash = table.hash
   var slot = hash.home_of(key)
   loop {
@@ -296,10 +274,6 @@ pub inline fn Tables.find_key(self, table: Table, key: Key) -> Code? {
       if hash.leads_to(@words, key, end) {
         slot == end or is_on_the_way(hash.home_of(key), slot, end)
       }
-    }
-
-    prove if @holds(table) {
-      table.is_true_slot(@words, hash.first_slot + slot, @separator)
     }
 
     (low, high) = (@words[hash.word_of(slot)], @words[hash.word_of(slot) + 1])

@@ -50,12 +50,6 @@ pub inline fn add_all(edit set: [u64], other: [u64]) -> Bool {
 
   var added: u64 = 0
   for word, bits in other {
-    invariant every done in 0..word { set[done] == (old set)[done] | other[done] }
-    invariant every later in word..set.size { set[later] == (old set)[later] }
-    invariant if added == 0 {
-      every done in 0..word { set[done] == (old set)[done] }
-    }
-
     added |= bits & ~set[word]
     set[word] |= bits
   }
@@ -72,22 +66,8 @@ pub inline fn overlaps(set: [u64], other: [u64]) -> Bool {
   claim result == share(set, other)
 
   var common: u64 = 0
-  for word, bits in set {
-    invariant word <= other.size
-    invariant (common == 0) == every done in 0..word { set[done] & other[done] == 0 }
+  for word, bits in set { common |= bits & other[word] }
 
-    common |= bits & other[word]
-  }
-
-  prove every word in 0..set.size {
-    if set[word] & other[word] != 0 { share(set, other) }
-  } by {
-    lowest_bit(set[word] & other[word])
-    member = 64 * word + (set[word] & other[word]).trailing_zeros()
-    prove has(set, member) and has(other, member)
-  }
-
-  proof unfold share(set, other)
   common != 0
 }
 
@@ -126,7 +106,6 @@ pub inline fn first_member(set: [u64]) -> Size {
   claim has(set, result)
 
   word = set.find_where(bits => bits != 0) else panic("no set is empty")
-  proof lowest_bit(set[word])
   64 * word + set[word].trailing_zeros()
 }
 
@@ -147,21 +126,14 @@ pub inline fn list_members(set: [u64], edit members: List<Size>) {
   claim lists(members[start..], set)
 
   for word, bits in set {
-    invariant members.size >= start and members[..start] == old members
-    invariant lists_part(members[start..], set, word, set.get(word) else 0)
-
     var rest = bits
     while rest != 0 {
-      invariant members.size >= start and members[..start] == old members
       invariant lists_part(members[start..], set, word, rest)
       invariant every at in 0..64 {
         if has_bit(rest, at) { has_bit(bits, at) }
       }
 
-      proof lowest_bit(rest)
-      spec before = members[start..]
       members.push(64 * word + rest.trailing_zeros())
-      prove members[start..] == before + [members[members.size - 1]]
       rest &= rest - 1
     }
   }

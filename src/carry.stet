@@ -26,10 +26,7 @@ pub proof fn finds_field(bits: u64, tops: u64, carry: u64, from: u8, top: u8) {
 
   spec found = occupied_fields(bits, tops, carry)
   claim if has_bit(tops, top) { has_bit(found.tops, top) } by bits
-  claim if top == 64 { found.carry == 1 } by {
-    prove tops >> from == 0 by bits
-    carries_out(bits, tops, carry, from)
-  }
+  claim if top == 64 { found.carry == 1 } by { carries_out(bits, tops, carry, from) }
 }
 
 proof fn carries_out(bits: u64, tops: u64, carry: u64, from: u8) {

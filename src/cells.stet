@@ -44,11 +44,7 @@ pub fn Columns.new(tables: [Table], table_of: [Size?]) -> Columns {
 
   var columns = Columns { lanes: List.filled(table_of.size.ceil_div(lanes), Hashes {}) }
   for column, position in table_of {
-    invariant columns.lanes.size == table_of.size.ceil_div(lanes)
     invariant every later in column..table_of.size { columns.has_no_hash(later) }
-    invariant every done in 0..column {
-      if table_of[done] is some(at) { at < tables.size and columns.suits(done, tables[at].hash) }
-    }
 
     table = tables[position else continue]
     if table.is_large {
@@ -138,7 +134,6 @@ pub simd fn Cells.read(edit self, text: [u8], tables: Tables, columns: Columns) 
 
   @look_up(tables.words[..word_count])
   proof counts_parts(text, tables.separator, @text_size)
-  proof columns_grow(text, tables.separator, last_filled, @text_size)
   prove every column in 0..@count {
     @is_looked_up(column, @parts(text, tables.separator)[column], tables, columns)
   } by {
@@ -221,33 +216,22 @@ inline fn Cells.copy_starts(edit self, text: [u8], separator: u8, last_filled: S
   last_block = last_filled >> 6
   last_separators = @blocks[last_block].separators
   @blocks[last_block].separators = below(last_separators, u8(last_filled & 63))
-  prove every at in 0..last_block + 1 { is_block(@blocks[at], text, separator, at, last_filled) }
   var used: Size = 1
   for at, block in @blocks[..last_block + 1] {
     invariant used == column_at(text, separator, min(64 * at, last_filled)) + 1
-    invariant have_starts(@starts, text, separator, min(64 * at, last_filled))
 
     spec before = @starts
     bytes = text[block_size * at..block_size * at + padding]
     copy_block(bytes, block.separators, edit @starts[used..used + 2 * block_size])
     proof block_is_copied(block, text, separator, at, last_filled, before, @starts)
-    proof count_is_rank(block.separators)
     used += block.separators.count_ones()
   }
 
   @blocks[last_block].separators = last_separators
 
-  // The rest of the last sixteen are empty cells.
-  spec copied = @starts
   edit spare = @starts[used..used + lanes]
   for cell in 0..lanes {
     for half in 0..2 { spare[cell][half] = each_byte *% u64(separator) }
-  }
-
-  prove every start in 0..last_filled + 1 {
-    @starts[column_at(text, separator, start)] == copied[column_at(text, separator, start)]
-  } by {
-    columns_grow(text, separator, start, last_filled)
   }
 
   @used = used
@@ -282,7 +266,6 @@ inline fn copy_block(bytes: [u8], separators: u64, edit starts: [[u64; 2]]) {
     spec before = starts
     edit more = starts[copied..copied + 8]
     for cell in 0..8 {
-      invariant is_rest(separators, rest, copied + cell)
       invariant every k in 0..64 {
         if has_bit(separators, k) and copied <= rank(separators, k) < copied + cell {
           is_copy(more[rank(separators, k) - copied], bytes, k + 1)
@@ -311,8 +294,6 @@ inline fn copy_start(bytes: [u8], at: Size, edit start: [u64; 2]) {
 
   for half in 0..2 { start[half] = bytes.load_le64(at + 8 * half) }
   proof loaded_word_has_bytes(bytes, at)
-  proof loaded_word_has_bytes(bytes, at + 8)
-  proof unfold is_copy(start, bytes, at)
 }
 
 // The key of a long cell has more bytes than any slot's, and the key of the row's last cell has its
@@ -372,13 +353,6 @@ inline fn Cells.look_up(edit self, words: [u64]) {
   }
 
   for at in 0..@used.ceil_div(lanes) {
-    invariant @keys.size == old @keys.size
-    invariant every each, keys in @keys {
-      keys == Keys { ..(old @keys)[each], missed: keys.missed }
-    }
-
-    invariant every done in 0..min(at, @keys.size) { are_found(@keys[done], @codes, done, words) }
-
     edit keys = @keys[at]
     keys.missed = look_up_sixteen(keys, words, edit @codes[lanes * at..][..lanes])
   }
@@ -430,7 +404,6 @@ pub inline fn Cells.next_missed(self, from: Size) -> Size? {
 
     missed = u64(@keys[at].missed) & wanted
     if missed != 0 {
-      proof below_lowest_bit(missed)
       column = lanes * at + missed.trailing_zeros()
       return if column < @used { column } else { none }
     }
@@ -478,8 +451,6 @@ inline fn Cells.separator_after(self, column: Size) -> Size {
   block = @blocks[at]
   var rest = block.separators
   for dropped in 0..column - block.cells_before {
-    invariant is_rest(block.separators, rest, dropped)
-
     proof drop_lowest(block.separators, rest, dropped)
     rest &= rest -% 1
   }

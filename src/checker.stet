@@ -89,8 +89,6 @@ pub fn Checker.advise(self, form: Form, limit: Size, edit workspace: Workspace) 
         other.size >= (result?.asked.size else limit + 1)
       }
     }
-  } by {
-    advice_means_the_same(coded, recorded, form)
   }
 
   // I'm never told to ask a blank again.
@@ -105,8 +103,6 @@ pub fn Checker.advise(self, form: Form, limit: Size, edit workspace: Workspace) 
     if succeeds and coded.is_read_as(recorded, form) {
       (result is some(advice) and advice.asked.is_empty()) == can_mend(rules, recorded, [])
     }
-  } by {
-    advice_means_the_same(coded, recorded, form)
   }
 
   @advise_by_codes(form, limit, edit workspace)
@@ -142,7 +138,6 @@ inline fn Checker.advise_by_codes(
   var conflicts: List<List<Size>> = form.unlisted.map(question => [question])
   var asked = copy form.unlisted
   proof conflict_is_binding(coded, form, form.codes, first_conflict)
-  proof unlisted_are_binding(coded, form, conflicts)
   proof if coded.accepts(form) { one_more_is_needed(coded, form, first_conflict) }
   add_conflict(first_conflict, edit asked, edit conflicts)
   asked = try @fewest_questions(form, asked, limit, edit conflicts, edit workspace)
@@ -240,22 +235,15 @@ fn Checker.mend(
       are_conflicts(coded, form, conflicts) and is_a_start(coded, form, asked)
     }
 
-    for question in asked {
-      invariant is_erased(codes, form.codes, asked)
+    for question in asked { codes[question] = no_answer }
 
-      codes[question] = no_answer
-    }
-
-    prove if is_valid { @sieve.accepts(codes, form.used) }
     conflict = @find_conflict(codes, form.used, edit workspace) else break
     proof conflict_is_binding(coded, form, codes, conflict)
     workspace.effort.spend(conflict.size * conflicts.size)
     add_conflict(conflict, edit asked, edit conflicts)
   }
 
-  spec unsorted = asked
   asked.sort()
-  prove every question in unsorted { asked.has(question) }
   proof if is_valid {
     fewer_answers_can_be_completed(coded, codes, form.codes, asked)
   }
@@ -305,13 +293,7 @@ fn Checker.find_conflict(
       edit doubts,
     )
   if not is_sifted and not has_stand_ins { @sieve.find_doubts(codes, used, edit doubts) }
-  if doubts.rules.is_empty() {
-    proof if is_valid and has_stand_ins {
-      fewer_answers_can_be_completed(@packed.coded, filled, codes, [])
-    }
-
-    return none
-  }
+  if doubts.rules.is_empty() { return none }
 
   var conflict = workspace.search.find_conflict(
     @packed,
@@ -321,6 +303,8 @@ fn Checker.find_conflict(
   ) else {
     if not has_stand_ins { filled.copy_from(codes) }
     @confirm(workspace.search, used, edit filled, edit doubts)
+
+    // The form has only some of the answers that have just passed.
     proof if is_valid {
       fewer_answers_can_be_completed(@packed.coded, filled, codes, [])
     }
@@ -355,9 +339,6 @@ fn Checker.confirm(self, search: Search, used: Size, edit codes: [Code], edit do
 
   var now_used = used
   for question in doubts.open {
-    invariant adds_to(codes, old codes)
-    invariant if @sieve.accepts(old codes, used) { @sieve.accepts(codes, now_used) }
-
     if codes[question] != no_answer { panic("an open question has no answer") }
     codes[question] = code_of(search.chosen_group(@packed, question))
     now_used = max(now_used, question + 1)

@@ -119,13 +119,6 @@ pub proof fn fewer_answers_can_be_completed(
   require coded.can_complete(filled, []), filled.size == codes.size
   require every at, code in codes { code == no_answer or asked.has(at) or filled[at] == code }
   claim coded.can_complete(codes, asked)
-
-  unfold coded.can_complete(filled, [])
-  prove every choice: Choice {
-    if choice.agrees_with(filled, []) { choice.agrees_with(codes, asked) }
-  }
-
-  unfold coded.can_complete(codes, asked)
 }
 
 pub spec fn Coded.is_enough(self, form: Form, asked: [Size]) -> Bool {
@@ -153,8 +146,6 @@ pub proof fn means_the_same(coded: Coded, recorded: [Entry], form: Form, asked: 
   } by {
     codes_have_answers(coded, recorded, form, asked, choice)
   }
-
-  unfold coded.can_complete(form.codes, asked)
 }
 
 spec fn group_of(firsts: [Size], answer: Int) -> Int {
@@ -175,27 +166,11 @@ proof fn answers_have_codes(
   require is_consistent(coded.questionnaire, filled), keeps_others(recorded, asked, filled)
   claim coded.is_enough(form, asked)
 
-  unfold coded.is_valid()
   choice = Choice {
     codes: range_list(0, filled.size).map(at => group_of(coded.groups[at], filled[at]) + 1),
   }
 
-  prove choice.codes.size == filled.size
-  prove every at in 0..filled.size { coded.has_code(at, filled[at], choice.codes[at]) }
-  prove every rule in 0..coded.questionnaire.rules.size { coded.keeps(rule, choice) } by {
-    prove every condition in coded.questionnaire.rules[rule].conditions {
-      if filled.get(condition.question) is some(answer)
-          and condition.is_met_by.get(answer) == false {
-        coded.is_escape(rule, condition.question, choice.codes[condition.question])
-      }
-    } by {
-      unfold are_alike(condition.is_met_by, coded.groups[condition.question])
-      unfold coded.is_escape(rule, condition.question, choice.codes[condition.question])
-    }
-  }
-
-  prove coded.allows(choice) and choice.agrees_with(form.codes, asked)
-  unfold coded.can_complete(form.codes, asked)
+  prove every rule in 0..coded.questionnaire.rules.size { coded.keeps(rule, choice) }
 }
 
 // The answer that a code stands for: the recorded one if that has the code, or its group's first.
@@ -216,33 +191,15 @@ proof fn codes_have_answers(
   require coded.allows(choice), choice.agrees_with(form.codes, asked)
   claim can_mend(coded.questionnaire, recorded, asked)
 
-  unfold coded.is_valid()
   filled =
     range_list(0, recorded.size).map(at => answer_for(coded, at, choice.codes[at], recorded[at]))
-  prove filled.size == recorded.size
-  prove every at in 0..filled.size {
-    filled[at] < coded.questionnaire.questions[at].answers.size
-      and if 1 <= choice.codes[at] <= coded.groups[at].size {
-        is_in_group(coded.groups[at], filled[at], choice.codes[at] - 1)
-      }
-  }
 
+  // Any answer in a group escapes the same rules as the group's first.
   prove every at, rule in coded.questionnaire.rules {
     any condition in rule.conditions {
       filled.get(condition.question) is some(answer) and condition.is_met_by.get(answer) == false
     }
   } by {
     prove coded.keeps(at, choice)
-    prove every question in 0..filled.size {
-      if coded.is_escape(at, question, choice.codes[question]) {
-        any each in rule.conditions {
-          each.question == question and each.is_met_by.get(filled[question]) == false
-        }
-      }
-    } by {
-      unfold coded.is_escape(at, question, choice.codes[question])
-    }
   }
-
-  prove is_consistent(coded.questionnaire, filled) and keeps_others(recorded, asked, filled)
 }

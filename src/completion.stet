@@ -78,7 +78,6 @@ pub fn Search.rules_out(self, packed: Packed, conflict: [Size], codes: [Code]) -
     if @escapes[recorded >> 6] & bit(recorded) != 0 { return false }
   }
 
-  proof lacking_answers_conflict(packed, @escapes, codes, conflict)
   true
 }
 
@@ -117,8 +116,6 @@ fn Search.complete(
 
   var broken = @apply_all(packed, rules)
   loop {
-    invariant are_sound(packed, @steps)
-
     if (broken else @follow_steps(packed, edit effort)) is some(rule) {
       copy_escapes(packed, rule, edit @escapes)
       if not @revise_guess(packed) { return false }

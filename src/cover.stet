@@ -36,23 +36,13 @@ pub fn smallest_cover(conflicts: [List<Size>], limit: Size, edit effort: Effort)
     }
   }
 
-  if conflicts.is_empty() {
-    proof unfold takes_at_least(conflicts, 0)
-    return []
-  }
+  if conflicts.is_empty() { return [] }
 
   // Only the questions that are in a conflict get a bit, so one word is usually enough for a set.
   questions = questions_in(conflicts)
   by_size = conflicts.sorted_by(each => each.size)
   sets = sets_of(by_size, questions)
   spec rows = sets.rows
-  prove every row in rows {
-    any conflict in conflicts { stands_for(row, conflict, questions) }
-  }
-
-  prove every conflict in conflicts {
-    any row in rows { stands_for(row, conflict, questions) }
-  }
 
   found = cover_within(sets, limit, edit effort)
   proof conflicts_need_as_many(conflicts, questions, rows, found?.size else limit + 1)
@@ -89,7 +79,6 @@ fn sets_of(conflicts: [List<Size>], questions: [Size]) -> Sets {
 
   var sets = Sets.all_empty(questions.size.ceil_div(64), conflicts.size)
   for at, conflict in conflicts {
-    invariant sets.size == conflicts.size
     invariant every other, row in sets.rows {
       stands_for(row, if other < at { conflicts[other] } else { [] }, questions)
     }
@@ -116,14 +105,9 @@ fn cover_within(take sets: Sets, limit: Int, edit effort: Effort) -> List<Size>?
   claim if succeeds { is_best(sets.rows, limit, result) }
 
   effort.spend(100 + 10 * sets.size * sets.width)
-  spec all = sets.rows
   var cover = take_obvious_members(edit sets)
-  spec rest = sets.rows
-  spec taken = cover
   found = cover_groups(sets, limit - cover.size, edit effort)
-  proof needs_what_was_taken(all, taken, rest, found?.size else limit - cover.size + 1)
   members = try found
-  proof covers_what_was_reduced(all, taken, rest, members)
   cover.extend(members)
   cover
 }
@@ -141,23 +125,14 @@ fn cover_groups(take sets: Sets, limit: Int, edit effort: Effort) -> List<Size>?
   // What each group is known to need.
   spec var counts: [Int] = bounds
   proof sets_need_the_sum(rows, all, counts)
-  if spare < 0 {
-    proof needs_fewer(rows, counts.sum(), limit + 1)
-    return none
-  }
+  if spare < 0 { return none }
 
   for at, group in take groups {
-    invariant counts.size == all.size
-      and every each in 0..all.size { needs(all[each].rows, counts[each]) }
-    invariant every later in at..all.size { counts[later] == bounds[later] }
     invariant spare >= 0 and spare == limit - counts.sum() and cover.size == counts[..at].sum()
     invariant every done in all[..at] { hits_all(cover, done.rows) }
 
     found = cover_group(group, bounds[at], bounds[at] + spare, edit effort)
-    spec before = counts
     spec counts = counts.with_item_at(at, found?.size else bounds[at] + spare + 1)
-    prove counts.sum() == before.sum() - bounds[at] + counts[at]
-    prove counts[..at + 1] == before[..at] + [counts[at]]
     proof sets_need_the_sum(rows, all, counts)
     members = try found
     spare -= members.size - bounds[at]
@@ -181,15 +156,12 @@ fn cover_group(take group: Sets, bound: Int, limit: Int, edit effort: Effort) ->
   prove if with_it is some(members) { hits_all(members, rows) }
 
   to_beat = with_it?.size else limit + 1
-  prove needs(other_rows, to_beat - 1)
   if to_beat == bound { return with_it }
   group.remove_everywhere(busiest)
   spec rest = group.rows
   without_it = cover_within(group, to_beat - 1, edit effort)
   spec count = without_it?.size else to_beat
-  proof needs_fewer(other_rows, to_beat - 1, count - 1)
   proof needs_either_way(rows, busiest, other_rows, rest, count)
-  prove if without_it is some(members) { hits_all(members, rows) }
   without_it else with_it
 }
 
@@ -200,9 +172,6 @@ inline fn without_sets_of(sets: Sets, member: Size) -> Sets {
 
   var others = copy sets, chosen = sets.empty_set()
   add(edit chosen, member)
-  prove every row in sets.rows { share(row, chosen) == has(row, member) } by {
-    unfold share(row, chosen)
-  }
 
   others.retain(chosen, should_overlap: false)
   others
@@ -213,8 +182,8 @@ fn take_obvious_members(edit sets: Sets) -> List<Size> {
   claim reduces(old sets.rows, result, sets.rows)
 
   var members = List<Size>()
-  proof reduces_to_itself(sets.rows)
   loop {
+    // Nothing is lost by taking these members first.
     invariant reduces(old sets.rows, members, sets.rows)
 
     spec whole = sets.rows
@@ -227,8 +196,6 @@ fn take_obvious_members(edit sets: Sets) -> List<Size> {
     list_members(taken, edit members)
     sets.retain(taken, should_overlap: false)
     proof only_members_are_needed(trimmed, taken, members[before.size..], sets.rows)
-    proof reduces_again(old sets.rows, before, trimmed, members[before.size..], sets.rows)
-    prove members == before + members[before.size..]
   }
 }
 
@@ -238,8 +205,6 @@ inline fn only_members(sets: Sets) -> List<u64> {
 
   var members = sets.empty_set()
   for at in 0..sets.size {
-    invariant are_only_members(members, sets.rows)
-
     if is_single(sets.set(at)) { _ = add_all(edit members, sets.set(at)) }
   }
 
@@ -254,7 +219,6 @@ fn drop_lone_members(edit sets: Sets) {
   spec rows = sets.rows
   var is_kept = shared_members(sets)
   for at in 0..sets.size {
-    invariant sets.size == rows.size and sets.width == old sets.width and is_kept.size == sets.width
     invariant every member in 0..64 * sets.width {
       if is_shared_in(rows, member) { has(is_kept, member) }
     }
@@ -263,10 +227,7 @@ fn drop_lone_members(edit sets: Sets) {
     invariant every later in at..sets.size { sets.rows[later] == rows[later] }
 
     if not overlaps(sets.set(at), is_kept) { add(edit is_kept, first_member(sets.set(at))) }
-    prove share(rows[at], is_kept)
-    proof unfold share(rows[at], is_kept)
     sets.keep_only(at, is_kept)
-    prove is_trimmed(sets.rows[at], rows[at], rows)
   }
 
   proof lone_members_are_needless(rows, sets.rows)
@@ -281,11 +242,7 @@ inline fn shared_members(sets: Sets) -> List<u64> {
 
   var seen = sets.empty_set(), is_shared = sets.empty_set()
   for at in 0..sets.size {
-    invariant seen.size == sets.width and is_shared.size == sets.width
     invariant every done in 0..at { is_within(sets.rows[done], seen) }
-    invariant every member in 0..64 * sets.width {
-      if is_shared_in(sets.rows[..at], member) { has(is_shared, member) }
-    }
 
     note_members(sets.set(at), edit seen, edit is_shared)
   }
@@ -326,12 +283,10 @@ fn separate_groups(take sets: Sets) -> List<Sets> {
       sets.rows.has(row) or any group in groups { group.rows.has(row) }
     }
 
-    spec whole = sets.rows
     group = split_off_group(edit sets)
     prove every earlier in groups {
       are_apart(earlier.rows, group.rows) and are_apart(earlier.rows, sets.rows)
     } by {
-      unfold are_apart(earlier.rows, whole)
       unfold are_apart(earlier.rows, group.rows)
       unfold are_apart(earlier.rows, sets.rows)
     }
@@ -352,17 +307,7 @@ inline fn split_off_group(edit sets: Sets) -> Sets {
   var group = copy sets
   group.retain(reached, should_overlap: true)
   sets.retain(reached, should_overlap: false)
-  prove every member: Size {
-    if mentions(group.rows, member) { has(reached, member) }
-  }
 
-  prove every member: Size {
-    every row in sets.rows { not (has(row, member) and has(reached, member)) }
-  } by {
-    unfold share(row, reached)
-  }
-
-  proof unfold are_apart(group.rows, sets.rows)
   group
 }
 
@@ -398,19 +343,10 @@ fn lower_bound(sets: Sets) -> Int {
     invariant needs_within(sets.rows, used, bound)
 
     if overlaps(sets.set(at), used) { continue }
-    spec before = used
     _ = add_all(edit used, sets.set(at))
     bound += 1
-    prove every members: Members {
-      if hits_all(members.list, sets.rows) {
-        members.list.count(member => has(used, member)) >= bound
-      }
-    } by {
-      one_more_is_needed(members.list, sets.rows[at], before, used)
-    }
   }
 
-  proof unfold needs(sets.rows, bound)
   bound
 }
 

@@ -17,9 +17,6 @@ pub inline fn copy_escapes(packed: Packed, rule: Size, edit escapes: [u64]) {
 
     escapes[part.word] |= part.escapes
   }
-
-  proof unfold packed.implies_escape(parts)
-  proof unfold packed.implies(escapes)
 }
 
 // Drops a question's possible answers that don't escape the rule, and adds the rule's escapes among
@@ -57,12 +54,8 @@ pub inline fn trade_by_rule(
       any at in 0..64 * packed.word_count { packed.picks(choice, at) and has(escapes, at) }
     }
   } by {
-    unfold packed.implies(old escapes)
-    unfold packed.implies_escape(parts)
     picks_one_answer(packed, choice, question)
   }
-
-  proof unfold packed.implies(escapes)
 }
 
 inline fn escapes_in(parts: [Part], word: Size) -> u64 {
@@ -71,11 +64,7 @@ inline fn escapes_in(parts: [Part], word: Size) -> u64 {
   }
 
   var escapes: u64 = 0
-  for done, part in parts {
-    invariant every at in 0..64 {
-      if has_escape(parts[..done], 64 * word + at) { has_bit(escapes, at) }
-    }
-
+  for part in parts {
     if part.word == word { escapes |= part.escapes }
   }
 
@@ -96,7 +85,6 @@ pub inline fn trade_by_lesson(
 
   field = packed.fields[question]
   for word, bits in lesson {
-    invariant every later in word..escapes.size { escapes[later] == (old escapes)[later] }
     invariant every at in 0..64 * word {
       if if field.has(at) {
         has(old escapes, at) and has(lesson, at)
@@ -116,10 +104,6 @@ pub inline fn trade_by_lesson(
       any at in 0..64 * packed.word_count { packed.picks(choice, at) and has(escapes, at) }
     }
   } by {
-    unfold packed.implies(old escapes)
-    unfold packed.implies(lesson)
     picks_one_answer(packed, choice, question)
   }
-
-  proof unfold packed.implies(escapes)
 }

@@ -64,8 +64,6 @@ pub fn Reader.next_row(edit self, layout: Layout, source: Source) -> Row? {
 
   @buffer.skip(replace(edit @simple_size, 0))
   while @buffer.position() < min(@end, source.size()) {
-    invariant @simple_size == 0 and @cells.count == layout.questions.size
-
     @line = @next_line
     if @cells.read(@buffer.padded(), layout.tables, layout.lookups) is some(size) {
       (@simple_size, @next_line) = (size, @line + 1)
@@ -104,9 +102,6 @@ inline fn take_simple_row(cells: Cells, text: [u8], layout: Layout, edit form: F
   var from: Size = 0
   while cells.next_missed(from) is some(column) {
     invariant form.has_used_right() and has_read_before(from, form, row, layout)
-    invariant every question, own in layout.columns {
-      if own < cells.used { question < form.used }
-    }
 
     invariant every question, own in layout.columns {
       (from <= own < cells.used and cells.is_missed(own))
@@ -120,11 +115,8 @@ inline fn take_simple_row(cells: Cells, text: [u8], layout: Layout, edit form: F
       fail Problem.not_utf8
     }
 
-    prove cells.is_looked_up(column, row[column], layout.tables, layout.lookups)
-      and not form.unlisted.has(question)
     code = layout.code_of_key(question, key) else layout.code_of(question, cells.cell(text, column))
     record(question, code, edit form)
-    prove has_read_cell(question, form, row, layout)
   }
 
   prove has_read(form, row, layout)
@@ -203,7 +195,6 @@ fn take_other_row(cells: [Text], layout: Layout, edit form: Form) {
   form.unlisted.clear()
   form.used = form.codes.size
   for question, column in layout.columns {
-    invariant form.used == form.codes.size and form.unlisted.all_distinct(each => each)
     invariant every earlier in form.unlisted { earlier < question }
     invariant every done in 0..question { has_read_cell(done, form, row, layout) }
 

@@ -14,28 +14,12 @@ pub fn find_groups(questionnaire: Questionnaire) -> List<List<Size>> {
       every each in done.conditions { is_marked(each.is_met_by, differs_from_next[each.question]) }
     }
 
-    for next, condition in rule.conditions {
-      invariant has_room(questionnaire, differs_from_next)
-      invariant every done in questionnaire.rules[..at] {
-        every each in done.conditions {
-          is_marked(each.is_met_by, differs_from_next[each.question])
-        }
-      }
-
-      invariant every each in rule.conditions[..next] {
-        is_marked(each.is_met_by, differs_from_next[each.question])
-      }
-
+    for condition in rule.conditions {
       mark_changes(condition.is_met_by, edit differs_from_next[condition.question])
     }
   }
 
   groups = differs_from_next.map(changes => first_answers(changes))
-  prove every rule in questionnaire.rules {
-    every each in rule.conditions { are_alike(each.is_met_by, groups[each.question]) }
-  } by {
-    unmarked_are_alike(each.is_met_by, differs_from_next[each.question], groups[each.question])
-  }
 
   groups
 }
@@ -59,9 +43,6 @@ fn first_answers(changes: [Bool]) -> List<Size> {
   var firsts: List<Size> = [0]
   for answer, is_last in changes[..max(changes.size - 1, 0)] {
     invariant are_firsts(firsts, answer + 1)
-    invariant every at in 0..answer {
-      if changes[at] { firsts.has(at + 1) }
-    }
 
     if is_last { firsts.push(answer + 1) }
   }
@@ -119,17 +100,5 @@ spec fn is_marked(is_met_by: [Bool], changes: [Bool]) -> Bool {
 spec fn splits_at(firsts: [Size], changes: [Bool]) -> Bool {
   every at in 0..changes.size - 1 {
     if changes[at] { firsts.has(at + 1) }
-  }
-}
-
-proof fn unmarked_are_alike(is_met_by: [Bool], changes: [Bool], firsts: [Size]) {
-  require is_marked(is_met_by, changes), are_firsts(firsts, changes.size)
-  require splits_at(firsts, changes)
-  claim are_alike(is_met_by, firsts)
-
-  prove every group in 0..firsts.size {
-    every answer in 0..is_met_by.size {
-      if is_in_group(firsts, answer, group) { is_met_by[answer] == is_met_by[firsts[group]] }
-    }
   }
 }

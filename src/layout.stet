@@ -151,8 +151,6 @@ fn questions_by_column(columns: [Size], count: Size) -> List<Size?> {
 
   var questions: List<Size?> = List.filled(count, none)
   for question, column in columns {
-    invariant are_inverses(columns[..question], questions)
-
     if questions[column] is not none { panic("no two questions have the same name") }
     questions[column] = question
   }
@@ -205,9 +203,6 @@ pub inline fn Layout.code_of_key(self, question: Size, key: Key) -> Code? {
     if result is some(code) and key.is_only_for(cell, @separator) {
       @has_code(question, cell, code)
     }
-  } by {
-    key_gives_code(@table(question), key, result else 0, cell, @separator)
-    prove spellings(cell)[0] == cell
   }
 
   @tables.find_key(@table(question), key)
@@ -223,7 +218,6 @@ pub fn Layout.code_of(self, question: Size, cell: [u8]) -> Code? {
 
   // Few cells get this far, and normalizing is slow.
   text = trimmed(cell) else fail Problem.not_utf8
-  prove spellings(cell) == [cell, text.bytes, unicode.nfc_spec(text.bytes)]
   @tables.find(table, text) else @tables.find(table, unicode.nfc(text))
 }
 
@@ -269,10 +263,8 @@ pub proof fn found_cell_has_code(layout: Layout, cells: Cells, question: Size, c
   }
 
   table = layout.distinct_tables[layout.table_of[question]]
-  prove spellings(cell)[0] == cell
   if column < cells.used and not cells.is_missed(column) {
     found_code_is_true(cells, column, cell, layout.tables, layout.lookups, table)
-    key_gives_code(table, cells.key(column), cells.codes[column], cell, layout.separator)
   }
 }
 

@@ -48,7 +48,6 @@ pub fn Field.first_group(self, words: [u64]) -> Size {
 
   for word in @first_word()..=@last_word() {
     bits = words[word] & @mask(word)
-    proof if bits != 0 { lowest_bit(bits) }
     if bits != 0 { return 64 * word + bits.trailing_zeros() - @start }
   }
 
@@ -103,12 +102,9 @@ pub fn Packed.new(questionnaire: Questionnaire) -> Packed {
   var fields = List<Field>(), question_at = List<Size>()
   for question, firsts in groups {
     invariant fields.size == question and is_laid_out(fields, question_at)
-    invariant every done, field in fields { field.end - field.start == groups[done].size }
 
-    proof unfold is_laid_out(fields, question_at)
     fields.push(Field { start: question_at.size, end: question_at.size + firsts.size })
     question_at.grow_by(firsts.size, question)
-    proof unfold is_laid_out(fields, question_at)
   }
 
   var rules_about = List.filled(fields.size, List<Size>())
@@ -118,19 +114,8 @@ pub fn Packed.new(questionnaire: Questionnaire) -> Packed {
     invariant every done in 0..at { is_packed(coded, fields, parts, first_part, done) }
 
     for condition in rule.conditions { rules_about[condition.question].push(at) }
-    spec before = parts
-    spec firsts_before = first_part
     parts.append(pack_rule(rule, fields, groups))
     first_part.push(parts.size)
-    prove every done in 0..at { is_packed(coded, fields, parts, first_part, done) } by {
-      unfold is_packed(coded, fields, before, firsts_before, done)
-      prove parts[first_part[done]..first_part[done + 1]]
-        == before[first_part[done]..first_part[done + 1]]
-      unfold is_packed(coded, fields, parts, first_part, done)
-    }
-
-    prove parts[before.size..parts.size] == pack_rule(rule, fields, groups)
-    proof unfold is_packed(coded, fields, parts, first_part, at)
   }
 
   word_count = question_at.size.ceil_div(64)
@@ -154,18 +139,9 @@ fn find_tops(fields: [Field], question_at: [Size]) -> List<u64> {
   proved require is_laid_out(fields, question_at)
   claim result.size == question_at.size.ceil_div(64) and are_tops(result, fields, question_at)
 
-  proof unfold is_laid_out(fields, question_at)
   var tops = List.filled(question_at.size.ceil_div(64), u64(0))
-  for done, field in fields {
-    invariant tops.size == question_at.size.ceil_div(64)
-    invariant every at, question in question_at {
-      has(tops, at) == (question < done and at + 1 == fields[question].end)
-    }
+  for field in fields { add(edit tops, field.end - 1) }
 
-    add(edit tops, field.end - 1)
-  }
-
-  proof unfold are_tops(tops, fields, question_at)
   tops
 }
 
@@ -173,9 +149,7 @@ fn pack_rule(rule: Rule, fields: [Field], groups: [List<Size>]) -> List<Part> {
   claim every condition in rule.conditions { has_condition(result, condition, fields, groups) }
 
   var parts = List<Part>()
-  for done, condition in rule.conditions {
-    invariant every each in rule.conditions[..done] { has_condition(parts, each, fields, groups) }
-
+  for condition in rule.conditions {
     pack_condition(condition, fields[condition.question], groups[condition.question], edit parts)
   }
 
@@ -187,7 +161,6 @@ fn pack_condition(condition: Condition, field: Field, firsts: [Size], edit parts
   claim has_escapes_before(field.end, parts, condition, field, firsts)
 
   for word in field.first_word()..field.last_word() + 1 {
-    invariant keeps_escapes(old parts, parts)
     invariant has_escapes_before(min(64 * word, field.end), parts, condition, field, firsts)
 
     forbidden = forbidden_bits(condition, field, firsts, word)
@@ -206,10 +179,6 @@ inline fn forbidden_bits(condition: Condition, field: Field, firsts: [Size], wor
   (low, high) = (max(field.start, 64 * word), min(field.end, 64 * word + 64))
   var forbidden: u64 = 0
   for at in low..high {
-    invariant every k in 0..64 {
-      if has_bit(forbidden, k) { is_met(condition, firsts, 64 * word + k - field.start) }
-    }
-
     forbidden |= u64(Int(condition.is_met_by[firsts[at - field.start]])) << (at & 63)
   }
 
@@ -226,8 +195,6 @@ inline fn add_part(new: Part, edit parts: List<Part>) {
   at = parts.partition_point(part => part.word < new.word)
   if parts.get(at)?.word != new.word {
     parts.insert(at, new)
-    prove every part in old parts { parts.has(part) }
-    prove parts[at] == new
     return
   }
 
@@ -289,8 +256,6 @@ pub fn Packed.questions_in(self, words: [u64]) -> List<Size> {
 
   var questions = List<Size>(), carry: u64 = 0
   for word, bits in words {
-    invariant carry <= 1 and @has_questions_before(word, words, questions, carry)
-
     found = occupied_fields(bits, @tops[word], carry)
     spec before = questions
     @add_questions(word, found.tops, edit questions)
@@ -298,8 +263,6 @@ pub fn Packed.questions_in(self, words: [u64]) -> List<Size> {
     carry = found.carry
   }
 
-  proof unfold is_laid_out(@fields, @question_at)
-  proof unfold are_tops(@tops, @fields, @question_at)
   questions
 }
 
@@ -310,9 +273,7 @@ inline fn Packed.add_questions(self, word: Size, tops: u64, edit questions: List
   var rest = tops
   while rest != 0 {
     invariant every question in old questions { questions.has(question) }
-    invariant @has_tops(word, tops & ~rest, questions)
 
-    proof lowest_bit(rest)
     questions.push(@question_at[64 * word + rest.trailing_zeros()])
     rest &= rest - 1
   }

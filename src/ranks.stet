@@ -13,25 +13,7 @@ pub proof fn rank_grows(word: u64, at: Int, later: Int) {
   claim rank(word, at) + Int(at < later and has_bit(word, at)) <= rank(word, later)
 }
 
-pub proof fn count_is_rank(word: u64) {
-  claim word.count_ones() == rank(word, 64)
-
-  prove every at in 0..65 { low_part(word, at).count_ones() == rank(word, at) } by {
-    if at > 0 { counts_one_more(word, u8(at - 1)) }
-  }
-}
-
-spec fn low_part(word: u64, count: Int) -> u64 {
-  if count <= 0 { 0 } else if count >= 64 { word } else { word & ((u64(1) << count) - 1) }
-}
-
-proof fn counts_one_more(word: u64, at: u8) {
-  require at < 64
-  claim low_part(word, at + 1).count_ones()
-      == low_part(word, at).count_ones() + Int(has_bit(word, at)) by {
-    cases at
-  }
-}
+pub proof fn count_is_rank(word: u64) { claim word.count_ones() == rank(word, 64) }
 
 // `rest` is the word without its lowest `dropped` set bits.
 pub spec fn is_rest(word: u64, rest: u64, dropped: Int) -> Bool {
@@ -65,13 +47,8 @@ pub proof fn drop_lowest(word: u64, rest: u64, dropped: Int) {
   if rest == 0 { return }
   lowest_bit(rest)
   lowest = rest.trailing_zeros()
-  prove every at in 0..64 {
-    if has_bit(rest, at) { lowest <= at }
-  } by bits
 
-  prove every at in lowest + 1..64 { rank(word, at) > rank(word, lowest) } by {
-    rank_grows(word, lowest, at)
-  }
+  prove every at in lowest + 1..64 { rank(word, at) > rank(word, lowest) }
 
   prove rank(word, lowest) == dropped
 }

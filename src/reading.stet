@@ -54,7 +54,6 @@ pub proof fn codes_are_as_written(form: Form, cells: [[u8]], layout: Layout, cod
 
   recorded =
     range_list(0, layout.columns.size).map(question => entry_of(question, form, cells, layout))
-  prove recorded.size == layout.columns.size
   prove every question, entry in recorded {
     form.unlisted.has(question) == (entry is :unlisted) and match entry {
       :answer(at) =>
@@ -64,15 +63,12 @@ pub proof fn codes_are_as_written(form: Form, cells: [[u8]], layout: Layout, cod
         and layout.is_unlisted(question, cells[layout.columns[question]])
     }
   } by {
-    prove has_read_cell(question, form, cells, layout)
     if not form.unlisted.has(question) and form.codes[question] != no_answer {
       prove any at in 0..layout.offered[question].answers.size {
         is_answer(at, question, form, cells, layout)
       }
     }
   }
-
-  prove are_written(recorded, cells, layout) and coded.is_read_as(recorded, form)
 }
 
 spec fn entry_of(question: Int, form: Form, cells: [[u8]], layout: Layout) -> Entry {

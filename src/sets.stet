@@ -20,9 +20,6 @@ pub fn Sets.all_empty(width: Size, size: Size) -> Sets {
 
   words = List.filled(size * width, u64(0))
   spec rows = range_list(0, size).map(_ => range_list(0, width).map(_ => u64(0)))
-  prove every at in 0..size { rows[at] == words[at * width..at * width + width] } by {
-    fits(at, size, width)
-  }
 
   Sets { width, size, rows: proof_only(rows), words }
 }
@@ -30,9 +27,6 @@ pub fn Sets.all_empty(width: Size, size: Size) -> Sets {
 pub inline fn Sets.set(self, at: Size) -> [u64] {
   require at < @size
   claim result == @rows[at]
-
-  proof unfold are_in_turn(@rows, @words, @width)
-  proof fits(at, @size, @width)
 
   // Nothing is lost by wrapping, and a test for it would slow down every loop over the sets.
   @words[at *% @width..][..@width]
@@ -42,20 +36,8 @@ inline fn Sets.put(edit self, at: Size, word: Size, bits: u64) {
   require at < @size, word < @width
   claim @rows == (old @rows).with_item_at(at, (old @rows)[at].with_item_at(word, bits))
 
-  proof unfold are_in_turn(@rows, @words, @width)
-  proof fits(at, @size, @width)
   @words[at *% @width +% word] = bits
   @rows = proof_only(@rows.with_item_at(at, @rows[at].with_item_at(word, bits)))
-  prove every other in 0..@size {
-    @rows[other] == @words[other * @width..other * @width + @width]
-  } by {
-    fits(other, @size, @width)
-    if other < at { fits(other, at, @width) }
-    if at < other { fits(at, other, @width) }
-    prove (old @rows)[other] == (old @words)[other * @width..other * @width + @width]
-  }
-
-  proof unfold are_in_turn(@rows, @words, @width)
 }
 
 pub inline fn Sets.add(edit self, at: Size, member: Size) {
@@ -78,8 +60,6 @@ pub inline fn Sets.keep_only(edit self, at: Size, kept: [u64]) {
   }
 
   for word, bits in kept {
-    invariant @size == old @size and @width == old @width
-    invariant every other in 0..@size { other == at or @rows[other] == (old @rows)[other] }
     invariant every each in 0..@width {
       @rows[at][each]
         == if each < word { (old @rows)[at][each] & kept[each] } else { (old @rows)[at][each] }
@@ -94,7 +74,6 @@ pub inline fn Sets.remove_everywhere(edit self, member: Size) {
   claim every at, row in @rows { is_without(row, (old @rows)[at], member) }
 
   for at in 0..@size {
-    invariant @size == old @size and @width == old @width
     invariant every done in 0..at { is_without(@rows[done], (old @rows)[done], member) }
     invariant every later in at..@size { @rows[later] == (old @rows)[later] }
 
@@ -111,14 +90,8 @@ inline fn Sets.truncate(edit self, size: Size) {
   require size <= @size
   claim @width == old @width and @rows == (old @rows)[..size]
 
-  proof unfold are_in_turn(@rows, @words, @width)
   @words.truncate(size * @width)
   (@size, @rows) = (size, proof_only(@rows[..size]))
-  prove every at in 0..size { @rows[at] == @words[at * @width..at * @width + @width] } by {
-    fits(at, size, @width)
-  }
-
-  proof unfold are_in_turn(@rows, @words, @width)
 }
 
 // Keeps the sets that share a member with `other`, or else those that don't.
@@ -157,7 +130,6 @@ inline fn Sets.copy_set(edit self, from: Size, to: Size) {
   claim @rows == (old @rows).with_item_at(to, (old @rows)[from])
 
   for word in 0..@width {
-    invariant @size == old @size and @width == old @width
     invariant every at in 0..@size { at == to or @rows[at] == (old @rows)[at] }
     invariant every each in 0..@width {
       @rows[to][each] == (old @rows)[if each < word { from } else { to }][each]
@@ -165,8 +137,6 @@ inline fn Sets.copy_set(edit self, from: Size, to: Size) {
 
     @put(to, word, @set(from)[word])
   }
-
-  prove @rows[to] == (old @rows)[from]
 }
 
 pub fn Sets.empty_set(self) -> List<u64> {
@@ -180,9 +150,4 @@ spec fn are_in_turn(rows: [[u64]], words: [u64], width: Int) -> Bool {
   width > 0
     and words.size == rows.size * width
     and every at in 0..rows.size { rows[at] == words[at * width..at * width + width] }
-}
-
-proof fn fits(at: Int, size: Int, width: Int) {
-  require 0 <= at < size, width > 0
-  claim 0 <= at * width and at * width + width <= size * width
 }

@@ -81,8 +81,6 @@ pub fn Sieve.new(questionnaire: Questionnaire, packed: Packed, tails: Tails) -> 
   crossings = count_crossings(order, packed)
   var from = 0
   while from < order.size {
-    invariant identical(sieve.coded, packed.coded) and sieve.is_true_so_far() and from <= order.size
-    invariant every window in sieve.windows { is_filled(window) and window.end <= sieve.homes.size }
     invariant every at in 0..from {
       any window in sieve.windows { window.rules.has(order[at]) }
     }
@@ -92,7 +90,6 @@ pub fn Sieve.new(questionnaire: Questionnaire, packed: Packed, tails: Tails) -> 
     from = to
   }
 
-  prove every rule in 0..lasts.size { order.has(rule) }
   sieve.add_reaches(packed, tails.starts)
   if not sieve.has_safe_reaches(questionnaire, packed.groups) {
     panic("a tail's answers don't keep its rules")
@@ -109,14 +106,9 @@ fn Sieve.has_safe_reaches(self, questionnaire: Questionnaire, groups: [List<Size
   keepers =
     List.filled_by(questionnaire.rules.size, rule => @last_keeper(rule, questionnaire, groups))
 
-  prove every rule, keeper in keepers {
-    every start in 0..keeper + 1 { @has_stand_in_from(rule, start) }
-  }
-
   // For each window, the earliest keeper that a rule there or in a later window relies on.
   var earliest = List.filled(@windows.size + 1, Int.max_value())
   for at, window in reverse @windows {
-    invariant earliest.size == @windows.size + 1
     invariant every first in at..@windows.size {
       every later in first..@windows.size {
         every rule in @windows[later].rules {
@@ -129,8 +121,6 @@ fn Sieve.has_safe_reaches(self, questionnaire: Questionnaire, groups: [List<Size
   }
 
   for used, reach in @reaches {
-    invariant every fewer in 0..used { @is_safe(@reaches[fewer], max(fewer, @reaches[fewer].end)) }
-
     start = max(used, reach.end)
     if earliest[reach.window_count] < start { return false }
     if reach.window_count == 0 { continue }
@@ -247,9 +237,7 @@ fn Sieve.add_window(
   claim @windows[old @windows.size].rules == rules and is_filled(@windows[old @windows.size])
 
   start = @homes.size
-  spec before = @windows
   @windows.push(Window { rules, all: first_bits(rules.size), start, end })
-  proof rows_stay_true(@coded, @words, @labels, before, @windows)
   spec windows = @windows
   window = @windows.size - 1
   for question in start..end {
@@ -259,15 +247,7 @@ fn Sieve.add_window(
   }
 
   for slot, rule in rules {
-    invariant @is_true_so_far()
-      and have_same_rules(@windows, windows)
-      and @homes.size >= max(start, end)
-
     for condition in questionnaire.rules[rule].conditions {
-      invariant @is_true_so_far()
-        and have_same_rules(@windows, windows)
-        and @homes.size >= max(start, end)
-
       first_row = @first_row_in(window, condition.question)
       @add_condition(first_row, slot, condition, packed.groups[condition.question])
     }
@@ -290,7 +270,6 @@ fn Sieve.add_home(edit self, window: Size, group_count: Size) {
     @near_rows[question / 64].strides[question % 64] = 4
   } else {
     @windows[window].others.push(Member { question, window, first_row })
-    proof rows_stay_true(@coded, @words, @labels, old @windows, @windows)
   }
 }
 
@@ -309,7 +288,6 @@ fn Sieve.first_row_in(edit self, window: Size, question: Size) -> Size {
   member = Member { question, window, first_row }
   @homes[question].visits.push(member)
   @windows[window].others.push(member)
-  proof rows_stay_true(@coded, @words, @labels, old @windows, @windows)
   first_row
 }
 
@@ -325,11 +303,6 @@ fn Sieve.add_rows(edit self, _window: Size, _question: Size, group_count: Size) 
     @labels + [none] + range_list(0, @row_count - first_row)
       .map(code => { some(Label { window: _window, question: _question, code }) })
   )
-  prove every row in 0..old @row_count { @labels[row] == (old @labels)[row] }
-  prove are_true_rows(@coded, @words, @labels, @windows) by {
-    unfold are_true_rows(@coded, @words, @labels, @windows)
-    unfold are_true_rows(@coded, old @words, old @labels, @windows)
-  }
 
   first_row
 }
@@ -352,30 +325,10 @@ inline fn Sieve.add_condition(
 
   word = slot >> 6
   @words[4 * (first_row - 1) + word] |= u64(1) << (slot & 63)
-  prove are_true_rows(@coded, @words, @labels, @windows) by {
-    unfold are_true_rows(@coded, @words, @labels, @windows)
-    unfold are_true_rows(@coded, old @words, @labels, @windows)
-  }
 
   for group, answer in firsts {
-    invariant are_true_rows(@coded, @words, @labels, @windows) and @words.size == old @words.size
-
-    spec before = @words
     at = 4 * (first_row + 1 + group) + word
     @words[at] |= u64(Int(not condition.is_met_by[answer])) << (slot & 63)
-    prove every other in 0..64 {
-      has_bit(@words[at], other)
-        == (has_bit(before[at], other) or (other == slot % 64 and not condition.is_met_by[answer]))
-    }
-
-    prove if not condition.is_met_by[answer] {
-      @coded.is_escape(@windows[@windows.size - 1].rules[slot], condition.question, group + 1)
-    }
-
-    prove are_true_rows(@coded, @words, @labels, @windows) by {
-      unfold are_true_rows(@coded, @words, @labels, @windows)
-      unfold are_true_rows(@coded, before, @labels, @windows)
-    }
   }
 }
 
@@ -510,7 +463,6 @@ inline fn Sieve.find_live_rules(self, codes: [Code], reach: Reach, edit doubts: 
     every at in 0..reach.window_count { @is_live_or_escaped(at, reach, doubts.live[at], codes) }
   }
 
-  proof unfold @is_sound()
   @find_near_rows(codes, reach.end, edit doubts.near_rows)
   edit live = doubts.live[..reach.window_count]
   for at, window in @windows[..reach.window_count] {
@@ -537,18 +489,15 @@ inline fn Sieve.set_aside_if_harmless(
     @has_sifted(live, choice)
   }
 
-  proof unfold @is_sound()
   home = @homes[question]
   for group in 0..home.group_count by 4 {
     invariant live == old live and identical(choice, old choice) and group % 4 == 0
 
     left = @rules_left(home, group, live)
     var is_clear = masks.bitmask_x16(k => left[k] == 0)
-    spec zeros = is_clear
     is_clear &= is_clear >> 2
     if is_clear & (is_clear >> 1) & 0x1111 == 0 { continue }
 
-    proof four_bits_are_set(zeros)
     prove any lane in 0..4 { is_lane_clear(left, lane) }
     spec lane = range_list(0, 4).find_where(each => is_lane_clear(left, each)) else 0
     prove 0 <= lane < 4 and is_lane_clear(left, lane)
@@ -612,7 +561,6 @@ inline fn Sieve.add_rules_left(
   start = 4 * (first_row + 1 + group)
   rows = @words[start..start + 16]
   for k in 0..16 { left[k] |= own[k % 4] & ~rows[k] }
-  prove every k in 0..16 { left[k] == (old left)[k] | (own[k % 4] & ~rows[k]) }
   prove every lane in 0..4 {
     if is_lane_clear(left, lane) {
       every k in 0..4 {
@@ -632,8 +580,6 @@ inline fn Sieve.set_aside(self, home: Home, edit live: [Bits]) {
 
   live[home.window] = without(live[home.window], @row(home.first_row - 1))
   for visit in home.visits {
-    invariant @drops_only(home, old live, live)
-
     if visit.window < live.size {
       live[visit.window] = without(live[visit.window], @row(visit.first_row - 1))
     }
@@ -645,9 +591,6 @@ inline fn Sieve.find_near_rows(self, codes: [Code], end: Size, edit positions: [
 
   for at, near in @near_rows[..end.ceil_div(64)] {
     invariant 64 * at <= min(positions.size, codes.size)
-    invariant every question in 0..64 * at {
-      positions[question] == @position_of(question, codes[question])
-    }
 
     block = codes[64 * at..64 * at + 64]
     edit found = positions[64 * at..64 * at + 64]
@@ -672,6 +615,7 @@ inline fn Sieve.escaped(self, at: Size, codes: [Code], near_rows: [u16]) -> Bits
   var escaped = no_bits
   words = @words[..min_words]
   for done, position in near_rows[window.start..] {
+    // Each rule so far is escaped by one of the recorded answers.
     invariant if is_valid { @are_escaped(at, escaped, codes) }
 
     spec before = escaped
@@ -683,13 +627,10 @@ inline fn Sieve.escaped(self, at: Size, codes: [Code], near_rows: [u16]) -> Bits
   }
 
   for member in window.others {
-    invariant if is_valid { @are_escaped(at, escaped, codes) }
-
     spec before = escaped
     row = @row(member.first_row + Int(codes[member.question]))
     for k in 0..4 { escaped[k] |= row[k] }
     proof if is_valid {
-      unfold @is_sound()
       row_is_true(self, at, member.question, member.first_row, codes[member.question])
       union_is_escaped(self, at, before, member.first_row + codes[member.question], escaped, codes)
     }
@@ -705,21 +646,14 @@ fn Sieve.list_rules(self, window_count: Size, edit doubts: Doubts) {
 
   doubts.rules.clear()
   for at, window in @windows[..window_count] {
-    invariant if doubts.rules.is_empty() {
-      every done in 0..at { doubts.live[done] == no_bits }
-    }
-
     spec had_none = doubts.rules.is_empty()
     for word in 0..4 {
       invariant if doubts.rules.is_empty() {
         had_none and every done in 0..word { doubts.live[at][done] == 0 }
       }
 
-      spec has_none = doubts.rules.is_empty()
       var rest = doubts.live[at][word]
       while rest != 0 {
-        invariant if doubts.rules.is_empty() { has_none and rest == doubts.live[at][word] }
-
         doubts.rules.push(window.rules[64 * word + rest.trailing_zeros()])
         rest &= rest - 1
       }
@@ -750,13 +684,7 @@ inline fn is_all_empty(live: [Bits]) -> Bool {
   }
 
   var left = no_bits
-  for at, rules in live {
-    invariant every k in 0..4 {
-      if left[k] == 0 {
-        every done in 0..at { live[done][k] == 0 }
-      }
-    }
-
+  for rules in live {
     for k in 0..4 { left[k] |= rules[k] }
   }
 

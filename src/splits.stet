@@ -43,15 +43,9 @@ pub proof fn counts_parts(text: [u8], separator: u8, size: Int) {
   claim text[..size].parts(separator).size == column_at(text, separator, size) + 1
 
   start = start_of(text, separator, column_at(text, separator, size), size)
-  prove every at in start..size { text[at] != separator } by {
-    columns_grow(text, separator, start, at)
-    columns_grow(text, separator, at, size)
-  }
 
-  parts_one(text[start..size], separator)
   if start > 0 {
     prove text[..size] == text[..start - 1] + [separator] + text[start..size]
-    parts_join(text[..start - 1], separator, text[start..size])
     counts_parts(text, separator, start - 1)
   }
 }
@@ -64,17 +58,8 @@ pub proof fn is_the_part(text: [u8], separator: u8, size: Int, start: Int, end: 
   claim text[..size].parts(separator).get(column_at(text, separator, start))
     == some(text[start..end])
 
-  cell = text[start..end]
-  parts_one(cell, separator)
-  if end < size {
-    prove text[start..size] == cell + [separator] + text[end + 1..size]
-    parts_join(cell, separator, text[end + 1..size])
-  }
-
-  prove text[start..size].parts(separator).first() == some(cell)
   if start > 0 {
     prove text[..size] == text[..start - 1] + [separator] + text[start..size]
-    parts_join(text[..start - 1], separator, text[start..size])
     counts_parts(text, separator, start - 1)
   }
 }

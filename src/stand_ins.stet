@@ -29,23 +29,15 @@ pub simd fn find_doubts(
     sieve.coded.can_complete(filled, [])
   }
 
-  proof unfold sieve.is_sound()
   for at, code in codes {
     filled[at] = if code == no_answer { stand_ins[at] } else { code }
   }
 
   for _ in 0..max_rounds {
-    invariant has_stand_ins(filled, codes, stand_ins)
-
     sieve.find_doubts(filled, used, edit doubts)
     var is_settled = true
-    spec sifted = filled
-    for at, rule in doubts.rules {
-      invariant has_stand_ins(filled, codes, stand_ins) and (at > 0 or filled == sifted)
-
+    for rule in doubts.rules {
       packed.each_question(rule, question => {
-        invariant has_stand_ins(filled, codes, stand_ins)
-
         if filled[question] != codes[question] {
           (filled[question], is_settled) = (no_answer, false)
         }
@@ -56,10 +48,4 @@ pub simd fn find_doubts(
   }
 
   false
-}
-
-spec fn has_stand_ins(filled: [Code], codes: [Code], stand_ins: [Code]) -> Bool {
-  filled.size == codes.size == stand_ins.size and every at, code in filled {
-    code == codes[at] or (codes[at] == no_answer and code == stand_ins[at])
-  }
 }

@@ -130,7 +130,6 @@ spec fn Job.suits(self, layout: Layout) -> Bool {
 fn Job.layout_of(self, text: Str) -> Layout {
   claim if succeeds { @suits(result) }
 
-  proof unfold @checker.packed.coded.is_valid()
   Layout.new(text, @questions, @checker.packed.groups)
 }
 

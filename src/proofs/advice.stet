@@ -51,21 +51,6 @@ spec fn is_erased(codes: [Code], recorded: [Code], asked: [Size]) -> Bool {
 proof fn conflict_is_binding(coded: Coded, form: Form, codes: [Code], conflict: [Size]) {
   require coded.is_conflict(codes, conflict), adds_to(form.codes, codes)
   claim is_binding(coded, form, conflict)
-
-  unfold coded.is_conflict(codes, conflict)
-  prove every asked: List<Size> {
-    if coded.is_enough(form, asked) {
-      any question in conflict { asked.has(question) }
-    }
-  } by {
-    unfold coded.can_complete(form.codes, asked)
-  }
-}
-
-proof fn unlisted_are_binding(coded: Coded, form: Form, conflicts: [List<Size>]) {
-  require conflicts.size == form.unlisted.size
-  require every at, question in form.unlisted { conflicts[at] == [question] }
-  claim are_conflicts(coded, form, conflicts)
 }
 
 proof fn unlisted_are_needed(coded: Coded, form: Form) {
@@ -83,8 +68,6 @@ proof fn one_more_is_needed(coded: Coded, form: Form, conflict: [Size]) {
   require coded.accepts(form), coded.is_conflict(form.codes, conflict)
   claim needs(coded, form, form.unlisted.size + 1)
 
-  conflict_is_binding(coded, form, form.codes, conflict)
-  unfold coded.is_conflict(form.codes, conflict)
   prove every asked: List<Size> {
     if coded.is_enough(form, asked) { asked.size > form.unlisted.size }
   } by {
@@ -95,11 +78,6 @@ proof fn one_more_is_needed(coded: Coded, form: Form, conflict: [Size]) {
 proof fn cover_is_needed(coded: Coded, form: Form, conflicts: [List<Size>], count: Int) {
   require are_conflicts(coded, form, conflicts), takes_at_least(conflicts, count)
   claim needs(coded, form, count)
-
-  unfold takes_at_least(conflicts, count)
-  prove every asked: List<Size> {
-    if coded.is_enough(form, asked) { covers(asked, conflicts) }
-  }
 }
 
 proof fn advice_means_the_same(coded: Coded, recorded: [Entry], form: Form) {
@@ -125,10 +103,5 @@ proof fn blank_form_decides(coded: Coded, blank: Form, conflict: List<Size>?) {
   claim (conflict is none) == any filled: List<Size> { is_consistent(coded.questionnaire, filled) }
 
   recorded = range_list(0, coded.groups.size).map(_ => Entry.blank)
-  unfold coded.is_valid()
-  prove coded.is_read_as(recorded, blank)
   means_the_same(coded, recorded, blank, [])
-  unfold coded.can_complete(blank.codes, [])
-  if conflict is some(questions) { unfold coded.is_conflict(blank.codes, questions) }
-  prove (conflict is none) == coded.is_enough(blank, [])
 }

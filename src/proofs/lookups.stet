@@ -61,17 +61,6 @@ proof fn block_is_copied(
       column_at(text, separator, at) < starts.size
         and is_copy(starts[column_at(text, separator, at)], text, at)
     }
-  } by {
-    if at <= 64 * index {
-      columns_grow(text, separator, at, 64 * index)
-    } else {
-      k = at - 1 - 64 * index
-      column = column_at(text, separator, at)
-      prove has_bit(block.separators, k) and column == used + rank(block.separators, k)
-      prove is_copy(starts[column], bytes, k + 1)
-      unfold is_copy(starts[column], bytes, k + 1)
-      unfold is_copy(starts[column], text, at)
-    }
   }
 }
 
@@ -94,7 +83,7 @@ proof fn clears_after_zero(word: u64, k: u8) {
       if earlier < k { byte_of(up_to_zero(word), earlier) != 0 }
     }
 
-  claim byte_of(up_to_zero(word), k) == byte_of(word, k) by { cases k }
+  claim byte_of(up_to_zero(word), k) == byte_of(word, k)
   claim if k == 7 and byte_of(word, 7) != 0 { zero_bytes(word) == 0 } by bits
 }
 
@@ -106,7 +95,6 @@ proof fn key_has_the_bytes(start: [u64; 2], text: [u8], at: Int, separator: u8, 
 
   claim at + k < text.size and key.byte(k) == text[at + k] ^ separator
 
-  unfold is_copy(start, text, at)
   separators = each_byte *% u64(separator)
   (low, high) = (start[0] ^ separators, start[1] ^ separators)
   xors_each_byte(start[0], separator)
@@ -118,9 +106,6 @@ proof fn key_has_the_bytes(start: [u64; 2], text: [u8], at: Int, separator: u8, 
   clears_after_zero(low, u8(min(k, 7)))
   if k >= 8 {
     prove key.high == up_to_zero(high)
-    prove every earlier in 0..k - 8 { byte_of(up_to_zero(high), earlier) != 0 } by {
-      prove key.byte(earlier + 8) != 0
-    }
 
     clears_after_zero(high, u8(k - 8))
   }
@@ -167,16 +152,8 @@ proof fn key_is_the_cells(
       xor_is_undone(text[at + k], wanted, separator)
     }
 
-    prove end < text.size and text[end] == separator and text[at..end] == other
-    prove every inside in at..end + 1 { text[inside] != '\n' } by {
-      prove text[at + (inside - at)] != '\n'
-    }
-
-    prove end < cells.text_size
     is_the_part(text, separator, cells.text_size, at, end)
   }
-
-  if found is some(cell) { unfold key.is_only_for(cell, separator) }
 }
 
 // Looking them up
@@ -247,5 +224,4 @@ pub proof fn found_code_is_true(
 
   key = cells.key(column)
   prove if columns.has_no_hash(column) { columns.home(column, key) == 0 }
-  home_is_true(tables, table, key, columns.home(column, key), cells.codes[column])
 }

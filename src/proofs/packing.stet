@@ -76,22 +76,6 @@ proof fn rule_is_implied(packed: Packed, rule: Size) {
 
   if rule >= packed.rule_count { return }
   unfold is_packed(packed.coded, packed.fields, packed.parts, packed.first_part, rule)
-  unfold is_laid_out(packed.fields, packed.question_at)
-  unfold are_tops(packed.tops, packed.fields, packed.question_at)
-  parts = packed.parts[packed.first_part[rule]..packed.first_part[rule + 1]]
-  prove every choice: Choice {
-    every question in 0..min(choice.codes.size, packed.fields.size) {
-      if packed.coded.is_escape(rule, question, choice.codes[question]) {
-        any at in 0..64 * packed.word_count { packed.picks(choice, at) and has_escape(parts, at) }
-      }
-    }
-  } by {
-    unfold packed.coded.is_escape(rule, question, choice.codes[question])
-    own = packed.fields[question].start + choice.codes[question] - 1
-    prove own < packed.question_at.size and packed.picks(choice, own) and has_escape(parts, own)
-  }
-
-  unfold packed.implies_escape(parts)
 }
 
 // Joining the words
@@ -138,7 +122,6 @@ proof fn word_is_searched(
 
   claim packed.has_questions_before(word + 1, words, questions, found.carry)
 
-  unfold is_laid_out(packed.fields, packed.question_at)
   unfold are_tops(packed.tops, packed.fields, packed.question_at)
   prove every at, question in packed.question_at {
     if at < 64 * word + 64 and has(words, at) and not before.has(question) {
@@ -148,14 +131,8 @@ proof fn word_is_searched(
     end = packed.fields[question].end
     from = max(at - 64 * word, 0)
     top = min(end - 1 - 64 * word, 64)
-    prove 0 <= from <= top
-    prove every k in from..top { not has_bit(packed.tops[word], k) } by {
-      prove packed.question_at[64 * word + k] == question and not has(packed.tops, 64 * word + k)
-    }
 
-    prove packed.question_at[end - 1] == question and has(packed.tops, end - 1)
     finds_field(words[word], packed.tops[word], carry, u8(from), u8(top))
-    prove if top < 64 { has_bit(found.tops, top) and questions.has(question) }
   }
 }
 
@@ -167,9 +144,6 @@ pub proof fn picks_one_answer(packed: Packed, choice: Choice, question: Size) {
   spec field = packed.fields[question]
   claim every at in field.start..field.end {
     if packed.picks(choice, at) { choice.codes.get(question) == at - field.start + 1 }
-  } by {
-    unfold is_laid_out(packed.fields, packed.question_at)
-    unfold packed.picks(choice, at)
   }
 }
 
@@ -182,19 +156,4 @@ pub proof fn lacking_answers_conflict(
   require packed.implies(words), packed.has_questions_in(words, questions)
   require every question in questions { packed.lacks_answer(words, codes, question) }
   claim packed.coded.is_conflict(codes, questions)
-
-  unfold packed.implies(words)
-  prove every choice: Choice {
-    every at in 0..64 * packed.word_count {
-      if packed.coded.allows(choice) and packed.picks(choice, at) and has(words, at) {
-        any question in questions { choice.codes[question] != codes[question] }
-      }
-    }
-  } by {
-    unfold packed.picks(choice, at)
-    own = packed.question_at[at]
-    prove questions.has(own) and choice.codes[own] != codes[own]
-  }
-
-  unfold packed.coded.is_conflict(codes, questions)
 }

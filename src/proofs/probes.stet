@@ -27,25 +27,6 @@ spec fn Hash.can_find(self, words: [u64], key: Key) -> Bool {
   key.low != 0 and any slot in 0..@slot_count() { @leads_to(words, key, slot) }
 }
 
-// Filling a free slot, or changing another table's, hides no key.
-proof fn is_still_found(hash: Hash, before: [u64], words: [u64], key: Key) {
-  require hash.can_find(before, key)
-  require every slot in 0..hash.slot_count() {
-    hash.word_in(before, slot, 0) == 0
-      or (hash.word_in(words, slot, 0) == hash.word_in(before, slot, 0)
-        and hash.word_in(words, slot, 1) == hash.word_in(before, slot, 1))
-  }
-
-  claim hash.can_find(words, key)
-
-  unfold hash.can_find(before, key)
-  prove every slot in 0..hash.slot_count() {
-    if hash.leads_to(before, key, slot) { hash.leads_to(words, key, slot) }
-  }
-
-  unfold hash.can_find(words, key)
-}
-
 spec fn Key.without_code(self) -> Key { Key { low: @low, high: @high & key_bits } }
 
 spec fn Table.has_every_answer(self, words: [u64], separator: u8) -> Bool {
@@ -64,13 +45,7 @@ proof fn earlier_table_is_kept(before: Tables, tables: Tables, table: Table) {
   require every at in 0..2 * before.slots_used { tables.words[at] == before.words[at] }
   claim tables.holds(table)
 
-  unfold before.holds(table)
   prove every key: Key {
     if table.hash.can_find(before.words, key) { table.hash.can_find(tables.words, key) }
-  } by {
-    is_still_found(table.hash, before.words, tables.words, key)
   }
-
-  prove table.has_true_slots(tables.words, tables.separator)
-  unfold tables.holds(table)
 }

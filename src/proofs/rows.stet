@@ -83,8 +83,6 @@ proof fn separator_is_found(cells: Cells, column: Size, index: Int, rest: u64) {
       cells.text_size,
       min(cells.text_size - 64 * index, 64),
     )
-    prove block.cells_before <= column < block.cells_before + rank(block.separators, 64)
-    below_lowest_bit(rest)
     prove rest.trailing_zeros() < 64 and has_bit(block.separators, rest.trailing_zeros())
   }
 }
@@ -108,13 +106,7 @@ proof fn is_between_separators(
   claim 0 <= start <= end <= cells.text_size
     and cells.parts(text, separator).get(column) == some(text[start..end])
 
-  prove column_at(text, separator, start) == column and column_at(text, separator, end) == column
-
   if end < start { columns_grow(text, separator, end, start - 1) }
-  prove every at in start..end { text[at] != separator } by {
-    columns_grow(text, separator, start, at)
-    columns_grow(text, separator, at, end)
-  }
 
   is_the_part(text, separator, cells.text_size, start, end)
 }

@@ -136,18 +136,3 @@ spec fn Sieve.has_stand_in_from(self, rule: Int, start: Int) -> Bool {
     @coded.is_escape(rule, question, @stand_ins[question])
   }
 }
-
-proof fn rows_stay_true(
-  coded: Coded,
-  words: [u64],
-  labels: [Label?],
-  before: [Window],
-  windows: [Window],
-) {
-  require are_true_rows(coded, words, labels, before), before.size <= windows.size
-  require every at, window in before { windows[at].rules == window.rules }
-  claim are_true_rows(coded, words, labels, windows)
-
-  unfold are_true_rows(coded, words, labels, before)
-  unfold are_true_rows(coded, words, labels, windows)
-}

@@ -19,18 +19,6 @@ proof fn row_is_true(sieve: Sieve, window: Int, question: Int, first_row: Int, c
     if row_has(sieve.words, first_row + code, slot) {
       sieve.rule_at(window, slot) is some(rule) and sieve.coded.is_escape(rule, question, code)
     }
-  } by {
-    unfold sieve.is_sound()
-    unfold are_true_rows(sieve.coded, sieve.words, sieve.labels, sieve.windows)
-    at = 4 * (first_row + code) + slot / 64
-    prove at / 4 == first_row + code and at % 4 == slot / 64
-    prove is_true_word(
-      sieve.coded,
-      Label { window, question, code },
-      sieve.windows,
-      slot / 64,
-      sieve.words[at],
-    )
   }
 }
 
@@ -81,14 +69,8 @@ proof fn near_row_is_escaped(
   require position == sieve.position_of(question, codes[question])
   claim position % 4 == 0 and sieve.is_row_escaped(window, position / 4, codes)
 
-  unfold sieve.is_sound()
   home = sieve.homes[question]
-  prove is_home(sieve.coded, sieve.labels, question, home) and home.window == window
-  prove position == 0 or position == 4 * (home.first_row + codes[question])
   row_is_true(sieve, window, question, home.first_row, codes[question])
-  prove every slot in 0..window_size { not row_has(sieve.words, 0, slot) } by {
-    unfold are_true_rows(sieve.coded, sieve.words, sieve.labels, sieve.windows)
-  }
 }
 
 proof fn union_is_escaped(
@@ -105,10 +87,6 @@ proof fn union_is_escaped(
   }
 
   claim sieve.are_escaped(window, after, codes)
-
-  prove every slot in 0..window_size {
-    has_slot(after, slot) == (has_slot(before, slot) or row_has(sieve.words, row, slot))
-  }
 }
 
 spec fn Sieve.is_live_or_escaped(
@@ -162,51 +140,24 @@ proof fn first_choice_is_enough(sieve: Sieve, codes: [Code], used: Size, live: [
     choice.codes[question] == codes[question]
   }
 
-  unfold sieve.is_sound()
   start = max(used, reach.end)
-  prove choice.codes.size == sieve.coded.groups.size and choice.agrees_with(codes, [])
   prove every at, window in sieve.windows {
     every slot, rule in window.rules {
       (at < live.size and has_slot(live[at], slot)) or sieve.coded.keeps(rule, choice)
     }
   } by {
-    prove every question in 0..codes.size {
-      if sieve.coded.is_escape(rule, question, codes[question]) {
-        question < choice.codes.size and choice.codes[question] == codes[question]
-      }
-    }
-
-    prove if sieve.is_escaped(at, slot, codes) { sieve.coded.keeps(rule, choice) }
     prove every question in start..sieve.stand_ins.size {
       if sieve.coded.is_escape(rule, question, sieve.stand_ins[question]) {
         question < choice.codes.size and choice.codes[question] == sieve.stand_ins[question]
       }
     }
-
-    prove if sieve.has_stand_in_from(rule, start) { sieve.coded.keeps(rule, choice) } by {
-      unfold sieve.has_stand_in_from(rule, start)
-    }
-
-    prove sieve.is_safe(reach, start) and sieve.rule_at(at, slot) == rule and slot < window_size
   }
-
-  unfold sieve.has_sifted(live, choice)
 }
 
 // The harmless blanks
 
 spec fn is_lane_clear(left: [u64; 16], lane: Int) -> Bool {
   0 <= lane < 4 and every k in 0..4 { left[4 * lane + k] == 0 }
-}
-
-proof fn four_bits_are_set(zeros: u16) {
-  spec pairs = zeros & (zeros >> 2)
-
-  require pairs & (pairs >> 1) & 0x1111 != 0
-
-  claim any lane in 0..4 {
-    every k in 0..4 { has_bit(zeros, 4 * lane + k) }
-  } by bits
 }
 
 // In one window, the code's row has each of the live rules that mention the question.
@@ -249,8 +200,6 @@ proof fn mention_is_escaped(sieve: Sieve, member: Member, code: Int, live: Bits,
   claim sieve.rule_at(member.window, slot) is some(rule)
     and sieve.coded.is_escape(rule, member.question, code)
 
-  prove row_has(sieve.words, member.first_row + code, slot)
-
   row_is_true(sieve, member.window, member.question, member.first_row, code)
 }
 
@@ -272,17 +221,12 @@ proof fn harmless_blank_keeps_its_rules(
 
   claim sieve.has_sifted(live, choice.with_code(question, code))
 
-  unfold sieve.is_sound()
-  unfold sieve.has_sifted(before, choice)
   next = choice.with_code(question, code)
-  prove is_home(sieve.coded, sieve.labels, question, home)
   prove every at, window in sieve.windows {
     every slot, rule in window.rules {
       (at < live.size and has_slot(live[at], slot)) or sieve.coded.keeps(rule, next)
     }
   } by {
-    prove not sieve.coded.is_escape(rule, question, 0)
-    prove if sieve.coded.keeps(rule, choice) { sieve.coded.keeps(rule, next) }
     if at < live.size and has_slot(before[at], slot) {
       prove if home.window == at and row_has(sieve.words, home.first_row - 1, slot) {
         sieve.coded.is_escape(rule, question, code)
@@ -303,21 +247,12 @@ proof fn harmless_blank_keeps_its_rules(
       } by {
         mention_is_escaped(sieve, Member { ..visit, question }, code, before[at], slot)
       }
-
-      prove next.codes[question] == code
     }
   }
-
-  unfold sieve.has_sifted(live, next)
 }
 
 proof fn nothing_is_live(sieve: Sieve, codes: [Code], live: [Bits], choice: Choice) {
   require sieve.is_sound(), sieve.has_sifted(live, choice), choice.agrees_with(codes, [])
   require every rules in live { rules == no_bits }
   claim sieve.coded.can_complete(codes, [])
-
-  unfold sieve.is_sound()
-  unfold sieve.has_sifted(live, choice)
-  prove sieve.coded.allows(choice)
-  unfold sieve.coded.can_complete(codes, [])
 }

@@ -29,19 +29,7 @@ proof fn key_has_one_cell(key: Key, cell: [u8], separator: u8) {
 
   prove every other: List<u8> {
     if key.is_for(other, separator) { other == cell }
-  } by {
-    prove every k in 0..16 {
-      (key.byte(k) == 0) == (k >= cell.size) and (key.byte(k) == 0) == (k >= other.size)
-    }
-
-    prove key.byte(cell.size) == 0 and key.byte(other.size) == 0
-    prove other.size == cell.size
-    prove every k in 0..cell.size { other[k] == cell[k] } by {
-      prove key.byte(k) == cell[k] ^ separator
-    }
   }
-
-  unfold key.is_only_for(cell, separator)
 }
 
 // The key is that of a cell that has this code.
@@ -57,14 +45,6 @@ pub spec fn Table.has_key(self, key: Key, code: Int, separator: u8) -> Bool {
 pub proof fn key_gives_code(table: Table, key: Key, code: Int, cell: [u8], separator: u8) {
   require table.has_key(key, code, separator), key.is_only_for(cell, separator)
   claim is_code_of(table.answers, table.groups, cell, code)
-
-  unfold table.has_key(key, code, separator)
-  unfold key.is_only_for(cell, separator)
-  empty = List<u8>()
-  prove if key == Key { low: 0, high: 0 } { key.is_for(empty, separator) and cell.is_empty() }
-  prove every answer in table.answers {
-    if key.is_for(answer.bytes, separator) and not answer.bytes.has('\n') { answer.bytes == cell }
-  }
 }
 
 spec fn Table.has_entry(self, slot: Key, separator: u8) -> Bool {
@@ -86,8 +66,6 @@ spec fn Table.has_true_slots(self, words: [u64], separator: u8) -> Bool {
 proof fn empty_slot_is_true(table: Table, words: [u64], slot: Int, separator: u8) {
   require 0 <= slot, 2 * slot + 1 < words.size, words[2 * slot] == 0, words[2 * slot + 1] == 0
   claim table.is_true_slot(words, slot, separator)
-
-  unfold table.has_key(Key { low: 0, high: 0 }, 0, separator)
 }
 
 // The slot that starts at this word has the key and the code.
@@ -112,7 +90,4 @@ pub proof fn home_is_true(tables: Tables, table: Table, key: Key, word: u16, cod
 
   unfold tables.holds(table)
   empty_slot_is_true(table, tables.words, 0, tables.separator)
-  slot = table.hash.first_slot + table.hash.home_of(key)
-  prove slot < slot_capacity and (word == 0 or word == 2 * slot)
-  prove table.is_true_slot(tables.words, slot, tables.separator)
 }

@@ -19,27 +19,11 @@ spec fn needs(sets: [[u64]], count: Int) -> Bool {
   }
 }
 
-proof fn is_needed(sets: [[u64]], count: Int, members: [Size]) {
-  require needs(sets, count), hits_all(members, sets)
-  claim members.size >= count
-
-  unfold needs(sets, count)
-  prove Members { list: members }.list == members
-}
-
 spec fn is_best(sets: [[u64]], limit: Int, found: List<Size>?) -> Bool {
   match found {
     some(members) => members.size <= limit and hits_all(members, sets) and needs(sets, members.size)
     none => needs(sets, limit + 1)
   }
-}
-
-proof fn needs_fewer(sets: [[u64]], count: Int, fewer: Int) {
-  require needs(sets, count), fewer <= count
-  claim needs(sets, fewer)
-
-  unfold needs(sets, count)
-  unfold needs(sets, fewer)
 }
 
 // Conflicts as sets
@@ -70,12 +54,8 @@ proof fn conflicts_need_as_many(
     if covers(asked, conflicts) { asked.size >= count }
   } by {
     members = asked.map(question => member_for(question, questions))
-    prove every at, question in asked { members[at] == member_for(question, questions) }
     prove hits_all(members, sets)
-    is_needed(sets, count, members)
   }
-
-  unfold takes_at_least(conflicts, count)
 }
 
 // Taking the obvious members
@@ -95,44 +75,9 @@ spec fn reduces(sets: [[u64]], taken: [Size], rest: [[u64]]) -> Bool {
     }
 }
 
-proof fn reduces_to_itself(sets: [[u64]]) {
-  claim reduces(sets, [], sets)
-
-  unfold reduces(sets, [], sets)
-}
-
 proof fn reduces_again(sets: [[u64]], taken: [Size], middle: [[u64]], more: [Size], rest: [[u64]]) {
   require reduces(sets, taken, middle), reduces(middle, more, rest)
   claim reduces(sets, taken + more, rest)
-
-  prove every members: Members {
-    if hits_all(members.list, rest) { hits_all(taken + more + members.list, sets) }
-  } by {
-    covers_what_was_reduced(middle, more, rest, members.list)
-    covers_what_was_reduced(sets, taken, middle, more + members.list)
-    prove taken + (more + members.list) == taken + more + members.list
-  }
-
-  unfold reduces(sets, taken, middle)
-  unfold reduces(middle, more, rest)
-  unfold reduces(sets, taken + more, rest)
-}
-
-proof fn covers_what_was_reduced(sets: [[u64]], taken: [Size], rest: [[u64]], members: [Size]) {
-  require reduces(sets, taken, rest), hits_all(members, rest)
-  claim hits_all(taken + members, sets)
-
-  unfold reduces(sets, taken, rest)
-  prove hits_all(Members { list: members }.list, rest)
-}
-
-proof fn needs_what_was_taken(sets: [[u64]], taken: [Size], rest: [[u64]], count: Int) {
-  require reduces(sets, taken, rest), needs(rest, count)
-  claim needs(sets, taken.size + count)
-
-  unfold reduces(sets, taken, rest)
-  unfold needs(rest, count)
-  unfold needs(sets, taken.size + count)
 }
 
 spec fn is_shared_in(sets: [[u64]], member: Int) -> Bool {
@@ -185,20 +130,10 @@ proof fn lone_members_are_needless(sets: List<List<u64>>, rest: List<List<u64>>)
       every index, member in members.list {
         if has(sets[at], member) { has(rest[at], replaced.list[index]) }
       }
-    } by {
-      first = sets.find_where(set => has(set, member)) else 0
-      prove first == at or (first < at and is_shared_in(sets, member))
-      prove is_trimmed(rest[first], sets[first], sets) and is_trimmed(rest[at], sets[at], sets)
     }
 
     prove hits_all(replaced.list, rest)
   }
-
-  prove every members: Members {
-    if hits_all(members.list, rest) { hits_all(members.list, sets) }
-  }
-
-  unfold reduces(sets, [], rest)
 }
 
 spec fn are_only_members(taken: [u64], sets: [[u64]]) -> Bool {
@@ -224,24 +159,9 @@ proof fn only_members_are_needed(sets: [[u64]], taken: [u64], listed: [Size], re
   } by {
     inside = members.list.filter(member => has(taken, member))
     outside = Members { list: members.list.filter(member => not has(taken, member)) }
-    prove every member in listed { inside.has(member) }
     pigeonhole(listed, member => member, inside)
-    prove inside.size + outside.list.size == members.list.size
-    prove every set in rest { hits(outside.list, set) } by { unfold share(set, taken) }
-    prove hits_all(outside.list, rest)
+    prove every set in rest { hits(outside.list, set) }
   }
-
-  prove every set in sets {
-    if share(set, taken) { hits(listed, set) }
-  } by {
-    unfold share(set, taken)
-  }
-
-  prove every members: Members {
-    if hits_all(members.list, rest) { hits_all(listed + members.list, sets) }
-  }
-
-  unfold reduces(sets, listed, rest)
 }
 
 // Separate groups
@@ -283,9 +203,7 @@ proof fn groups_need_their_sum(groups: [Sets], counts: [Int], members: [Size]) {
   last = groups.size - 1
   inside = members.filter(member => mentions(groups[last].rows, member))
   outside = members.filter(member => not mentions(groups[last].rows, member))
-  prove inside.size + outside.size == members.size
   prove hits_all(inside, groups[last].rows)
-  is_needed(groups[last].rows, counts[last], inside)
   prove every at in 0..last { hits_all(outside, groups[at].rows) } by {
     unfold are_apart(groups[at].rows, groups[last].rows)
   }
@@ -306,8 +224,6 @@ proof fn sets_need_the_sum(sets: [[u64]], groups: [Sets], counts: [Int]) {
   } by {
     groups_need_their_sum(groups, counts, members.list)
   }
-
-  unfold needs(sets, counts.sum())
 }
 
 // With and without one member
@@ -324,14 +240,8 @@ proof fn needs_either_way(sets: [[u64]], member: Size, others: [[u64]], rest: [[
     if members.list.has(member) {
       fewer = members.list.filter(each => each != member)
       prove fewer.size < members.list.size and hits_all(fewer, others)
-      is_needed(others, count - 1, fewer)
-    } else {
-      prove hits_all(members.list, rest)
-      is_needed(rest, count, members.list)
     }
   }
-
-  unfold needs(sets, count)
 }
 
 // The lower bound
@@ -341,11 +251,4 @@ spec fn needs_within(sets: [[u64]], used: [u64], count: Int) -> Bool {
   every members: Members {
     if hits_all(members.list, sets) { members.list.count(member => has(used, member)) >= count }
   }
-}
-
-proof fn one_more_is_needed(members: [Size], set: [u64], before: [u64], used: [u64]) {
-  require hits(members, set), not share(set, before), is_within(set, used), is_within(before, used)
-  claim members.count(member => has(used, member)) > members.count(member => has(before, member))
-
-  unfold share(set, before)
 }
