@@ -53,33 +53,58 @@ rules. With `--max 10`, a form that needs more than 10 questions is just flagged
 milliseconds.
 
 ## How far it's checked
-**Proved**
+**Proved,** of the code that runs, for any rules and any row
 - The program writes no file and runs no other program, so it can't alter the recorded answers.
+- Some answers to the suggested questions, and to the blanks, make the whole form consistent.
+- No smaller set of questions would do. If `--max N` flags a form, no set of N would.
+- A blank is never among the suggested questions.
+- A form passes just if it can be completed without breaking a rule. Rules are refused for allowing
+  no form just if they allow none, so a form that's all blank passes.
+- The answers in those statements are the ones that are written in the row's cells, and an answer is
+  only called unlisted if its question doesn't offer it. A simple row, which is a line with no
+  quote or stray CR, is split at its separators. A row that's reported as not checked is never
+  counted as consistent.
 - For every word and every layout of questions in it, the carry trick finds the same questions as a
-  scan of one bit at a time. Packing the rules, joining the words, and choosing which rules to test
-  are only tested.
+  scan of one bit at a time.
+
+The claims are on `Checker.new`, `Checker.advise`, `Reader.next_row` and `Job.check_row`, in the
+words of src/mended.stet and src/reading.stet. They start from the rules once they've been parsed,
+and from one row. They end at that row's list of questions, before it's worded. They say that a
+result is right, and not that there will be one.
+
+**Checked as it runs.** The search that fills in blanks isn't proved. The proofs above hold because
+proved code checks what it finds, and stops the program with exit code 101 if that's wrong:
+- Whenever it fills in a form, that its answers keep the rules.
+- Whenever it finds a conflict, that this is among the form's recorded answers.
+- As the rules are loaded, that the answers that it found for unused places keep their rules.
 
 **Only tested**
-- That a form that passes can be completed, that the suggested questions admit a consistent form,
-  that no smaller set would do, that a blank is never blamed, and that the listed clashes are real.
-  These are compared with a model that tries every form of small random questionnaires, and the sets
-  also with large inputs whose answers are known. The program doesn't check them as it runs.
-- That the report is the same, byte for byte, as that of the plain version in src/plain/, on random
-  files and on the census. The plain version fills in each whole form, and checks that against the
-  unpacked rules.
-- Reading the two files, dividing the work among cores, and printing the report.
+- That every form gets a result: that the searches end, and that neither those checks nor anything
+  else stops the program.
+- That the clashes that are listed under a form are real, and that no broken rule is left out.
+- Reading the rules file, the header and the separator, finding where each row starts and counting
+  its line, and splitting a row that isn't simple, which the csv library does.
+- Dividing the rows among cores so that each is checked once, adding up the results, and printing
+  the report.
+
+The tests compare the program with a model that tries every form of small random questionnaires, and
+with large inputs whose answers are known. They also compare the report, byte for byte, with that of
+the plain version in src/plain/, on random files and on the census.
 
 ## The code
 | In src/ | What it has |
 |-|-|
 | questionnaire.stet, rules_file.stet | Questions and rules, unpacked, and the file that they come from |
+| entry.stet, mended.stet, reading.stet | What it means to mend a form, and to read one from a row |
+| groups.stet, coded.stet | The answers that share a bit, and why that changes no result |
 | carry.stet, packed.stet | A bit for each answer, and rules that are tested a word at a time |
 | form.stet, sieve.stet | A form, and the few rules that its answers leave to be tested |
 | tails.stet, stand_ins.stet | Two ways to set aside the places that a household leaves blank |
-| completion.stet | Fills in the open questions, or finds the answers that conflict |
-| cover.stet | The search for a smallest set that has a question from each conflict |
+| completion.stet, escapes.stet | Fills in the open questions, or finds the answers that conflict |
+| cover.stet, sets.stet, bits.stet | The search for a smallest set that has a question from each conflict |
 | checker.stet, effort.stet | Alternates those two searches until the set mends the form |
 | answer_tables.stet, cells.stet | Splits a row, and looks up its answers in vectors |
 | source.stet, layout.stet, forms_file.stet | The bytes, the header and the rows of the forms |
 | survey.stet, report.stet, main.stet | Checks the file in pieces on every core, and prints the report |
+| proofs/, ranks.stet, splits.stet | Lemmas for the proofs |
 | plain/ | The program before it was tuned, for the tests |
