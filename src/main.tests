@@ -99,6 +99,24 @@ test "bad rules are refused before any form is blamed" with scenarios {
   })
 }
 
+test "a range in a rule takes in a decimal answer" with scenarios {
+  wage_rules = """
+    question age: 0..120
+    question wages: 0, 0.5, 1, 1.5, 2, 3
+    forbid a child earns little: age = 0..9; wages = 1..3
+    """
+  stdout = """
+    a (line 2): ask again: age
+      a child earns little: age = 4; wages = 1.5
+    2 forms: 1 consistent, 1 to revisit
+
+    """
+  with_tool(() => {
+    expect check(wage_rules, "id,age,wages\na,4,1.5\nb,4,0.5\n")
+      == CommandResult { exit_code: 1, stdout }
+  })
+}
+
 test "a forms file that can't be read is refused" with scenarios {
   with_tool(() => {
     expect check(rules, "id,age\n")
