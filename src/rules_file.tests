@@ -53,6 +53,43 @@ test "a condition lists the answers that meet it, or with != those that don't" {
   expect conditions_of("age != 0, 3")[0].is_met_by == [false, true, true, false, true]
 }
 
+// Returns none if the rule is refused.
+fn named_by(range: Str, answers: [Text]) -> List<Bool>? {
+  text = "question q: {answers.join(", ")}\nforbid it: q = {range}"
+  questionnaire = parse(text) catch _ { return none }
+  questionnaire.rules[0].conditions[0].is_met_by
+}
+
+fn spelled(edit rng: random.Rng, hundredths: Int) -> Text {
+  whole = (hundredths / 100).zero_pad(rng.between(1, 2))
+  decimal = "{whole}.{(hundredths % 100).zero_pad(2)}"
+  [decimal.without_trailing_zeros(), decimal, decimal + "00"][rng.below(3)]
+}
+
+test "a range names just the answers whose values are in it, however they're spelled" (seed: u64) {
+  var rng = random.new(seed)
+  values = rng.sample(List.filled_by(120, at => 5 * at), rng.between(1, 40))
+  answers = values.map(hundredths => spelled(edit rng, hundredths))
+  low = rng.below(6)
+  high = low + rng.below(4)
+  is_within = values.map(hundredths => 100 * low <= hundredths <= 100 * high)
+  expect named_by("{low}..{high}", answers) == if is_within.has(true) { is_within } else { none }
+}
+
+// A Brazilian writes 2.500 for 2500, and others write it for two and a half.
+test "a range is refused just if it would have to guess what a dot means" (seed: u64) {
+  var rng = random.new(seed)
+  number = 1000 + 250 * rng.below(12)
+  ends = [0, 1, 2, 3, 999, 1000, 2500, 9999]
+  low = ends[rng.below(ends.size)]
+  high = max(low, ends[rng.below(ends.size)])
+  answers = ["{low}", "{number / 1000}.{(number % 1000).zero_pad(3)}"]
+  as_thousands = low <= number <= high
+  as_decimal = 1000 * low <= number <= 1000 * high
+  expect named_by("{low}..{high}", answers)
+    == if as_thousands == as_decimal { [true, as_decimal] } else { none }
+}
+
 test "a mistake in a question is refused" {
   expect problem_in("ask sex: female, male") == :unknown_line
   expect problem_in("question sex") == :unknown_line
