@@ -26,7 +26,9 @@
   encoded. So `Sim` isn't `sim`, and `07` isn't `7`.
 - In a question, `01..12` stands for answers with as many digits as its first number has. One range
   stands for at most 100,000 answers, so that a slip can't fill the memory.
-- In a rule, a range names those of the question's answers that are numbers within it.
+- In a rule, a range names those of the question's answers that are numbers within it. A number is
+  digits, with a decimal point as in `1.5` or with dots for thousands as in `1.000.000`, so `65+`
+  isn't one. `2.500` could be either, and a range that has just one of its readings is refused.
 - A rule comes after its questions, and mentions each just once. It's refused if it names an answer
   that doesn't exist, or has a condition that no answer meets.
 - Rules that allow no form at all are refused, since they'd make even a blank form a contradiction.

@@ -23,6 +23,7 @@ pub type Problem =
   | bad_condition
   | unknown_question(Text)
   | unknown_answer(question: Text, answer: Text)
+  | unclear_number(answer: Text, range: Text)
   | never_met(Text)
 
 pub fn Problem.message(self) -> Text {
@@ -37,6 +38,8 @@ pub fn Problem.message(self) -> Text {
     :bad_condition => "expected `QUESTION = ANSWERS` or `QUESTION != ANSWERS`"
     :unknown_question(name) => "there's no question \"{name}\" above this line"
     :unknown_answer(question, answer) => "\"{question}\" has no answer \"{answer}\""
+    :unclear_number(answer, range) =>
+      "the dot in \"{answer}\" could mark decimals or thousands, so list the answers in {range}"
     :never_met(name) => "no answer to \"{name}\" meets its condition, so the rule could never apply"
   }
 }
@@ -66,7 +69,8 @@ type Asked { question: Size, offer: Size }
 // The answers that a question offers.
 type Offer {
   answers: Frozen<List<Text>>,
-  numbers: List<Int>,  // The number that each answer is, or else `not_a_number`.
+  numbers: List<Int>,  // The number that each answer is if it's all digits, or else `not_a_number`.
+  dotted: List<Size>,  // The answers that have a dot, which may be numbers too.
   positions: Map<Text, Size>,  // A single range leaves this empty until it's needed.
   selections: Map<Text, List<Bool>> = Map(),  // For each list in a condition, the answers it names.
 }
@@ -107,7 +111,8 @@ fn Parser.add_question(edit self, name: Str, list: Str) {
 
 fn parse_offer(list: Str) -> Offer {
   items = split_items(list)
-  var answers = List<Text>(), numbers = List<Int>(), positions = Map<Text, Size>()
+  var answers = List<Text>(), numbers = List<Int>(), dotted = List<Size>()
+  var positions = Map<Text, Size>()
   for item in items {
     if parse_range(item) is some(range) {
       if range.high - range.low >= max_range_size { fail Problem.long_range(item) }
@@ -121,6 +126,7 @@ fn parse_offer(list: Str) -> Offer {
         numbers.push(range.low + step)
       }
     } else {
+      if item.has('.') { dotted.push(answers.size) }
       answers.push(item)
       numbers.push(item.parse_digits(10) else not_a_number)
     }
@@ -128,7 +134,7 @@ fn parse_offer(list: Str) -> Offer {
     if items.size > 1 { add_positions(answers, edit positions) }
   }
 
-  Offer { answers: Frozen.of(answers), numbers, positions }
+  Offer { answers: Frozen.of(answers), numbers, dotted, positions }
 }
 
 // Adds the answers that `positions` doesn't have yet.
@@ -166,11 +172,14 @@ fn Offer.select(edit self, list: Str, question: Str) -> List<Bool> {
   var is_listed = List.filled(@answers.size, false)
   for item in split_items(list) {
     if parse_range(item) is some(range) {
-      if not @numbers.any(number => range.has(number)) {
-        fail Problem.unknown_answer(question, item)
+      var is_within = @numbers.map(number => range.has(number))
+      for at in @dotted {
+        is_within[at] =
+          range.has_dotted(@answers[at]) else fail Problem.unclear_number(@answers[at], item)
       }
 
-      for at, number in @numbers { is_listed[at] |= range.has(number) }
+      if not is_within.has(true) { fail Problem.unknown_answer(question, item) }
+      for at, is_named in is_within { is_listed[at] |= is_named }
     } else {
       add_positions(@answers, edit @positions)
       is_listed[@positions.get(item) else fail Problem.unknown_answer(question, item)] = true
@@ -187,10 +196,39 @@ fn split_items(list: Str) -> List<Str> {
   items
 }
 
-// The whole numbers from low to high, with both ends. `digits` is how many low was written with.
+// The numbers from low to high, with both ends. `digits` is how many low was written with.
 type Range { low: Int, high: Int, digits: Size }
 
 inline fn Range.has(self, number: Int) -> Bool { (@low <= number) & (number <= @high) }
+
+// A dot is a decimal point in 1.5, and marks thousands in 1.000.000. In 2.500 it could do either,
+// and this returns none if that matters.
+fn Range.has_dotted(self, answer: Str) -> Bool? {
+  by_point = parse_decimal(answer).map(decimal => {
+    @has(decimal.whole) and (decimal.whole < @high or not decimal.has_fraction)
+  })
+
+  by_thousands = parse_thousands(answer).map(number => @has(number))
+  if by_point is not none and by_thousands is not none and by_point != by_thousands { return none }
+  by_point == true or by_thousands == true
+}
+
+type DecimalNumber { whole: Int, has_fraction: Bool }
+
+fn parse_decimal(answer: Str) -> DecimalNumber? {
+  (whole, some(fraction)) = answer.cut('.') else return none
+  if fraction.is_empty() or not fraction.bytes.all(byte => byte.is_digit()) { return none }
+  DecimalNumber {
+    whole: try whole.parse_digits(10),
+    has_fraction: fraction.bytes.any(digit => digit != '0'),
+  }
+}
+
+// Returns the number whose thousands the dots mark, if they're in just the right places for that.
+fn parse_thousands(answer: Str) -> Int? {
+  number = try answer.replace(".", "").parse_digits(10)
+  if number.with_commas().replace(",", ".") == answer { number } else { none }
+}
 
 // Returns none for an ordinary answer, which is any that doesn't have a digit before its dots.
 fn parse_range(item: Str) -> Range? {

@@ -90,6 +90,11 @@ test "a range is refused just if it would have to guess what a dot means" (seed:
     == if as_thousands == as_decimal { [true, as_decimal] } else { none }
 }
 
+test "several dots may mark thousands, but other answers with dots aren't numbers" {
+  answers: List<Text> = ["1.000.000", "1.2.3", "1.", "1.5 kg", "1.00.000", "0.500"]
+  expect named_by("0..1000000", answers) == [true, false, false, false, false, true]
+}
+
 test "a mistake in a question is refused" {
   expect problem_in("ask sex: female, male") == :unknown_line
   expect problem_in("question sex") == :unknown_line
@@ -123,8 +128,24 @@ test "damaged text is read or refused, without a panic" (position: u8, insert: T
 
 // Each is a list for a question or a condition. Several are mistakes as one or the other.
 const lists: List<Text> = [
-  "0..3", " 0..3", "00..03", "2", "02", "1..2, 3", "1..2, 2", "a, 2, 007", "a", "a, a", "7..9",
-  "3..1", "a,", "0..9, 0..100000",
+  "0..3",
+  " 0..3",
+  "00..03",
+  "2",
+  "02",
+  "1..2, 3",
+  "1..2, 2",
+  "a, 2, 007",
+  "a",
+  "a, a",
+  "7..9",
+  "3..1",
+  "a,",
+  "0..9, 0..100000",
+  "0.5, 3.0, 3.5, 0.500, 1., 1.2.3",
+  "2.500, 1.000.000",
+  "0..5000",
+  "3000..2000000",
 ]
 
 test "rules are read or refused just as the plain version does it" (seed: u64) {

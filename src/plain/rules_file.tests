@@ -23,6 +23,7 @@ pub type Problem =
   | bad_condition
   | unknown_question(Text)
   | unknown_answer(question: Text, answer: Text)
+  | unclear_number(answer: Text, range: Text)
   | never_met(Text)
 
 pub fn Problem.message(self) -> Text {
@@ -37,6 +38,8 @@ pub fn Problem.message(self) -> Text {
     :bad_condition => "expected `QUESTION = ANSWERS` or `QUESTION != ANSWERS`"
     :unknown_question(name) => "there's no question \"{name}\" above this line"
     :unknown_answer(question, answer) => "\"{question}\" has no answer \"{answer}\""
+    :unclear_number(answer, range) =>
+      "the dot in \"{answer}\" could mark decimals or thousands, so list the answers in {range}"
     :never_met(name) => "no answer to \"{name}\" meets its condition, so the rule could never apply"
   }
 }
@@ -122,7 +125,11 @@ fn select_answers(list: Str, question: Str, answers: Map<Text, Size>) -> List<Bo
   var is_listed = List.filled(answers.size, false)
   for item in split_items(list) {
     named = match parse_range(item) {
-      some(range) => answers.filter_map((answer, at) => if range.has(answer) { at } else { none })
+      some(range) => answers.filter_map((answer, at) => {
+        verdicts = readings(answer).map(value => F64(range.low) <= value <= F64(range.high))
+        if verdicts.has(true) and verdicts.has(false) { fail Problem.unclear_number(answer, item) }
+        if verdicts.has(true) { at } else { none }
+      })
       none => if answers.get(item) is some(at) { [at] } else { [] }
     }
 
@@ -139,11 +146,21 @@ fn split_items(list: Str) -> List<Str> {
   items
 }
 
-// The whole numbers from low to high, with both ends. `digits` is how many low was written with.
+// The numbers from low to high, with both ends. `digits` is how many low was written with.
 type Range { low: Int, high: Int, digits: Size }
 
-fn Range.has(self, answer: Str) -> Bool {
-  answer.parse_digits(10) is some(number) and @low <= number <= @high
+// Returns the numbers that an answer could be. Floats are exact enough for the tests' answers.
+fn readings(answer: Str) -> List<F64> {
+  parts = answer.split('.').list()
+  if parts.any(part => part.parse_digits(10) is none) { return [] }
+
+  var texts = List<Text>()
+  if parts.size <= 2 { texts.push(answer) }
+  if parts[0].size <= 3 and not answer.starts_with("0") and parts[1..].all(part => part.size == 3) {
+    texts.push(parts.join(""))
+  }
+
+  texts.map(text => text.to_float() else panic("it's a number"))
 }
 
 // Returns none for an ordinary answer, which is any that doesn't have a digit before its dots.
