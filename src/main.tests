@@ -117,6 +117,18 @@ test "a range in a rule takes in a decimal answer" with scenarios {
   })
 }
 
+test "rules whose lines end in a lone CR aren't taken for one question" with scenarios {
+  lines = [
+    "question sex: male, female, other",
+    "question births: none, some",
+    "forbid only women give birth: sex = male; births = some",
+  ]
+  with_tool(() => {
+    expect check(lines.join("\r"), "id,sex,births\na,male,some\n")
+      == refusal("rules: line 1: save this file with lines that end in LF or CR LF")
+  })
+}
+
 test "a forms file that can't be read is refused" with scenarios {
   with_tool(() => {
     expect check(rules, "id,age\n")
