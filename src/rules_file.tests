@@ -120,6 +120,20 @@ test "a mistake in a rule is refused" {
   expect problem_in("forbid it: marital status != single, married") == :never_met("marital status")
 }
 
+// The rest of Unicode's line breaks. An editor may show any of them as the end of a line.
+const other_breaks: List<Text> = ["\r", "\u{b}", "\u{c}", "\u{85}", "\u{2028}", "\u{2029}"]
+
+test "however a line ends, the next isn't lost in it" {
+  before = each("# A comment", "question sex: female, male", "forbid it: age = 1")
+  after = each("# Another", "question work: none, fishing", "forbid it: age = 2")
+  ending = other_breaks[each(0..other_breaks.size)]
+  expect problem_in(before + ending + after) is not none
+
+  // Beside an LF it hides nothing.
+  expected = parse("{questions}{before}\n{after}")
+  expect parse("{questions}{before}{ending}\r\n{ending}{after}{ending}") == expected
+}
+
 test "damaged text is read or refused, without a panic" (position: u8, insert: Text, cut: u8) {
   text = "{questions}forbid it: age != 1..2, unsure; marital status = married\n"
   at = Int(position) % text.size
