@@ -31,6 +31,8 @@
   isn't one. `2.500` could be either, and a range that has just one of its readings is refused.
 - A rule comes after its questions, and mentions each just once. It's refused if it names an answer
   that doesn't exist, or has a condition that no answer meets.
+- The lines of the rules end in LF or CR LF. Any other line break inside a line is refused, even in
+  a comment, since it could hide a rule.
 - Rules that allow no form at all are refused, since they'd make even a blank form a contradiction.
 - A row with the wrong number of cells is reported as not checked, and the others are still checked.
   After a stray quote the rows can't be told apart, so checking stops there, with no summary.

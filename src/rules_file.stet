@@ -13,6 +13,7 @@ const max_range_size = 100_000
 pub data Mistake { line: Int, problem: Problem }
 
 pub type Problem =
+  | odd_line_break
   | unknown_line
   | bad_name
   | empty_answer
@@ -28,6 +29,7 @@ pub type Problem =
 
 pub fn Problem.message(self) -> Text {
   match self {
+    :odd_line_break => "save this file with lines that end in LF or CR LF"
     :unknown_line => "expected `question NAME: ANSWERS` or `forbid NAME: CONDITIONS`"
     :bad_name => "a question's name can't contain = or ; or end with !"
     :empty_answer => "an answer is missing"
@@ -78,6 +80,7 @@ type Offer {
 const not_a_number = -1
 
 fn Parser.add_line(edit self, line: Str) {
+  if line.chars.any(char => is_odd_line_break(char)) { fail Problem.odd_line_break }
   if line.is_empty() or line.starts_with("#") { return }
 
   (head, some(body)) = line.cut(':') else fail Problem.unknown_line
@@ -93,6 +96,11 @@ fn Parser.add_line(edit self, line: Str) {
     }
     else => fail Problem.unknown_line
   }
+}
+
+// An editor may start a new line at one of these, so what follows would be lost without a trace.
+fn is_odd_line_break(char: Char) -> Bool {
+  char is '\r' | '\u{b}' | '\u{c}' | '\u{85}' | '\u{2028}' | '\u{2029}'
 }
 
 fn Parser.add_question(edit self, name: Str, list: Str) {

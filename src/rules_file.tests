@@ -127,7 +127,7 @@ test "however a line ends, the next isn't lost in it" {
   before = each("# A comment", "question sex: female, male", "forbid it: age = 1")
   after = each("# Another", "question work: none, fishing", "forbid it: age = 2")
   ending = other_breaks[each(0..other_breaks.size)]
-  expect problem_in(before + ending + after) is not none
+  expect problem_in(before + ending + after) == :odd_line_break
 
   // Beside an LF it hides nothing.
   expected = parse("{questions}{before}\n{after}")

@@ -13,6 +13,7 @@ const max_range_size = 100_000
 pub data Mistake { line: Int, problem: Problem }
 
 pub type Problem =
+  | odd_line_break
   | unknown_line
   | bad_name
   | empty_answer
@@ -28,6 +29,7 @@ pub type Problem =
 
 pub fn Problem.message(self) -> Text {
   match self {
+    :odd_line_break => "save this file with lines that end in LF or CR LF"
     :unknown_line => "expected `question NAME: ANSWERS` or `forbid NAME: CONDITIONS`"
     :bad_name => "a question's name can't contain = or ; or end with !"
     :empty_answer => "an answer is missing"
@@ -66,6 +68,10 @@ pub fn parse(text: Str) -> Questionnaire {
 type Asked { position: Size, answers: Map<Text, Size> }
 
 fn parse_line(line: Str, edit questions: Map<Text, Asked>, edit rules: List<Rule>) {
+  for ending in ["\r", "\u{b}", "\u{c}", "\u{85}", "\u{2028}", "\u{2029}"] {
+    if line.contains(ending) { fail Problem.odd_line_break }
+  }
+
   if line.is_empty() or line.starts_with("#") { return }
 
   (head, some(body)) = line.cut(':') else fail Problem.unknown_line
