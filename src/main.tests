@@ -88,6 +88,27 @@ test "a row that can't be checked doesn't pass, or hold up the others" with scen
   })
 }
 
+test "a short row among names with commas doesn't hide a file's semicolons" with scenarios {
+  forms = "name;age;married\nSilva, Ana\nSouza, Rui;9;yes\nLima, Eva;40;no\n"
+  stdout = """
+    Silva, Ana (line 2): not checked: it has 1 cell, not 3
+    Souza, Rui (line 3): ask again: age
+      a child isn't married: age = 9; married = yes
+    3 forms: 1 consistent, 1 to revisit, 1 not checked
+
+    """
+  with_tool(() => {
+    expect check(rules, forms) == CommandResult { exit_code: 2, stdout }
+  })
+}
+
+test "nor do commas in the name of a column" with scenarios {
+  with_tool(() => {
+    expect check(rules, "town, river, house, person;age;married\nTefe, Solimoes, 2, 1;30;yes\n")
+      == CommandResult { stdout: "1 form: 1 consistent, 0 to revisit\n" }
+  })
+}
+
 test "bad rules are refused before any form is blamed" with scenarios {
   forms = "id,age,married\na,9,yes\n"
   with_tool(() => {
