@@ -1,3 +1,4 @@
+import random
 import ./entry { Entry }
 import ./questionnaire { Question }
 
@@ -51,6 +52,31 @@ test "an empty cell is blank, and any other that isn't an answer is unlisted" {
 test "a row of the wrong length isn't taken for a form, and reading goes on" {
   expect rows_of("id,idade,sabe ler\na,1\nb,1,sim,\nc,1,sim\n")
     == [:misshapen(2, 3), :misshapen(4, 3), :form([:answer(1), :answer(0)])]
+}
+
+// Returns a cell that's full of the other separators, and is only sometimes quoted.
+fn busy_cell(edit rng: random.Rng, others: [Text]) -> Text {
+  cell = "x" + "{others[rng.below(others.size)]} y".repeat(rng.below(8))
+  if rng.chance(0.1) { "\"{cell}\"" } else { cell }
+}
+
+test "a file is split as it was written, whatever its cells and its other rows have" (seed: u64) {
+  var rng = random.new(seed), others: List<Text> = [",", ";", "\t", "|"]
+  separator = others.remove(rng.below(others.size))
+  others.truncate(rng.between(1, 3))
+  var text = [busy_cell(edit rng, others), "idade", "sabe ler"].join(separator)
+  var expected = List<Read>()
+  for _ in 0..rng.below(30) {
+    (age, size) = (rng.below(3), [1, 2, 3, 3, 3, 4][rng.below(6)])
+    cells = [busy_cell(edit rng, others), "{age}", "sim", busy_cell(edit rng, others)]
+    text.add("\n{cells[..size].join(separator)}")
+    expected.push(if size == 3 { :form([:answer(age), :answer(0)]) } else { :misshapen(size, 3) })
+  }
+
+  expect rows_of(text) == expected
+
+  // A mistake in the header is blamed on the right question.
+  expect rows_of(text.replace("sabe ler", "sabe lr")) fails :missing_column("sabe ler")
 }
 
 test "the latest row is described as it was recorded" {
