@@ -34,6 +34,8 @@
 - The lines of the rules end in LF or CR LF. Any other line break inside a line is refused, even in
   a comment, since it could hide a rule.
 - Rules that allow no form at all are refused, since they'd make even a blank form a contradiction.
+- The forms' separator is the one with which the header names the most questions. The rows have no
+  say in it.
 - A row with the wrong number of cells is reported as not checked, and the others are still checked.
   After a stray quote the rows can't be told apart, so checking stops there, with no summary.
 - Questions are printed in the order of the rules file. The same rules and answers always get the

@@ -35,9 +35,9 @@ Both are UTF-8. **The rules** list each question's answers, and then the forbidd
 A form breaks a rule if it meets all of the rule's conditions, which are separated by semicolons.
 A condition lists answers or ranges, separated by commas. A range includes both ends.
 
-**The forms** are CSV, with commas, semicolons or tabs, and a header. The first column names the
-form, each question needs a column with its name, and other columns are ignored. An empty cell is an
-unanswered question, which could have any answer.
+**The forms** are CSV, with commas, semicolons, tabs or bars, and a header. The first column names
+the form, each question needs a column with its name, and other columns are ignored. An empty cell
+is an unanswered question, which could have any answer.
 
 ## Speed
 A district's census of 100,000 forms, with 246 questions under 1,410 rules, is a file of 63 MB. On a

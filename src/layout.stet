@@ -90,7 +90,7 @@ pub fn Layout.new(text: Str, questions: [Question], groups: [List<Size>]) -> Lay
   proved require divide_answers(groups, questions)
   claim if succeeds { result.offered == questions and result.groups == groups }
 
-  separator = csv.guess_separator(text)
+  separator = find_separator(text, questions)
   var rows = csv.reader(text, separator)
   if not (rows.next() catch error { fail Problem.bad_csv(error) }) { fail Problem.no_header }
 
@@ -120,6 +120,19 @@ pub fn Layout.new(text: Str, questions: [Question], groups: [List<Size>]) -> Lay
     offered: proof_only(questions),
     groups: proof_only(groups),
   }
+}
+
+const separators: List<csv.Separator> = [',', ';', '\t', '|']
+
+// Returns the one with which the header names the most questions, and then has the most cells. The
+// rows have no say, since they may be of the wrong length, or full of another separator.
+fn find_separator(text: Str, questions: [Question]) -> csv.Separator {
+  separators.max_by(separator => {
+    var rows = csv.reader(text, separator)
+    _ = rows.next() catch _ { return (0, 0) }
+    names = Set.of(rows.row.map(cell => normalized(cell)))
+    (questions.count(question => names.has(question.name)), rows.row.size)
+  }) else panic("there are separators")
 }
 
 fn find_columns(header: [Text], questions: [Question]) -> List<Size> {
@@ -271,16 +284,13 @@ pub proof fn found_cell_has_code(layout: Layout, cells: Cells, question: Size, c
 // Names and answers are in this form when they come from the rules file.
 fn normalized(cell: Str) -> Text { unicode.nfc(unicode.trim(cell)) }
 
-// The separator is guessed from twenty rows, and this leaves some to spare.
-const rows_for_layout = 24
-
-// Returns enough of the file for `Layout.new`.
+// Returns enough of the file for `Layout.new`: as far as the first row that isn't blank.
 pub fn first_rows(source: Source) -> Text {
-  var buffer = Buffer.new(0), size = 0, count = 0
-  while count < rows_for_layout {
+  var buffer = Buffer.new(0), size = 0
+  loop {
     if row_size(buffer.unread()[size..]) is some(more) {
       size += more
-      if more > "\r\n".size { count += 1 }
+      if not buffer.unread()[size - more..size].utf8_lossy().is_blank() { break }
     } else if not buffer.refill(source, 32 << 10) {
       size = buffer.unread().size
       break

@@ -31,7 +31,7 @@ pub type Reader { rows: csv.Reader, header_size: Size, columns: List<Column> }
 type Column { position: Size, answers: Map<Text, Size> }
 
 pub fn Reader.new(text: Str, questions: [Question]) -> Reader {
-  var rows = csv.reader(text, csv.guess_separator(text))
+  var rows = csv.reader(text, separator_of(text, questions))
   if not advance(edit rows) { fail Problem.no_header }
 
   header = rows.row.map(name => normalized(name))
@@ -46,6 +46,22 @@ pub fn Reader.new(text: Str, questions: [Question]) -> Reader {
   }
 
   Reader { rows, header_size: header.size, columns }
+}
+
+// Returns the first with which the header names the most questions, and then has the most cells.
+fn separator_of(text: Str, questions: [Question]) -> csv.Separator {
+  var best: csv.Separator = ',', best_score = (0, 0)
+  separators: List<csv.Separator> = [',', ';', '\t', '|']
+  for separator in separators {
+    var rows = csv.reader(text, separator)
+    _ = rows.next() catch _ { continue }
+    named = questions.count(question => rows.row.any(cell => normalized(cell) == question.name))
+    if (named, rows.row.size) > best_score {
+      (best, best_score) = (separator, (named, rows.row.size))
+    }
+  }
+
+  best
 }
 
 pub fn Reader.next_row(edit self) -> Row? {
