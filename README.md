@@ -67,10 +67,10 @@ milliseconds.
 - For every word and every layout of questions in it, the carry trick finds the same questions as a
   scan of one bit at a time.
 
-The claims are on `Checker.new`, `Checker.advise`, `Reader.next_row` and `Job.check_row`, in the
-words of src/mended.stet and src/reading.stet. They start from the rules once they've been parsed,
-and from one row. They end at that row's list of questions, before it's worded. They say that a
-result is right, and not that there will be one.
+The claims are on `Job.new`, `Checker.advise`, `Reader.next_row` and `Job.check_row`, in the words
+of src/mended.stet and src/reading.stet. They start from the rules once they've been parsed, and
+from one row. They end where that row's list of questions is handed to the report, before it's
+worded. They say that a result is right, and not that there will be one.
 
 **Checked as it runs.** The search that fills in blanks isn't proved. The proofs above hold because
 proved code checks what it finds, and stops the program with exit code 101 if that's wrong:

@@ -11,6 +11,13 @@ pub spec fn can_mend(questionnaire: Questionnaire, form: [Entry], asked: [Size])
   }
 }
 
+// No set of fewer than `count` questions would mend the form.
+pub spec fn needs_at_least(questionnaire: Questionnaire, form: [Entry], count: Int) -> Bool {
+  every asked: List<Size> {
+    if can_mend(questionnaire, form, asked) { asked.size >= count }
+  }
+}
+
 // Every question has one of its own answers, and every rule has a condition that isn't met.
 pub spec fn is_consistent(questionnaire: Questionnaire, filled: [Size]) -> Bool {
   filled.size == questionnaire.questions.size

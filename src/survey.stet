@@ -16,7 +16,7 @@ import ./effort { Effort, TooSlow }
 import ./entry { Entry }
 import ./forms_file { Reader, Row }
 import ./layout { Layout, Problem, first_rows }
-import ./mended { can_mend }
+import ./mended { can_mend, is_consistent, needs_at_least }
 import ./questionnaire { Question, Questionnaire }
 import ./reading { are_written, codes_are_as_written, has_read }
 import ./report { Report, Totals }
@@ -37,6 +37,7 @@ pub type Job {
 
 // Returns none if the rules allow no form at all. With no `limit`, no form is just flagged.
 pub fn Job.new(take questionnaire: Questionnaire, limit: Size?, sizes: Sizes) -> Job? {
+  claim (result is not none) == any filled: List<Size> { is_consistent(questionnaire, filled) }
   claim if result is some(job) {
     identical(job.checker.packed.coded.questionnaire, questionnaire)
       and job.limit == (limit else questionnaire.questions.size)
@@ -233,14 +234,36 @@ inline fn Job.check_row(
   edit report: Report,
 ) {
   spec cells = reader.row(layout)
+  spec rules = @checker.packed.coded.questionnaire
   proved require @suits(layout) and if row is :form { has_read(reader.form, cells, layout) }
 
   // Every row is counted, and only as consistent if what's written in it can be completed.
   claim if succeeds { report.totals.count() == (old report.totals).count() + 1 }
   claim if report.totals.consistent != old report.totals.consistent {
     row is :form and any recorded: List<Entry> {
+      are_written(recorded, cells, layout) and can_mend(rules, recorded, [])
+    }
+  }
+
+  // And a form is only held back if what's written in it can't be.
+  claim if succeeds and row is :form and report.totals.consistent == old report.totals.consistent {
+    any recorded: List<Entry> {
+      are_written(recorded, cells, layout) and not can_mend(rules, recorded, [])
+    }
+  }
+
+  // The report is given a smallest set that mends this row, or a limit that no such set is within.
+  claim before Report.add_advice(_, _, advice, _, _, _) {
+    any recorded: List<Entry> {
       are_written(recorded, cells, layout)
-        and can_mend(@checker.packed.coded.questionnaire, recorded, [])
+        and can_mend(rules, recorded, advice.asked)
+        and needs_at_least(rules, recorded, advice.asked.size)
+    }
+  }
+
+  claim before Report.add_over_limit(_, _, limit) {
+    limit == @limit and any recorded: List<Entry> {
+      are_written(recorded, cells, layout) and needs_at_least(rules, recorded, limit + 1)
     }
   }
 
