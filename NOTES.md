@@ -1,6 +1,16 @@
 # Notes
 
 ## Open questions
+- **Should the check give up on a form that's too slow?** It never does, so one form can hold up
+  those after it for minutes or hours, even with `--max`. README.md has an example, with blank birth
+  orders. It could instead report such a form as not checked after a fixed amount of work.
+- **Should a cell be allowed to run over several lines?** It is, as CSV has it, for the sake of long
+  notes. But a ditto mark (`"`) that's typed by hand in two rows then makes one cell of all that's
+  between them. The forms after the first mark, up to the second, go unchecked with no warning, and
+  only the summary's count shows it. It could instead warn of a cell whose lines look like rows.
+- **Should a last row with no line break be trusted?** It is, since many programs write that. But if
+  a file was cut short in a row's last cell, what's left of that answer is checked, even if it's
+  now a blank. It could instead report that row as not checked.
 - **Can a form contradict itself through a blank?** Say that a child can't be married and a spouse
   must be. A child who is a spouse, with marital status left blank, breaks neither rule outright,
   but no answer to the blank would do. We report that form, since SPEC.md wants a consistent form to
@@ -37,7 +47,8 @@
 - The forms' separator is the one with which the header names the most questions. The rows have no
   say in it.
 - A row with the wrong number of cells is reported as not checked, and the others are still checked.
-  After a stray quote the rows can't be told apart, so checking stops there, with no summary.
+  After a quote that CSV doesn't allow, the rows can't be told apart, so checking stops there, with
+  no summary.
 - Questions are printed in the order of the rules file. The same rules and answers always get the
   same set, whatever other forms are in the file.
 - The results for earlier forms don't wait for a slow one to finish. A file that isn't UTF-8 gets no

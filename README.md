@@ -48,9 +48,15 @@ Quoting every cell makes that about 5 times slower, and cells that all need thei
 tidied about 12 times. The forms are read whole, and take at least their own size in memory, if they
 come through a pipe, can't all be read, have a slow form, or get a report longer than they are.
 
-The search can take exponential time, though, on a form of pure noise under thousands of tangled
-rules. With `--max 10`, a form that needs more than 10 questions is just flagged, which takes
-milliseconds.
+Each condition takes up to two bytes for each of its question's answers while the rules are loaded.
+So 5,570 rules about a question with 100,000 answers take over a gigabyte.
+
+A form can take exponential time, and those after it then have to wait. Two such kinds are known:
+- Pure noise, under thousands of tangled rules. With `--max 10`, a form that needs more than 10
+  questions is just flagged, which takes milliseconds.
+- Many blanks that must all differ, with too few answers to go round. Twelve blank birth orders for
+  a mother of eleven take about five minutes, and ten for a mother of nine take two seconds. `--max`
+  doesn't help with these.
 
 ## How far it's checked
 **Proved,** of the code that runs, for any rules and any row
@@ -61,9 +67,9 @@ milliseconds.
 - A form passes just if it can be completed without breaking a rule. Rules are refused for allowing
   no form just if they allow none, so a form that's all blank passes.
 - The answers in those statements are the ones that are written in the row's cells, and an answer is
-  only called unlisted if its question doesn't offer it. A simple row, which is a line with no
-  quote or stray CR, is split at its separators. A row that's reported as not checked is never
-  counted as consistent.
+  only called unlisted if its question doesn't offer it. A simple row, which ends in a line break
+  and has no quote or stray CR, is split at its separators. A row that's reported as not checked is
+  never counted as consistent.
 - For every word and every layout of questions in it, the carry trick finds the same questions as a
   scan of one bit at a time.
 
@@ -89,7 +95,8 @@ proved code checks what it finds, and stops the program with exit code 101 if th
 
 The tests compare the program with a model that tries every form of small random questionnaires, and
 with large inputs whose answers are known. They also compare the report, byte for byte, with that of
-the plain version in src/plain/, on random files and on the census.
+the plain version in src/plain/, on random files and on the census. That version reads the files by
+the same rules, so it can't show that one of those is wrong.
 
 ## The code
 | In src/ | What it has |
