@@ -8,20 +8,6 @@
   notes. But a ditto mark (`"`) that's typed by hand in two rows then makes one cell of all that's
   between them. The forms after the first mark, up to the second, go unchecked with no warning, and
   only the summary's count shows it. It could instead warn of a cell whose lines look like rows.
-- **Should a last row with no line break be trusted?** It is, since many programs write that. But if
-  a file was cut short in a row's last cell, what's left of that answer is checked, even if it's
-  now a blank. It could instead report that row as not checked.
-- **Can a form contradict itself through a blank?** Say that a child can't be married and a spouse
-  must be. A child who is a spouse, with marital status left blank, breaks neither rule outright,
-  but no answer to the blank would do. We report that form, since SPEC.md wants a consistent form to
-  really exist. The questions to ask are then among the answered ones, and never the blank.
-- **Should every smallest set be printed when several tie?** We print one, with the answers that
-  clash, so that the interviewer can see what else to ask if the first answer is confirmed.
-- **What about an answer that the question doesn't offer,** such as a typing slip? We ask that
-  question again, and count it in the set.
-- **Does "every possible answer a bit" mean a bit of its own?** We let neighboring answers share one
-  if no rule tells them apart. And the carry trick only tests the rules that an index of the answers
-  leaves in doubt, which for most consistent forms is none. Neither changes any result.
 
 ## Rules that must always hold
 1. My recorded answers are never altered.
@@ -49,6 +35,10 @@
 - A row with the wrong number of cells is reported as not checked, and the others are still checked.
   After a quote that CSV doesn't allow, the rows can't be told apart, so checking stops there, with
   no summary.
+- A contradiction through a blank is reported: no rule is broken outright, but no answer to the
+  blank would do. The questions to ask are then among the answered ones.
+- An answer that its question doesn't offer is asked again, and counts in the set.
+- Answers that no rule tells apart may share a bit, which changes no result.
 - Questions are printed in the order of the rules file. The same rules and answers always get the
   same set, whatever other forms are in the file.
 - The results for earlier forms don't wait for a slow one to finish. A file that isn't UTF-8 gets no

@@ -39,6 +39,9 @@ A condition lists answers or ranges, separated by commas. A range includes both 
 the form, each question needs a column with its name, and other columns are ignored. An empty cell
 is an unanswered question, which could have any answer.
 
+A last row with no line break is trusted, so a file that was cut short can pass. Compare the
+summary's count with the number of forms that you collected.
+
 ## Speed
 A district's census of 100,000 forms, with 246 questions under 1,410 rules, is a file of 63 MB. On a
 server's four cores it takes about 50 ms and 7 MB, and on one of them 130 ms. It hasn't been timed
