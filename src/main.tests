@@ -314,3 +314,114 @@ test "any jumble of quotes and line breaks is read as the plain version reads it
 }
 
 fn main_in_tiny_pieces() -> u8 { run_command_line(Sizes { piece: 5, buffer: 3 }) }
+
+const river_rules = """
+  question age: 0..120
+  question status: single, married
+  question work: none, fishing
+  forbid a child has never married: age = 0..13; status = married
+  forbid work is only recorded from 10: age = 0..9; work = fishing
+  """
+
+test "two ditto marks don't hide a married child" with scenarios {
+  forms = """
+    person,age,status,work,village
+    1,40,married,fishing,Tef\u{e9}
+    2,38,married,fishing,"
+    3,4,married,fishing,"
+    4,30,single,none,Coari
+
+    """
+  stdout = """
+    2 (line 3): not checked: quotes join lines 3 to 4, which may be separate forms
+    3 forms: 2 consistent, 0 to revisit, 1 not checked
+
+    """
+  with_tool(() => {
+    expect check(river_rules, forms) == CommandResult { exit_code: 2, stdout }
+  })
+}
+
+test "the rows after joined lines are still checked" with scenarios {
+  forms = """
+    person;village;age;status;work
+    1;Tef\u{e9};40;married;fishing
+    2;";4;married;fishing
+    3;Coari;4;married;fishing
+    4;";30;single;none
+    5;Coari;4;married;fishing
+
+    """
+  stdout = """
+    2 (line 3): not checked: quotes join lines 3 to 5, which may be separate forms
+    5 (line 6): ask again: age
+      a child has never married: age = 4; status = married
+      work is only recorded from 10: age = 4; work = fishing
+    3 forms: 1 consistent, 1 to revisit, 1 not checked
+
+    """
+  with_tool(() => {
+    expect check(river_rules, forms.replace("\n", "\r\n")) == CommandResult { exit_code: 2, stdout }
+  })
+}
+
+test "a note is only refused if it has several lines and two forms' separators" with scenarios {
+  forms = """
+    person,age,status,work,note
+    1,4,married,fishing,"nets, hooks, lines,
+    a; b; c; d; e"
+    2,40,married,fishing,"nets, hooks, lines,
+    traps, canoe"
+    3,40,married,fishing,"a, b, c, d, e, f, g"
+
+    """
+  stdout = """
+    1 (line 2): ask again: age
+      a child has never married: age = 4; status = married
+      work is only recorded from 10: age = 4; work = fishing
+    2 (line 4): not checked: quotes join lines 4 to 5, which may be separate forms
+    3 forms: 1 consistent, 1 to revisit, 1 not checked
+
+    """
+  with_tool(() => {
+    expect check(river_rules, forms) == CommandResult { exit_code: 2, stdout }
+  })
+}
+
+test "joined lines with the wrong number of cells get just one message" with scenarios {
+  forms = """
+    person,village,age,status,work,river
+    1,"Boca do
+    Acre",40
+    2,",38,married,fishing,Purus
+    3,Coari,4,married,fishing,"
+    """
+  stdout = """
+    1 (line 2): not checked: it has 3 cells, not 6
+    2 (line 4): not checked: quotes join lines 4 to 5, which may be separate forms
+    2 forms: 0 consistent, 0 to revisit, 2 not checked
+
+    """
+  with_tool(() => {
+    expect check(river_rules, forms) == CommandResult { exit_code: 2, stdout }
+  })
+}
+
+test "a third ditto mark doesn't hide the lines between the first two" with scenarios {
+  forms = """
+    id,village,age,married,river
+    a,",40,yes,Purus
+    b,Coari,4,yes,Purus
+    c,",40,yes,"
+
+    """
+  message = "line 4: a quote isn't closed, so checking stopped here, in a row that starts on line 2"
+  with_tool(() => { expect check(rules, forms) == refusal("forms: {message}") })
+}
+
+test "a last row with no line break is trusted" with scenarios {
+  with_tool(() => {
+    expect check(river_rules, "person,age,status,work\n1,40,married,fishing\n2,4,single,")
+      == CommandResult { stdout: "2 forms: 2 consistent, 0 to revisit\n" }
+  })
+}
