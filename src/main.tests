@@ -419,6 +419,52 @@ test "a third ditto mark doesn't hide the lines between the first two" with scen
   with_tool(() => { expect check(rules, forms) == refusal("forms: {message}") })
 }
 
+// Every form is a married child's, so a line that the team isn't told about has vanished.
+test "wherever the ditto marks are, each line is checked or is said not to be" (seed: u64)
+    with scenarios {
+  var rng = random.new(seed)
+  separator = [",", ";", "\t", "|"][rng.below(4)]
+  ending = ["\n", "\r\n"][rng.below(2)]
+  (width, count) = (rng.between(3, 5), rng.between(1, 20))
+  ditto_share = [0.03, 0.1, 0.3][rng.below(3)]
+  var forms = ["id", "age", "married", "village", "river"][..width].join(separator)
+  for _ in 0..count {
+    cells = ["a", "4", "yes", "Coari", "Purus"][..width].map(cell => {
+      if rng.chance(ditto_share) { `"` } else { cell }
+    })
+
+    forms.add(ending + cells.join(separator))
+  }
+
+  if rng.chance(0.5) { forms.add(ending) }
+  scenarios.run(main_in_small_pieces, autostart: false, () => {
+    expect lines_named(check(rules, forms), count + 1) == List.filled_by(count, at => at + 2)
+  })
+}
+
+// If checking stopped, that names every line from there to `last_line`.
+fn lines_named(result: CommandResult, last_line: Int) -> List<Int> {
+  var named = List<Int>()
+  for line in result.stdout.lines() {
+    first = number_after(line, "(line ") else continue
+    for number in first..=(number_after(line, "join lines {first} to ") else first) {
+      named.push(number)
+    }
+  }
+
+  stop = number_after(result.stderr, "starts on line ") else number_after(result.stderr, "line ")
+  if stop is some(first) {
+    for number in first..=last_line { named.push(number) }
+  }
+
+  named
+}
+
+fn number_after(text: Str, words: Str) -> Int? {
+  rest = try text.cut_text(words).1
+  rest[..rest.skip(0, ascii_set("0123456789"))].to_int()
+}
+
 test "a last row with no line break is trusted" with scenarios {
   with_tool(() => {
     expect check(river_rules, "person,age,status,work\n1,40,married,fishing\n2,4,single,")
