@@ -4,10 +4,10 @@
 - **Should the check give up on a form that's too slow?** It never does, so one form can hold up
   those after it for minutes or hours, even with `--max`. README.md has an example, with blank birth
   orders. It could instead report such a form as not checked after a fixed amount of work.
-- **Should a cell be allowed to run over several lines?** It is, as CSV has it, for the sake of long
-  notes. But a ditto mark (`"`) that's typed by hand in two rows then makes one cell of all that's
-  between them. The forms after the first mark, up to the second, go unchecked with no warning, and
-  only the summary's count shows it. It could instead warn of a cell whose lines look like rows.
+- **What if the rows that have the ditto marks are themselves short of cells?** Then the joined row
+  can have too few separators for the ticket's rule, even with a full row inside it. It's still
+  reported as not checked, for its number of cells, but only its first line is named, which is less
+  than rule 6 asks. Every such row of several lines could name its last line too.
 
 ## Rules that must always hold
 1. My recorded answers are never altered.
@@ -16,6 +16,8 @@
 4. A blank is unknown. It never makes a contradiction by itself, and I'm never told to ask it again.
 5. A form only passes if it can be completed without breaking a rule. One that couldn't be read or
    checked never passes in silence.
+6. A full row never vanishes between two ditto marks under the header: I'm told which lines weren't
+   checked.
 
 ## Other rules
 - Names and answers are compared exactly, apart from spaces around them and how an accent is
@@ -34,7 +36,9 @@
   say in it.
 - A row with the wrong number of cells is reported as not checked, and the others are still checked.
   After a quote that CSV doesn't allow, the rows can't be told apart, so checking stops there, with
-  no summary.
+  no summary. If that row starts on an earlier line, the message names that line too.
+- A row whose quotes may join several forms counts once, as not checked. It gets no message about
+  its number of cells.
 - A contradiction through a blank is reported: no rule is broken outright, but no answer to the
   blank would do. The questions to ask are then among the answered ones.
 - An answer that its question doesn't offer is asked again, and counts in the set.

@@ -39,6 +39,12 @@ A condition lists answers or ranges, separated by commas. A range includes both 
 the form, each question needs a column with its name, and other columns are ignored. An empty cell
 is an unanswered question, which could have any answer.
 
+A quoted cell may run over several lines, but two ditto marks (`"`) look just the same. So a row of
+several lines isn't checked if it has at least twice the separators that one form needs, counting
+those inside quotes. A real note of several lines with that many separators is refused too.
+
+    2 (line 3): not checked: quotes join lines 3 to 4, which may be separate forms
+
 A last row with no line break is trusted, so a file that was cut short can pass. Compare the
 summary's count with the number of forms that you collected.
 

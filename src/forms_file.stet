@@ -8,8 +8,8 @@ import ./reading { has_read, has_read_before, has_read_cell }
 import ./source { Buffer, Source }
 
 // A row with the wrong number of cells isn't read as a form, since its answers may be in the wrong
-// columns.
-pub type Row = form | misshapen(cells: Size, expected: Size)
+// columns. Nor is one whose quotes may have joined several forms, as two ditto marks do.
+pub type Row = form | misshapen(cells: Size, expected: Size) | joined(last_line: Size)
 
 // Lines are counted from where the reader started, so the first is 0.
 pub type Reader {
@@ -172,19 +172,27 @@ fn Reader.read_other_row(edit self, size: Size, layout: Layout) -> Row? {
   is_blank_line = text == "\n" or text == "\r\n"
   var rows = csv.reader_with_blank_lines(text, layout.separator)
   _ = rows.next() catch error {
-    fail Problem.bad_csv(csv.ParseError { ..error, line: @line + error.line - 1 })
+    fail Problem.bad_csv(csv.ParseError { ..error, line: @line + error.line - 1 }, @line)
   }
 
+  last_line = @line + text.trim_suffix("\n").count("\n")
+  is_joined = last_line > @line and has_room_for_two_forms(text, layout)
   @other_row = rows.row
   @next_line += text.count("\n")
   @buffer.skip(size)
   if is_blank_line { return none }
+  if is_joined { return :joined(last_line) }
   if @other_row.size != layout.questions.size {
     return :misshapen(@other_row.size, layout.questions.size)
   }
 
   take_other_row(@other_row, layout, edit @form)
   :form
+}
+
+// The separators inside quotes count too.
+fn has_room_for_two_forms(row: Str, layout: Layout) -> Bool {
+  row.bytes.count(byte => byte == layout.separator) >= 2 * (layout.questions.size - 1)
 }
 
 fn take_other_row(cells: [Text], layout: Layout, edit form: Form) {

@@ -12,7 +12,7 @@ fn questions() -> List<Question> {
 // Each answer is in a group of its own.
 fn layout_of(text: Str) -> Layout { Layout.new(text, questions(), [[0, 1, 2], [0, 1]]) }
 
-type Read = form(List<Entry>) | misshapen(cells: Size, expected: Size)
+type Read = form(List<Entry>) | misshapen(cells: Size, expected: Size) | joined(lines: Size)
 
 fn rows_of(text: Str) -> List<Read> {
   layout = layout_of(text)
@@ -22,6 +22,7 @@ fn rows_of(text: Str) -> List<Read> {
   while reader.next_row(layout, source) is some(row) {
     rows.push(match row {
       :misshapen(cells, expected) => :misshapen(cells, expected)
+      :joined(last_line) => :joined(last_line - reader.line + 1)
       :form => :form(List.filled_by(questions().size, question => entry_of(reader.form, question)))
     })
   }
@@ -52,6 +53,13 @@ test "an empty cell is blank, and any other that isn't an answer is unlisted" {
 test "a row of the wrong length isn't taken for a form, and reading goes on" {
   expect rows_of("id,idade,sabe ler\na,1\nb,1,sim,\nc,1,sim\n")
     == [:misshapen(2, 3), :misshapen(4, 3), :form([:answer(1), :answer(0)])]
+}
+
+test "a form of one column needs no separator, so any row of several lines may be two" {
+  text = "idade\n\"\n1\n\"\n"
+  layout = Layout.new(text, questions()[..1], [[0, 1, 2]])
+  var reader = Reader.new(layout, layout.header_bytes, text.size, 4096)
+  expect reader.next_row(layout, :memory(copy text.bytes)) == :joined(2)
 }
 
 // Returns a cell that's full of the other separators, and is only sometimes quoted.
@@ -92,5 +100,5 @@ test "a bad header or a stray quote stops the reading" {
   expect rows_of("") fails :no_header
   expect rows_of("id,idade,sabe lr\n") fails :missing_column("sabe ler")
   expect rows_of("idade,sabe ler,idade\n") fails :repeated_column("idade")
-  expect rows_of("id,idade,sabe ler\na,\"1,sim\nb,1,sim\n") fails :bad_csv(_)
+  expect rows_of("id,idade,sabe ler\na,\"1,sim\nb,1,sim\n") fails :bad_csv(_, 0)
 }

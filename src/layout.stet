@@ -15,7 +15,7 @@ pub type Problem =
   | no_header
   | missing_column(Text)
   | repeated_column(Text)
-  | bad_csv(csv.ParseError)
+  | bad_csv(csv.ParseError, row_line: Size)
 
 pub fn Problem.message(self) -> Text {
   match self {
@@ -23,14 +23,17 @@ pub fn Problem.message(self) -> Text {
     :no_header => "there's no header row"
     :missing_column(name) => "there's no column for the question \"{name}\""
     :repeated_column(name) => "there's more than one column for the question \"{name}\""
-    :bad_csv(error) => "line {error.line}: {error.kind.message()}, so checking stopped here"
+    :bad_csv(error, row_line) => {
+      start = if row_line < error.line { ", in a row that starts on line {row_line}" } else { "" }
+      "line {error.line}: {error.kind.message()}, so checking stopped here{start}"
+    }
   }
 }
 
 // Turns a problem that a reader found into one whose line is counted from the top of the file.
 pub fn Problem.after(self, first_line: Size) -> Problem {
-  :bad_csv(error) = self else return self
-  :bad_csv(csv.ParseError { ..error, line: first_line + error.line })
+  :bad_csv(error, row_line) = self else return self
+  :bad_csv(csv.ParseError { ..error, line: first_line + error.line }, first_line + row_line)
 }
 
 pub type Layout {
@@ -92,7 +95,9 @@ pub fn Layout.new(text: Str, questions: [Question], groups: [List<Size>]) -> Lay
 
   separator = find_separator(text, questions)
   var rows = csv.reader(text, separator)
-  if not (rows.next() catch error { fail Problem.bad_csv(error) }) { fail Problem.no_header }
+  if not (rows.next() catch error { fail Problem.bad_csv(error, rows.line) }) {
+    fail Problem.no_header
+  }
 
   columns = find_columns(rows.row, questions)
   var tables = Tables.new(separator)

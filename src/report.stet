@@ -24,6 +24,16 @@ pub fn Report.add_misshapen(edit self, row: Reader, cells: Size, expected: Size)
   @text.extend("not checked: it has {cells.with_noun("cell")}, not {expected}\n")
 }
 
+pub fn Report.add_joined(edit self, row: Reader, last_line: Size) {
+  @totals.not_checked += 1
+  @add_heading(row)
+  @text.extend("not checked: quotes join lines ")
+  @add_line_number(row.line)
+  @text.extend(" to ")
+  @add_line_number(last_line)
+  @text.extend(", which may be separate forms\n")
+}
+
 pub fn Report.add_over_limit(edit self, row: Reader, limit: Size) {
   @totals.to_revisit += 1
   @add_heading(row)
@@ -75,9 +85,11 @@ fn Report.add_heading(edit self, row: Reader) {
   @text.extend(row.recorded(0).trim_start())
   @make_safe_from(start)
   @text.extend(if @text.size > start { " (line " } else { "(line " })
-  @gaps.push(Gap { at: @text.size, line: row.line })
+  @add_line_number(row.line)
   @text.extend("): ")
 }
+
+fn Report.add_line_number(edit self, line: Size) { @gaps.push(Gap { at: @text.size, line }) }
 
 inline fn Report.add_line(edit self, write: fn(edit List<u8>)) {
   start = @text.size

@@ -273,6 +273,7 @@ inline fn Job.check_row(
 
   match row {
     :misshapen(cells, expected) => report.add_misshapen(reader, cells, expected)
+    :joined(last_line) => report.add_joined(reader, last_line)
     :form => match @checker.advise(reader.form, @limit, edit workspace) {
       some(advice) if advice.asked.is_empty() => report.add_consistent()
       some(advice) => report.add_advice(reader, advice, @questions, @rule_names, layout.columns)

@@ -30,14 +30,14 @@ MISTAKEN = {
 }
 
 
-def report_on(title, rules, forms):
+def report_on(title, rules, forms, exit_code=1):
     Path("rules").write_text(rules, encoding="utf-8")
     Path("forms").write_text(forms, encoding="utf-8")
     start = time.monotonic()
     run = subprocess.run([os.environ["PROGRAM"], "rules", "forms"], capture_output=True)
     print(f"{title}: {time.monotonic() - start:.2f} s")
 
-    assert run.returncode == 1 and run.stderr == b"", (run.returncode, run.stderr)
+    assert run.returncode == exit_code and run.stderr == b"", (run.returncode, run.stderr)
     return run.stdout.decode()
 
 
@@ -122,11 +122,22 @@ def odd_files():
     )
     assert piped.stdout.decode() == expected, piped.stderr
 
-    # Most pieces of this file start inside a note, on a line that looks like a row.
+    # Most pieces of this file start inside a note, on a line that looks like a row. With one more
+    # separator, the note would be refused.
     header, *rows = forms.splitlines()
-    noted = [f"{header},note"] + [f'{row},"\n{rows[12]},\n{rows[12]},\n"' for row in rows]
+    note = f"\n{'x' * 2_000}\n{rows[12]}\n"
+    noted = [f"{header},note"] + [f'{row},"{note}"' for row in rows]
     report = report_on("notes of several lines", rules, "\r\n".join(noted))
     assert report == re.sub(r"(?<=\(line )\d+", lambda line: str(4 * int(line[0]) - 6), expected)
+
+    # These notes have whole rows in them.
+    noted = [f"{header},note"] + [f'{row},"\n{rows[12]},\n{rows[12]},\n"' for row in rows]
+    report = report_on("notes that may be forms", rules, "\r\n".join(noted), exit_code=2)
+    assert report.splitlines() == [
+        f"F{at:06} (line {4 * at + 2}): not checked: "
+        f"quotes join lines {4 * at + 2} to {4 * at + 5}, which may be separate forms"
+        for at in range(len(rows))
+    ] + ["3,000 forms: 0 consistent, 0 to revisit, 3000 not checked"]
 
 
 def slow_form(filler_count):

@@ -10,28 +10,32 @@ pub type Problem =
   | no_header
   | missing_column(Text)
   | repeated_column(Text)
-  | bad_csv(csv.ParseError)
+  | bad_csv(csv.ParseError, row_line: Size)
 
 pub fn Problem.message(self) -> Text {
   match self {
     :no_header => "there's no header row"
     :missing_column(name) => "there's no column for the question \"{name}\""
     :repeated_column(name) => "there's more than one column for the question \"{name}\""
-    :bad_csv(error) => "line {error.line}: {error.kind.message()}, so checking stopped here"
+    :bad_csv(error, row_line) => {
+      stop = "line {error.line}: {error.kind.message()}, so checking stopped here"
+      if row_line == error.line { stop } else { "{stop}, in a row that starts on line {row_line}" }
+    }
   }
 }
 
 // A form has an entry for each question. A row with the wrong number of cells isn't read as one,
-// since its answers may be in the wrong columns.
-pub type Row = form(List<Entry>) | misshapen(cells: Size, expected: Size)
+// since its answers may be in the wrong columns. Nor is one that may be several forms.
+pub type Row = form(List<Entry>) | misshapen(cells: Size, expected: Size) | joined(last_line: Size)
 
-pub type Reader { rows: csv.Reader, header_size: Size, columns: List<Column> }
+pub type Reader { rows: csv.Reader, separator: u8, header_size: Size, columns: List<Column> }
 
 // Where one question's cell is in a row, and the position of each of the question's answers.
 type Column { position: Size, answers: Map<Text, Size> }
 
 pub fn Reader.new(text: Str, questions: [Question]) -> Reader {
-  var rows = csv.reader(text, separator_of(text, questions))
+  separator = separator_of(text, questions)
+  var rows = csv.reader(text, separator)
   if not advance(edit rows) { fail Problem.no_header }
 
   header = rows.row.map(name => normalized(name))
@@ -45,7 +49,7 @@ pub fn Reader.new(text: Str, questions: [Question]) -> Reader {
     columns.push(Column { position, answers })
   }
 
-  Reader { rows, header_size: header.size, columns }
+  Reader { rows, separator, header_size: header.size, columns }
 }
 
 // Returns the first with which the header names the most questions, and then has the most cells.
@@ -66,6 +70,13 @@ fn separator_of(text: Str, questions: [Question]) -> csv.Separator {
 
 pub fn Reader.next_row(edit self) -> Row? {
   if not advance(edit @rows) { return none }
+
+  inside = @rows.row.join("")
+  separators = @rows.row.size - 1 + inside.bytes.count(byte => byte == @separator)
+  if inside.has('\n') and separators >= 2 * (@header_size - 1) {
+    return :joined(@rows.line + inside.count("\n"))
+  }
+
   if @rows.row.size != @header_size { return :misshapen(@rows.row.size, @header_size) }
   :form(@columns.map(column => column.entry(@rows.row[column.position])))
 }
@@ -89,5 +100,5 @@ fn Column.entry(self, cell: Str) -> Entry {
 fn normalized(cell: Str) -> Text { unicode.nfc(unicode.trim(cell)) }
 
 fn advance(edit rows: csv.Reader) -> Bool {
-  rows.next() catch error { fail Problem.bad_csv(error) }
+  rows.next() catch error { fail Problem.bad_csv(error, rows.line) }
 }

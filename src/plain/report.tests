@@ -20,6 +20,11 @@ pub fn check_forms<E>(
         totals.not_checked += 1
         print(heading(forms, "not checked: it has {cells.with_noun("cell")}, not {expected}"))
       }
+      :joined(last_line) => {
+        totals.not_checked += 1
+        lines = "lines {forms.line()} to {last_line}"
+        print(heading(forms, "not checked: quotes join {lines}, which may be separate forms"))
+      }
       :form(form) => match checker.advise(form, limit) {
         some(advice) if advice.asked.is_empty() => totals.consistent += 1
         some(advice) => {
