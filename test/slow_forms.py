@@ -1,6 +1,7 @@
 #!/usr/bin/env python3
 """Runs the built program, $PROGRAM, on forms that would take minutes or years to check."""
 import os
+import random
 import subprocess
 from itertools import combinations
 from pathlib import Path
@@ -51,4 +52,58 @@ def mother_of_eleven():
     assert result == (1, [*advice, "2 forms: 1 consistent, 1 to revisit"]), result
 
 
+# Each kind of slow form returns its questions, its rules and the form.
+def all_different(count, unusable=0):
+    """There's one answer too few to go round, and maybe many more that are always forbidden."""
+    seats = [f"s{at}" for at in range(count)]
+    pairs = list(combinations(seats, 2))
+    rules = [f"strict = 1; {a} = {n}; {b} = {n}" for a, b in pairs for n in range(1, count)]
+    rules += [f"{seat} = {count + n}" for seat in seats for n in range(unusable)]
+    questions = {"strict": "0..1"} | dict.fromkeys(seats, f"1..{count - 1 + unusable}")
+    return questions, rules, {"strict": 1}
+
+
+def noise(count, answers, rule_count, blank_share=0):
+    rng = random.Random(1)
+    names, rules = [f"q{at}" for at in range(count)], []
+    while len(rules) < rule_count:
+        rule = {name: rng.randrange(answers) for name in rng.sample(names, rng.choice([2, 3]))}
+        if any(rule.values()):
+            rules.append("; ".join(f"{name} = {answer}" for name, answer in rule.items()))
+    form = {name: rng.randrange(answers) for name in names if rng.random() >= blank_share}
+    return dict.fromkeys(names, f"0..{answers - 1}"), rules, form
+
+
+def every_rule_broken(count, rule_size, rule_count):
+    rng = random.Random(1)
+    names = [f"q{at}" for at in range(count)]
+    chosen = [rng.sample(names, rule_size) for _ in range(rule_count)]
+    rules = ["; ".join(f"{name} = 1" for name in rule) for rule in chosen]
+    return dict.fromkeys(names, "0..1"), rules, dict.fromkeys(names, 1)
+
+
+def every_kind():
+    kinds = {
+        "blanks that must differ": all_different(16),
+        "the same, with 2,000 answers each": all_different(14, unusable=2_000),
+        "noise": noise(100, 4, 3_000),
+        "noise with blanks": noise(300, 4, 6_000, blank_share=0.3),
+        "noise in 20,000 questions": noise(20_000, 3, 100_000),
+        "1,500 clashing pairs": every_rule_broken(200, 2, 1_500),
+        "3,000 clashes of 60 answers": every_rule_broken(400, 60, 3_000),
+    }
+    for title, (questions, rules, form) in kinds.items():
+        first = next(iter(questions))
+        slip = dict.fromkeys(form, 0) | {first: "?"}
+        result = run(questions, rules, {"slow": form, "slip": slip})
+        report = [
+            f"slow (line 2): {GIVEN_UP}",
+            f"slip (line 3): ask again: {first}",
+            f"  not one of the listed answers: {first} = ?",
+            "2 forms: 0 consistent, 1 to revisit, 1 not checked",
+        ]
+        assert result == (2, report), (title, result)
+
+
+every_kind()
 mother_of_eleven()
