@@ -1,9 +1,6 @@
 # Notes
 
 ## Open questions
-- **Should the check give up on a form that's too slow?** It never does, so one form can hold up
-  those after it for minutes or hours, even with `--max`. README.md has an example, with blank birth
-  orders. It could instead report such a form as not checked after a fixed amount of work.
 - **What if the rows that have the ditto marks are themselves short of cells?** Then the joined row
   can have too few separators for the ticket's rule, even with a full row inside it. It's still
   reported as not checked, for its number of cells, but only its first line is named, which is less
@@ -18,6 +15,9 @@
    checked never passes in silence.
 6. A full row never vanishes between two ditto marks under the header: I'm told which lines weren't
    checked.
+7. A form that's given up is never called consistent or given a guessed set. Every other form gets
+   exactly the result that `--patient` gives it.
+8. A form's result doesn't depend on how slow the other forms are.
 
 ## Other rules
 - Names and answers are compared exactly, apart from spaces around them and how an accent is
@@ -47,4 +47,5 @@
   same set, whatever other forms are in the file.
 - The results for earlier forms don't wait for a slow one to finish. A file that isn't UTF-8 gets no
   results at all, however late its first bad byte comes.
-- A form that's flagged by `--max` counts as one to revisit.
+- A form that's flagged by `--max` counts as one to revisit. It's only flagged if it's known to need
+  more questions than that, so one that uses up its allowance is just reported as not checked.

@@ -22,7 +22,7 @@ teacher who can't read. Several sets of questions may be equally small, and only
 if an answer is confirmed, ask about those that it clashes with, and check the form again.
 
 It exits with 0 if every form is consistent, with 1 if there are questions to ask, and with 2 if a
-file or a row couldn't be read or the report couldn't be written.
+file couldn't be read, a row wasn't checked or the report couldn't be written.
 
 ## The files
 Both are UTF-8. **The rules** list each question's answers, and then the forbidden combinations:
@@ -60,12 +60,21 @@ come through a pipe, can't all be read, have a slow form, or get a report longer
 Each condition takes up to two bytes for each of its question's answers while the rules are loaded.
 So 5,570 rules about a question with 100,000 answers take over a gigabyte.
 
-A form can take exponential time, and those after it then have to wait. Two such kinds are known:
+A form can take exponential time. So each gets the same allowance of work, which is worth one or two
+seconds of one of that server's cores, and a form that uses it up is given up:
+
+    B (line 3): not checked: it takes too long, so try it with --patient
+
+Work is counted, and not timed, so the machine, its load and the other forms make no difference.
+`--patient` lifts the allowance, and the forms after a slow one then wait for as long as it takes.
+Two kinds of slow form are known:
 - Pure noise, under thousands of tangled rules. With `--max 10`, a form that needs more than 10
   questions is just flagged, which takes milliseconds.
-- Many blanks that must all differ, with too few answers to go round. Twelve blank birth orders for
-  a mother of eleven take about five minutes, and ten for a mother of nine take two seconds. `--max`
-  doesn't help with these.
+- Many blanks that must all differ, with too few answers to go round. With `--patient`, twelve blank
+  birth orders for a mother of eleven take about five minutes. `--max` doesn't help with these.
+
+Loading the rules has no allowance. It has to find a form that keeps them all, so very tangled rules
+can take any time before the first form is checked.
 
 ## How far it's checked
 **Proved,** of the code that runs, for any rules and any row
@@ -73,8 +82,10 @@ A form can take exponential time, and those after it then have to wait. Two such
 - Some answers to the suggested questions, and to the blanks, make the whole form consistent.
 - No smaller set of questions would do. If `--max N` flags a form, no set of N would.
 - A blank is never among the suggested questions.
-- A form passes just if it can be completed without breaking a rule. Rules are refused for allowing
-  no form just if they allow none, so a form that's all blank passes.
+- Unless it's given up, a form passes just if it can be completed without breaking a rule. Rules are
+  refused for allowing no form just if they allow none, so a form that's all blank is never one to
+  revisit.
+- A form that's given up counts as not checked, and not as consistent or as one to revisit.
 - The answers in those statements are the ones that are written in the row's cells, and an answer is
   only called unlisted if its question doesn't offer it. A simple row, which ends in a line break
   and has no quote or stray CR, is split at its separators. A row that's reported as not checked is
@@ -96,9 +107,12 @@ proved code checks what it finds, and stops the program with exit code 101 if th
 **Only tested**
 - That every form gets a result: that the searches end, and that neither those checks nor anything
   else stops the program.
+- That a form that isn't given up gets just the result that `--patient` gives it, that `--patient`
+  gives up on none, and that the other forms have no say in which are given up.
 - That the clashes that are listed under a form are real, and that no broken rule is left out.
 - Reading the rules file, the header and the separator, finding where each row starts and counting
-  its line, and splitting a row that isn't simple, which the csv library does.
+  its line, noticing joined lines, and splitting a row that isn't simple, which the csv library
+  does.
 - Dividing the rows among cores so that each is checked once, adding up the results, and printing
   the report.
 

@@ -43,7 +43,7 @@ pub fn Checker.new(questionnaire: Questionnaire) -> Checker? {
 }
 
 // Memory that's reused from form to form. No result depends on what's left in it.
-pub type Workspace { doubts: Doubts, search: Search, filled: List<Code>, effort: Effort }
+pub type Workspace { doubts: Doubts, search: Search, filled: List<Code>, pub effort: Effort }
 
 pub fn Workspace.new(checker: Checker, effort: Effort) -> Workspace {
   Workspace {

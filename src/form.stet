@@ -23,8 +23,10 @@ pub spec fn Form.has_used_right(self) -> Bool {
   every question in @used..@codes.size { @codes[question] == no_answer }
 }
 
-pub fn Form.count_used(edit self) {
+// The effort that a form takes depends on `used`, so that has to follow from its answers alone.
+pub fn Form.trim_used(edit self) {
+  proved require @has_used_right()
   claim @has_used_right()
 
-  @used = @codes.find_last_where(code => code != no_answer).map(last => last + 1) else 0
+  @used = @codes[..@used].find_last_where(code => code != no_answer).map(last => last + 1) else 0
 }

@@ -125,8 +125,9 @@ inline fn take_simple_row(cells: Cells, text: [u8], layout: Layout, edit form: F
     form.unlisted.sort()
     prove every question in before { form.unlisted.has(question) }
     prove every question in form.unlisted { before.has(question) }
-    form.count_used()
   }
+
+  form.trim_used()
 }
 
 // Gives each question the code of its cell, even if that was missed.
@@ -209,7 +210,7 @@ fn take_other_row(cells: [Text], layout: Layout, edit form: Form) {
     record(question, layout.code_of(question, cells[column]), edit form)
   }
 
-  form.count_used()
+  form.trim_used()
 }
 
 // Returns a cell of the latest row, just as it was recorded. It's valid UTF-8.

@@ -1,8 +1,8 @@
-// boatcheck RULES FORMS [--max N]
+// boatcheck RULES FORMS [--max N] [--patient]
 //
 // Checks census forms against impossible combinations of answers, and names the fewest questions to
 // ask again. It exits with 0 if every form is consistent, with 1 if there are questions to ask, and
-// with 2 if something couldn't be read or written.
+// with 2 if something couldn't be read, checked or written.
 import cli
 import io
 import system
@@ -14,12 +14,16 @@ import ./survey { Job, Sizes }
 claim never uses files except [files.read]
 claim never uses programs
 
+// The effort that each form may take, which is worth one or two seconds of one core.
+const form_allowance = 100_000_000
+
 // Checks the census forms in the CSV file FORMS against the questions and forbidden combinations in
 // RULES, and names the fewest questions to ask again.
 data Options {
   rules: cli.File,
   forms: cli.File,
-  max: Size?,  // just flag a form that needs more than N questions, which is quicker
+  max: Size?,     // just flag a form that needs more than N questions, which is quicker
+  patient: Bool,  // never give up on a form, however long it takes
 }
 
 Options is cli.Cli { rules as "RULES", forms as "FORMS", max as "--max N" }
@@ -33,7 +37,7 @@ fn read_text(path: Path) -> Text {
   }
 }
 
-fn load_job(options: Options, sizes: Sizes) -> Job {
+fn load_job(options: Options, sizes: Sizes, allowance: Size) -> Job {
   path = options.rules.path()
   questionnaire = rules_file.parse(read_text(path)) catch rules_file.Mistake(mistake) {
     fail BadInput { path, message: "line {mistake.line}: {mistake.problem.message()}" }
@@ -43,12 +47,12 @@ fn load_job(options: Options, sizes: Sizes) -> Job {
     fail BadInput { path, message: "there are no questions" }
   }
 
-  Job.new(questionnaire, options.max, sizes)
+  Job.new(questionnaire, options.max, if options.patient { none } else { allowance }, sizes)
     else fail BadInput { path, message: "no form could keep all the rules" }
 }
 
-fn run(options: Options, sizes: Sizes) -> u8 {
-  job = load_job(options, sizes)
+fn run(options: Options, sizes: Sizes, allowance: Size) -> u8 {
+  job = load_job(options, sizes, allowance)
   path = options.forms.path()
   totals = (job.check_file(path) else job.check_text(read_text(path))) catch Problem(problem) {
     fail BadInput { path, message: problem.message() }
@@ -60,9 +64,9 @@ fn run(options: Options, sizes: Sizes) -> u8 {
 
 fn main() -> u8 { run_command_line(Sizes {}) }
 
-fn run_command_line(sizes: Sizes) -> u8 {
+fn run_command_line(sizes: Sizes, allowance: Size = form_allowance) -> u8 {
   options = cli.read<Options>("boatcheck") catch e { return cli.report(e) }
-  run(options, sizes) catch failure {
+  run(options, sizes, allowance) catch failure {
     message = match failure {
       BadInput(bad) => "{bad.path.display()}: {bad.message}"
       io.Error(error) => "the report is incomplete: {error.reason}"

@@ -5,6 +5,7 @@ import server/scenarios { CommandResult, read_file, run_command, write_file }
 import ./entry { Entry }
 import ./model
 import ./plain/command as plain
+import ./plain/report { Totals }
 import ./sample_files
 import ./samples
 
@@ -468,6 +469,76 @@ fn number_after(text: Str, words: Str) -> Int? {
 test "a last row with no line break is trusted" with scenarios {
   with_tool(() => {
     expect check(river_rules, "person,age,status,work\n1,40,married,fishing\n2,4,single,")
+      == CommandResult { stdout: "2 forms: 2 consistent, 0 to revisit\n" }
+  })
+}
+
+// This is little enough that many of the random forms use it up.
+const small_allowance = 300
+
+fn main_with_small_allowance() -> u8 {
+  run_command_line(Sizes { piece: 97, buffer: 50 }, small_allowance)
+}
+
+const given_up = "not checked: it takes too long, so try it with --patient"
+
+// Returns what's printed about the form with this name, after its line number.
+fn result_for(name: Str, report: Str) -> List<Text> {
+  lines = report.lines()
+  start = lines.find_where(line => line.starts_with("{name} (line ")) else return []
+  var found: List<Text> = [lines[start].cut_text("): ").1 else panic("a heading ends so")]
+  for line in lines[start + 1..] {
+    if not line.starts_with("  ") { break }
+    found.push(line)
+  }
+
+  found
+}
+
+test "a form is given up or gets its patient result, just as if it were alone" (seed: u64)
+    with scenarios {
+  var rng = random.new(seed)
+  sample = samples.random_sample(edit rng, max_questions: 12)
+  var questionnaire = copy sample.wide
+  for at, edit question in questionnaire.questions { question.name = "q{at}" }
+  rules_text = sample_files.rules_text(questionnaire)
+  header = "id,{questionnaire.questions.map(question => question.name).join(",")},note\n"
+  rows = List.filled_by(8, at => {
+    "f{at},{sample.random_form(edit rng).map(entry => cell_for(entry)).join(",")},x"
+  })
+
+  forms = header + rows.join("\n")
+  limit = Size(rng.below(8))
+  scenarios.run(main_with_small_allowance, autostart: false, () => {
+    patient = check(rules_text, forms, "--patient --max {limit}")
+    expect patient == plain.run(rules_text, forms, limit)
+    if patient == refusal("rules: no form could keep all the rules") { return }
+
+    together = check(rules_text, forms, "--max {limit}")
+    var totals = Totals {}
+    for at, row in rows {
+      found = result_for("f{at}", together.stdout)
+      expect found == result_for("f{at}", check(rules_text, header + row, "--max {limit}").stdout)
+      if found == [given_up] {
+        totals.not_checked += 1
+      } else {
+        expect found == result_for("f{at}", patient.stdout)
+        if found.is_empty() { totals.consistent += 1 } else { totals.to_revisit += 1 }
+      }
+    }
+
+    expect together.stdout.ends_with("{totals.summary()}\n")
+    expect together.exit_code == totals.exit_code()
+  })
+}
+
+// The last row has no line break, so it's read in the other way.
+test "a form costs the same in the last row, even with a note after its blanks" with scenarios {
+  names = List.filled_by(small_allowance + 1, at => "q{at}")
+  rules_text = names.map(name => "question {name}: no, yes").join("\n")
+  row = "a,yes{",".repeat(names.size)}a note"
+  scenarios.run(main_with_small_allowance, autostart: false, () => {
+    expect check(rules_text, "id,{names.join(",")},note\n{row}\n{row}")
       == CommandResult { stdout: "2 forms: 2 consistent, 0 to revisit\n" }
   })
 }

@@ -34,6 +34,12 @@ pub fn Report.add_joined(edit self, row: Reader, last_line: Size) {
   @text.extend(", which may be separate forms\n")
 }
 
+pub fn Report.add_given_up(edit self, row: Reader) {
+  @totals.not_checked += 1
+  @add_heading(row)
+  @text.extend("not checked: it takes too long, so try it with --patient\n")
+}
+
 pub fn Report.add_over_limit(edit self, row: Reader, limit: Size) {
   @totals.to_revisit += 1
   @add_heading(row)

@@ -25,28 +25,37 @@ import ./source { Source }
 // These don't change the report. A piece may take about a quarter of a second's effort.
 pub data Sizes { piece: Size = 512 << 10, buffer: Size = 48 << 10, effort: Size = 15_000_000 }
 
-// A form that needs more than `limit` questions is just flagged.
+// A form that needs more than `limit` questions is just flagged, and one that takes more effort
+// than `allowance` is given up.
 pub type Job {
   questions: List<Question>,
   rule_names: List<Text>,
   checker: Checker,
   limit: Size,
+  allowance: Size?,
   sizes: Sizes,
 }
   claim @questions == @checker.packed.coded.questionnaire.questions
 
-// Returns none if the rules allow no form at all. With no `limit`, no form is just flagged.
-pub fn Job.new(take questionnaire: Questionnaire, limit: Size?, sizes: Sizes) -> Job? {
+// Returns none if the rules allow no form at all. With no `limit`, no form is just flagged, and
+// with no `allowance`, none is given up. Loading the rules has no allowance.
+pub fn Job.new(
+  take questionnaire: Questionnaire,
+  limit: Size?,
+  allowance: Size?,
+  sizes: Sizes,
+) -> Job? {
   claim (result is not none) == any filled: List<Size> { is_consistent(questionnaire, filled) }
   claim if result is some(job) {
     identical(job.checker.packed.coded.questionnaire, questionnaire)
       and job.limit == (limit else questionnaire.questions.size)
+      and job.allowance == allowance
   }
 
   checker = try Checker.new(questionnaire)
   rule_names = questionnaire.rules.map(rule => rule.name)
   questions = take questionnaire.questions
-  Job { rule_names, checker, limit: limit else questions.size, questions, sizes }
+  Job { rule_names, checker, limit: limit else questions.size, allowance, questions, sizes }
 }
 
 // The rows from offset `start` to `end`.
@@ -113,7 +122,7 @@ fn Job.check_quietly(self, source: Source) -> Progress {
       end = guess.end
       piece = guess.piece_at(progress.position) else {
         var reader = Reader.new(layout, progress.position, end, @sizes.buffer)
-        @check_rows(edit reader, layout, source, Effort.of(@sizes.effort), (edit _) => {})
+        @check_quickly(edit reader, layout, source)
       }
 
       text = progress.add(piece)
@@ -145,7 +154,7 @@ pub fn Job.check_text(self, take text: Text) -> Totals {
     (edit progress, take guess) => {
       end = guess.end
       piece = guess.piece_at(progress.position)
-        else @print_patiently(progress.position, end, progress.line, layout, source)
+        else @print_in_turn(progress.position, end, progress.line, layout, source)
       print(progress.add(piece))
     },
   )
@@ -169,7 +178,7 @@ fn Job.guess_piece(self, from: Size, layout: Layout, source: Source) -> Guess {
   piece = {
     var reader = Reader.new(layout, from - 1, end, @sizes.buffer)
     reader.skip_line(source)
-    @check_rows(edit reader, layout, source, Effort.of(@sizes.effort), (edit _) => {})
+    @check_quickly(edit reader, layout, source)
   } catch _ {
     return Guess { end, piece: none }
   }
@@ -177,9 +186,25 @@ fn Job.guess_piece(self, from: Size, layout: Layout, source: Source) -> Guess {
   Guess { end, piece }
 }
 
+// Fails if the piece is slow. All its forms together get no more than one form's allowance, so none
+// that would be given up in its turn gets a result here.
+inline fn Job.check_quickly(self, edit reader: Reader, layout: Layout, source: Source) -> Piece {
+  proved require @suits(layout)
+
+  units = min(@sizes.effort, @allowance else @sizes.effort)
+  @check_rows(
+    edit reader,
+    layout,
+    source,
+    Effort.of(units),
+    allowance: none,
+    after_row: (edit _) => {},
+  )
+}
+
 // Prints each form's lines at once, so that a slow form doesn't hold back the earlier ones'
 // results.
-fn Job.print_patiently(
+fn Job.print_in_turn(
   self,
   start: Size,
   end: Size,
@@ -195,6 +220,7 @@ fn Job.print_patiently(
     layout,
     source,
     Effort.unlimited(),
+    @allowance,
     (edit report) => print(report.take_text(line)),
   ) catch failure {
     match failure {
@@ -205,12 +231,15 @@ fn Job.print_patiently(
   }
 }
 
+// Each form gets its own `allowance`, if there is one. If not, they all share `effort`, and it
+// fails when that runs out.
 inline fn Job.check_rows(
   self,
   edit reader: Reader,
   layout: Layout,
   source: Source,
   effort: Effort,
+  allowance: Size?,
   after_row: fn(edit Report) fails io.Error,
 ) -> Piece {
   proved require @suits(layout)
@@ -218,7 +247,7 @@ inline fn Job.check_rows(
   start = reader.position()
   var workspace = Workspace.new(@checker, effort), report = Report.new()
   while reader.next_row(layout, source) is some(row) {
-    @check_row(row, reader, layout, edit workspace, edit report)
+    @check_row(row, reader, layout, allowance, edit workspace, edit report)
     after_row(edit report)
   }
 
@@ -230,6 +259,7 @@ inline fn Job.check_row(
   row: Row,
   reader: Reader,
   layout: Layout,
+  allowance: Size?,
   edit workspace: Workspace,
   edit report: Report,
 ) {
@@ -245,11 +275,26 @@ inline fn Job.check_row(
     }
   }
 
-  // And a form is only held back if what's written in it can't be.
-  claim if succeeds and row is :form and report.totals.consistent == old report.totals.consistent {
+  // And a form is only held back if what's written in it can't be, or if it's given up.
+  claim if succeeds
+      and row is :form
+      and report.totals.consistent == old report.totals.consistent
+      and Report.add_given_up never called {
     any recorded: List<Entry> {
       are_written(recorded, cells, layout) and not can_mend(rules, recorded, [])
     }
+  }
+
+  // Each form starts with its whole allowance, whatever the earlier ones took.
+  claim before Checker.advise(_, _, _, given) {
+    if allowance is some(units) { given.effort == Effort.of(units) }
+  }
+
+  // A form is only given up once that has run out. It then counts as not checked, and gets no set.
+  claim before Report.add_given_up(_, _) { allowance is not none and Checker.advise failed _ }
+
+  claim if succeeds and Checker.advise failed _ {
+    report.totals.not_checked == old report.totals.not_checked + 1
   }
 
   // The report is given a smallest set that mends this row, or a limit that no such set is within.
@@ -274,10 +319,19 @@ inline fn Job.check_row(
   match row {
     :misshapen(cells, expected) => report.add_misshapen(reader, cells, expected)
     :joined(last_line) => report.add_joined(reader, last_line)
-    :form => match @checker.advise(reader.form, @limit, edit workspace) {
-      some(advice) if advice.asked.is_empty() => report.add_consistent()
-      some(advice) => report.add_advice(reader, advice, @questions, @rule_names, layout.columns)
-      none => report.add_over_limit(reader, @limit)
+    :form => {
+      if allowance is some(units) { workspace.effort = Effort.of(units) }
+      verdict = @checker.advise(reader.form, @limit, edit workspace) catch too_slow {
+        if allowance is none { fail too_slow }
+        report.add_given_up(reader)
+        return
+      }
+
+      match verdict {
+        some(advice) if advice.asked.is_empty() => report.add_consistent()
+        some(advice) => report.add_advice(reader, advice, @questions, @rule_names, layout.columns)
+        none => report.add_over_limit(reader, @limit)
+      }
     }
   }
 }

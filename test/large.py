@@ -140,7 +140,7 @@ def odd_files():
     ] + ["3,000 forms: 0 consistent, 0 to revisit, 3000 not checked"]
 
 
-def slow_form(filler_count):
+def slow_form(filler_count, *options):
     """A form that would take hours doesn't hold back the result for an earlier one."""
     seats = [f"q{at}" for at in range(16)]
     rules = ["question strict: no, yes"] + [f"question {seat}: 1..15" for seat in seats]
@@ -153,7 +153,8 @@ def slow_form(filler_count):
     Path("rules").write_text("\n".join(rules))
     Path("forms").write_text("\n".join([",".join(["id", "strict", *seats]), *rows]))
     start = time.monotonic()
-    with subprocess.Popen([os.environ["PROGRAM"], "rules", "forms"], stdout=subprocess.PIPE) as run:
+    command = [os.environ["PROGRAM"], "rules", "forms", *options]
+    with subprocess.Popen(command, stdout=subprocess.PIPE) as run:
         try:
             assert select.select([run.stdout], [], [], 60)[0], "nothing was printed"
             line = run.stdout.readline().decode()
@@ -168,6 +169,8 @@ district()
 odd_files()
 slow_form(0)
 slow_form(50_000)
+slow_form(0, "--patient")
+slow_form(50_000, "--patient")
 households()
 long_chain()
 longest_range()
