@@ -69,7 +69,7 @@ Work is counted, and not timed, so the machine, its load and the other forms mak
 `--patient` lifts the allowance, and the forms after a slow one then wait for as long as it takes.
 Two kinds of slow form are known:
 - Pure noise, under thousands of tangled rules. With `--max 10`, a form that needs more than 10
-  questions is just flagged, which takes milliseconds.
+  questions is just flagged, which is usually much quicker.
 - Many blanks that must all differ, with too few answers to go round. With `--patient`, twelve blank
   birth orders for a mother of eleven take about five minutes. `--max` doesn't help with these.
 
@@ -109,6 +109,7 @@ proved code checks what it finds, and stops the program with exit code 101 if th
   else stops the program.
 - That a form that isn't given up gets just the result that `--patient` gives it, that `--patient`
   gives up on none, and that the other forms have no say in which are given up.
+- That the allowance is worth about the same time for each kind of slow form.
 - That the clashes that are listed under a form are real, and that no broken rule is left out.
 - Reading the rules file, the header and the separator, finding where each row starts and counting
   its line, noticing joined lines, and splitting a row that isn't simple, which the csv library
@@ -132,7 +133,8 @@ the same rules, so it can't show that one of those is wrong.
 | tails.stet, stand_ins.stet | Two ways to set aside the places that a household leaves blank |
 | completion.stet, escapes.stet | Fills in the open questions, or finds the answers that conflict |
 | cover.stet, sets.stet, bits.stet | The search for a smallest set that has a question from each conflict |
-| checker.stet, effort.stet | Alternates those two searches until the set mends the form |
+| checker.stet | Alternates those two searches until the set mends the form |
+| effort.stet | Counts a form's work against its allowance |
 | answer_tables.stet, cells.stet | Splits a row, and looks up its answers in vectors |
 | source.stet, layout.stet, forms_file.stet | The bytes, the header and the rows of the forms |
 | survey.stet, report.stet, main.stet | Checks the file in pieces on every core, and prints the report |

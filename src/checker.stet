@@ -130,7 +130,10 @@ inline fn Checker.advise_by_codes(
   }
 
   for rule in workspace.search.broken_rules(
-    @packed, workspace.doubts.rules, workspace.doubts.open,
+    @packed,
+    workspace.doubts.rules,
+    workspace.doubts.open,
+    edit workspace.effort,
   ) {
     reasons.push(Reason { kind: :broken_rule(rule), questions: @packed.escaping_questions(rule) })
   }
@@ -141,18 +144,29 @@ inline fn Checker.advise_by_codes(
   proof if coded.accepts(form) { one_more_is_needed(coded, form, first_conflict) }
   add_conflict(first_conflict, edit asked, edit conflicts)
   asked = try @fewest_questions(form, asked, limit, edit conflicts, edit workspace)
-  add_implied_reasons(asked, conflicts, edit reasons)
+  add_implied_reasons(asked, conflicts, edit reasons, edit workspace.effort)
   Advice { asked, reasons }
 }
 
 // Adds the smallest known conflict for each question that has no reason yet.
-fn add_implied_reasons(asked: [Size], conflicts: [List<Size>], edit reasons: List<Reason>) {
+fn add_implied_reasons(
+  asked: [Size],
+  conflicts: [List<Size>],
+  edit reasons: List<Reason>,
+  edit effort: Effort,
+) {
   for question in asked {
-    if reasons.any(reason => reason.questions.has(question)) { continue }
-    candidates = conflicts.filter(conflict => conflict.has(question))
+    effort.spend(1)
+    if reasons.any(reason => is_among(question, reason.questions, edit effort)) { continue }
+    candidates = conflicts.filter(conflict => is_among(question, conflict, edit effort))
     questions = candidates.min_by(each => each.size) else panic("only a conflict adds a question")
     reasons.push(Reason { kind: :implied, questions })
   }
+}
+
+inline fn is_among(question: Size, questions: [Size], edit effort: Effort) -> Bool {
+  effort.count(1 + questions.size / 4)
+  questions.has(question)
 }
 
 // `first_try` is the form's unlisted answers, which every set has, and one question more.
@@ -239,7 +253,7 @@ fn Checker.mend(
 
     conflict = @find_conflict(codes, form.used, edit workspace) else break
     proof conflict_is_binding(coded, form, codes, conflict)
-    workspace.effort.spend(conflict.size * conflicts.size)
+    workspace.effort.spend(conflict.size * conflicts.sum(other => 4 + other.size) / 4)
     add_conflict(conflict, edit asked, edit conflicts)
   }
 
@@ -278,10 +292,11 @@ fn Checker.find_conflict(
   claim if is_valid and succeeds and result is none { @packed.coded.can_complete(codes, []) }
   claim if succeeds and result is some(conflict) { @packed.coded.is_conflict(codes, conflict) }
 
-  workspace.effort.spend(used)
+  edit effort = workspace.effort
   edit doubts = workspace.doubts
   edit filled = workspace.filled
-  is_sifted = @sieve.try_to_find_doubts(codes, used, many_blanks, edit doubts)
+  effort.spend(codes.size / 4)
+  is_sifted = @sieve.try_to_find_doubts(codes, used, many_blanks, edit doubts, edit effort)
   has_stand_ins = not is_sifted
     and stand_ins.find_doubts(
       @sieve,
@@ -291,18 +306,22 @@ fn Checker.find_conflict(
       used,
       edit filled,
       edit doubts,
+      edit effort,
     )
-  if not is_sifted and not has_stand_ins { @sieve.find_doubts(codes, used, edit doubts) }
+  if not is_sifted and not has_stand_ins {
+    @sieve.find_doubts(codes, used, edit doubts, edit effort)
+  }
+
   if doubts.rules.is_empty() { return none }
 
   var conflict = workspace.search.find_conflict(
     @packed,
     doubts.rules,
     doubts.open,
-    edit workspace.effort,
+    edit effort,
   ) else {
     if not has_stand_ins { filled.copy_from(codes) }
-    @confirm(workspace.search, used, edit filled, edit doubts)
+    @confirm(workspace.search, used, edit filled, edit doubts, edit effort)
 
     // The form has only some of the answers that have just passed.
     proof if is_valid {
@@ -315,13 +334,9 @@ fn Checker.find_conflict(
   // What was set aside can't affect a search until it guesses. After that it can change which
   // conflict is found, and so which set is printed, and that shouldn't depend on a shortcut.
   if workspace.search.has_guessed {
-    @sieve.find_all_doubts(codes, edit doubts)
-    conflict = workspace.search.find_conflict(
-      @packed,
-      doubts.rules,
-      doubts.open,
-      edit workspace.effort,
-    ) else panic("a conflict under some of the rules is one under them all")
+    @sieve.find_all_doubts(codes, edit doubts, edit effort)
+    conflict = workspace.search.find_conflict(@packed, doubts.rules, doubts.open, edit effort)
+      else panic("a conflict under some of the rules is one under them all")
   }
 
   if not workspace.search.rules_out(@packed, conflict, codes) {
@@ -333,7 +348,14 @@ fn Checker.find_conflict(
 
 // The search isn't taken at its word. This fills in the answers that it chose for the open
 // questions, and panics unless the sieve is then left with no doubts.
-fn Checker.confirm(self, search: Search, used: Size, edit codes: [Code], edit doubts: Doubts) {
+fn Checker.confirm(
+  self,
+  search: Search,
+  used: Size,
+  edit codes: [Code],
+  edit doubts: Doubts,
+  edit effort: Effort,
+) {
   claim adds_to(codes, old codes)
   claim if @sieve.accepts(old codes, used) { @packed.coded.can_complete(codes, []) }
 
@@ -344,6 +366,6 @@ fn Checker.confirm(self, search: Search, used: Size, edit codes: [Code], edit do
     now_used = max(now_used, question + 1)
   }
 
-  @sieve.find_doubts(codes, now_used, edit doubts)
+  @sieve.find_doubts(codes, now_used, edit doubts, edit effort)
   if not doubts.rules.is_empty() { panic("the search's answers break a rule") }
 }

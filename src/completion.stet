@@ -53,7 +53,7 @@ pub fn Search.find_conflict(
 ) -> List<Size>? {
   claim if succeeds and result is some(conflict) { @explains(packed, conflict) }
 
-  effort.spend(rules.size + open.size + packed.word_count)
+  effort.spend(50 + rules.size + 4 * open.size + packed.word_count)
   @begin(packed, open)
   @given.fill(0)
   for rule in rules { @given[rule >> 6] |= bit(rule) }
@@ -89,9 +89,15 @@ pub fn Search.chosen_group(self, packed: Packed, question: Size) -> Size {
 }
 
 // Returns those of the `rules` that no open question can escape.
-pub fn Search.broken_rules(edit self, packed: Packed, rules: [Size], open: [Size]) -> List<Size> {
+pub fn Search.broken_rules(
+  edit self,
+  packed: Packed,
+  rules: [Size],
+  open: [Size],
+  edit effort: Effort,
+) -> List<Size> {
   @begin(packed, open)
-  rules.filter(rule => packed.standing(rule, @possible) is :broken)
+  rules.filter(rule => packed.standing(rule, @possible, edit effort) is :broken)
 }
 
 fn Search.begin(edit self, packed: Packed, open: [Size]) {
@@ -114,24 +120,24 @@ fn Search.complete(
   proved require are_sound(packed, @steps)
   claim if succeeds and not result { packed.implies(@escapes) }
 
-  var broken = @apply_all(packed, rules)
+  var broken = @apply_all(packed, rules, edit effort)
   loop {
     if (broken else @follow_steps(packed, edit effort)) is some(rule) {
       copy_escapes(packed, rule, edit @escapes)
-      if not @revise_guess(packed) { return false }
+      if not @revise_guess(packed, edit effort) { return false }
       broken = none
-    } else if not @guess(packed, open) {
+    } else if not @guess(packed, open, edit effort) {
       return true
     }
   }
 }
 
 // Returns a rule that's broken, if it meets one.
-fn Search.apply_all(edit self, packed: Packed, rules: [Size]) -> Size? {
+fn Search.apply_all(edit self, packed: Packed, rules: [Size], edit effort: Effort) -> Size? {
   claim if are_sound(packed, old @steps) { are_sound(packed, @steps) }
 
   for rule in rules {
-    if not @apply(packed, rule) { return rule }
+    if not @apply(packed, rule, edit effort) { return rule }
   }
 
   none
@@ -144,9 +150,11 @@ fn Search.follow_steps(edit self, packed: Packed, edit effort: Effort) -> Size? 
   while @followed < @steps.size {
     question = @steps[@followed].question
     @followed += 1
-    effort.spend(packed.rules_about[question].size)
+    effort.spend(40 + packed.rules_about[question].size / 2)
     for rule in packed.rules_about[question] {
-      if @given[rule >> 6] & bit(rule) != 0 and not @apply(packed, rule) { return rule }
+      if @given[rule >> 6] & bit(rule) != 0 and not @apply(packed, rule, edit effort) {
+        return rule
+      }
     }
   }
 
@@ -154,10 +162,13 @@ fn Search.follow_steps(edit self, packed: Packed, edit effort: Effort) -> Size? 
 }
 
 // Returns false if the rule is broken.
-inline fn Search.apply(edit self, packed: Packed, rule: Size) -> Bool {
+inline fn Search.apply(edit self, packed: Packed, rule: Size, edit effort: Effort) -> Bool {
   claim if are_sound(packed, old @steps) { are_sound(packed, @steps) }
 
-  standing = packed.standing(rule, @possible)
+  standing = packed.standing(rule, @possible, edit effort)
+
+  // Where many rules stay open, the processor can't predict the tests, and they all take longer.
+  effort.count(if standing is :open { 50 } else { 0 })
   if standing is :hinges_on(question) {
     field = packed.fields[question]
     @begin_step(field, Step { question, cause: :rule(rule) })
@@ -170,11 +181,12 @@ inline fn Search.apply(edit self, packed: Packed, rule: Size) -> Bool {
 }
 
 // Gives the next unsettled question its first possible answer. Returns false if all are settled.
-fn Search.guess(edit self, packed: Packed, open: [Size]) -> Bool {
+fn Search.guess(edit self, packed: Packed, open: [Size], edit effort: Effort) -> Bool {
   claim if are_sound(packed, old @steps) { are_sound(packed, @steps) }
 
   for question in open[open.partition_point(each => each < @settled)..] {
     field = packed.fields[question]
+    effort.count(2 + field.last_word() - field.first_word())
     if field.count(@possible) == 1 { continue }
 
     @begin_step(field, Step { question, cause: :guess })
@@ -188,7 +200,7 @@ fn Search.guess(edit self, packed: Packed, open: [Size]) -> Bool {
 
 // Undoes steps as far as a guess that's to blame, and limits its question to the answers in
 // `escapes`. Returns false if no guess is to blame.
-fn Search.revise_guess(edit self, packed: Packed) -> Bool {
+fn Search.revise_guess(edit self, packed: Packed, edit effort: Effort) -> Bool {
   proved require are_sound(packed, @steps) and packed.implies(@escapes)
   claim are_sound(packed, @steps) and packed.implies(@escapes)
 
@@ -201,11 +213,18 @@ fn Search.revise_guess(edit self, packed: Packed) -> Bool {
     // The answers that a step ruled out are only any use along with an escape of its cause.
     match step.cause {
       :guess => {
+        effort.count(packed.word_count / 4)
         @learn(field, step.question)
         return true
       }
-      :rule(rule) => trade_by_rule(packed, step.question, rule, @possible, edit @escapes)
-      :lesson(lesson) => trade_by_lesson(packed, step.question, lesson, @possible, edit @escapes)
+      :rule(rule) => {
+        effort.count(20 + packed.parts_of(rule).size * (2 + field.last_word() - field.first_word()))
+        trade_by_rule(packed, step.question, rule, @possible, edit @escapes)
+      }
+      :lesson(lesson) => {
+        effort.count(packed.word_count)
+        trade_by_lesson(packed, step.question, lesson, @possible, edit @escapes)
+      }
     }
   }
 

@@ -18,8 +18,8 @@ fn complete(questionnaire: Questionnaire, entries: [Entry], asked: [Size]) -> Ou
   var doubts = Doubts.new(sieve)
   var search = Search.new(packed)
   for question in asked { codes[question] = no_answer }
-  sieve.find_all_doubts(codes, edit doubts)
   var effort = Effort.unlimited()
+  sieve.find_all_doubts(codes, edit doubts, edit effort)
   if search.find_conflict(packed, doubts.rules, doubts.open, edit effort) is some(questions) {
     return :conflict(questions)
   }

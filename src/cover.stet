@@ -7,7 +7,7 @@ import ./bits {
   add, add_all, each_member, first_member, has, has_at_most_one, is_single, list_members, lists,
   overlaps, share,
 }
-import ./effort { Effort }
+import ./effort { Effort, sorting_cost }
 import ./sets { Sets, is_without }
 
 part proofs/smallest
@@ -37,6 +37,8 @@ pub fn smallest_cover(conflicts: [List<Size>], limit: Size, edit effort: Effort)
   }
 
   if conflicts.is_empty() { return [] }
+
+  effort.spend(2 * sorting_cost(conflicts.sum(conflict => conflict.size)))
 
   // Only the questions that are in a conflict get a bit, so one word is usually enough for a set.
   questions = questions_in(conflicts)
@@ -104,8 +106,7 @@ inline fn member_for(question: Size, questions: [Size]) -> Size {
 fn cover_within(take sets: Sets, limit: Int, edit effort: Effort) -> List<Size>? {
   claim if succeeds { is_best(sets.rows, limit, result) }
 
-  effort.spend(100 + 10 * sets.size * sets.width)
-  var cover = take_obvious_members(edit sets)
+  var cover = take_obvious_members(edit sets, edit effort)
   found = cover_groups(sets, limit - cover.size, edit effort)
   members = try found
   cover.extend(members)
@@ -117,7 +118,7 @@ fn cover_groups(take sets: Sets, limit: Int, edit effort: Effort) -> List<Size>?
   claim if succeeds { is_best(sets.rows, limit, result) }
 
   spec rows = sets.rows
-  groups = separate_groups(sets)
+  groups = separate_groups(sets, edit effort)
   spec all = groups
   bounds = groups.map(group => lower_bound(group))
   var cover = List<Size>(), spare = limit - bounds.sum()
@@ -149,7 +150,7 @@ fn cover_group(take group: Sets, bound: Int, limit: Int, edit effort: Effort) ->
   claim if succeeds { is_best(group.rows, limit, result) }
 
   spec rows = group.rows
-  busiest = busiest_member(group)
+  busiest = busiest_member(group, edit effort)
   others = without_sets_of(group, busiest)
   spec other_rows = others.rows
   with_it = cover_within(others, limit - 1, edit effort).map(rest => rest + [busiest])
@@ -178,14 +179,15 @@ inline fn without_sets_of(sets: Sets, member: Size) -> Sets {
 }
 
 // Returns members that some smallest cover has, and removes the sets that they cover.
-fn take_obvious_members(edit sets: Sets) -> List<Size> {
-  claim reduces(old sets.rows, result, sets.rows)
+fn take_obvious_members(edit sets: Sets, edit effort: Effort) -> List<Size> {
+  claim if succeeds { reduces(old sets.rows, result, sets.rows) }
 
   var members = List<Size>()
   loop {
     // Nothing is lost by taking these members first.
     invariant reduces(old sets.rows, members, sets.rows)
 
+    effort.spend(4 * pass_cost(sets))
     spec whole = sets.rows
     drop_lone_members(edit sets)
     spec trimmed = sets.rows
@@ -265,10 +267,15 @@ inline fn note_members(set: [u64], edit seen: [u64], edit is_shared: [u64]) {
 }
 
 // Splits the sets into as many groups as it can, so that no two groups share a member.
-fn separate_groups(take sets: Sets) -> List<Sets> {
-  claim are_separate(result) and every group in result { are_among(group.rows, sets.rows) }
-  claim every row in sets.rows {
-    any group in result { group.rows.has(row) }
+fn separate_groups(take sets: Sets, edit effort: Effort) -> List<Sets> {
+  claim if succeeds {
+    are_separate(result) and every group in result { are_among(group.rows, sets.rows) }
+  }
+
+  claim if succeeds {
+    every row in sets.rows {
+      any group in result { group.rows.has(row) }
+    }
   }
 
   spec rows = sets.rows
@@ -283,7 +290,8 @@ fn separate_groups(take sets: Sets) -> List<Sets> {
       sets.rows.has(row) or any group in groups { group.rows.has(row) }
     }
 
-    group = split_off_group(edit sets)
+    effort.spend(4 * pass_cost(sets))
+    group = split_off_group(edit sets, edit effort)
     prove every earlier in groups {
       are_apart(earlier.rows, group.rows) and are_apart(earlier.rows, sets.rows)
     } by {
@@ -298,12 +306,15 @@ fn separate_groups(take sets: Sets) -> List<Sets> {
 }
 
 // Removes and returns the first set's group.
-inline fn split_off_group(edit sets: Sets) -> Sets {
-  claim are_apart(result.rows, sets.rows)
-  claim are_among(result.rows, old sets.rows) and are_among(sets.rows, old sets.rows)
-  claim every row in old sets.rows { sets.rows.has(row) or result.rows.has(row) }
+inline fn split_off_group(edit sets: Sets, edit effort: Effort) -> Sets {
+  claim if succeeds {
+    are_apart(result.rows, sets.rows)
+      and are_among(result.rows, old sets.rows)
+      and are_among(sets.rows, old sets.rows)
+      and every row in old sets.rows { sets.rows.has(row) or result.rows.has(row) }
+  }
 
-  reached = linked_to_first(sets)
+  reached = linked_to_first(sets, edit effort)
   var group = copy sets
   group.retain(reached, should_overlap: true)
   sets.retain(reached, should_overlap: false)
@@ -312,13 +323,14 @@ inline fn split_off_group(edit sets: Sets) -> Sets {
 }
 
 // Returns the members of the first set, of the sets that share one of those, and so on.
-inline fn linked_to_first(sets: Sets) -> List<u64> {
+inline fn linked_to_first(sets: Sets, edit effort: Effort) -> List<u64> {
   claim every row in sets.rows {
-    if share(row, result) { is_within(row, result) }
+    if succeeds and share(row, result) { is_within(row, result) }
   }
 
   var reached = copy sets.set(0)
   loop {
+    effort.spend(pass_cost(sets))
     var has_grown = false
     for at in 0..sets.size {
       invariant has_grown or every done in sets.rows[..at] {
@@ -351,8 +363,12 @@ fn lower_bound(sets: Sets) -> Int {
 }
 
 // Returns the member that's in the most sets.
-fn busiest_member(sets: Sets) -> Size {
+fn busiest_member(sets: Sets, edit effort: Effort) -> Size {
   var counts = List.filled(64 * sets.width, 0)
   for at in 0..sets.size { each_member(sets.set(at), member => counts[member] += 1) }
+  effort.count(counts.size + counts.sum())
   counts.find_max_by(each => each) else panic("the width is at least 1")
 }
+
+// The effort of going through the sets once.
+inline fn pass_cost(sets: Sets) -> Int { 20 + sets.size * (5 + sets.width) / 3 }

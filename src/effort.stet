@@ -1,15 +1,22 @@
-// The searches can take exponential time. An allowance of effort lets a caller that has something
-// better to do find that out early. A unit is about one test of a rule.
+// The searches can take exponential time, so they count their work against an allowance. A unit is
+// about a nanosecond's work. The weights were measured, so after a change to a search, check them
+// with `test/slow_forms.py --timed`.
+//
+// A search can't see how much is left, so an allowance can stop it but can't change what it finds.
 
-pub type Effort { left: Int? }
+pub type Effort { spent: Int = 0, allowance: Size? }
 
 pub data TooSlow {}
 
-pub fn Effort.of(units: Size) -> Effort { Effort { left: units } }
-pub fn Effort.unlimited() -> Effort { Effort { left: none } }
+pub fn Effort.of(units: Size) -> Effort { Effort { allowance: units } }
+pub fn Effort.unlimited() -> Effort { Effort { allowance: none } }
 
-pub inline fn Effort.spend(edit self, units: Size) {
-  left = @left else return
-  if units > left { fail TooSlow {} }
-  @left = left - units
+// This is for short steps. If they use up the allowance, the next `spend` fails.
+pub inline fn Effort.count(edit self, units: Int) { @spent += units }
+
+pub inline fn Effort.spend(edit self, units: Int) {
+  @count(units)
+  if @allowance is some(allowed) and @spent > allowed { fail TooSlow {} }
 }
+
+pub inline fn sorting_cost(count: Size) -> Int { count * u64(count).bit_width() }

@@ -15,7 +15,7 @@ claim never uses files except [files.read]
 claim never uses programs
 
 // The effort that each form may take, which is worth one or two seconds of one core.
-const form_allowance = 100_000_000
+const form_allowance = 1_500_000_000
 
 // Checks the census forms in the CSV file FORMS against the questions and forbidden combinations in
 // RULES, and names the fewest questions to ask again.

@@ -180,7 +180,7 @@ test "any files get the plain version's report" (seed: u64) with scenarios {
 }
 
 fn main_in_small_pieces() -> u8 {
-  run_command_line(Sizes { piece: 97, buffer: 50, effort: 3000 })
+  run_command_line(Sizes { piece: 97, buffer: 50, effort: 20_000 })
 }
 
 fn main_in_small_patient_pieces() -> u8 { run_command_line(Sizes { piece: 200, buffer: 70 }) }
@@ -474,7 +474,7 @@ test "a last row with no line break is trusted" with scenarios {
 }
 
 // This is little enough that many of the random forms use it up.
-const small_allowance = 300
+const small_allowance = 2000
 
 fn main_with_small_allowance() -> u8 {
   run_command_line(Sizes { piece: 97, buffer: 50 }, small_allowance)
@@ -534,11 +534,21 @@ test "a form is given up or gets its patient result, just as if it were alone" (
 
 // The last row has no line break, so it's read in the other way.
 test "a form costs the same in the last row, even with a note after its blanks" with scenarios {
-  names = List.filled_by(small_allowance + 1, at => "q{at}")
-  rules_text = names.map(name => "question {name}: no, yes").join("\n")
+  names = List.filled_by(small_allowance, at => "q{at}")
+  rules_text = names.map(name => "question {name}: no, yes\nforbid it: {name} = yes").join("\n")
   row = "a,yes{",".repeat(names.size)}a note"
+  slow_row = "b,{"yes,".repeat(20)}{"no,".repeat(names.size - 20)}"
+  forms = "id,{names.join(",")},note\n{row}\n{slow_row}\n{row}"
+  stdout = """
+    a (line 2): ask again: q0
+      it: q0 = yes
+    b (line 3): {given_up}
+    a (line 4): ask again: q0
+      it: q0 = yes
+    3 forms: 0 consistent, 2 to revisit, 1 not checked
+
+    """
   scenarios.run(main_with_small_allowance, autostart: false, () => {
-    expect check(rules_text, "id,{names.join(",")},note\n{row}\n{row}")
-      == CommandResult { stdout: "2 forms: 2 consistent, 0 to revisit\n" }
+    expect check(rules_text, forms) == CommandResult { exit_code: 2, stdout }
   })
 }

@@ -10,6 +10,7 @@
 import ./bits { add, bit, has, lowest_bit }
 import ./carry { finds_field, occupied_fields }
 import ./coded { Choice, Coded }
+import ./effort { Effort }
 import ./form { Code, no_answer }
 import ./groups { find_groups }
 import ./questionnaire { Condition, Questionnaire, Rule }
@@ -317,9 +318,10 @@ pub inline fn Packed.parts_of(self, rule: Size) -> [Part] {
 
 // A question that has no bits in `possible` is taken to meet its condition. So the recorded answers
 // can be left out, if the rule is one that they all meet.
-pub inline fn Packed.standing(self, rule: Size, possible: [u64]) -> Standing {
+pub inline fn Packed.standing(self, rule: Size, possible: [u64], edit effort: Effort) -> Standing {
   var meeting_carry: u64 = 0, escaping_carry: u64 = 0, standing = Standing.broken
   for part in @parts_of(rule) {
+    effort.count(4)
     meeting = occupied_fields(possible[part.word] & part.forbidden, part.tops, meeting_carry)
     escaping = occupied_fields(possible[part.word] & part.escapes, part.tops, escaping_carry)
     if escaping.tops & ~meeting.tops != 0 { return :kept }

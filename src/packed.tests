@@ -41,7 +41,9 @@ test "a rule stands as the plain version says" (seed: u64) {
     }
 
     expected = wide.rules.map(rule => plain_standing(rule, is_possible))
-    expect List.filled_by(wide.rules.size, rule => packed.standing(rule, possible)) == expected
+    var effort = Effort.unlimited()
+    expect List.filled_by(wide.rules.size, rule => packed.standing(rule, possible, edit effort))
+      == expected
   }
 }
 
@@ -55,8 +57,10 @@ test "a field's mask has just its own bits" (start: u8, extra: u8) {
 test "a question that has no possible answers is taken to meet its condition" {
   packed =
     Packed.new(rules_file.parse("question a: 0..1\nquestion b: 0..1\nforbid it: a = 0; b = 0"))
-  expect [0b00_00, 0b11_00, 0b01_00, 0b10_00].map(bits => packed.standing(0, [u64(bits)]))
-    == [:broken, :hinges_on(1), :broken, :kept]
+  var effort = Effort.unlimited()
+  expect [0b00_00, 0b11_00, 0b01_00, 0b10_00].map(
+    bits => packed.standing(0, [u64(bits)], edit effort)
+  ) == [:broken, :hinges_on(1), :broken, :kept]
 }
 
 test "neighboring answers share a bit unless a rule tells them apart" {

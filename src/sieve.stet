@@ -9,6 +9,7 @@
 import masks
 import ./bits { lowest_bit }
 import ./coded { Choice, Coded }
+import ./effort { Effort, sorting_cost }
 import ./form { Code, no_answer }
 import ./packed { Packed }
 import ./questionnaire { Condition, Questionnaire }
@@ -358,10 +359,11 @@ pub fn Doubts.new(sieve: Sieve) -> Doubts {
 }
 
 // Finds every live rule, and every question that has no answer.
-pub simd fn Sieve.find_all_doubts(self, codes: [Code], edit doubts: Doubts) {
+pub simd fn Sieve.find_all_doubts(self, codes: [Code], edit doubts: Doubts, edit effort: Effort) {
   @find_near_rows(codes, @question_count, edit doubts.near_rows)
   for at, window in @windows {
-    doubts.live[at] = without(window.all, @escaped(at, codes, doubts.near_rows[..window.end]))
+    doubts.live[at] =
+      without(window.all, @escaped(at, codes, doubts.near_rows[..window.end], edit effort))
   }
 
   doubts.open.clear()
@@ -369,16 +371,22 @@ pub simd fn Sieve.find_all_doubts(self, codes: [Code], edit doubts: Doubts) {
     if codes[question] == no_answer { doubts.open.push(question) }
   }
 
-  @list_rules(@windows.size, edit doubts)
+  @list_rules(@windows.size, edit doubts, edit effort)
 }
 
 // The same, but without a blank tail, the harmless blanks, and their rules. The questions from
 // `used` on have no answer.
-pub fn Sieve.find_doubts(self, codes: [Code], used: Size, edit doubts: Doubts) {
+pub fn Sieve.find_doubts(
+  self,
+  codes: [Code],
+  used: Size,
+  edit doubts: Doubts,
+  edit effort: Effort,
+) {
   proved require @is_sound()
   claim if @accepts(codes, used) and doubts.rules.is_empty() { @coded.can_complete(codes, []) }
 
-  _ = @try_to_find_doubts(codes, used, 64, edit doubts)
+  _ = @try_to_find_doubts(codes, used, 64, edit doubts, edit effort)
 }
 
 // The same, but it gives up and returns false at a block of 64 questions with over `max_blanks`.
@@ -388,6 +396,7 @@ pub simd fn Sieve.try_to_find_doubts(
   used: Size,
   max_blanks: Size,
   edit doubts: Doubts,
+  edit effort: Effort,
 ) -> Bool {
   proved require @is_sound()
   claim result or max_blanks < 64
@@ -398,7 +407,7 @@ pub simd fn Sieve.try_to_find_doubts(
   }
 
   reach = @reaches[used]
-  @find_live_rules(codes, reach, edit doubts)
+  @find_live_rules(codes, reach, edit doubts, edit effort)
 
   // The answers that keep the rules that have been set aside.
   var choice: ProofOnly<Choice> = proof_only(@first_choice(codes, max(used, reach.end)))
@@ -438,7 +447,10 @@ pub simd fn Sieve.try_to_find_doubts(
 
       proof lowest_bit(blanks)
       question = start + blanks.trailing_zeros()
-      if not @set_aside_if_harmless(question, edit live, edit choice) { doubts.open.push(question) }
+      if not @set_aside_if_harmless(question, edit live, edit choice, edit effort) {
+        doubts.open.push(question)
+      }
+
       blanks &= blanks - 1
     }
   }
@@ -450,13 +462,19 @@ pub simd fn Sieve.try_to_find_doubts(
   if is_all_empty(live) {
     doubts.rules.clear()
   } else {
-    @list_rules(reach.window_count, edit doubts)
+    @list_rules(reach.window_count, edit doubts, edit effort)
   }
 
   true
 }
 
-inline fn Sieve.find_live_rules(self, codes: [Code], reach: Reach, edit doubts: Doubts) {
+inline fn Sieve.find_live_rules(
+  self,
+  codes: [Code],
+  reach: Reach,
+  edit doubts: Doubts,
+  edit effort: Effort,
+) {
   proved require @is_sound()
   claim reach.window_count <= min(doubts.live.size, @windows.size)
   claim if @coded.are_codes(codes) {
@@ -471,7 +489,10 @@ inline fn Sieve.find_live_rules(self, codes: [Code], reach: Reach, edit doubts: 
     }
 
     rules = if at + 1 == live.size { reach.last_rules } else { window.all }
-    live[at] = without(rules, @escaped(at, codes, doubts.near_rows[..min(window.end, reach.end)]))
+    live[at] = without(
+      rules,
+      @escaped(at, codes, doubts.near_rows[..min(window.end, reach.end)], edit effort),
+    )
   }
 }
 
@@ -481,6 +502,7 @@ inline fn Sieve.set_aside_if_harmless(
   question: Size,
   edit live: [Bits],
   edit choice: ProofOnly<Choice>,
+  edit effort: Effort,
 ) -> Bool {
   proved require @is_sound()
   claim question < @coded.groups.size and choice.codes.size == old choice.codes.size
@@ -493,6 +515,7 @@ inline fn Sieve.set_aside_if_harmless(
   for group in 0..home.group_count by 4 {
     invariant live == old live and identical(choice, old choice) and group % 4 == 0
 
+    effort.count(5 + 15 * home.visits.size)
     left = @rules_left(home, group, live)
     var is_clear = masks.bitmask_x16(k => left[k] == 0)
     is_clear &= is_clear >> 2
@@ -603,7 +626,13 @@ inline fn Sieve.find_near_rows(self, codes: [Code], end: Size, edit positions: [
 }
 
 // Returns the rules in a window that the answers escape, as far as `near_rows` goes.
-inline fn Sieve.escaped(self, at: Size, codes: [Code], near_rows: [u16]) -> Bits {
+inline fn Sieve.escaped(
+  self,
+  at: Size,
+  codes: [Code],
+  near_rows: [u16],
+  edit effort: Effort,
+) -> Bits {
   spec is_valid = @is_sound()
     and @coded.are_codes(codes)
     and @are_positions(codes, near_rows)
@@ -612,6 +641,7 @@ inline fn Sieve.escaped(self, at: Size, codes: [Code], near_rows: [u16]) -> Bits
   claim if is_valid { @are_escaped(at, result, codes) }
 
   window = @windows[at]
+  effort.count(5 + near_rows[window.start..].size + 3 * window.others.size)
   var escaped = no_bits
   words = @words[..min_words]
   for done, position in near_rows[window.start..] {
@@ -639,7 +669,7 @@ inline fn Sieve.escaped(self, at: Size, codes: [Code], near_rows: [u16]) -> Bits
   escaped
 }
 
-fn Sieve.list_rules(self, window_count: Size, edit doubts: Doubts) {
+fn Sieve.list_rules(self, window_count: Size, edit doubts: Doubts, edit effort: Effort) {
   claim if doubts.rules.is_empty() {
     every at in 0..min(window_count, doubts.live.size) { doubts.live[at] == no_bits }
   }
@@ -660,6 +690,7 @@ fn Sieve.list_rules(self, window_count: Size, edit doubts: Doubts) {
     }
   }
 
+  effort.count(sorting_cost(doubts.rules.size))
   doubts.rules.sort()
 }
 

@@ -4,8 +4,8 @@ import ./rules_file
 import ./samples
 
 fn all_doubts(sieve: Sieve, packed: Packed, entries: [Entry]) -> Doubts {
-  var doubts = Doubts.new(sieve)
-  sieve.find_all_doubts(samples.form_of(entries, packed).codes, edit doubts)
+  var doubts = Doubts.new(sieve), effort = Effort.unlimited()
+  sieve.find_all_doubts(samples.form_of(entries, packed).codes, edit doubts, edit effort)
   doubts
 }
 
@@ -52,10 +52,20 @@ test "a blank is set aside with its rules just if one answer would keep them all
     """)
   packed = Packed.new(questionnaire)
   sieve = Sieve.new(questionnaire, packed, Tails.only_empty(packed))
-  var doubts = Doubts.new(sieve)
-  sieve.find_doubts(samples.form_of([:answer(0), :answer(0), :blank], packed).codes, 2, edit doubts)
+  var doubts = Doubts.new(sieve), effort = Effort.unlimited()
+  sieve.find_doubts(
+    samples.form_of([:answer(0), :answer(0), :blank], packed).codes,
+    2,
+    edit doubts,
+    edit effort,
+  )
   expect doubts.rules == [] and doubts.open == []
-  sieve.find_doubts(samples.form_of([:answer(0), :answer(1), :blank], packed).codes, 2, edit doubts)
+  sieve.find_doubts(
+    samples.form_of([:answer(0), :answer(1), :blank], packed).codes,
+    2,
+    edit doubts,
+    edit effort,
+  )
   expect doubts.rules == [0, 1] and doubts.open == [2]
 }
 

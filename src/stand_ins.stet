@@ -4,6 +4,7 @@
 // again. Once no live rule mentions a stand-in, those that are left keep all of their own rules
 // whatever else is chosen, just as a harmless blank's answer does.
 import ./coded { adds_to }
+import ./effort { Effort }
 import ./form { Code, no_answer }
 import ./packed { Packed }
 import ./sieve { Doubts, Sieve }
@@ -21,6 +22,7 @@ pub simd fn find_doubts(
   used: Size,
   edit filled: [Code],
   edit doubts: Doubts,
+  edit effort: Effort,
 ) -> Bool {
   require stand_ins.size == codes.size, filled.size == codes.size
   proved require sieve.is_sound() and stand_ins == sieve.stand_ins
@@ -34,10 +36,11 @@ pub simd fn find_doubts(
   }
 
   for _ in 0..max_rounds {
-    sieve.find_doubts(filled, used, edit doubts)
+    sieve.find_doubts(filled, used, edit doubts, edit effort)
     var is_settled = true
     for rule in doubts.rules {
       packed.each_question(rule, question => {
+        effort.count(2)
         if filled[question] != codes[question] {
           (filled[question], is_settled) = (no_answer, false)
         }

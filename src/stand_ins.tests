@@ -22,13 +22,22 @@ test "whatever the stand-ins are, the doubts lead to the same verdict as all the
     }
 
     var filled = List.filled(form.codes.size, no_answer)
-    if not find_doubts(sieve, packed, stand_ins, form.codes, form.used, edit filled, edit doubts) {
+    if not find_doubts(
+      sieve,
+      packed,
+      stand_ins,
+      form.codes,
+      form.used,
+      edit filled,
+      edit doubts,
+      edit effort,
+    ) {
       continue
     }
 
     found = search.find_conflict(packed, doubts.rules, doubts.open, edit effort)
     has_guessed = search.has_guessed
-    sieve.find_all_doubts(form.codes, edit doubts)
+    sieve.find_all_doubts(form.codes, edit doubts, edit effort)
     expected = search.find_conflict(packed, doubts.rules, doubts.open, edit effort)
     expect (found is none) == (expected is none)
     expect has_guessed or found == expected

@@ -23,7 +23,7 @@ import ./report { Report, Totals }
 import ./source { Source }
 
 // These don't change the report. A piece may take about a quarter of a second's effort.
-pub data Sizes { piece: Size = 512 << 10, buffer: Size = 48 << 10, effort: Size = 15_000_000 }
+pub data Sizes { piece: Size = 512 << 10, buffer: Size = 48 << 10, effort: Size = 250_000_000 }
 
 // A form that needs more than `limit` questions is just flagged, and one that takes more effort
 // than `allowance` is given up.

@@ -9,7 +9,7 @@ import ./form { Code, Form, code_of }
 import ./packed { Packed }
 
 // Missing a tail only costs time, so it isn't worth more than this for each question and rule.
-const effort_per_item = 100
+const effort_per_item = 2500
 
 // `starts` is in order, and ends with the empty tail, after every question. `answers` is a form's
 // codes, with the answers that were found for each tail.

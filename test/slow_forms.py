@@ -1,10 +1,16 @@
 #!/usr/bin/env python3
-"""Runs the built program, $PROGRAM, on forms that would take minutes or years to check."""
+"""Runs the built program, $PROGRAM, on forms that would take minutes or years to check.
+
+With --timed, it also checks that each kind is given up after about the same time. That needs a
+program from `stet build`, since the quick build of `stet test` slows some loops more than others.
+"""
 import os
 import random
 import subprocess
+import sys
 from itertools import combinations
 from pathlib import Path
+from statistics import median
 
 GIVEN_UP = "not checked: it takes too long, so try it with --patient"
 
@@ -92,10 +98,14 @@ def every_kind():
         "1,500 clashing pairs": every_rule_broken(200, 2, 1_500),
         "3,000 clashes of 60 answers": every_rule_broken(400, 60, 3_000),
     }
+    seconds = {}
     for title, (questions, rules, form) in kinds.items():
         first = next(iter(questions))
         slip = dict.fromkeys(form, 0) | {first: "?"}
+        start = os.times().children_user
         result = run(questions, rules, {"slow": form, "slip": slip})
+        seconds[title] = os.times().children_user - start
+        print(f"{title}: {seconds[title]:.2f} s")
         report = [
             f"slow (line 2): {GIVEN_UP}",
             f"slip (line 3): ask again: {first}",
@@ -104,6 +114,36 @@ def every_kind():
         ]
         assert result == (2, report), (title, result)
 
+    # Work that isn't counted, or is counted too dearly, makes one kind stand out.
+    if "--timed" in sys.argv:
+        usual = median(seconds.values())
+        assert all(usual / 2.5 < each < usual * 2.5 for each in seconds.values()), seconds
+
+
+def large_file():
+    """Forms that are slow together, but not alone, all get their results."""
+    born = [12] * 40_000
+    born[20_000:20_000] = [11] + [8] * 5
+    questions, rules = birth_orders()
+    filled = {"born": 12} | {f"o{at}": at for at in range(1, 13)}
+    forms = {f"m{at}": filled if n == 12 else {"born": n} for at, n in enumerate(born)}
+    report = [f"m20000 (line 20002): {GIVEN_UP}"]
+    for at in range(20_001, 20_006):
+        report.append(f"m{at} (line {at + 2}): ask again: born")
+        report.append("  the rules together forbid: born = 8")
+    report.append("40,006 forms: 40000 consistent, 5 to revisit, 1 not checked")
+    result = run(questions, rules, forms)
+    assert result == (2, report), result
+
+
+def patience():
+    result = run(*birth_orders(), mothers(G=9))
+    assert result[1][0] == f"G (line 2): {GIVEN_UP}", result
+    result = run(*birth_orders(), mothers(G=9), "--patient")
+    assert result[1][0] == "G (line 2): ask again: born", result
+
 
 every_kind()
 mother_of_eleven()
+large_file()
+patience()
