@@ -5,6 +5,9 @@
   can have too few separators for the ticket's rule, even with a full row inside it. It's still
   reported as not checked, for its number of cells, but only its first line is named, which is less
   than rule 6 asks. Every such row of several lines could name its last line too.
+- **Should the header be held to the same rule?** It isn't, since the ticket speaks of the rows
+  under it. So a ditto mark in the header and another below it make the forms between them part of
+  a column's name. If that's an ignored column, only the summary's count may show it.
 
 ## Rules that must always hold
 1. My recorded answers are never altered.

@@ -109,7 +109,8 @@ proved code checks what it finds, and stops the program with exit code 101 if th
   else stops the program.
 - That a form that isn't given up gets just the result that `--patient` gives it, that `--patient`
   gives up on none, and that the other forms have no say in which are given up.
-- That the allowance is worth about the same time for each kind of slow form.
+- That ordinary forms aren't given up, and that slow ones are. What the allowance is worth in
+  seconds is only measured, by `PROGRAM=… test/slow_forms.py --timed` in an empty folder.
 - That the clashes that are listed under a form are real, and that no broken rule is left out.
 - Reading the rules file, the header and the separator, finding where each row starts and counting
   its line, noticing joined lines, and splitting a row that isn't simple, which the csv library
