@@ -1,18 +1,16 @@
 # Notes
 
 ## Open questions
-- **What if the rows that have the ditto marks are themselves short of cells?** Then the joined row
-  can have too few separators for the ticket's rule, even with a full row inside it. It's still
-  reported as not checked, for its number of cells, but only its first line is named, which is less
-  than rule 6 asks. Every such row of several lines could name its last line too.
-- **Should the header be held to the same rule?** It isn't, since the ticket speaks of the rows
-  under it. So a ditto mark in the header and another below it make the forms between them part of
-  a column's name. If that's an ignored column, only the summary's count may show it.
+- **Should every header of several lines be refused?** The ticket's rule goes by the header's own
+  number of cells, which grows if the second ditto mark is in an earlier column than the first. Such
+  a header can pass. The rows under it are then reported as short of cells, but if there are none,
+  only the summary's count shows that a form was lost.
 
 ## Rules that must always hold
 1. My recorded answers are never altered.
-2. If I ask the suggested questions again, some answers to them make the whole form consistent.
-3. I'm never sent back with more questions than it takes: no smaller set would do.
+2. Some answers to the asked and referred questions make the whole form consistent, with every other
+   recorded answer kept.
+3. No fewer answers could be referred, and with that many referred, no fewer could be asked.
 4. A blank is unknown. It never makes a contradiction by itself, and I'm never told to ask it again.
 5. A form only passes if it can be completed without breaking a rule. One that couldn't be read or
    checked never passes in silence.
@@ -21,6 +19,7 @@
 7. A form that's given up is never called consistent or given a guessed set. Every other form gets
    exactly the result that `--patient` gives it.
 8. A form's result doesn't depend on how slow the other forms are.
+9. I'm never told to ask a confirmed question again.
 
 ## Other rules
 - Names and answers are compared exactly, apart from spaces around them and how an accent is
@@ -38,17 +37,30 @@
 - The forms' separator is the one with which the header names the most questions. The rows have no
   say in it.
 - A row with the wrong number of cells is reported as not checked, and the others are still checked.
+  If it has several lines, the message names the first and the last.
   After a quote that CSV doesn't allow, the rows can't be told apart, so checking stops there, with
   no summary. If that row starts on an earlier line, the message names that line too.
 - A row whose quotes may join several forms counts once, as not checked. It gets no message about
   its number of cells.
+- A header of several lines is held to the same rule, by its own number of cells. If it's caught,
+  nothing is checked, and that's the error even if a column is missing too.
 - A contradiction through a blank is reported: no rule is broken outright, but no answer to the
   blank would do. The questions to ask are then among the answered ones.
-- An answer that its question doesn't offer is asked again, and counts in the set.
+- An answer that its question doesn't offer is asked again, or referred if it's confirmed, and
+  counts in the set.
+- The column of `--confirmed` and the items in its cells are compared as other names are. The
+  items' order, repeats and empty items don't matter, and confirming a blank changes nothing.
+- If that column is missing, appears twice, is the first or is a question's, nothing is checked.
+- A form that confirms something that isn't a question is not checked, even if it's consistent. The
+  first such item is named as it was written, without the spaces around it.
 - Answers that no rule tells apart may share a bit, which changes no result.
-- Questions are printed in the order of the rules file. The same rules and answers always get the
-  same set, whatever other forms are in the file.
+- Questions are printed in the order of the rules file. The same rules, answers and confirmations
+  always get the same set, whatever other forms are in the file.
+- A form with anything to ask counts as one to revisit, and one with only answers to refer as one to
+  refer. Either gives exit code 1, unless something makes it 2.
 - The results for earlier forms don't wait for a slow one to finish. A file that isn't UTF-8 gets no
   results at all, however late its first bad byte comes.
+- `--max` counts only the questions to ask again, and never has more answers referred so as to ask
+  fewer. A form that it flags gets that line alone, even if it has answers to refer.
 - A form that's flagged by `--max` counts as one to revisit. It's only flagged if it's known to need
   more questions than that, so one that uses up its allowance is just reported as not checked.
