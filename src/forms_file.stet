@@ -9,7 +9,10 @@ import ./source { Buffer, Source }
 
 // A row with the wrong number of cells isn't read as a form, since its answers may be in the wrong
 // columns. Nor is one whose quotes may have joined several forms, as two ditto marks do.
-pub type Row = form | misshapen(cells: Size, expected: Size) | joined(last_line: Size)
+pub type Row =
+  | form
+  | misshapen(cells: Size, expected: Size, last_line: Size)
+  | joined(last_line: Size)
 
 // Lines are counted from where the reader started, so the first is 0.
 pub type Reader {
@@ -184,7 +187,7 @@ fn Reader.read_other_row(edit self, size: Size, layout: Layout) -> Row? {
   if is_blank_line { return none }
   if is_joined { return :joined(last_line) }
   if @other_row.size != layout.questions.size {
-    return :misshapen(@other_row.size, layout.questions.size)
+    return :misshapen(@other_row.size, layout.questions.size, last_line)
   }
 
   take_other_row(@other_row, layout, edit @form)

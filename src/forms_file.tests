@@ -21,7 +21,7 @@ fn rows_of(text: Str) -> List<Read> {
   var rows = List<Read>()
   while reader.next_row(layout, source) is some(row) {
     rows.push(match row {
-      :misshapen(cells, expected) => :misshapen(cells, expected)
+      :misshapen(cells, expected, _) => :misshapen(cells, expected)
       :joined(last_line) => :joined(last_line - reader.line + 1)
       :form => :form(List.filled_by(questions().size, question => entry_of(reader.form, question)))
     })

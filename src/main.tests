@@ -398,13 +398,26 @@ test "joined lines with the wrong number of cells get just one message" with sce
     3,Coari,4,married,fishing,"
     """
   stdout = """
-    1 (line 2): not checked: it has 3 cells, not 6
+    1 (line 2): not checked: it has 3 cells, not 6, on lines 2 to 3
     2 (line 4): not checked: quotes join lines 4 to 5, which may be separate forms
     2 forms: 0 consistent, 0 to revisit, 2 not checked
 
     """
   with_tool(() => {
     expect check(river_rules, forms) == CommandResult { exit_code: 2, stdout }
+  })
+}
+
+test "ditto marks in short rows don't hide the full row between them" with scenarios {
+  forms = "id,age,married,village,river\na,\"\nb,4,yes,Coari,Purus\nc,\"\nd,4\n"
+  stdout = """
+    a (line 2): not checked: it has 2 cells, not 5, on lines 2 to 4
+    d (line 5): not checked: it has 2 cells, not 5
+    2 forms: 0 consistent, 0 to revisit, 2 not checked
+
+    """
+  with_tool(() => {
+    expect check(rules, forms) == CommandResult { exit_code: 2, stdout }
   })
 }
 

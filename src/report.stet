@@ -18,19 +18,23 @@ type Gap { at: Size, line: Size }
 
 pub fn Report.new() -> Report { Report {} }
 
-pub fn Report.add_misshapen(edit self, row: Reader, cells: Size, expected: Size) {
+pub fn Report.add_misshapen(edit self, row: Reader, cells: Size, expected: Size, last_line: Size) {
   @totals.not_checked += 1
   @add_heading(row)
-  @text.extend("not checked: it has {cells.with_noun("cell")}, not {expected}\n")
+  @text.extend("not checked: it has {cells.with_noun("cell")}, not {expected}")
+  if last_line > row.line {
+    @text.extend(", on ")
+    @add_line_range(row.line, last_line)
+  }
+
+  @text.push('\n')
 }
 
 pub fn Report.add_joined(edit self, row: Reader, last_line: Size) {
   @totals.not_checked += 1
   @add_heading(row)
-  @text.extend("not checked: quotes join lines ")
-  @add_line_number(row.line)
-  @text.extend(" to ")
-  @add_line_number(last_line)
+  @text.extend("not checked: quotes join ")
+  @add_line_range(row.line, last_line)
   @text.extend(", which may be separate forms\n")
 }
 
@@ -96,6 +100,13 @@ fn Report.add_heading(edit self, row: Reader) {
 }
 
 fn Report.add_line_number(edit self, line: Size) { @gaps.push(Gap { at: @text.size, line }) }
+
+fn Report.add_line_range(edit self, first: Size, last: Size) {
+  @text.extend("lines ")
+  @add_line_number(first)
+  @text.extend(" to ")
+  @add_line_number(last)
+}
 
 inline fn Report.add_line(edit self, write: fn(edit List<u8>)) {
   start = @text.size

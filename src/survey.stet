@@ -317,7 +317,8 @@ inline fn Job.check_row(
   }
 
   match row {
-    :misshapen(cells, expected) => report.add_misshapen(reader, cells, expected)
+    :misshapen(cells, expected, last_line) =>
+      report.add_misshapen(reader, cells, expected, last_line)
     :joined(last_line) => report.add_joined(reader, last_line)
     :form => {
       if allowance is some(units) { workspace.effort = Effort.of(units) }

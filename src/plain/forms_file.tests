@@ -83,6 +83,7 @@ pub fn Reader.next_row(edit self) -> Row? {
 
 // These describe the latest row, just as it was recorded.
 pub fn Reader.line(self) -> Size { @rows.line }
+pub fn Reader.last_line(self) -> Size { @rows.line + @rows.row.join("").count("\n") }
 pub fn Reader.form_name(self) -> Str { @rows.row[0] }
 pub fn Reader.recorded(self, question: Size) -> Str { @rows.row[@columns[question].position] }
 

@@ -18,7 +18,11 @@ pub fn check_forms<E>(
     match row {
       :misshapen(cells, expected) => {
         totals.not_checked += 1
-        print(heading(forms, "not checked: it has {cells.with_noun("cell")}, not {expected}"))
+        (first, last) = (forms.line(), forms.last_line())
+        lines = if first == last { "" } else { ", on lines {first} to {last}" }
+        print(
+          heading(forms, "not checked: it has {cells.with_noun("cell")}, not {expected}{lines}")
+        )
       }
       :joined(last_line) => {
         totals.not_checked += 1
