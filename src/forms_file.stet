@@ -3,7 +3,7 @@
 import csv
 import ./cells { Cells }
 import ./form { Code, Form, no_answer }
-import ./layout { Layout, Problem, found_cell_has_code, row_size }
+import ./layout { Layout, Problem, found_cell_has_code, has_room_for_two_rows, row_size }
 import ./reading { has_read, has_read_before, has_read_cell }
 import ./source { Buffer, Source }
 
@@ -180,7 +180,8 @@ fn Reader.read_other_row(edit self, size: Size, layout: Layout) -> Row? {
   }
 
   last_line = @line + text.trim_suffix("\n").count("\n")
-  is_joined = last_line > @line and has_room_for_two_forms(text, layout)
+  is_joined =
+    last_line > @line and has_room_for_two_rows(text, layout.separator, layout.questions.size)
   @other_row = rows.row
   @next_line += text.count("\n")
   @buffer.skip(size)
@@ -192,11 +193,6 @@ fn Reader.read_other_row(edit self, size: Size, layout: Layout) -> Row? {
 
   take_other_row(@other_row, layout, edit @form)
   :form
-}
-
-// The separators inside quotes count too.
-fn has_room_for_two_forms(row: Str, layout: Layout) -> Bool {
-  row.bytes.count(byte => byte == layout.separator) >= 2 * (layout.questions.size - 1)
 }
 
 fn take_other_row(cells: [Text], layout: Layout, edit form: Form) {

@@ -13,6 +13,7 @@ import ./source { Buffer, Source }
 pub type Problem =
   | not_utf8
   | no_header
+  | joined_header(first_line: Size, last_line: Size)
   | missing_column(Text)
   | repeated_column(Text)
   | bad_csv(csv.ParseError, row_line: Size)
@@ -21,6 +22,8 @@ pub fn Problem.message(self) -> Text {
   match self {
     :not_utf8 => "save this file as UTF-8"
     :no_header => "there's no header row"
+    :joined_header(first, last) =>
+      "quotes join lines {first} to {last}, so there may be forms inside the header"
     :missing_column(name) => "there's no column for the question \"{name}\""
     :repeated_column(name) => "there's more than one column for the question \"{name}\""
     :bad_csv(error, row_line) => {
@@ -99,22 +102,27 @@ pub fn Layout.new(text: Str, questions: [Question], groups: [List<Size>]) -> Lay
     fail Problem.no_header
   }
 
-  columns = find_columns(rows.row, questions)
-  var tables = Tables.new(separator)
-  (distinct_tables, table_of) = add_tables(questions, groups, edit tables)
-  question_at = questions_by_column(columns, rows.row.size)
-
   var header_bytes = 0
   for _ in 1..rows.line {
     header_bytes += text.bytes[header_bytes..].find_or_end('\n') + 1
   }
 
   header_bytes += row_size(text.bytes[header_bytes..]) else text.size - header_bytes
+  header = text.bytes[..header_bytes]
+  last_line = rows.line + rows.row.sum(cell => cell.count("\n"))
+  if last_line > rows.line and has_room_for_two_rows(header, separator, rows.row.size) {
+    fail Problem.joined_header(rows.line, last_line)
+  }
+
+  columns = find_columns(rows.row, questions)
+  var tables = Tables.new(separator)
+  (distinct_tables, table_of) = add_tables(questions, groups, edit tables)
+  question_at = questions_by_column(columns, rows.row.size)
 
   Layout {
     separator,
     header_bytes,
-    header_lines: text.bytes[..header_bytes].count(byte => byte == '\n'),
+    header_lines: header.count(byte => byte == '\n'),
     is_in_order: columns == List.filled_by(columns.size, question => columns[0] + question),
     columns,
     questions: question_at,
@@ -303,6 +311,11 @@ pub fn first_rows(source: Source) -> Text {
   }
 
   buffer.unread()[..size].utf8() else fail Problem.not_utf8
+}
+
+// Tests for the separators of two rows that have `width` cells each. Those inside quotes count too.
+pub fn has_room_for_two_rows(text: [u8], separator: u8, width: Size) -> Bool {
+  text.count(byte => byte == separator) >= 2 * (width - 1)
 }
 
 const quote_or_line_break = ascii_set("\"\n")

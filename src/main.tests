@@ -421,6 +421,35 @@ test "ditto marks in short rows don't hide the full row between them" with scena
   })
 }
 
+fn joined_header(lines: Str) -> CommandResult {
+  refusal("forms: quotes join lines {lines}, so there may be forms inside the header")
+}
+
+test "a ditto mark in the header doesn't hide forms" with scenarios {
+  forms = """
+    person,age,status,work,"
+    A,4,married,fishing,Coari
+    B,4,married,fishing,"
+    C,40,married,fishing,Tef\u{e9}
+
+    """
+  scenarios.run(main_in_tiny_pieces, autostart: false, () => {
+    expect check(river_rules, forms) == joined_header("1 to 3")
+    expect check(river_rules, "\u{feff}\r\n{forms.replace("\n", "\r\n")}")
+      == joined_header("2 to 4")
+    expect check(rules, "id,\",age,married\na,\",4,yes") == joined_header("1 to 2")
+  })
+}
+
+test "a header is only refused if it has several lines and two rows' separators" with scenarios {
+  passed = CommandResult { stdout: "1 form: 1 consistent, 0 to revisit\n" }
+  with_tool(() => {
+    expect check(rules, "\"town, river,\nhouse\",age,married\na,9,no\n") == joined_header("1 to 2")
+    expect check(rules, "\"town, river\nhouse\",age,married\na,9,no\n") == passed
+    expect check(rules, "\n\"town, river, house\",age,married\na,9,no\n") == passed
+  })
+}
+
 test "a third ditto mark doesn't hide the lines between the first two" with scenarios {
   forms = """
     id,village,age,married,river

@@ -8,6 +8,7 @@ import ../questionnaire { Question }
 // A problem that stops the reading.
 pub type Problem =
   | no_header
+  | joined_header(first_line: Size, last_line: Size)
   | missing_column(Text)
   | repeated_column(Text)
   | bad_csv(csv.ParseError, row_line: Size)
@@ -15,6 +16,8 @@ pub type Problem =
 pub fn Problem.message(self) -> Text {
   match self {
     :no_header => "there's no header row"
+    :joined_header(first, last) =>
+      "quotes join lines {first} to {last}, so there may be forms inside the header"
     :missing_column(name) => "there's no column for the question \"{name}\""
     :repeated_column(name) => "there's more than one column for the question \"{name}\""
     :bad_csv(error, row_line) => {
@@ -37,6 +40,9 @@ pub fn Reader.new(text: Str, questions: [Question]) -> Reader {
   separator = separator_of(text, questions)
   var rows = csv.reader(text, separator)
   if not advance(edit rows) { fail Problem.no_header }
+  if joined_until(rows, separator, rows.row.size) is some(last_line) {
+    fail Problem.joined_header(rows.line, last_line)
+  }
 
   header = rows.row.map(name => normalized(name))
   var columns = List<Column>()
@@ -71,14 +77,17 @@ fn separator_of(text: Str, questions: [Question]) -> csv.Separator {
 pub fn Reader.next_row(edit self) -> Row? {
   if not advance(edit @rows) { return none }
 
-  inside = @rows.row.join("")
-  separators = @rows.row.size - 1 + inside.bytes.count(byte => byte == @separator)
-  if inside.has('\n') and separators >= 2 * (@header_size - 1) {
-    return :joined(@rows.line + inside.count("\n"))
-  }
-
+  if joined_until(@rows, @separator, @header_size) is some(last_line) { return :joined(last_line) }
   if @rows.row.size != @header_size { return :misshapen(@rows.row.size, @header_size) }
   :form(@columns.map(column => column.entry(@rows.row[column.position])))
+}
+
+// Returns the latest row's last line, if it has several and the separators of two rows.
+fn joined_until(rows: csv.Reader, separator: u8, width: Size) -> Size? {
+  inside = rows.row.join("")
+  separators = rows.row.size - 1 + inside.bytes.count(byte => byte == separator)
+  if not inside.has('\n') or separators < 2 * (width - 1) { return none }
+  rows.line + inside.count("\n")
 }
 
 // These describe the latest row, just as it was recorded.
