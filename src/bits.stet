@@ -33,6 +33,12 @@ pub spec fn has(words: [u64], at: Int) -> Bool {
 // Returns a position's bit within its word.
 pub inline fn bit(at: Size) -> u64 { u64(1) << (at & 63) }
 
+pub inline fn contains(words: [u64], at: Size) -> Bool {
+  claim result == has(words, at)
+
+  words[at >> 6] & bit(at) != 0
+}
+
 pub inline fn add(edit words: [u64], at: Size) {
   claim at < 64 * words.size
   claim every other in 0..64 * words.size {
@@ -70,6 +76,41 @@ pub inline fn overlaps(set: [u64], other: [u64]) -> Bool {
 
   common != 0
 }
+
+// Tests that the sets share a member that isn't in `excluded`.
+pub inline fn overlaps_outside(set: [u64], other: [u64], excluded: [u64]) -> Bool {
+  claim if result {
+    any member in 0..64 * set.size {
+      has(set, member) and has(other, member) and not has(excluded, member)
+    }
+  }
+
+  var common: u64 = 0
+  for word, bits in set { common |= bits & other[word] & ~excluded[word] }
+
+  common != 0
+}
+
+// Returns the set's first member that isn't in `excluded`.
+pub inline fn first_outside(set: [u64], excluded: [u64]) -> Size? {
+  claim if result is some(member) { has(set, member) and not has(excluded, member) }
+  claim if result is none { is_within(set, excluded) }
+
+  for word, bits in set {
+    rest = bits & ~excluded[word]
+    if rest != 0 { return 64 * word + rest.trailing_zeros() }
+  }
+
+  none
+}
+
+pub spec fn is_within(set: [u64], other: [u64]) -> Bool {
+  every member in 0..64 * set.size {
+    if has(set, member) { has(other, member) }
+  }
+}
+
+pub inline fn is_empty(set: [u64]) -> Bool { set.all(bits => bits == 0) }
 
 // Tests that the set has exactly one member.
 pub inline fn is_single(set: [u64]) -> Bool {

@@ -5,7 +5,7 @@
 // answer. If not, trying it shows a new conflict, and the search goes round again.
 import ./coded { Coded, adds_to, fewer_answers_can_be_completed, means_the_same }
 import ./completion { Search }
-import ./cover { covers, smallest_cover, takes_at_least }
+import ./cover { cheapest_cover, covers, takes_at_least }
 import ./effort { Effort }
 import ./entry { Entry }
 import ./form { Code, Form, code_of, no_answer }
@@ -212,7 +212,12 @@ fn Checker.fewest_questions(
     if room < at_least { return best }
 
     // allow(slow-guard): the search goes through the conflicts many times over.
-    cover = smallest_cover(conflicts, room, edit workspace.effort)
+    cover = cheapest_cover(
+      conflicts,
+      List.filled(form.codes.size / 64, u64(0)),
+      room,
+      edit workspace.effort,
+    )
     proof if is_valid {
       cover_is_needed(coded, form, conflicts, cover?.size else room + 1)
     }

@@ -1,12 +1,14 @@
-// Finds a smallest cover of some conflicts: a set of questions that has one from each of them.
+// Finds a cheapest cover of some conflicts: a set of questions that has one from each of them. It
+// has as few confirmed questions as it can, and then as few others.
 //
 // It takes the questions that it has no choice about, splits what's left into groups that share no
 // question, and tries each group with and without its busiest question. It abandons a subset as
 // soon as that can't beat the best so far.
 import ./bits {
-  add, add_all, each_member, first_member, has, has_at_most_one, is_single, list_members, lists,
-  overlaps, share,
+  add, add_all, contains, each_member, first_member, first_outside, has, has_at_most_one, is_empty,
+  is_single, is_within, list_members, lists, overlaps, overlaps_outside, share,
 }
+import ./cost { Cost, cost_of, cost_or_over, referral_cost, total_cost }
 import ./effort { Effort, sorting_cost }
 import ./sets { Sets, is_without }
 
@@ -18,18 +20,27 @@ pub spec fn covers(questions: [Size], conflicts: [List<Size>]) -> Bool {
   }
 }
 
-// No cover has fewer than `count` questions.
-pub spec fn takes_at_least(conflicts: [List<Size>], count: Int) -> Bool {
+// No cover costs less than `cost`.
+pub spec fn takes_at_least(conflicts: [List<Size>], confirmed: [u64], cost: Int) -> Bool {
   opaque
   every questions: List<Size> {
-    if covers(questions, conflicts) { questions.size >= count }
+    if covers(questions, conflicts) { total_cost(questions, confirmed) >= cost }
   }
 }
 
-// Returns the cover in order, or none if it would have more than `limit` questions.
-pub fn smallest_cover(conflicts: [List<Size>], limit: Size, edit effort: Effort) -> List<Size>? {
-  require conflicts.all(conflict => not conflict.is_empty())
-  claim if succeeds { takes_at_least(conflicts, result?.size else limit + 1) }
+// Returns the cover in order, or none if it would cost more than `limit`. The limit has no say in
+// which of several is returned.
+pub fn cheapest_cover(
+  conflicts: [List<Size>],
+  confirmed: [u64],
+  limit: Cost,
+  edit effort: Effort,
+) -> List<Size>? {
+  require conflicts.all(conflict => not conflict.is_empty()), limit >= 0
+  claim if succeeds {
+    takes_at_least(conflicts, confirmed, cost_or_over(result, confirmed, limit))
+  }
+
   claim if succeeds and result is some(found) {
     covers(found, conflicts) and every question in found {
       any conflict in conflicts { conflict.has(question) }
@@ -46,8 +57,16 @@ pub fn smallest_cover(conflicts: [List<Size>], limit: Size, edit effort: Effort)
   sets = sets_of(by_size, questions)
   spec rows = sets.rows
 
-  found = cover_within(sets, limit, edit effort)
-  proof conflicts_need_as_many(conflicts, questions, rows, found?.size else limit + 1)
+  marked = confirmed_members(questions, confirmed)
+  found = cover_within(sets, marked, limit, edit effort)
+  proof conflicts_cost_as_much(
+    conflicts,
+    confirmed,
+    questions,
+    rows,
+    marked,
+    cost_or_over(found, marked, limit),
+  )
   members = try found
   cover = members.map(member => questions[member])
   prove every at, member in members { member < questions.size and cover[at] == questions[member] }
@@ -98,71 +117,102 @@ fn sets_of(conflicts: [List<Size>], questions: [Size]) -> Sets {
   sets
 }
 
+fn confirmed_members(questions: [Size], confirmed: [u64]) -> List<u64> {
+  claim are_marked(result, questions, confirmed)
+
+  var members = List.filled(questions.size.ceil_div(64), u64(0))
+  for member, question in questions {
+    if contains(confirmed, question) { add(edit members, member) }
+  }
+
+  members
+}
+
 inline fn member_for(question: Size, questions: [Size]) -> Size {
   questions.partition_point(other => other < question)
 }
 
-// Returns a smallest cover, or none if that would have more than `limit` members.
-fn cover_within(take sets: Sets, limit: Int, edit effort: Effort) -> List<Size>? {
-  claim if succeeds { is_best(sets.rows, limit, result) }
+// Returns a cheapest cover, or none if that would cost more than `limit`. From here on, `confirmed`
+// has a bit for each member.
+fn cover_within(
+  take sets: Sets,
+  confirmed: [u64],
+  limit: Cost,
+  edit effort: Effort,
+) -> List<Size>? {
+  claim if succeeds { is_best(sets.rows, confirmed, limit, result) }
 
-  var cover = take_obvious_members(edit sets, edit effort)
-  found = cover_groups(sets, limit - cover.size, edit effort)
+  var cover = take_obvious_members(edit sets, confirmed, edit effort)
+  found = cover_groups(sets, confirmed, limit - cost_of(cover, confirmed), edit effort)
   members = try found
   cover.extend(members)
   cover
 }
 
 // The same, for sets that have no obvious members.
-fn cover_groups(take sets: Sets, limit: Int, edit effort: Effort) -> List<Size>? {
-  claim if succeeds { is_best(sets.rows, limit, result) }
+fn cover_groups(
+  take sets: Sets,
+  confirmed: [u64],
+  limit: Cost,
+  edit effort: Effort,
+) -> List<Size>? {
+  claim if succeeds { is_best(sets.rows, confirmed, limit, result) }
 
   spec rows = sets.rows
   groups = separate_groups(sets, edit effort)
   spec all = groups
-  bounds = groups.map(group => lower_bound(group))
+  bounds = groups.map(group => lower_bound(group, confirmed))
   var cover = List<Size>(), spare = limit - bounds.sum()
 
-  // What each group is known to need.
-  spec var counts: [Int] = bounds
-  proof sets_need_the_sum(rows, all, counts)
+  // What each group is known to cost.
+  spec var costs: [Int] = bounds
+  proof sets_need_the_sum(rows, confirmed, all, costs)
   if spare < 0 { return none }
 
   for at, group in take groups {
-    invariant spare >= 0 and spare == limit - counts.sum() and cover.size == counts[..at].sum()
+    invariant spare >= 0
+      and spare == limit - costs.sum()
+      and total_cost(cover, confirmed) == costs[..at].sum()
     invariant every done in all[..at] { hits_all(cover, done.rows) }
 
-    found = cover_group(group, bounds[at], bounds[at] + spare, edit effort)
-    spec counts = counts.with_item_at(at, found?.size else bounds[at] + spare + 1)
-    proof sets_need_the_sum(rows, all, counts)
+    found = cover_group(group, confirmed, bounds[at], bounds[at] + spare, edit effort)
+    spec costs = costs.with_item_at(at, cost_or_over(found, confirmed, bounds[at] + spare))
+    proof sets_need_the_sum(rows, confirmed, all, costs)
     members = try found
-    spare -= members.size - bounds[at]
+    spare -= cost_of(members, confirmed) - bounds[at]
     cover.extend(members)
   }
 
-  proof sets_need_the_sum(rows, all, counts)
+  proof sets_need_the_sum(rows, confirmed, all, costs)
   cover
 }
 
-// The same, for sets that each have several members, and that need at least `bound` to cover.
-fn cover_group(take group: Sets, bound: Int, limit: Int, edit effort: Effort) -> List<Size>? {
-  proved require needs(group.rows, bound)
-  claim if succeeds { is_best(group.rows, limit, result) }
+// The same, for sets that each have several members, and that cost at least `bound` to cover.
+fn cover_group(
+  take group: Sets,
+  confirmed: [u64],
+  bound: Cost,
+  limit: Cost,
+  edit effort: Effort,
+) -> List<Size>? {
+  proved require needs(group.rows, confirmed, bound)
+  claim if succeeds { is_best(group.rows, confirmed, limit, result) }
 
   spec rows = group.rows
   busiest = busiest_member(group, edit effort)
   others = without_sets_of(group, busiest)
   spec other_rows = others.rows
-  with_it = cover_within(others, limit - 1, edit effort).map(rest => rest + [busiest])
+  with_it = cover_within(others, confirmed, limit - cost_of([busiest], confirmed), edit effort)
+    .map(rest => rest + [busiest])
   prove if with_it is some(members) { hits_all(members, rows) }
 
-  to_beat = with_it?.size else limit + 1
+  to_beat = with_it.map(members => cost_of(members, confirmed)) else limit + 1
   if to_beat == bound { return with_it }
   group.remove_everywhere(busiest)
   spec rest = group.rows
-  without_it = cover_within(group, to_beat - 1, edit effort)
-  spec count = without_it?.size else to_beat
-  proof needs_either_way(rows, busiest, other_rows, rest, count)
+  without_it = cover_within(group, confirmed, to_beat - 1, edit effort)
+  spec cost = cost_or_over(without_it, confirmed, to_beat - 1)
+  proof needs_either_way(rows, confirmed, busiest, other_rows, rest, cost)
   without_it else with_it
 }
 
@@ -178,27 +228,45 @@ inline fn without_sets_of(sets: Sets, member: Size) -> Sets {
   others
 }
 
-// Returns members that some smallest cover has, and removes the sets that they cover.
-fn take_obvious_members(edit sets: Sets, edit effort: Effort) -> List<Size> {
-  claim if succeeds { reduces(old sets.rows, result, sets.rows) }
+// Returns members that some cheapest cover has, and removes the sets that they cover.
+fn take_obvious_members(edit sets: Sets, confirmed: [u64], edit effort: Effort) -> List<Size> {
+  claim if succeeds { reduces(old sets.rows, confirmed, result, sets.rows) }
 
   var members = List<Size>()
   loop {
     // Nothing is lost by taking these members first.
-    invariant reduces(old sets.rows, members, sets.rows)
+    invariant reduces(old sets.rows, confirmed, members, sets.rows)
 
     effort.spend(4 * pass_cost(sets))
+    if not is_empty(confirmed) {
+      effort.count(2 * pass_cost(sets))
+      drop_needless_referrals(edit sets, confirmed)
+    }
+
     spec whole = sets.rows
-    drop_lone_members(edit sets)
+    drop_lone_members(edit sets, confirmed)
     spec trimmed = sets.rows
     spec before = members
-    proof reduces_again(old sets.rows, members, whole, [], trimmed)
+    proof reduces_again(old sets.rows, confirmed, members, whole, [], trimmed)
     taken = only_members(sets)
-    if taken.all(bits => bits == 0) { return members }
+    if is_empty(taken) { return members }
     list_members(taken, edit members)
     sets.retain(taken, should_overlap: false)
-    proof only_members_are_needed(trimmed, taken, members[before.size..], sets.rows)
+    proof only_members_are_needed(trimmed, confirmed, taken, members[before.size..], sets.rows)
   }
+}
+
+// A confirmed member costs more than all the others together. So it's only worth having if it's in
+// a set whose members are all confirmed.
+fn drop_needless_referrals(edit sets: Sets, confirmed: [u64]) {
+  claim reduces(old sets.rows, confirmed, [], sets.rows)
+
+  var is_kept = confirmed.map(bits => ~bits)
+  for at in 0..sets.size {
+    if first_outside(sets.set(at), confirmed) is none { _ = add_all(edit is_kept, sets.set(at)) }
+  }
+
+  for at in 0..sets.size { sets.keep_only(at, is_kept) }
 }
 
 // Returns the members that have a set to themselves.
@@ -214,9 +282,9 @@ inline fn only_members(sets: Sets) -> List<u64> {
 }
 
 // A member of just one set covers no more than any other member of that set. So each set keeps its
-// shared members, or its first member if it shares none.
-fn drop_lone_members(edit sets: Sets) {
-  claim reduces(old sets.rows, [], sets.rows)
+// shared members, and the first of its cheapest members if it shares none of those.
+fn drop_lone_members(edit sets: Sets, confirmed: [u64]) {
+  claim reduces(old sets.rows, confirmed, [], sets.rows)
 
   spec rows = sets.rows
   var is_kept = shared_members(sets)
@@ -225,14 +293,23 @@ fn drop_lone_members(edit sets: Sets) {
       if is_shared_in(rows, member) { has(is_kept, member) }
     }
 
-    invariant every done in 0..at { is_trimmed(sets.rows[done], rows[done], rows) }
+    invariant every done in 0..at { is_trimmed(sets.rows[done], rows[done], rows, confirmed) }
     invariant every later in at..sets.size { sets.rows[later] == rows[later] }
 
-    if not overlaps(sets.set(at), is_kept) { add(edit is_kept, first_member(sets.set(at))) }
+    keep_a_cheapest(sets.set(at), confirmed, edit is_kept)
     sets.keep_only(at, is_kept)
   }
 
-  proof lone_members_are_needless(rows, sets.rows)
+  proof lone_members_are_needless(rows, confirmed, sets.rows)
+}
+
+inline fn keep_a_cheapest(set: [u64], confirmed: [u64], edit is_kept: [u64]) {
+  if overlaps_outside(set, is_kept, confirmed) { return }
+  if first_outside(set, confirmed) is some(member) {
+    add(edit is_kept, member)
+  } else if not overlaps(set, is_kept) {
+    add(edit is_kept, first_member(set))
+  }
 }
 
 // Returns the members that are in more than one set.
@@ -346,20 +423,33 @@ inline fn linked_to_first(sets: Sets, edit effort: Effort) -> List<u64> {
   }
 }
 
-// Counts sets that have no member in common, since a cover needs a member for each of those.
-fn lower_bound(sets: Sets) -> Int {
-  claim needs(sets.rows, result)
+// Counts sets that have no member in common, since a cover needs a member for each of those. It
+// starts with the sets whose members are all confirmed, which cost the most.
+fn lower_bound(sets: Sets, confirmed: [u64]) -> Cost {
+  claim needs(sets.rows, confirmed, result)
 
-  var used = sets.empty_set(), bound = 0
+  var used = sets.empty_set(), referred = 0
+  if not is_empty(confirmed) {
+    for at in 0..sets.size {
+      if overlaps(sets.set(at), used) or first_outside(sets.set(at), confirmed) is not none {
+        continue
+      }
+
+      _ = add_all(edit used, sets.set(at))
+      referred += 1
+    }
+  }
+
+  var count = referred
   for at in 0..sets.size {
-    invariant needs_within(sets.rows, used, bound)
+    invariant needs_within(sets.rows, used, count)
 
     if overlaps(sets.set(at), used) { continue }
     _ = add_all(edit used, sets.set(at))
-    bound += 1
+    count += 1
   }
 
-  bound
+  count + referral_cost * referred
 }
 
 // Returns the member that's in the most sets.

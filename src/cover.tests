@@ -24,13 +24,20 @@ fn is_cover(cover: [Size], conflicts: [List<Size>]) -> Bool {
   conflicts.all(conflict => conflict.any(question => cover.has(question)))
 }
 
-fn cover_of(conflicts: [List<Size>], limit: Size) -> List<Size>? {
-  var effort = Effort.unlimited()
-  smallest_cover(conflicts, limit, edit effort)
+fn bits_for(questions: [Size]) -> List<u64> {
+  var words = List.filled(16, u64(0))
+  for question in questions { add(edit words, question) }
+  words
 }
 
-fn full_cover(conflicts: [List<Size>]) -> List<Size> {
-  cover_of(conflicts, conflicts.size) else panic("a question from each conflict is enough")
+fn cover_of(conflicts: [List<Size>], limit: Cost, confirmed: [Size] = []) -> List<Size>? {
+  var effort = Effort.unlimited()
+  cheapest_cover(conflicts, bits_for(confirmed), limit, edit effort)
+}
+
+fn full_cover(conflicts: [List<Size>], confirmed: [Size] = []) -> List<Size> {
+  cover_of(conflicts, (referral_cost + 1) * conflicts.size, confirmed)
+    else panic("a question from each conflict is enough")
 }
 
 test "small cases" {
@@ -73,4 +80,59 @@ test "a hundred triangles that are joined by one question" {
   }
 
   expect full_cover(conflicts).size == 200
+}
+
+test "a confirmed question is only taken if no number of others would do" {
+  expect full_cover([[0, 1], [0, 2], [0, 3]], confirmed: [0]) == [1, 2, 3]
+  expect full_cover([[0, 1], [1, 2], [1, 3]], confirmed: [0, 1]) == [1]
+  expect full_cover([[0, 1], [0, 2], [1, 3], [1, 4]], confirmed: [0, 1, 2]) == [0, 3, 4]
+}
+
+// Counts the confirmed questions, and then the others.
+fn rank(cover: [Size], confirmed: [Size]) -> (Int, Int) {
+  (cover.count(at => confirmed.has(at)), cover.count(at => not confirmed.has(at)))
+}
+
+fn plain_best_rank(conflicts: [List<Size>], confirmed: [Size]) -> (Int, Int) {
+  questions: List<Size> = List.filled_by(question_count, at => at)
+  var best = rank(questions, confirmed)
+  for subset in 0..1 << question_count {
+    if conflicts.all(conflict => conflict.any(at => (subset >> at) & 1 == 1)) {
+      found = rank(questions.filter(at => (subset >> at) & 1 == 1), confirmed)
+      if found < best { best = found }
+    }
+  }
+
+  best
+}
+
+test "a cover has the fewest confirmed questions, and then the fewest others" (seed: u64) {
+  var rng = random.new(seed), conflicts = List<List<Size>>(), confirmed = List<Size>()
+  var best = (0, 0)
+  for group in 0..rng.between(1, 8) {
+    own = random_conflicts(edit rng)
+    own_confirmed =
+      rng.sample(List.filled_by(question_count, at => Size(at)), rng.below(question_count + 1))
+    (referred, asked) = plain_best_rank(own, own_confirmed)
+    best = (best.0 + referred, best.1 + asked)
+    conflicts.append(own.map(conflict => conflict.map(question => Size(8 * question + group))))
+    confirmed.append(own_confirmed.map(question => Size(8 * question + group)))
+  }
+
+  cover = full_cover(conflicts, confirmed)
+  expect is_cover(cover, conflicts) and rank(cover, confirmed) == best
+
+  cost = cost_of(cover, bits_for(confirmed))
+  expect cover_of(conflicts, cost, confirmed) == cover
+  if cost > 0 { expect cover_of(conflicts, cost - 1, confirmed) is none }
+}
+
+test "a hundred confirmed triangles that are joined by a question that isn't" {
+  var conflicts = List<List<Size>>()
+  for a in 1..300 by 3 {
+    conflicts.append([[a, a + 1], [a + 1, a + 2], [a, a + 2], [0, a], [0, a + 1], [0, a + 2]])
+  }
+
+  confirmed = List.filled_by(300, at => Size(at + 1))
+  expect rank(full_cover(conflicts, confirmed), confirmed) == (200, 1)
 }

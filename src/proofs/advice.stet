@@ -76,7 +76,7 @@ proof fn one_more_is_needed(coded: Coded, form: Form, conflict: [Size]) {
 }
 
 proof fn cover_is_needed(coded: Coded, form: Form, conflicts: [List<Size>], count: Int) {
-  require are_conflicts(coded, form, conflicts), takes_at_least(conflicts, count)
+  require are_conflicts(coded, form, conflicts), takes_at_least(conflicts, [], count)
   claim needs(coded, form, count)
 }
 

@@ -1,4 +1,4 @@
-// Why no cover is smaller than the one that's found.
+// Why no cover is cheaper than the one that's found.
 part of cover
 
 spec data Members { list: List<Size> }
@@ -11,19 +11,18 @@ spec fn hits_all(members: [Size], sets: [[u64]]) -> Bool {
   every set in sets { hits(members, set) }
 }
 
-// It takes at least `count` members to hit all the sets.
-spec fn needs(sets: [[u64]], count: Int) -> Bool {
+// It costs at least this much to hit all the sets.
+spec fn needs(sets: [[u64]], confirmed: [u64], cost: Int) -> Bool {
   opaque
   every members: Members {
-    if hits_all(members.list, sets) { members.list.size >= count }
+    if hits_all(members.list, sets) { total_cost(members.list, confirmed) >= cost }
   }
 }
 
-spec fn is_best(sets: [[u64]], limit: Int, found: List<Size>?) -> Bool {
-  match found {
-    some(members) => members.size <= limit and hits_all(members, sets) and needs(sets, members.size)
-    none => needs(sets, limit + 1)
-  }
+spec fn is_best(sets: [[u64]], confirmed: [u64], limit: Int, found: List<Size>?) -> Bool {
+  members = found else return needs(sets, confirmed, limit + 1)
+  cost = total_cost(members, confirmed)
+  cost <= limit and hits_all(members, sets) and needs(sets, confirmed, cost)
 }
 
 // Conflicts as sets
@@ -37,23 +36,35 @@ spec fn stands_for(set: [u64], conflict: [Size], questions: [Size]) -> Bool {
     }
 }
 
-proof fn conflicts_need_as_many(
+// `marked` has the members whose questions are confirmed.
+spec fn are_marked(marked: [u64], questions: [Size], confirmed: [u64]) -> Bool {
+  every member, question in questions { has(marked, member) == has(confirmed, question) }
+}
+
+proof fn conflicts_cost_as_much(
   conflicts: [List<Size>],
+  confirmed: [u64],
   questions: List<Size>,
   sets: [[u64]],
-  count: Int,
+  marked: [u64],
+  cost: Int,
 ) {
-  require needs(sets, count)
+  require needs(sets, marked, cost), are_marked(marked, questions, confirmed)
   require every set in sets {
     any conflict in conflicts { stands_for(set, conflict, questions) }
   }
 
-  claim takes_at_least(conflicts, count)
+  require every conflict in conflicts {
+    every question in conflict { questions.get(member_for(question, questions)) == question }
+  }
+
+  claim takes_at_least(conflicts, confirmed, cost)
 
   prove every asked: List<Size> {
-    if covers(asked, conflicts) { asked.size >= count }
+    if covers(asked, conflicts) { total_cost(asked, confirmed) >= cost }
   } by {
-    members = asked.map(question => member_for(question, questions))
+    known = asked.filter(question => questions.get(member_for(question, questions)) == question)
+    members = known.map(question => member_for(question, questions))
     prove hits_all(members, sets)
   }
 }
@@ -61,7 +72,7 @@ proof fn conflicts_need_as_many(
 // Taking the obvious members
 
 // Covering `rest` and adding `taken` is as good a way as any to cover `sets`.
-spec fn reduces(sets: [[u64]], taken: [Size], rest: [[u64]]) -> Bool {
+spec fn reduces(sets: [[u64]], confirmed: [u64], taken: [Size], rest: [[u64]]) -> Bool {
   opaque
   (every members: Members {
     if hits_all(members.list, rest) { hits_all(taken + members.list, sets) }
@@ -69,15 +80,24 @@ spec fn reduces(sets: [[u64]], taken: [Size], rest: [[u64]]) -> Bool {
     and every members: Members {
       if hits_all(members.list, sets) {
         any fewer: Members {
-          hits_all(fewer.list, rest) and taken.size + fewer.list.size <= members.list.size
+          hits_all(fewer.list, rest)
+            and total_cost(taken, confirmed) + total_cost(fewer.list, confirmed)
+              <= total_cost(members.list, confirmed)
         }
       }
     }
 }
 
-proof fn reduces_again(sets: [[u64]], taken: [Size], middle: [[u64]], more: [Size], rest: [[u64]]) {
-  require reduces(sets, taken, middle), reduces(middle, more, rest)
-  claim reduces(sets, taken + more, rest)
+proof fn reduces_again(
+  sets: [[u64]],
+  confirmed: [u64],
+  taken: [Size],
+  middle: [[u64]],
+  more: [Size],
+  rest: [[u64]],
+) {
+  require reduces(sets, confirmed, taken, middle), reduces(middle, confirmed, more, rest)
+  claim reduces(sets, confirmed, taken + more, rest)
 }
 
 spec fn is_shared_in(sets: [[u64]], member: Int) -> Bool {
@@ -86,10 +106,16 @@ spec fn is_shared_in(sets: [[u64]], member: Int) -> Bool {
   }
 }
 
-// The set has lost no shared member, and still has some member.
-spec fn is_trimmed(set: [u64], whole: [u64], sets: [[u64]]) -> Bool {
+spec fn is_cheapest(member: Int, set: [u64], confirmed: [u64]) -> Bool {
+  has(set, member) and (not has(confirmed, member) or is_within(set, confirmed))
+}
+
+// The set has lost no shared member, and still has one of its cheapest.
+spec fn is_trimmed(set: [u64], whole: [u64], sets: [[u64]], confirmed: [u64]) -> Bool {
   set.size == whole.size
-    and (any member in 0..64 * set.size { has(set, member) })
+    and (any member in 0..64 * set.size {
+      has(set, member) and is_cheapest(member, whole, confirmed)
+    })
     and every member in 0..64 * set.size {
       if has(set, member) {
         has(whole, member)
@@ -99,33 +125,46 @@ spec fn is_trimmed(set: [u64], whole: [u64], sets: [[u64]]) -> Bool {
     }
 }
 
-spec fn some_member(set: [u64]) -> Int {
+spec fn cheapest_member(set: [u64], whole: [u64], confirmed: [u64]) -> Int {
   claim result >= 0
-    and if (any member in 0..64 * set.size { has(set, member) }) { has(set, result) }
+    and if (any member in 0..64 * set.size {
+      has(set, member) and is_cheapest(member, whole, confirmed)
+    }) {
+      has(set, result) and is_cheapest(result, whole, confirmed)
+    }
 
-  range_list(0, 64 * set.size).find_where(member => has(set, member)) else 0
+  range_list(0, 64 * set.size)
+      .find_where(member => has(set, member) and is_cheapest(member, whole, confirmed))
+    else 0
 }
 
-// A member that's been dropped is replaced by one that's left in its set.
-spec fn replacement(member: Size, sets: [[u64]], rest: [[u64]]) -> Size {
+// A member that's been dropped is replaced by a cheapest one that's left in its set.
+spec fn replacement(member: Size, sets: [[u64]], confirmed: [u64], rest: [[u64]]) -> Size {
   at = sets.find_where(set => has(set, member)) else return member
   if at >= rest.size or has(rest[at], member) { return member }
-  Size.of(some_member(rest[at])) else member
+  Size.of(cheapest_member(rest[at], sets[at], confirmed)) else member
 }
 
-proof fn lone_members_are_needless(sets: List<List<u64>>, rest: List<List<u64>>) {
+proof fn lone_members_are_needless(sets: List<List<u64>>, confirmed: [u64], rest: List<List<u64>>) {
   require rest.size == sets.size,
-    every at, set in rest { set.size <= 1 << 48 and is_trimmed(set, sets[at], sets) }
-  claim reduces(sets, [], rest)
+    every at, set in rest {
+      set.size <= 1 << 48 and is_trimmed(set, sets[at], sets, confirmed)
+    }
+
+  claim reduces(sets, confirmed, [], rest)
 
   prove every members: Members {
     if hits_all(members.list, sets) {
       any fewer: Members {
-        hits_all(fewer.list, rest) and fewer.list.size <= members.list.size
+        hits_all(fewer.list, rest)
+          and total_cost(fewer.list, confirmed) <= total_cost(members.list, confirmed)
       }
     }
   } by {
-    replaced = Members { list: members.list.map(member => replacement(member, sets, rest)) }
+    replaced = Members {
+      list: members.list.map(member => replacement(member, sets, confirmed, rest)),
+    }
+
     prove every at in 0..rest.size {
       every index, member in members.list {
         if has(sets[at], member) { has(rest[at], replaced.list[index]) }
@@ -144,16 +183,24 @@ spec fn are_only_members(taken: [u64], sets: [[u64]]) -> Bool {
   }
 }
 
-proof fn only_members_are_needed(sets: [[u64]], taken: [u64], listed: [Size], rest: [[u64]]) {
+proof fn only_members_are_needed(
+  sets: [[u64]],
+  confirmed: [u64],
+  taken: [u64],
+  listed: [Size],
+  rest: [[u64]],
+) {
   require are_only_members(taken, sets), lists(listed, taken)
   require every set in rest { sets.has(set) and not share(set, taken) }
   require every set in sets { share(set, taken) or rest.has(set) }
-  claim reduces(sets, listed, rest)
+  claim reduces(sets, confirmed, listed, rest)
 
   prove every members: Members {
     if hits_all(members.list, sets) {
       any fewer: Members {
-        hits_all(fewer.list, rest) and listed.size + fewer.list.size <= members.list.size
+        hits_all(fewer.list, rest)
+          and total_cost(listed, confirmed) + total_cost(fewer.list, confirmed)
+            <= total_cost(members.list, confirmed)
       }
     }
   } by {
@@ -175,12 +222,6 @@ spec fn are_apart(sets: [[u64]], others: [[u64]]) -> Bool {
   every member: Size { not (mentions(sets, member) and mentions(others, member)) }
 }
 
-spec fn is_within(set: [u64], other: [u64]) -> Bool {
-  every member in 0..64 * set.size {
-    if has(set, member) { has(other, member) }
-  }
-}
-
 spec fn are_among(part: [[u64]], sets: [[u64]]) -> Bool {
   every set in part { sets.has(set) }
 }
@@ -191,13 +232,13 @@ spec fn are_separate(groups: [Sets]) -> Bool {
   }
 }
 
-proof fn groups_need_their_sum(groups: [Sets], counts: [Int], members: [Size]) {
-  require are_separate(groups), counts.size == groups.size
+proof fn groups_need_their_sum(groups: [Sets], confirmed: [u64], costs: [Int], members: [Size]) {
+  require are_separate(groups), costs.size == groups.size
   require every at, group in groups {
-    needs(group.rows, counts[at]) and hits_all(members, group.rows)
+    needs(group.rows, confirmed, costs[at]) and hits_all(members, group.rows)
   }
 
-  claim members.size >= counts.sum()
+  claim total_cost(members, confirmed) >= costs.sum()
 
   if groups.is_empty() { return }
   last = groups.size - 1
@@ -208,34 +249,42 @@ proof fn groups_need_their_sum(groups: [Sets], counts: [Int], members: [Size]) {
     unfold are_apart(groups[at].rows, groups[last].rows)
   }
 
-  groups_need_their_sum(groups[..last], counts[..last], outside)
+  groups_need_their_sum(groups[..last], confirmed, costs[..last], outside)
 }
 
-proof fn sets_need_the_sum(sets: [[u64]], groups: [Sets], counts: [Int]) {
-  require are_separate(groups), counts.size == groups.size
+proof fn sets_need_the_sum(sets: [[u64]], confirmed: [u64], groups: [Sets], costs: [Int]) {
+  require are_separate(groups), costs.size == groups.size
   require every at, group in groups {
-    needs(group.rows, counts[at]) and are_among(group.rows, sets)
+    needs(group.rows, confirmed, costs[at]) and are_among(group.rows, sets)
   }
 
-  claim needs(sets, counts.sum())
+  claim needs(sets, confirmed, costs.sum())
 
   prove every members: Members {
-    if hits_all(members.list, sets) { members.list.size >= counts.sum() }
+    if hits_all(members.list, sets) { total_cost(members.list, confirmed) >= costs.sum() }
   } by {
-    groups_need_their_sum(groups, counts, members.list)
+    groups_need_their_sum(groups, confirmed, costs, members.list)
   }
 }
 
 // With and without one member
 
-proof fn needs_either_way(sets: [[u64]], member: Size, others: [[u64]], rest: [[u64]], count: Int) {
+proof fn needs_either_way(
+  sets: [[u64]],
+  confirmed: [u64],
+  member: Size,
+  others: [[u64]],
+  rest: [[u64]],
+  cost: Int,
+) {
   require every set in others { sets.has(set) and not has(set, member) }
   require rest.size == sets.size, every at, set in rest { is_without(set, sets[at], member) }
-  require needs(others, count - 1), needs(rest, count)
-  claim needs(sets, count)
+  require needs(others, confirmed, cost - total_cost([member], confirmed)),
+    needs(rest, confirmed, cost)
+  claim needs(sets, confirmed, cost)
 
   prove every members: Members {
-    if hits_all(members.list, sets) { members.list.size >= count }
+    if hits_all(members.list, sets) { total_cost(members.list, confirmed) >= cost }
   } by {
     if members.list.has(member) {
       fewer = members.list.filter(each => each != member)
