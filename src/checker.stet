@@ -1,15 +1,19 @@
-// Finds the fewest questions to ask again.
+// Finds the fewest confirmed answers to refer, and then the fewest questions to ask again.
 //
-// Any set that mends a form has a question from each of its conflicts, so no set is smaller than
-// the smallest cover of the conflicts that are known. If that cover mends the form, it's the
+// Any set that mends a form has a question from each of its conflicts, so no set costs less than
+// the cheapest cover of the conflicts that are known. If that cover mends the form, it's the
 // answer. If not, trying it shows a new conflict, and the search goes round again.
+import ./bits { has }
 import ./coded { Coded, adds_to, fewer_answers_can_be_completed, means_the_same }
 import ./completion { Search }
+import ./cost { cost_of, cost_or_over, room_to_beat, room_under, total_cost }
 import ./cover { cheapest_cover, covers, takes_at_least }
 import ./effort { Effort }
 import ./entry { Entry }
 import ./form { Code, Form, code_of, no_answer }
-import ./mended { can_mend, is_consistent }
+import ./mended {
+  can_mend, count_asked, count_referred, is_consistent, needs_at_least, needs_more_than,
+}
 import ./packed { Packed }
 import ./questionnaire { Questionnaire }
 import ./sieve { Doubts, Sieve }
@@ -54,10 +58,24 @@ pub fn Workspace.new(checker: Checker, effort: Effort) -> Workspace {
   }
 }
 
-// `asked` is in order, and is empty if the form is consistent. The `reasons` are the form's
-// unlisted answers, the rules that it breaks outright, and a conflict for each question that's in
-// none of those.
-pub data Advice { asked: List<Size>, reasons: List<Reason> }
+// `asked` and `referred` are in order, and are both empty if the form is consistent. The `reasons`
+// are the form's unlisted answers, the rules that it breaks outright, and a conflict for each
+// question that's in none of those.
+pub data Advice { asked: List<Size>, referred: List<Size>, reasons: List<Reason> }
+
+inline fn Advice.to_change(
+  take changed: List<Size>,
+  form: Form,
+  take reasons: List<Reason>,
+) -> Advice {
+  claim divides(result, changed, form)
+
+  referred = changed.filter(question => form.is_confirmed(question))
+  changed.retain(question => not form.is_confirmed(question))
+  Advice { asked: changed, referred, reasons }
+}
+
+pub inline fn Advice.is_empty(self) -> Bool { @asked.is_empty() and @referred.is_empty() }
 
 // `questions` are those whose recorded answers can't stand together.
 pub data Reason { kind: ReasonKind, questions: List<Size> }
@@ -73,35 +91,46 @@ pub fn Checker.advise(self, form: Form, limit: Size, edit workspace: Workspace) 
   spec coded = @packed.coded
   spec rules = coded.questionnaire
 
-  // If I ask these questions again, some answers to them make the whole form consistent.
+  // Some answers to the asked and referred questions make the whole form consistent.
   claim every recorded: List<Entry> {
     if succeeds and result is some(advice) and coded.is_read_as(recorded, form) {
-      can_mend(rules, recorded, advice.asked) and advice.asked.size <= limit
+      can_mend(rules, recorded, advice.asked + advice.referred) and advice.asked.size <= limit
     }
   } by {
     advice_means_the_same(coded, recorded, form)
   }
 
-  // No smaller set would do. If there's no advice, no set within the limit would.
+  // No fewer answers could be referred, and with that many, no fewer could be asked. If there's no
+  // advice, that's more questions than the limit.
   claim every recorded: List<Entry> {
-    every other: List<Size> {
-      if succeeds and coded.is_read_as(recorded, form) and can_mend(rules, recorded, other) {
-        other.size >= (result?.asked.size else limit + 1)
+    if succeeds and coded.is_read_as(recorded, form) {
+      match result {
+        some(advice) =>
+          needs_at_least(rules, recorded, form.confirmed, advice.referred.size, advice.asked.size)
+        none => needs_more_than(rules, recorded, form.confirmed, limit)
       }
     }
   }
 
-  // I'm never told to ask a blank again.
+  // I'm never told to ask a confirmed question again, and only confirmed answers are referred.
+  claim if succeeds and result is some(advice) {
+    (every question in advice.asked { not has(form.confirmed, question) })
+      and every question in advice.referred { has(form.confirmed, question) }
+  }
+
+  // I'm never told to ask a blank again, or to refer one.
   claim every recorded: List<Entry> {
     if succeeds and result is some(advice) and coded.is_read_as(recorded, form) {
-      every question in advice.asked { question < recorded.size and recorded[question] != :blank }
+      every question in advice.asked + advice.referred {
+        question < recorded.size and recorded[question] != :blank
+      }
     }
   }
 
   // A form passes just if it can be completed as it stands, whatever the limit is.
   claim every recorded: List<Entry> {
     if succeeds and coded.is_read_as(recorded, form) {
-      (result is some(advice) and advice.asked.is_empty()) == can_mend(rules, recorded, [])
+      (result is some(advice) and advice.is_empty()) == can_mend(rules, recorded, [])
     }
   }
 
@@ -115,10 +144,10 @@ inline fn Checker.advise_by_codes(
   edit workspace: Workspace,
 ) -> Advice? {
   spec coded = @packed.coded
-  claim if succeeds and coded.accepts(form) { is_best(coded, form, limit, result?.asked) }
+  claim if succeeds and coded.accepts(form) { is_best(coded, form, limit, result) }
 
   proof if coded.accepts(form) { unlisted_are_needed(coded, form) }
-  if form.unlisted.size > limit { return none }
+  if form.unlisted.count(question => not form.is_confirmed(question)) > limit { return none }
 
   var reasons = form.unlisted.map(question => Reason { kind: :unlisted, questions: [question] })
   first_conflict = @find_conflict(form.codes, form.used, edit workspace) else {
@@ -126,7 +155,7 @@ inline fn Checker.advise_by_codes(
       fewer_answers_can_be_completed(coded, form.codes, form.codes, form.unlisted)
     }
 
-    return Advice { asked: form.unlisted, reasons }
+    return Advice.to_change(form.unlisted, form, reasons)
   }
 
   for rule in workspace.search.broken_rules(
@@ -139,23 +168,23 @@ inline fn Checker.advise_by_codes(
   }
 
   var conflicts: List<List<Size>> = form.unlisted.map(question => [question])
-  var asked = copy form.unlisted
+  var first_try = copy form.unlisted
   proof conflict_is_binding(coded, form, form.codes, first_conflict)
-  proof if coded.accepts(form) { one_more_is_needed(coded, form, first_conflict) }
-  add_conflict(first_conflict, edit asked, edit conflicts)
-  asked = try @fewest_questions(form, asked, limit, edit conflicts, edit workspace)
-  add_implied_reasons(asked, conflicts, edit reasons, edit workspace.effort)
-  Advice { asked, reasons }
+  add_conflict(form, first_conflict, edit first_try, edit conflicts)
+  changed = @cheapest_set(form, first_try, limit, edit conflicts, edit workspace)
+  if changed.count(question => not form.is_confirmed(question)) > limit { return none }
+  add_implied_reasons(changed, conflicts, edit reasons, edit workspace.effort)
+  Advice.to_change(changed, form, reasons)
 }
 
 // Adds the smallest known conflict for each question that has no reason yet.
 fn add_implied_reasons(
-  asked: [Size],
+  changed: [Size],
   conflicts: [List<Size>],
   edit reasons: List<Reason>,
   edit effort: Effort,
 ) {
-  for question in asked {
+  for question in changed {
     effort.spend(1)
     if reasons.any(reason => is_among(question, reason.questions, edit effort)) { continue }
     candidates = conflicts.filter(conflict => is_among(question, conflict, edit effort))
@@ -169,76 +198,71 @@ inline fn is_among(question: Size, questions: [Size], edit effort: Effort) -> Bo
   questions.has(question)
 }
 
-// `first_try` is the form's unlisted answers, which every set has, and one question more.
-fn Checker.fewest_questions(
+// Returns a cheapest set that mends the form, or else one that shows that a cheapest set asks more
+// than `limit` questions. `first_try` is the form's unlisted answers, which every set has, and one
+// question more.
+fn Checker.cheapest_set(
   self,
   form: Form,
   take first_try: List<Size>,
   limit: Size,
   edit conflicts: List<List<Size>>,
   edit workspace: Workspace,
-) -> List<Size>? {
+) -> List<Size> {
   spec coded = @packed.coded
   spec is_valid = coded.accepts(form)
   proved require if is_valid {
     are_conflicts(coded, form, conflicts)
       and is_a_start(coded, form, first_try)
-      and needs(coded, form, first_try.size)
+      and needs(coded, form, total_cost(first_try, form.confirmed))
   }
 
-  claim if succeeds and is_valid { is_best(coded, form, limit, result) }
+  claim if succeeds and is_valid {
+    is_a_start(coded, form, result)
+      and coded.is_enough(form, result)
+      and needs(coded, form, room_under(result, form.confirmed, limit) + 1)
+  }
 
-  // From here on, only sets of at most `room` questions are of any use.
-  var best: List<Size>? = none, room: Int = limit, fewest = first_try
+  var at_least = cost_of(first_try, form.confirmed)
+  var best = @mend(form, first_try, edit conflicts, edit workspace)
   loop {
-    invariant room <= limit and room + 1 == (best?.size else limit + 1)
-    invariant if is_valid {
-      are_conflicts(coded, form, conflicts)
-        and is_a_start(coded, form, fewest)
-        and needs(coded, form, fewest.size)
-    }
+    invariant at_least >= 0
+      and if is_valid {
+        are_conflicts(coded, form, conflicts)
+          and needs(coded, form, at_least)
+          and is_a_start(coded, form, best)
+          and coded.is_enough(form, best)
+      }
 
-    invariant if is_valid and best is some(found) {
-      is_a_start(coded, form, found) and coded.is_enough(form, found)
-    }
-
-    at_least = fewest.size
-    asked = @mend(form, fewest, edit conflicts, edit workspace)
-    if asked.size <= room {
-      room = asked.size - 1
-      best = asked
-    }
-
+    room = room_to_beat(best, form.confirmed, limit)
     if room < at_least { return best }
 
     // allow(slow-guard): the search goes through the conflicts many times over.
-    cover = cheapest_cover(
-      conflicts,
-      List.filled(form.codes.size / 64, u64(0)),
-      room,
-      edit workspace.effort,
-    )
+    found = cheapest_cover(conflicts, form.confirmed, room, edit workspace.effort)
     proof if is_valid {
-      cover_is_needed(coded, form, conflicts, cover?.size else room + 1)
+      cover_is_needed(coded, form, conflicts, cost_or_over(found, form.confirmed, room))
     }
 
-    fewest = cover else return best
+    cover = found else return best
+    at_least = cost_of(cover, form.confirmed)
+    changed = @mend(form, cover, edit conflicts, edit workspace)
+    if cost_of(changed, form.confirmed) <= room { best = changed }
   }
 }
 
-// Adds questions to `asked` until they mend the form, and notes each conflict on the way. Finding a
-// smallest cover is the slow part, so it pays to collect many conflicts before doing it again.
+// Adds questions to `changed` until they mend the form, and notes each conflict on the way. Finding
+// a cheapest cover is the slow part, so it pays to collect many conflicts before doing it again.
 fn Checker.mend(
   self,
   form: Form,
-  take asked: List<Size>,
+  take changed: List<Size>,
   edit conflicts: List<List<Size>>,
   edit workspace: Workspace,
 ) -> List<Size> {
   spec coded = @packed.coded
   spec is_valid = coded.accepts(form)
   proved require if is_valid {
-    are_conflicts(coded, form, conflicts) and is_a_start(coded, form, asked)
+    are_conflicts(coded, form, conflicts) and is_a_start(coded, form, changed)
   }
 
   claim if succeeds and is_valid {
@@ -249,39 +273,44 @@ fn Checker.mend(
 
   var codes = copy form.codes
   loop {
-    invariant is_erased(codes, form.codes, asked)
+    invariant is_erased(codes, form.codes, changed)
     invariant if is_valid {
-      are_conflicts(coded, form, conflicts) and is_a_start(coded, form, asked)
+      are_conflicts(coded, form, conflicts) and is_a_start(coded, form, changed)
     }
 
-    for question in asked { codes[question] = no_answer }
+    for question in changed { codes[question] = no_answer }
 
     conflict = @find_conflict(codes, form.used, edit workspace) else break
     proof conflict_is_binding(coded, form, codes, conflict)
     workspace.effort.spend(conflict.size * conflicts.sum(other => 4 + other.size) / 4)
-    add_conflict(conflict, edit asked, edit conflicts)
+    add_conflict(form, conflict, edit changed, edit conflicts)
   }
 
-  asked.sort()
+  changed.sort()
   proof if is_valid {
-    fewer_answers_can_be_completed(coded, codes, form.codes, asked)
+    fewer_answers_can_be_completed(coded, codes, form.codes, changed)
   }
 
-  asked
+  changed
 }
 
-// Asks the conflict's question that's in the most of the earlier ones.
+// Changes the conflict's question that's in the most of the earlier ones. It only takes a confirmed
+// one if they all are.
 fn add_conflict(
+  form: Form,
   take conflict: List<Size>,
-  edit asked: List<Size>,
+  edit changed: List<Size>,
   edit conflicts: List<List<Size>>,
 ) {
   claim conflicts == old conflicts + [conflict]
-  claim any question in conflict { asked == old asked + [question] }
+  claim any question in conflict {
+    changed == old changed + [question] and is_cheapest(question, conflict, form)
+  }
 
-  busiest = conflict.max_by(question => conflicts.count(other => other.has(question)))
-    else panic("the rules allow some form, so a conflict has a question")
-  asked.push(busiest)
+  busiest = conflict.max_by(
+    question => (not form.is_confirmed(question), conflicts.count(other => other.has(question)))
+  ) else panic("the rules allow some form, so a conflict has a question")
+  changed.push(busiest)
   conflicts.push(conflict)
 }
 

@@ -9,13 +9,13 @@ fn checker_for(rules: Str) -> Checker {
   Checker.new(rules_file.parse(rules)) else panic("these rules allow some form")
 }
 
-fn Checker.advice_within(self, entries: [Entry], limit: Size) -> Advice? {
+fn Checker.advice_within(self, entries: [Entry], limit: Size, confirmed: [Size] = []) -> Advice? {
   var workspace = Workspace.new(self, Effort.unlimited())
-  @advise(samples.form_of(entries, @packed), limit, edit workspace)
+  @advise(samples.form_of(entries, @packed, confirmed), limit, edit workspace)
 }
 
-fn Checker.full_advice(self, form: [Entry]) -> Advice {
-  @advice_within(form, form.size) else panic("asking every question is enough")
+fn Checker.full_advice(self, form: [Entry], confirmed: [Size] = []) -> Advice {
+  @advice_within(form, form.size, confirmed) else panic("asking every question is enough")
 }
 
 const family = """
@@ -68,6 +68,53 @@ test "the advice is as short as the model's, and the model can mend the form wit
   }
 }
 
+test "a confirmed answer is only referred if no other questions would do" {
+  checker = checker_for(family)
+  young_spouse: List<Entry> = [:answer(0), :answer(1), :answer(1), :answer(1)]
+  expect checker.full_advice(young_spouse, [0]) is Advice { asked: [1, 3], referred: [], .. }
+  expect checker.full_advice(young_spouse, [0, 1]) is Advice { asked: [], referred: [0], .. }
+  expect checker.full_advice([:unlisted, :blank, :unlisted, :blank], [2, 3])
+    is Advice { asked: [0], referred: [2], .. }
+
+  // Referring the age would keep within this limit.
+  expect checker.advice_within(young_spouse, 1, [0]) is none
+}
+
+test "with confirmed answers, the advice is one of the model's best, whatever the limit" (
+  seed: u64,
+) {
+  var rng = random.new(seed)
+  sample = samples.random_sample(edit rng)
+  consistent = model.consistent_forms(sample.small)
+  checker = Checker.new(sample.wide) else return
+  for _ in 0..10 {
+    form = sample.random_form(edit rng)
+    confirmed = samples.random_confirmed(edit rng, form.size)
+    advice = checker.full_advice(form, confirmed)
+    best = model.best_mendings(consistent, sample.narrowed(form), confirmed)
+    expect best.has(model.Mending { referred: advice.referred, asked: advice.asked })
+
+    limit = rng.below(form.size + 1)
+    expect checker.advice_within(form, limit, confirmed)
+      == if advice.asked.size <= limit { some(advice) } else { none }
+  }
+}
+
+test "confirming a blank changes nothing, not even the effort" (seed: u64) {
+  var rng = random.new(seed)
+  sample = samples.random_sample(edit rng, max_questions: 20)
+  checker = Checker.new(sample.wide) else return
+  form = sample.random_form(edit rng)
+  confirmed = samples.random_confirmed(edit rng, form.size)
+  results = [confirmed, confirmed.filter(at => form[at] != :blank)].map(questions => {
+    var workspace = Workspace.new(checker, Effort.unlimited())
+    advice = checker.advise(samples.form_of(form, checker.packed, questions), 4, edit workspace)
+    (advice, workspace.effort)
+  })
+
+  expect results[0].0 == results[1].0 and results[0].1 == results[1].1
+}
+
 test "each reason is true, no broken rule is left out, and each question has a reason" (seed: u64) {
   var rng = random.new(seed)
   sample = samples.random_sample(edit rng)
@@ -75,9 +122,11 @@ test "each reason is true, no broken rule is left out, and each question has a r
   checker = Checker.new(sample.wide) else return
   form = sample.random_form(edit rng)
   recorded = sample.narrowed(form)
-  advice = checker.full_advice(form)
+  advice = checker.full_advice(form, samples.random_confirmed(edit rng, form.size))
   reasons = advice.reasons
-  expect advice.asked.all(question => reasons.any(reason => reason.questions.has(question)))
+  expect (advice.asked + advice.referred).all(
+    question => reasons.any(reason => reason.questions.has(question))
+  )
   for reason in reasons {
     expect consistent.all(filled => {
       model.changes(recorded, filled).any(question => reason.questions.has(question))

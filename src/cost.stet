@@ -1,6 +1,7 @@
 // Ranks sets of questions: first by how many are confirmed, and then by how many there are in all.
 // `confirmed` has a bit for each question.
-import ./bits { contains, has }
+import ./bits { contains }
+import ./mended { count_asked, count_referred }
 
 pub type Cost = i128
 
@@ -8,7 +9,7 @@ pub type Cost = i128
 pub const referral_cost: Cost = 1 << 57
 
 pub spec fn total_cost(questions: [Size], confirmed: [u64]) -> Int {
-  questions.size + referral_cost * questions.count(question => has(confirmed, question))
+  questions.size + referral_cost * count_referred(questions, confirmed)
 }
 
 pub inline fn cost_of(questions: [Size], confirmed: [u64]) -> Cost {
@@ -20,4 +21,17 @@ pub inline fn cost_of(questions: [Size], confirmed: [u64]) -> Cost {
 // What a search for the cheapest set has shown that any set costs.
 pub spec fn cost_or_over(found: List<Size>?, confirmed: [u64], limit: Int) -> Int {
   if found is some(questions) { total_cost(questions, confirmed) } else { limit + 1 }
+}
+
+// A set is only of more use than `best` if it costs less, and either refers fewer answers or asks
+// at most `limit` questions. Returns the most that it can then cost.
+pub inline fn room_to_beat(best: [Size], confirmed: [u64], limit: Size) -> Cost {
+  claim result == room_under(best, confirmed, limit)
+
+  asked = best.count(question => not contains(confirmed, question))
+  cost_of(best, confirmed) - max(asked - limit, 1)
+}
+
+pub spec fn room_under(best: [Size], confirmed: [u64], limit: Int) -> Int {
+  total_cost(best, confirmed) - max(count_asked(best, confirmed) - limit, 1)
 }

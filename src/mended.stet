@@ -1,6 +1,7 @@
 // What it means to mend a form, in terms of the unpacked rules and the answers as they were
 // recorded. The checker's claims are stated in these words, and use none of the program's
 // shortcuts.
+import ./bits { has }
 import ./entry { Entry }
 import ./questionnaire { Condition, Questionnaire }
 
@@ -11,10 +12,47 @@ pub spec fn can_mend(questionnaire: Questionnaire, form: [Entry], asked: [Size])
   }
 }
 
-// No set of fewer than `count` questions would mend the form.
-pub spec fn needs_at_least(questionnaire: Questionnaire, form: [Entry], count: Int) -> Bool {
-  every asked: List<Size> {
-    if can_mend(questionnaire, form, asked) { asked.size >= count }
+// Of the answers that a set changes, the confirmed ones are referred, and the others are asked
+// again. `confirmed` has a bit for each question.
+pub spec fn count_referred(changed: [Size], confirmed: [u64]) -> Int {
+  changed.count(question => has(confirmed, question))
+}
+
+pub spec fn count_asked(changed: [Size], confirmed: [u64]) -> Int {
+  changed.size - count_referred(changed, confirmed)
+}
+
+// No set that would mend the form refers fewer answers, or refers as many and asks fewer.
+pub spec fn needs_at_least(
+  questionnaire: Questionnaire,
+  form: [Entry],
+  confirmed: [u64],
+  referred: Int,
+  asked: Int,
+) -> Bool {
+  every changed: List<Size> {
+    if can_mend(questionnaire, form, changed) {
+      count_referred(changed, confirmed) > referred
+        or (count_referred(changed, confirmed) == referred
+          and count_asked(changed, confirmed) >= asked)
+    }
+  }
+}
+
+// A set can only mend the form with `limit` questions asked by referring more answers than it must.
+pub spec fn needs_more_than(
+  questionnaire: Questionnaire,
+  form: [Entry],
+  confirmed: [u64],
+  limit: Int,
+) -> Bool {
+  every changed: List<Size> {
+    if can_mend(questionnaire, form, changed) and count_asked(changed, confirmed) <= limit {
+      any other: List<Size> {
+        can_mend(questionnaire, form, other)
+          and count_referred(other, confirmed) < count_referred(changed, confirmed)
+      }
+    }
   }
 }
 

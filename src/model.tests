@@ -23,3 +23,22 @@ pub fn changes(form: [Entry], filled: [Size]) -> List<Size> {
 
   changed
 }
+
+pub data Mending { referred: List<Size>, asked: List<Size> }
+
+// Of all the sets of answers whose change would mend the form, returns those with the fewest
+// confirmed answers, and of those, the ones with the fewest others.
+pub fn best_mendings(consistent: [List<Size>], form: [Entry], confirmed: [Size]) -> List<Mending> {
+  var all = consistent.map(filled => {
+    changed = changes(form, filled)
+    Mending {
+      referred: changed.filter(at => confirmed.has(at)),
+      asked: changed.filter(at => not confirmed.has(at)),
+    }
+  })
+
+  fewest_referred = all.map(each => each.referred.size).min()
+  all.retain(each => each.referred.size == fewest_referred)
+  fewest_asked = all.map(each => each.asked.size).min()
+  all.filter(each => each.asked.size == fewest_asked)
+}

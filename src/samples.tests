@@ -1,5 +1,6 @@
 // Random questionnaires and forms for the tests.
 import random { Rng }
+import ./bits
 import ./entry { Entry }
 import ./form { Form, code_of }
 import ./packed { Packed }
@@ -90,8 +91,15 @@ pub fn group_of(packed: Packed, question: Size, answer: Size) -> Size {
   packed.groups[question].partition_point(first => first <= answer) - 1
 }
 
-pub fn form_of(entries: [Entry], packed: Packed) -> Form {
+// Confirms none, some or all of the questions, whether or not they have answers.
+pub fn random_confirmed(edit rng: Rng, question_count: Size) -> List<Size> {
+  share = [0.0, 0.2, 0.5, 0.5, 0.8, 1.0][rng.below(6)]
+  List.filled_by(question_count, at => Size(at)).filter(_ => rng.chance(share))
+}
+
+pub fn form_of(entries: [Entry], packed: Packed, confirmed: [Size] = []) -> Form {
   var form = Form.blank(entries.size)
+  for question in confirmed { bits.add(edit form.confirmed, question) }
   for question, entry in entries {
     match entry {
       :blank => {}

@@ -16,7 +16,7 @@ import ./effort { Effort, TooSlow }
 import ./entry { Entry }
 import ./forms_file { Reader, Row }
 import ./layout { Layout, Problem, first_rows }
-import ./mended { can_mend, is_consistent, needs_at_least }
+import ./mended { can_mend, is_consistent, needs_at_least, needs_more_than }
 import ./questionnaire { Question, Questionnaire }
 import ./reading { are_written, codes_are_as_written, has_read }
 import ./report { Report, Totals }
@@ -264,6 +264,7 @@ inline fn Job.check_row(
   edit report: Report,
 ) {
   spec cells = reader.row(layout)
+  spec confirmed = reader.form.confirmed
   spec rules = @checker.packed.coded.questionnaire
   proved require @suits(layout) and if row is :form { has_read(reader.form, cells, layout) }
 
@@ -297,18 +298,18 @@ inline fn Job.check_row(
     report.totals.not_checked == old report.totals.not_checked + 1
   }
 
-  // The report is given a smallest set that mends this row, or a limit that no such set is within.
+  // The report is given a best set that mends this row, or a limit that no such set is within.
   claim before Report.add_advice(_, _, advice, _, _, _) {
     any recorded: List<Entry> {
       are_written(recorded, cells, layout)
-        and can_mend(rules, recorded, advice.asked)
-        and needs_at_least(rules, recorded, advice.asked.size)
+        and can_mend(rules, recorded, advice.asked + advice.referred)
+        and needs_at_least(rules, recorded, confirmed, advice.referred.size, advice.asked.size)
     }
   }
 
   claim before Report.add_over_limit(_, _, limit) {
     limit == @limit and any recorded: List<Entry> {
-      are_written(recorded, cells, layout) and needs_at_least(rules, recorded, limit + 1)
+      are_written(recorded, cells, layout) and needs_more_than(rules, recorded, confirmed, limit)
     }
   }
 
@@ -329,7 +330,7 @@ inline fn Job.check_row(
       }
 
       match verdict {
-        some(advice) if advice.asked.is_empty() => report.add_consistent()
+        some(advice) if advice.is_empty() => report.add_consistent()
         some(advice) => report.add_advice(reader, advice, @questions, @rule_names, layout.columns)
         none => report.add_over_limit(reader, @limit)
       }

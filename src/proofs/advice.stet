@@ -1,4 +1,4 @@
-// Why the advice is enough, and is as short as it can be.
+// Why the advice is enough, and is as cheap as it can be.
 part of checker
 
 spec fn is_recorded(coded: Coded, form: Form, question: Size) -> Bool {
@@ -12,19 +12,43 @@ spec fn is_a_start(coded: Coded, form: Form, asked: [Size]) -> Bool {
     and every question in asked { is_recorded(coded, form, question) }
 }
 
-// No set of fewer than `count` questions is enough.
-spec fn needs(coded: Coded, form: Form, count: Int) -> Bool {
-  every asked: List<Size> {
-    if coded.is_enough(form, asked) { asked.size >= count }
+// No set that costs less than this is enough.
+spec fn needs(coded: Coded, form: Form, cost: Int) -> Bool {
+  every changed: List<Size> {
+    if coded.is_enough(form, changed) { total_cost(changed, form.confirmed) >= cost }
   }
 }
 
-spec fn is_best(coded: Coded, form: Form, limit: Size, found: List<Size>?) -> Bool {
-  asked = found else return needs(coded, form, limit + 1)
-  asked.size <= limit
-    and is_a_start(coded, form, asked)
-    and coded.is_enough(form, asked)
-    and needs(coded, form, asked.size)
+// The advice refers the set's confirmed questions, and asks the others.
+spec fn divides(advice: Advice, changed: [Size], form: Form) -> Bool {
+  advice.referred == changed.filter(question => has(form.confirmed, question))
+    and advice.asked == changed.filter(question => not has(form.confirmed, question))
+}
+
+spec fn is_best(coded: Coded, form: Form, limit: Size, found: Advice?) -> Bool {
+  advice = found else return is_over(coded, form, limit)
+  advice.asked.size <= limit and any changed: List<Size> {
+    divides(advice, changed, form)
+      and is_a_start(coded, form, changed)
+      and coded.is_enough(form, changed)
+      and needs(coded, form, total_cost(changed, form.confirmed))
+  }
+}
+
+// A set can only keep within the limit by referring more answers than it must.
+spec fn is_over(coded: Coded, form: Form, limit: Size) -> Bool {
+  every changed: List<Size> {
+    if coded.is_enough(form, changed) and count_asked(changed, form.confirmed) <= limit {
+      any other: List<Size> {
+        coded.is_enough(form, other)
+          and count_referred(other, form.confirmed) < count_referred(changed, form.confirmed)
+      }
+    }
+  }
+}
+
+spec fn is_cheapest(question: Size, conflict: [Size], form: Form) -> Bool {
+  not has(form.confirmed, question) or every other in conflict { has(form.confirmed, other) }
 }
 
 // None of the conflict's questions is blank, and every set that's enough has one of them.
@@ -75,9 +99,9 @@ proof fn one_more_is_needed(coded: Coded, form: Form, conflict: [Size]) {
   }
 }
 
-proof fn cover_is_needed(coded: Coded, form: Form, conflicts: [List<Size>], count: Int) {
-  require are_conflicts(coded, form, conflicts), takes_at_least(conflicts, [], count)
-  claim needs(coded, form, count)
+proof fn cover_is_needed(coded: Coded, form: Form, conflicts: [List<Size>], cost: Int) {
+  require are_conflicts(coded, form, conflicts), takes_at_least(conflicts, form.confirmed, cost)
+  claim needs(coded, form, cost)
 }
 
 proof fn advice_means_the_same(coded: Coded, recorded: [Entry], form: Form) {
