@@ -13,6 +13,7 @@ pub type Row =
   | form
   | misshapen(cells: Size, expected: Size, last_line: Size)
   | joined(last_line: Size)
+  | confirms_unknown(item: Text)
 
 // Lines are counted from where the reader started, so the first is 0.
 pub type Reader {
@@ -71,7 +72,7 @@ pub fn Reader.next_row(edit self, layout: Layout, source: Source) -> Row? {
     if @cells.read(@buffer.padded(), layout.tables, layout.lookups) is some(size) {
       (@simple_size, @next_line) = (size, @line + 1)
       take_simple_row(@cells, @buffer.padded(), layout, edit @form)
-      return :form
+      return @read_confirmations(layout)
     }
 
     size = row_size(@buffer.unread())
@@ -192,7 +193,21 @@ fn Reader.read_other_row(edit self, size: Size, layout: Layout) -> Row? {
   }
 
   take_other_row(@other_row, layout, edit @form)
-  :form
+  @read_confirmations(layout)
+}
+
+// This comes after the row's answers have been read.
+inline fn Reader.read_confirmations(edit self, layout: Layout) -> Row {
+  confirmations = layout.confirmations else return :form
+  column = confirmations.column
+  cell = if @simple_size > 0 {
+    @cells.cell(@buffer.padded(), column)
+  } else {
+    @other_row[column].bytes
+  }
+
+  unknown = confirmations.read(cell, edit @form.confirmed) else return :form
+  :confirms_unknown(unknown)
 }
 
 fn take_other_row(cells: [Text], layout: Layout, edit form: Form) {

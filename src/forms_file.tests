@@ -23,6 +23,7 @@ fn rows_of(text: Str) -> List<Read> {
     rows.push(match row {
       :misshapen(cells, expected, _) => :misshapen(cells, expected)
       :joined(last_line) => :joined(last_line - reader.line + 1)
+      :confirms_unknown(_) => panic("no column lists confirmed questions")
       :form => :form(List.filled_by(questions().size, question => entry_of(reader.form, question)))
     })
   }

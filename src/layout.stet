@@ -1,9 +1,11 @@
 // Reads the header of a file of forms, which says where each question's answers are. The first
-// column names the form. Each question needs a column with its name, and others are ignored.
+// column names the form. Each question needs a column with its name. Another may list the
+// confirmed questions, and the rest are ignored.
 import csv
 import unicode
 import ./answer_tables { Key, Table, Tables, is_code_of, key_gives_code }
 import ./cells { Cells, Columns, found_code_is_true }
+import ./confirmations { Confirmations, Unfit }
 import ./form { Code, no_answer }
 import ./groups { are_firsts }
 import ./questionnaire { Question }
@@ -16,6 +18,7 @@ pub type Problem =
   | joined_header(first_line: Size, last_line: Size)
   | missing_column(Text)
   | repeated_column(Text)
+  | unfit_column(Text, Unfit)
   | bad_csv(csv.ParseError, row_line: Size)
 
 pub fn Problem.message(self) -> Text {
@@ -26,6 +29,8 @@ pub fn Problem.message(self) -> Text {
       "quotes join lines {first} to {last}, so there may be forms inside the header"
     :missing_column(name) => "there's no column for the question \"{name}\""
     :repeated_column(name) => "there's more than one column for the question \"{name}\""
+    :unfit_column(name, unfit) =>
+      "\"{name}\" can't list the confirmed questions, since {unfit.message}"
     :bad_csv(error, row_line) => {
       start = if row_line < error.line { ", in a row that starts on line {row_line}" } else { "" }
       "line {error.line}: {error.kind.message()}, so checking stopped here{start}"
@@ -46,6 +51,7 @@ pub type Layout {
   pub readonly columns: List<Size>,     // For each question, its column.
   pub readonly questions: List<Size?>,  // For each column, its question.
   pub readonly is_in_order: Bool,       // Whether the questions' columns are in order, with no gap.
+  pub readonly confirmations: Confirmations?,
   pub readonly tables: Tables,
   pub readonly lookups: Columns,
   distinct_tables: List<Table>,
@@ -92,7 +98,12 @@ spec fn have_tables(
 }
 
 // `groups` has the first answer of each group, for each question.
-pub fn Layout.new(text: Str, questions: [Question], groups: [List<Size>]) -> Layout {
+pub fn Layout.new(
+  text: Str,
+  questions: [Question],
+  groups: [List<Size>],
+  confirmed_column: Text? = none,
+) -> Layout {
   proved require divide_answers(groups, questions)
   claim if succeeds { result.offered == questions and result.groups == groups }
 
@@ -115,6 +126,7 @@ pub fn Layout.new(text: Str, questions: [Question], groups: [List<Size>]) -> Lay
   }
 
   columns = find_columns(rows.row, questions)
+  confirmations = confirmed_column.map(name => Confirmations.new(name, rows.row, questions))
   var tables = Tables.new(separator)
   (distinct_tables, table_of) = add_tables(questions, groups, edit tables)
   question_at = questions_by_column(columns, rows.row.size)
@@ -126,6 +138,7 @@ pub fn Layout.new(text: Str, questions: [Question], groups: [List<Size>]) -> Lay
     is_in_order: columns == List.filled_by(columns.size, question => columns[0] + question),
     columns,
     questions: question_at,
+    confirmations,
     tables,
     lookups: Columns.new(distinct_tables, question_at.map(at => at.map(each => table_of[each]))),
     distinct_tables,
@@ -248,7 +261,7 @@ pub fn Layout.code_of(self, question: Size, cell: [u8]) -> Code? {
 }
 
 // Returns none if the cell isn't UTF-8.
-fn trimmed(cell: [u8]) -> Str? { unicode.trim(try cell.utf8()) }
+pub fn trimmed(cell: [u8]) -> Str? { unicode.trim(try cell.utf8()) }
 
 // Some spelling of the cell is empty and has no code, or is an answer and has its group's code.
 pub spec fn Layout.has_code(self, question: Size, cell: [u8], code: Int) -> Bool {
@@ -295,7 +308,7 @@ pub proof fn found_cell_has_code(layout: Layout, cells: Cells, question: Size, c
 }
 
 // Names and answers are in this form when they come from the rules file.
-fn normalized(cell: Str) -> Text { unicode.nfc(unicode.trim(cell)) }
+pub fn normalized(cell: Str) -> Text { unicode.nfc(unicode.trim(cell)) }
 
 // Returns enough of the file for `Layout.new`: as far as the first row that isn't blank.
 pub fn first_rows(source: Source) -> Text {

@@ -1,8 +1,8 @@
-// boatcheck RULES FORMS [--max N] [--patient]
+// boatcheck RULES FORMS [--confirmed COLUMN] [--max N] [--patient]
 //
 // Checks census forms against impossible combinations of answers, and names the fewest questions to
-// ask again. It exits with 0 if every form is consistent, with 1 if there are questions to ask, and
-// with 2 if something couldn't be read, checked or written.
+// ask again. It exits with 0 if every form is consistent, with 1 if there are questions to ask or
+// answers to refer, and with 2 if something couldn't be read, checked or written.
 import cli
 import io
 import system
@@ -22,11 +22,14 @@ const form_allowance = 1_500_000_000
 data Options {
   rules: cli.File,
   forms: cli.File,
-  max: Size?,     // just flag a form that needs more than N questions, which is quicker
-  patient: Bool,  // never give up on a form, however long it takes
+  confirmed: Text?,  // keep the answers to the questions that COLUMN lists, as in "age; work"
+  max: Size?,        // just flag a form that needs more than N questions, which is quicker
+  patient: Bool,     // never give up on a form, however long it takes
 }
 
-Options is cli.Cli { rules as "RULES", forms as "FORMS", max as "--max N" }
+Options is cli.Cli {
+  rules as "RULES", forms as "FORMS", confirmed as "--confirmed COLUMN", max as "--max N"
+}
 
 type BadInput { path: Path, message: Text }
 
@@ -47,8 +50,13 @@ fn load_job(options: Options, sizes: Sizes, allowance: Size) -> Job {
     fail BadInput { path, message: "there are no questions" }
   }
 
-  Job.new(questionnaire, options.max, if options.patient { none } else { allowance }, sizes)
-    else fail BadInput { path, message: "no form could keep all the rules" }
+  Job.new(
+    questionnaire,
+    options.confirmed,
+    options.max,
+    if options.patient { none } else { allowance },
+    sizes,
+  ) else fail BadInput { path, message: "no form could keep all the rules" }
 }
 
 fn run(options: Options, sizes: Sizes, allowance: Size) -> u8 {

@@ -4,7 +4,12 @@ import ./checker { Advice }
 import ./forms_file { Reader }
 import ./questionnaire { Question }
 
-pub data Totals { consistent: Size = 0, to_revisit: Size = 0, not_checked: Size = 0 }
+pub data Totals {
+  consistent: Size = 0,
+  to_revisit: Size = 0,
+  to_refer: Size = 0,
+  not_checked: Size = 0,
+}
 
 // What's wrong with some rows. A consistent form is only counted. The text has gaps for the rows'
 // line numbers, since a reader that starts in the middle of the file doesn't know them.
@@ -38,6 +43,12 @@ pub fn Report.add_joined(edit self, row: Reader, last_line: Size) {
   @text.extend(", which may be separate forms\n")
 }
 
+pub fn Report.add_unknown_item(edit self, row: Reader, item: Str) {
+  @totals.not_checked += 1
+  @add_heading(row)
+  @add_line((edit line) => line.extend("not checked: it confirms {item}, which isn't a question"))
+}
+
 pub fn Report.add_given_up(edit self, row: Reader) {
   @totals.not_checked += 1
   @add_heading(row)
@@ -61,15 +72,9 @@ pub fn Report.add_advice(
   rule_names: [Text],
   columns: [Size],
 ) {
-  @totals.to_revisit += 1
-  @add_heading(row)
-  @add_line((edit line) => {
-    for at, question in advice.asked {
-      line.extend(if at == 0 { "ask again: " } else { "; " })
-      line.extend(questions[question].name)
-    }
-  })
-
+  if advice.asked.is_empty() { @totals.to_refer += 1 } else { @totals.to_revisit += 1 }
+  @add_list(row, "ask again: ", advice.asked, questions)
+  @add_list(row, "refer: ", advice.referred, questions)
   for reason in advice.reasons {
     @add_line((edit line) => {
       line.extend("  ")
@@ -85,9 +90,29 @@ pub fn Report.add_advice(
         line.extend(questions[question].name)
         line.extend(" = ")
         line.extend(row.recorded(columns[question]))
+        if row.form.is_confirmed(question) { line.extend(" (confirmed)") }
       }
     })
   }
+}
+
+// A line with nothing to list is left out.
+inline fn Report.add_list(
+  edit self,
+  row: Reader,
+  label: Str,
+  listed: [Size],
+  questions: [Question],
+) {
+  if listed.is_empty() { return }
+
+  @add_heading(row)
+  @add_line((edit line) => {
+    for at, question in listed {
+      line.extend(if at == 0 { label } else { "; " })
+      line.extend(questions[question].name)
+    }
+  })
 }
 
 fn Report.add_heading(edit self, row: Reader) {
@@ -147,7 +172,7 @@ pub fn Report.take_text(edit self, first_line: Size) -> List<u8> {
   out
 }
 
-pub spec fn Totals.count(self) -> Int { @consistent + @to_revisit + @not_checked }
+pub spec fn Totals.count(self) -> Int { @consistent + @to_revisit + @to_refer + @not_checked }
 
 pub fn Totals.add(edit self, other: Totals) {
   claim @count() == (old self).count() + other.count()
@@ -155,17 +180,19 @@ pub fn Totals.add(edit self, other: Totals) {
 
   @consistent += other.consistent
   @to_revisit += other.to_revisit
+  @to_refer += other.to_refer
   @not_checked += other.not_checked
 }
 
 pub fn Totals.summary(self) -> Text {
-  count = @consistent + @to_revisit + @not_checked
+  count = @consistent + @to_revisit + @to_refer + @not_checked
+  referred = if @to_refer > 0 { ", {@to_refer} to refer" } else { "" }
   skipped = if @not_checked > 0 { ", {@not_checked} not checked" } else { "" }
-  "{count.with_noun("form")}: {@consistent} consistent, {@to_revisit} to revisit{skipped}"
+  "{count.with_noun("form")}: {@consistent} consistent, {@to_revisit} to revisit{referred}{skipped}"
 }
 
 pub fn Totals.exit_code(self) -> u8 {
-  claim (result == 0) == (@to_revisit == 0 and @not_checked == 0)
+  claim (result == 0) == (@to_revisit == 0 and @to_refer == 0 and @not_checked == 0)
 
-  if @not_checked > 0 { 2 } else if @to_revisit > 0 { 1 } else { 0 }
+  if @not_checked > 0 { 2 } else if @to_revisit > 0 or @to_refer > 0 { 1 } else { 0 }
 }

@@ -31,6 +31,7 @@ pub type Job {
   questions: List<Question>,
   rule_names: List<Text>,
   checker: Checker,
+  confirmed_column: Text?,
   limit: Size,
   allowance: Size?,
   sizes: Sizes,
@@ -41,6 +42,7 @@ pub type Job {
 // with no `allowance`, none is given up. Loading the rules has no allowance.
 pub fn Job.new(
   take questionnaire: Questionnaire,
+  take confirmed_column: Text?,
   limit: Size?,
   allowance: Size?,
   sizes: Sizes,
@@ -55,7 +57,15 @@ pub fn Job.new(
   checker = try Checker.new(questionnaire)
   rule_names = questionnaire.rules.map(rule => rule.name)
   questions = take questionnaire.questions
-  Job { rule_names, checker, limit: limit else questions.size, allowance, questions, sizes }
+  Job {
+    rule_names,
+    checker,
+    confirmed_column,
+    limit: limit else questions.size,
+    allowance,
+    questions,
+    sizes,
+  }
 }
 
 // The rows from offset `start` to `end`.
@@ -140,7 +150,7 @@ spec fn Job.suits(self, layout: Layout) -> Bool {
 fn Job.layout_of(self, text: Str) -> Layout {
   claim if succeeds { @suits(result) }
 
-  Layout.new(text, @questions, @checker.packed.groups)
+  Layout.new(text, @questions, @checker.packed.groups, @confirmed_column)
 }
 
 pub fn Job.check_text(self, take text: Text) -> Totals {
@@ -321,6 +331,7 @@ inline fn Job.check_row(
     :misshapen(cells, expected, last_line) =>
       report.add_misshapen(reader, cells, expected, last_line)
     :joined(last_line) => report.add_joined(reader, last_line)
+    :confirms_unknown(item) => report.add_unknown_item(reader, item)
     :form => {
       if allowance is some(units) { workspace.effort = Effort.of(units) }
       verdict = @checker.advise(reader.form, @limit, edit workspace) catch too_slow {
