@@ -161,17 +161,23 @@ test "erasing an answer saves at most one question, and never costs one" (seed: 
 }
 
 // The plain version fills in each form, and checks that against the unpacked rules.
-fn expect_plain_advice(questionnaire: Questionnaire, forms: [List<Entry>], limit: Size) {
+fn expect_plain_advice(
+  questionnaire: Questionnaire,
+  forms: [List<Entry>],
+  limit: Size,
+  confirmed: [Size] = [],
+) {
   plain_checker = plain.Checker.new(questionnaire)
   expect (Checker.new(questionnaire) is none) == (plain_checker is none)
   expected = plain_checker else return
   checker = Checker.new(questionnaire) else return
   var workspace = Workspace.new(checker, Effort.unlimited())
   for entries in forms {
-    advice = checker.advise(samples.form_of(entries, checker.packed), limit, edit workspace)
-    expect advice.map(found => "{found.asked} {found.reasons}")
-      == expected.advise(entries, limit)
-        .map(found => "{found.asked} {expected.reasons(entries, found)}")
+    advice =
+      checker.advise(samples.form_of(entries, checker.packed, confirmed), limit, edit workspace)
+    expect advice.map(found => "{(found.asked + found.referred).sorted()} {found.reasons}")
+      == expected.advise(entries, confirmed, limit)
+        .map(found => "{found.changed} {expected.reasons(entries, found)}")
   }
 }
 
@@ -180,6 +186,8 @@ test "a tangled form gets just the plain version's advice" (seed: u64) {
   sample = samples.random_sample(edit rng, max_questions: 20)
   forms = List.filled_by(6, _ => sample.random_form(edit rng))
   expect_plain_advice(sample.wide, forms, rng.below(20))
+  confirmed = samples.random_confirmed(edit rng, sample.meanings.size)
+  expect_plain_advice(sample.wide, forms, rng.below(20), confirmed)
 }
 
 test "a household gets just the plain version's advice" (seed: u64) {
@@ -187,4 +195,6 @@ test "a household gets just the plain version's advice" (seed: u64) {
   household = samples.random_household(edit rng)
   forms = List.filled_by(10, _ => household.random_form(edit rng))
   expect_plain_advice(household.questionnaire, forms, rng.below(12))
+  confirmed = samples.random_confirmed(edit rng, household.allowed.size)
+  expect_plain_advice(household.questionnaire, forms, rng.below(12), confirmed)
 }

@@ -748,6 +748,68 @@ test "a list's order, repeats and blanks don't matter, but an unknown item does"
   })
 }
 
+test "any files with confirmed questions get the plain version's report" (seed: u64)
+    with scenarios {
+  var rng = random.new(seed)
+  files = sample_files.random_files(edit rng, 20, has_confirmed: true)
+  max = if rng.chance(0.3) { Size.of(rng.below(4)) } else { none }
+  options = if max is some(limit) { "--max {limit}" } else { "" }
+  scenarios.run(main_in_small_pieces, autostart: false, () => {
+    expect check(files.rules, files.forms, "--confirmed seen {options}")
+      == plain.run(files.rules, files.forms, max, "seen")
+  })
+}
+
+fn names_of(questions: [Size]) -> Text { questions.map(at => "q{at}").join("; ") }
+
+// Returns what's printed after the headings of a form that's mended in this way.
+fn verdicts_for(mending: model.Mending, limit: Int) -> List<Text> {
+  if mending.asked.size > limit {
+    return ["needs more than {limit.with_noun("question")} asked again"]
+  }
+
+  var verdicts = List<Text>()
+  if mending.asked.size > 0 { verdicts.push("ask again: {names_of(mending.asked)}") }
+  if mending.referred.size > 0 { verdicts.push("refer: {names_of(mending.referred)}") }
+  verdicts
+}
+
+test "what's asked and referred is one of the model's best sets" (seed: u64) with scenarios {
+  var rng = random.new(seed)
+  sample = samples.random_sample(edit rng, max_questions: 6)
+  consistent = model.consistent_forms(sample.small)
+  if consistent.is_empty() { return }
+
+  var questionnaire = copy sample.wide
+  for at, edit question in questionnaire.questions { question.name = "q{at}" }
+  forms = List.filled_by(12, _ => sample.random_form(edit rng))
+  confirmed = forms.map(form => samples.random_confirmed(edit rng, form.size))
+  var text = "id,{questionnaire.questions.map(question => question.name).join(",")},seen\n"
+  for at, form in forms {
+    text.add("f{at},{form.map(entry => cell_for(entry)).join(",")},{names_of(confirmed[at])}\n")
+  }
+
+  limit = rng.below(6)
+  scenarios.run(main_in_small_patient_pieces, autostart: false, () => {
+    result = check(sample_files.rules_text(questionnaire), text, "--confirmed seen --max {limit}")
+    var totals = Totals {}
+    for at, form in forms {
+      printed =
+        result.stdout.lines().filter_map(line => line.strip_prefix("f{at} (line {at + 2}): "))
+      best = model.best_mendings(consistent, sample.narrowed(form), confirmed[at])
+      expect best.any(mending => verdicts_for(mending, limit).join("\n") == printed.join("\n"))
+      match (best[0].asked.size, best[0].referred.size) {
+        (0, 0) => totals.consistent += 1
+        (0, _) => totals.to_refer += 1
+        else => totals.to_revisit += 1
+      }
+    }
+
+    expect result.stdout.ends_with("{totals.summary()}\n")
+    expect result.exit_code == totals.exit_code()
+  })
+}
+
 test "the column and its items are compared as other names are" with scenarios {
   accented_rules = "question rela\u{e7}\u{e3}o: chefe, filho"
   forms =

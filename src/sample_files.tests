@@ -7,7 +7,8 @@ import ./samples
 
 pub data Files { rules: Text, forms: List<u8> }
 
-pub fn random_files(edit rng: Rng, max_rows: Int = 12) -> Files {
+// A column that isn't a question's is called "note", or "seen" if it lists confirmed questions.
+pub fn random_files(edit rng: Rng, max_rows: Int = 12, has_confirmed: Bool = false) -> Files {
   sample = samples.random_sample(edit rng, max_questions: [4, 7, 20, 40][rng.below(4)])
   var questionnaire = copy sample.wide
   questionnaire.rules.truncate(60)
@@ -19,7 +20,7 @@ pub fn random_files(edit rng: Rng, max_rows: Int = 12) -> Files {
   }
 
   forms = List.filled_by(rng.below(max_rows), _ => sample.random_form(edit rng))
-  var bytes = forms_text(edit rng, questionnaire.questions, forms).into_bytes()
+  var bytes = forms_text(edit rng, questionnaire.questions, forms, has_confirmed).into_bytes()
   if rng.chance(0.15) {
     damage: [u8; 6] = ['"', '\r', '\n', 0xe3, 0x80, 0]
     bytes.insert(bytes.size - rng.below(bytes.size / 2 + 1), damage[rng.below(damage.size)])
@@ -73,7 +74,12 @@ pub fn rules_text(questionnaire: Questionnaire) -> Text {
   text
 }
 
-fn forms_text(edit rng: Rng, questions: [Question], forms: [List<Entry>]) -> Text {
+fn forms_text(
+  edit rng: Rng,
+  questions: [Question],
+  forms: [List<Entry>],
+  has_confirmed: Bool,
+) -> Text {
   // A column is a question's position, or none if it's to be ignored.
   var columns: List<Size?> = List.filled_by(questions.size, at => Size(at))
   if rng.chance(0.3) { rng.shuffle(edit columns) }
@@ -81,16 +87,29 @@ fn forms_text(edit rng: Rng, questions: [Question], forms: [List<Entry>]) -> Tex
     columns.insert(if rng.chance(0.6) { 0 } else { rng.below(columns.size + 1) }, none)
   }
 
+  var confirmed_at: Size? = none
+  if has_confirmed {
+    at = if rng.chance(0.5) { columns.size } else { rng.between(1, columns.size) }
+    columns.insert(at, none)
+    confirmed_at = at
+  }
+
   separator = [",", ",", ";", "\t", "|"][rng.below(5)]
   ending = ["\n", "\n", "\r\n"][rng.below(3)]
   oddness = [0.0, 0.01, 0.1][rng.below(3)]
-  header = columns.map(column => if column is some(at) { questions[at].name } else { "note" })
+  var header = columns.map(column => if column is some(at) { questions[at].name } else { "note" })
+  if confirmed_at is some(at) { header[at] = "seen" }
   var text = ["", "", "\u{feff}", "\n"][rng.below(4)] + header.join(separator)
   for form in forms {
     used = if rng.chance(0.5) { columns.size } else { rng.below(columns.size + 1) }
     var cells = List<Text>.filled(columns.size, "")
     for at, column in columns[..used] {
-      cell = random_cell(edit rng, questions, form, column)
+      cell = if at == confirmed_at {
+        random_list(edit rng, questions)
+      } else {
+        random_cell(edit rng, questions, form, column)
+      }
+
       cells[at] = written(edit rng, cell, separator, oddness)
     }
 
@@ -122,6 +141,14 @@ fn random_cell(edit rng: Rng, questions: [Question], form: [Entry], column: Size
     :answer(answer) => questions[at].answers[answer]
     :unlisted => ["", questions[at].answers[0]][rng.below(2)] + notes[rng.below(notes.size)]
   }
+}
+
+fn random_list(edit rng: Rng, questions: [Question]) -> Text {
+  var items = samples.random_confirmed(edit rng, questions.size).map(at => questions[at].name)
+  if rng.chance(0.2) { items.push(notes[rng.below(notes.size)]) }
+  if rng.chance(0.2) { items = items + items + [" "] }
+  rng.shuffle(edit items)
+  items.join(["; ", ";", "\u{a0};"][rng.below(3)])
 }
 
 fn written(edit rng: Rng, cell: Str, separator: Str, oddness: F64) -> Text {

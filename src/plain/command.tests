@@ -7,7 +7,7 @@ import ./report
 import ./rules_file
 
 // Returns what `boatcheck rules forms` should do, for files that have these contents.
-pub fn run(rules: Str, forms: [u8], max: Size?) -> CommandResult {
+pub fn run(rules: Str, forms: [u8], max: Size?, confirmed_column: Text? = none) -> CommandResult {
   questionnaire = rules_file.parse(rules) catch mistake {
     return refusal("rules: line {mistake.line}: {mistake.problem.message()}")
   }
@@ -20,7 +20,7 @@ pub fn run(rules: Str, forms: [u8], max: Size?) -> CommandResult {
 
   var stdout = ""
   totals = {
-    var reader = forms_file.Reader.new(text, checker.questionnaire.questions)
+    var reader = forms_file.Reader.new(text, checker.questionnaire.questions, confirmed_column)
     report.check_forms(checker, edit reader, limit, line => stdout.add("{line}\n"))
   } catch problem {
     return CommandResult { ..refusal("forms: {problem.message()}"), stdout }

@@ -1,11 +1,18 @@
-// Finds a smallest cover of some conflicts: a set of questions that has one from each of them.
+// Finds a cheapest cover of some conflicts: a set of questions that has one from each of them.
 //
 // It takes the questions that it has no choice about, splits what's left into groups that share no
 // question, and tries each group with and without its busiest question. It abandons a subset as
 // soon as that can't beat the best so far.
 
-// Returns the cover in order, or none if it would have more than `limit` questions.
-pub fn smallest_cover(conflicts: [List<Size>], limit: Size) -> List<Size>? {
+// No test has as many questions as this.
+pub const confirmed_price = 1_000_000
+
+pub fn price_of(questions: [Size], confirmed: [Size]) -> Int {
+  questions.sum(question => if confirmed.has(question) { confirmed_price } else { 1 })
+}
+
+// Returns the cover in order, or none if its price would be more than `limit`.
+pub fn cheapest_cover(conflicts: [List<Size>], confirmed: [Size], limit: Int) -> List<Size>? {
   require conflicts.all(conflict => not conflict.is_empty())
 
   if conflicts.is_empty() { return [] }
@@ -14,7 +21,12 @@ pub fn smallest_cover(conflicts: [List<Size>], limit: Size) -> List<Size>? {
   var questions = conflicts.flat_map(conflict => conflict).sorted()
   questions.dedup()
   width = questions.size.ceil_div(64)
-  var sets = Sets { width, words: List.filled(width * conflicts.size, u64(0)) }
+  var sets = Sets {
+    width,
+    words: List.filled(width * conflicts.size, u64(0)),
+    confirmed: confirmed.filter_map(question => questions.find(question)),
+  }
+
   for at, conflict in conflicts.sorted_by(each => each.size) {
     for question in conflict {
       member = questions.partition_point(other => other < question)
@@ -26,17 +38,18 @@ pub fn smallest_cover(conflicts: [List<Size>], limit: Size) -> List<Size>? {
   cover.map(member => questions[member]).sorted()
 }
 
-// Returns a smallest cover, or none if that would have more than `limit` members.
+// Returns a cheapest cover, or none if its price would be more than `limit`.
 fn cover_within(take sets: Sets, limit: Int) -> List<Size>? {
   var cover = sets.take_obvious_members()
+  confirmed = copy sets.confirmed
   groups = separate_groups(sets)
   bounds = groups.map(group => group.lower_bound())
-  var spare = limit - cover.size - bounds.sum()
+  var spare = limit - price_of(cover, confirmed) - bounds.sum()
   if spare < 0 { return none }
 
   for at, group in take groups {
     members = try cover_group(group, bounds[at], bounds[at] + spare)
-    spare -= members.size - bounds[at]
+    spare -= price_of(members, confirmed) - bounds[at]
     cover.extend(members)
   }
 
@@ -48,21 +61,23 @@ fn cover_group(take group: Sets, bound: Int, limit: Int) -> List<Size>? {
   busiest = group.busiest_member()
   var others = copy group
   others.retain(set => set[busiest >> 6] & bit(busiest) == 0)
-  with_it = cover_within(others, limit - 1).map(rest => rest + [busiest])
+  with_it =
+    cover_within(others, limit - price_of([busiest], group.confirmed)).map(rest => rest + [busiest])
 
-  to_beat = with_it?.size else limit + 1
+  to_beat = with_it.map(cover => price_of(cover, group.confirmed)) else limit + 1
   if to_beat == bound { return with_it }
   for word in busiest >> 6..group.words.size by group.width { group.words[word] &= ~bit(busiest) }
   cover_within(group, to_beat - 1) else with_it
 }
 
 // Sets of bits, one after another, with `width` words for each. None is empty.
-type Sets { width: Size, words: List<u64> } where width > 0
+type Sets { width: Size, words: List<u64>, confirmed: List<Size> } where width > 0
 
-// Returns members that some smallest cover has, and removes the sets that they cover.
+// Returns members that some cheapest cover has, and removes the sets that they cover.
 fn Sets.take_obvious_members(edit self) -> List<Size> {
   var members = List<Size>()
   loop {
+    @drop_needless_referrals()
     @drop_lone_members()
     var taken = @empty_set()
     for set in @words.chunks(@width) {
@@ -75,8 +90,22 @@ fn Sets.take_obvious_members(edit self) -> List<Size> {
   }
 }
 
+// Returns the set's members that aren't confirmed, or all of them if they all are.
+fn Sets.cheapest_members(self, set: [u64]) -> List<u64> {
+  var others = copy set
+  for member in @confirmed { others[member >> 6] &= ~bit(member) }
+  if count(others) > 0 { others } else { copy set }
+}
+
+// A member that isn't among any set's cheapest is confirmed, and others can do its work.
+fn Sets.drop_needless_referrals(edit self) {
+  var is_kept = @empty_set()
+  for set in @words.chunks(@width) { add_all(edit is_kept, @cheapest_members(set)) }
+  for at, edit bits in @words { bits &= is_kept[at % @width] }
+}
+
 // A member of just one set covers no more than any other member of that set. So each set keeps its
-// shared members, or its first member if it shares none.
+// shared members, and the first of its cheapest members if it shares none of those.
 fn Sets.drop_lone_members(edit self) {
   var seen = @empty_set(), is_shared = @empty_set()
   for set in @words.chunks(@width) {
@@ -87,10 +116,11 @@ fn Sets.drop_lone_members(edit self) {
   }
 
   for start in 0..@words.size by @width {
+    cheapest = @cheapest_members(@words[start..start + @width])
     edit set = @words[start..start + @width]
-    if not overlaps(set, is_shared) {
-      word = set.find_where(bits => bits != 0) else panic("no set is empty")
-      is_shared[word] |= bit(set[word].trailing_zeros())
+    if not overlaps(cheapest, is_shared) {
+      word = cheapest.find_where(bits => bits != 0) else panic("no set is empty")
+      is_shared[word] |= bit(cheapest[word].trailing_zeros())
     }
 
     for word in 0..set.size { set[word] &= is_shared[word] }
@@ -124,7 +154,9 @@ fn Sets.lower_bound(self) -> Int {
   for set in @words.chunks(@width) {
     if overlaps(set, used) { continue }
     add_all(edit used, set)
-    bound += 1
+    var members = List<Size>()
+    each_member(set, member => members.push(member))
+    bound += if members.all(member => @confirmed.has(member)) { confirmed_price } else { 1 }
   }
 
   bound

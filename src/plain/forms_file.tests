@@ -11,6 +11,7 @@ pub type Problem =
   | joined_header(first_line: Size, last_line: Size)
   | missing_column(Text)
   | repeated_column(Text)
+  | unfit_column(Text, reason: Text)
   | bad_csv(csv.ParseError, row_line: Size)
 
 pub fn Problem.message(self) -> Text {
@@ -20,6 +21,7 @@ pub fn Problem.message(self) -> Text {
       "quotes join lines {first} to {last}, so there may be forms inside the header"
     :missing_column(name) => "there's no column for the question \"{name}\""
     :repeated_column(name) => "there's more than one column for the question \"{name}\""
+    :unfit_column(name, reason) => "\"{name}\" can't list the confirmed questions, since {reason}"
     :bad_csv(error, row_line) => {
       stop = "line {error.line}: {error.kind.message()}, so checking stopped here"
       if row_line == error.line { stop } else { "{stop}, in a row that starts on line {row_line}" }
@@ -29,14 +31,24 @@ pub fn Problem.message(self) -> Text {
 
 // A form has an entry for each question. A row with the wrong number of cells isn't read as one,
 // since its answers may be in the wrong columns. Nor is one that may be several forms.
-pub type Row = form(List<Entry>) | misshapen(cells: Size, expected: Size) | joined(last_line: Size)
+pub type Row =
+  | form(List<Entry>, confirmed: List<Size>)
+  | misshapen(cells: Size, expected: Size)
+  | joined(last_line: Size)
+  | confirms_unknown(Text)
 
-pub type Reader { rows: csv.Reader, separator: u8, header_size: Size, columns: List<Column> }
+pub type Reader {
+  rows: csv.Reader,
+  separator: u8,
+  header_size: Size,
+  columns: List<Column>,
+  confirmed_at: Size?,
+}
 
 // Where one question's cell is in a row, and the position of each of the question's answers.
-type Column { position: Size, answers: Map<Text, Size> }
+type Column { name: Text, position: Size, answers: Map<Text, Size> }
 
-pub fn Reader.new(text: Str, questions: [Question]) -> Reader {
+pub fn Reader.new(text: Str, questions: [Question], confirmed_column: Text?) -> Reader {
   separator = separator_of(text, questions)
   var rows = csv.reader(text, separator)
   if not advance(edit rows) { fail Problem.no_header }
@@ -52,10 +64,28 @@ pub fn Reader.new(text: Str, questions: [Question]) -> Reader {
 
     var answers = Map<Text, Size>()
     for at, answer in question.answers { answers[answer] = at }
-    columns.push(Column { position, answers })
+    columns.push(Column { name: question.name, position, answers })
   }
 
-  Reader { rows, separator, header_size: header.size, columns }
+  confirmed_at = confirmed_column.map(name => {
+    at = header.find(normalized(name))
+      else fail Problem.unfit_column(name, "there's no such column")
+    if header.count(other => other == header[at]) > 1 {
+      fail Problem.unfit_column(name, "there's more than one such column")
+    }
+
+    if at == 0 {
+      fail Problem.unfit_column(name, "that column names the forms")
+    }
+
+    if columns.any(column => column.position == at) {
+      fail Problem.unfit_column(name, "that column is a question's")
+    }
+
+    at
+  })
+
+  Reader { rows, separator, header_size: header.size, columns, confirmed_at }
 }
 
 // Returns the first with which the header names the most questions, and then has the most cells.
@@ -79,7 +109,19 @@ pub fn Reader.next_row(edit self) -> Row? {
 
   if joined_until(@rows, @separator, @header_size) is some(last_line) { return :joined(last_line) }
   if @rows.row.size != @header_size { return :misshapen(@rows.row.size, @header_size) }
-  :form(@columns.map(column => column.entry(@rows.row[column.position])))
+
+  form = @columns.map(column => column.entry(@rows.row[column.position]))
+  at = @confirmed_at else return :form(form, [])
+  var confirmed = List<Size>()
+  for item in @rows.row[at].split(';') {
+    name = normalized(item)
+    if name.is_empty() { continue }
+    question = @columns.find_where(column => column.name == name)
+      else return :confirms_unknown(unicode.trim(item))
+    if form[question] != :blank { confirmed.push_unique(question) }
+  }
+
+  :form(form, confirmed)
 }
 
 // Returns the latest row's last line, if it has several and the separators of two rows.

@@ -4,7 +4,12 @@ import ../questionnaire { Questionnaire }
 import ./checker { Checker, Reason }
 import ./forms_file { Reader }
 
-pub data Totals { consistent: Size = 0, to_revisit: Size = 0, not_checked: Size = 0 }
+pub data Totals {
+  consistent: Size = 0,
+  to_revisit: Size = 0,
+  to_refer: Size = 0,
+  not_checked: Size = 0,
+}
 
 // Prints what's wrong with each form as it's found. A consistent form is only counted.
 pub fn check_forms<E>(
@@ -29,14 +34,24 @@ pub fn check_forms<E>(
         lines = "lines {forms.line()} to {last_line}"
         print(heading(forms, "not checked: quotes join {lines}, which may be separate forms"))
       }
-      :form(form) => match checker.advise(form, limit) {
-        some(advice) if advice.asked.is_empty() => totals.consistent += 1
+      :confirms_unknown(item) => {
+        totals.not_checked += 1
+        print(heading(forms, "not checked: it confirms {item}, which isn't a question"))
+      }
+      :form(form, confirmed) => match checker.advise(form, confirmed, limit) {
+        some(advice) if advice.changed.is_empty() => totals.consistent += 1
         some(advice) => {
-          totals.to_revisit += 1
-          names = advice.asked.map(question => checker.questionnaire.questions[question].name)
-          print(heading(forms, "ask again: {names.join("; ")}"))
+          var asked = List<Text>(), referred = List<Text>()
+          for question in advice.changed {
+            name = checker.questionnaire.questions[question].name
+            if confirmed.has(question) { referred.push(name) } else { asked.push(name) }
+          }
+
+          if asked.is_empty() { totals.to_refer += 1 } else { totals.to_revisit += 1 }
+          if not asked.is_empty() { print(heading(forms, "ask again: {asked.join("; ")}")) }
+          if not referred.is_empty() { print(heading(forms, "refer: {referred.join("; ")}")) }
           for reason in checker.reasons(form, advice) {
-            print(explanation(reason, checker.questionnaire, forms))
+            print(explanation(reason, checker.questionnaire, forms, confirmed))
           }
         }
         none => {
@@ -54,25 +69,35 @@ fn heading(forms: Reader, verdict: Str) -> Text {
   printf.replace_control_chars("{forms.form_name()} (line {forms.line()}): {verdict}".trim_start())
 }
 
-fn explanation(reason: Reason, questionnaire: Questionnaire, forms: Reader) -> Text {
+fn explanation(
+  reason: Reason,
+  questionnaire: Questionnaire,
+  forms: Reader,
+  confirmed: [Size],
+) -> Text {
   label = match reason.kind {
     :unlisted => "not one of the listed answers"
     :broken_rule(rule) => questionnaire.rules[rule].name[..]
     :implied => "the rules together forbid"
   }
 
-  answers = reason.questions.map(at => "{questionnaire.questions[at].name} = {forms.recorded(at)}")
+  answers = reason.questions.map(at => {
+    mark = if confirmed.has(at) { " (confirmed)" } else { "" }
+    "{questionnaire.questions[at].name} = {forms.recorded(at)}{mark}"
+  })
+
   printf.replace_control_chars("  {label}: {answers.join("; ")}")
 }
 
 pub fn Totals.summary(self) -> Text {
-  count = @consistent + @to_revisit + @not_checked
+  count = @consistent + @to_revisit + @to_refer + @not_checked
+  referred = if @to_refer > 0 { ", {@to_refer} to refer" } else { "" }
   skipped = if @not_checked > 0 { ", {@not_checked} not checked" } else { "" }
-  "{count.with_noun("form")}: {@consistent} consistent, {@to_revisit} to revisit{skipped}"
+  "{count.with_noun("form")}: {@consistent} consistent, {@to_revisit} to revisit{referred}{skipped}"
 }
 
 pub fn Totals.exit_code(self) -> u8 {
-  claim (result == 0) == (@to_revisit == 0 and @not_checked == 0)
+  claim (result == 0) == (@to_revisit == 0 and @to_refer == 0 and @not_checked == 0)
 
-  if @not_checked > 0 { 2 } else if @to_revisit > 0 { 1 } else { 0 }
+  if @not_checked > 0 { 2 } else if @to_revisit + @to_refer > 0 { 1 } else { 0 }
 }
