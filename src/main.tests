@@ -530,8 +530,13 @@ fn result_for(name: Str, report: Str) -> List<Text> {
   start = lines.find_where(line => line.starts_with("{name} (line ")) else return []
   var found: List<Text> = [lines[start].cut_text("): ").1 else panic("a heading ends so")]
   for line in lines[start + 1..] {
-    if not line.starts_with("  ") { break }
-    found.push(line)
+    if line.starts_with("{name} (line ") {
+      found.push(line.cut_text("): ").1 else panic("a heading ends so"))
+    } else if line.starts_with("  ") {
+      found.push(line)
+    } else {
+      break
+    }
   }
 
   found
@@ -838,6 +843,40 @@ test "a column that can't list the confirmed questions is refused" with scenario
     ] {
       expect check(rules, forms, "--confirmed {column}")
         == refusal("forms: \"{column}\" can't list the confirmed questions, since {reason}")
+    }
+  })
+}
+
+test "confirmations are within a form's allowance, and have no say in another's result" (seed: u64)
+    with scenarios {
+  var rng = random.new(seed)
+  sample = samples.random_sample(edit rng, max_questions: 12)
+  var questionnaire = copy sample.wide
+  for at, edit question in questionnaire.questions { question.name = "q{at}" }
+  rules_text = sample_files.rules_text(questionnaire)
+  header = "id,{questionnaire.questions.map(question => question.name).join(",")},seen\n"
+  rows = List.filled_by(8, at => {
+    form = sample.random_form(edit rng)
+    confirmed = if at % 2 == 0 {
+      names_of(samples.random_confirmed(edit rng, form.size))
+    } else {
+      ""
+    }
+
+    "f{at},{form.map(entry => cell_for(entry)).join(",")},{confirmed}"
+  })
+
+  forms = header + rows.join("\n")
+  scenarios.run(main_with_small_allowance, autostart: false, () => {
+    patient = check(rules_text, forms, "--confirmed seen --patient")
+    expect patient == plain.run(rules_text, forms, none, "seen")
+
+    together = check(rules_text, forms, "--confirmed seen")
+    for at, row in rows {
+      found = result_for("f{at}", together.stdout)
+      options = if row.ends_with(",") { "" } else { "--confirmed seen" }
+      expect found == result_for("f{at}", check(rules_text, header + row, options).stdout)
+      expect found == [given_up] or found == result_for("f{at}", patient.stdout)
     }
   })
 }

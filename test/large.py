@@ -30,11 +30,11 @@ MISTAKEN = {
 }
 
 
-def report_on(title, rules, forms, exit_code=1):
+def report_on(title, rules, forms, *options, exit_code=1):
     Path("rules").write_text(rules, encoding="utf-8")
     Path("forms").write_text(forms, encoding="utf-8")
     start = time.monotonic()
-    run = subprocess.run([os.environ["PROGRAM"], "rules", "forms"], capture_output=True)
+    run = subprocess.run([os.environ["PROGRAM"], "rules", "forms", *options], capture_output=True)
     print(f"{title}: {time.monotonic() - start:.2f} s")
 
     assert run.returncode == exit_code and run.stderr == b"", (run.returncode, run.stderr)
@@ -63,6 +63,55 @@ def district():
 
     # This is the report from before the program was tuned, so it also pins the choice among ties.
     assert hashlib.sha256(report.encode()).hexdigest().startswith("ac82612d13cecd0f")
+    later_rounds(rules, forms, report)
+
+
+def listed_in(report, label):
+    found = re.findall(rf"^(\S+) \(line \d+\): {label}: (.*)$", report, re.MULTILINE)
+    return {form: set(names.split("; ")) for form, names in found}
+
+
+def later_rounds(rules, forms, first_report):
+    """Every answer that's asked again turns out to have been right."""
+    header, *lines = forms.splitlines()
+    names, rows = header.split(","), {line.split(",", 1)[0]: line for line in lines}
+    flagged = listed_in(first_report, "ask again")
+    confirmed = {form: set() for form in flagged}
+    asked = {}
+    for title in ["nothing confirmed", "a second round", "a third round"]:
+        for form, questions in asked.items():
+            confirmed[form] |= questions
+        noted = [row + "," + "; ".join(confirmed.get(form, [])) for form, row in rows.items()]
+        report = report_on(title, rules, "\n".join([f"{header},ok", *noted]), "--confirmed", "ok")
+        assert asked or report == first_report
+
+        asked, referred = listed_in(report, "ask again"), listed_in(report, "refer")
+        assert asked.keys() | referred.keys() == flagged.keys()
+        assert not any(questions & confirmed[form] for form, questions in asked.items())
+        assert all(questions <= confirmed[form] for form, questions in referred.items())
+
+        erased = [header]
+        for form in flagged:
+            changed = asked.get(form, set()) | referred.get(form, set())
+            cells = zip(names, rows[form].split(","))
+            erased.append(",".join("" if name in changed else cell for name, cell in cells))
+        report_on("  without what it lists", rules, "\n".join(erased), exit_code=0)
+
+
+def confirmed_household(people=1_000):
+    """Each person's clash can be settled in two ways, and the better also suits the river."""
+    questions, rules, confirmed = ["river"], [], []
+    for at in range(people):
+        questions += [f"a{at}", f"b{at}", f"c{at}"]
+        confirmed += [f"a{at}", f"b{at}"]
+        for pair in [(f"a{at}", f"b{at}"), (f"b{at}", f"c{at}"), (f"a{at}", "river")]:
+            rules.append("forbid it: {} = yes; {} = yes".format(*pair))
+
+    rules = "\n".join([f"question {name}: no, yes" for name in questions] + rules)
+    forms = f"id,{','.join(questions)},ok\nh,{'yes,' * len(questions)}{';'.join(confirmed)}\n"
+    report = report_on(f"{people:,} answers to refer", rules, forms, "--confirmed", "ok")
+    assert listed_in(report, "ask again") == {"h": {"river"}}
+    assert listed_in(report, "refer") == {"h": {f"b{at}" for at in range(people)}}
 
 
 def households(form_count=50_000, people=40):
@@ -172,5 +221,6 @@ slow_form(50_000)
 slow_form(0, "--patient")
 slow_form(50_000, "--patient")
 households()
+confirmed_household()
 long_chain()
 longest_range()

@@ -19,8 +19,9 @@ def run(questions, rules, forms, *options, is_piped=False):
     """Returns the exit code and the report. `forms` has each form's answers, by its name."""
     lines = [f"question {name}: {answers}" for name, answers in questions.items()]
     Path("rules").write_text("\n".join(lines + [f"forbid it: {rule}" for rule in rules]))
-    rows = [[name, *(form.get(each, "") for each in questions)] for name, form in forms.items()]
-    text = "".join(",".join(map(str, row)) + "\n" for row in [["id", *questions], *rows])
+    columns = [*questions, "confirmed"] if "--confirmed" in options else list(questions)
+    rows = [[name, *(form.get(each, "") for each in columns)] for name, form in forms.items()]
+    text = "".join(",".join(map(str, row)) + "\n" for row in [["id", *columns], *rows])
     Path("forms").write_text(text)
     command = [os.environ["PROGRAM"], "rules", "/dev/stdin" if is_piped else "forms", *options]
     piped = text if is_piped else ""
@@ -88,6 +89,10 @@ def every_rule_broken(count, rule_size, rule_count):
     return dict.fromkeys(names, "0..1"), rules, dict.fromkeys(names, 1)
 
 
+def half_confirmed(questions, rules, form):
+    return questions, rules, form | {"confirmed": ";".join(list(questions)[::2])}
+
+
 def every_kind():
     kinds = {
         "blanks that must differ": all_different(16),
@@ -97,13 +102,15 @@ def every_kind():
         "noise in 20,000 questions": noise(20_000, 3, 100_000),
         "1,500 clashing pairs": every_rule_broken(200, 2, 1_500),
         "3,000 clashes of 60 answers": every_rule_broken(400, 60, 3_000),
+        "the pairs, half confirmed": half_confirmed(*every_rule_broken(200, 2, 1_500)),
     }
     seconds = {}
     for title, (questions, rules, form) in kinds.items():
         first = next(iter(questions))
-        slip = dict.fromkeys(form, 0) | {first: "?"}
+        slip = dict.fromkeys(form, 0) | {first: "?", "confirmed": ""}
+        options = ["--confirmed", "confirmed"] if "confirmed" in form else []
         start = os.times().children_user
-        result = run(questions, rules, {"slow": form, "slip": slip})
+        result = run(questions, rules, {"slow": form, "slip": slip}, *options)
         seconds[title] = os.times().children_user - start
         print(f"{title}: {seconds[title]:.2f} s")
         report = [
