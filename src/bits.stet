@@ -110,6 +110,12 @@ pub spec fn is_within(set: [u64], other: [u64]) -> Bool {
   }
 }
 
+pub inline fn complement(set: [u64]) -> List<u64> {
+  claim result.size == set.size and every at in 0..64 * set.size { has(result, at) != has(set, at) }
+
+  set.map(bits => ~bits)
+}
+
 pub inline fn is_empty(set: [u64]) -> Bool { set.all(bits => bits == 0) }
 
 // Tests that the set has exactly one member.

@@ -4,9 +4,12 @@
 // the cheapest cover of the conflicts that are known. If that cover mends the form, it's the
 // answer. If not, trying it shows a new conflict, and the search goes round again.
 import ./bits { has }
-import ./coded { Coded, adds_to, fewer_answers_can_be_completed, means_the_same }
+import ./coded { Choice, Coded, adds_to, fewer_answers_can_be_completed, means_the_same }
 import ./completion { Search }
-import ./cost { cost_of, cost_or_over, room_to_beat, room_under, total_cost }
+import ./cost {
+  asked_in, cost_of, cost_or_over, referral_cost, room_to_beat, room_under, subset_is_no_dearer,
+  total_cost,
+}
 import ./cover { cheapest_cover, covers, takes_at_least }
 import ./effort { Effort }
 import ./entry { Entry }
@@ -63,16 +66,18 @@ pub fn Workspace.new(checker: Checker, effort: Effort) -> Workspace {
 // question that's in none of those.
 pub data Advice { asked: List<Size>, referred: List<Size>, reasons: List<Reason> }
 
-inline fn Advice.to_change(
-  take changed: List<Size>,
-  form: Form,
-  take reasons: List<Reason>,
-) -> Advice {
-  claim divides(result, changed, form)
+inline fn Advice.to_change(changed: [Size], form: Form, take reasons: List<Reason>) -> Advice {
+  claim divides(result.asked, result.referred, changed, form)
+    and is_divided(result.asked, result.referred, form)
 
-  referred = changed.filter(question => form.is_confirmed(question))
-  changed.retain(question => not form.is_confirmed(question))
-  Advice { asked: changed, referred, reasons }
+  var asked = List<Size>(), referred = List<Size>()
+  for at, question in changed {
+    invariant divides(asked, referred, changed[..at], form) and is_divided(asked, referred, form)
+
+    if form.is_confirmed(question) { referred.push(question) } else { asked.push(question) }
+  }
+
+  Advice { asked, referred, reasons }
 }
 
 pub inline fn Advice.is_empty(self) -> Bool { @asked.is_empty() and @referred.is_empty() }
@@ -145,9 +150,10 @@ inline fn Checker.advise_by_codes(
 ) -> Advice? {
   spec coded = @packed.coded
   claim if succeeds and coded.accepts(form) { is_best(coded, form, limit, result) }
+  claim if succeeds and result is some(advice) { is_divided(advice.asked, advice.referred, form) }
 
-  proof if coded.accepts(form) { unlisted_are_needed(coded, form) }
-  if form.unlisted.count(question => not form.is_confirmed(question)) > limit { return none }
+  proof if coded.accepts(form) { unlisted_are_needed(coded, form, limit) }
+  if asked_in(form.unlisted, form.confirmed) > limit { return none }
 
   var reasons = form.unlisted.map(question => Reason { kind: :unlisted, questions: [question] })
   first_conflict = @find_conflict(form.codes, form.used, edit workspace) else {
@@ -170,11 +176,19 @@ inline fn Checker.advise_by_codes(
   var conflicts: List<List<Size>> = form.unlisted.map(question => [question])
   var first_try = copy form.unlisted
   proof conflict_is_binding(coded, form, form.codes, first_conflict)
+  spec conflict = first_conflict
   add_conflict(form, first_conflict, edit first_try, edit conflicts)
+  proof if coded.accepts(form) {
+    one_more_is_needed(coded, form, conflict, first_try[form.unlisted.size])
+  }
+
   changed = @cheapest_set(form, first_try, limit, edit conflicts, edit workspace)
-  if changed.count(question => not form.is_confirmed(question)) > limit { return none }
+  proof if coded.accepts(form) { cheapest_set_decides(coded, form, changed, limit) }
+  if asked_in(changed, form.confirmed) > limit { return none }
   add_implied_reasons(changed, conflicts, edit reasons, edit workspace.effort)
-  Advice.to_change(changed, form, reasons)
+  advice = Advice.to_change(changed, form, reasons)
+  proof if coded.accepts(form) { divided_set_is_best(coded, form, changed, advice, limit) }
+  advice
 }
 
 // Adds the smallest known conflict for each question that has no reason yet.

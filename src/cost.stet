@@ -1,7 +1,9 @@
 // Ranks sets of questions: first by how many are confirmed, and then by how many there are in all.
 // `confirmed` has a bit for each question.
-import ./bits { contains }
+import ./bits { contains, has }
 import ./mended { count_asked, count_referred }
+
+part proofs/costs
 
 pub type Cost = i128
 
@@ -18,6 +20,12 @@ pub inline fn cost_of(questions: [Size], confirmed: [u64]) -> Cost {
   questions.size + referral_cost * questions.count(question => contains(confirmed, question))
 }
 
+pub inline fn asked_in(questions: [Size], confirmed: [u64]) -> Int {
+  claim result == count_asked(questions, confirmed)
+
+  questions.size - questions.count(question => contains(confirmed, question))
+}
+
 // What a search for the cheapest set has shown that any set costs.
 pub spec fn cost_or_over(found: List<Size>?, confirmed: [u64], limit: Int) -> Int {
   if found is some(questions) { total_cost(questions, confirmed) } else { limit + 1 }
@@ -28,8 +36,7 @@ pub spec fn cost_or_over(found: List<Size>?, confirmed: [u64], limit: Int) -> In
 pub inline fn room_to_beat(best: [Size], confirmed: [u64], limit: Size) -> Cost {
   claim result == room_under(best, confirmed, limit)
 
-  asked = best.count(question => not contains(confirmed, question))
-  cost_of(best, confirmed) - max(asked - limit, 1)
+  cost_of(best, confirmed) - max(asked_in(best, confirmed) - limit, 1)
 }
 
 pub spec fn room_under(best: [Size], confirmed: [u64], limit: Int) -> Int {

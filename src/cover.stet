@@ -5,11 +5,16 @@
 // question, and tries each group with and without its busiest question. It abandons a subset as
 // soon as that can't beat the best so far.
 import ./bits {
-  add, add_all, contains, each_member, first_member, first_outside, has, has_at_most_one, is_empty,
-  is_single, is_within, list_members, lists, overlaps, overlaps_outside, share,
+  add, add_all, complement, contains, each_member, first_member, first_outside, has,
+  has_at_most_one, is_empty, is_single, is_within, list_members, lists, overlaps, overlaps_outside,
+  share,
 }
-import ./cost { Cost, cost_of, cost_or_over, referral_cost, total_cost }
+import ./cost {
+  Cost, cost_of, cost_or_over, cost_splits, referral_cost, replacements_are_no_dearer,
+  subset_is_no_dearer, total_cost,
+}
 import ./effort { Effort, sorting_cost }
+import ./mended { count_referred }
 import ./sets { Sets, is_without }
 
 part proofs/smallest
@@ -259,14 +264,25 @@ fn take_obvious_members(edit sets: Sets, confirmed: [u64], edit effort: Effort) 
 // A confirmed member costs more than all the others together. So it's only worth having if it's in
 // a set whose members are all confirmed.
 fn drop_needless_referrals(edit sets: Sets, confirmed: [u64]) {
+  require confirmed.size == sets.width
   claim reduces(old sets.rows, confirmed, [], sets.rows)
 
-  var is_kept = confirmed.map(bits => ~bits)
+  spec rows = sets.rows
+  var is_kept = complement(confirmed)
   for at in 0..sets.size {
+    invariant keeps_needed(is_kept, rows[..at], confirmed)
+
     if first_outside(sets.set(at), confirmed) is none { _ = add_all(edit is_kept, sets.set(at)) }
   }
 
-  for at in 0..sets.size { sets.keep_only(at, is_kept) }
+  for at in 0..sets.size {
+    invariant every done in 0..at { is_part_in(sets.rows[done], rows[done], is_kept) }
+    invariant every later in at..sets.size { sets.rows[later] == rows[later] }
+
+    sets.keep_only(at, is_kept)
+  }
+
+  proof other_referrals_are_needless(rows, confirmed, is_kept, sets.rows)
 }
 
 // Returns the members that have a set to themselves.
@@ -431,6 +447,8 @@ fn lower_bound(sets: Sets, confirmed: [u64]) -> Cost {
   var used = sets.empty_set(), referred = 0
   if not is_empty(confirmed) {
     for at in 0..sets.size {
+      invariant needs_within(sets.rows, used, referred) and is_within(used, confirmed)
+
       if overlaps(sets.set(at), used) or first_outside(sets.set(at), confirmed) is not none {
         continue
       }
@@ -440,6 +458,8 @@ fn lower_bound(sets: Sets, confirmed: [u64]) -> Cost {
     }
   }
 
+  prove needs_within(sets.rows, used, referred) and is_within(used, confirmed)
+  proof referrals_are_needed(sets.rows, confirmed, used, referred)
   var count = referred
   for at in 0..sets.size {
     invariant needs_within(sets.rows, used, count)

@@ -1,5 +1,5 @@
 // A form as the checker takes it. One is filled in again for each row, so that none is allocated.
-import ./bits { contains }
+import ./bits { contains, has }
 
 // What's recorded for a question: `no_answer`, or 1 more than the group that its answer is in.
 pub type Code = u32
@@ -22,7 +22,11 @@ pub fn Form.blank(question_count: Size) -> Form {
   }
 }
 
-pub inline fn Form.is_confirmed(self, question: Size) -> Bool { contains(@confirmed, question) }
+pub inline fn Form.is_confirmed(self, question: Size) -> Bool {
+  claim result == has(@confirmed, question)
+
+  contains(@confirmed, question)
+}
 
 pub inline fn code_of(group: Size) -> Code { Code(group + 1) }
 

@@ -19,20 +19,27 @@ spec fn needs(coded: Coded, form: Form, cost: Int) -> Bool {
   }
 }
 
-// The advice refers the set's confirmed questions, and asks the others.
-spec fn divides(advice: Advice, changed: [Size], form: Form) -> Bool {
-  advice.referred == changed.filter(question => has(form.confirmed, question))
-    and advice.asked == changed.filter(question => not has(form.confirmed, question))
+// The two lists have just the set's questions, and as many are referred as are confirmed.
+spec fn divides(asked: [Size], referred: [Size], changed: [Size], form: Form) -> Bool {
+  referred.size == count_referred(changed, form.confirmed)
+    and asked.size == count_asked(changed, form.confirmed)
+    and (every question in changed { asked.has(question) or referred.has(question) })
+    and every question in asked + referred { changed.has(question) }
+}
+
+spec fn is_divided(asked: [Size], referred: [Size], form: Form) -> Bool {
+  (every question in asked { not has(form.confirmed, question) })
+    and every question in referred { has(form.confirmed, question) }
 }
 
 spec fn is_best(coded: Coded, form: Form, limit: Size, found: Advice?) -> Bool {
   advice = found else return is_over(coded, form, limit)
-  advice.asked.size <= limit and any changed: List<Size> {
-    divides(advice, changed, form)
-      and is_a_start(coded, form, changed)
-      and coded.is_enough(form, changed)
-      and needs(coded, form, total_cost(changed, form.confirmed))
-  }
+  changed = advice.asked + advice.referred
+  advice.asked.size <= limit
+    and changed.size <= Size.max_items()
+    and is_a_start(coded, form, changed)
+    and coded.is_enough(form, changed)
+    and needs(coded, form, changed.size + referral_cost * advice.referred.size)
 }
 
 // A set can only keep within the limit by referring more answers than it must.
@@ -77,25 +84,72 @@ proof fn conflict_is_binding(coded: Coded, form: Form, codes: [Code], conflict: 
   claim is_binding(coded, form, conflict)
 }
 
-proof fn unlisted_are_needed(coded: Coded, form: Form) {
+proof fn unlisted_are_needed(coded: Coded, form: Form, limit: Size) {
   require coded.accepts(form)
-  claim needs(coded, form, form.unlisted.size)
+  claim needs(coded, form, total_cost(form.unlisted, form.confirmed))
+  claim if count_asked(form.unlisted, form.confirmed) > limit { is_over(coded, form, limit) }
 
-  prove every asked: List<Size> {
-    if coded.is_enough(form, asked) { asked.size >= form.unlisted.size }
+  prove every changed: List<Size> {
+    if coded.is_enough(form, changed) {
+      count_referred(changed, form.confirmed) >= count_referred(form.unlisted, form.confirmed)
+        and count_asked(changed, form.confirmed) >= count_asked(form.unlisted, form.confirmed)
+    }
   } by {
-    pigeonhole(form.unlisted, question => question, asked)
+    subset_is_no_dearer(form.unlisted, changed, form.confirmed)
   }
 }
 
-proof fn one_more_is_needed(coded: Coded, form: Form, conflict: [Size]) {
-  require coded.accepts(form), coded.is_conflict(form.codes, conflict)
-  claim needs(coded, form, form.unlisted.size + 1)
+proof fn one_more_is_needed(coded: Coded, form: Form, conflict: [Size], cheapest: Size) {
+  require coded.accepts(form),
+    coded.is_conflict(form.codes, conflict),
+    is_cheapest(cheapest, conflict, form)
 
-  prove every asked: List<Size> {
-    if coded.is_enough(form, asked) { asked.size > form.unlisted.size }
+  spec cost = total_cost(form.unlisted + [cheapest], form.confirmed)
+  claim needs(coded, form, cost)
+
+  conflict_is_binding(coded, form, form.codes, conflict)
+  prove every changed: List<Size> {
+    if coded.is_enough(form, changed) { total_cost(changed, form.confirmed) >= cost }
   } by {
-    pigeonhole(form.unlisted, question => question, asked)
+    prove every question in conflict {
+      if changed.has(question) { total_cost(changed, form.confirmed) >= cost }
+    } by {
+      subset_is_no_dearer(form.unlisted + [question], changed, form.confirmed)
+    }
+  }
+}
+
+proof fn cheapest_set_decides(coded: Coded, form: Form, best: List<Size>, limit: Size) {
+  require coded.is_enough(form, best),
+    needs(coded, form, room_under(best, form.confirmed, limit) + 1)
+  claim if count_asked(best, form.confirmed) > limit {
+    is_over(coded, form, limit)
+  } else {
+    needs(coded, form, total_cost(best, form.confirmed))
+  }
+}
+
+proof fn divided_set_is_best(
+  coded: Coded,
+  form: Form,
+  best: List<Size>,
+  advice: Advice,
+  limit: Size,
+) {
+  require divides(advice.asked, advice.referred, best, form), advice.asked.size <= limit
+  require is_a_start(coded, form, best), coded.is_enough(form, best)
+  require needs(coded, form, total_cost(best, form.confirmed))
+  claim is_best(coded, form, limit, advice)
+
+  changed = advice.asked + advice.referred
+  prove every question in best { changed.has(question) }
+  prove every choice: Choice {
+    if choice.agrees_with(form.codes, best) { choice.agrees_with(form.codes, changed) }
+  }
+
+  prove coded.can_complete(form.codes, changed) by {
+    unfold coded.can_complete(form.codes, best)
+    unfold coded.can_complete(form.codes, changed)
   }
 }
 

@@ -100,6 +100,65 @@ proof fn reduces_again(
   claim reduces(sets, confirmed, taken + more, rest)
 }
 
+// `kept` has every member that isn't confirmed, and all of each set that has no such member.
+spec fn keeps_needed(kept: [u64], sets: [[u64]], confirmed: [u64]) -> Bool {
+  (every member in 0..64 * kept.size { has(kept, member) or has(confirmed, member) })
+    and every set in sets {
+      if is_within(set, confirmed) { is_within(set, kept) }
+    }
+}
+
+spec fn is_part_in(set: [u64], whole: [u64], kept: [u64]) -> Bool {
+  set.size == kept.size == whole.size and every member in 0..64 * set.size {
+    has(set, member) == (has(whole, member) and has(kept, member))
+  }
+}
+
+// If a cover has a member that's been dropped, all the members that aren't confirmed do instead.
+proof fn other_referrals_are_needless(
+  sets: [[u64]],
+  confirmed: [u64],
+  kept: List<u64>,
+  rest: [[u64]],
+) {
+  require keeps_needed(kept, sets, confirmed)
+  require rest.size == sets.size, every at, set in rest { is_part_in(set, sets[at], kept) }
+  claim reduces(sets, confirmed, [], rest)
+
+  prove every members: Members {
+    if hits_all(members.list, sets) {
+      any fewer: Members {
+        hits_all(fewer.list, rest)
+          and total_cost(fewer.list, confirmed) <= total_cost(members.list, confirmed)
+      }
+    }
+  } by {
+    dropped = members.list.filter(member => has(confirmed, member) and not has(kept, member))
+    if dropped.is_empty() {
+      prove hits_all(members.list, rest)
+    } else {
+      left = members.list.filter(member => not (has(confirmed, member) and not has(kept, member)))
+      others = range_list(0, 64 * kept.size)
+        .map(member => Size.of(member) else 0)
+        .filter(member => not has(confirmed, member))
+      fewer = Members { list: left + others }
+      cost_splits(
+        members.list,
+        confirmed,
+        member => has(confirmed, member) and not has(kept, member),
+      )
+      prove total_cost(others, confirmed) <= referral_cost <= total_cost(dropped, confirmed)
+      prove every member in 0..64 * kept.size {
+        has(confirmed, member) or others.has(Size.of(member) else 0)
+      }
+
+      prove every at in 0..rest.size { hits(left, rest[at]) or hits(others, rest[at]) }
+      prove hits_all(fewer.list, rest)
+        and total_cost(fewer.list, confirmed) <= total_cost(members.list, confirmed)
+    }
+  }
+}
+
 spec fn is_shared_in(sets: [[u64]], member: Int) -> Bool {
   any at in 0..sets.size {
     any other in 0..at { has(sets[at], member) and has(sets[other], member) }
@@ -172,6 +231,7 @@ proof fn lone_members_are_needless(sets: List<List<u64>>, confirmed: [u64], rest
     }
 
     prove hits_all(replaced.list, rest)
+    replacements_are_no_dearer(members.list, replaced.list, confirmed)
   }
 }
 
@@ -206,7 +266,8 @@ proof fn only_members_are_needed(
   } by {
     inside = members.list.filter(member => has(taken, member))
     outside = Members { list: members.list.filter(member => not has(taken, member)) }
-    pigeonhole(listed, member => member, inside)
+    subset_is_no_dearer(listed, inside, confirmed)
+    cost_splits(members.list, confirmed, member => has(taken, member))
     prove every set in rest { hits(outside.list, set) }
   }
 }
@@ -242,13 +303,15 @@ proof fn groups_need_their_sum(groups: [Sets], confirmed: [u64], costs: [Int], m
 
   if groups.is_empty() { return }
   last = groups.size - 1
-  inside = members.filter(member => mentions(groups[last].rows, member))
-  outside = members.filter(member => not mentions(groups[last].rows, member))
+  rows = groups[last].rows
+  inside = members.filter(member => mentions(rows, member))
+  outside = members.filter(member => not mentions(rows, member))
   prove hits_all(inside, groups[last].rows)
   prove every at in 0..last { hits_all(outside, groups[at].rows) } by {
     unfold are_apart(groups[at].rows, groups[last].rows)
   }
 
+  cost_splits(members, confirmed, member => mentions(rows, member))
   groups_need_their_sum(groups[..last], confirmed, costs[..last], outside)
 }
 
@@ -299,5 +362,12 @@ proof fn needs_either_way(
 spec fn needs_within(sets: [[u64]], used: [u64], count: Int) -> Bool {
   every members: Members {
     if hits_all(members.list, sets) { members.list.count(member => has(used, member)) >= count }
+  }
+}
+
+proof fn referrals_are_needed(sets: [[u64]], confirmed: [u64], used: [u64], count: Int) {
+  require needs_within(sets, used, count), is_within(used, confirmed)
+  claim every members: Members {
+    if hits_all(members.list, sets) { count_referred(members.list, confirmed) >= count }
   }
 }
