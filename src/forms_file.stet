@@ -4,7 +4,7 @@ import csv
 import ./cells { Cells }
 import ./form { Code, Form, no_answer }
 import ./layout { Layout, Problem, found_cell_has_code, has_room_for_two_rows, row_size }
-import ./reading { has_read, has_read_before, has_read_cell }
+import ./reading { are_listed, has_read, has_read_before, has_read_cell }
 import ./source { Buffer, Source }
 
 // A row with the wrong number of cells isn't read as a form, since its answers may be in the wrong
@@ -64,7 +64,9 @@ pub fn Reader.position(self) -> Size { @buffer.position() + @simple_size }
 
 pub fn Reader.next_row(edit self, layout: Layout, source: Source) -> Row? {
   require @cells.count == layout.questions.size
-  claim if succeeds and result == :form { has_read(@form, @row(layout), layout) }
+  claim if succeeds and result == :form {
+    has_read(@form, @row(layout), layout) and are_listed(@form.confirmed, @row(layout), layout)
+  }
 
   @buffer.skip(replace(edit @simple_size, 0))
   while @buffer.position() < min(@end, source.size()) {
@@ -169,8 +171,10 @@ inline fn record(question: Size, code: Code?, edit form: Form) {
 
 // Returns none for a blank line.
 fn Reader.read_other_row(edit self, size: Size, layout: Layout) -> Row? {
+  proved require @simple_size == 0
+  claim @simple_size == 0
   claim if succeeds and result == :form {
-    has_read(@form, @other_row.map(cell => cell.bytes), layout)
+    has_read(@form, @row(layout), layout) and are_listed(@form.confirmed, @row(layout), layout)
   }
 
   text = @buffer.unread()[..size].utf8() else fail Problem.not_utf8
@@ -198,6 +202,16 @@ fn Reader.read_other_row(edit self, size: Size, layout: Layout) -> Row? {
 
 // This comes after the row's answers have been read.
 inline fn Reader.read_confirmations(edit self, layout: Layout) -> Row {
+  proved require has_read(@form, @row(layout), layout)
+  proved require if @simple_size > 0 {
+    @cells.is_split(@buffer.rest(), layout.separator) and @cells.count == layout.questions.size
+  }
+
+  claim if succeeds and result == :form {
+    has_read(@form, @row(layout), layout) and are_listed(@form.confirmed, @row(layout), layout)
+  }
+
+  @form.confirmed.fill(0)
   confirmations = layout.confirmations else return :form
   column = confirmations.column
   cell = if @simple_size > 0 {

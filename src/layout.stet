@@ -62,6 +62,9 @@ pub type Layout {
   claim @columns.size == @offered.size and @tables.separator == @separator
   claim have_tables(@offered, @groups, @tables, @distinct_tables, @table_of)
   claim are_inverses(@columns, @questions)
+  claim if @confirmations is some(found) {
+    found.offered == @offered and found.column < @questions.size
+  }
   claim if @is_in_order {
     every question, column in @columns { column == @columns[0] + question }
   }

@@ -1,5 +1,6 @@
 // What it means for a form to have been read from a row's cells.
 import ./coded { Coded }
+import ./confirmations { are_named }
 import ./entry { Entry }
 import ./form { Form, no_answer }
 import ./groups { is_in_group }
@@ -42,6 +43,12 @@ pub spec fn has_read_cell(question: Size, form: Form, cells: [[u8]], layout: Lay
     } else {
       layout.has_code(question, cell, code)
     }
+}
+
+// The confirmed questions are those that the row lists, and there are none without such a column.
+pub spec fn are_listed(confirmed: [u64], cells: [[u8]], layout: Layout) -> Bool {
+  found = layout.confirmations else return are_named(confirmed, [], layout.offered)
+  cells.get(found.column) is some(cell) and are_named(confirmed, cell.parts(';'), layout.offered)
 }
 
 // This is what `Checker.advise` asks of a form.

@@ -11,6 +11,7 @@
 // ordinary.
 import cores
 import io
+import ./bits { has }
 import ./checker { Checker, Workspace }
 import ./effort { Effort, TooSlow }
 import ./entry { Entry }
@@ -18,7 +19,7 @@ import ./forms_file { Reader, Row }
 import ./layout { Layout, Problem, first_rows }
 import ./mended { can_mend, is_consistent, needs_at_least, needs_more_than }
 import ./questionnaire { Question, Questionnaire }
-import ./reading { are_written, codes_are_as_written, has_read }
+import ./reading { are_listed, are_written, codes_are_as_written, has_read }
 import ./report { Report, Totals }
 import ./source { Source }
 
@@ -276,7 +277,10 @@ inline fn Job.check_row(
   spec cells = reader.row(layout)
   spec confirmed = reader.form.confirmed
   spec rules = @checker.packed.coded.questionnaire
-  proved require @suits(layout) and if row is :form { has_read(reader.form, cells, layout) }
+  proved require @suits(layout)
+    and if row is :form {
+      has_read(reader.form, cells, layout) and are_listed(confirmed, cells, layout)
+    }
 
   // Every row is counted, and only as consistent if what's written in it can be completed.
   claim if succeeds { report.totals.count() == (old report.totals).count() + 1 }
@@ -315,6 +319,13 @@ inline fn Job.check_row(
         and can_mend(rules, recorded, advice.asked + advice.referred)
         and needs_at_least(rules, recorded, confirmed, advice.referred.size, advice.asked.size)
     }
+  }
+
+  // It's never told to ask a question that the row confirms, or to refer one that it doesn't.
+  claim before Report.add_advice(_, _, advice, _, _, _) {
+    are_listed(confirmed, cells, layout)
+      and (every question in advice.asked { not has(confirmed, question) })
+      and every question in advice.referred { has(confirmed, question) }
   }
 
   claim before Report.add_over_limit(_, _, limit) {
