@@ -4,7 +4,7 @@
 // the cheapest cover of the conflicts that are known. If that cover mends the form, it's the
 // answer. If not, trying it shows a new conflict, and the search goes round again.
 import ./bits { has }
-import ./coded { Choice, Coded, adds_to, fewer_answers_can_be_completed, means_the_same }
+import ./coded { Coded, adds_to, fewer_answers_can_be_completed, means_the_same }
 import ./completion { Search }
 import ./cost {
   asked_in, cost_of, cost_or_over, referral_cost, room_to_beat, room_under, subset_is_no_dearer,

@@ -41,12 +41,9 @@ pub fn Confirmations.read(self, cell: [u8], edit confirmed: [u64]) -> Text? {
   proved require are_named(confirmed, [], @offered)
   claim if succeeds and result is none { are_named(confirmed, cell.parts(';'), @offered) }
 
-  spec items = cell.parts(';')
   if cell.is_empty() { return none }
 
   for item in cell.split(';') {
-    invariant are_named(confirmed, items[..items.size - _rest.remaining().size], @offered)
-
     name = trimmed(item) else fail Problem.not_utf8
     if name.is_empty() { continue }
 

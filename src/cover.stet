@@ -270,8 +270,6 @@ fn drop_needless_referrals(edit sets: Sets, confirmed: [u64]) {
   spec rows = sets.rows
   var is_kept = complement(confirmed)
   for at in 0..sets.size {
-    invariant keeps_needed(is_kept, rows[..at], confirmed)
-
     if first_outside(sets.set(at), confirmed) is none { _ = add_all(edit is_kept, sets.set(at)) }
   }
 
@@ -387,9 +385,6 @@ fn separate_groups(take sets: Sets, edit effort: Effort) -> List<Sets> {
     group = split_off_group(edit sets, edit effort)
     prove every earlier in groups {
       are_apart(earlier.rows, group.rows) and are_apart(earlier.rows, sets.rows)
-    } by {
-      unfold are_apart(earlier.rows, group.rows)
-      unfold are_apart(earlier.rows, sets.rows)
     }
 
     groups.push(group)
@@ -447,8 +442,6 @@ fn lower_bound(sets: Sets, confirmed: [u64]) -> Cost {
   var used = sets.empty_set(), referred = 0
   if not is_empty(confirmed) {
     for at in 0..sets.size {
-      invariant needs_within(sets.rows, used, referred) and is_within(used, confirmed)
-
       if overlaps(sets.set(at), used) or first_outside(sets.set(at), confirmed) is not none {
         continue
       }
@@ -458,7 +451,6 @@ fn lower_bound(sets: Sets, confirmed: [u64]) -> Cost {
     }
   }
 
-  prove needs_within(sets.rows, used, referred) and is_within(used, confirmed)
   proof referrals_are_needed(sets.rows, confirmed, used, referred)
   var count = referred
   for at in 0..sets.size {

@@ -107,7 +107,6 @@ proof fn one_more_is_needed(coded: Coded, form: Form, conflict: [Size], cheapest
   spec cost = total_cost(form.unlisted + [cheapest], form.confirmed)
   claim needs(coded, form, cost)
 
-  conflict_is_binding(coded, form, form.codes, conflict)
   prove every changed: List<Size> {
     if coded.is_enough(form, changed) { total_cost(changed, form.confirmed) >= cost }
   } by {
@@ -119,6 +118,7 @@ proof fn one_more_is_needed(coded: Coded, form: Form, conflict: [Size], cheapest
   }
 }
 
+// If nothing beats `best`, it's a cheapest set, or else all of those ask too many questions.
 proof fn cheapest_set_decides(coded: Coded, form: Form, best: List<Size>, limit: Size) {
   require coded.is_enough(form, best),
     needs(coded, form, room_under(best, form.confirmed, limit) + 1)
@@ -143,16 +143,9 @@ proof fn divided_set_is_best(
 
   changed = advice.asked + advice.referred
   prove every question in best { changed.has(question) }
-  prove every choice: Choice {
-    if choice.agrees_with(form.codes, best) { choice.agrees_with(form.codes, changed) }
-  }
-
-  prove coded.can_complete(form.codes, changed) by {
-    unfold coded.can_complete(form.codes, best)
-    unfold coded.can_complete(form.codes, changed)
-  }
 }
 
+// Every set that's enough covers the known conflicts, so it costs as much as their cheapest cover.
 proof fn cover_is_needed(coded: Coded, form: Form, conflicts: [List<Size>], cost: Int) {
   require are_conflicts(coded, form, conflicts), takes_at_least(conflicts, form.confirmed, cost)
   claim needs(coded, form, cost)

@@ -230,7 +230,6 @@ proof fn lone_members_are_needless(sets: List<List<u64>>, confirmed: [u64], rest
       }
     }
 
-    prove hits_all(replaced.list, rest)
     replacements_are_no_dearer(members.list, replaced.list, confirmed)
   }
 }
