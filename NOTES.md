@@ -38,7 +38,7 @@
   say in it.
 - A row with the wrong number of cells is reported as not checked, and the others are still checked.
   If it has several lines, the message names the first and the last.
-  After a quote that CSV doesn't allow, the rows can't be told apart, so checking stops there, with
+- After a quote that CSV doesn't allow, the rows can't be told apart, so checking stops there, with
   no summary. If that row starts on an earlier line, the message names that line too.
 - A row whose quotes may join several forms counts once, as not checked. It gets no message about
   its number of cells.

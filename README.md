@@ -18,11 +18,31 @@ questions to ask again while the team is still at the landing.
     6 forms: 2 consistent, 4 to revisit
 
 Under each form are the answers that clash. House 3/1 left schooling blank, but no schooling suits a
-teacher who can't read. Several sets of questions may be equally small, and only one is printed. So
-if an answer is confirmed, ask about those that it clashes with, and check the form again.
+teacher who can't read. Several sets of questions may be equally small, and only one is printed.
 
-It exits with 0 if every form is consistent, with 1 if there are questions to ask, and with 2 if a
-file couldn't be read, a row wasn't checked or the report couldn't be written.
+It exits with 0 if every form is consistent, with 1 if there are questions to ask or answers to
+refer, and with 2 if a file couldn't be read, a row wasn't checked or the report couldn't be
+written.
+
+## A second round
+Correct the answers that were wrong. List those that were right in a column of their own, with
+semicolons between them, and name that column with `--confirmed`. Here house 2/1 has
+`sex; children born` in it, and house 3/1 has `can read`:
+
+    $ tmp/boatcheck sample/rules.txt sample/second_round.csv --confirmed confirmed
+    house 2/1 (line 5): refer: sex
+      only women give birth: sex = male (confirmed); children born = 2 (confirmed)
+    house 3/1 (line 6): ask again: work
+      the rules together forbid: can read = no (confirmed); work = teaching
+    6 forms: 4 consistent, 1 to revisit, 1 to refer
+
+A confirmed answer is never asked again. You get the fewest other questions that would mend the
+form, even if that's more. If none would, because confirmed answers clash or one isn't listed, as
+few as possible are *referred* to the supervisor. A form can have both lines, and then counts as one
+to revisit. `--max N` counts only the questions to ask again.
+
+A form that confirms something that isn't a question is not checked. If the file's own separator is
+a semicolon, a list of several questions needs quotes, which a spreadsheet adds by itself.
 
 ## The files
 Both are UTF-8. **The rules** list each question's answers, and then the forbidden combinations:
@@ -45,6 +65,8 @@ those inside quotes. A real note of several lines with that many separators is r
 
     2 (line 3): not checked: quotes join lines 3 to 4, which may be separate forms
 
+The header is held to the same rule, and if it's caught, nothing is checked.
+
 A last row with no line break is trusted, so a file that was cut short can pass. Compare the
 summary's count with the number of forms that you collected.
 
@@ -52,6 +74,9 @@ summary's count with the number of forms that you collected.
 A district's census of 100,000 forms, with 246 questions under 1,410 rules, is a file of 63 MB. On a
 server's four cores it takes about 50 ms and 7 MB, and on one of them 130 ms. It hasn't been timed
 on an old laptop. `python3 test/census.py FOLDER` makes those files.
+
+A second round of that census takes about a tenth longer. With every answer on every form confirmed,
+it takes about twice as long as the same file does without `--confirmed`.
 
 Quoting every cell makes that about 5 times slower, and cells that all need their spaces and accents
 tidied about 12 times. The forms are read whole, and take at least their own size in memory, if they
@@ -67,9 +92,11 @@ seconds of one of that server's cores, and a form that uses it up is given up:
 
 Work is counted, and not timed, so the machine, its load and the other forms make no difference.
 `--patient` lifts the allowance, and the forms after a slow one then wait for as long as it takes.
-Two kinds of slow form are known:
+Three kinds of slow form are known:
 - Pure noise, under thousands of tangled rules. With `--max 10`, a form that needs more than 10
-  questions is just flagged, which is usually much quicker.
+  questions is just flagged, which is usually much quicker. That helps less if many of its answers
+  are confirmed, since the fewest to refer have to be found first.
+- Hundreds of clashes that are linked in one chain, especially if many of the answers are confirmed.
 - Many blanks that must all differ, with too few answers to go round. With `--patient`, twelve blank
   birth orders for a mother of eleven take about five minutes. `--max` doesn't help with these.
 
@@ -79,13 +106,17 @@ can take any time before the first form is checked.
 ## How far it's checked
 **Proved,** of the code that runs, for any rules and any row
 - The program writes no file and runs no other program, so it can't alter the recorded answers.
-- Some answers to the suggested questions, and to the blanks, make the whole form consistent.
-- No smaller set of questions would do. If `--max N` flags a form, no set of N would.
-- A blank is never among the suggested questions.
-- Unless it's given up, a form passes just if it can be completed without breaking a rule. Rules are
-  refused for allowing no form just if they allow none, so a form that's all blank is never one to
-  revisit.
-- A form that's given up counts as not checked, and not as consistent or as one to revisit.
+- Some answers to the asked and referred questions, and to the blanks, make the whole form
+  consistent, with every other recorded answer kept.
+- No fewer answers could be referred, and with that many referred, no fewer could be asked. If
+  `--max N` flags a form, N questions would only do with more answers referred than it takes.
+- A confirmed question is never asked again, and only a confirmed answer is referred. The confirmed
+  questions are just those that the row's cell lists.
+- A blank is never asked again or referred.
+- Unless it's given up or is said to confirm something that isn't a question, a form passes just if
+  it can be completed without breaking a rule. Rules are refused for allowing no form just if they
+  allow none, so a form that's all blank is never one to revisit.
+- A form that's given up counts as not checked, and as nothing else.
 - The answers in those statements are the ones that are written in the row's cells, and an answer is
   only called unlisted if its question doesn't offer it. A simple row, which ends in a line break
   and has no quote or stray CR, is split at its separators. A row that's reported as not checked is
@@ -95,8 +126,8 @@ can take any time before the first form is checked.
 
 The claims are on `Job.new`, `Checker.advise`, `Reader.next_row` and `Job.check_row`, in the words
 of src/mended.stet and src/reading.stet. They start from the rules once they've been parsed, and
-from one row. They end where that row's list of questions is handed to the report, before it's
-worded. They say that a result is right, and not that there will be one.
+from one row. They end where that row's lists of questions are handed to the report, before
+they're worded. They say that a result is right, and not that there will be one.
 
 **Checked as it runs.** The search that fills in blanks isn't proved. The proofs above hold because
 proved code checks what it finds, and stops the program with exit code 101 if that's wrong:
@@ -111,10 +142,13 @@ proved code checks what it finds, and stops the program with exit code 101 if th
   gives up on none, and that the other forms have no say in which are given up.
 - That ordinary forms aren't given up, and that slow ones are. What the allowance is worth in
   seconds is only measured, by `PROGRAM=… test/slow_forms.py --timed` in an empty folder.
+- That a form is only said to confirm something that isn't a question if it does.
+- That an empty cell of confirmations, a confirmed blank, and a list's order and repeats change
+  nothing, and that `--max` has no say in which of several sets is printed.
 - That the clashes that are listed under a form are real, and that no broken rule is left out.
-- Reading the rules file, the header and the separator, finding where each row starts and counting
-  its line, noticing joined lines, and splitting a row that isn't simple, which the csv library
-  does.
+- Reading the rules file, the header and the separator, finding the column that `--confirmed` names,
+  finding where each row starts and counting its line, noticing joined lines, and splitting a row
+  that isn't simple, which the csv library does.
 - Dividing the rows among cores so that each is checked once, adding up the results, and printing
   the report.
 
@@ -133,11 +167,13 @@ the same rules, so it can't show that one of those is wrong.
 | form.stet, sieve.stet | A form, and the few rules that its answers leave to be tested |
 | tails.stet, stand_ins.stet | Two ways to set aside the places that a household leaves blank |
 | completion.stet, escapes.stet | Fills in the open questions, or finds the answers that conflict |
-| cover.stet, sets.stet, bits.stet | The search for a smallest set that has a question from each conflict |
+| cost.stet | Ranks sets by how many answers they refer, and then by how many they ask |
+| cover.stet, sets.stet, bits.stet | The search for a cheapest set that has a question from each conflict |
 | checker.stet | Alternates those two searches until the set mends the form |
 | effort.stet | Counts a form's work against its allowance |
 | answer_tables.stet, cells.stet | Splits a row, and looks up its answers in vectors |
 | source.stet, layout.stet, forms_file.stet | The bytes, the header and the rows of the forms |
+| confirmations.stet | The column that lists a form's confirmed questions |
 | survey.stet, report.stet, main.stet | Checks the file in pieces on every core, and prints the report |
 | proofs/, ranks.stet, splits.stet | Lemmas for the proofs |
 | plain/ | The program before it was tuned, for the tests |

@@ -11,6 +11,7 @@ import ./samples
 
 const sample_rules: [u8] = embed "../sample/rules.txt"
 const sample_forms: [u8] = embed "../sample/forms.csv"
+const second_round: [u8] = embed "../sample/second_round.csv"
 
 const rules = """
   question age: 0..120
@@ -48,6 +49,21 @@ test "the sample, whose forms are left as they were" with scenarios {
   with_tool(() => {
     expect check(sample_rules, sample_forms) == CommandResult { exit_code: 1, stdout }
     expect read_file("forms")?.bytes == sample_forms
+  })
+}
+
+test "the sample's second round" with scenarios {
+  stdout = """
+    house 2/1 (line 5): refer: sex
+      only women give birth: sex = male (confirmed); children born = 2 (confirmed)
+    house 3/1 (line 6): ask again: work
+      the rules together forbid: can read = no (confirmed); work = teaching
+    6 forms: 4 consistent, 1 to revisit, 1 to refer
+
+    """
+  with_tool(() => {
+    expect check(sample_rules, second_round, "--confirmed confirmed")
+      == CommandResult { exit_code: 1, stdout }
   })
 }
 
