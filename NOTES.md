@@ -1,10 +1,9 @@
 # Notes
 
 ## Open questions
-- **Should every header of several lines be refused?** The ticket's rule goes by the header's own
-  number of cells, which grows if the second ditto mark is in an earlier column than the first. Such
-  a header can pass. The rows under it are then reported as short of cells, but if there are none,
-  only the summary's count shows that a form was lost.
+- **Should `--out` be able to replace the rules file?** The ticket replaces any existing FILE. Rule 1
+  outranks that for the forms. No rule covers the rules file, but it's refused too, since naming it
+  can only be a slip, and would leave the team with nothing to check the next round against.
 
 ## Rules that must always hold
 1. My recorded answers are never altered.
@@ -20,6 +19,8 @@
    exactly the result that `--patient` gives it.
 8. A form's result doesn't depend on how slow the other forms are.
 9. I'm never told to ask a confirmed question again.
+10. A saved report is exactly the one that would have been printed.
+11. The file of `--out` is never left with just a part of a report.
 
 ## Other rules
 - Names and answers are compared exactly, apart from spaces around them and how an accent is
@@ -43,7 +44,8 @@
 - A row whose quotes may join several forms counts once, as not checked. It gets no message about
   its number of cells.
 - A header of several lines is held to the same rule, by its own number of cells. If it's caught,
-  nothing is checked, and that's the error even if a column is missing too.
+  nothing is checked, and that's the error even if a column is missing too. The owner accepts that
+  some ditto marks get past this, since spreadsheets often have headers of several lines.
 - A contradiction through a blank is reported: no rule is broken outright, but no answer to the
   blank would do. The questions to ask are then among the answered ones.
 - An answer that its question doesn't offer is asked again, or referred if it's confirmed, and
@@ -58,9 +60,16 @@
   always get the same set, whatever other forms are in the file.
 - A form with anything to ask counts as one to revisit, and one with only answers to refer as one to
   refer. Either gives exit code 1, unless something makes it 2.
-- The results for earlier forms don't wait for a slow one to finish. A file that isn't UTF-8 gets no
-  results at all, however late its first bad byte comes.
+- Without `--out`, the results for earlier forms don't wait for a slow one to finish. A file that
+  isn't UTF-8 gets no results at all, however late its first bad byte comes.
 - `--max` counts only the questions to ask again, and never has more answers referred so as to ask
   fewer. A form that it flags gets that line alone, even if it has answers to refer.
 - A form that's flagged by `--max` counts as one to revisit. It's only flagged if it's known to need
   more questions than that, so one that uses up its allowance is just reported as not checked.
+- `--out` refuses the forms and the rules that are being checked, under any name or link.
+- `--out` follows a link, and keeps an existing file's permissions. It refuses a read-only file, and
+  a pipe or a terminal, which can't be given a report all at once.
+- A place where no report can be saved is refused before the forms are read, so that's the error
+  even if they have one too. An error in the rules comes before both.
+- If the report was saved but its summary can't be printed, the error says so, and the exit code
+  is 2.
