@@ -65,7 +65,15 @@ those inside quotes. A real note of several lines with that many separators is r
 
     2 (line 3): not checked: quotes join lines 3 to 4, which may be separate forms
 
-The header is held to the same rule, and if it's caught, nothing is checked.
+The header is held to the same rule, and if it's caught, nothing is checked. But that has a limit.
+It goes by the header's own number of cells, which grows if a ditto mark in the header is closed by
+one in an earlier column of a form. Such a header can pass, with that form inside it:
+
+    id,age,married,village,"
+    a,4,yes,",Purus
+
+Any rows under it are reported as short of cells. If there are none, as here, you get `0 forms` and
+exit code 0, and only that count shows that a form was lost.
 
 A last row with no line break is trusted, so a file that was cut short can pass. Compare the
 summary's count with the number of forms that you collected.

@@ -466,6 +466,20 @@ test "a header is only refused if it has several lines and two rows' separators"
   })
 }
 
+// The owner accepts this limit, and README.md gives it.
+test "a header can hide a form whose ditto mark is in an earlier column" with scenarios {
+  forms = "id,age,married,village,\"\na,4,yes,\",Purus\n"
+  stdout = """
+    b (line 3): not checked: it has 5 cells, not 6
+    1 form: 0 consistent, 0 to revisit, 1 not checked
+
+    """
+  with_tool(() => {
+    expect check(rules, forms) == CommandResult { stdout: "0 forms: 0 consistent, 0 to revisit\n" }
+    expect check(rules, "{forms}b,30,no,Coari,Purus\n") == CommandResult { exit_code: 2, stdout }
+  })
+}
+
 test "a third ditto mark doesn't hide the lines between the first two" with scenarios {
   forms = """
     id,village,age,married,river
