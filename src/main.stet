@@ -62,12 +62,12 @@ fn load_job(options: Options, sizes: Sizes, allowance: Size) -> Job {
 fn run(options: Options, sizes: Sizes, allowance: Size) -> u8 {
   job = load_job(options, sizes, allowance)
   path = options.forms.path()
-  totals = (job.check_file(path) else job.check_text(read_text(path))) catch Problem(problem) {
+  outcome = (job.check_file(path) else job.check_text(read_text(path))) catch Problem(problem) {
     fail BadInput { path, message: problem.message() }
   }
 
-  io.write_stdout("{totals.summary()}\n")
-  totals.exit_code()
+  outcome.write(survey.print)
+  outcome.totals.exit_code()
 }
 
 fn main() -> u8 { run_command_line(Sizes {}) }

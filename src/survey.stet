@@ -1,4 +1,4 @@
-// Checks the forms in a file on every core, and prints the report in order.
+// Checks the forms in a file on every core, and puts the report in order.
 //
 // The file is cut into pieces, and each has the rows that start in it. A core guesses that its
 // piece's first row starts after a line break, which is wrong if that's inside quotes. So a piece's
@@ -101,9 +101,20 @@ fn Progress.add(edit self, take piece: Piece) -> List<u8> {
   text
 }
 
-// Returns none, and prints nothing, if the file has to go to `check_text`. That's if it's small,
-// isn't a regular file, changes meanwhile, or has a problem, a slow form or a very long report.
-pub fn Job.check_file(self, path: Path) -> Totals? {
+// The end of a check. `held` has the forms' lines that haven't been printed, in order.
+pub type Outcome { pub readonly totals: Totals, held: List<List<u8>> }
+
+fn Progress.finish(take self) -> Outcome { Outcome { totals: @totals, held: take @held } }
+
+// Passes the rest of the report to `add`: the lines that were held, and then the summary.
+pub fn Outcome.write(self, add: fn([u8]) fails io.Error) {
+  for text in @held { add(text) }
+  add("{@totals.summary()}\n")
+}
+
+// Prints nothing. Returns none if the file has to go to `check_text`. That's if it's small, isn't
+// a regular file, changes meanwhile, or has a problem, a slow form or a very long report.
+pub fn Job.check_file(self, path: Path) -> Outcome? {
   progress = {
     stat = try io.stat(path)
     if stat.kind != :file or stat.size <= @sizes.piece { return none }
@@ -115,8 +126,7 @@ pub fn Job.check_file(self, path: Path) -> Totals? {
     return none
   }
 
-  for text in progress.held { print(text) }
-  progress.totals
+  progress.finish()
 }
 
 data ReportTooLong {}
@@ -154,7 +164,7 @@ fn Job.layout_of(self, text: Str) -> Layout {
   Layout.new(text, @questions, @checker.packed.groups, @confirmed_column)
 }
 
-pub fn Job.check_text(self, take text: Text) -> Totals {
+pub fn Job.check_text(self, take text: Text) -> Outcome {
   layout = @layout_of(text)
   source = Source.memory(text.into_bytes())
   progress = cores.fold(
@@ -170,10 +180,10 @@ pub fn Job.check_text(self, take text: Text) -> Totals {
     },
   )
 
-  progress.totals
+  progress.finish()
 }
 
-fn print(text: [u8]) {
+pub fn print(text: [u8]) {
   if not text.is_empty() { io.write_stdout(text) }
 }
 
