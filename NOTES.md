@@ -69,7 +69,7 @@
 - `--out` refuses the forms and the rules that are being checked, under any name or link.
 - `--out` follows a link, and keeps an existing file's permissions. It refuses a read-only file, and
   a pipe or a terminal, which can't be given a report all at once.
-- A place where no report can be saved is refused before the forms are read, so that's the error
-  even if they have one too. An error in the rules comes before both.
+- Nothing is written until the check has ended, so an error in the rules or the forms comes before
+  one about where to save the report.
 - If the report was saved but its summary can't be printed, the error says so, and the exit code
   is 2.

@@ -1,4 +1,4 @@
-// boatcheck RULES FORMS [--confirmed COLUMN] [--max N] [--patient]
+// boatcheck RULES FORMS [--confirmed COLUMN] [--max N] [--patient] [--out FILE]
 //
 // Checks census forms against impossible combinations of answers, and names the fewest questions to
 // ask again. It exits with 0 if every form is consistent, with 1 if there are questions to ask or
@@ -8,10 +8,10 @@ import io
 import system
 import ./layout { Problem }
 import ./rules_file
-import ./survey { Job, Sizes }
+import ./survey { Job, Outcome, Sizes }
 
-// The recorded answers are never altered: files are only read, and no other program is run.
-claim never uses files except [files.read]
+// The recorded answers are never altered: only the report is written, and no other program is run.
+claim never uses files except [files.read, save_report]
 claim never uses programs
 
 // The effort that each form may take, which is worth one or two seconds of one core.
@@ -25,13 +25,19 @@ data Options {
   confirmed: Text?,  // keep the answers to the questions that COLUMN lists, as in "age; work"
   max: Size?,        // just flag a form that needs more than N questions, which is quicker
   patient: Bool,     // never give up on a form, however long it takes
+  out: cli.File?,    // save the report in FILE, and print only its summary
 }
 
 Options is cli.Cli {
-  rules as "RULES", forms as "FORMS", confirmed as "--confirmed COLUMN", max as "--max N"
+  rules as "RULES",
+  forms as "FORMS",
+  confirmed as "--confirmed COLUMN",
+  max as "--max N",
+  out as "--out FILE"
 }
 
 type BadInput { path: Path, message: Text }
+type NotSaved { path: Path, reason: Text }
 
 fn read_text(path: Path) -> Text {
   io.read_text(path) catch e {
@@ -59,14 +65,38 @@ fn load_job(options: Options, sizes: Sizes, allowance: Size) -> Job {
   ) else fail BadInput { path, message: "no form could keep all the rules" }
 }
 
-fn run(options: Options, sizes: Sizes, allowance: Size) -> u8 {
-  job = load_job(options, sizes, allowance)
-  path = options.forms.path()
-  outcome = (job.check_file(path) else job.check_text(read_text(path))) catch Problem(problem) {
+fn check_forms(job: Job, path: Path, is_quiet: Bool) -> Outcome {
+  (job.check_file(path) else job.check_text(read_text(path), is_quiet)) catch Problem(problem) {
     fail BadInput { path, message: problem.message() }
   }
+}
 
-  outcome.write(survey.print)
+// Replaces the file at `path` with the whole report, or leaves it as it was.
+fn save_report(outcome: Outcome, path: Path, rules: Path, forms: Path) {
+  {
+    if io.is_same_file(path, forms) { fail NotSaved { path, reason: "this file has the forms" } }
+    if io.is_same_file(path, rules) { fail NotSaved { path, reason: "this file has the rules" } }
+    io.save_with(path, add => outcome.write(add))
+  } catch io.Error(error) {
+    fail NotSaved { path, reason: "{error.reason}" }
+  }
+}
+
+fn run(options: Options, sizes: Sizes, allowance: Size) -> u8 {
+  job = load_job(options, sizes, allowance)
+  outcome = check_forms(job, options.forms.path(), is_quiet: options.out is not none)
+  if options.out is some(out) {
+    save_report(outcome, out.path(), options.rules.path(), options.forms.path())
+    io.write_stdout("{outcome.totals.summary()}\n") catch error {
+      return io.report(
+        2,
+        "boatcheck: the report is saved, but no summary was printed: {error.reason}",
+      )
+    }
+  } else {
+    outcome.write(survey.print)
+  }
+
   outcome.totals.exit_code()
 }
 
@@ -77,6 +107,7 @@ fn run_command_line(sizes: Sizes, allowance: Size = form_allowance) -> u8 {
   run(options, sizes, allowance) catch failure {
     message = match failure {
       BadInput(bad) => "{bad.path.display()}: {bad.message}"
+      NotSaved(bad) => "{bad.path.display()}: the report can't be saved: {bad.reason}"
       io.Error(error) => "the report is incomplete: {error.reason}"
     }
 

@@ -1,7 +1,9 @@
 // These tests run the real main on a simulated machine.
+import file_details
+import io
 import random
 import sim
-import server/scenarios { CommandResult, read_file, run_command, write_file }
+import server/scenarios { CommandResult, main_host, read_file, run_command, write_file }
 import ./entry { Entry }
 import ./model
 import ./plain/command as plain
@@ -908,5 +910,144 @@ test "confirmations are within a form's allowance, and have no say in another's 
       expect found == result_for("f{at}", check(rules_text, header + row, options).stdout)
       expect found == [given_up] or found == result_for("f{at}", patient.stdout)
     }
+  })
+}
+
+const district_rules = """
+  question age: 0..120
+  question sex: female, male
+  question status: single, married
+  question born: 0..20
+  question work: none, fishing
+  forbid a child has never married: age = 0..13; status = married
+  forbid work is only recorded from 10: age = 0..9; work != none
+
+  """
+
+const district_forms = """
+  person,age,sex,status,born,work
+  A,41,female,married,3,fishing
+  B,4,male,married,0,fishing
+  C,9,female,,,
+
+  """
+
+const district_report = """
+  B (line 3): ask again: age
+    a child has never married: age = 4; status = married
+    work is only recorded from 10: age = 4; work = fishing
+  3 forms: 2 consistent, 1 to revisit
+
+  """
+
+// A simulated machine starts with the folder "data".
+fn file_names() -> List<Text> { main_host().run_function(() => io.list_names(".")) }
+
+fn not_saved(path: Str, reason: Str) -> CommandResult {
+  refusal("{path}: the report can't be saved: {reason}")
+}
+
+test "--out saves the report, and prints only its summary" with scenarios {
+  with_tool(() => {
+    expect file_names() == ["data"]
+    expect check(district_rules, district_forms, "--out report.txt")
+      == CommandResult { exit_code: 1, stdout: "3 forms: 2 consistent, 1 to revisit\n" }
+    expect read_file("report.txt") == district_report
+    expect file_names() == ["data", "forms", "report.txt", "rules"]
+  })
+}
+
+test "a report is saved even if every form is consistent" with scenarios {
+  stdout = "1 form: 1 consistent, 0 to revisit\n"
+  with_tool(() => {
+    write_file("rules", district_rules)
+    write_file("forms", "person,age,sex,status,born,work\nA,41,female,married,3,fishing\n")
+    expect run_command("--out report.txt rules forms") == CommandResult { stdout }
+    expect read_file("report.txt") == stdout
+  })
+}
+
+test "or if some weren't checked" with scenarios {
+  saved = """
+    B (line 3): needs more than 0 questions asked again
+    D (line 5): not checked: it has 3 cells, not 6
+    4 forms: 2 consistent, 1 to revisit, 1 not checked
+
+    """
+  stdout = "4 forms: 2 consistent, 1 to revisit, 1 not checked\n"
+  with_tool(() => {
+    expect check(
+      district_rules,
+      "{district_forms}D,30,male\n",
+      "--max 0 --patient --out report.txt",
+    ) == CommandResult { exit_code: 2, stdout }
+    expect read_file("report.txt") == saved
+  })
+}
+
+test "a second round's report replaces the first's" with scenarios {
+  forms = """
+    person,age,sex,status,born,work,confirmed
+    A,41,female,married,3,fishing,
+    B,4,male,married,0,fishing,age
+    C,4,female,married,0,none,age; status
+
+    """
+  with_tool(() => {
+    write_file("lists/report.txt", district_report)
+    expect check(district_rules, forms, "--confirmed confirmed --out lists/report.txt")
+      == CommandResult { exit_code: 1, stdout: "3 forms: 1 consistent, 1 to revisit, 1 to refer\n" }
+    expect read_file("lists/report.txt")
+      == plain.run(district_rules, forms, none, "confirmed").stdout
+  })
+}
+
+test "a report that can't be saved gets an error that names its file" with scenarios {
+  with_tool(() => {
+    expect check(district_rules, district_forms, "--out lists/report.txt")
+      == not_saved("lists/report.txt", "no such file or folder")
+    expect file_names() == ["data", "forms", "rules"]
+
+    write_file("lists/notes.txt", "Leave at noon.\n")
+    expect run_command("rules forms --out lists") == not_saved("lists", "it's a folder")
+    expect read_file("lists/notes.txt") == "Leave at noon.\n"
+  })
+}
+
+test "a check that stops shows only its error, and leaves the file as it was" with scenarios {
+  forms = "{district_forms}D,30,ma\"le,single,0,none\n"
+  had = each(none, "the last round's list\n")
+  with_tool(() => {
+    if had is some(text) { write_file("report.txt", text) }
+    printed = check(district_rules, forms)
+    expect printed.stdout.starts_with("B (line 3)") and printed.stderr.contains("quote")
+    expect run_command("rules forms --out report.txt") == CommandResult { ..printed, stdout: "" }
+    expect run_command("rules missing --out report.txt")
+      == refusal("missing: no such file or folder")
+    expect check("", district_forms, "--out report.txt") == refusal("rules: there are no questions")
+    expect read_file("report.txt") == had
+  })
+}
+
+test "the report never replaces the forms or the rules, under any name" with scenarios {
+  input = each("forms", "rules")
+  with_tool(() => {
+    write_file("rules", district_rules)
+    write_file("forms", district_forms)
+    main_host().run_function(() => {
+      io.make_folders("lists")
+      file_details.make_symlink("forms", "link to forms")
+      file_details.make_symlink("rules", "link to rules")
+      file_details.make_hard_link("forms", "also forms")
+      file_details.make_hard_link("rules", "also rules")
+    })
+
+    for out in [input, "./{input}", "lists/../{input}", "link to {input}", "also {input}"] {
+      expect run_command("rules forms --out '{out}'") == not_saved(out, "this file has the {input}")
+    }
+
+    expect run_command("'link to rules' 'link to forms' --out {input}")
+      == not_saved(input, "this file has the {input}")
+    expect read_file("forms") == district_forms and read_file("rules") == district_rules
   })
 }

@@ -164,7 +164,8 @@ fn Job.layout_of(self, text: Str) -> Layout {
   Layout.new(text, @questions, @checker.packed.groups, @confirmed_column)
 }
 
-pub fn Job.check_text(self, take text: Text) -> Outcome {
+// Prints the forms' lines as it goes, unless `is_quiet`, in which case they're all held.
+pub fn Job.check_text(self, take text: Text, is_quiet: Bool) -> Outcome {
   layout = @layout_of(text)
   source = Source.memory(text.into_bytes())
   progress = cores.fold(
@@ -175,8 +176,9 @@ pub fn Job.check_text(self, take text: Text) -> Outcome {
     (edit progress, take guess) => {
       end = guess.end
       piece = guess.piece_at(progress.position)
-        else @print_in_turn(progress.position, end, progress.line, layout, source)
-      print(progress.add(piece))
+        else @check_in_turn(progress.position, end, progress.line, layout, source, is_quiet)
+      lines = progress.add(piece)
+      if is_quiet { progress.held.push(lines) } else { print(lines) }
     },
   )
 
@@ -223,15 +225,16 @@ inline fn Job.check_quickly(self, edit reader: Reader, layout: Layout, source: S
   )
 }
 
-// Prints each form's lines at once, so that a slow form doesn't hold back the earlier ones'
-// results.
-fn Job.print_in_turn(
+// Unless `is_quiet`, it prints each form's lines at once, so that a slow form doesn't hold back the
+// earlier ones' results.
+fn Job.check_in_turn(
   self,
   start: Size,
   end: Size,
   line: Size,
   layout: Layout,
   source: Source,
+  is_quiet: Bool,
 ) -> Piece {
   proved require @suits(layout)
 
@@ -242,7 +245,7 @@ fn Job.print_in_turn(
     source,
     Effort.unlimited(),
     @allowance,
-    (edit report) => print(report.take_text(line)),
+    (edit report) => if not is_quiet { print(report.take_text(line)) },
   ) catch failure {
     match failure {
       Problem(problem) => fail problem.after(line)
