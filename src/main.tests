@@ -3,7 +3,10 @@ import file_details
 import io
 import random
 import sim
-import server/scenarios { CommandResult, main_host, read_file, run_command, write_file }
+import server/scenarios {
+  check_all_or_nothing, check_concurrent, set_disk_fault, CommandResult, DiskFault, main_host,
+  read_file, run_command, write_file,
+}
 import ./entry { Entry }
 import ./model
 import ./plain/command as plain
@@ -1049,5 +1052,76 @@ test "the report never replaces the forms or the rules, under any name" with sce
     expect run_command("'link to rules' 'link to forms' --out {input}")
       == not_saved(input, "this file has the {input}")
     expect read_file("forms") == district_forms and read_file("rules") == district_rules
+  })
+}
+
+// Returns what --out should print, and what its file should then hold, given what's printed
+// without the option. Only a check that stops has an error.
+fn when_saved(printed: CommandResult, had: Text?) -> (CommandResult, Text?) {
+  if not printed.stderr.is_empty() { return (CommandResult { ..printed, stdout: "" }, had) }
+
+  summary = printed.stdout.lines().last() else panic("a report ends with its summary")
+  (CommandResult { ..printed, stdout: "{summary}\n" }, printed.stdout)
+}
+
+fn expect_saved_as_printed(seed: u64) {
+  var rng = random.new(seed)
+  has_confirmed = rng.chance(0.5)
+  files = sample_files.random_files(edit rng, 30, has_confirmed)
+  var options = ""
+  if has_confirmed { options.add(" --confirmed seen") }
+  if rng.chance(0.3) { options.add(" --max {rng.below(4)}") }
+  if rng.chance(0.3) { options.add(" --patient") }
+  had: Text? = if rng.chance(0.5) { district_report.repeat(rng.below(50)) } else { none }
+  if had is some(text) { write_file("report.txt", text) }
+
+  printed = check(files.rules, files.forms, options)
+  result = run_command("rules forms{options} --out report.txt")
+  expect (result, read_file("report.txt")) == when_saved(printed, had)
+}
+
+test "any files' saved report is the one that would have been printed" (seed: u64) with scenarios {
+  scenarios.run(main_in_small_patient_pieces, autostart: false, () => expect_saved_as_printed(seed))
+}
+
+test "so it is if some forms are slow, or are given up" (seed: u64) with scenarios {
+  scenarios.run(main_with_small_allowance, autostart: false, () => expect_saved_as_printed(seed))
+}
+
+test "a full or failing disk gets no summary, and leaves the last report" with scenarios {
+  (fault, reason) =
+    each((DiskFault.full, "the disk is full"), (DiskFault.error, "the system reported an error"))
+  with_tool(() => {
+    write_file("rules", sample_rules)
+    write_file("forms", sample_forms)
+    write_file("report.txt", district_report)
+    set_disk_fault(fault)
+    expect run_command("rules forms --out report.txt") == not_saved("report.txt", reason)
+    set_disk_fault(:ok)
+    expect read_file("report.txt") == district_report
+    expect file_names() == ["data", "forms", "report.txt", "rules"]
+  })
+}
+
+// The report is long enough to take several writes.
+test "no crash, power cut or failing disk leaves a part of a report" with scenarios {
+  has_old_report = each(false, true)
+  with_tool(() => {
+    write_file("rules", rules)
+    write_file("forms", "id,age,married\n" + "{"a long name ".repeat(400)},9,yes\n".repeat(30))
+    if has_old_report { write_file("report.txt", district_report) }
+    check_all_or_nothing("rules forms --out report.txt")
+  })
+}
+
+test "two checks that save to one file leave the whole of one report" with scenarios {
+  with_tool(() => {
+    write_file("rules", sample_rules)
+    write_file("forms", sample_forms)
+    write_file("later", second_round)
+    check_concurrent(
+      "rules forms --out report.txt",
+      "rules later --confirmed confirmed --out report.txt",
+    )
   })
 }
