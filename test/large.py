@@ -63,7 +63,22 @@ def district():
 
     # This is the report from before the program was tuned, so it also pins the choice among ties.
     assert hashlib.sha256(report.encode()).hexdigest().startswith("ac82612d13cecd0f")
+    expect_saved(rules, forms, report)
     later_rounds(rules, forms, report)
+
+
+def expect_saved(rules, forms, report):
+    summary = report_on("  saved in a file", rules, forms, "--out", "report")
+    assert Path("report").read_bytes() == report.encode()
+    assert summary == report.splitlines(keepends=True)[-1]
+
+
+def long_report(form_count=200_000):
+    """The report is longer than the forms, so they're read whole."""
+    forms = f"id,{','.join(QUESTIONS)}\n" + f"a,{next(iter(MISTAKEN))}\n" * form_count
+    report = report_on(f"{form_count:,} forms to revisit", SAMPLE_RULES, forms)
+    assert len(report) > len(forms) and report.count("ask again: age\n") == form_count
+    expect_saved(SAMPLE_RULES, forms, report)
 
 
 def listed_in(report, label):
@@ -215,6 +230,7 @@ def slow_form(filler_count, *options):
 
 
 district()
+long_report()
 odd_files()
 slow_form(0)
 slow_form(50_000)

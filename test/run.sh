@@ -26,6 +26,19 @@ expect_text out 'house 1/2 (line 3): ask again: age'
 expect_text out '6 forms: 2 consistent, 4 to revisit'
 cmp forms.csv "$sample/forms.csv"
 
+mv out printed
+expect_exit 1 "$PROGRAM" rules.txt forms.csv --out report.txt
+cmp report.txt printed
+tail -n 1 printed | cmp - out
+
+expect_exit 2 "$PROGRAM" rules.txt /dev/stdin --out forms.csv < forms.csv
+expect_text err 'this file has the forms'
+cmp forms.csv "$sample/forms.csv"
+
+mkfifo pipe
+expect_exit 2 "$PROGRAM" rules.txt forms.csv --out pipe
+expect_text err "pipe: the report can't be saved"
+
 head -n 2 forms.csv > first.csv
 expect_exit 0 "$PROGRAM" rules.txt first.csv
 
@@ -35,6 +48,10 @@ expect_text err 'no such file or folder'
 if [ -e /dev/full ]; then
   expect_exit 2 sh -c '"$PROGRAM" rules.txt forms.csv > /dev/full'
   expect_text err 'the report is incomplete'
+
+  expect_exit 2 sh -c '"$PROGRAM" rules.txt forms.csv --out saved.txt > /dev/full'
+  expect_text err 'the report is saved, but no summary was printed'
+  cmp saved.txt printed
 fi
 
 expect_exit 0 "$PROGRAM" --help
