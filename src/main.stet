@@ -10,8 +10,9 @@ import ./layout { Problem }
 import ./rules_file
 import ./survey { Job, Outcome, Sizes }
 
-// The recorded answers are never altered: only the report is written, and no other program is run.
-claim never uses files except [files.read, save_report]
+// The only way to write a file is to replace it whole, in `run`, and no other program is run.
+claim never uses files except [files.read, io.save_with]
+claim never uses io.save_with except [run]
 claim never uses programs
 
 // The effort that each form may take, which is worth one or two seconds of one core.
@@ -83,6 +84,19 @@ fn save_report(outcome: Outcome, path: Path, rules: Path, forms: Path) {
 }
 
 fn run(options: Options, sizes: Sizes, allowance: Size) -> u8 {
+  // The recorded answers are never altered, and nor are the rules.
+  claim before io.save_with(path) {
+    io.is_same_file(path, options.forms.path()) returned false
+      and io.is_same_file(path, options.rules.path()) returned false
+  }
+
+  // Nothing is saved without --out, or if the check stops with an error.
+  claim before io.save_with(_) { options.out is not none and check_forms returned _ }
+
+  // With --out, nothing is printed or called a success until the report has been saved.
+  claim before io.write_stdout(_) { options.out is none or io.save_with returned _ }
+  claim if succeeds and options.out is not none { io.save_with returned _ }
+
   job = load_job(options, sizes, allowance)
   outcome = check_forms(job, options.forms.path(), is_quiet: options.out is not none)
   if options.out is some(out) {
