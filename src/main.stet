@@ -94,6 +94,7 @@ fn run(options: Options, sizes: Sizes, allowance: Size) -> u8 {
   claim before io.save_with(_) { options.out is not none and check_forms returned _ }
 
   // With --out, nothing is printed or called a success until the report has been saved.
+  claim never uses Stdout except [io.write_stdout]
   claim before io.write_stdout(_) { options.out is none or io.save_with returned _ }
   claim if succeeds and options.out is not none { io.save_with returned _ }
 
