@@ -24,6 +24,25 @@ It exits with 0 if every form is consistent, with 1 if there are questions to as
 refer, and with 2 if a file couldn't be read, a row wasn't checked or the report couldn't be
 written.
 
+## Saving the report
+`--out FILE` saves the whole report, just as it would have been printed, and then prints only its
+summary. The exit code is the same, and it works with every other option.
+
+    $ tmp/boatcheck sample/rules.txt sample/forms.csv --out tmp/report.txt
+    6 forms: 2 consistent, 4 to revisit
+
+An existing FILE is replaced without asking, unless it's the forms or the rules that are being
+checked. Any other file is replaced, even an earlier round's forms, or forms that reach the program
+through a pipe.
+
+FILE is replaced all at once, when the check has ended. If the check stops with an error, you see
+only the error, and FILE is left as it was, so it may still hold the last round's list. If the
+report can't be saved, as when FILE's folder is missing, the error names FILE, there's no summary,
+and the exit code is 2.
+
+A crash during the save can leave a hidden file beside FILE, which the next save removes. On a disk
+with no journal, such as a FAT memory stick, a power cut at that moment can lose FILE altogether.
+
 ## A second round
 Correct the answers that were wrong. List those that were right in a column of their own, with
 semicolons between them, and name that column with `--confirmed`. Here house 2/1 has
@@ -90,6 +109,9 @@ Quoting every cell makes that about 5 times slower, and cells that all need thei
 tidied about 12 times. The forms are read whole, and take at least their own size in memory, if they
 come through a pipe, can't all be read, have a slow form, or get a report longer than they are.
 
+With `--out`, the whole report is kept in memory until it's saved. The census takes a few
+milliseconds longer. Five million mistaken forms, whose report is 1.1 GB, take 4 s and 1.4 GB.
+
 Each condition takes up to two bytes for each of its question's answers while the rules are loaded.
 So 5,570 rules about a question with 100,000 answers take over a gigabyte.
 
@@ -113,7 +135,10 @@ can take any time before the first form is checked.
 
 ## How far it's checked
 **Proved,** of the code that runs, for any rules and any row
-- The program writes no file and runs no other program, so it can't alter the recorded answers.
+- The program runs no other program, and writes no file without `--out`. With it, a file is only
+  saved once the check has ended without an error, and the system has said that it's neither the
+  forms nor the rules.
+- With `--out`, none of the report is printed, not even the summary, until the save has succeeded.
 - Some answers to the asked and referred questions, and to the blanks, make the whole form
   consistent, with every other recorded answer kept.
 - No fewer answers could be referred, and with that many referred, no fewer could be asked. If
@@ -132,10 +157,11 @@ can take any time before the first form is checked.
 - For every word and every layout of questions in it, the carry trick finds the same questions as a
   scan of one bit at a time.
 
-The claims are on `Job.new`, `Checker.advise`, `Reader.next_row` and `Job.check_row`, in the words
-of src/mended.stet and src/reading.stet. They start from the rules once they've been parsed, and
-from one row. They end where that row's lists of questions are handed to the report, before
-they're worded. They say that a result is right, and not that there will be one.
+The claims about files and printing are in src/main.stet. The others are on `Job.new`,
+`Checker.advise`, `Reader.next_row` and `Job.check_row`, in the words of src/mended.stet and
+src/reading.stet. They start from the rules once they've been parsed, and from one row. They end
+where that row's lists of questions are handed to the report, before they're worded. They say that a
+result is right, and not that there will be one.
 
 **Checked as it runs.** The search that fills in blanks isn't proved. The proofs above hold because
 proved code checks what it finds, and stops the program with exit code 101 if that's wrong:
@@ -159,6 +185,9 @@ proved code checks what it finds, and stops the program with exit code 101 if th
   that isn't simple, which the csv library does.
 - Dividing the rows among cores so that each is checked once, adding up the results, and printing
   the report.
+- That a saved report is exactly the one that would have been printed, with the same exit code.
+- That no crash, power cut, failing disk or second run leaves FILE with a part of a report, and that
+  the forms are recognized under another name or through a link. Stet's library does both.
 
 The tests compare the program with a model that tries every form of small random questionnaires, and
 with large inputs whose answers are known. They also compare the report, byte for byte, with that of
@@ -182,6 +211,6 @@ the same rules, so it can't show that one of those is wrong.
 | answer_tables.stet, cells.stet | Splits a row, and looks up its answers in vectors |
 | source.stet, layout.stet, forms_file.stet | The bytes, the header and the rows of the forms |
 | confirmations.stet | The column that lists a form's confirmed questions |
-| survey.stet, report.stet, main.stet | Checks the file in pieces on every core, and prints the report |
+| survey.stet, report.stet, main.stet | Checks the file in pieces on every core, and prints or saves the report |
 | proofs/, ranks.stet, splits.stet | Lemmas for the proofs |
 | plain/ | The program before it was tuned, for the tests |
