@@ -1,9 +1,9 @@
 # Notes
 
 ## Open questions
-- **Should `--out` be able to replace the rules file?** The ticket replaces any existing FILE. Rule 1
-  outranks that for the forms. No rule covers the rules file, but it's refused too, since naming it
-  can only be a slip, and would leave the team with nothing to check the next round against.
+- **Should `--out` be able to replace the rules file?** The ticket replaces any existing FILE.
+  Rule 1 outranks that for the forms. No rule covers the rules file, but it's refused too, since
+  naming it can only be a slip, and would leave the team nothing to check the next round against.
 
 ## Rules that must always hold
 1. My recorded answers are never altered.
