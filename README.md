@@ -134,34 +134,36 @@ Loading the rules has no allowance. It has to find a form that keeps them all, s
 can take any time before the first form is checked.
 
 ## How far it's checked
-**Proved,** of the code that runs, for any rules and any row
-- The program runs no other program, and writes no file without `--out`. With it, a file is only
-  saved once the check has ended without an error, and the system has said that it's neither the
-  forms nor the rules.
-- With `--out`, none of the report is printed, not even the summary, until the save has succeeded.
+**Proved of each form that's checked,** under any rules
+- It passes if it can be completed without breaking a rule, and only then.
 - Some answers to the asked and referred questions, and to the blanks, make the whole form
   consistent, with every other recorded answer kept.
-- No fewer answers could be referred, and with that many referred, no fewer could be asked. If
-  `--max N` flags a form, N questions would only do with more answers referred than it takes.
-- A confirmed question is never asked again, and only a confirmed answer is referred. The confirmed
-  questions are just those that the row's cell lists.
+- No fewer answers could be referred, and with that many referred, no fewer could be asked.
+- `--max N` only flags it if, with the fewest answers referred, it needs more than N questions.
+- A confirmed question is never asked again, and only a confirmed answer is referred.
 - A blank is never asked again or referred.
-- Unless it's given up or is said to confirm something that isn't a question, a form passes just if
-  it can be completed without breaking a rule. Rules are refused for allowing no form just if they
-  allow none, so a form that's all blank is never one to revisit.
-- A form that's given up counts as not checked, and as nothing else.
-- The answers in those statements are the ones that are written in the row's cells, and an answer is
-  only called unlisted if its question doesn't offer it. A simple row, which ends in a line break
-  and has no quote or stray CR, is split at its separators. A row that's reported as not checked is
-  never counted as consistent.
-- For every word and every layout of questions in it, the carry trick finds the same questions as a
-  scan of one bit at a time.
+- The answers and confirmations that are checked are the ones in its row's cells. An answer is only
+  taken as unlisted if its question doesn't offer it.
 
-The claims about files and printing are in src/main.stet. The others are on `Job.new`,
-`Checker.advise`, `Reader.next_row` and `Job.check_row`, in the words of src/mended.stet and
-src/reading.stet. They start from the rules once they've been parsed, and from one row. They end
-where that row's lists of questions are handed to the report, before they're worded. They say that a
-result is right, and not that there will be one.
+Those proofs start from the parsed rules and one row's cells, and end at the lists of questions to
+ask and refer. The steps before and after are only tested, and so is whether a form gets checked at
+all. REVIEWS.md has two cases in which ditto marks lose one without warning.
+
+**Also proved**
+- A form that's given up counts as not checked. A row that's reported as not checked is never
+  counted as consistent.
+- Rules that allow no form are refused, and no others are refused for that reason. So a form that's
+  all blank is never one to revisit.
+- The program runs no other program, and writes no file without `--out`. With it, a file is only
+  saved once the check has ended without an error, and the system has said that it's neither the
+  forms nor the rules that were named on the command line.
+- With `--out`, none of the report is printed, not even the summary, until the save has succeeded.
+- The carry trick, which tests a word's questions all at once, always finds the same ones as a scan
+  of one bit at a time.
+
+The claims about files and printing are in src/main.stet, and the carry trick's is in
+src/carry.stet. The others are on `Job.new`, `Checker.advise`, `Reader.next_row` and
+`Job.check_row`, in the words of src/mended.stet and src/reading.stet.
 
 **Checked as it runs.** The search that fills in blanks isn't proved. The proofs above hold because
 proved code checks what it finds, and stops the program with exit code 101 if that's wrong:
@@ -176,15 +178,18 @@ proved code checks what it finds, and stops the program with exit code 101 if th
   gives up on none, and that the other forms have no say in which are given up.
 - That ordinary forms aren't given up, and that slow ones are. What the allowance is worth in
   seconds is only measured, by `PROGRAM=… test/slow_forms.py --timed` in an empty folder.
-- That a form is only said to confirm something that isn't a question if it does.
+- That a row is only refused for its number of cells, for joined lines or for confirming something
+  that isn't a question when it should be.
 - That an empty cell of confirmations, a confirmed blank, and a list's order and repeats change
   nothing, and that `--max` has no say in which of several sets is printed.
 - That the clashes that are listed under a form are real, and that no broken rule is left out.
-- Reading the rules file, the header and the separator, finding the column that `--confirmed` names,
-  finding where each row starts and counting its line, noticing joined lines, and splitting a row
-  that isn't simple, which the csv library does.
-- Dividing the rows among cores so that each is checked once, adding up the results, and printing
-  the report.
+- Reading the options, the rules file, the header and the separator, and finding the column that
+  `--confirmed` names.
+- Finding where each row starts, counting its line, and noticing joined lines.
+- Splitting a row that has a quote or no line break, which the csv library does, and removing the
+  spaces around an answer or a confirmed question.
+- Dividing the rows among cores so that each is checked once, adding up the results, printing the
+  report, and exiting with the right code.
 - That a saved report is exactly the one that would have been printed, with the same exit code.
 - That no crash, power cut, failing disk or second run leaves FILE with a part of a report, and that
   the forms are recognized under another name or through a link. Stet's library does both.
