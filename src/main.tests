@@ -1055,6 +1055,21 @@ test "the report never replaces the forms or the rules, under any name" with sce
   })
 }
 
+const not_a_report = "this file isn't an earlier report"
+
+test "an earlier round's forms aren't replaced" with scenarios {
+  first = "id,age,married\na,40,yes\nb,30,no\n"
+  second = "id,age,married,confirmed\na,40,yes,married\n"
+  with_tool(() => {
+    write_file("first.csv", first)
+    expect check(rules, second, "--confirmed confirmed --out first.csv")
+      == not_saved("first.csv", not_a_report)
+    expect read_file("first.csv") == first
+    expect run_command("rules first.csv")
+      == CommandResult { stdout: "2 forms: 2 consistent, 0 to revisit\n" }
+  })
+}
+
 // Returns what --out should print, and what its file should then hold, given what's printed
 // without the option. Only a check that stops has an error.
 fn when_saved(printed: CommandResult, had: Text?) -> (CommandResult, Text?) {

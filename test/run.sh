@@ -35,6 +35,10 @@ expect_exit 2 "$PROGRAM" rules.txt /dev/stdin --out forms.csv < forms.csv
 expect_text err 'this file has the forms'
 cmp forms.csv "$sample/forms.csv"
 
+expect_exit 2 sh -c 'cat forms.csv | "$PROGRAM" rules.txt /dev/stdin --out forms.csv'
+expect_text err "forms.csv: the report can't be saved: this file isn't an earlier report"
+cmp forms.csv "$sample/forms.csv"
+
 mkfifo pipe
 expect_exit 2 "$PROGRAM" rules.txt forms.csv --out pipe
 expect_text err "pipe: the report can't be saved"
