@@ -5,7 +5,7 @@ import random
 import sim
 import server/scenarios {
   check_all_or_nothing, check_concurrent, set_disk_fault, CommandResult, DiskFault, main_host,
-  read_file, run_command, write_file,
+  read_file, read_file_bytes, run_command, write_file,
 }
 import ./entry { Entry }
 import ./model
@@ -1067,6 +1067,76 @@ test "an earlier round's forms aren't replaced" with scenarios {
     expect read_file("first.csv") == first
     expect run_command("rules first.csv")
       == CommandResult { stdout: "2 forms: 2 consistent, 0 to revisit\n" }
+  })
+}
+
+test "whatever forms or rules a file has, they aren't replaced" (seed: u64) with scenarios {
+  var rng = random.new(seed)
+  files = sample_files.random_files(edit rng)
+  cut = files.forms[..rng.between(1, files.forms.size)]
+  with_tool(() => {
+    for had in [files.forms[..], cut, files.rules.bytes, concat([district_report, files.forms])] {
+      write_file("kept", had)
+      expect check(district_rules, district_forms, "--out kept") == not_saved("kept", not_a_report)
+      expect read_file_bytes("kept") == had
+    }
+  })
+}
+
+test "nor are forms that have had a report added to their end" with scenarios {
+  had = district_forms.replace(",", each(",", ";")) + district_report
+  second = "person,age,sex,status,born,work,seen\nA,41,female,married,3,fishing,age\n"
+  with_tool(() => {
+    write_file("kept", had)
+    expect check(district_rules, second, "--confirmed seen --out kept")
+      == not_saved("kept", not_a_report)
+    expect read_file("kept") == had
+  })
+}
+
+test "a file is replaced just if it's empty or ends with a summary, of any kind" (seed: u64)
+    with scenarios {
+  var rng = random.new(seed)
+  counts = List.filled_by(4, _ => Size([0, 0, 1, 27, 5_000_000][rng.below(5)]))
+  summary = Totals {
+    consistent: counts[0],
+    to_revisit: counts[1],
+    to_refer: counts[2],
+    not_checked: counts[3],
+  }.summary()
+
+  above = district_report.repeat(rng.below(4))
+  ending = ["\n", "\r\n", ""][rng.below(3)]
+  other_lines = [
+    summary[..summary.size - 1],
+    "a,{summary}",
+    "{" ".repeat(rng.between(1, 500))}{summary}",
+    "{summary},",
+    "{summary}\nLeave at noon.",
+  ]
+  with_tool(() => {
+    for had in ["", above, above + summary + ending] {
+      write_file("report.txt", had)
+      expect check(district_rules, district_forms, "--out report.txt").exit_code == 1
+      expect read_file("report.txt") == district_report
+    }
+
+    for had in other_lines.map(line => above + line + ending) + ["\n"] {
+      write_file("report.txt", had)
+      expect run_command("rules forms --out report.txt") == not_saved("report.txt", not_a_report)
+      expect read_file("report.txt") == had
+    }
+  })
+}
+
+test "a file that can't be read isn't replaced" with scenarios {
+  with_tool(() => {
+    write_file("report.txt", district_report)
+    main_host().edit_disk((edit disk) => { disk.denied = ["report.txt"] })
+    expect check(district_rules, district_forms, "--out report.txt")
+      == not_saved("report.txt", "{not_a_report} that can be read: access is denied")
+    main_host().edit_disk((edit disk) => { disk.denied = [] })
+    expect read_file("report.txt") == district_report
   })
 }
 
