@@ -1,9 +1,10 @@
 # Notes
 
 ## Open questions
-- **Should `--out` be able to replace the rules file?** The ticket replaces any existing FILE.
-  Rule 1 outranks that for the forms. No rule covers the rules file, but it's refused too, since
-  naming it can only be a slip, and would leave the team nothing to check the next round against.
+- **Should `--out` replace forms that have had a report added to their end,** as by `>> forms.csv`?
+  Their last line is a summary, but rule 12 outranks that. So a file is also refused if its header
+  has a column for each question. Forms for other questions, or with a header that can't be read,
+  aren't noticed in this way.
 
 ## Rules that must always hold
 1. My recorded answers are never altered.
@@ -21,6 +22,7 @@
 9. I'm never told to ask a confirmed question again.
 10. A saved report is exactly the one that would have been printed.
 11. The file of `--out` is never left with just a part of a report.
+12. Saving a report never destroys a file of forms.
 
 ## Other rules
 - Names and answers are compared exactly, apart from spaces around them and how an accent is
@@ -67,6 +69,8 @@
 - A form that's flagged by `--max` counts as one to revisit. It's only flagged if it's known to need
   more questions than that, so one that uses up its allowance is just reported as not checked.
 - `--out` refuses the forms and the rules that are being checked, under any name or link.
+- A line is only a summary if the program could have printed it, so its counts have to add up. It
+  may end in LF, in CR LF or in nothing, but an empty line after it counts as the file's last.
 - `--out` follows a link, and keeps an existing file's permissions. It refuses a read-only file, and
   a pipe or a terminal, which can't be given a report all at once.
 - Nothing is written until the check has ended, so an error in the rules or the forms comes before

@@ -31,9 +31,13 @@ summary. The exit code is the same, and it works with every other option.
     $ tmp/boatcheck sample/rules.txt sample/forms.csv --out tmp/report.txt
     6 forms: 2 consistent, 4 to revisit
 
-An existing FILE is replaced without asking, unless it's the forms or the rules that are being
-checked. Any other file is replaced, even an earlier round's forms, or forms that reach the program
-through a pipe.
+An existing FILE is only replaced if it's empty, or is an earlier report, whose last line is a
+summary. Any other file is left as it was, and so is one that can't be read:
+
+    boatcheck: first.csv: the report can't be saved: this file isn't an earlier report
+
+The forms and the rules that are being checked are always refused. So is a file whose header has a
+column for each question, even if a report has been added to its end.
 
 FILE is replaced all at once, when the check has ended. If the check stops with an error, you see
 only the error, and FILE is left as it was, so it may still hold the last round's list. If the
@@ -156,7 +160,8 @@ all. REVIEWS.md has two cases in which ditto marks lose one without warning.
   all blank is never one to revisit.
 - The program runs no other program, and writes no file without `--out`. With it, a file is only
   saved once the check has ended without an error, and the system has said that it's neither the
-  forms nor the rules that were named on the command line.
+  forms nor the rules that were named on the command line. It also has to have passed the test for
+  an earlier report, though that test itself isn't proved.
 - With `--out`, none of the report is printed, not even the summary, until the save has succeeded.
 - The carry trick, which tests a word's questions all at once, always finds the same ones as a scan
   of one bit at a time.
@@ -191,6 +196,7 @@ proved code checks what it finds, and stops the program with exit code 101 if th
 - Dividing the rows among cores so that each is checked once, adding up the results, printing the
   report, and exiting with the right code.
 - That a saved report is exactly the one that would have been printed, with the same exit code.
+- Telling an empty file or an earlier report from any other file.
 - That no crash, power cut, failing disk or second run leaves FILE with a part of a report, and that
   the forms are recognized under another name or through a link. Stet's library does both.
 
@@ -217,5 +223,6 @@ the same rules, so it can't show that one of those is wrong.
 | source.stet, layout.stet, forms_file.stet | The bytes, the header and the rows of the forms |
 | confirmations.stet | The column that lists a form's confirmed questions |
 | survey.stet, report.stet, main.stet | Checks the file in pieces on every core, and prints or saves the report |
+| earlier_report.stet | Which files a report may replace |
 | proofs/, ranks.stet, splits.stet | Lemmas for the proofs |
 | plain/ | The program before it was tuned, for the tests |

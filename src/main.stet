@@ -6,6 +6,7 @@
 import cli
 import io
 import system
+import ./earlier_report { may_replace }
 import ./layout { Problem }
 import ./rules_file
 import ./survey { Job, Outcome, Sizes }
@@ -73,12 +74,17 @@ fn check_forms(job: Job, path: Path, is_quiet: Bool) -> Outcome {
 }
 
 // Replaces the file at `path` with the whole report, or leaves it as it was.
-fn save_report(outcome: Outcome, path: Path, rules: Path, forms: Path) {
+fn save_report(outcome: Outcome, job: Job, path: Path, rules: Path, forms: Path) {
+  not_a_report = "this file isn't an earlier report"
   {
     if io.is_same_file(path, forms) { fail NotSaved { path, reason: "this file has the forms" } }
     if io.is_same_file(path, rules) { fail NotSaved { path, reason: "this file has the rules" } }
-    io.save_with(path, add => outcome.write(add))
+    if not may_replace(path, job) { fail NotSaved { path, reason: not_a_report } }
   } catch io.Error(error) {
+    fail NotSaved { path, reason: "{not_a_report} that can be read: {error.reason}" }
+  }
+
+  io.save_with(path, add => outcome.write(add)) catch error {
     fail NotSaved { path, reason: "{error.reason}" }
   }
 }
@@ -89,6 +95,9 @@ fn run(options: Options, sizes: Sizes, allowance: Size) -> u8 {
     io.is_same_file(path, options.forms.path()) returned false
       and io.is_same_file(path, options.rules.path()) returned false
   }
+
+  // Nor is any other file, unless it's empty or an earlier report.
+  claim before io.save_with(path) { may_replace(path, _) returned true }
 
   // Nothing is saved without --out, or if the check stops with an error.
   claim before io.save_with(_) { options.out is not none and check_forms returned _ }
@@ -101,7 +110,7 @@ fn run(options: Options, sizes: Sizes, allowance: Size) -> u8 {
   job = load_job(options, sizes, allowance)
   outcome = check_forms(job, options.forms.path(), is_quiet: options.out is not none)
   if options.out is some(out) {
-    save_report(outcome, out.path(), options.rules.path(), options.forms.path())
+    save_report(outcome, job, out.path(), options.rules.path(), options.forms.path())
     io.write_stdout("{outcome.totals.summary()}\n") catch error {
       return io.report(
         2,

@@ -1012,7 +1012,8 @@ test "a report that can't be saved gets an error that names its file" with scena
     expect file_names() == ["data", "forms", "rules"]
 
     write_file("lists/notes.txt", "Leave at noon.\n")
-    expect run_command("rules forms --out lists") == not_saved("lists", "it's a folder")
+    expect run_command("rules forms --out lists")
+      == not_saved("lists", "{not_a_report} that can be read: it's a folder")
     expect read_file("lists/notes.txt") == "Leave at noon.\n"
   })
 }
@@ -1121,7 +1122,7 @@ test "a file is replaced just if it's empty or ends with a summary, of any kind"
       expect read_file("report.txt") == district_report
     }
 
-    for had in other_lines.map(line => above + line + ending) + ["\n"] {
+    for had in other_lines.map(line => above + line + ending) + ["\n", "\u{feff}"] {
       write_file("report.txt", had)
       expect run_command("rules forms --out report.txt") == not_saved("report.txt", not_a_report)
       expect read_file("report.txt") == had

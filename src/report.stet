@@ -191,6 +191,25 @@ pub fn Totals.summary(self) -> Text {
   "{count.with_noun("form")}: {@consistent} consistent, {@to_revisit} to revisit{referred}{skipped}"
 }
 
+// Tests that the line is some check's summary.
+pub fn is_summary(line: Str) -> Bool {
+  (_, some(counts)) = line.cut_text(": ") else return false
+  var totals = Totals {}
+  for item in counts.split_text(", ") {
+    (digits, some(label)) = item.cut(' ') else return false
+    count = Size.of(digits.parse_digits(10) else return false) else return false
+    match label {
+      "consistent" => totals.consistent = count
+      "to revisit" => totals.to_revisit = count
+      "to refer" => totals.to_refer = count
+      "not checked" => totals.not_checked = count
+      else => return false
+    }
+  }
+
+  line == totals.summary()
+}
+
 pub fn Totals.exit_code(self) -> u8 {
   claim (result == 0) == (@to_revisit == 0 and @to_refer == 0 and @not_checked == 0)
 

@@ -164,6 +164,15 @@ fn Job.layout_of(self, text: Str) -> Layout {
   Layout.new(text, @questions, @checker.packed.groups, @confirmed_column)
 }
 
+// Tests that the source starts as the forms of any round do, with a column for each question.
+pub fn Job.finds_header(self, source: Source) -> Bool {
+  _ = Layout.new(first_rows(source), @questions, @checker.packed.groups) catch Problem(_) {
+    return false
+  }
+
+  true
+}
+
 // Prints the forms' lines as it goes, unless `is_quiet`, in which case they're all held.
 pub fn Job.check_text(self, take text: Text, is_quiet: Bool) -> Outcome {
   layout = @layout_of(text)
