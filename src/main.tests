@@ -160,6 +160,36 @@ test "a range in a rule takes in a decimal answer" with scenarios {
   })
 }
 
+const pension_questions = """
+  question age: <1, 1..64, 65+, unknown
+  question married: yes, no
+  question pension: yes, no
+
+  """
+
+test "a range doesn't leave out a baby or a pensioner in silence" with scenarios {
+  header = "id,age,married,pension\n"
+  with_tool(() => {
+    expect check(
+      "{pension_questions}forbid child: age = 0..13; married = yes",
+      "{header}a,<1,yes,no\n",
+    )
+      == refusal(
+        `rules: line 4: "<1" isn't a number, so 0..13 leaves it out: list it too, or change the range`
+      )
+    expect check(
+      """
+        {pension_questions}forbid child: age = <1, 1..13; married = yes
+        forbid young: age != 60..120; pension = yes
+        """,
+      "{header}a,65+,yes,yes\n",
+    )
+      == refusal(
+        `rules: line 5: "65+" isn't a number, so 60..120 leaves it out: list it too, or change the range`
+      )
+  })
+}
+
 test "rules whose lines end in a lone CR aren't taken for one question" with scenarios {
   lines = [
     "question sex: male, female, other",
