@@ -95,6 +95,59 @@ test "several dots may mark thousands, but other answers with dots aren't number
   expect named_by("0..1000000", answers) == [true, false, false, false, false, true]
 }
 
+// Returns the line and the message, or none if the rules are accepted.
+fn refusal_of(text: Str) -> Text? {
+  _ = parse(text) catch mistake { return "{mistake.line}: {mistake.problem.message()}" }
+  none
+}
+
+// An answer that isn't a number, and the values of its runs of digits.
+type Label { text: Text, runs: List<Int> }
+
+fn random_label(edit rng: random.Rng) -> Label {
+  (a, b) = (rng.below(30), rng.below(30))
+  labels = [
+    Label { text: "<{a}", runs: [a] },
+    Label { text: "{a}+", runs: [a] },
+    Label { text: "-{a}", runs: [a] },
+    Label { text: "{a}.", runs: [a] },
+    Label { text: "n\u{ba}00{a}", runs: [a] },
+    Label { text: "{a}-{b}", runs: [a, b] },
+    Label { text: "{a}.{b} kg", runs: [a, b] },
+    Label { text: "99999999999999999999 or {b}", runs: [b] },
+    Label { text: "infant", runs: [] },
+  ]
+  labels[rng.below(labels.size)]
+}
+
+test "a range is refused just if it leaves out an answer with digits in it" (seed: u64) {
+  var rng = random.new(seed)
+  var labels = List.filled_by(rng.between(1, 4), _ => random_label(edit rng))
+  labels = labels.sorted_by(label => label.text)
+  labels.dedup_by(label => label.text)
+  rng.shuffle(edit labels)
+  low = rng.below(30)
+  high = low + rng.below(10)
+  listed = labels.filter(_ => rng.chance(0.4)).map(label => label.text)
+  var items = listed + ["{low}..{high}", "40..41"]
+  rng.shuffle(edit items)
+
+  // It doesn't help that another condition lists the answer.
+  answers = labels.map(label => label.text).join(", ")
+  text = """
+    question a: 0..41, {answers}
+    question b: 0..41, {answers}
+    forbid it: a = {answers}; b {["=", "!="][rng.below(2)]} {items.join(", ")}
+    """
+  left_out = labels.first_where(label => {
+    not listed.has(label.text) and label.runs.any(run => low <= run <= high)
+  })
+
+  expect refusal_of(text) == left_out.map(label => {
+    "3: \"{label.text}\" isn't a number, so {low}..{high} leaves it out: list it too, or change the range"
+  })
+}
+
 test "a mistake in a question is refused" {
   expect problem_in("ask sex: female, male") == :unknown_line
   expect problem_in("question sex") == :unknown_line
