@@ -78,6 +78,12 @@ Both are UTF-8. **The rules** list each question's answers, and then the forbidd
 A form breaks a rule if it meets all of the rule's conditions, which are separated by semicolons.
 A condition lists answers or ranges, separated by commas. A range includes both ends.
 
+A range only names the answers that are numbers. If an answer such as `<1` or `65+` has a run of
+digits that lies in the range, the rules are refused unless the same condition lists that answer
+too. So under `question age: <1, 1..64, 65+`, write `age = <1, 1..13`, while `age = 14..64` is fine.
+That has a limit: other answers that aren't numbers, such as `infant`, are still left out of a
+range, with no warning. So is `65+` from `70..120`, since 65 isn't in it.
+
 **The forms** are CSV, with commas, semicolons, tabs or bars, and a header. The first column names
 the form, each question needs a column with its name, and other columns are ignored. An empty cell
 is an unanswered question, which could have any answer.

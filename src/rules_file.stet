@@ -25,6 +25,7 @@ pub type Problem =
   | unknown_question(Text)
   | unknown_answer(question: Text, answer: Text)
   | unclear_number(answer: Text, range: Text)
+  | left_out(answer: Text, range: Text)
   | never_met(Text)
 
 pub fn Problem.message(self) -> Text {
@@ -42,6 +43,8 @@ pub fn Problem.message(self) -> Text {
     :unknown_answer(question, answer) => "\"{question}\" has no answer \"{answer}\""
     :unclear_number(answer, range) =>
       "the dot in \"{answer}\" could mark decimals or thousands, so list the answers in {range}"
+    :left_out(answer, range) =>
+      "\"{answer}\" isn't a number, so {range} leaves it out: list it too, or change the range"
     :never_met(name) => "no answer to \"{name}\" meets its condition, so the rule could never apply"
   }
 }
@@ -73,11 +76,15 @@ type Offer {
   answers: Frozen<List<Text>>,
   numbers: List<Int>,  // The number that each answer is if it's all digits, or else `not_a_number`.
   dotted: List<Size>,  // The answers that have a dot, which may be numbers too.
+  runs: List<Run>,  // In the order of their answers.
   positions: Map<Text, Size>,  // A single range leaves this empty until it's needed.
   selections: Map<Text, List<Bool>> = Map(),  // For each list in a condition, the answers it names.
 }
 
 const not_a_number = -1
+
+// A run of digits in an answer that isn't a number, such as the 65 of 65+.
+type Run { answer: Size, value: Int }
 
 fn Parser.add_line(edit self, line: Str) {
   if line.chars.any(char => is_odd_line_break(char)) { fail Problem.odd_line_break }
@@ -120,7 +127,7 @@ fn Parser.add_question(edit self, name: Str, list: Str) {
 fn parse_offer(list: Str) -> Offer {
   items = split_items(list)
   var answers = List<Text>(), numbers = List<Int>(), dotted = List<Size>()
-  var positions = Map<Text, Size>()
+  var runs = List<Run>(), positions = Map<Text, Size>()
   for item in items {
     if parse_range(item) is some(range) {
       if range.high - range.low >= max_range_size { fail Problem.long_range(item) }
@@ -135,6 +142,10 @@ fn parse_offer(list: Str) -> Offer {
       }
     } else {
       if item.has('.') { dotted.push(answers.size) }
+      if not is_number(item) {
+        for value in digit_runs(item) { runs.push(Run { answer: answers.size, value }) }
+      }
+
       answers.push(item)
       numbers.push(item.parse_digits(10) else not_a_number)
     }
@@ -142,7 +153,7 @@ fn parse_offer(list: Str) -> Offer {
     if items.size > 1 { add_positions(answers, edit positions) }
   }
 
-  Offer { answers: Frozen.of(answers), numbers, dotted, positions }
+  Offer { answers: Frozen.of(answers), numbers, dotted, runs, positions }
 }
 
 // Adds the answers that `positions` doesn't have yet.
@@ -173,13 +184,19 @@ fn Parser.parse_conditions(edit self, list: Str) -> List<Condition> {
 }
 
 // Says whether the list names each answer, and it has to name some. Here a range names the answers
-// that are numbers in it.
+// that are numbers in it. If it seems to take in another answer, the list has to have that too.
 fn Offer.select(edit self, list: Str, question: Str) -> List<Bool> {
   if @selections.get(list) is some(known) { return known }
 
+  items = split_items(list)
   var is_listed = List.filled(@answers.size, false)
-  for item in split_items(list) {
+  for item in items {
     if parse_range(item) is some(range) {
+      for run in @runs {
+        answer = @answers[run.answer][..]
+        if range.has(run.value) and not items.has(answer) { fail Problem.left_out(answer, item) }
+      }
+
       var is_within = @numbers.map(number => range.has(number))
       for at in @dotted {
         is_within[at] =
@@ -219,6 +236,31 @@ fn Range.has_dotted(self, answer: Str) -> Bool? {
   by_thousands = parse_thousands(answer).map(number => @has(number))
   if by_point is not none and by_thousands is not none and by_point != by_thousands { return none }
   by_point == true or by_thousands == true
+}
+
+// Tests for digits, with a decimal point or with dots for thousands, however many there are.
+fn is_number(answer: Str) -> Bool {
+  parts = answer.split('.').list()
+  if parts.any(part => part.is_empty() or not part.bytes.all(byte => byte.is_digit())) {
+    return false
+  }
+
+  parts.size <= 2
+    or (parts[0].size <= 3 and answer[0] != '0' and parts[1..].all(part => part.size == 3))
+}
+
+const digit_set = ascii_set("0123456789")
+
+// Returns the value of each run of digits, except for those that are too large for any range.
+fn digit_runs(answer: Str) -> List<Int> {
+  var values = List<Int>(), rest = answer.bytes
+  while rest.find_in(digit_set) is some(start) {
+    end = rest.skip(start, digit_set)
+    if rest[start..end].parse_digits(10) is some(value) { values.push(value) }
+    rest = rest[end..]
+  }
+
+  values
 }
 
 type DecimalNumber { whole: Int, has_fraction: Bool }

@@ -92,7 +92,20 @@ test "a range is refused just if it would have to guess what a dot means" (seed:
 
 test "several dots may mark thousands, but other answers with dots aren't numbers" {
   answers: List<Text> = ["1.000.000", "1.2.3", "1.", "1.5 kg", "1.00.000", "0.500"]
-  expect named_by("0..1000000", answers) == [true, false, false, false, false, true]
+  expect named_by("6..1000000", answers) == [true, false, false, false, false, false]
+  expect named_by("0..1000000", [answers[0], answers[5]]) == [true, true]
+  expect named_by("0..1000000", [answers[0], answers[each(1..5)]]) is none
+}
+
+test "a number that's too large for any range is still a number" {
+  answer = each("99999999999999999999.5", "1.000.000.000.000.000.000.000")
+  expect named_by("0..9", ["1", answer]) == [true, false]
+}
+
+test "a range leaves out an answer that has no digits in it, unless that's listed too" {
+  answers: List<Text> = ["infant", "<1", "1", "14", "65+"]
+  expect named_by("14..64", answers) == [false, false, false, true, false]
+  expect named_by("<1, 0..13", answers) == [false, true, true, false, false]
 }
 
 // Returns the line and the message, or none if the rules are accepted.
@@ -211,6 +224,8 @@ const lists: List<Text> = [
   "0..9, 0..100000",
   "0.5, 3.0, 3.5, 0.500, 1., 1.2.3",
   "2.500, 1.000.000",
+  "<1, 1..3, 7+",
+  "0..3, <1",
   "0..5000",
   "3000..2000000",
 ]

@@ -25,6 +25,7 @@ pub type Problem =
   | unknown_question(Text)
   | unknown_answer(question: Text, answer: Text)
   | unclear_number(answer: Text, range: Text)
+  | left_out(answer: Text, range: Text)
   | never_met(Text)
 
 pub fn Problem.message(self) -> Text {
@@ -42,6 +43,8 @@ pub fn Problem.message(self) -> Text {
     :unknown_answer(question, answer) => "\"{question}\" has no answer \"{answer}\""
     :unclear_number(answer, range) =>
       "the dot in \"{answer}\" could mark decimals or thousands, so list the answers in {range}"
+    :left_out(answer, range) =>
+      "\"{answer}\" isn't a number, so {range} leaves it out: list it too, or change the range"
     :never_met(name) => "no answer to \"{name}\" meets its condition, so the rule could never apply"
   }
 }
@@ -130,6 +133,16 @@ fn parse_conditions(list: Str, questions: Map<Text, Asked>) -> List<Condition> {
 fn select_answers(list: Str, question: Str, answers: Map<Text, Size>) -> List<Bool> {
   var is_listed = List.filled(answers.size, false)
   for item in split_items(list) {
+    if parse_range(item) is some(range) {
+      for answer, _ in answers {
+        if readings(answer).is_empty()
+            and has_digits_in(answer, range)
+            and not split_items(list).has(answer) {
+          fail Problem.left_out(answer, item)
+        }
+      }
+    }
+
     named = match parse_range(item) {
       some(range) => answers.filter_map((answer, at) => {
         verdicts = readings(answer).map(value => F64(range.low) <= value <= F64(range.high))
@@ -154,6 +167,12 @@ fn split_items(list: Str) -> List<Str> {
 
 // The numbers from low to high, with both ends. `digits` is how many low was written with.
 type Range { low: Int, high: Int, digits: Size }
+
+fn has_digits_in(answer: Str, range: Range) -> Bool {
+  spaced = answer.bytes.map(byte => if byte.is_digit() { byte } else { ' ' })
+  spaced.words()
+    .any(run => run.parse_digits(10) is some(value) and range.low <= value <= range.high)
+}
 
 // Returns the numbers that an answer could be. Floats are exact enough for the tests' answers.
 fn readings(answer: Str) -> List<F64> {
