@@ -190,6 +190,37 @@ test "a range doesn't leave out a baby or a pensioner in silence" with scenarios
   })
 }
 
+test "a comma in a number doesn't change a rule" with scenarios {
+  tax_rules = """
+    question income: 0..2000
+    question tax: yes, no
+    forbid low: income = 0..1,500; tax = yes
+    """
+  message = `put a space after the comma in "0..1,500", or write the number without it`
+  with_tool(() => {
+    expect check(tax_rules, "id,income,tax\na,1200,yes\n") == refusal("rules: line 3: {message}")
+  })
+}
+
+test "a name or a comment may have such a comma, and a condition may list 65+" with scenarios {
+  listing_rules = """
+    # Printed 1,500 times.
+    {pension_questions}forbid child: age = <1, 1..13; married = yes
+    forbid edits 4,5: age != 60..120, 65+, unknown; pension = yes
+    """
+  forms = "id,age,married,pension\na,<1,yes,yes\nb,65+,yes,yes\nc,unknown,yes,yes\nd,60,no,yes\n"
+  stdout = """
+    a (line 2): ask again: age
+      child: age = <1; married = yes
+      edits 4,5: age = <1; pension = yes
+    4 forms: 3 consistent, 1 to revisit
+
+    """
+  with_tool(() => {
+    expect check(listing_rules, forms) == CommandResult { exit_code: 1, stdout }
+  })
+}
+
 test "rules whose lines end in a lone CR aren't taken for one question" with scenarios {
   lines = [
     "question sex: male, female, other",
