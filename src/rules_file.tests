@@ -161,6 +161,30 @@ test "a range is refused just if it leaves out an answer with digits in it" (see
   })
 }
 
+test "a list is refused just if a comma has a digit directly on both sides" (seed: u64) {
+  var rng = random.new(seed)
+  offered: List<Text> = ["0..1", "500", "2.5", "a7", "8b", "65+", "<9", "n\u{e3}o"]
+  items = rng.sample(offered, rng.between(2, 5))
+  var list = copy items[0], joined = List<Text>()
+  for at in 1..items.size {
+    comma = [",", ",", ", ", " ,", ",\u{a0}"][rng.below(5)]
+    if comma == "," and list[list.size - 1].is_digit() and items[at][0].is_digit() {
+      joined.push("{items[at - 1]},{items[at]}")
+    }
+
+    list.add(comma + items[at])
+  }
+
+  // The commas in the comment and in the names don't count.
+  start = "# 1,500\nquestion q1,2: {offered.join(", ")}\n"
+  line = ["question q3,4: ", "forbid 5,6: q1,2 = ", "forbid 5,6: q1,2 != "][rng.below(3)]
+  match joined.first() {
+    some(number) => expect refusal_of(start + line + list)
+      == "3: put a space after the comma in \"{number}\", or write the number without it"
+    none => expect parse(start + line + list) == parse(start + line + items.join(", "))
+  }
+}
+
 test "a mistake in a question is refused" {
   expect problem_in("ask sex: female, male") == :unknown_line
   expect problem_in("question sex") == :unknown_line
