@@ -24,6 +24,7 @@
 11. The file of `--out` is never left with just a part of a report.
 12. Saving a report never destroys a file of forms.
 13. A range that seems to take in an answer such as `<1` or `65+` is always refused, never misread.
+    So is a comma between two digits in a list of answers.
 
 ## Other rules
 - Names and answers are compared exactly, apart from spaces around them and how an accent is

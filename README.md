@@ -78,6 +78,9 @@ Both are UTF-8. **The rules** list each question's answers, and then the forbidd
 A form breaks a rule if it meets all of the rule's conditions, which are separated by semicolons.
 A condition lists answers or ranges, separated by commas. A range includes both ends.
 
+In a question's answers or a condition's, a comma with a digit directly on both sides is refused.
+Write `1500` for `1,500`, and `1, 2, 3` for `1,2,3`.
+
 A range only names the answers that are numbers. If an answer such as `<1` or `65+` has a run of
 digits that lies in the range, the rules are refused unless the same condition lists that answer
 too. So under `question age: <1, 1..64, 65+`, write `age = <1, 1..13`, while `age = 14..64` is fine.

@@ -17,6 +17,7 @@ pub type Problem =
   | unknown_line
   | bad_name
   | empty_answer
+  | comma_in_number(Text)
   | bad_range(Text)
   | long_range(Text)
   | repeated_question(Text)
@@ -34,6 +35,8 @@ pub fn Problem.message(self) -> Text {
     :unknown_line => "expected `question NAME: ANSWERS` or `forbid NAME: CONDITIONS`"
     :bad_name => "a question's name can't contain = or ; or end with !"
     :empty_answer => "an answer is missing"
+    :comma_in_number(text) =>
+      "put a space after the comma in \"{text}\", or write the number without it"
     :bad_range(range) => "expected a range such as 0..120, but found \"{range}\""
     :long_range(range) => "{range} stands for more than {max_range_size.with_commas()} answers"
     :repeated_question(name) => "the question \"{name}\" appears twice"
@@ -216,7 +219,14 @@ fn Offer.select(edit self, list: Str, question: Str) -> List<Bool> {
 }
 
 fn split_items(list: Str) -> List<Str> {
-  items = list.split(',').map(item => unicode.trim(item))
+  pieces = list.split(',').list()
+  items = pieces.map(piece => unicode.trim(piece))
+  for at in 1..pieces.size {
+    if pieces[at - 1].bytes.last()?.is_digit() == true and pieces[at].get(0)?.is_digit() == true {
+      fail Problem.comma_in_number("{items[at - 1]},{items[at]}")
+    }
+  }
+
   if items.any(item => item.is_empty()) { fail Problem.empty_answer }
   items
 }

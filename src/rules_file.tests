@@ -250,6 +250,8 @@ const lists: List<Text> = [
   "2.500, 1.000.000",
   "<1, 1..3, 7+",
   "0..3, <1",
+  "a, 0..1,500 ,2",
+  "a,2",
   "0..5000",
   "3000..2000000",
 ]

@@ -70,7 +70,7 @@ test "a blank is set aside with its rules just if one answer would keep them all
 }
 
 test "a question may have more rows than are near, and so may those after it" {
-  odd_towns = List.filled_by(10_000, half => "{2 * half + 1}").join(",")
+  odd_towns = List.filled_by(10_000, half => "{2 * half + 1}").join(", ")
   questionnaire = rules_file.parse("""
     question a: 0..1
     question town: 0..19999

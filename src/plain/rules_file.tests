@@ -17,6 +17,7 @@ pub type Problem =
   | unknown_line
   | bad_name
   | empty_answer
+  | comma_in_number(Text)
   | bad_range(Text)
   | long_range(Text)
   | repeated_question(Text)
@@ -34,6 +35,8 @@ pub fn Problem.message(self) -> Text {
     :unknown_line => "expected `question NAME: ANSWERS` or `forbid NAME: CONDITIONS`"
     :bad_name => "a question's name can't contain = or ; or end with !"
     :empty_answer => "an answer is missing"
+    :comma_in_number(text) =>
+      "put a space after the comma in \"{text}\", or write the number without it"
     :bad_range(range) => "expected a range such as 0..120, but found \"{range}\""
     :long_range(range) => "{range} stands for more than {max_range_size.with_commas()} answers"
     :repeated_question(name) => "the question \"{name}\" appears twice"
@@ -160,6 +163,13 @@ fn select_answers(list: Str, question: Str, answers: Map<Text, Size>) -> List<Bo
 }
 
 fn split_items(list: Str) -> List<Str> {
+  for at in 1..list.size - 1 {
+    if list[at] == ',' and list[at - 1].is_digit() and list[at + 1].is_digit() {
+      before = list[..at].cut_last(',').1 else list[..at]
+      fail Problem.comma_in_number(unicode.trim(before + "," + list[at + 1..].cut(',').0))
+    }
+  }
+
   items = list.split(',').map(item => unicode.trim(item))
   if items.any(item => item.is_empty()) { fail Problem.empty_answer }
   items
