@@ -1,0 +1,66 @@
+#!/usr/bin/env python3
+"""Runs the built program, $PROGRAM, on rules that spell out a table, one row at a time.
+
+The limits are for a program from `stet build`, and --timed holds it to them. Without that option
+each is five times as long, since `stet test` makes a slower build, and runs other scripts meanwhile.
+"""
+import os
+import subprocess
+import sys
+import time
+from pathlib import Path
+
+SLACK = 1 if "--timed" in sys.argv else 5
+
+PERSON = [
+    "question age: 0..120",
+    "question married: yes, no",
+    "question work: none, fishing",
+    "forbid child: age = 0..13; married = yes",
+    "forbid too young to work: age = 0..9; work != none",
+]
+
+
+def report_on(title, seconds, rules, rows):
+    """Returns the exit code and the report's lines. The first row is the header."""
+    Path("rules").write_text("\n".join(rules) + "\n")
+    Path("forms").write_text("\n".join(rows) + "\n")
+    start = time.monotonic()
+    command = [os.environ["PROGRAM"], "rules", "forms"]
+    done = subprocess.run(command, capture_output=True, text=True, timeout=seconds * SLACK)
+    print(f"{title}: {time.monotonic() - start:.2f} s")
+    assert done.stderr == "", done.stderr
+    return done.returncode, done.stdout.splitlines()
+
+
+def state_of(town, count=5_570):
+    return (town - 1) * 27 // count + 1
+
+
+def towns(count=5_570):
+    return ["question state: 1..27", f"question town: 1..{count}"] + [
+        f"forbid place: town = {town}; state != {state_of(town, count)}"
+        for town in range(1, count + 1)
+    ]
+
+
+def forms_with_no_town():
+    rows = [
+        "id,age,married,work,state,town",
+        "a,40,yes,fishing,,",
+        "b,4,yes,fishing,,",
+        "c,40,yes,none,1,1",
+        "d,40,no,none,27,",
+        "e,40,no,none,,5570",
+    ] + ["f,40,yes,none,,"] * 95
+    report = [
+        "b (line 3): ask again: age",
+        "  child: age = 4; married = yes",
+        "  too young to work: age = 4; work = fishing",
+        "100 forms: 99 consistent, 1 to revisit",
+    ]
+    result = report_on("100 forms with no town", 2, PERSON + towns(), rows)
+    assert result == (1, report), result
+
+
+forms_with_no_town()
