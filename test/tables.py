@@ -63,4 +63,31 @@ def forms_with_no_town():
     assert result == (1, report), result
 
 
+def hours(main="main", other="other", total="total"):
+    """Returns the sum's rules, without its questions."""
+    return [
+        f"forbid hours: {main} = {a}; {other} = {b}" + (f"; {total} != {a + b}" if a + b <= 98 else "")
+        for a in range(99)
+        for b in range(99)
+    ]
+
+
+def questions(*names):
+    return [f"question {name}: 0..98" for name in names]
+
+
+def totals_without_parts():
+    rows = ["id,main,other,total", "a,30,10,40", "b,70,30,50", "c,30,,40", "d,,,"]
+    rows += ["f,30,10,40" if at % 5 else f"f,,,{at % 99}" for at in range(99_996)]
+    report = [
+        "b (line 3): ask again: main",
+        "  hours: main = 70; other = 30",
+        "100,000 forms: 99999 consistent, 1 to revisit",
+    ]
+    rules = questions("main", "other", "total") + hours()
+    result = report_on("100,000 forms, a fifth with just a total", 10, rules, rows)
+    assert result == (1, report), result
+
+
 forms_with_no_town()
+totals_without_parts()
