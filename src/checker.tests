@@ -3,6 +3,7 @@ import ./entry { Entry }
 import ./model
 import ./plain/checker as plain
 import ./rules_file
+import ./sample_tables
 import ./samples
 
 fn checker_for(rules: Str) -> Checker {
@@ -197,4 +198,20 @@ test "a household gets just the plain version's advice" (seed: u64) {
   expect_plain_advice(household.questionnaire, forms, rng.below(12))
   confirmed = samples.random_confirmed(edit rng, household.allowed.size)
   expect_plain_advice(household.questionnaire, forms, rng.below(12), confirmed)
+}
+
+// It takes about 100 units to test one of these rules once.
+test "a form under a lookup table or a sum takes a few passes over its rules at most" (seed: u64) {
+  var rng = random.new(seed)
+  table = sample_tables.random_table(edit rng, 1600)
+  checker = Checker.new(table.questionnaire) else panic("these rules allow some form")
+  for _ in 0..20 {
+    form = table.random_form(edit rng)
+    enough = table.consistent.map(filled => model.changes(form, filled))
+    effort_per_rule = if enough.has([]) { 100 } else { 2000 }
+    var workspace = Workspace.new(checker, Effort.of(effort_per_rule * checker.packed.rule_count))
+    advice = checker.advise(samples.form_of(form, checker.packed), form.size, edit workspace)
+      else panic("asking every question is enough")
+    expect enough.has(advice.asked) and enough.all(other => other.size >= advice.asked.size)
+  }
 }

@@ -2,7 +2,7 @@
 """Runs the built program, $PROGRAM, on rules that spell out a table, one row at a time.
 
 The limits are for a program from `stet build`, and --timed holds it to them. Without that option
-each is five times as long, since `stet test` makes a slower build, and runs other scripts meanwhile.
+they're longer, since `stet test` makes a slower build, and runs other scripts meanwhile.
 """
 import os
 import subprocess
@@ -66,7 +66,8 @@ def forms_with_no_town():
 def hours(main="main", other="other", total="total"):
     """Returns the sum's rules, without its questions."""
     return [
-        f"forbid hours: {main} = {a}; {other} = {b}" + (f"; {total} != {a + b}" if a + b <= 98 else "")
+        f"forbid hours: {main} = {a}; {other} = {b}"
+        + (f"; {total} != {a + b}" if a + b <= 98 else "")
         for a in range(99)
         for b in range(99)
     ]
@@ -89,5 +90,73 @@ def totals_without_parts():
     assert result == (1, report), result
 
 
+def flagged_in(report):
+    return {line.split(" ")[0] for line in report if "): ask again: " in line}
+
+
+def a_district(title, rules, header, kinds):
+    """Checks 100,000 forms. A third are of the `kinds`, which say whether they're consistent."""
+    first = next(iter(kinds))
+    forms = [list(kinds)[at // 3 % len(kinds)] if at % 3 == 0 else first for at in range(100_000)]
+    rows = [f"id,{header}"] + [f"{at},{form}" for at, form in enumerate(forms)]
+    code, report = report_on(title, 10, rules, rows)
+    mistaken = {str(at) for at, form in enumerate(forms) if not kinds[form]}
+    assert code == 1 and flagged_in(report) == mistaken, report[-1]
+
+
+def every_kind_of_blank():
+    regions = ["question region: 1..3"]
+    regions += [f"forbid it: state = {at + 1}; region != {at // 9 + 1}" for at in range(27)]
+    a_district(
+        "a district's towns",
+        towns() + regions + PERSON,
+        "region,state,town,age,married,work",
+        {
+            "3,27,5570,40,yes,none": True,
+            ",,,40,yes,none": True,
+            "3,,,40,yes,none": True,
+            ",14,,40,yes,none": True,
+            ",,3000,40,yes,none": True,
+            ",,,4,yes,none": False,
+            "1,,5570,40,yes,none": False,
+            ",1,5570,40,yes,none": False,
+        },
+    )
+
+    sums = questions("all", "home", "total", "other", "main")
+    sums += hours("main", "other", "total") + hours("total", "home", "all")
+    a_district(
+        "a district's sums",
+        PERSON + sums,
+        "main,other,total,home,all,age,married,work",
+        {
+            "30,10,40,5,45,40,yes,none": True,
+            ",,,,45,40,yes,none": True,
+            ",,,,,40,yes,none": True,
+            ",10,,,45,40,yes,none": True,
+            ",,40,,,4,yes,none": False,
+            ",,50,,45,40,yes,none": False,
+            "30,10,41,5,46,40,yes,none": False,
+        },
+    )
+
+
+def totals_that_no_parts_suit():
+    rules = PERSON + questions("main", "other", "total") + hours()
+    rules.append("forbid it: work = fishing; main = 0..9")
+    rows = ["id,age,married,work,main,other,total"]
+    rows += [f"{at},40,yes,fishing,,,{at % 20}" for at in range(2_000)]
+    code, report = report_on("1,000 totals that no parts suit", 10, rules, rows)
+    assert code == 1 and flagged_in(report) == {str(at) for at in range(2_000) if at % 20 < 10}
+
+
+def many_villages():
+    result = report_on("a table of 20,000 places", 10, towns(20_000), ["id,state,town", "a,,"])
+    assert result == (0, ["1 form: 1 consistent, 0 to revisit"]), result
+
+
 forms_with_no_town()
 totals_without_parts()
+every_kind_of_blank()
+totals_that_no_parts_suit()
+many_villages()
