@@ -29,6 +29,8 @@ pub type Search {
   saved: List<u64> = [],  // For each step, the words of its field as they were before it.
   followed: Size = 0,     // How many of the steps have had their questions' rules applied since.
   settled: Size = 0,      // The questions before this one each have just one possible answer.
+  steps_taken: Int = 0,   // This counts those that were undone too, and those of earlier searches.
+  applied_at: List<Int>,  // For each question, that count when its rules last began to be applied.
 }
 
 pub fn Search.new(packed: Packed) -> Search {
@@ -37,6 +39,7 @@ pub fn Search.new(packed: Packed) -> Search {
     possible: words,
     escapes: words,
     given: List.filled(packed.rule_count.ceil_div(64), u64(0)),
+    applied_at: List.filled(packed.fields.size, 0),
   }
 }
 
@@ -150,6 +153,9 @@ fn Search.follow_steps(edit self, packed: Packed, edit effort: Effort) -> Size? 
   while @followed < @steps.size {
     question = @steps[@followed].question
     @followed += 1
+
+    // A table can take thousands of steps on one question, and they needn't each be followed.
+    if replace(edit @applied_at[question], @steps_taken) == @steps_taken { continue }
     effort.spend(40 + packed.rules_about[question].size / 2)
     for rule in packed.rules_about[question] {
       if @given[rule >> 6] & bit(rule) != 0 and not @apply(packed, rule, edit effort) {
@@ -251,6 +257,7 @@ fn Search.begin_step(edit self, field: Field, take step: Step) {
   claim identical(@steps, old @steps + [step])
 
   @steps.push(step)
+  @steps_taken += 1
   for word in field.first_word()..=field.last_word() { @saved.push(@possible[word]) }
 }
 
