@@ -156,6 +156,17 @@ pub inline fn first_member(set: [u64]) -> Size {
   64 * word + set[word].trailing_zeros()
 }
 
+// Returns the set's first member that's at least `from`.
+pub inline fn first_from(set: [u64], from: Size) -> Size? {
+  var wanted = u64.max_value() <<% (from & 63)
+  for word in from >> 6..set.size {
+    if set[word] & wanted != 0 { return 64 * word + (set[word] & wanted).trailing_zeros() }
+    wanted = u64.max_value()
+  }
+
+  none
+}
+
 pub inline fn each_member(set: [u64], visit: fn(Size)) {
   for word, bits in set {
     var rest = bits

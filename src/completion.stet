@@ -6,7 +6,7 @@
 // a set of `escapes`: answers that aren't possible now, one of which every consistent form has.
 // It stops at the latest guess that ruled one of them out, so it doesn't retry unrelated guesses.
 // If there's no such guess, only the recorded answers stand in the way.
-import ./bits { bit }
+import ./bits { bit, first_from }
 import ./effort { Effort }
 import ./escapes { copy_escapes, trade_by_lesson, trade_by_rule }
 import ./form { Code, no_answer }
@@ -156,15 +156,30 @@ fn Search.follow_steps(edit self, packed: Packed, edit effort: Effort) -> Size? 
 
     // A table can take thousands of steps on one question, and they needn't each be followed.
     if replace(edit @applied_at[question], @steps_taken) == @steps_taken { continue }
-    effort.spend(40 + packed.rules_about[question].size / 2)
-    for rule in packed.rules_about[question] {
-      if @given[rule >> 6] & bit(rule) != 0 and not @apply(packed, rule, edit effort) {
-        return rule
-      }
-    }
+    if @apply_about(packed, question, edit effort) is some(rule) { return rule }
   }
 
   none
+}
+
+// Applies a question's rules in order, and returns one that's broken. A rule that its first
+// possible answer escapes can only hinge on this question. So it's passed over if that's the only
+// answer, or if there's no other step to follow, since then it was applied when it came to hinge.
+fn Search.apply_about(edit self, packed: Packed, question: Size, edit effort: Effort) -> Size? {
+  claim if are_sound(packed, old @steps) { are_sound(packed, @steps) }
+
+  (field, rules) = (packed.fields[question], packed.rules_about[question][..])
+  met = packed.rules_met_by(question, field.first_group(@possible))
+  is_settled = field.count(@possible) == 1
+  effort.spend(40 + met.size)
+  var at = 0
+  loop {
+    if is_settled or @followed == @steps.size { at = first_from(met, at) else return none }
+    rule = rules.get(at) else return none
+    effort.count(1)
+    if @given[rule >> 6] & bit(rule) != 0 and not @apply(packed, rule, edit effort) { return rule }
+    at += 1
+  }
 }
 
 // Returns false if the rule is broken.

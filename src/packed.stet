@@ -7,7 +7,7 @@
 //     its escapes      0 0 1  1 0      - - -     any one of these keeps the rule
 //
 // The answers in a group share their bit.
-import ./bits { add, bit, has, lowest_bit }
+import ./bits { add, bit, each_member, has, lowest_bit }
 import ./carry { finds_field, occupied_fields }
 import ./coded { Choice, Coded }
 import ./effort { Effort }
@@ -82,10 +82,11 @@ pub type Packed {
   pub readonly word_count: Size,
   pub readonly rule_count: Size,
   pub readonly rules_about: List<List<Size>>,  // For each question, the rules that mention it.
-  question_at: List<Size>,                     // For each bit, the question that it belongs to.
-  tops: List<u64>,                             // The top bit of each field.
-  parts: List<Part>,                           // Each rule's parts in turn, in order of word.
-  first_part: List<Size>,                      // Where each rule starts, and where the last ends.
+  met_rules: List<List<u64>>,  // For each question, every group's `rules_met_by` in turn.
+  question_at: List<Size>,  // For each bit, the question that it belongs to.
+  tops: List<u64>,  // The top bit of each field.
+  parts: List<Part>,  // Each rule's parts in turn, in order of word.
+  first_part: List<Size>,  // Where each rule starts, and where the last ends.
 }
   claim @coded.is_valid() and @coded.groups == @groups
   claim @fields.size == @groups.size and @rule_count == @coded.questionnaire.rules.size
@@ -122,6 +123,10 @@ pub fn Packed.new(questionnaire: Questionnaire) -> Packed {
   word_count = question_at.size.ceil_div(64)
   tops = find_tops(fields, question_at)
   rule_count = questionnaire.rules.size
+  met_rules = List.filled_by(fields.size, question => {
+    find_met_rules(fields[question], rules_about[question], parts, first_part)
+  })
+
   Packed {
     coded: proof_only(coded),
     fields,
@@ -129,6 +134,7 @@ pub fn Packed.new(questionnaire: Questionnaire) -> Packed {
     word_count,
     rule_count,
     rules_about,
+    met_rules,
     question_at,
     tops,
     parts,
@@ -144,6 +150,21 @@ fn find_tops(fields: [Field], question_at: [Size]) -> List<u64> {
   for field in fields { add(edit tops, field.end - 1) }
 
   tops
+}
+
+fn find_met_rules(field: Field, rules: [Size], parts: [Part], first_part: [Size]) -> List<u64> {
+  width = rules.size.ceil_div(64)
+  var met = List.filled((field.end - field.start) * width, u64(0))
+  for at, rule in rules {
+    for part in parts[first_part[rule]..first_part[rule + 1]] {
+      each_member([part.forbidden & field.mask(part.word)], member => {
+        group = 64 * part.word + member - field.start
+        met[group * width + at / 64] |= bit(at)
+      })
+    }
+  }
+
+  met
 }
 
 fn pack_rule(rule: Rule, fields: [Field], groups: [List<Size>]) -> List<Part> {
@@ -302,6 +323,12 @@ inline fn Packed.each_top(self, word: Size, tops: u64, visit: fn(Size)) {
 
 pub inline fn Packed.each_question(self, rule: Size, visit: fn(Size)) {
   for part in @parts_of(rule) { @each_top(part.word, part.tops, visit) }
+}
+
+// Returns a bit for each of `rules_about[question]`, which is set if the group meets its condition.
+pub inline fn Packed.rules_met_by(self, question: Size, group: Size) -> [u64] {
+  width = @rules_about[question].size.ceil_div(64)
+  @met_rules[question][group * width..(group + 1) * width]
 }
 
 pub fn Packed.last_question(self, rule: Size) -> Size {

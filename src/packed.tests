@@ -47,6 +47,21 @@ test "a rule stands as the plain version says" (seed: u64) {
   }
 }
 
+test "a group's rules are those whose conditions its answers meet" (seed: u64) {
+  var rng = random.new(seed)
+  wide = samples.random_sample(edit rng).wide
+  packed = Packed.new(wide)
+  for rule, whole in wide.rules {
+    for condition in whole.conditions {
+      at = packed.rules_about[condition.question].find(rule) else panic("the rule is about it")
+      for answer, is_met in condition.is_met_by {
+        group = samples.group_of(packed, condition.question, answer)
+        expect (packed.rules_met_by(condition.question, group)[at / 64] & bit(at) != 0) == is_met
+      }
+    }
+  }
+}
+
 test "a field's mask has just its own bits" (start: u8, extra: u8) {
   field = Field { start, end: Int(start) + extra + 1 }
   for at in 0..640 {
