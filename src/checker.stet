@@ -13,6 +13,7 @@ import ./cost {
 import ./cover { cheapest_cover, covers, takes_at_least }
 import ./effort { Effort }
 import ./entry { Entry }
+import ./fitting
 import ./form { Code, Form, code_of, no_answer }
 import ./mended {
   can_mend, count_asked, count_referred, is_consistent, needs_at_least, needs_more_than,
@@ -362,14 +363,22 @@ fn Checker.find_conflict(
 
   if doubts.rules.is_empty() { return none }
 
+  if not has_stand_ins { filled.copy_from(codes) }
+  var now_used = used
+  busy = fitting.busy_blanks(@packed, doubts)
+  if not busy.is_empty() {
+    now_used =
+      fitting.fill_blanks(@sieve, @packed, busy, used, edit filled, edit doubts, edit effort)
+    if doubts.rules.is_empty() { return none }
+  }
+
   var conflict = workspace.search.find_conflict(
     @packed,
     doubts.rules,
     doubts.open,
     edit effort,
   ) else {
-    if not has_stand_ins { filled.copy_from(codes) }
-    @confirm(workspace.search, used, edit filled, edit doubts, edit effort)
+    @confirm(workspace.search, now_used, edit filled, edit doubts, edit effort)
 
     // The form has only some of the answers that have just passed.
     proof if is_valid {

@@ -218,7 +218,7 @@ test "a form under a lookup table or a sum takes a few passes over its rules at 
 
 test "a form under a lookup table or a sum gets just the plain version's advice" (seed: u64) {
   var rng = random.new(seed)
-  table = sample_tables.random_table(edit rng, rng.between(70, 200))
+  table = sample_tables.random_table(edit rng, rng.between(70, 400))
   forms = List.filled_by(6, _ => table.random_form(edit rng))
   expect_plain_advice(
     table.questionnaire,

@@ -4,7 +4,7 @@
 //
 // A search can't see how much is left, so an allowance can stop it but can't change what it finds.
 
-pub type Effort { spent: Int = 0, allowance: Size? }
+pub type Effort { pub readonly spent: Int = 0, allowance: Size? }
 
 pub data TooSlow {}
 

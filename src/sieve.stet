@@ -15,7 +15,7 @@ import ./packed { Packed }
 import ./questionnaire { Condition, Questionnaire }
 import ./tails { Tails }
 
-part proofs/sieve_tables, proofs/sifting
+part sieve_blanks, proofs/sieve_tables, proofs/sifting
 
 const window_size = 256
 type Bits = [u64; 4]
