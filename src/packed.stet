@@ -82,6 +82,7 @@ pub type Packed {
   pub readonly word_count: Size,
   pub readonly rule_count: Size,
   pub readonly rules_about: List<List<Size>>,  // For each question, the rules that mention it.
+  pub readonly questions_of: List<List<Size>>,  // For each rule, the questions that it mentions.
   met_rules: List<List<u64>>,  // For each question, every group's `rules_met_by` in turn.
   question_at: List<Size>,  // For each bit, the question that it belongs to.
   tops: List<u64>,  // The top bit of each field.
@@ -134,6 +135,7 @@ pub fn Packed.new(questionnaire: Questionnaire) -> Packed {
     word_count,
     rule_count,
     rules_about,
+    questions_of: questionnaire.rules.map(rule => rule.conditions.map(each => each.question)),
     met_rules,
     question_at,
     tops,
@@ -311,18 +313,6 @@ pub fn Packed.escaping_questions(self, rule: Size) -> List<Size> {
   }
 
   questions
-}
-
-inline fn Packed.each_top(self, word: Size, tops: u64, visit: fn(Size)) {
-  var rest = tops
-  while rest != 0 {
-    visit(@question_at[64 * word + rest.trailing_zeros()])
-    rest &= rest - 1
-  }
-}
-
-pub inline fn Packed.each_question(self, rule: Size, visit: fn(Size)) {
-  for part in @parts_of(rule) { @each_top(part.word, part.tops, visit) }
 }
 
 // Returns a bit for each of `rules_about[question]`, which is set if the group meets its condition.

@@ -39,12 +39,12 @@ pub simd fn find_doubts(
     sieve.find_doubts(filled, used, edit doubts, edit effort)
     var is_settled = true
     for rule in doubts.rules {
-      packed.each_question(rule, question => {
+      for question in packed.questions_of[rule] {
         effort.count(2)
         if filled[question] != codes[question] {
           (filled[question], is_settled) = (no_answer, false)
         }
-      })
+      }
     }
 
     if is_settled { return true }

@@ -141,6 +141,27 @@ def every_kind_of_blank():
     )
 
 
+def many_other_blanks():
+    """So many blanks are first given stand-ins."""
+    names = [f"q{at}" for at in range(40)]
+    rules = [f"question {name}: no, yes" for name in names]
+    for answer in ["no", "yes"]:
+        rules += [f"forbid it: {a} = {answer}; {b} = {answer}" for a, b in zip(names, names[1:])]
+
+    blanks = "," * len(names)
+    a_district(
+        "a district's towns, among many other blanks",
+        rules + towns() + PERSON,
+        ",".join([*names, "state,town,age,married,work"]),
+        {
+            "no,yes," * 20 + "1,1,40,yes,none": True,
+            f"{blanks},,40,yes,none": True,
+            f"{blanks}27,,40,yes,none": True,
+            f"{blanks},,4,yes,none": False,
+        },
+    )
+
+
 def totals_that_no_parts_suit():
     rules = PERSON + questions("main", "other", "total") + hours()
     rules.append("forbid it: work = fishing; main = 0..9")
@@ -158,5 +179,6 @@ def many_villages():
 forms_with_no_town()
 totals_without_parts()
 every_kind_of_blank()
+many_other_blanks()
 totals_that_no_parts_suit()
 many_villages()
