@@ -14,8 +14,8 @@
 4. A blank is unknown. It never makes a contradiction by itself, and I'm never told to ask it again.
 5. A form only passes if it can be completed without breaking a rule. One that couldn't be read or
    checked never passes in silence.
-6. A full row never vanishes between two ditto marks under the header: I'm told which lines weren't
-   checked.
+6. Under a header of one line, two or more full rows never vanish between ditto marks: I'm told
+   which lines weren't checked.
 7. A form that's given up is never called consistent or given a guessed set. Every other form gets
    exactly the result that `--patient` gives it.
 8. A form's result doesn't depend on how slow the other forms are.

@@ -97,15 +97,22 @@ those inside quotes. A real note of several lines with that many separators is r
 
     2 (line 3): not checked: quotes join lines 3 to 4, which may be separate forms
 
-The header is held to the same rule, and if it's caught, nothing is checked. But that has a limit.
-It goes by the header's own number of cells, which grows if a ditto mark in the header is closed by
-one in an earlier column of a form. Such a header can pass, with that form inside it:
+That has a limit: it's only sure to catch marks that join two or more full rows, under a header of
+one line. A full row that's joined to a short one can vanish. These two pass as one consistent form:
+
+    id,age,married,village,river
+    a,40,yes,"
+    b,4,yes,",Purus
+
+The header is held to the same count, and if it's caught, nothing is checked. But that goes by the
+header's own number of cells, which grows if a ditto mark in the header is closed by one in an
+earlier column of a form. Such a header can pass, with that form inside it:
 
     id,age,married,village,"
     a,4,yes,",Purus
 
-Any rows under it are reported as short of cells. If there are none, as here, you get `0 forms` and
-exit code 0, and only that count shows that a form was lost.
+Here you get `0 forms` and exit code 0. More ditto marks under such a header can hide more forms,
+even in full rows, and only the summary's count shows that any were lost.
 
 A last row with no line break is trusted, so a file that was cut short can pass. Compare the
 summary's count with the number of forms that you collected.
@@ -160,7 +167,7 @@ can take any time before the first form is checked.
 
 Those proofs start from the parsed rules and one row's cells, and end at the lists of questions to
 ask and refer. The steps before and after are only tested, and so is whether a form gets checked at
-all. REVIEWS.md has two cases in which ditto marks lose one without warning.
+all. Ditto marks can lose one without warning, as "The files" shows.
 
 **Also proved**
 - A form that's given up counts as not checked. A row that's reported as not checked is never

@@ -546,6 +546,17 @@ test "a header can hide a form whose ditto mark is in an earlier column" with sc
   })
 }
 
+// And these two.
+test "ditto marks can hide a full row beside a short one, or under such a header" with scenarios {
+  forms = each(
+    "id,age,married,village,river\na,40,yes,\"\nb,4,yes,\",Purus\n",
+    "id,age,married,village,\"\na,4,yes,\",Purus\nb,40,yes,Coari,\"\nc,4,yes,\",Purus\n",
+  )
+  with_tool(() => {
+    expect check(rules, forms) == CommandResult { stdout: "1 form: 1 consistent, 0 to revisit\n" }
+  })
+}
+
 test "a third ditto mark doesn't hide the lines between the first two" with scenarios {
   forms = """
     id,village,age,married,river
