@@ -25,6 +25,7 @@
 12. Saving a report never destroys a file of forms.
 13. A range that seems to take in an answer such as `<1` or `65+` is always refused, never misread.
     So is a comma between two digits in a list of answers.
+14. Lookup tables and sums are checked in seconds, with or without blanks.
 
 ## Other rules
 - Names and answers are compared exactly, apart from spaces around them and how an accent is
@@ -34,6 +35,8 @@
 - In a rule, a range names those of the question's answers that are numbers within it. A number is
   digits, with a decimal point as in `1.5` or with dots for thousands as in `1.000.000`, so `65+`
   isn't one. `2.500` could be either, and a range that has just one of its readings is refused.
+- An answer that isn't a number has its runs of digits read without signs, dots or leading zeros,
+  so `-07.5 kg` has 7 and 5. If several ranges are refused for such answers, the first is named.
 - A rule comes after its questions, and mentions each just once. It's refused if it names an answer
   that doesn't exist, or has a condition that no answer meets.
 - The lines of the rules end in LF or CR LF. Any other line break inside a line is refused, even in

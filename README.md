@@ -132,6 +132,12 @@ come through a pipe, can't all be read, have a slow form, or get a report longer
 With `--out`, the whole report is kept in memory until it's saved. The census takes a few
 milliseconds longer. Five million mistaken forms, whose report is 1.1 GB, take 4 s and 1.4 GB.
 
+A lookup table or a sum can have one rule for each of its rows. A table of 5,570 towns loads in a
+tenth of a second, and one of 20,000 in two seconds and 850 MB. Under those 5,570 rules, or the
+9,801 of a sum of hours, a form with blanks in the table takes about a tenth of a millisecond. So
+100,000 forms take about a second if a fifth give only their total. A form that's only wrong because
+nothing would fit two such blanks takes up to 10 ms.
+
 Each condition takes up to two bytes for each of its question's answers while the rules are loaded.
 So 5,570 rules about a question with 100,000 answers take over a gigabyte.
 
@@ -189,6 +195,7 @@ src/carry.stet. The others are on `Job.new`, `Checker.advise`, `Reader.next_row`
 **Checked as it runs.** The search that fills in blanks isn't proved. The proofs above hold because
 proved code checks what it finds, and stops the program with exit code 101 if that's wrong:
 - Whenever it fills in a form, that its answers keep the rules.
+- Whenever it fills in a table's or a sum's blanks, that it changes no recorded answer.
 - Whenever it finds a conflict, that this is among the form's recorded answers.
 - As the rules are loaded, that the answers that it found for unused places keep their rules.
 
@@ -199,13 +206,15 @@ proved code checks what it finds, and stops the program with exit code 101 if th
   gives up on none, and that the other forms have no say in which are given up.
 - That ordinary forms aren't given up, and that slow ones are. What the allowance is worth in
   seconds is only measured, by `PROGRAM=… test/slow_forms.py --timed` in an empty folder.
+- That lookup tables and sums are quick, with or without blanks. `test/tables.py --timed`, run in
+  the same way, holds them to their limits in seconds.
 - That a row is only refused for its number of cells, for joined lines or for confirming something
   that isn't a question when it should be.
 - That an empty cell of confirmations, a confirmed blank, and a list's order and repeats change
   nothing, and that `--max` has no say in which of several sets is printed.
 - That the clashes that are listed under a form are real, and that no broken rule is left out.
 - Reading the options, the rules file, the header and the separator, and finding the column that
-  `--confirmed` names.
+  `--confirmed` names. That includes refusing a range or a comma that could be misread.
 - Finding where each row starts, counting its line, and noticing joined lines.
 - Splitting a row that has a quote or no line break, which the csv library does, and removing the
   spaces around an answer or a confirmed question.
@@ -230,6 +239,7 @@ the same rules, so it can't show that one of those is wrong.
 | carry.stet, packed.stet | A bit for each answer, and rules that are tested a word at a time |
 | form.stet, sieve.stet | A form, and the few rules that its answers leave to be tested |
 | tails.stet, stand_ins.stet | Two ways to set aside the places that a household leaves blank |
+| fitting.stet, sieve_blanks.stet | A quick way to fill in the blanks of a lookup table or a sum |
 | completion.stet, escapes.stet | Fills in the open questions, or finds the answers that conflict |
 | cost.stet | Ranks sets by how many answers they refer, and then by how many they ask |
 | cover.stet, sets.stet, bits.stet | The search for a cheapest set that has a question from each conflict |

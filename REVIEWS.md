@@ -1,4 +1,6 @@
 # Reviews
+Each is as it was written. The five bugs here have since been fixed, or accepted by the owner as
+limits, and README.md says what holds today.
 
 ## 2027-01-08, at b6c7cd8
 There are two bugs, and in both, ditto marks lose a form. I found none in `--out` or in the search.
