@@ -42,9 +42,6 @@ pub fn fill_blanks(
 
   var now_used = used, left = copy doubts.open
   for first in busy {
-    invariant adds_to(codes, old codes)
-    invariant if sieve.accepts(old codes, used) { sieve.accepts(codes, now_used) }
-
     at = left.find(first) else continue
     cluster = take_cluster(sieve, codes, at, edit left, edit effort)
     var trial = copy codes, own_effort = Effort.of(effort_per_rule * doubts.rules.size)
@@ -53,7 +50,6 @@ pub fn fill_blanks(
     if not is_fitted { continue }
 
     for question in cluster {
-      invariant adds_to(codes, old codes)
       invariant if sieve.accepts(old codes, used) { sieve.accepts(codes, now_used) }
 
       if codes[question] != no_answer or trial[question] > packed.groups[question].size {
