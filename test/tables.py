@@ -2,7 +2,7 @@
 """Runs the built program, $PROGRAM, on rules that spell out a table, one row at a time.
 
 The limits are for a program from `stet build`, and --timed holds it to them. Without that option
-they're longer, since `stet test` makes a slower build, and runs other scripts meanwhile.
+they're longer and a district is smaller, since `stet test` makes a much slower build.
 """
 import os
 import subprocess
@@ -10,7 +10,7 @@ import sys
 import time
 from pathlib import Path
 
-SLACK = 1 if "--timed" in sys.argv else 5
+SLACK, DISTRICT = (1, 100_000) if "--timed" in sys.argv else (5, 15_000)
 
 PERSON = [
     "question age: 0..120",
@@ -95,9 +95,9 @@ def flagged_in(report):
 
 
 def a_district(title, rules, header, kinds):
-    """Checks 100,000 forms. A third are of the `kinds`, which say whether they're consistent."""
+    """A third of the forms go through the `kinds`, which say whether they're consistent."""
     first = next(iter(kinds))
-    forms = [list(kinds)[at // 3 % len(kinds)] if at % 3 == 0 else first for at in range(100_000)]
+    forms = [list(kinds)[at // 3 % len(kinds)] if at % 3 == 0 else first for at in range(DISTRICT)]
     rows = [f"id,{header}"] + [f"{at},{form}" for at, form in enumerate(forms)]
     code, report = report_on(title, 10, rules, rows)
     mistaken = {str(at) for at, form in enumerate(forms) if not kinds[form]}
