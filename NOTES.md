@@ -1,11 +1,5 @@
 # Notes
 
-## Open questions
-- **Should `--out` replace forms that have had a report added to their end,** as by `>> forms.csv`?
-  Their last line is a summary, but rule 12 outranks that. So a file is also refused if its header
-  has a column for each question. Forms for other questions, or with a header that can't be read,
-  aren't noticed in this way.
-
 ## Rules that must always hold
 1. My recorded answers are never altered.
 2. Some answers to the asked and referred questions make the whole form consistent, with every other
@@ -22,7 +16,8 @@
 9. I'm never told to ask a confirmed question again.
 10. A saved report is exactly the one that would have been printed.
 11. The file of `--out` is never left with just a part of a report.
-12. Saving a report never destroys a file of forms.
+12. Saving a report never destroys a file of forms. The one exception is a file that has had a
+    report added to its end, and whose header is for other questions or can't be read.
 13. A range that seems to take in an answer such as `<1` or `65+` is always refused, never misread.
     So is a comma between two digits in a list of answers.
 14. Lookup tables and sums are checked in seconds, with or without blanks.

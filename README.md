@@ -37,7 +37,8 @@ summary. Any other file is left as it was, and so is one that can't be read:
     boatcheck: first.csv: the report can't be saved: this file isn't an earlier report
 
 The forms and the rules that are being checked are always refused. So is a file whose header has a
-column for each question, even if a report has been added to its end.
+column for each question, even if a report has been added to its end. That has a limit: forms with a
+report at their end are still replaced if their header is for other questions or can't be read.
 
 FILE is replaced all at once, when the check has ended. If the check stops with an error, you see
 only the error, and FILE is left as it was, so it may still hold the last round's list. If the
