@@ -26,6 +26,26 @@ const rules = """
 
 fn with_tool(scene: fn()) { scenarios.run(main, autostart: false, scene) }
 
+// With main's own sizes, a test's file would be one piece, and none of its forms would be slow. A
+// smaller scale lets a few rows take the same paths as a census.
+data Scale { sizes: Sizes, allowance: Size = form_allowance }
+
+fn with_tool_at(scale: Scale, scene: fn()) {
+  scenarios.run(() => run_command_line(scale.sizes, scale.allowance), autostart: false, scene)
+}
+
+// A piece has a few rows, and the buffer is refilled within it.
+const small_pieces = Scale { sizes: Sizes { piece: 200, buffer: 70 } }
+
+// A row spans several pieces, so they start inside cells, quotes and line breaks.
+const tiny_pieces = Scale { sizes: Sizes { piece: 5, buffer: 3 } }
+
+// A piece has a row or two, and so little effort that some are checked again in their turn.
+const slow_pieces = Scale { sizes: Sizes { piece: 97, buffer: 50, effort: 20_000 } }
+
+// The pieces are as short, and many of the random forms use up their allowance.
+const small_allowance = Scale { sizes: Sizes { piece: 97, buffer: 50 }, allowance: 2000 }
+
 fn check(rules_text: [u8], forms_text: [u8], options: Str = "") -> CommandResult {
   write_file("rules", rules_text)
   write_file("forms", forms_text)
@@ -36,7 +56,7 @@ fn refusal(message: Str) -> CommandResult {
   CommandResult { exit_code: 2, stderr: "boatcheck: {message}\n" }
 }
 
-test "the sample, whose forms are left as they were" with scenarios {
+test "the sample gets README's report, and its forms are left as they were" with scenarios {
   stdout = """
     house 1/2 (line 3): ask again: age
       a child has never married: age = 4; marital status = married
@@ -57,7 +77,7 @@ test "the sample, whose forms are left as they were" with scenarios {
   })
 }
 
-test "the sample's second round" with scenarios {
+test "the sample's second round gets README's report" with scenarios {
   stdout = """
     house 2/1 (line 5): refer: sex
       only women give birth: sex = male (confirmed); children born = 2 (confirmed)
@@ -124,7 +144,7 @@ test "a short row among names with commas doesn't hide a file's semicolons" with
   })
 }
 
-test "nor do commas in the name of a column" with scenarios {
+test "commas in the name of a column don't hide a file's semicolons" with scenarios {
   with_tool(() => {
     expect check(rules, "town, river, house, person;age;married\nTefe, Solimoes, 2, 1;30;yes\n")
       == CommandResult { stdout: "1 form: 1 consistent, 0 to revisit\n" }
@@ -202,7 +222,8 @@ test "a comma in a number doesn't change a rule" with scenarios {
   })
 }
 
-test "a name or a comment may have such a comma, and a condition may list 65+" with scenarios {
+test "a name or a comment may have a comma between digits, and a condition may list 65+"
+    with scenarios {
   listing_rules = """
     # Printed 1,500 times.
     {pension_questions}forbid child: age = <1, 1..13; married = yes
@@ -261,18 +282,13 @@ test "any files get the plain version's report" (seed: u64) with scenarios {
   with_tool(() => expect_plain_report(seed, 12))
 }
 
-fn main_in_small_pieces() -> u8 {
-  run_command_line(Sizes { piece: 97, buffer: 50, effort: 20_000 })
+test "files that are read a piece at a time get the plain version's report" (seed: u64)
+    with scenarios {
+  with_tool_at(small_pieces, () => expect_plain_report(seed, 50))
 }
 
-fn main_in_small_patient_pieces() -> u8 { run_command_line(Sizes { piece: 200, buffer: 70 }) }
-
-test "so do they when they're read a piece at a time" (seed: u64) with scenarios {
-  scenarios.run(main_in_small_patient_pieces, autostart: false, () => expect_plain_report(seed, 50))
-}
-
-test "so do they in small pieces, some of which are too slow" (seed: u64) with scenarios {
-  scenarios.run(main_in_small_pieces, autostart: false, () => expect_plain_report(seed, 50))
+test "files with slow pieces get the plain version's report" (seed: u64) with scenarios {
+  with_tool_at(slow_pieces, () => expect_plain_report(seed, 50))
 }
 
 // The plain version shares this program's way of reading rules and wording a report, and no proof
@@ -291,7 +307,7 @@ test "the printed questions are one of the model's smallest sets" (seed: u64) wi
 
   limit = rng.below(6)
 
-  scenarios.run(main_in_small_patient_pieces, autostart: false, () => {
+  with_tool_at(small_pieces, () => {
     result = check(sample_files.rules_text(questionnaire), text, "--max {limit}")
     if consistent.is_empty() {
       expect result == refusal("rules: no form could keep all the rules")
@@ -338,7 +354,7 @@ fn expect_smallest(printed: [Str], enough: [List<Size>], limit: Int) {
 test "a file that stops being UTF-8 far from its start gets no report" with scenarios {
   forms =
     "id,age,married\n" + "a form with a long name,9,yes\n".repeat(40) + "b,20,no\n".repeat(400)
-  scenarios.run(main_in_small_patient_pieces, autostart: false, () => {
+  with_tool_at(small_pieces, () => {
     for (before, after) in [
       ("", ",9,no\n"),
       ("a,", ",no\n"),
@@ -356,7 +372,7 @@ test "a file that's saved again during the check isn't mixed with its old self" 
   first = "id,age,married\n" + "a,9,yes\nb,20,no\n".repeat(40)
   second = "id,age,married\n" + each("c,30,no\n".repeat(20), "d,200,no\n".repeat(100))
   operation = each(1..=30)
-  scenarios.run(main_in_small_patient_pieces, autostart: false, () => {
+  with_tool_at(small_pieces, () => {
     write_file("rules", rules)
     write_file("forms", first)
     (result, saved) = sim.pause_at_file_operation(
@@ -391,12 +407,8 @@ test "any jumble of quotes and line breaks is read as the plain version reads it
     "\u{feff}",
   ]
   for _ in 0..rng.below(30) { forms.add(bits[rng.below(bits.size)]) }
-  scenarios.run(main_in_tiny_pieces, autostart: false, () => {
-    expect check(rules, forms) == plain.run(rules, forms, none)
-  })
+  with_tool_at(tiny_pieces, () => { expect check(rules, forms) == plain.run(rules, forms, none) })
 }
-
-fn main_in_tiny_pieces() -> u8 { run_command_line(Sizes { piece: 5, buffer: 3 }) }
 
 const river_rules = """
   question age: 0..120
@@ -515,7 +527,7 @@ test "a ditto mark in the header doesn't hide forms" with scenarios {
     C,40,married,fishing,Tef\u{e9}
 
     """
-  scenarios.run(main_in_tiny_pieces, autostart: false, () => {
+  with_tool_at(tiny_pieces, () => {
     expect check(river_rules, forms) == joined_header("1 to 3")
     expect check(river_rules, "\u{feff}\r\n{forms.replace("\n", "\r\n")}")
       == joined_header("2 to 4")
@@ -546,8 +558,9 @@ test "a header can hide a form whose ditto mark is in an earlier column" with sc
   })
 }
 
-// And these two.
-test "ditto marks can hide a full row beside a short one, or under such a header" with scenarios {
+// The owner accepts these two limits, and README.md gives them.
+test "ditto marks can hide a full row beside a short one, or under a header that hides one"
+    with scenarios {
   forms = each(
     "id,age,married,village,river\na,40,yes,\"\nb,4,yes,\",Purus\n",
     "id,age,married,village,\"\na,4,yes,\",Purus\nb,40,yes,Coari,\"\nc,4,yes,\",Purus\n",
@@ -587,7 +600,7 @@ test "wherever the ditto marks are, each line is checked or is said not to be" (
   }
 
   if rng.chance(0.5) { forms.add(ending) }
-  scenarios.run(main_in_small_pieces, autostart: false, () => {
+  with_tool_at(slow_pieces, () => {
     expect lines_named(check(rules, forms), count + 1) == List.filled_by(count, at => at + 2)
   })
 }
@@ -620,13 +633,6 @@ test "a last row with no line break is trusted" with scenarios {
     expect check(river_rules, "person,age,status,work\n1,40,married,fishing\n2,4,single,")
       == CommandResult { stdout: "2 forms: 2 consistent, 0 to revisit\n" }
   })
-}
-
-// This is little enough that many of the random forms use it up.
-const small_allowance = 2000
-
-fn main_with_small_allowance() -> u8 {
-  run_command_line(Sizes { piece: 97, buffer: 50 }, small_allowance)
 }
 
 const given_up = "not checked: it takes too long, so try it with --patient"
@@ -663,7 +669,7 @@ test "a form is given up or gets its patient result, just as if it were alone" (
 
   forms = header + rows.join("\n")
   limit = Size(rng.below(8))
-  scenarios.run(main_with_small_allowance, autostart: false, () => {
+  with_tool_at(small_allowance, () => {
     patient = check(rules_text, forms, "--patient --max {limit}")
     expect patient == plain.run(rules_text, forms, limit)
     if patient == refusal("rules: no form could keep all the rules") { return }
@@ -688,7 +694,7 @@ test "a form is given up or gets its patient result, just as if it were alone" (
 
 // The last row has no line break, so it's read in the other way.
 test "a form costs the same in the last row, even with a note after its blanks" with scenarios {
-  names = List.filled_by(small_allowance, at => "q{at}")
+  names = List.filled_by(small_allowance.allowance, at => "q{at}")
   rules_text = names.map(name => "question {name}: no, yes\nforbid it: {name} = yes").join("\n")
   row = "a,yes{",".repeat(names.size)}a note"
   slow_row = "b,{"yes,".repeat(20)}{"no,".repeat(names.size - 20)}"
@@ -702,7 +708,7 @@ test "a form costs the same in the last row, even with a note after its blanks" 
     3 forms: 0 consistent, 2 to revisit, 1 not checked
 
     """
-  scenarios.run(main_with_small_allowance, autostart: false, () => {
+  with_tool_at(small_allowance, () => {
     expect check(rules_text, forms) == CommandResult { exit_code: 2, stdout }
   })
 }
@@ -758,7 +764,7 @@ test "a confirmed answer isn't asked again, even if that takes more questions" w
   })
 }
 
-test "without the option, a column of confirmed questions is ignored" with scenarios {
+test "without --confirmed, a column of confirmed questions is ignored" with scenarios {
   forms = """
     person,age,sex,relation,status,born,reads,schooling,work,confirmed
     A,4,female,child,married,0,yes,primary,fishing,age
@@ -833,7 +839,8 @@ test "--max counts only the questions to ask again" with scenarios {
   })
 }
 
-test "a list's order, repeats and blanks don't matter, but an unknown item does" with scenarios {
+test "confirmations' order, repeats and blanks don't matter, but an unknown item does"
+    with scenarios {
   forms = """
     person;j\u{e1} visto;age;sex;relation;status;born;reads;schooling;work
     A;" born ;; age;born;";38;male;head;married;2;yes;primary;fishing
@@ -866,7 +873,7 @@ test "any files with confirmed questions get the plain version's report" (seed: 
   files = sample_files.random_files(edit rng, 20, has_confirmed: true)
   max = if rng.chance(0.3) { Size.of(rng.below(4)) } else { none }
   options = if max is some(limit) { "--max {limit}" } else { "" }
-  scenarios.run(main_in_small_pieces, autostart: false, () => {
+  with_tool_at(slow_pieces, () => {
     expect check(files.rules, files.forms, "--confirmed seen {options}")
       == plain.run(files.rules, files.forms, max, "seen")
   })
@@ -902,7 +909,7 @@ test "what's asked and referred is one of the model's best sets" (seed: u64) wit
   }
 
   limit = rng.below(6)
-  scenarios.run(main_in_small_patient_pieces, autostart: false, () => {
+  with_tool_at(small_pieces, () => {
     result = check(sample_files.rules_text(questionnaire), text, "--confirmed seen --max {limit}")
     var totals = Totals {}
     for at, form in forms {
@@ -922,7 +929,7 @@ test "what's asked and referred is one of the model's best sets" (seed: u64) wit
   })
 }
 
-test "the column and its items are compared as other names are" with scenarios {
+test "the column of --confirmed and its items are compared as other names are" with scenarios {
   accented_rules = "question rela\u{e7}\u{e3}o: chefe, filho"
   forms =
     "id,j\u{e1} visto ,rela\u{e7}\u{e3}o\na,\u{a0}relac\u{327}a\u{303}o ;,pai\nb, x\u{1b}[2J ;y,\n"
@@ -974,7 +981,7 @@ test "confirmations are within a form's allowance, and have no say in another's 
   })
 
   forms = header + rows.join("\n")
-  scenarios.run(main_with_small_allowance, autostart: false, () => {
+  with_tool_at(small_allowance, () => {
     patient = check(rules_text, forms, "--confirmed seen --patient")
     expect patient == plain.run(rules_text, forms, none, "seen")
 
@@ -1042,7 +1049,7 @@ test "a report is saved even if every form is consistent" with scenarios {
   })
 }
 
-test "or if some weren't checked" with scenarios {
+test "a report is saved even if some forms weren't checked" with scenarios {
   saved = """
     B (line 3): needs more than 0 questions asked again
     D (line 5): not checked: it has 3 cells, not 6
@@ -1090,7 +1097,8 @@ test "a report that can't be saved gets an error that names its file" with scena
   })
 }
 
-test "a check that stops shows only its error, and leaves the file as it was" with scenarios {
+test "a check that stops shows only its error, and leaves the file of --out as it was"
+    with scenarios {
   forms = "{district_forms}D,30,ma\"le,single,0,none\n"
   had = each(none, "the last round's list\n")
   with_tool(() => {
@@ -1130,7 +1138,7 @@ test "the report never replaces the forms or the rules, under any name" with sce
 
 const not_a_report = "this file isn't an earlier report"
 
-test "an earlier round's forms aren't replaced" with scenarios {
+test "a report doesn't replace an earlier round's forms" with scenarios {
   first = "id,age,married\na,40,yes\nb,30,no\n"
   second = "id,age,married,confirmed\na,40,yes,married\n"
   with_tool(() => {
@@ -1143,7 +1151,8 @@ test "an earlier round's forms aren't replaced" with scenarios {
   })
 }
 
-test "whatever forms or rules a file has, they aren't replaced" (seed: u64) with scenarios {
+test "a report replaces no file of forms or rules, whatever it has in it" (seed: u64)
+    with scenarios {
   var rng = random.new(seed)
   files = sample_files.random_files(edit rng)
   cut = files.forms[..rng.between(1, files.forms.size)]
@@ -1156,7 +1165,7 @@ test "whatever forms or rules a file has, they aren't replaced" (seed: u64) with
   })
 }
 
-test "nor are forms that have had a report added to their end" with scenarios {
+test "forms that have had a report added to their end aren't replaced" with scenarios {
   had = district_forms.replace(",", each(",", ";")) + district_report
   second = "person,age,sex,status,born,work,seen\nA,41,female,married,3,fishing,age\n"
   with_tool(() => {
@@ -1239,11 +1248,12 @@ fn expect_saved_as_printed(seed: u64) {
 }
 
 test "any files' saved report is the one that would have been printed" (seed: u64) with scenarios {
-  scenarios.run(main_in_small_patient_pieces, autostart: false, () => expect_saved_as_printed(seed))
+  with_tool_at(small_pieces, () => expect_saved_as_printed(seed))
 }
 
-test "so it is if some forms are slow, or are given up" (seed: u64) with scenarios {
-  scenarios.run(main_with_small_allowance, autostart: false, () => expect_saved_as_printed(seed))
+test "the saved report is the printed one even if some forms are slow, or are given up" (seed: u64)
+    with scenarios {
+  with_tool_at(small_allowance, () => expect_saved_as_printed(seed))
 }
 
 test "a full or failing disk gets no summary, and leaves the last report" with scenarios {
