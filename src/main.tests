@@ -7,11 +7,11 @@ import server/scenarios {
   check_all_or_nothing, check_concurrent, set_disk_fault, CommandResult, DiskFault, main_host,
   read_file, read_file_bytes, run_command, write_file,
 }
-import ./entry { Entry }
 import ./model
 import ./plain/command as plain
 import ./plain/report { Totals }
 import ./sample_files
+import ./sample_sheets { Sheet, names_of }
 import ./samples
 
 const sample_rules: [u8] = embed "../sample/rules.txt"
@@ -270,25 +270,58 @@ test "the sample's report is the plain version's" with scenarios {
   with_tool(() => { expect check(sample_rules, sample_forms) == expected })
 }
 
-fn expect_plain_report(seed: u64, max_rows: Int) {
+fn expect_plain_report(seed: u64, max_rows: Int, has_confirmed: Bool = false) {
   var rng = random.new(seed)
-  files = sample_files.random_files(edit rng, max_rows)
+  files = sample_files.random_files(edit rng, max_rows, has_confirmed)
   max = if rng.chance(0.3) { Size.of(rng.below(4)) } else { none }
-  options = if max is some(limit) { "--max {limit}" } else { "" }
-  expect check(files.rules, files.forms, options) == plain.run(files.rules, files.forms, max)
+  column: Text? = if has_confirmed { "seen" } else { none }
+  var options = ""
+  if column is some(name) { options.add(" --confirmed {name}") }
+  if max is some(limit) { options.add(" --max {limit}") }
+  expect check(files.rules, files.forms, options)
+    == plain.run(files.rules, files.forms, max, column)
 }
 
 test "any files get the plain version's report" (seed: u64) with scenarios {
-  with_tool(() => expect_plain_report(seed, 12))
+  with_tool(() => expect_plain_report(seed, max_rows: 12))
 }
 
 test "files that are read a piece at a time get the plain version's report" (seed: u64)
     with scenarios {
-  with_tool_at(small_pieces, () => expect_plain_report(seed, 50))
+  with_tool_at(small_pieces, () => expect_plain_report(seed, max_rows: 50))
 }
 
 test "files with slow pieces get the plain version's report" (seed: u64) with scenarios {
-  with_tool_at(slow_pieces, () => expect_plain_report(seed, 50))
+  with_tool_at(slow_pieces, () => expect_plain_report(seed, max_rows: 50))
+}
+
+// Returns what's printed after the headings of a form that's mended in this way.
+fn verdicts_for(mending: model.Mending, limit: Int) -> List<Text> {
+  if mending.asked.size > limit {
+    return ["needs more than {limit.with_noun("question")} asked again"]
+  }
+
+  var verdicts = List<Text>()
+  if mending.asked.size > 0 { verdicts.push("ask again: {names_of(mending.asked)}") }
+  if mending.referred.size > 0 { verdicts.push("refer: {names_of(mending.referred)}") }
+  verdicts
+}
+
+// `best` has the model's best mendings for each of a sheet's forms. Returns the totals that the
+// report should then have.
+fn expect_best_verdicts(report: Str, best: [List<model.Mending>], limit: Int) -> Totals {
+  var totals = Totals {}
+  for at, mendings in best {
+    printed = report.lines().filter_map(line => line.strip_prefix("f{at} (line {at + 2}): "))
+    expect mendings.any(mending => verdicts_for(mending, limit) == printed.map(line => "{line}"))
+    match (mendings[0].asked.size, mendings[0].referred.size) {
+      (0, 0) => totals.consistent += 1
+      (0, _) => totals.to_refer += 1
+      else => totals.to_revisit += 1
+    }
+  }
+
+  totals
 }
 
 // The plain version shares this program's way of reading rules and wording a report, and no proof
@@ -297,58 +330,23 @@ test "the printed questions are one of the model's smallest sets" (seed: u64) wi
   var rng = random.new(seed)
   sample = samples.random_sample(edit rng, max_questions: 5)
   consistent = model.consistent_forms(sample.small)
-  var questionnaire = copy sample.wide
-  for at, edit question in questionnaire.questions { question.name = "q{at}" }
   forms = List.filled_by(12, _ => sample.random_form(edit rng))
-  var text = "id,{questionnaire.questions.map(question => question.name).join(",")}\n"
-  for at, form in forms {
-    text.add("f{at},{form.map(entry => cell_for(entry)).join(",")}\n")
-  }
-
+  sheet = Sheet.new(sample, forms)
   limit = rng.below(6)
-
   with_tool_at(small_pieces, () => {
-    result = check(sample_files.rules_text(questionnaire), text, "--max {limit}")
+    result = check(sheet.rules, "{sheet.forms()}\n", "--max {limit}")
     if consistent.is_empty() {
       expect result == refusal("rules: no form could keep all the rules")
       return
     }
 
-    var to_revisit = 0
-    for at, form in forms {
-      enough = consistent.map(filled => model.changes(sample.narrowed(form), filled))
-      printed =
-        result.stdout.lines().filter_map(line => line.strip_prefix("f{at} (line {at + 2}): "))
-      expect_smallest(printed, enough, limit)
-      to_revisit += printed.size
-    }
-
+    best = forms.map(form => model.best_mendings(consistent, sample.narrowed(form), []))
+    to_revisit = expect_best_verdicts(result.stdout, best, limit).to_revisit
     expect result.stdout.ends_with(
       "12 forms: {12 - to_revisit} consistent, {to_revisit} to revisit\n"
     )
     expect result.exit_code == if to_revisit > 0 { 1 } else { 0 }
   })
-}
-
-fn cell_for(entry: Entry) -> Text {
-  match entry {
-    :blank => ""
-    :answer(answer) => "{answer}"
-    :unlisted => "?"
-  }
-}
-
-fn expect_smallest(printed: [Str], enough: [List<Size>], limit: Int) {
-  fewest = enough.map(set => set.size).min() else panic("the rules allow some form")
-  if fewest == 0 {
-    expect printed.is_empty()
-  } else if fewest > limit {
-    expect printed == ["needs more than {limit.with_noun("question")} asked again"]
-  } else {
-    expect enough.any(set => {
-      set.size == fewest and printed == ["ask again: {set.map(at => "q{at}").join("; ")}"]
-    })
-  }
 }
 
 test "a file that stops being UTF-8 far from its start gets no report" with scenarios {
@@ -659,26 +657,20 @@ test "a form is given up or gets its patient result, just as if it were alone" (
     with scenarios {
   var rng = random.new(seed)
   sample = samples.random_sample(edit rng, max_questions: 12)
-  var questionnaire = copy sample.wide
-  for at, edit question in questionnaire.questions { question.name = "q{at}" }
-  rules_text = sample_files.rules_text(questionnaire)
-  header = "id,{questionnaire.questions.map(question => question.name).join(",")},note\n"
-  rows = List.filled_by(8, at => {
-    "f{at},{sample.random_form(edit rng).map(entry => cell_for(entry)).join(",")},x"
-  })
-
-  forms = header + rows.join("\n")
+  forms = List.filled_by(8, _ => sample.random_form(edit rng))
+  sheet = Sheet.new(sample, forms).with_column("note", List<Text>.filled(forms.size, "x"))
   limit = Size(rng.below(8))
   with_tool_at(small_allowance, () => {
-    patient = check(rules_text, forms, "--patient --max {limit}")
-    expect patient == plain.run(rules_text, forms, limit)
+    patient = check(sheet.rules, sheet.forms(), "--patient --max {limit}")
+    expect patient == plain.run(sheet.rules, sheet.forms(), limit)
     if patient == refusal("rules: no form could keep all the rules") { return }
 
-    together = check(rules_text, forms, "--max {limit}")
+    together = check(sheet.rules, sheet.forms(), "--max {limit}")
     var totals = Totals {}
-    for at, row in rows {
+    for at in 0..forms.size {
       found = result_for("f{at}", together.stdout)
-      expect found == result_for("f{at}", check(rules_text, header + row, "--max {limit}").stdout)
+      alone = check(sheet.rules, sheet.form_alone(at), "--max {limit}")
+      expect found == result_for("f{at}", alone.stdout)
       if found == [given_up] {
         totals.not_checked += 1
       } else {
@@ -869,28 +861,7 @@ test "confirmations' order, repeats and blanks don't matter, but an unknown item
 
 test "any files with confirmed questions get the plain version's report" (seed: u64)
     with scenarios {
-  var rng = random.new(seed)
-  files = sample_files.random_files(edit rng, 20, has_confirmed: true)
-  max = if rng.chance(0.3) { Size.of(rng.below(4)) } else { none }
-  options = if max is some(limit) { "--max {limit}" } else { "" }
-  with_tool_at(slow_pieces, () => {
-    expect check(files.rules, files.forms, "--confirmed seen {options}")
-      == plain.run(files.rules, files.forms, max, "seen")
-  })
-}
-
-fn names_of(questions: [Size]) -> Text { questions.map(at => "q{at}").join("; ") }
-
-// Returns what's printed after the headings of a form that's mended in this way.
-fn verdicts_for(mending: model.Mending, limit: Int) -> List<Text> {
-  if mending.asked.size > limit {
-    return ["needs more than {limit.with_noun("question")} asked again"]
-  }
-
-  var verdicts = List<Text>()
-  if mending.asked.size > 0 { verdicts.push("ask again: {names_of(mending.asked)}") }
-  if mending.referred.size > 0 { verdicts.push("refer: {names_of(mending.referred)}") }
-  verdicts
+  with_tool_at(slow_pieces, () => expect_plain_report(seed, max_rows: 20, has_confirmed: true))
 }
 
 test "what's asked and referred is one of the model's best sets" (seed: u64) with scenarios {
@@ -899,31 +870,17 @@ test "what's asked and referred is one of the model's best sets" (seed: u64) wit
   consistent = model.consistent_forms(sample.small)
   if consistent.is_empty() { return }
 
-  var questionnaire = copy sample.wide
-  for at, edit question in questionnaire.questions { question.name = "q{at}" }
   forms = List.filled_by(12, _ => sample.random_form(edit rng))
   confirmed = forms.map(form => samples.random_confirmed(edit rng, form.size))
-  var text = "id,{questionnaire.questions.map(question => question.name).join(",")},seen\n"
-  for at, form in forms {
-    text.add("f{at},{form.map(entry => cell_for(entry)).join(",")},{names_of(confirmed[at])}\n")
-  }
+  sheet = Sheet.new(sample, forms).with_column("seen", confirmed.map(each => names_of(each)))
+  best = List.filled_by(forms.size, at => {
+    model.best_mendings(consistent, sample.narrowed(forms[at]), confirmed[at])
+  })
 
   limit = rng.below(6)
   with_tool_at(small_pieces, () => {
-    result = check(sample_files.rules_text(questionnaire), text, "--confirmed seen --max {limit}")
-    var totals = Totals {}
-    for at, form in forms {
-      printed =
-        result.stdout.lines().filter_map(line => line.strip_prefix("f{at} (line {at + 2}): "))
-      best = model.best_mendings(consistent, sample.narrowed(form), confirmed[at])
-      expect best.any(mending => verdicts_for(mending, limit).join("\n") == printed.join("\n"))
-      match (best[0].asked.size, best[0].referred.size) {
-        (0, 0) => totals.consistent += 1
-        (0, _) => totals.to_refer += 1
-        else => totals.to_revisit += 1
-      }
-    }
-
+    result = check(sheet.rules, "{sheet.forms()}\n", "--confirmed seen --max {limit}")
+    totals = expect_best_verdicts(result.stdout, best, limit)
     expect result.stdout.ends_with("{totals.summary()}\n")
     expect result.exit_code == totals.exit_code()
   })
@@ -965,31 +922,21 @@ test "confirmations are within a form's allowance, and have no say in another's 
     with scenarios {
   var rng = random.new(seed)
   sample = samples.random_sample(edit rng, max_questions: 12)
-  var questionnaire = copy sample.wide
-  for at, edit question in questionnaire.questions { question.name = "q{at}" }
-  rules_text = sample_files.rules_text(questionnaire)
-  header = "id,{questionnaire.questions.map(question => question.name).join(",")},seen\n"
-  rows = List.filled_by(8, at => {
-    form = sample.random_form(edit rng)
-    confirmed = if at % 2 == 0 {
-      names_of(samples.random_confirmed(edit rng, form.size))
-    } else {
-      ""
-    }
-
-    "f{at},{form.map(entry => cell_for(entry)).join(",")},{confirmed}"
+  forms = List.filled_by(8, _ => sample.random_form(edit rng))
+  lists = List.filled_by(forms.size, at => {
+    if at % 2 == 0 { names_of(samples.random_confirmed(edit rng, forms[at].size)) } else { "" }
   })
 
-  forms = header + rows.join("\n")
+  sheet = Sheet.new(sample, forms).with_column("seen", lists)
   with_tool_at(small_allowance, () => {
-    patient = check(rules_text, forms, "--confirmed seen --patient")
-    expect patient == plain.run(rules_text, forms, none, "seen")
+    patient = check(sheet.rules, sheet.forms(), "--confirmed seen --patient")
+    expect patient == plain.run(sheet.rules, sheet.forms(), none, "seen")
 
-    together = check(rules_text, forms, "--confirmed seen")
-    for at, row in rows {
+    together = check(sheet.rules, sheet.forms(), "--confirmed seen")
+    for at, list in lists {
       found = result_for("f{at}", together.stdout)
-      options = if row.ends_with(",") { "" } else { "--confirmed seen" }
-      expect found == result_for("f{at}", check(rules_text, header + row, options).stdout)
+      options = if list.is_empty() { "" } else { "--confirmed seen" }
+      expect found == result_for("f{at}", check(sheet.rules, sheet.form_alone(at), options).stdout)
       expect found == [given_up] or found == result_for("f{at}", patient.stdout)
     }
   })
