@@ -1,6 +1,4 @@
 // These tests run the real main on a simulated machine.
-import file_details
-import io
 import random
 import sim
 import server/scenarios {
@@ -14,45 +12,45 @@ import ./sample_files
 import ./sample_sheets { Sheet, names_of }
 import ./samples
 
-const sample_rules: [u8] = embed "../sample/rules.txt"
-const sample_forms: [u8] = embed "../sample/forms.csv"
-const second_round: [u8] = embed "../sample/second_round.csv"
+pub const sample_rules: [u8] = embed "../sample/rules.txt"
+pub const sample_forms: [u8] = embed "../sample/forms.csv"
+pub const second_round: [u8] = embed "../sample/second_round.csv"
 
-const rules = """
+pub const child_rules = """
   question age: 0..120
   question married: no, yes
   forbid a child isn't married: age = 0..13; married = yes
   """
 
-fn with_tool(scene: fn()) { scenarios.run(main, autostart: false, scene) }
+pub fn with_tool(scene: fn()) { scenarios.run(main, autostart: false, scene) }
 
 // With main's own sizes, a test's file would be one piece, and none of its forms would be slow. A
 // smaller scale lets a few rows take the same paths as a census.
-data Scale { sizes: Sizes, allowance: Size = form_allowance }
+pub data Scale { sizes: Sizes, allowance: Size = form_allowance }
 
-fn with_tool_at(scale: Scale, scene: fn()) {
+pub fn with_tool_at(scale: Scale, scene: fn()) {
   scenarios.run(() => run_command_line(scale.sizes, scale.allowance), autostart: false, scene)
 }
 
 // A piece has a few rows, and the buffer is refilled within it.
-const small_pieces = Scale { sizes: Sizes { piece: 200, buffer: 70 } }
+pub const small_pieces = Scale { sizes: Sizes { piece: 200, buffer: 70 } }
 
 // A row spans several pieces, so they start inside cells, quotes and line breaks.
-const tiny_pieces = Scale { sizes: Sizes { piece: 5, buffer: 3 } }
+pub const tiny_pieces = Scale { sizes: Sizes { piece: 5, buffer: 3 } }
 
 // A piece has a row or two, and so little effort that some are checked again in their turn.
-const slow_pieces = Scale { sizes: Sizes { piece: 97, buffer: 50, effort: 20_000 } }
+pub const slow_pieces = Scale { sizes: Sizes { piece: 97, buffer: 50, effort: 20_000 } }
 
 // The pieces are as short, and many of the random forms use up their allowance.
-const small_allowance = Scale { sizes: Sizes { piece: 97, buffer: 50 }, allowance: 2000 }
+pub const small_allowance = Scale { sizes: Sizes { piece: 97, buffer: 50 }, allowance: 2000 }
 
-fn check(rules_text: [u8], forms_text: [u8], options: Str = "") -> CommandResult {
+pub fn check(rules_text: [u8], forms_text: [u8], options: Str = "") -> CommandResult {
   write_file("rules", rules_text)
   write_file("forms", forms_text)
   run_command("rules forms {options}")
 }
 
-fn refusal(message: Str) -> CommandResult {
+pub fn refusal(message: Str) -> CommandResult {
   CommandResult { exit_code: 2, stderr: "boatcheck: {message}\n" }
 }
 
@@ -94,9 +92,9 @@ test "the sample's second round gets README's report" with scenarios {
 
 test "consistent forms are only counted" with scenarios {
   with_tool(() => {
-    expect check(rules, "id,age,married\na,14,yes\nb,9,\nc,,\n")
+    expect check(child_rules, "id,age,married\na,14,yes\nb,9,\nc,,\n")
       == CommandResult { stdout: "3 forms: 3 consistent, 0 to revisit\n" }
-    expect check(rules, "id,age,married\n")
+    expect check(child_rules, "id,age,married\n")
       == CommandResult { stdout: "0 forms: 0 consistent, 0 to revisit\n" }
   })
 }
@@ -111,8 +109,8 @@ test "--max flags the forms that need more questions than that" with scenarios {
 
     """
   with_tool(() => {
-    expect check(rules, forms, "--max 1") == CommandResult { exit_code: 1, stdout }
-    expect check(rules, forms, "--max -1").exit_code == 2
+    expect check(child_rules, forms, "--max 1") == CommandResult { exit_code: 1, stdout }
+    expect check(child_rules, forms, "--max -1").exit_code == 2
   })
 }
 
@@ -125,7 +123,7 @@ test "a row that can't be checked doesn't pass, or hold up the others" with scen
 
     """
   with_tool(() => {
-    expect check(rules, "id,age,married\na\u{1b}[2J,9\n,13,yes\n")
+    expect check(child_rules, "id,age,married\na\u{1b}[2J,9\n,13,yes\n")
       == CommandResult { exit_code: 2, stdout }
   })
 }
@@ -140,14 +138,16 @@ test "a short row among names with commas doesn't hide a file's semicolons" with
 
     """
   with_tool(() => {
-    expect check(rules, forms) == CommandResult { exit_code: 2, stdout }
+    expect check(child_rules, forms) == CommandResult { exit_code: 2, stdout }
   })
 }
 
 test "commas in the name of a column don't hide a file's semicolons" with scenarios {
   with_tool(() => {
-    expect check(rules, "town, river, house, person;age;married\nTefe, Solimoes, 2, 1;30;yes\n")
-      == CommandResult { stdout: "1 form: 1 consistent, 0 to revisit\n" }
+    expect check(
+      child_rules,
+      "town, river, house, person;age;married\nTefe, Solimoes, 2, 1;30;yes\n",
+    ) == CommandResult { stdout: "1 form: 1 consistent, 0 to revisit\n" }
   })
 }
 
@@ -155,9 +155,9 @@ test "bad rules are refused before any form is blamed" with scenarios {
   forms = "id,age,married\na,9,yes\n"
   with_tool(() => {
     expect check("", forms) == refusal("rules: there are no questions")
-    expect check("{rules}\nforbid it: agee = 1", forms)
+    expect check("{child_rules}\nforbid it: agee = 1", forms)
       == refusal(`rules: line 4: there's no question "agee" above this line`)
-    expect check("{rules}\nforbid it: married = no\nforbid it: age = 14..120", forms)
+    expect check("{child_rules}\nforbid it: married = no\nforbid it: age = 14..120", forms)
       == refusal("rules: no form could keep all the rules")
   })
 }
@@ -256,10 +256,10 @@ test "rules whose lines end in a lone CR aren't taken for one question" with sce
 
 test "a forms file that can't be read is refused" with scenarios {
   with_tool(() => {
-    expect check(rules, "id,age\n")
+    expect check(child_rules, "id,age\n")
       == refusal(`forms: there's no column for the question "married"`)
-    expect check(rules, ['n', 0xe3, 'o']) == refusal("forms: save this file as UTF-8")
-    expect check(rules, "id,age,married\na,9,no\nb,\"9,yes\n")
+    expect check(child_rules, ['n', 0xe3, 'o']) == refusal("forms: save this file as UTF-8")
+    expect check(child_rules, "id,age,married\na,9,no\nb,\"9,yes\n")
       == refusal("forms: line 3: a quote isn't closed, so checking stopped here")
     expect run_command("rules missing") == refusal("missing: no such file or folder")
   })
@@ -360,7 +360,7 @@ test "a file that stops being UTF-8 far from its start gets no report" with scen
       ("", "\n"),
       ("a\"\"\n", ""),
     ] {
-      expect check(rules, concat([forms, before, [0xe3], after]))
+      expect check(child_rules, concat([forms, before, [0xe3], after]))
         == refusal("forms: save this file as UTF-8")
     }
   })
@@ -371,7 +371,7 @@ test "a file that's saved again during the check isn't mixed with its old self" 
   second = "id,age,married\n" + each("c,30,no\n".repeat(20), "d,200,no\n".repeat(100))
   operation = each(1..=30)
   with_tool_at(small_pieces, () => {
-    write_file("rules", rules)
+    write_file("rules", child_rules)
     write_file("forms", first)
     (result, saved) = sim.pause_at_file_operation(
       operation,
@@ -381,7 +381,8 @@ test "a file that's saved again during the check isn't mixed with its old self" 
     )
 
     if operation == 30 { expect saved is none }  // So no operation was left out.
-    expect result == plain.run(rules, first, none) or result == plain.run(rules, second, none)
+    expect result == plain.run(child_rules, first, none)
+      or result == plain.run(child_rules, second, none)
   })
 }
 
@@ -405,7 +406,9 @@ test "any jumble of quotes and line breaks is read as the plain version reads it
     "\u{feff}",
   ]
   for _ in 0..rng.below(30) { forms.add(bits[rng.below(bits.size)]) }
-  with_tool_at(tiny_pieces, () => { expect check(rules, forms) == plain.run(rules, forms, none) })
+  with_tool_at(tiny_pieces, () => {
+    expect check(child_rules, forms) == plain.run(child_rules, forms, none)
+  })
 }
 
 const river_rules = """
@@ -509,7 +512,7 @@ test "ditto marks in short rows don't hide the full row between them" with scena
 
     """
   with_tool(() => {
-    expect check(rules, forms) == CommandResult { exit_code: 2, stdout }
+    expect check(child_rules, forms) == CommandResult { exit_code: 2, stdout }
   })
 }
 
@@ -529,16 +532,17 @@ test "a ditto mark in the header doesn't hide forms" with scenarios {
     expect check(river_rules, forms) == joined_header("1 to 3")
     expect check(river_rules, "\u{feff}\r\n{forms.replace("\n", "\r\n")}")
       == joined_header("2 to 4")
-    expect check(rules, "id,\",age,married\na,\",4,yes") == joined_header("1 to 2")
+    expect check(child_rules, "id,\",age,married\na,\",4,yes") == joined_header("1 to 2")
   })
 }
 
 test "a header is only refused if it has several lines and two rows' separators" with scenarios {
   passed = CommandResult { stdout: "1 form: 1 consistent, 0 to revisit\n" }
   with_tool(() => {
-    expect check(rules, "\"town, river,\nhouse\",age,married\na,9,no\n") == joined_header("1 to 2")
-    expect check(rules, "\"town, river\nhouse\",age,married\na,9,no\n") == passed
-    expect check(rules, "\n\"town, river, house\",age,married\na,9,no\n") == passed
+    expect check(child_rules, "\"town, river,\nhouse\",age,married\na,9,no\n")
+      == joined_header("1 to 2")
+    expect check(child_rules, "\"town, river\nhouse\",age,married\na,9,no\n") == passed
+    expect check(child_rules, "\n\"town, river, house\",age,married\na,9,no\n") == passed
   })
 }
 
@@ -551,8 +555,10 @@ test "a header can hide a form whose ditto mark is in an earlier column" with sc
 
     """
   with_tool(() => {
-    expect check(rules, forms) == CommandResult { stdout: "0 forms: 0 consistent, 0 to revisit\n" }
-    expect check(rules, "{forms}b,30,no,Coari,Purus\n") == CommandResult { exit_code: 2, stdout }
+    expect check(child_rules, forms)
+      == CommandResult { stdout: "0 forms: 0 consistent, 0 to revisit\n" }
+    expect check(child_rules, "{forms}b,30,no,Coari,Purus\n")
+      == CommandResult { exit_code: 2, stdout }
   })
 }
 
@@ -564,7 +570,8 @@ test "ditto marks can hide a full row beside a short one, or under a header that
     "id,age,married,village,\"\na,4,yes,\",Purus\nb,40,yes,Coari,\"\nc,4,yes,\",Purus\n",
   )
   with_tool(() => {
-    expect check(rules, forms) == CommandResult { stdout: "1 form: 1 consistent, 0 to revisit\n" }
+    expect check(child_rules, forms)
+      == CommandResult { stdout: "1 form: 1 consistent, 0 to revisit\n" }
   })
 }
 
@@ -577,7 +584,9 @@ test "a third ditto mark doesn't hide the lines between the first two" with scen
 
     """
   message = "line 4: a quote isn't closed, so checking stopped here, in a row that starts on line 2"
-  with_tool(() => { expect check(rules, forms) == refusal("forms: {message}") })
+  with_tool(() => {
+    expect check(child_rules, forms) == refusal("forms: {message}")
+  })
 }
 
 // Every form is a married child's, so a line that the team isn't told about has vanished.
@@ -599,7 +608,7 @@ test "wherever the ditto marks are, each line is checked or is said not to be" (
 
   if rng.chance(0.5) { forms.add(ending) }
   with_tool_at(slow_pieces, () => {
-    expect lines_named(check(rules, forms), count + 1) == List.filled_by(count, at => at + 2)
+    expect lines_named(check(child_rules, forms), count + 1) == List.filled_by(count, at => at + 2)
   })
 }
 
@@ -912,7 +921,7 @@ test "a column that can't list the confirmed questions is refused" with scenario
       ("id", "that column names the forms"),
       ("married", "that column is a question's"),
     ] {
-      expect check(rules, forms, "--confirmed {column}")
+      expect check(child_rules, forms, "--confirmed {column}")
         == refusal("forms: \"{column}\" can't list the confirmed questions, since {reason}")
     }
   })
@@ -939,304 +948,5 @@ test "confirmations are within a form's allowance, and have no say in another's 
       expect found == result_for("f{at}", check(sheet.rules, sheet.form_alone(at), options).stdout)
       expect found == [given_up] or found == result_for("f{at}", patient.stdout)
     }
-  })
-}
-
-const district_rules = """
-  question age: 0..120
-  question sex: female, male
-  question status: single, married
-  question born: 0..20
-  question work: none, fishing
-  forbid a child has never married: age = 0..13; status = married
-  forbid work is only recorded from 10: age = 0..9; work != none
-
-  """
-
-const district_forms = """
-  person,age,sex,status,born,work
-  A,41,female,married,3,fishing
-  B,4,male,married,0,fishing
-  C,9,female,,,
-
-  """
-
-const district_report = """
-  B (line 3): ask again: age
-    a child has never married: age = 4; status = married
-    work is only recorded from 10: age = 4; work = fishing
-  3 forms: 2 consistent, 1 to revisit
-
-  """
-
-// A simulated machine starts with the folder "data".
-fn file_names() -> List<Text> { main_host().run_function(() => io.list_names(".")) }
-
-fn not_saved(path: Str, reason: Str) -> CommandResult {
-  refusal("{path}: the report can't be saved: {reason}")
-}
-
-test "--out saves the report, and prints only its summary" with scenarios {
-  with_tool(() => {
-    expect file_names() == ["data"]
-    expect check(district_rules, district_forms, "--out report.txt")
-      == CommandResult { exit_code: 1, stdout: "3 forms: 2 consistent, 1 to revisit\n" }
-    expect read_file("report.txt") == district_report
-    expect file_names() == ["data", "forms", "report.txt", "rules"]
-  })
-}
-
-test "a report is saved even if every form is consistent" with scenarios {
-  stdout = "1 form: 1 consistent, 0 to revisit\n"
-  with_tool(() => {
-    write_file("rules", district_rules)
-    write_file("forms", "person,age,sex,status,born,work\nA,41,female,married,3,fishing\n")
-    expect run_command("--out report.txt rules forms") == CommandResult { stdout }
-    expect read_file("report.txt") == stdout
-  })
-}
-
-test "a report is saved even if some forms weren't checked" with scenarios {
-  saved = """
-    B (line 3): needs more than 0 questions asked again
-    D (line 5): not checked: it has 3 cells, not 6
-    4 forms: 2 consistent, 1 to revisit, 1 not checked
-
-    """
-  stdout = "4 forms: 2 consistent, 1 to revisit, 1 not checked\n"
-  with_tool(() => {
-    expect check(
-      district_rules,
-      "{district_forms}D,30,male\n",
-      "--max 0 --patient --out report.txt",
-    ) == CommandResult { exit_code: 2, stdout }
-    expect read_file("report.txt") == saved
-  })
-}
-
-test "a second round's report replaces the first's" with scenarios {
-  forms = """
-    person,age,sex,status,born,work,confirmed
-    A,41,female,married,3,fishing,
-    B,4,male,married,0,fishing,age
-    C,4,female,married,0,none,age; status
-
-    """
-  with_tool(() => {
-    write_file("lists/report.txt", district_report)
-    expect check(district_rules, forms, "--confirmed confirmed --out lists/report.txt")
-      == CommandResult { exit_code: 1, stdout: "3 forms: 1 consistent, 1 to revisit, 1 to refer\n" }
-    expect read_file("lists/report.txt")
-      == plain.run(district_rules, forms, none, "confirmed").stdout
-  })
-}
-
-test "a report that can't be saved gets an error that names its file" with scenarios {
-  with_tool(() => {
-    expect check(district_rules, district_forms, "--out lists/report.txt")
-      == not_saved("lists/report.txt", "no such file or folder")
-    expect file_names() == ["data", "forms", "rules"]
-
-    write_file("lists/notes.txt", "Leave at noon.\n")
-    expect run_command("rules forms --out lists")
-      == not_saved("lists", "{not_a_report} that can be read: it's a folder")
-    expect read_file("lists/notes.txt") == "Leave at noon.\n"
-  })
-}
-
-test "a check that stops shows only its error, and leaves the file of --out as it was"
-    with scenarios {
-  forms = "{district_forms}D,30,ma\"le,single,0,none\n"
-  had = each(none, "the last round's list\n")
-  with_tool(() => {
-    if had is some(text) { write_file("report.txt", text) }
-    printed = check(district_rules, forms)
-    expect printed.stdout.starts_with("B (line 3)") and printed.stderr.contains("quote")
-    expect run_command("rules forms --out report.txt") == CommandResult { ..printed, stdout: "" }
-    expect run_command("rules missing --out report.txt")
-      == refusal("missing: no such file or folder")
-    expect check("", district_forms, "--out report.txt") == refusal("rules: there are no questions")
-    expect read_file("report.txt") == had
-  })
-}
-
-test "the report never replaces the forms or the rules, under any name" with scenarios {
-  input = each("forms", "rules")
-  with_tool(() => {
-    write_file("rules", district_rules)
-    write_file("forms", district_forms)
-    main_host().run_function(() => {
-      io.make_folders("lists")
-      file_details.make_symlink("forms", "link to forms")
-      file_details.make_symlink("rules", "link to rules")
-      file_details.make_hard_link("forms", "also forms")
-      file_details.make_hard_link("rules", "also rules")
-    })
-
-    for out in [input, "./{input}", "lists/../{input}", "link to {input}", "also {input}"] {
-      expect run_command("rules forms --out '{out}'") == not_saved(out, "this file has the {input}")
-    }
-
-    expect run_command("'link to rules' 'link to forms' --out {input}")
-      == not_saved(input, "this file has the {input}")
-    expect read_file("forms") == district_forms and read_file("rules") == district_rules
-  })
-}
-
-const not_a_report = "this file isn't an earlier report"
-
-test "a report doesn't replace an earlier round's forms" with scenarios {
-  first = "id,age,married\na,40,yes\nb,30,no\n"
-  second = "id,age,married,confirmed\na,40,yes,married\n"
-  with_tool(() => {
-    write_file("first.csv", first)
-    expect check(rules, second, "--confirmed confirmed --out first.csv")
-      == not_saved("first.csv", not_a_report)
-    expect read_file("first.csv") == first
-    expect run_command("rules first.csv")
-      == CommandResult { stdout: "2 forms: 2 consistent, 0 to revisit\n" }
-  })
-}
-
-test "a report replaces no file of forms or rules, whatever it has in it" (seed: u64)
-    with scenarios {
-  var rng = random.new(seed)
-  files = sample_files.random_files(edit rng)
-  cut = files.forms[..rng.between(1, files.forms.size)]
-  with_tool(() => {
-    for had in [files.forms[..], cut, files.rules.bytes, concat([district_report, files.forms])] {
-      write_file("kept", had)
-      expect check(district_rules, district_forms, "--out kept") == not_saved("kept", not_a_report)
-      expect read_file_bytes("kept") == had
-    }
-  })
-}
-
-test "forms that have had a report added to their end aren't replaced" with scenarios {
-  had = district_forms.replace(",", each(",", ";")) + district_report
-  second = "person,age,sex,status,born,work,seen\nA,41,female,married,3,fishing,age\n"
-  with_tool(() => {
-    write_file("kept", had)
-    expect check(district_rules, second, "--confirmed seen --out kept")
-      == not_saved("kept", not_a_report)
-    expect read_file("kept") == had
-  })
-}
-
-test "a file is replaced just if it's empty or ends with a summary, of any kind" (seed: u64)
-    with scenarios {
-  var rng = random.new(seed)
-  counts = List.filled_by(4, _ => Size([0, 0, 1, 27, 5_000_000][rng.below(5)]))
-  summary = Totals {
-    consistent: counts[0],
-    to_revisit: counts[1],
-    to_refer: counts[2],
-    not_checked: counts[3],
-  }.summary()
-
-  above = district_report.repeat(rng.below(4))
-  ending = ["\n", "\r\n", ""][rng.below(3)]
-  other_lines = [
-    summary[..summary.size - 1],
-    "a,{summary}",
-    "{" ".repeat(rng.between(1, 500))}{summary}",
-    "{summary},",
-    "{summary}\nLeave at noon.",
-  ]
-  with_tool(() => {
-    for had in ["", above, above + summary + ending] {
-      write_file("report.txt", had)
-      expect check(district_rules, district_forms, "--out report.txt").exit_code == 1
-      expect read_file("report.txt") == district_report
-    }
-
-    for had in other_lines.map(line => above + line + ending) + ["\n", "\u{feff}"] {
-      write_file("report.txt", had)
-      expect run_command("rules forms --out report.txt") == not_saved("report.txt", not_a_report)
-      expect read_file("report.txt") == had
-    }
-  })
-}
-
-test "a file that can't be read isn't replaced" with scenarios {
-  with_tool(() => {
-    write_file("report.txt", district_report)
-    main_host().edit_disk((edit disk) => { disk.denied = ["report.txt"] })
-    expect check(district_rules, district_forms, "--out report.txt")
-      == not_saved("report.txt", "{not_a_report} that can be read: access is denied")
-    main_host().edit_disk((edit disk) => { disk.denied = [] })
-    expect read_file("report.txt") == district_report
-  })
-}
-
-// Returns what --out should print, and what its file should then hold, given what's printed
-// without the option. Only a check that stops has an error.
-fn when_saved(printed: CommandResult, had: Text?) -> (CommandResult, Text?) {
-  if not printed.stderr.is_empty() { return (CommandResult { ..printed, stdout: "" }, had) }
-
-  summary = printed.stdout.lines().last() else panic("a report ends with its summary")
-  (CommandResult { ..printed, stdout: "{summary}\n" }, printed.stdout)
-}
-
-fn expect_saved_as_printed(seed: u64) {
-  var rng = random.new(seed)
-  has_confirmed = rng.chance(0.5)
-  files = sample_files.random_files(edit rng, 30, has_confirmed)
-  var options = ""
-  if has_confirmed { options.add(" --confirmed seen") }
-  if rng.chance(0.3) { options.add(" --max {rng.below(4)}") }
-  if rng.chance(0.3) { options.add(" --patient") }
-  had: Text? = if rng.chance(0.5) { district_report.repeat(rng.below(50)) } else { none }
-  if had is some(text) { write_file("report.txt", text) }
-
-  printed = check(files.rules, files.forms, options)
-  result = run_command("rules forms{options} --out report.txt")
-  expect (result, read_file("report.txt")) == when_saved(printed, had)
-}
-
-test "any files' saved report is the one that would have been printed" (seed: u64) with scenarios {
-  with_tool_at(small_pieces, () => expect_saved_as_printed(seed))
-}
-
-test "the saved report is the printed one even if some forms are slow, or are given up" (seed: u64)
-    with scenarios {
-  with_tool_at(small_allowance, () => expect_saved_as_printed(seed))
-}
-
-test "a full or failing disk gets no summary, and leaves the last report" with scenarios {
-  (fault, reason) =
-    each((DiskFault.full, "the disk is full"), (DiskFault.error, "the system reported an error"))
-  with_tool(() => {
-    write_file("rules", sample_rules)
-    write_file("forms", sample_forms)
-    write_file("report.txt", district_report)
-    set_disk_fault(fault)
-    expect run_command("rules forms --out report.txt") == not_saved("report.txt", reason)
-    set_disk_fault(:ok)
-    expect read_file("report.txt") == district_report
-    expect file_names() == ["data", "forms", "report.txt", "rules"]
-  })
-}
-
-// The report is long enough to take several writes.
-test "no crash, power cut or failing disk leaves a part of a report" with scenarios {
-  has_old_report = each(false, true)
-  with_tool(() => {
-    write_file("rules", rules)
-    write_file("forms", "id,age,married\n" + "{"a long name ".repeat(400)},9,yes\n".repeat(30))
-    if has_old_report { write_file("report.txt", district_report) }
-    check_all_or_nothing("rules forms --out report.txt")
-  })
-}
-
-test "two checks that save to one file leave the whole of one report" with scenarios {
-  with_tool(() => {
-    write_file("rules", sample_rules)
-    write_file("forms", sample_forms)
-    write_file("later", second_round)
-    check_concurrent(
-      "rules forms --out report.txt",
-      "rules later --confirmed confirmed --out report.txt",
-    )
   })
 }
