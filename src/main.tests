@@ -22,6 +22,14 @@ pub const child_rules = """
   forbid a child isn't married: age = 0..13; married = yes
   """
 
+pub const river_rules = """
+  question age: 0..120
+  question status: single, married
+  question work: none, fishing
+  forbid a child has never married: age = 0..13; status = married
+  forbid work is only recorded from 10: age = 0..9; work = fishing
+  """
+
 pub fn with_tool(scene: fn()) { scenarios.run(main, autostart: false, scene) }
 
 // With main's own sizes, a test's file would be one piece, and none of its forms would be slow. A
@@ -114,157 +122,6 @@ test "--max flags the forms that need more questions than that" with scenarios {
   })
 }
 
-test "a row that can't be checked doesn't pass, or hold up the others" with scenarios {
-  stdout = """
-    a\u{fffd}[2J (line 2): not checked: it has 2 cells, not 3
-    (line 3): ask again: age
-      a child isn't married: age = 13; married = yes
-    2 forms: 0 consistent, 1 to revisit, 1 not checked
-
-    """
-  with_tool(() => {
-    expect check(child_rules, "id,age,married\na\u{1b}[2J,9\n,13,yes\n")
-      == CommandResult { exit_code: 2, stdout }
-  })
-}
-
-test "a short row among names with commas doesn't hide a file's semicolons" with scenarios {
-  forms = "name;age;married\nSilva, Ana\nSouza, Rui;9;yes\nLima, Eva;40;no\n"
-  stdout = """
-    Silva, Ana (line 2): not checked: it has 1 cell, not 3
-    Souza, Rui (line 3): ask again: age
-      a child isn't married: age = 9; married = yes
-    3 forms: 1 consistent, 1 to revisit, 1 not checked
-
-    """
-  with_tool(() => {
-    expect check(child_rules, forms) == CommandResult { exit_code: 2, stdout }
-  })
-}
-
-test "commas in the name of a column don't hide a file's semicolons" with scenarios {
-  with_tool(() => {
-    expect check(
-      child_rules,
-      "town, river, house, person;age;married\nTefe, Solimoes, 2, 1;30;yes\n",
-    ) == CommandResult { stdout: "1 form: 1 consistent, 0 to revisit\n" }
-  })
-}
-
-test "bad rules are refused before any form is blamed" with scenarios {
-  forms = "id,age,married\na,9,yes\n"
-  with_tool(() => {
-    expect check("", forms) == refusal("rules: there are no questions")
-    expect check("{child_rules}\nforbid it: agee = 1", forms)
-      == refusal(`rules: line 4: there's no question "agee" above this line`)
-    expect check("{child_rules}\nforbid it: married = no\nforbid it: age = 14..120", forms)
-      == refusal("rules: no form could keep all the rules")
-  })
-}
-
-test "a range in a rule takes in a decimal answer" with scenarios {
-  wage_rules = """
-    question age: 0..120
-    question wages: 0, 0.5, 1, 1.5, 2, 3
-    forbid a child earns little: age = 0..9; wages = 1..3
-    """
-  stdout = """
-    a (line 2): ask again: age
-      a child earns little: age = 4; wages = 1.5
-    2 forms: 1 consistent, 1 to revisit
-
-    """
-  with_tool(() => {
-    expect check(wage_rules, "id,age,wages\na,4,1.5\nb,4,0.5\n")
-      == CommandResult { exit_code: 1, stdout }
-  })
-}
-
-const pension_questions = """
-  question age: <1, 1..64, 65+, unknown
-  question married: yes, no
-  question pension: yes, no
-
-  """
-
-test "a range doesn't leave out a baby or a pensioner in silence" with scenarios {
-  header = "id,age,married,pension\n"
-  with_tool(() => {
-    expect check(
-      "{pension_questions}forbid child: age = 0..13; married = yes",
-      "{header}a,<1,yes,no\n",
-    )
-      == refusal(
-        `rules: line 4: "<1" isn't a number, so 0..13 leaves it out: list it too, or change the range`
-      )
-    expect check(
-      """
-        {pension_questions}forbid child: age = <1, 1..13; married = yes
-        forbid young: age != 60..120; pension = yes
-        """,
-      "{header}a,65+,yes,yes\n",
-    )
-      == refusal(
-        `rules: line 5: "65+" isn't a number, so 60..120 leaves it out: list it too, or change the range`
-      )
-  })
-}
-
-test "a comma in a number doesn't change a rule" with scenarios {
-  tax_rules = """
-    question income: 0..2000
-    question tax: yes, no
-    forbid low: income = 0..1,500; tax = yes
-    """
-  message = `put a space after the comma in "0..1,500", or write the number without it`
-  with_tool(() => {
-    expect check(tax_rules, "id,income,tax\na,1200,yes\n") == refusal("rules: line 3: {message}")
-  })
-}
-
-test "a name or a comment may have a comma between digits, and a condition may list 65+"
-    with scenarios {
-  listing_rules = """
-    # Printed 1,500 times.
-    {pension_questions}forbid child: age = <1, 1..13; married = yes
-    forbid edits 4,5: age != 60..120, 65+, unknown; pension = yes
-    """
-  forms = "id,age,married,pension\na,<1,yes,yes\nb,65+,yes,yes\nc,unknown,yes,yes\nd,60,no,yes\n"
-  stdout = """
-    a (line 2): ask again: age
-      child: age = <1; married = yes
-      edits 4,5: age = <1; pension = yes
-    4 forms: 3 consistent, 1 to revisit
-
-    """
-  with_tool(() => {
-    expect check(listing_rules, forms) == CommandResult { exit_code: 1, stdout }
-  })
-}
-
-test "rules whose lines end in a lone CR aren't taken for one question" with scenarios {
-  lines = [
-    "question sex: male, female, other",
-    "question births: none, some",
-    "forbid only women give birth: sex = male; births = some",
-  ]
-  with_tool(() => {
-    expect check(lines.join("\r"), "id,sex,births\na,male,some\n")
-      == refusal("rules: line 1: save this file with lines that end in LF or CR LF")
-  })
-}
-
-test "a forms file that can't be read is refused" with scenarios {
-  with_tool(() => {
-    expect check(child_rules, "id,age\n")
-      == refusal(`forms: there's no column for the question "married"`)
-    expect check(child_rules, ['n', 0xe3, 'o']) == refusal("forms: save this file as UTF-8")
-    expect check(child_rules, "id,age,married\na,9,no\nb,\"9,yes\n")
-      == refusal("forms: line 3: a quote isn't closed, so checking stopped here")
-    expect run_command("rules missing") == refusal("missing: no such file or folder")
-  })
-}
-
 test "the sample's report is the plain version's" with scenarios {
   expected = plain.run(sample_rules.utf8_lossy(), sample_forms, none)
   with_tool(() => { expect check(sample_rules, sample_forms) == expected })
@@ -349,43 +206,6 @@ test "the printed questions are one of the model's smallest sets" (seed: u64) wi
   })
 }
 
-test "a file that stops being UTF-8 far from its start gets no report" with scenarios {
-  forms =
-    "id,age,married\n" + "a form with a long name,9,yes\n".repeat(40) + "b,20,no\n".repeat(400)
-  with_tool_at(small_pieces, () => {
-    for (before, after) in [
-      ("", ",9,no\n"),
-      ("a,", ",no\n"),
-      ("a,9,", "\n"),
-      ("", "\n"),
-      ("a\"\"\n", ""),
-    ] {
-      expect check(child_rules, concat([forms, before, [0xe3], after]))
-        == refusal("forms: save this file as UTF-8")
-    }
-  })
-}
-
-test "a file that's saved again during the check isn't mixed with its old self" with scenarios {
-  first = "id,age,married\n" + "a,9,yes\nb,20,no\n".repeat(40)
-  second = "id,age,married\n" + each("c,30,no\n".repeat(20), "d,200,no\n".repeat(100))
-  operation = each(1..=30)
-  with_tool_at(small_pieces, () => {
-    write_file("rules", child_rules)
-    write_file("forms", first)
-    (result, saved) = sim.pause_at_file_operation(
-      operation,
-      1m,
-      () => run_command("rules forms"),
-      _ => write_file("forms", second),
-    )
-
-    if operation == 30 { expect saved is none }  // So no operation was left out.
-    expect result == plain.run(child_rules, first, none)
-      or result == plain.run(child_rules, second, none)
-  })
-}
-
 test "any jumble of quotes and line breaks is read as the plain version reads it" (seed: u64)
     with scenarios {
   var rng = random.new(seed)
@@ -408,237 +228,6 @@ test "any jumble of quotes and line breaks is read as the plain version reads it
   for _ in 0..rng.below(30) { forms.add(bits[rng.below(bits.size)]) }
   with_tool_at(tiny_pieces, () => {
     expect check(child_rules, forms) == plain.run(child_rules, forms, none)
-  })
-}
-
-const river_rules = """
-  question age: 0..120
-  question status: single, married
-  question work: none, fishing
-  forbid a child has never married: age = 0..13; status = married
-  forbid work is only recorded from 10: age = 0..9; work = fishing
-  """
-
-test "two ditto marks don't hide a married child" with scenarios {
-  forms = """
-    person,age,status,work,village
-    1,40,married,fishing,Tef\u{e9}
-    2,38,married,fishing,"
-    3,4,married,fishing,"
-    4,30,single,none,Coari
-
-    """
-  stdout = """
-    2 (line 3): not checked: quotes join lines 3 to 4, which may be separate forms
-    3 forms: 2 consistent, 0 to revisit, 1 not checked
-
-    """
-  with_tool(() => {
-    expect check(river_rules, forms) == CommandResult { exit_code: 2, stdout }
-  })
-}
-
-test "the rows after joined lines are still checked" with scenarios {
-  forms = """
-    person;village;age;status;work
-    1;Tef\u{e9};40;married;fishing
-    2;";4;married;fishing
-    3;Coari;4;married;fishing
-    4;";30;single;none
-    5;Coari;4;married;fishing
-
-    """
-  stdout = """
-    2 (line 3): not checked: quotes join lines 3 to 5, which may be separate forms
-    5 (line 6): ask again: age
-      a child has never married: age = 4; status = married
-      work is only recorded from 10: age = 4; work = fishing
-    3 forms: 1 consistent, 1 to revisit, 1 not checked
-
-    """
-  with_tool(() => {
-    expect check(river_rules, forms.replace("\n", "\r\n")) == CommandResult { exit_code: 2, stdout }
-  })
-}
-
-test "a note is only refused if it has several lines and two forms' separators" with scenarios {
-  forms = """
-    person,age,status,work,note
-    1,4,married,fishing,"nets, hooks, lines,
-    a; b; c; d; e"
-    2,40,married,fishing,"nets, hooks, lines,
-    traps, canoe"
-    3,40,married,fishing,"a, b, c, d, e, f, g"
-
-    """
-  stdout = """
-    1 (line 2): ask again: age
-      a child has never married: age = 4; status = married
-      work is only recorded from 10: age = 4; work = fishing
-    2 (line 4): not checked: quotes join lines 4 to 5, which may be separate forms
-    3 forms: 1 consistent, 1 to revisit, 1 not checked
-
-    """
-  with_tool(() => {
-    expect check(river_rules, forms) == CommandResult { exit_code: 2, stdout }
-  })
-}
-
-test "joined lines with the wrong number of cells get just one message" with scenarios {
-  forms = """
-    person,village,age,status,work,river
-    1,"Boca do
-    Acre",40
-    2,",38,married,fishing,Purus
-    3,Coari,4,married,fishing,"
-    """
-  stdout = """
-    1 (line 2): not checked: it has 3 cells, not 6, on lines 2 to 3
-    2 (line 4): not checked: quotes join lines 4 to 5, which may be separate forms
-    2 forms: 0 consistent, 0 to revisit, 2 not checked
-
-    """
-  with_tool(() => {
-    expect check(river_rules, forms) == CommandResult { exit_code: 2, stdout }
-  })
-}
-
-test "ditto marks in short rows don't hide the full row between them" with scenarios {
-  forms = "id,age,married,village,river\na,\"\nb,4,yes,Coari,Purus\nc,\"\nd,4\n"
-  stdout = """
-    a (line 2): not checked: it has 2 cells, not 5, on lines 2 to 4
-    d (line 5): not checked: it has 2 cells, not 5
-    2 forms: 0 consistent, 0 to revisit, 2 not checked
-
-    """
-  with_tool(() => {
-    expect check(child_rules, forms) == CommandResult { exit_code: 2, stdout }
-  })
-}
-
-fn joined_header(lines: Str) -> CommandResult {
-  refusal("forms: quotes join lines {lines}, so there may be forms inside the header")
-}
-
-test "a ditto mark in the header doesn't hide forms" with scenarios {
-  forms = """
-    person,age,status,work,"
-    A,4,married,fishing,Coari
-    B,4,married,fishing,"
-    C,40,married,fishing,Tef\u{e9}
-
-    """
-  with_tool_at(tiny_pieces, () => {
-    expect check(river_rules, forms) == joined_header("1 to 3")
-    expect check(river_rules, "\u{feff}\r\n{forms.replace("\n", "\r\n")}")
-      == joined_header("2 to 4")
-    expect check(child_rules, "id,\",age,married\na,\",4,yes") == joined_header("1 to 2")
-  })
-}
-
-test "a header is only refused if it has several lines and two rows' separators" with scenarios {
-  passed = CommandResult { stdout: "1 form: 1 consistent, 0 to revisit\n" }
-  with_tool(() => {
-    expect check(child_rules, "\"town, river,\nhouse\",age,married\na,9,no\n")
-      == joined_header("1 to 2")
-    expect check(child_rules, "\"town, river\nhouse\",age,married\na,9,no\n") == passed
-    expect check(child_rules, "\n\"town, river, house\",age,married\na,9,no\n") == passed
-  })
-}
-
-// The owner accepts this limit, and README.md gives it.
-test "a header can hide a form whose ditto mark is in an earlier column" with scenarios {
-  forms = "id,age,married,village,\"\na,4,yes,\",Purus\n"
-  stdout = """
-    b (line 3): not checked: it has 5 cells, not 6
-    1 form: 0 consistent, 0 to revisit, 1 not checked
-
-    """
-  with_tool(() => {
-    expect check(child_rules, forms)
-      == CommandResult { stdout: "0 forms: 0 consistent, 0 to revisit\n" }
-    expect check(child_rules, "{forms}b,30,no,Coari,Purus\n")
-      == CommandResult { exit_code: 2, stdout }
-  })
-}
-
-// The owner accepts these two limits, and README.md gives them.
-test "ditto marks can hide a full row beside a short one, or under a header that hides one"
-    with scenarios {
-  forms = each(
-    "id,age,married,village,river\na,40,yes,\"\nb,4,yes,\",Purus\n",
-    "id,age,married,village,\"\na,4,yes,\",Purus\nb,40,yes,Coari,\"\nc,4,yes,\",Purus\n",
-  )
-  with_tool(() => {
-    expect check(child_rules, forms)
-      == CommandResult { stdout: "1 form: 1 consistent, 0 to revisit\n" }
-  })
-}
-
-test "a third ditto mark doesn't hide the lines between the first two" with scenarios {
-  forms = """
-    id,village,age,married,river
-    a,",40,yes,Purus
-    b,Coari,4,yes,Purus
-    c,",40,yes,"
-
-    """
-  message = "line 4: a quote isn't closed, so checking stopped here, in a row that starts on line 2"
-  with_tool(() => {
-    expect check(child_rules, forms) == refusal("forms: {message}")
-  })
-}
-
-// Every form is a married child's, so a line that the team isn't told about has vanished.
-test "wherever the ditto marks are, each line is checked or is said not to be" (seed: u64)
-    with scenarios {
-  var rng = random.new(seed)
-  separator = [",", ";", "\t", "|"][rng.below(4)]
-  ending = ["\n", "\r\n"][rng.below(2)]
-  (width, count) = (rng.between(3, 5), rng.between(1, 20))
-  ditto_share = [0.03, 0.1, 0.3][rng.below(3)]
-  var forms = ["id", "age", "married", "village", "river"][..width].join(separator)
-  for _ in 0..count {
-    cells = ["a", "4", "yes", "Coari", "Purus"][..width].map(cell => {
-      if rng.chance(ditto_share) { `"` } else { cell }
-    })
-
-    forms.add(ending + cells.join(separator))
-  }
-
-  if rng.chance(0.5) { forms.add(ending) }
-  with_tool_at(slow_pieces, () => {
-    expect lines_named(check(child_rules, forms), count + 1) == List.filled_by(count, at => at + 2)
-  })
-}
-
-// If checking stopped, that names every line from there to `last_line`.
-fn lines_named(result: CommandResult, last_line: Int) -> List<Int> {
-  var named = List<Int>()
-  for line in result.stdout.lines() {
-    first = number_after(line, "(line ") else continue
-    for number in first..=(number_after(line, "join lines {first} to ") else first) {
-      named.push(number)
-    }
-  }
-
-  stop = number_after(result.stderr, "starts on line ") else number_after(result.stderr, "line ")
-  if stop is some(first) {
-    for number in first..=last_line { named.push(number) }
-  }
-
-  named
-}
-
-fn number_after(text: Str, words: Str) -> Int? {
-  rest = try text.cut_text(words).1
-  rest[..rest.skip(0, ascii_set("0123456789"))].to_int()
-}
-
-test "a last row with no line break is trusted" with scenarios {
-  with_tool(() => {
-    expect check(river_rules, "person,age,status,work\n1,40,married,fishing\n2,4,single,")
-      == CommandResult { stdout: "2 forms: 2 consistent, 0 to revisit\n" }
   })
 }
 
