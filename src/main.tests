@@ -16,6 +16,14 @@ pub const child_rules = """
   forbid a child isn't married: age = 0..13; married = yes
   """
 
+pub const work_rules = """
+  question age: 0..120
+  question married: yes, no
+  question work: none, fishing
+  forbid child: age = 0..13; married = yes
+  forbid too young to work: age = 0..9; work != none
+  """
+
 pub const river_rules = """
   question age: 0..120
   question status: single, married

@@ -1,8 +1,31 @@
 // How the command reads the forms, and which files and rows it refuses.
 import sim
 import server/scenarios { CommandResult, run_command, write_file }
-import ../main { check, child_rules, refusal, river_rules, small_pieces, with_tool, with_tool_at }
+import ../main {
+  check, child_rules, refusal, river_rules, small_pieces, with_tool, with_tool_at, work_rules,
+}
 import ../plain/command as plain
+
+test "names and answers are compared exactly, apart from spaces and accents" with scenarios {
+  rules = "question m\u{ea}s: 01..12\nquestion l\u{ea}: sim, n\u{e3}o\n"
+  forms = """
+    \u{feff}ficha\tle\u{302}\tnota\t m\u{ea}s
+    a\t na\u{303}o \tx, y; z\t07
+    b\tSim\t\t7
+    c\t \t\t12
+
+    """
+  stdout = """
+    b (line 3): ask again: m\u{ea}s; l\u{ea}
+      not one of the listed answers: m\u{ea}s = 7
+      not one of the listed answers: l\u{ea} = Sim
+    3 forms: 2 consistent, 1 to revisit
+
+    """
+  with_tool(() => {
+    expect check(rules, forms.replace("\n", "\r\n")) == CommandResult { exit_code: 1, stdout }
+  })
+}
 
 test "a short row among names with commas doesn't hide a file's semicolons" with scenarios {
   forms = "name;age;married\nSilva, Ana\nSouza, Rui;9;yes\nLima, Eva;40;no\n"
@@ -45,6 +68,23 @@ test "a last row with no line break is trusted" with scenarios {
   with_tool(() => {
     expect check(river_rules, "person,age,status,work\n1,40,married,fishing\n2,4,single,")
       == CommandResult { stdout: "2 forms: 2 consistent, 0 to revisit\n" }
+  })
+}
+
+// README.md gives these limits.
+test "nothing warns of no forbid line, of two forms with one name, or of an empty row"
+    with scenarios {
+  rules = "question age: 0..120\nquestion married: yes, no\n"
+  with_tool(() => {
+    expect check(rules, "id,age,married\na,4,yes\n\na,4,yes\n,,\n")
+      == CommandResult { stdout: "3 forms: 3 consistent, 0 to revisit\n" }
+  })
+}
+
+test "a header with two columns for one question is refused" with scenarios {
+  with_tool(() => {
+    expect check(work_rules, "id,age,married,work,married\na,40,yes,fishing,no\n")
+      == refusal(`forms: there's more than one column for the question "married"`)
   })
 }
 

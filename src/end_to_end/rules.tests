@@ -13,6 +13,14 @@ test "bad rules are refused before any form is blamed" with scenarios {
   })
 }
 
+test "rules that allow no form are refused, so a blank form isn't blamed" with scenarios {
+  rules = "{child_rules}\nforbid single: married = no\nforbid grown: age = 14..120\n"
+  with_tool(() => {
+    expect check(rules, "id,age,married\na,,\n")
+      == refusal("rules: no form could keep all the rules")
+  })
+}
+
 test "rules whose lines end in a lone CR aren't taken for one question" with scenarios {
   lines = [
     "question sex: male, female, other",
@@ -40,6 +48,39 @@ test "a range in a rule takes in a decimal answer" with scenarios {
   with_tool(() => {
     expect check(wage_rules, "id,age,wages\na,4,1.5\nb,4,0.5\n")
       == CommandResult { exit_code: 1, stdout }
+  })
+}
+
+test "a range that two rules share names the same decimal answers in both" with scenarios {
+  wage_rules = """
+    question age: 0..120
+    question wages: 0, 0.5, 1, 1.5, 3, 3.5
+    question work: none, fishing
+    forbid a child earns little: age = 0..9; wages = 1..3
+    forbid wages take work: work = none; wages = 1..3
+    """
+  stdout = """
+    b (line 3): ask again: wages
+      a child earns little: age = 4; wages = 1.5
+      wages take work: wages = 1.5; work = none
+    3 forms: 2 consistent, 1 to revisit
+
+    """
+  with_tool(() => {
+    expect check(wage_rules, "id|age|wages|work\na|4|0.5|none\nb|4|1.5|none\nc|4|3.5|none\n")
+      == CommandResult { exit_code: 1, stdout }
+  })
+}
+
+test "a range doesn't guess whether a dot marks decimals or thousands" with scenarios {
+  tax_rules = """
+    question income: 0, 500, 2.500
+    question tax: yes, no
+    forbid low: income = 0..1000; tax = yes
+    """
+  message = `the dot in "2.500" could mark decimals or thousands, so list the answers in 0..1000`
+  with_tool(() => {
+    expect check(tax_rules, "id,income,tax\na,2.500,yes\n") == refusal("rules: line 3: {message}")
   })
 }
 

@@ -8,7 +8,7 @@ import server/scenarios {
 }
 import ../main {
   check, child_rules, refusal, sample_forms, sample_rules, second_round, small_allowance,
-  small_pieces, with_tool, with_tool_at,
+  small_pieces, with_tool, with_tool_at, work_rules,
 }
 import ../plain/command as plain
 import ../plain/report { Totals }
@@ -40,6 +40,8 @@ const district_report = """
   3 forms: 2 consistent, 1 to revisit
 
   """
+
+const work_forms = "id,age,married,work\na,40,yes,fishing\nb,4,yes,fishing\n"
 
 const not_a_report = "this file isn't an earlier report"
 
@@ -102,6 +104,29 @@ test "a second round's report replaces the first's" with scenarios {
       == CommandResult { exit_code: 1, stdout: "3 forms: 1 consistent, 1 to revisit, 1 to refer\n" }
     expect read_file("lists/report.txt")
       == plain.run(district_rules, forms, none, "confirmed").stdout
+  })
+}
+
+test "a longer report of another kind, with CR LF, is replaced whole" with scenarios {
+  had = """
+    x (line 2): refer: age
+      not one of the listed answers: age = 130 (confirmed)
+    y (line 3): not checked: it has 2 cells, not 5
+    1,200 forms: 1198 consistent, 0 to revisit, 1 to refer, 1 not checked
+
+    """
+  saved = """
+    b (line 3): ask again: age
+      child: age = 4; married = yes
+      too young to work: age = 4; work = fishing
+    2 forms: 1 consistent, 1 to revisit
+
+    """
+  with_tool(() => {
+    write_file("report.txt", had.replace("\n", "\r\n"))
+    expect check(work_rules, work_forms, "--out report.txt")
+      == CommandResult { exit_code: 1, stdout: "2 forms: 1 consistent, 1 to revisit\n" }
+    expect read_file("report.txt") == saved
   })
 }
 
@@ -264,6 +289,26 @@ test "forms that have had a report added to their end aren't replaced" with scen
     expect check(district_rules, second, "--confirmed seen --out kept")
       == not_saved("kept", not_a_report)
     expect read_file("kept") == had
+  })
+}
+
+test "forms that have had just a summary added to their end aren't replaced" with scenarios {
+  had = "id;age;married;work\na;40;yes;fishing\n1 form: 1 consistent, 0 to revisit\n"
+  with_tool(() => {
+    write_file("first.csv", had)
+    expect check(work_rules, work_forms, "--out first.csv") == not_saved("first.csv", not_a_report)
+    expect read_file("first.csv") == had
+  })
+}
+
+// The owner accepts this limit, and README.md gives it.
+test "forms that end in a report are replaced if their header is another's, or is unreadable"
+    with scenarios {
+  header = each("id,age,married", "\"person,age,sex,status,born,work")
+  with_tool(() => {
+    write_file("first.csv", "{header}\n{district_report}")
+    expect check(district_rules, district_forms, "--out first.csv").exit_code == 1
+    expect read_file("first.csv") == district_report
   })
 }
 
