@@ -1,10 +1,6 @@
 // These tests run the real main on a simulated machine. So do those in end_to_end/, which has a
 // file for each topic, and uses the helpers here.
-import sim
-import server/scenarios {
-  check_all_or_nothing, check_concurrent, set_disk_fault, CommandResult, DiskFault, main_host,
-  read_file, read_file_bytes, run_command, write_file,
-}
+import server/scenarios { CommandResult, read_file, run_command, write_file }
 
 pub const sample_rules: [u8] = embed "../sample/rules.txt"
 pub const sample_forms: [u8] = embed "../sample/forms.csv"
