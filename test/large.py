@@ -1,7 +1,6 @@
 #!/usr/bin/env python3
 """Runs the built program, $PROGRAM, on large inputs whose answers are known, and times it."""
 import hashlib
-import os
 import random
 import re
 import select
@@ -10,6 +9,7 @@ import time
 from pathlib import Path
 
 import census
+from program import advice_in, listed_in, prepare, report_on
 
 SAMPLE_RULES = (Path(__file__).parent.parent / "sample/rules.txt").read_text()
 QUESTIONS = re.findall(r"^question (.*?):", SAMPLE_RULES, re.MULTILINE)
@@ -28,24 +28,6 @@ MISTAKEN = {
     "29,female,head,married,1,no,,teaching": [{"can read"}, {"work"}],
     "5,male,child,single,2,no,university,none": [{"children born", "schooling"}],
 }
-
-
-def report_on(title, rules, forms, *options, exit_code=1):
-    Path("rules").write_text(rules, encoding="utf-8")
-    Path("forms").write_text(forms, encoding="utf-8")
-    start = time.monotonic()
-    run = subprocess.run([os.environ["PROGRAM"], "rules", "forms", *options], capture_output=True)
-    print(f"{title}: {time.monotonic() - start:.2f} s")
-
-    assert run.returncode == exit_code and run.stderr == b"", (run.returncode, run.stderr)
-    return run.stdout.decode()
-
-
-def advice_in(report, form_count):
-    """Returns the set of questions to ask for each form that has any."""
-    found = re.findall(r"^(\S+) \(line \d+\): ask again: (.*)$", report, re.MULTILINE)
-    assert report.endswith(f" {form_count - len(found)} consistent, {len(found)} to revisit\n")
-    return {form: set(names.split("; ")) for form, names in found}
 
 
 def check(title, rules, header, rows):
@@ -79,11 +61,6 @@ def long_report(form_count=200_000):
     report = report_on(f"{form_count:,} forms to revisit", SAMPLE_RULES, forms)
     assert len(report) > len(forms) and report.count("ask again: age\n") == form_count
     expect_saved(SAMPLE_RULES, forms, report)
-
-
-def listed_in(report, label):
-    found = re.findall(rf"^(\S+) \(line \d+\): {label}: (.*)$", report, re.MULTILINE)
-    return {form: set(names.split("; ")) for form, names in found}
 
 
 def later_rounds(rules, forms, first_report):
@@ -181,10 +158,7 @@ def odd_files():
     """The same forms get the same advice however they're written, and through a pipe."""
     rules, forms, _ = census.make(3_000)
     expected = report_on("3,000 forms of the census", rules, forms)
-    piped = subprocess.run(
-        [os.environ["PROGRAM"], "rules", "/dev/stdin"], input=forms.encode(), capture_output=True
-    )
-    assert piped.stdout.decode() == expected, piped.stderr
+    assert report_on("  through a pipe", rules, forms, is_piped=True) == expected
 
     # Most pieces of this file start inside a note, on a line that looks like a row. With one more
     # separator, the note would be refused.
@@ -214,10 +188,9 @@ def slow_form(filler_count, *options):
 
     blanks = "," * len(seats)
     rows = [f"fine,no{blanks}"] * filler_count + [f"slip,maybe{blanks}", f"slow,yes{blanks}"]
-    Path("rules").write_text("\n".join(rules))
-    Path("forms").write_text("\n".join([",".join(["id", "strict", *seats]), *rows]))
+    forms = "\n".join([",".join(["id", "strict", *seats]), *rows])
+    command = prepare("\n".join(rules), forms, *options)
     start = time.monotonic()
-    command = [os.environ["PROGRAM"], "rules", "forms", *options]
     with subprocess.Popen(command, stdout=subprocess.PIPE) as run:
         try:
             assert select.select([run.stdout], [], [], 60)[0], "nothing was printed"

@@ -6,28 +6,24 @@ program from `stet build`, since the quick build of `stet test` slows some loops
 """
 import os
 import random
-import subprocess
 import sys
 from itertools import combinations
-from pathlib import Path
 from statistics import median
 
+from program import report_on, text_of
+
 GIVEN_UP = "not checked: it takes too long, so try it with --patient"
+LIMIT = 60  # Seconds for each run, in case a form isn't given up.
 
 
-def run(questions, rules, forms, *options, is_piped=False):
-    """Returns the exit code and the report. `forms` has each form's answers, by its name."""
+def files_for(questions, rules, forms):
+    """Returns the text of the two files. `forms` has each form's answers, by its name."""
     lines = [f"question {name}: {answers}" for name, answers in questions.items()]
-    Path("rules").write_text("\n".join(lines + [f"forbid it: {rule}" for rule in rules]))
-    columns = [*questions, "confirmed"] if "--confirmed" in options else list(questions)
+    lines += [f"forbid it: {rule}" for rule in rules]
+    has_confirmed = any("confirmed" in form for form in forms.values())
+    columns = [*questions, "confirmed"] if has_confirmed else list(questions)
     rows = [[name, *(form.get(each, "") for each in columns)] for name, form in forms.items()]
-    text = "".join(",".join(map(str, row)) + "\n" for row in [["id", *columns], *rows])
-    Path("forms").write_text(text)
-    command = [os.environ["PROGRAM"], "rules", "/dev/stdin" if is_piped else "forms", *options]
-    piped = text if is_piped else ""
-    done = subprocess.run(command, input=piped, capture_output=True, text=True, timeout=60)
-    assert done.stderr == "", done.stderr
-    return done.returncode, done.stdout.splitlines()
+    return "\n".join(lines), text_of(",".join(map(str, row)) for row in [["id", *columns], *rows])
 
 
 def birth_orders():
@@ -39,24 +35,25 @@ def birth_orders():
 
 
 def mothers(**born):
-    return {name: {"born": count} for name, count in born.items()}
+    return files_for(*birth_orders(), {name: {"born": count} for name, count in born.items()})
 
 
 def mother_of_eleven():
-    forms = mothers(A=12, B=11, C=7, D=12)
+    files = mothers(A=12, B=11, C=7, D=12)
     summary = "4 forms: 2 consistent, 1 to revisit, 1 not checked"
     advice = ["C (line 4): ask again: born", "  the rules together forbid: born = 7"]
-    for is_piped in [False, True]:
-        result = run(*birth_orders(), forms, is_piped=is_piped)
-        assert result == (2, [f"B (line 3): {GIVEN_UP}", *advice, summary]), result
+    for title, is_piped in [("a mother of eleven", False), ("  through a pipe", True)]:
+        printed = report_on(title, *files, exit_code=2, timeout=LIMIT, is_piped=is_piped)
+        assert printed == text_of([f"B (line 3): {GIVEN_UP}", *advice, summary]), printed
 
-    result = run(*birth_orders(), forms, "--max", "0")
+    printed = report_on("  with --max 0", *files, "--max", "0", exit_code=2, timeout=LIMIT)
     flagged = "C (line 4): needs more than 0 questions asked again"
-    assert result == (2, [f"B (line 3): {GIVEN_UP}", flagged, summary]), result
+    assert printed == text_of([f"B (line 3): {GIVEN_UP}", flagged, summary]), printed
 
-    result = run(*birth_orders(), mothers(E=8, F=12), "--patient", "--max", "1")
+    files = mothers(E=8, F=12)
+    printed = report_on("a mother of eight", *files, "--patient", "--max", "1", timeout=LIMIT)
     advice = ["E (line 2): ask again: born", "  the rules together forbid: born = 8"]
-    assert result == (1, [*advice, "2 forms: 1 consistent, 1 to revisit"]), result
+    assert printed == text_of([*advice, "2 forms: 1 consistent, 1 to revisit"]), printed
 
 
 # Each kind of slow form returns its questions, its rules and the form.
@@ -109,17 +106,17 @@ def every_kind():
         first = next(iter(questions))
         slip = dict.fromkeys(form, 0) | {first: "?", "confirmed": ""}
         options = ["--confirmed", "confirmed"] if "confirmed" in form else []
+        files = files_for(questions, rules, {"slow": form, "slip": slip})
         start = os.times().children_user
-        result = run(questions, rules, {"slow": form, "slip": slip}, *options)
+        printed = report_on(title, *files, *options, exit_code=2, timeout=LIMIT)
         seconds[title] = os.times().children_user - start
-        print(f"{title}: {seconds[title]:.2f} s")
         report = [
             f"slow (line 2): {GIVEN_UP}",
             f"slip (line 3): ask again: {first}",
             f"  not one of the listed answers: {first} = ?",
             "2 forms: 0 consistent, 1 to revisit, 1 not checked",
         ]
-        assert result == (2, report), (title, result)
+        assert printed == text_of(report), (title, printed)
 
     # Work that isn't counted, or is counted too dearly, makes one kind stand out.
     if "--timed" in sys.argv:
@@ -131,7 +128,6 @@ def large_file():
     """Forms that are slow together, but not alone, all get their results."""
     born = [12] * 40_000
     born[20_000:20_000] = [11] + [8] * 5
-    questions, rules = birth_orders()
     filled = {"born": 12} | {f"o{at}": at for at in range(1, 13)}
     forms = {f"m{at}": filled if n == 12 else {"born": n} for at, n in enumerate(born)}
     report = [f"m20000 (line 20002): {GIVEN_UP}"]
@@ -139,15 +135,16 @@ def large_file():
         report.append(f"m{at} (line {at + 2}): ask again: born")
         report.append("  the rules together forbid: born = 8")
     report.append("40,006 forms: 40000 consistent, 5 to revisit, 1 not checked")
-    result = run(questions, rules, forms)
-    assert result == (2, report), result
+    files = files_for(*birth_orders(), forms)
+    printed = report_on("slow forms in a large file", *files, exit_code=2, timeout=LIMIT)
+    assert printed == text_of(report), printed
 
 
 def patience():
-    result = run(*birth_orders(), mothers(G=9))
-    assert result[1][0] == f"G (line 2): {GIVEN_UP}", result
-    result = run(*birth_orders(), mothers(G=9), "--patient")
-    assert result[1][0] == "G (line 2): ask again: born", result
+    printed = report_on("a mother of nine", *mothers(G=9), exit_code=2, timeout=LIMIT)
+    assert printed.startswith(f"G (line 2): {GIVEN_UP}\n"), printed
+    printed = report_on("  with --patient", *mothers(G=9), "--patient", timeout=LIMIT)
+    assert printed.startswith("G (line 2): ask again: born\n"), printed
 
 
 every_kind()

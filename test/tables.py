@@ -4,13 +4,12 @@
 The limits are for a program from `stet build`, and --timed holds it to them. Without that option
 they're longer and a district is smaller, since `stet test` makes a much slower build.
 """
-import os
-import subprocess
 import sys
-import time
-from pathlib import Path
+
+from program import advice_in, report_on, text_of
 
 SLACK, DISTRICT = (1, 100_000) if "--timed" in sys.argv else (5, 15_000)
+SHORT_LIMIT, LIMIT = 2 * SLACK, 10 * SLACK  # In seconds.
 
 PERSON = [
     "question age: 0..120",
@@ -19,18 +18,6 @@ PERSON = [
     "forbid child: age = 0..13; married = yes",
     "forbid too young to work: age = 0..9; work != none",
 ]
-
-
-def report_on(title, seconds, rules, rows):
-    """Returns the exit code and the report's lines. The first row is the header."""
-    Path("rules").write_text("\n".join(rules) + "\n")
-    Path("forms").write_text("\n".join(rows) + "\n")
-    start = time.monotonic()
-    command = [os.environ["PROGRAM"], "rules", "forms"]
-    done = subprocess.run(command, capture_output=True, text=True, timeout=seconds * SLACK)
-    print(f"{title}: {time.monotonic() - start:.2f} s")
-    assert done.stderr == "", done.stderr
-    return done.returncode, done.stdout.splitlines()
 
 
 def state_of(town, count=5_570):
@@ -59,8 +46,9 @@ def forms_with_no_town():
         "  too young to work: age = 4; work = fishing",
         "100 forms: 99 consistent, 1 to revisit",
     ]
-    result = report_on("100 forms with no town", 2, PERSON + towns(), rows)
-    assert result == (1, report), result
+    files = text_of(PERSON + towns()), text_of(rows)
+    printed = report_on("100 forms with no town", *files, timeout=SHORT_LIMIT)
+    assert printed == text_of(report), printed
 
 
 def hours(main="main", other="other", total="total"):
@@ -85,13 +73,9 @@ def totals_without_parts():
         "  hours: main = 70; other = 30",
         "100,000 forms: 99999 consistent, 1 to revisit",
     ]
-    rules = questions("main", "other", "total") + hours()
-    result = report_on("100,000 forms, a fifth with just a total", 10, rules, rows)
-    assert result == (1, report), result
-
-
-def flagged_in(report):
-    return {line.split(" ")[0] for line in report if "): ask again: " in line}
+    files = text_of(questions("main", "other", "total") + hours()), text_of(rows)
+    printed = report_on("100,000 forms, a fifth with just a total", *files, timeout=LIMIT)
+    assert printed == text_of(report), printed
 
 
 def a_district(title, rules, header, kinds):
@@ -99,9 +83,9 @@ def a_district(title, rules, header, kinds):
     first = next(iter(kinds))
     forms = [list(kinds)[at // 3 % len(kinds)] if at % 3 == 0 else first for at in range(DISTRICT)]
     rows = [f"id,{header}"] + [f"{at},{form}" for at, form in enumerate(forms)]
-    code, report = report_on(title, 10, rules, rows)
+    report = report_on(title, text_of(rules), text_of(rows), timeout=LIMIT)
     mistaken = {str(at) for at, form in enumerate(forms) if not kinds[form]}
-    assert code == 1 and flagged_in(report) == mistaken, report[-1]
+    assert advice_in(report, len(forms)).keys() == mistaken
 
 
 def every_kind_of_blank():
@@ -167,13 +151,15 @@ def totals_that_no_parts_suit():
     rules.append("forbid it: work = fishing; main = 0..9")
     rows = ["id,age,married,work,main,other,total"]
     rows += [f"{at},40,yes,fishing,,,{at % 20}" for at in range(2_000)]
-    code, report = report_on("1,000 totals that no parts suit", 10, rules, rows)
-    assert code == 1 and flagged_in(report) == {str(at) for at in range(2_000) if at % 20 < 10}
+    files = text_of(rules), text_of(rows)
+    report = report_on("1,000 totals that no parts suit", *files, timeout=LIMIT)
+    assert advice_in(report, 2_000).keys() == {str(at) for at in range(2_000) if at % 20 < 10}
 
 
 def many_villages():
-    result = report_on("a table of 20,000 places", 10, towns(20_000), ["id,state,town", "a,,"])
-    assert result == (0, ["1 form: 1 consistent, 0 to revisit"]), result
+    files = text_of(towns(20_000)), "id,state,town\na,,\n"
+    printed = report_on("a table of 20,000 places", *files, exit_code=0, timeout=LIMIT)
+    assert printed == "1 form: 1 consistent, 0 to revisit\n", printed
 
 
 forms_with_no_town()
