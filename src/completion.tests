@@ -3,30 +3,21 @@ import ./entry { Entry }
 import ./form { no_answer }
 import ./model
 import ./questionnaire { Questionnaire }
+import ./rig { Rig }
 import ./rules_file
 import ./samples
-import ./sieve { Doubts, Sieve }
-import ./tails { Tails }
 
 type Outcome = filled(List<Size>) | conflict(List<Size>)
 
 // The open questions are those that have no usable answer, and those in `asked`.
 fn complete(questionnaire: Questionnaire, entries: [Entry], asked: [Size]) -> Outcome {
-  packed = Packed.new(questionnaire)
-  sieve = Sieve.new(questionnaire, packed, Tails.only_empty(packed))
-  var codes = samples.form_of(entries, packed).codes
-  var doubts = Doubts.new(sieve)
-  var search = Search.new(packed)
+  var rig = Rig.new(questionnaire), codes = samples.form_of(entries, rig.packed).codes
   for question in asked { codes[question] = no_answer }
-  var effort = Effort.unlimited()
-  sieve.find_all_doubts(codes, edit doubts, edit effort)
-  if search.find_conflict(packed, doubts.rules, doubts.open, edit effort) is some(questions) {
-    return :conflict(questions)
-  }
+  if rig.find_conflict(rig.all_doubts(codes)) is some(questions) { return :conflict(questions) }
 
   :filled(List.filled_by(entries.size, question => {
     if entries[question] is :answer(answer) and not asked.has(question) { return answer }
-    packed.groups[question][search.chosen_group(packed, question)]
+    rig.packed.groups[question][rig.search.chosen_group(rig.packed, question)]
   }))
 }
 

@@ -1,29 +1,18 @@
 import random
-import ./completion { Search }
 import ./entry { Entry }
+import ./form { Form }
 import ./questionnaire { Questionnaire }
+import ./rig { Rig }
 import ./rules_file
 import ./samples
-import ./tails { Tails, find_tails }
 
-// Returns the codes that a form has once its blanks have been tried.
-fn filled_in(rules: Str, entries: [Entry]) -> List<Code> {
-  questionnaire = rules_file.parse(rules)
-  packed = Packed.new(questionnaire)
-  sieve = Sieve.new(questionnaire, packed, Tails.only_empty(packed))
-  var form = samples.form_of(entries, packed), doubts = Doubts.new(sieve)
-  var effort = Effort.unlimited()
-  sieve.find_doubts(form.codes, form.used, edit doubts, edit effort)
-  _ = fill_blanks(
-    sieve,
-    packed,
-    copy doubts.open,
-    form.used,
-    edit form.codes,
-    edit doubts,
-    edit effort,
-  )
-  form.codes[..entries.size]
+// Tries all of a form's blanks, however few rules they have. Returns its codes and doubts then.
+fn fitted(rig: Rig, form: Form) -> (List<Code>, Doubts) {
+  var codes = copy form.codes, doubts = Doubts.new(rig.sieve), effort = Effort.unlimited()
+  rig.sieve.find_doubts(codes, form.used, edit doubts, edit effort)
+  open = copy doubts.open
+  _ = fill_blanks(rig.sieve, rig.packed, open, form.used, edit codes, edit doubts, edit effort)
+  (codes, doubts)
 }
 
 test "a cluster that can't be filled stays blank, and doesn't hold up another" {
@@ -38,47 +27,32 @@ test "a cluster that can't be filled stays blank, and doesn't hold up another" {
     forbid it: c = 0..1; d = 0
     forbid it: c = 0; d = 1
     """
-  expect filled_in(rules, List.filled(4, Entry.blank)) == [no_answer, no_answer, 2, 2]
+  rig = Rig.new(rules_file.parse(rules))
+  (filled, _) = fitted(rig, Form.blank(4))
+  expect filled[..4] == [no_answer, no_answer, 2, 2]
 }
 
-fn expect_same_verdict(questionnaire: Questionnaire, forms: [List<Entry>]) {
-  packed = Packed.new(questionnaire)
-  sieve = Sieve.new(questionnaire, packed, find_tails(packed))
-  var doubts = Doubts.new(sieve), search = Search.new(packed), effort = Effort.unlimited()
+fn expect_safe_fits(questionnaire: Questionnaire, forms: [List<Entry>]) {
+  var rig = Rig.new(questionnaire, has_tails: true)
   for entries in forms {
-    form = samples.form_of(entries, packed)
-    var filled = copy form.codes
-    sieve.find_doubts(filled, form.used, edit doubts, edit effort)
-    _ = fill_blanks(
-      sieve,
-      packed,
-      copy doubts.open,
-      form.used,
-      edit filled,
-      edit doubts,
-      edit effort,
-    )
+    form = samples.form_of(entries, rig.packed)
+    (filled, doubts) = fitted(rig, form)
     for rule in doubts.rules {
       for each in questionnaire.rules[rule].conditions {
         expect filled[each.question] == form.codes[each.question]
       }
     }
 
-    found = search.find_conflict(packed, doubts.rules, doubts.open, edit effort)
-    has_guessed = search.has_guessed
-    sieve.find_all_doubts(form.codes, edit doubts, edit effort)
-    expected = search.find_conflict(packed, doubts.rules, doubts.open, edit effort)
-    expect (found is none) == (expected is none)
-    expect has_guessed or found == expected
+    rig.expect_same_verdict(doubts, form.codes)
   }
 }
 
 test "whatever is filled in keeps its rules, and the rest lead to the same verdict" (seed: u64) {
   var rng = random.new(seed)
   sample = samples.random_sample(edit rng, max_questions: 20)
-  expect_same_verdict(sample.wide, List.filled_by(10, _ => sample.random_form(edit rng)))
+  expect_safe_fits(sample.wide, List.filled_by(10, _ => sample.random_form(edit rng)))
   household = samples.random_household(edit rng)
-  expect_same_verdict(
+  expect_safe_fits(
     household.questionnaire,
     List.filled_by(10, _ => household.random_form(edit rng)),
   )

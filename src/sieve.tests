@@ -1,12 +1,11 @@
 import random
 import ./entry { Entry }
+import ./rig { Rig }
 import ./rules_file
 import ./samples
 
-fn all_doubts(sieve: Sieve, packed: Packed, entries: [Entry]) -> Doubts {
-  var doubts = Doubts.new(sieve), effort = Effort.unlimited()
-  sieve.find_all_doubts(samples.form_of(entries, packed).codes, edit doubts, edit effort)
-  doubts
+fn all_doubts(rig: Rig, entries: [Entry]) -> Doubts {
+  rig.all_doubts(samples.form_of(entries, rig.packed).codes)
 }
 
 fn positions_where<T>(items: [T], test: fn(T) -> Bool) -> List<Size> {
@@ -16,11 +15,10 @@ fn positions_where<T>(items: [T], test: fn(T) -> Bool) -> List<Size> {
 test "a rule is live unless a recorded answer escapes it" (seed: u64) {
   var rng = random.new(seed)
   household = samples.random_household(edit rng)
-  packed = Packed.new(household.questionnaire)
-  sieve = Sieve.new(household.questionnaire, packed, Tails.only_empty(packed))
+  rig = Rig.new(household.questionnaire)
   for _ in 0..5 {
     entries = household.random_form(edit rng)
-    doubts = all_doubts(sieve, packed, entries)
+    doubts = all_doubts(rig, entries)
     expect doubts.open == positions_where(entries, entry => entry is not :answer(_))
     expect doubts.rules == positions_where(household.questionnaire.rules, rule => {
       not rule.conditions.any(
@@ -34,12 +32,11 @@ test "one question's rules may fill several windows" {
   var rules = "question a: 0..1\nquestion b: 0..699\nquestion c: 0..1\n"
   for answer in 0..700 { rules.add("forbid it: a = 1; b = {answer}\n") }
   questionnaire = rules_file.parse(rules)
-  packed = Packed.new(questionnaire)
-  sieve = Sieve.new(questionnaire, packed, Tails.only_empty(packed))
-  expect sieve.windows.size == 3
-  expect all_doubts(sieve, packed, [:answer(1), :answer(699), :blank]).rules == [699]
-  expect all_doubts(sieve, packed, [:answer(0), :blank, :blank]).rules == []
-  expect all_doubts(sieve, packed, [:answer(1), :blank, :blank]).rules.size == 700
+  rig = Rig.new(questionnaire)
+  expect rig.sieve.windows.size == 3
+  expect all_doubts(rig, [:answer(1), :answer(699), :blank]).rules == [699]
+  expect all_doubts(rig, [:answer(0), :blank, :blank]).rules == []
+  expect all_doubts(rig, [:answer(1), :blank, :blank]).rules.size == 700
 }
 
 test "a blank is set aside with its rules just if one answer would keep them all" {
@@ -50,22 +47,13 @@ test "a blank is set aside with its rules just if one answer would keep them all
     forbid a child isn't married: age = child; married = yes
     forbid a spouse is married: relation = spouse; married = no
     """)
-  packed = Packed.new(questionnaire)
-  sieve = Sieve.new(questionnaire, packed, Tails.only_empty(packed))
-  var doubts = Doubts.new(sieve), effort = Effort.unlimited()
-  sieve.find_doubts(
-    samples.form_of([:answer(0), :answer(0), :blank], packed).codes,
-    2,
-    edit doubts,
-    edit effort,
-  )
+  rig = Rig.new(questionnaire)
+  var doubts = Doubts.new(rig.sieve), effort = Effort.unlimited()
+  head = samples.form_of([:answer(0), :answer(0), :blank], rig.packed)
+  rig.sieve.find_doubts(head.codes, head.used, edit doubts, edit effort)
   expect doubts.rules == [] and doubts.open == []
-  sieve.find_doubts(
-    samples.form_of([:answer(0), :answer(1), :blank], packed).codes,
-    2,
-    edit doubts,
-    edit effort,
-  )
+  spouse = samples.form_of([:answer(0), :answer(1), :blank], rig.packed)
+  rig.sieve.find_doubts(spouse.codes, spouse.used, edit doubts, edit effort)
   expect doubts.rules == [0, 1] and doubts.open == [2]
 }
 
@@ -77,10 +65,9 @@ test "a question may have more rows than are near, and so may those after it" {
     question b: 0..1
     forbid it: a = 1; town = {odd_towns}; b = 1
     """)
-  packed = Packed.new(questionnaire)
-  sieve = Sieve.new(questionnaire, packed, Tails.only_empty(packed))
+  rig = Rig.new(questionnaire)
   for (a, town, b) in [(1, 1, 1), (1, 19_999, 1), (0, 1, 1), (1, 19_998, 1), (1, 16_385, 0)] {
-    rules = all_doubts(sieve, packed, [:answer(a), :answer(town), :answer(b)]).rules
+    rules = all_doubts(rig, [:answer(a), :answer(town), :answer(b)]).rules
     expect rules.size == a * (town % 2) * b
   }
 }

@@ -1,30 +1,26 @@
 import random
-import ./completion { Search }
-import ./effort { Effort }
 import ./form { code_of }
+import ./rig { Rig }
 import ./samples
-import ./tails { find_tails }
 
 test "whatever the stand-ins are, the doubts lead to the same verdict as all the rules" (
   seed: u64,
 ) {
   var rng = random.new(seed), effort = Effort.unlimited()
   household = samples.random_household(edit rng)
-  packed = Packed.new(household.questionnaire)
-  sieve = Sieve.new(household.questionnaire, packed, find_tails(packed))
-  var doubts = Doubts.new(sieve), search = Search.new(packed)
+  var rig = Rig.new(household.questionnaire, has_tails: true), doubts = Doubts.new(rig.sieve)
   for _ in 0..10 {
-    form = samples.form_of(household.random_form(edit rng), packed)
+    form = samples.form_of(household.random_form(edit rng), rig.packed)
     var stand_ins = List.filled(form.codes.size, no_answer)
-    for question, groups in packed.groups {
-      allowed = samples.group_of(packed, question, household.allowed[question])
+    for question, groups in rig.packed.groups {
+      allowed = samples.group_of(rig.packed, question, household.allowed[question])
       stand_ins[question] = code_of(if rng.chance(0.9) { allowed } else { rng.below(groups.size) })
     }
 
     var filled = List.filled(form.codes.size, no_answer)
     if not find_doubts(
-      sieve,
-      packed,
+      rig.sieve,
+      rig.packed,
       stand_ins,
       form.codes,
       form.used,
@@ -35,11 +31,6 @@ test "whatever the stand-ins are, the doubts lead to the same verdict as all the
       continue
     }
 
-    found = search.find_conflict(packed, doubts.rules, doubts.open, edit effort)
-    has_guessed = search.has_guessed
-    sieve.find_all_doubts(form.codes, edit doubts, edit effort)
-    expected = search.find_conflict(packed, doubts.rules, doubts.open, edit effort)
-    expect (found is none) == (expected is none)
-    expect has_guessed or found == expected
+    rig.expect_same_verdict(doubts, form.codes)
   }
 }
