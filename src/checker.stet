@@ -347,16 +347,7 @@ fn Checker.find_conflict(
   effort.spend(codes.size / 4)
   is_sifted = @sieve.try_to_find_doubts(codes, used, many_blanks, edit doubts, edit effort)
   has_stand_ins = not is_sifted
-    and stand_ins.find_doubts(
-      @sieve,
-      @packed,
-      @sieve.stand_ins,
-      codes,
-      used,
-      edit filled,
-      edit doubts,
-      edit effort,
-    )
+    and stand_ins.find_doubts(@sieve, @packed, codes, used, edit filled, edit doubts, edit effort)
   if not is_sifted and not has_stand_ins {
     @sieve.find_doubts(codes, used, edit doubts, edit effort)
   }

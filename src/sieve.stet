@@ -59,10 +59,10 @@ pub type Sieve {
   reaches: List<Reach> = [],  // For each count of questions that a form may use.
 }
 
-// It panics unless the tails' answers do keep the rules that are set aside with them.
+// It panics unless the tails' stand-ins do keep the rules that are set aside with them.
 pub fn Sieve.new(questionnaire: Questionnaire, packed: Packed, tails: Tails) -> Sieve {
-  require tails.answers.size >= packed.groups.size
-  require every question, firsts in packed.groups { tails.answers[question] <= firsts.size }
+  require tails.stand_ins.size >= packed.groups.size
+  require every question, firsts in packed.groups { tails.stand_ins[question] <= firsts.size }
   proved require identical(questionnaire, packed.coded.questionnaire)
   claim identical(result.coded, packed.coded) and result.is_sound()
 
@@ -73,7 +73,7 @@ pub fn Sieve.new(questionnaire: Questionnaire, packed: Packed, tails: Tails) -> 
   var sieve = Sieve {
     coded: packed.coded,
     labels: proof_only([some(Label { window: 0, question: 0, code: 0 })]),
-    stand_ins: tails.answers,
+    stand_ins: tails.stand_ins,
     question_count: packed.fields.size,
     words: List.filled(min_words, 0),
     near_rows: List.filled(packed.fields.size.ceil_div(64), NearRows {}),
@@ -386,20 +386,21 @@ pub fn Sieve.find_doubts(
   proved require @is_sound()
   claim if @accepts(codes, used) and doubts.rules.is_empty() { @coded.can_complete(codes, []) }
 
-  _ = @try_to_find_doubts(codes, used, 64, edit doubts, edit effort)
+  _ = @try_to_find_doubts(codes, used, max_blanks: none, edit doubts, edit effort)
 }
 
 // The same, but it gives up and returns false at a block of 64 questions with over `max_blanks`.
+// With no such limit, it never gives up.
 pub simd fn Sieve.try_to_find_doubts(
   self,
   codes: [Code],
   used: Size,
-  max_blanks: Size,
+  max_blanks: Size?,
   edit doubts: Doubts,
   edit effort: Effort,
 ) -> Bool {
   proved require @is_sound()
-  claim result or max_blanks < 64
+  claim result or (max_blanks is some(most) and most < 64)
 
   // A form that's left with no doubts can be completed.
   claim if result and @accepts(codes, used) and doubts.rules.is_empty() {
@@ -428,7 +429,7 @@ pub simd fn Sieve.try_to_find_doubts(
 
     block = codes[start..start + 64]
     var blanks = masks.bitmask_x64(k => block[k] == no_answer) & low_bits(reach.end - start)
-    if blanks.count_ones() > max_blanks { return false }
+    if max_blanks is some(most) and blanks.count_ones() > most { return false }
     while blanks != 0 {
       invariant choice.codes.size == @coded.groups.size
       invariant every k in 0..64 {

@@ -4,6 +4,9 @@ import ./rig { Rig }
 import ./rules_file
 import ./samples
 
+// Unlike `Sieve.new`, this takes stand-ins that don't keep their rules.
+pub fn replace_stand_ins(edit sieve: Sieve, take codes: List<Code>) { sieve.stand_ins = codes }
+
 fn all_doubts(rig: Rig, entries: [Entry]) -> Doubts {
   rig.all_doubts(samples.form_of(entries, rig.packed).codes)
 }
@@ -79,9 +82,9 @@ test "a tail is only trusted if its answers keep its rules by themselves" {
     forbid it: a = 1; b = 1
     """)
   packed = Packed.new(questionnaire)
-  var sieve = Sieve.new(questionnaire, packed, Tails { starts: [1, 2], answers: [0, 1] })
+  var sieve = Sieve.new(questionnaire, packed, Tails { starts: [1, 2], stand_ins: [0, 1] })
   for (stand_ins, is_safe) in [([2, 1], true), ([0, 2], false), ([0, 0], false), ([1, 2], false)] {
-    sieve.stand_ins = stand_ins.map(code => Code(code))
+    replace_stand_ins(edit sieve, stand_ins.map(code => Code(code)))
     expect sieve.has_safe_reaches(questionnaire, packed.groups) == is_safe
   }
 }

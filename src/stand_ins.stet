@@ -17,22 +17,21 @@ const max_rounds = 6
 pub simd fn find_doubts(
   sieve: Sieve,
   packed: Packed,
-  stand_ins: [Code],
   codes: [Code],
   used: Size,
   edit filled: [Code],
   edit doubts: Doubts,
   edit effort: Effort,
 ) -> Bool {
-  require stand_ins.size == codes.size, filled.size == codes.size
-  proved require sieve.is_sound() and stand_ins == sieve.stand_ins
+  require sieve.stand_ins.size == codes.size, filled.size == codes.size
+  proved require sieve.is_sound()
   claim if sieve.accepts(codes, used) { sieve.accepts(filled, used) and adds_to(filled, codes) }
   claim if result and sieve.accepts(codes, used) and doubts.rules.is_empty() {
     sieve.coded.can_complete(filled, [])
   }
 
   for at, code in codes {
-    filled[at] = if code == no_answer { stand_ins[at] } else { code }
+    filled[at] = if code == no_answer { sieve.stand_ins[at] } else { code }
   }
 
   for _ in 0..max_rounds {

@@ -2,6 +2,7 @@ import random
 import ./form { code_of }
 import ./rig { Rig }
 import ./samples
+import ./sieve { replace_stand_ins }
 
 test "whatever the stand-ins are, the doubts lead to the same verdict as all the rules" (
   seed: u64,
@@ -17,11 +18,11 @@ test "whatever the stand-ins are, the doubts lead to the same verdict as all the
       stand_ins[question] = code_of(if rng.chance(0.9) { allowed } else { rng.below(groups.size) })
     }
 
+    replace_stand_ins(edit rig.sieve, stand_ins)
     var filled = List.filled(form.codes.size, no_answer)
     if not find_doubts(
       rig.sieve,
       rig.packed,
-      stand_ins,
       form.codes,
       form.used,
       edit filled,

@@ -11,12 +11,12 @@ import ./packed { Packed }
 // Missing a tail only costs time, so it isn't worth more than this for each question and rule.
 const effort_per_item = 2500
 
-// `starts` is in order, and ends with the empty tail, after every question. `answers` is a form's
-// codes, with the answers that were found for each tail.
-pub data Tails { starts: List<Size>, answers: List<Code> }
+// `starts` is in order, and ends with the empty tail, after every question. `stand_ins` is a form's
+// codes, with the answers that were found for each tail. The sieve takes them over.
+pub data Tails { starts: List<Size>, stand_ins: List<Code> }
 
 pub fn Tails.only_empty(packed: Packed) -> Tails {
-  Tails { starts: [packed.fields.size], answers: Form.blank(packed.fields.size).codes }
+  Tails { starts: [packed.fields.size], stand_ins: Form.blank(packed.fields.size).codes }
 }
 
 pub fn find_tails(packed: Packed) -> Tails {
@@ -46,7 +46,7 @@ fn add_longer_tails(packed: Packed, edit tails: Tails) {
     } else {
       tails.starts.push(start)
       for question in open {
-        tails.answers[question] = code_of(search.chosen_group(packed, question))
+        tails.stand_ins[question] = code_of(search.chosen_group(packed, question))
       }
 
       rules.clear()
