@@ -11,23 +11,19 @@ import ./cost {
   total_cost,
 }
 import ./cover { cheapest_cover, covers, takes_at_least }
+import ./draft { Draft }
 import ./effort { Effort }
 import ./entry { Entry }
-import ./fitting
-import ./form { Code, Form, code_of, no_answer }
+import ./form { Code, Form, no_answer }
 import ./mended {
   can_mend, count_asked, count_referred, is_consistent, needs_at_least, needs_more_than,
 }
 import ./packed { Packed }
 import ./questionnaire { Questionnaire }
-import ./sieve { Doubts, Sieve }
-import ./stand_ins
+import ./sieve { Sieve }
 import ./tails { find_tails }
 
 part proofs/advice
-
-// With more blanks than this among 64 questions, it's quicker to start from stand-ins.
-const many_blanks = 16
 
 pub type Checker { pub readonly packed: Packed, sieve: Sieve }
   claim @sieve.is_sound() and identical(@sieve.coded, @packed.coded)
@@ -51,13 +47,12 @@ pub fn Checker.new(questionnaire: Questionnaire) -> Checker? {
 }
 
 // Memory that's reused from form to form. No result depends on what's left in it.
-pub type Workspace { doubts: Doubts, search: Search, filled: List<Code>, pub effort: Effort }
+pub type Workspace { draft: Draft, search: Search, pub effort: Effort }
 
 pub fn Workspace.new(checker: Checker, effort: Effort) -> Workspace {
   Workspace {
-    doubts: Doubts.new(checker.sieve),
+    draft: Draft.new(checker.sieve, checker.packed),
     search: Search.new(checker.packed),
-    filled: Form.blank(checker.packed.fields.size).codes,
     effort,
   }
 }
@@ -167,8 +162,8 @@ inline fn Checker.advise_by_codes(
 
   for rule in workspace.search.broken_rules(
     @packed,
-    workspace.doubts.rules,
-    workspace.doubts.open,
+    workspace.draft.doubts.rules,
+    workspace.draft.doubts.open,
     edit workspace.effort,
   ) {
     reasons.push(Reason { kind: :broken_rule(rule), questions: @packed.escaping_questions(rule) })
@@ -330,7 +325,8 @@ fn add_conflict(
 }
 
 // Returns questions, in order, whose answers no consistent form has all of, or none if the form can
-// be completed. After a conflict, it leaves the form's doubts in the workspace.
+// be completed. After a conflict, the workspace has a draft of the form, whose doubts include every
+// rule that the form breaks outright.
 fn Checker.find_conflict(
   self,
   codes: [Code],
@@ -341,79 +337,56 @@ fn Checker.find_conflict(
   claim if is_valid and succeeds and result is none { @packed.coded.can_complete(codes, []) }
   claim if succeeds and result is some(conflict) { @packed.coded.is_conflict(codes, conflict) }
 
+  edit draft = workspace.draft
+  edit search = workspace.search
   edit effort = workspace.effort
-  edit doubts = workspace.doubts
-  edit filled = workspace.filled
   effort.spend(codes.size / 4)
-  is_sifted = @sieve.try_to_find_doubts(codes, used, many_blanks, edit doubts, edit effort)
-  has_stand_ins = not is_sifted
-    and stand_ins.find_doubts(@sieve, @packed, codes, used, edit filled, edit doubts, edit effort)
-  if not is_sifted and not has_stand_ins {
-    @sieve.find_doubts(codes, used, edit doubts, edit effort)
-  }
+  if not draft.start(@sieve, @packed, codes, used, edit effort) { return none }
 
-  if doubts.rules.is_empty() { return none }
+  draft.fit_tables(@sieve, @packed, edit effort)
+  if not draft.has_doubts() { return none }
 
-  if not has_stand_ins { filled.copy_from(codes) }
-  var now_used = used
-  busy = fitting.busy_blanks(@packed, doubts)
-  if not busy.is_empty() {
-    now_used =
-      fitting.fill_blanks(@sieve, @packed, busy, used, edit filled, edit doubts, edit effort)
-    if doubts.rules.is_empty() { return none }
-  }
-
-  var conflict = workspace.search.find_conflict(
-    @packed,
-    doubts.rules,
-    doubts.open,
-    edit effort,
-  ) else {
-    @confirm(workspace.search, now_used, edit filled, edit doubts, edit effort)
+  found = search.find_conflict(@packed, draft.doubts.rules, draft.doubts.open, edit effort) else {
+    draft.finish(@sieve, @packed, search, edit effort)
 
     // The form has only some of the answers that have just passed.
     proof if is_valid {
-      fewer_answers_can_be_completed(@packed.coded, filled, codes, [])
+      fewer_answers_can_be_completed(@packed.coded, draft.codes, codes, [])
     }
 
     return none
   }
 
+  @vetted_conflict(found, codes, used, edit workspace)
+}
+
+// Returns the conflict to go by, given the one that the search has just `found` in a draft of the
+// form. It panics unless that's among the form's own answers.
+inline fn Checker.vetted_conflict(
+  self,
+  take found: List<Size>,
+  codes: [Code],
+  used: Size,
+  edit workspace: Workspace,
+) -> List<Size> {
+  proved require workspace.search.explains(@packed, found)
+  claim if succeeds { @packed.coded.is_conflict(codes, result) }
+
+  edit draft = workspace.draft
+  edit search = workspace.search
+  edit effort = workspace.effort
+
   // What was set aside can't affect a search until it guesses. After that it can change which
   // conflict is found, and so which set is printed, and that shouldn't depend on a shortcut.
-  if workspace.search.has_guessed {
-    @sieve.find_all_doubts(codes, edit doubts, edit effort)
-    conflict = workspace.search.find_conflict(@packed, doubts.rules, doubts.open, edit effort)
+  if search.has_guessed {
+    draft.start_without_shortcuts(@sieve, codes, used, edit effort)
+    found = search.find_conflict(@packed, draft.doubts.rules, draft.doubts.open, edit effort)
       else panic("a conflict under some of the rules is one under them all")
   }
 
-  if not workspace.search.rules_out(@packed, conflict, codes) {
+  if not search.rules_out(@packed, found, codes) {
     panic("a conflict is only among the recorded answers")
   }
 
-  conflict
-}
-
-// The search isn't taken at its word. This fills in the answers that it chose for the open
-// questions, and panics unless the sieve is then left with no doubts.
-fn Checker.confirm(
-  self,
-  search: Search,
-  used: Size,
-  edit codes: [Code],
-  edit doubts: Doubts,
-  edit effort: Effort,
-) {
-  claim adds_to(codes, old codes)
-  claim if @sieve.accepts(old codes, used) { @packed.coded.can_complete(codes, []) }
-
-  var now_used = used
-  for question in doubts.open {
-    if codes[question] != no_answer { panic("an open question has no answer") }
-    codes[question] = code_of(search.chosen_group(@packed, question))
-    now_used = max(now_used, question + 1)
-  }
-
-  @sieve.find_doubts(codes, now_used, edit doubts, edit effort)
-  if not doubts.rules.is_empty() { panic("the search's answers break a rule") }
+  found
 }

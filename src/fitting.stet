@@ -4,11 +4,7 @@
 // window of them. So each cluster of linked blanks is first tried here, by plain backtracking. It
 // either gets answers that keep all of its rules, as a harmless blank does, or is left to the
 // search.
-import ./coded { adds_to }
-import ./effort { Effort }
-import ./form { Code, no_answer }
-import ./packed { Packed }
-import ./sieve { Doubts, Sieve }
+part of draft
 
 // With no more rules than this, the search is quick enough.
 const few_rules = 256
@@ -16,53 +12,45 @@ const few_rules = 256
 // A cluster is given up after about as much effort as the search would take to get started.
 const effort_per_rule = 200
 
-// Returns the open questions that seem to be in a table or a sum.
-pub inline fn busy_blanks(packed: Packed, doubts: Doubts) -> List<Size> {
-  if doubts.rules.size <= few_rules { return [] }
-  doubts.open.filter(question => packed.rules_about[question].size > few_rules)
+// Fills in what it can of the blanks that seem to be in a table or a sum.
+pub inline fn Draft.fit_tables(edit self, sieve: Sieve, packed: Packed, edit effort: Effort) {
+  proved require sieve.is_sound() and identical(sieve.coded, packed.coded)
+  claim adds_to(@codes, old @codes)
+  claim if succeeds and (old self).is_sound(sieve) { @is_sound(sieve) }
+
+  if @doubts.rules.size <= few_rules { return }
+  busy = @doubts.open.filter(question => packed.rules_about[question].size > few_rules)
+  if not busy.is_empty() { @fit_clusters(sieve, packed, busy, edit effort) }
 }
 
-// Tries the clusters that have any of the `busy` blanks. `doubts` are those of `codes`, before and
-// after. Returns how many questions the form then uses.
-pub fn fill_blanks(
-  sieve: Sieve,
-  packed: Packed,
-  busy: [Size],
-  used: Size,
-  edit codes: [Code],
-  edit doubts: Doubts,
-  edit effort: Effort,
-) -> Size {
+// Tries the clusters that have any of the `busy` blanks.
+fn Draft.fit_clusters(edit self, sieve: Sieve, packed: Packed, busy: [Size], edit effort: Effort) {
   proved require sieve.is_sound() and identical(sieve.coded, packed.coded)
-  claim adds_to(codes, old codes)
-  claim if succeeds and sieve.accepts(old codes, used) {
-    sieve.accepts(codes, result)
-      and if doubts.rules.is_empty() { sieve.coded.can_complete(codes, []) }
-  }
+  claim adds_to(@codes, old @codes)
+  claim if succeeds and (old self).is_sound(sieve) { @is_sound(sieve) }
 
-  var now_used = used, left = copy doubts.open
+  var left = copy @doubts.open
   for first in busy {
     at = left.find(first) else continue
-    cluster = take_cluster(sieve, codes, at, edit left, edit effort)
-    var trial = copy codes, own_effort = Effort.of(effort_per_rule * doubts.rules.size)
+    cluster = take_cluster(sieve, @codes, at, edit left, edit effort)
+    var trial = copy @codes, own_effort = Effort.of(effort_per_rule * @doubts.rules.size)
     is_fitted = fit(sieve, cluster, edit trial, edit own_effort) catch _ { false }
-    effort.spend(codes.size / 4 + own_effort.spent)
+    effort.spend(@codes.size / 4 + own_effort.spent)
     if not is_fitted { continue }
 
     for question in cluster {
-      invariant if sieve.accepts(old codes, used) { sieve.accepts(codes, now_used) }
+      invariant if (old self).is_sound(sieve) { sieve.accepts(@codes, @used) }
 
-      if codes[question] != no_answer or trial[question] > packed.groups[question].size {
+      if @codes[question] != no_answer or trial[question] > packed.groups[question].size {
         panic("only blanks are filled, and with their own answers")
       }
 
-      codes[question] = trial[question]
-      now_used = max(now_used, question + 1)
+      @codes[question] = trial[question]
+      @used = max(@used, question + 1)
     }
   }
 
-  sieve.find_doubts(codes, now_used, edit doubts, edit effort)
-  now_used
+  sieve.find_doubts(@codes, @used, edit @doubts, edit effort)
 }
 
 // Removes the blank at `first`, and all those that live rules link to it.

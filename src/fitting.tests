@@ -1,18 +1,17 @@
 import random
 import ./entry { Entry }
-import ./form { Form }
 import ./questionnaire { Questionnaire }
 import ./rig { Rig }
 import ./rules_file
 import ./samples
 
-// Tries all of a form's blanks, however few rules they have. Returns its codes and doubts then.
-fn fitted(rig: Rig, form: Form) -> (List<Code>, Doubts) {
-  var codes = copy form.codes, doubts = Doubts.new(rig.sieve), effort = Effort.unlimited()
-  rig.sieve.find_doubts(codes, form.used, edit doubts, edit effort)
-  open = copy doubts.open
-  _ = fill_blanks(rig.sieve, rig.packed, open, form.used, edit codes, edit doubts, edit effort)
-  (codes, doubts)
+// Tries all of a form's blanks, however few rules they have.
+fn fitted(rig: Rig, form: Form) -> Draft {
+  var draft = Draft { codes: form.codes, used: form.used, doubts: Doubts.new(rig.sieve) }
+  var effort = Effort.unlimited()
+  rig.sieve.find_doubts(form.codes, form.used, edit draft.doubts, edit effort)
+  draft.fit_clusters(rig.sieve, rig.packed, copy draft.doubts.open, edit effort)
+  draft
 }
 
 test "a cluster that can't be filled stays blank, and doesn't hold up another" {
@@ -28,22 +27,21 @@ test "a cluster that can't be filled stays blank, and doesn't hold up another" {
     forbid it: c = 0; d = 1
     """
   rig = Rig.new(rules_file.parse(rules))
-  (filled, _) = fitted(rig, Form.blank(4))
-  expect filled[..4] == [no_answer, no_answer, 2, 2]
+  expect fitted(rig, Form.blank(4)).codes[..4] == [no_answer, no_answer, 2, 2]
 }
 
 fn expect_safe_fits(questionnaire: Questionnaire, forms: [List<Entry>]) {
   var rig = Rig.new(questionnaire, has_tails: true)
   for entries in forms {
     form = samples.form_of(entries, rig.packed)
-    (filled, doubts) = fitted(rig, form)
-    for rule in doubts.rules {
+    draft = fitted(rig, form)
+    for rule in draft.doubts.rules {
       for each in questionnaire.rules[rule].conditions {
-        expect filled[each.question] == form.codes[each.question]
+        expect draft.codes[each.question] == form.codes[each.question]
       }
     }
 
-    rig.expect_same_verdict(doubts, form.codes)
+    rig.expect_same_verdict(draft.doubts, form.codes)
   }
 }
 

@@ -1,5 +1,4 @@
 import random
-import ./form { code_of }
 import ./rig { Rig }
 import ./samples
 import ./sieve { replace_stand_ins }
@@ -9,7 +8,8 @@ test "whatever the stand-ins are, the doubts lead to the same verdict as all the
 ) {
   var rng = random.new(seed), effort = Effort.unlimited()
   household = samples.random_household(edit rng)
-  var rig = Rig.new(household.questionnaire, has_tails: true), doubts = Doubts.new(rig.sieve)
+  var rig = Rig.new(household.questionnaire, has_tails: true)
+  var draft = Draft.new(rig.sieve, rig.packed)
   for _ in 0..10 {
     form = samples.form_of(household.random_form(edit rng), rig.packed)
     var stand_ins = List.filled(form.codes.size, no_answer)
@@ -19,19 +19,8 @@ test "whatever the stand-ins are, the doubts lead to the same verdict as all the
     }
 
     replace_stand_ins(edit rig.sieve, stand_ins)
-    var filled = List.filled(form.codes.size, no_answer)
-    if not find_doubts(
-      rig.sieve,
-      rig.packed,
-      form.codes,
-      form.used,
-      edit filled,
-      edit doubts,
-      edit effort,
-    ) {
-      continue
+    if draft.start_with_stand_ins(rig.sieve, rig.packed, form.codes, form.used, edit effort) {
+      rig.expect_same_verdict(draft.doubts, form.codes)
     }
-
-    rig.expect_same_verdict(doubts, form.codes)
   }
 }
