@@ -1,8 +1,9 @@
 // Tells an earlier report, which --out may replace, from any other file.
 import io
+import ./job { Job }
+import ./layout { Layout, Problem, first_rows }
 import ./report { is_summary }
 import ./source { Source }
-import ./survey { Job }
 
 // A report can be gigabytes long, so only its end is read. No summary is as long as this.
 const tail_size = 256
@@ -22,5 +23,14 @@ pub fn may_replace(path: Path, job: Job) -> Bool {
   last_line = tail.utf8_lossy().lines().last() else return false
 
   // Forms end with a summary too, if a report has been added to them.
-  is_summary(last_line) and not job.finds_header(Source.file(take file, size))
+  is_summary(last_line) and not starts_as_forms(Source.file(take file, size), job)
+}
+
+// Tests that the source starts as the forms of any round do, with a column for each question.
+fn starts_as_forms(source: Source, job: Job) -> Bool {
+  _ = Layout.new(first_rows(source), job.questions, job.checker.packed.groups) catch Problem(_) {
+    return false
+  }
+
+  true
 }

@@ -19,4 +19,17 @@ pub inline fn Effort.spend(edit self, units: Int) {
   if @allowance is some(allowed) and @spent > allowed { fail TooSlow {} }
 }
 
+// How much effort the forms in one piece of the file may take.
+pub type Budget =
+  | unlimited
+  | per_form(Size)   // A form that takes more is given up, and the next starts afresh.
+  | per_piece(Size)  // If the forms take more between them, the piece fails with TooSlow.
+
+pub fn Budget.first_effort(self) -> Effort {
+  match self {
+    :unlimited => Effort.unlimited()
+    :per_form(units) | :per_piece(units) => Effort.of(units)
+  }
+}
+
 pub inline fn sorting_cost(count: Size) -> Int { count * u64(count).bit_width() }

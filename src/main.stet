@@ -7,9 +7,12 @@ import cli
 import io
 import system
 import ./earlier_report { may_replace }
+import ./job { Job }
 import ./layout { Problem }
+import ./output { Output }
+import ./pieces { Sizes }
 import ./rules_file
-import ./survey { Job, Outcome, Sizes }
+import ./survey
 
 // The only way to write a file is to replace it whole, in `run`, and no other program is run.
 claim never uses files except [files.read, io.save_with]
@@ -48,7 +51,7 @@ fn read_text(path: Path) -> Text {
   }
 }
 
-fn load_job(options: Options, sizes: Sizes, allowance: Size) -> Job {
+fn load_job(options: Options, allowance: Size) -> Job {
   path = options.rules.path()
   questionnaire = rules_file.parse(read_text(path)) catch rules_file.Mistake(mistake) {
     fail BadInput { path, message: "line {mistake.line}: {mistake.problem.message()}" }
@@ -63,18 +66,22 @@ fn load_job(options: Options, sizes: Sizes, allowance: Size) -> Job {
     options.confirmed,
     options.max,
     if options.patient { none } else { allowance },
-    sizes,
   ) else fail BadInput { path, message: "no form could keep all the rules" }
 }
 
-fn check_forms(job: Job, path: Path, is_quiet: Bool) -> Outcome {
-  (job.check_file(path) else job.check_text(read_text(path), is_quiet)) catch Problem(problem) {
+// With --out, the whole report is held. Otherwise some of it may have been printed.
+fn check_forms(job: Job, options: Options, sizes: Sizes) -> Output {
+  path = options.forms.path()
+  if survey.try_to_check_from_disk(job, path, sizes) is some(held) { return held }
+
+  output = if options.out is none { Output.printing() } else { Output.holding() }
+  survey.check_in_memory(job, read_text(path), sizes, output) catch Problem(problem) {
     fail BadInput { path, message: problem.message() }
   }
 }
 
 // Replaces the file at `path` with the whole report, or leaves it as it was.
-fn save_report(outcome: Outcome, job: Job, path: Path, rules: Path, forms: Path) {
+fn save_report(output: Output, job: Job, path: Path, rules: Path, forms: Path) {
   not_a_report = "this file isn't an earlier report"
   {
     if io.is_same_file(path, forms) { fail NotSaved { path, reason: "this file has the forms" } }
@@ -84,7 +91,7 @@ fn save_report(outcome: Outcome, job: Job, path: Path, rules: Path, forms: Path)
     fail NotSaved { path, reason: "{not_a_report} that can be read: {error.reason}" }
   }
 
-  io.save_with(path, add => outcome.write(add)) catch error {
+  io.save_with(path, add => output.write_rest(add)) catch error {
     fail NotSaved { path, reason: "{error.reason}" }
   }
 }
@@ -107,21 +114,21 @@ fn run(options: Options, sizes: Sizes, allowance: Size) -> u8 {
   claim before io.write_stdout(_) { options.out is none or io.save_with returned _ }
   claim if succeeds and options.out is not none { io.save_with returned _ }
 
-  job = load_job(options, sizes, allowance)
-  outcome = check_forms(job, options.forms.path(), is_quiet: options.out is not none)
+  job = load_job(options, allowance)
+  output = check_forms(job, options, sizes)
   if options.out is some(out) {
-    save_report(outcome, job, out.path(), options.rules.path(), options.forms.path())
-    io.write_stdout("{outcome.totals.summary()}\n") catch error {
+    save_report(output, job, out.path(), options.rules.path(), options.forms.path())
+    io.write_stdout("{output.totals.summary()}\n") catch error {
       return io.report(
         2,
         "boatcheck: the report is saved, but no summary was printed: {error.reason}",
       )
     }
   } else {
-    outcome.write(survey.print)
+    output.print_rest()
   }
 
-  outcome.totals.exit_code()
+  output.totals.exit_code()
 }
 
 fn main() -> u8 { run_command_line(Sizes {}) }
