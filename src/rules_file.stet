@@ -5,6 +5,7 @@
 //     question marital status: single, married, widowed
 //     forbid a child has never married: age = 0..13; marital status != single
 import unicode
+import ./numbers { Range, Values }
 import ./questionnaire { Condition, Question, Questionnaire, Rule }
 
 // A range is written out in full, so a few stray digits could otherwise fill the memory.
@@ -66,28 +67,22 @@ pub fn parse(text: Str) -> Questionnaire {
 type Parser {
   questions: List<Question> = [],
   rules: List<Rule> = [],
-  asked: Map<Text, Asked> = Map(),  // By the question's name.
+  declared: Map<Text, Declared> = Map(),  // By the question's name.
   offers: List<Offer> = [],
   offer_of: Map<Text, Size> = Map(),  // By the list's text.
+  // For each offer, by the text of a condition's list.
+  selections: List<Map<Text, List<Bool>>> = [],
 }
 
 // The positions of a question and of its offer.
-type Asked { question: Size, offer: Size }
+type Declared { question: Size, offer: Size }
 
 // The answers that a question offers.
 type Offer {
   answers: Frozen<List<Text>>,
-  numbers: List<Int>,  // The number that each answer is if it's all digits, or else `not_a_number`.
-  dotted: List<Size>,  // The answers that have a dot, which may be numbers too.
-  runs: List<Run>,  // In the order of their answers.
+  values: Values,
   positions: Map<Text, Size>,  // A single range leaves this empty until it's needed.
-  selections: Map<Text, List<Bool>> = Map(),  // For each list in a condition, the answers it names.
 }
-
-const not_a_number = -1
-
-// A run of digits in an answer that isn't a number, such as the 65 of 65+.
-type Run { answer: Size, value: Int }
 
 fn Parser.add_line(edit self, line: Str) {
   if line.chars.any(char => is_odd_line_break(char)) { fail Problem.odd_line_break }
@@ -115,48 +110,44 @@ fn is_odd_line_break(char: Char) -> Bool {
 
 fn Parser.add_question(edit self, name: Str, list: Str) {
   if name.has('=') or name.has(';') or name.ends_with("!") { fail Problem.bad_name }
-  if @asked.has(name) { fail Problem.repeated_question(name) }
+  if @declared.has(name) { fail Problem.repeated_question(name) }
 
   offer = @offer_of.get(list) else @offers.size
   if offer == @offers.size {
     @offers.push(parse_offer(list))
     @offer_of[list] = offer
+    @selections.push(Map())
   }
 
-  @asked[name] = Asked { question: @questions.size, offer }
+  @declared[name] = Declared { question: @questions.size, offer }
   @questions.push(Question { name, answers: @offers[offer].answers })
 }
 
 fn parse_offer(list: Str) -> Offer {
   items = split_items(list)
-  var answers = List<Text>(), numbers = List<Int>(), dotted = List<Size>()
-  var runs = List<Run>(), positions = Map<Text, Size>()
+  var answers = List<Text>(), values = Values.new(), positions = Map<Text, Size>()
   for item in items {
     if parse_range(item) is some(range) {
-      if range.high - range.low >= max_range_size { fail Problem.long_range(item) }
-
-      answers.reserve(range.high - range.low + 1)
-      numbers.reserve(range.high - range.low + 1)
-
-      // The answers of 01..12 all have two digits.
-      for step in 0..=range.high - range.low {
-        answers.push((range.low + step).zero_pad(range.digits))
-        numbers.push(range.low + step)
-      }
+      spell_out(range, item, edit answers)
+      values.add_range(range)
     } else {
-      if item.has('.') { dotted.push(answers.size) }
-      if not is_number(item) {
-        for value in digit_runs(item) { runs.push(Run { answer: answers.size, value }) }
-      }
-
       answers.push(item)
-      numbers.push(item.parse_digits(10) else not_a_number)
+      values.add_answer(item)
     }
 
     if items.size > 1 { add_positions(answers, edit positions) }
   }
 
-  Offer { answers: Frozen.of(answers), numbers, dotted, runs, positions }
+  Offer { answers: Frozen.of(answers), values, positions }
+}
+
+// Adds the answers that a range stands for. If its `text` is 01..12, they all have two digits.
+fn spell_out(range: Range, text: Str, edit answers: List<Text>) {
+  if range.high - range.low >= max_range_size { fail Problem.long_range(text) }
+
+  digits = text.cut_text("..").0.trim().size
+  answers.reserve(range.high - range.low + 1)
+  for step in 0..=range.high - range.low { answers.push((range.low + step).zero_pad(digits)) }
 }
 
 // Adds the answers that `positions` doesn't have yet.
@@ -171,10 +162,10 @@ fn Parser.parse_conditions(edit self, list: Str) -> List<Condition> {
   for text in list.split(';') {
     (left, some(right)) = text.cut('=') else fail Problem.bad_condition
     name = unicode.trim(left.trim_suffix("!"))
-    Asked { question, offer } = @asked.get(name) else fail Problem.unknown_question(name)
+    Declared { question, offer } = @declared.get(name) else fail Problem.unknown_question(name)
     if conditions.any(other => other.question == question) { fail Problem.repeated_question(name) }
 
-    var is_met_by = @offers[offer].select(right, name)
+    var is_met_by = @select_once(offer, right, name)
     if left.ends_with("!") {
       for edit is_met in is_met_by { is_met = not is_met }
       if not is_met_by.has(true) { fail Problem.never_met(name) }
@@ -186,36 +177,35 @@ fn Parser.parse_conditions(edit self, list: Str) -> List<Condition> {
   conditions
 }
 
-// Says whether the list names each answer, and it has to name some. Here a range names the answers
-// that are numbers in it. If it seems to take in another answer, the list has to have that too.
-fn Offer.select(edit self, list: Str, question: Str) -> List<Bool> {
-  if @selections.get(list) is some(known) { return known }
+fn Parser.select_once(edit self, offer: Size, list: Str, question: Str) -> List<Bool> {
+  if @selections[offer].get(list) is some(known) { return known }
 
+  is_named = @offers[offer].select(list, question)
+  @selections[offer][list] = is_named
+  is_named
+}
+
+// Says whether a condition's list names each answer. Each of its items has to name some, and a
+// range mustn't leave it in doubt which it means.
+fn Offer.select(edit self, list: Str, question: Str) -> List<Bool> {
   items = split_items(list)
-  var is_listed = List.filled(@answers.size, false)
+  var is_named = List.filled(@answers.size, false)
   for item in items {
     if parse_range(item) is some(range) {
-      for run in @runs {
-        answer = @answers[run.answer][..]
-        if range.has(run.value) and not items.has(answer) { fail Problem.left_out(answer, item) }
+      found = @values.mark(range, edit is_named)
+      for at in found.left_out {
+        if not items.has(@answers[at]) { fail Problem.left_out(@answers[at], item) }
       }
 
-      var is_within = @numbers.map(number => range.has(number))
-      for at in @dotted {
-        is_within[at] =
-          range.has_dotted(@answers[at]) else fail Problem.unclear_number(@answers[at], item)
-      }
-
-      if not is_within.has(true) { fail Problem.unknown_answer(question, item) }
-      for at, is_named in is_within { is_listed[at] |= is_named }
+      if found.unclear.first() is some(at) { fail Problem.unclear_number(@answers[at], item) }
+      if not found.names_any { fail Problem.unknown_answer(question, item) }
     } else {
       add_positions(@answers, edit @positions)
-      is_listed[@positions.get(item) else fail Problem.unknown_answer(question, item)] = true
+      is_named[@positions.get(item) else fail Problem.unknown_answer(question, item)] = true
     }
   }
 
-  @selections[list] = is_listed
-  is_listed
+  is_named
 }
 
 fn split_items(list: Str) -> List<Str> {
@@ -231,65 +221,6 @@ fn split_items(list: Str) -> List<Str> {
   items
 }
 
-// The numbers from low to high, with both ends. `digits` is how many low was written with.
-type Range { low: Int, high: Int, digits: Size }
-
-inline fn Range.has(self, number: Int) -> Bool { (@low <= number) & (number <= @high) }
-
-// A dot is a decimal point in 1.5, and marks thousands in 1.000.000. In 2.500 it could do either,
-// and this returns none if that matters.
-fn Range.has_dotted(self, answer: Str) -> Bool? {
-  by_point = parse_decimal(answer).map(decimal => {
-    @has(decimal.whole) and (decimal.whole < @high or not decimal.has_fraction)
-  })
-
-  by_thousands = parse_thousands(answer).map(number => @has(number))
-  if by_point is not none and by_thousands is not none and by_point != by_thousands { return none }
-  by_point == true or by_thousands == true
-}
-
-// Tests for digits, with a decimal point or with dots for thousands, however many there are.
-fn is_number(answer: Str) -> Bool {
-  parts = answer.split('.').list()
-  if parts.any(part => part.is_empty() or not part.bytes.all(byte => byte.is_digit())) {
-    return false
-  }
-
-  parts.size <= 2
-    or (parts[0].size <= 3 and answer[0] != '0' and parts[1..].all(part => part.size == 3))
-}
-
-const digit_set = ascii_set("0123456789")
-
-// Returns the value of each run of digits, except for those that are too large for any range.
-fn digit_runs(answer: Str) -> List<Int> {
-  var values = List<Int>(), rest = answer.bytes
-  while rest.find_in(digit_set) is some(start) {
-    end = rest.skip(start, digit_set)
-    if rest[start..end].parse_digits(10) is some(value) { values.push(value) }
-    rest = rest[end..]
-  }
-
-  values
-}
-
-type DecimalNumber { whole: Int, has_fraction: Bool }
-
-fn parse_decimal(answer: Str) -> DecimalNumber? {
-  (whole, some(fraction)) = answer.cut('.') else return none
-  if fraction.is_empty() or not fraction.bytes.all(byte => byte.is_digit()) { return none }
-  DecimalNumber {
-    whole: try whole.parse_digits(10),
-    has_fraction: fraction.bytes.any(digit => digit != '0'),
-  }
-}
-
-// Returns the number whose thousands the dots mark, if they're in just the right places for that.
-fn parse_thousands(answer: Str) -> Int? {
-  number = try answer.replace(".", "").parse_digits(10)
-  if number.with_commas().replace(",", ".") == answer { number } else { none }
-}
-
 // Returns none for an ordinary answer, which is any that doesn't have a digit before its dots.
 fn parse_range(item: Str) -> Range? {
   (before, some(after)) = item.cut_text("..") else return none
@@ -299,5 +230,5 @@ fn parse_range(item: Str) -> Range? {
   low = first.parse_digits(10) else fail Problem.bad_range(item)
   high = after.trim().parse_digits(10) else fail Problem.bad_range(item)
   if low > high { fail Problem.bad_range(item) }
-  Range { low, high, digits: first.size }
+  Range { low, high }
 }
