@@ -79,16 +79,16 @@ pub spec fn Coded.allows(self, choice: Choice) -> Bool {
     and every rule in 0..@questionnaire.rules.size { @keeps(rule, choice) }
 }
 
-// The choice has every answer in `codes`, except for the questions in `asked`.
-pub spec fn Choice.agrees_with(self, codes: [Code], asked: [Size]) -> Bool {
+// The choice has every answer in `codes`, except for the questions in `changed`.
+pub spec fn Choice.agrees_with(self, codes: [Code], changed: [Size]) -> Bool {
   @codes.size <= codes.size and every question in 0..@codes.size {
-    codes[question] == no_answer or asked.has(question) or @codes[question] == codes[question]
+    codes[question] == no_answer or changed.has(question) or @codes[question] == codes[question]
   }
 }
 
-pub spec fn Coded.can_complete(self, codes: [Code], asked: [Size]) -> Bool {
+pub spec fn Coded.can_complete(self, codes: [Code], changed: [Size]) -> Bool {
   opaque
-  any choice: Choice { @allows(choice) and choice.agrees_with(codes, asked) }
+  any choice: Choice { @allows(choice) and choice.agrees_with(codes, changed) }
 }
 
 // These questions all have answers in `codes`, and no consistent form has all of those answers.
@@ -109,42 +109,42 @@ pub spec fn adds_to(filled: [Code], codes: [Code]) -> Bool {
   filled.size == codes.size and every at, code in codes { code == no_answer or filled[at] == code }
 }
 
-// Erasing an answer can't stop a form from being completed, and nor can asking it again.
+// Erasing an answer can't stop a form from being completed, and nor can letting it change.
 pub proof fn fewer_answers_can_be_completed(
   coded: Coded,
   filled: [Code],
   codes: [Code],
-  asked: [Size],
+  changed: [Size],
 ) {
   require coded.can_complete(filled, []), filled.size == codes.size
-  require every at, code in codes { code == no_answer or asked.has(at) or filled[at] == code }
-  claim coded.can_complete(codes, asked)
+  require every at, code in codes { code == no_answer or changed.has(at) or filled[at] == code }
+  claim coded.can_complete(codes, changed)
 }
 
-pub spec fn Coded.is_enough(self, form: Form, asked: [Size]) -> Bool {
-  (every question in form.unlisted { asked.has(question) }) and @can_complete(form.codes, asked)
+pub spec fn Coded.is_enough(self, form: Form, changed: [Size]) -> Bool {
+  (every question in form.unlisted { changed.has(question) }) and @can_complete(form.codes, changed)
 }
 
-pub proof fn means_the_same(coded: Coded, recorded: [Entry], form: Form, asked: [Size]) {
+pub proof fn means_the_same(coded: Coded, recorded: [Entry], form: Form, changed: [Size]) {
   require coded.is_valid(), coded.is_read_as(recorded, form)
-  claim can_mend(coded.questionnaire, recorded, asked) == coded.is_enough(form, asked)
+  claim can_mend(coded.questionnaire, recorded, changed) == coded.is_enough(form, changed)
 
   prove every filled: List<Size> {
-    if is_consistent(coded.questionnaire, filled) and keeps_others(recorded, asked, filled) {
-      coded.is_enough(form, asked)
+    if is_consistent(coded.questionnaire, filled) and keeps_others(recorded, changed, filled) {
+      coded.is_enough(form, changed)
     }
   } by {
-    answers_have_codes(coded, recorded, form, asked, filled)
+    answers_have_codes(coded, recorded, form, changed, filled)
   }
 
   prove every choice: Choice {
-    if coded.is_enough(form, asked)
+    if coded.is_enough(form, changed)
         and coded.allows(choice)
-        and choice.agrees_with(form.codes, asked) {
-      can_mend(coded.questionnaire, recorded, asked)
+        and choice.agrees_with(form.codes, changed) {
+      can_mend(coded.questionnaire, recorded, changed)
     }
   } by {
-    codes_have_answers(coded, recorded, form, asked, choice)
+    codes_have_answers(coded, recorded, form, changed, choice)
   }
 }
 
@@ -159,12 +159,12 @@ proof fn answers_have_codes(
   coded: Coded,
   recorded: [Entry],
   form: Form,
-  asked: [Size],
+  changed: [Size],
   filled: [Size],
 ) {
   require coded.is_valid(), coded.is_read_as(recorded, form)
-  require is_consistent(coded.questionnaire, filled), keeps_others(recorded, asked, filled)
-  claim coded.is_enough(form, asked)
+  require is_consistent(coded.questionnaire, filled), keeps_others(recorded, changed, filled)
+  claim coded.is_enough(form, changed)
 
   choice = Choice {
     codes: range_list(0, filled.size).map(at => group_of(coded.groups[at], filled[at]) + 1),
@@ -184,12 +184,12 @@ proof fn codes_have_answers(
   coded: Coded,
   recorded: [Entry],
   form: Form,
-  asked: [Size],
+  changed: [Size],
   choice: Choice,
 ) {
-  require coded.is_valid(), coded.is_read_as(recorded, form), coded.is_enough(form, asked)
-  require coded.allows(choice), choice.agrees_with(form.codes, asked)
-  claim can_mend(coded.questionnaire, recorded, asked)
+  require coded.is_valid(), coded.is_read_as(recorded, form), coded.is_enough(form, changed)
+  require coded.allows(choice), choice.agrees_with(form.codes, changed)
+  claim can_mend(coded.questionnaire, recorded, changed)
 
   filled =
     range_list(0, recorded.size).map(at => answer_for(coded, at, choice.codes[at], recorded[at]))

@@ -9,20 +9,20 @@ import ./samples
 
 type Outcome = filled(List<Size>) | conflict(List<Size>)
 
-// The open questions are those that have no usable answer, and those in `asked`.
-fn complete(questionnaire: Questionnaire, entries: [Entry], asked: [Size]) -> Outcome {
+// The open questions are those that have no usable answer, and those in `changed`.
+fn complete(questionnaire: Questionnaire, entries: [Entry], changed: [Size]) -> Outcome {
   var rig = Rig.new(questionnaire), codes = samples.form_of(entries, rig.packed).codes
-  for question in asked { codes[question] = no_answer }
+  for question in changed { codes[question] = no_answer }
   if rig.find_conflict(rig.all_doubts(codes)) is some(questions) { return :conflict(questions) }
 
   :filled(List.filled_by(entries.size, question => {
-    if entries[question] is :answer(answer) and not asked.has(question) { return answer }
+    if entries[question] is :answer(answer) and not changed.has(question) { return answer }
     rig.packed.groups[question][rig.search.chosen_group(rig.packed, question)]
   }))
 }
 
-fn complete_text(rules: Str, form: [Entry], asked: [Size] = []) -> Outcome {
-  complete(rules_file.parse(rules), form, asked)
+fn complete_text(rules: Str, form: [Entry], changed: [Size] = []) -> Outcome {
+  complete(rules_file.parse(rules), form, changed)
 }
 
 const spouses = """
@@ -41,7 +41,7 @@ test "a blank gets an answer that the rules allow" {
 test "answers conflict if they leave a blank with no answer" {
   form: List<Entry> = [:answer(0), :answer(1), :blank, :answer(1)]
   expect complete_text(spouses, form) == :conflict([0, 1])
-  expect complete_text(spouses, form, asked: [1]) == :filled([0, 0, 0, 1])
+  expect complete_text(spouses, form, changed: [1]) == :filled([0, 0, 0, 1])
 }
 
 test "a question is guessed again if a failed guess leaves it several answers" {
@@ -70,9 +70,9 @@ test "a filled form is consistent, and no consistent form has a conflict's answe
   consistent = model.consistent_forms(sample.small)
   for _ in 0..10 {
     form = sample.random_form(edit rng)
-    asked = [rng.below(form.size), rng.below(form.size)][..rng.below(3)].map(at => Size(at))
-    is_open = List.filled_by(form.size, at => asked.has(at) or form[at] is not :answer(_))
-    match complete(sample.wide, form, asked) {
+    changed = [rng.below(form.size), rng.below(form.size)][..rng.below(3)].map(at => Size(at))
+    is_open = List.filled_by(form.size, at => changed.has(at) or form[at] is not :answer(_))
+    match complete(sample.wide, form, changed) {
       :filled(filled) => {
         expect consistent.has(List.filled_by(form.size, at => sample.meanings[at][filled[at]]))
         expect model.changes(form, filled).all(question => is_open[question])

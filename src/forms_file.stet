@@ -4,7 +4,7 @@ import csv
 import ./cells { Cells }
 import ./form { Code, Form, no_answer }
 import ./layout { Layout, Problem, found_cell_has_code, has_room_for_two_rows, row_size }
-import ./reading { are_listed, has_read, has_read_before, has_read_cell }
+import ./reading { are_confirmed_in, has_read, has_read_before, has_read_cell }
 import ./source { Buffer, Source }
 
 // A row with the wrong number of cells isn't read as a form, since its answers may be in the wrong
@@ -65,7 +65,8 @@ pub fn Reader.position(self) -> Size { @buffer.position() + @simple_size }
 pub fn Reader.next_row(edit self, layout: Layout, source: Source) -> Row? {
   require @cells.count == layout.questions.size
   claim if succeeds and result == :form {
-    has_read(@form, @row(layout), layout) and are_listed(@form.confirmed, @row(layout), layout)
+    has_read(@form, @row(layout), layout)
+      and are_confirmed_in(@form.confirmed, @row(layout), layout)
   }
 
   @buffer.skip(replace(edit @simple_size, 0))
@@ -174,7 +175,8 @@ fn Reader.read_other_row(edit self, size: Size, layout: Layout) -> Row? {
   proved require @simple_size == 0
   claim @simple_size == 0
   claim if succeeds and result == :form {
-    has_read(@form, @row(layout), layout) and are_listed(@form.confirmed, @row(layout), layout)
+    has_read(@form, @row(layout), layout)
+      and are_confirmed_in(@form.confirmed, @row(layout), layout)
   }
 
   text = @buffer.unread()[..size].utf8() else fail Problem.not_utf8
@@ -208,7 +210,8 @@ inline fn Reader.read_confirmations(edit self, layout: Layout) -> Row {
   }
 
   claim if succeeds and result == :form {
-    has_read(@form, @row(layout), layout) and are_listed(@form.confirmed, @row(layout), layout)
+    has_read(@form, @row(layout), layout)
+      and are_confirmed_in(@form.confirmed, @row(layout), layout)
   }
 
   @form.confirmed.fill(0)

@@ -7,7 +7,7 @@ import ./forms_file { Reader, Row }
 import ./layout { Layout }
 import ./mended { can_mend, is_consistent, needs_at_least, needs_more_than }
 import ./questionnaire { Question, Questionnaire }
-import ./reading { are_listed, are_written, codes_are_as_written, has_read }
+import ./reading { are_confirmed_in, are_written, codes_are_as_written, has_read }
 import ./report { Report }
 
 // A form that needs more than `limit` questions is just flagged, and one that takes more effort
@@ -75,7 +75,7 @@ pub inline fn Job.check_row(
   spec rules = @checker.packed.coded.questionnaire
   proved require @suits(layout)
     and if row is :form {
-      has_read(reader.form, cells, layout) and are_listed(confirmed, cells, layout)
+      has_read(reader.form, cells, layout) and are_confirmed_in(confirmed, cells, layout)
     }
 
   // Every row is counted, and only as consistent if what's written in it can be completed.
@@ -119,7 +119,7 @@ pub inline fn Job.check_row(
 
   // It's never told to ask a question that the row confirms, or to refer one that it doesn't.
   claim before Report.add_advice(_, _, advice, _, _, _) {
-    are_listed(confirmed, cells, layout)
+    are_confirmed_in(confirmed, cells, layout)
       and (every question in advice.asked { not has(confirmed, question) })
       and every question in advice.referred { has(confirmed, question) }
   }

@@ -1,14 +1,14 @@
 // What it means to mend a form, in terms of the unpacked rules and the answers as they were
 // recorded. The checker's claims are stated in these words, and use none of the program's
-// shortcuts.
+// shortcuts. A set that's called `changed` has both the questions to ask and the answers to refer.
 import ./bits { has }
 import ./entry { Entry }
 import ./questionnaire { Condition, Questionnaire }
 
-// Some answers to the questions in `asked`, and to the blanks, make the whole form consistent.
-pub spec fn can_mend(questionnaire: Questionnaire, form: [Entry], asked: [Size]) -> Bool {
+// Some answers to the questions in `changed`, and to the blanks, make the whole form consistent.
+pub spec fn can_mend(questionnaire: Questionnaire, form: [Entry], changed: [Size]) -> Bool {
   any filled: List<Size> {
-    is_consistent(questionnaire, filled) and keeps_others(form, asked, filled)
+    is_consistent(questionnaire, filled) and keeps_others(form, changed, filled)
   }
 }
 
@@ -67,23 +67,23 @@ pub spec fn is_consistent(questionnaire: Questionnaire, filled: [Size]) -> Bool 
     }
 }
 
-// Whatever was recorded for a question that isn't asked again is still there.
-pub spec fn keeps_others(form: [Entry], asked: [Size], filled: [Size]) -> Bool {
+// Whatever was recorded for a question that isn't in `changed` is still there.
+pub spec fn keeps_others(form: [Entry], changed: [Size], filled: [Size]) -> Bool {
   form.size == filled.size and every at, entry in form {
-    asked.has(at) or entry is :blank or (entry is :answer(recorded) and recorded == filled[at])
+    changed.has(at) or entry is :blank or (entry is :answer(recorded) and recorded == filled[at])
   }
 }
 
 // Tests that `filled` has an answer to every question and breaks no rule, and that it only departs
-// from the form at its blanks and at the questions in `asked`. Only tests call it, to try
+// from the form at its blanks and at the questions in `changed`. Only tests call it, to try
 // the definitions above on examples and to check the plain version.
 pub fn is_mended(
   questionnaire: Questionnaire,
   form: [Entry],
-  asked: [Size],
+  changed: [Size],
   filled: [Size],
 ) -> Bool {
-  claim result == (is_consistent(questionnaire, filled) and keeps_others(form, asked, filled))
+  claim result == (is_consistent(questionnaire, filled) and keeps_others(form, changed, filled))
 
   if filled.size != questionnaire.questions.size or form.size != filled.size { return false }
   for at, question in questionnaire.questions {
@@ -94,7 +94,7 @@ pub fn is_mended(
       :unlisted => false
     }
 
-    if not is_kept and not asked.has(at) { return false }
+    if not is_kept and not changed.has(at) { return false }
   }
 
   questionnaire.rules.all(rule => rule.conditions.any(condition => is_escaped(condition, filled)))

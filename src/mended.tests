@@ -20,7 +20,7 @@ fn no_married_child() -> Questionnaire {
 
 const married_child: List<Entry> = [:answer(0), :answer(1)]
 
-test "a form is mended by changing an answer that's asked again, or by filling a blank" {
+test "a form is mended by changing an answer that's in the set, or by filling a blank" {
   expect is_mended(no_married_child(), married_child, [0], [1, 1])
   expect is_mended(no_married_child(), married_child, [1], [0, 0])
   expect is_mended(no_married_child(), [:blank, :answer(1)], [], [1, 1])
@@ -31,7 +31,7 @@ test "a form that still breaks a rule isn't mended" {
   expect not is_mended(no_married_child(), married_child, [0, 1], [0, 1])
 }
 
-test "an answer that isn't asked again can't change" {
+test "an answer that isn't in the set can't change" {
   expect not is_mended(no_married_child(), married_child, [1], [1, 1])
   expect not is_mended(no_married_child(), [:unlisted, :answer(1)], [], [1, 1])
 }

@@ -45,8 +45,8 @@ pub spec fn has_read_cell(question: Size, form: Form, cells: [[u8]], layout: Lay
     }
 }
 
-// The confirmed questions are those that the row lists, and there are none without such a column.
-pub spec fn are_listed(confirmed: [u64], cells: [[u8]], layout: Layout) -> Bool {
+// The confirmed questions are those that the row names, and there are none without such a column.
+pub spec fn are_confirmed_in(confirmed: [u64], cells: [[u8]], layout: Layout) -> Bool {
   found = layout.confirmations else return are_named(confirmed, [], layout.offered)
   cells.get(found.column) is some(cell) and are_named(confirmed, cell.parts(';'), layout.offered)
 }

@@ -98,24 +98,24 @@ fn search(packed: Packed, form: [Entry], confirmed: [Size], limit: Size) -> Advi
   Advice { ..try best, conflicts }
 }
 
-// Adds questions to `asked` until they mend the form, and notes each conflict on the way. Finding a
-// cheapest cover is the slow part, so it pays to collect many conflicts before doing it again.
+// Adds questions to `changed` until they mend the form, and notes each conflict on the way. Finding
+// a cheapest cover is the slow part, so it pays to collect many conflicts before doing it again.
 fn mend(
   packed: Packed,
   form: [Entry],
   confirmed: [Size],
-  take asked: List<Size>,
+  take changed: List<Size>,
   edit conflicts: List<List<Size>>,
 ) -> Advice {
   loop {
-    match complete(packed, form, asked) {
-      :filled(filled) => return Advice { changed: asked.sorted(), filled }
+    match complete(packed, form, changed) {
+      :filled(filled) => return Advice { changed: changed.sorted(), filled }
       :conflict(questions) => {
         others = questions.filter(question => not confirmed.has(question))
         candidates = if others.is_empty() { questions[..] } else { others[..] }
         busiest = candidates.max_by(question => conflicts.count(other => other.has(question)))
           else panic("the rules allow some form, so a conflict has a question")
-        asked.push(busiest)
+        changed.push(busiest)
         conflicts.push(questions)
       }
     }

@@ -13,10 +13,10 @@ pub type Outcome =
   | filled(List<Size>)    // An answer for each question.
   | conflict(List<Size>)  // Questions, in order, whose answers no consistent form has all of.
 
-// The open questions are those that have no usable answer, and those in `asked`. A conflict never
+// The open questions are those that have no usable answer, and those in `changed`. A conflict never
 // includes one, so it's empty if the rules allow no form at all.
-pub fn complete(packed: Packed, form: [Entry], asked: [Size]) -> Outcome {
-  possible = packed.possible_answers(form, asked)
+pub fn complete(packed: Packed, form: [Entry], changed: [Size]) -> Outcome {
+  possible = packed.possible_answers(form, changed)
   var search = Search { was_kept: packed.kept_rules(possible), possible }
   var broken = search.apply_every_rule(packed)
   loop {

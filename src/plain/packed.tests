@@ -112,8 +112,8 @@ fn pack_rule(position: Size, rule: Rule, fields: [Field]) -> List<Part> {
 inline fn bit(at: Size) -> u64 { u64(1) << (at & 63) }
 
 // Returns the answers that are possible: the recorded one, or all of them if there isn't one or
-// the question is in `asked`.
-pub fn Packed.possible_answers(self, form: [Entry], asked: [Size]) -> List<u64> {
+// the question is in `changed`.
+pub fn Packed.possible_answers(self, form: [Entry], changed: [Size]) -> List<u64> {
   var possible = List.filled(@word_count, u64(0))
   for question, field in @fields {
     if form[question] is :answer(answer) {
@@ -125,7 +125,7 @@ pub fn Packed.possible_answers(self, form: [Entry], asked: [Size]) -> List<u64> 
     }
   }
 
-  for question in asked { @fields[question].fill(edit possible) }
+  for question in changed { @fields[question].fill(edit possible) }
   possible
 }
 

@@ -53,7 +53,7 @@ pub fn Problem.message(self) -> Text {
 }
 
 pub fn parse(text: Str) -> Questionnaire {
-  var questions = Map<Text, Asked>(), rules = List<Rule>()
+  var questions = Map<Text, Declared>(), rules = List<Rule>()
   normalized = unicode.nfc(text.trim_prefix("\u{feff}"))
   for at, line in normalized.lines() {
     parse_line(unicode.trim(line), edit questions, edit rules) catch problem {
@@ -62,18 +62,18 @@ pub fn parse(text: Str) -> Questionnaire {
   }
 
   Questionnaire {
-    questions: questions.map((name, asked) => Question {
+    questions: questions.map((name, declared) => Question {
       name,
-      answers: Frozen.of(asked.answers.keys()),
+      answers: Frozen.of(declared.answers.keys()),
     }),
     rules,
   }
 }
 
 // A question's position, and the position of each of its answers.
-type Asked { position: Size, answers: Map<Text, Size> }
+type Declared { position: Size, answers: Map<Text, Size> }
 
-fn parse_line(line: Str, edit questions: Map<Text, Asked>, edit rules: List<Rule>) {
+fn parse_line(line: Str, edit questions: Map<Text, Declared>, edit rules: List<Rule>) {
   for ending in ["\r", "\u{b}", "\u{c}", "\u{85}", "\u{2028}", "\u{2029}"] {
     if line.contains(ending) { fail Problem.odd_line_break }
   }
@@ -87,7 +87,7 @@ fn parse_line(line: Str, edit questions: Map<Text, Asked>, edit rules: List<Rule
     "question" => {
       if name.has('=') or name.has(';') or name.ends_with("!") { fail Problem.bad_name }
       if questions.has(name) { fail Problem.repeated_question(name) }
-      questions[name] = Asked { position: questions.size, answers: parse_answers(body) }
+      questions[name] = Declared { position: questions.size, answers: parse_answers(body) }
     }
     "forbid" => rules.push(Rule { name, conditions: parse_conditions(body, questions) })
     else => fail Problem.unknown_line
@@ -113,20 +113,20 @@ fn expand(item: Str) -> List<Text> {
   List.filled_by(range.high - range.low + 1, step => (range.low + step).zero_pad(range.digits))
 }
 
-fn parse_conditions(list: Str, questions: Map<Text, Asked>) -> List<Condition> {
+fn parse_conditions(list: Str, questions: Map<Text, Declared>) -> List<Condition> {
   var conditions = List<Condition>()
   for text in list.split(';') {
     (left, some(right)) = text.cut('=') else fail Problem.bad_condition
     name = unicode.trim(left.trim_suffix("!"))
-    asked = questions.get(name) else fail Problem.unknown_question(name)
-    if conditions.any(other => other.question == asked.position) {
+    declared = questions.get(name) else fail Problem.unknown_question(name)
+    if conditions.any(other => other.question == declared.position) {
       fail Problem.repeated_question(name)
     }
 
-    is_listed = select_answers(right, name, asked.answers)
+    is_listed = select_answers(right, name, declared.answers)
     is_met_by = if left.ends_with("!") { is_listed.map(listed => not listed) } else { is_listed }
     if not is_met_by.has(true) { fail Problem.never_met(name) }
-    conditions.push(Condition { question: asked.position, is_met_by })
+    conditions.push(Condition { question: declared.position, is_met_by })
   }
 
   conditions

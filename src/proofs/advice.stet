@@ -7,9 +7,9 @@ spec fn is_recorded(coded: Coded, form: Form, question: Size) -> Bool {
 }
 
 // The set has all the unlisted answers, and no blank.
-spec fn is_a_start(coded: Coded, form: Form, asked: [Size]) -> Bool {
-  (every question in form.unlisted { asked.has(question) })
-    and every question in asked { is_recorded(coded, form, question) }
+spec fn is_a_start(coded: Coded, form: Form, changed: [Size]) -> Bool {
+  (every question in form.unlisted { changed.has(question) })
+    and every question in changed { is_recorded(coded, form, question) }
 }
 
 // No set that costs less than this is enough.
@@ -60,11 +60,12 @@ spec fn is_cheapest(question: Size, conflict: [Size], form: Form) -> Bool {
 
 // None of the conflict's questions is blank, and every set that's enough has one of them.
 spec fn is_binding(coded: Coded, form: Form, conflict: [Size]) -> Bool {
-  (every question in conflict { is_recorded(coded, form, question) }) and every asked: List<Size> {
-    if coded.is_enough(form, asked) {
-      any question in conflict { asked.has(question) }
+  (every question in conflict { is_recorded(coded, form, question) })
+    and every changed: List<Size> {
+      if coded.is_enough(form, changed) {
+        any question in conflict { changed.has(question) }
+      }
     }
-  }
 }
 
 spec fn are_conflicts(coded: Coded, form: Form, conflicts: [List<Size>]) -> Bool {
@@ -72,10 +73,10 @@ spec fn are_conflicts(coded: Coded, form: Form, conflicts: [List<Size>]) -> Bool
     and every question in form.unlisted { conflicts.has([question]) }
 }
 
-// `codes` is the form's, except that some of the questions in `asked` may have no answer.
-spec fn is_erased(codes: [Code], recorded: [Code], asked: [Size]) -> Bool {
+// `codes` is the form's, except that some of the questions in `changed` may have no answer.
+spec fn is_erased(codes: [Code], recorded: [Code], changed: [Size]) -> Bool {
   codes.size == recorded.size and every question, code in codes {
-    code == recorded[question] or (code == no_answer and asked.has(question))
+    code == recorded[question] or (code == no_answer and changed.has(question))
   }
 }
 
@@ -153,12 +154,12 @@ proof fn cover_is_needed(coded: Coded, form: Form, conflicts: [List<Size>], cost
 
 proof fn advice_means_the_same(coded: Coded, recorded: [Entry], form: Form) {
   require coded.is_valid()
-  claim every asked: List<Size> {
+  claim every changed: List<Size> {
     if coded.is_read_as(recorded, form) {
-      can_mend(coded.questionnaire, recorded, asked) == coded.is_enough(form, asked)
+      can_mend(coded.questionnaire, recorded, changed) == coded.is_enough(form, changed)
     }
   } by {
-    means_the_same(coded, recorded, form, asked)
+    means_the_same(coded, recorded, form, changed)
   }
 }
 

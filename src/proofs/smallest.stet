@@ -60,10 +60,10 @@ proof fn conflicts_cost_as_much(
 
   claim takes_at_least(conflicts, confirmed, cost)
 
-  prove every asked: List<Size> {
-    if covers(asked, conflicts) { total_cost(asked, confirmed) >= cost }
+  prove every changed: List<Size> {
+    if covers(changed, conflicts) { total_cost(changed, confirmed) >= cost }
   } by {
-    known = asked.filter(question => questions.get(member_for(question, questions)) == question)
+    known = changed.filter(question => questions.get(member_for(question, questions)) == question)
     members = known.map(question => member_for(question, questions))
     prove hits_all(members, sets)
   }
