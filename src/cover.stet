@@ -1,9 +1,9 @@
 // Finds a cheapest cover of some conflicts: a set of questions that has one from each of them. It
 // has as few confirmed questions as it can, and then as few others.
 //
-// It takes the questions that it has no choice about, splits what's left into groups that share no
-// question, and tries each group with and without its busiest question. It abandons a subset as
-// soon as that can't beat the best so far.
+// It takes the questions that it has no choice about, splits what's left into components that share
+// no question, and tries each component with and without its busiest question. It abandons a subset
+// as soon as that can't beat the best so far.
 import ./bits {
   add, add_all, complement, contains, each_member, first_member, first_outside, has,
   has_at_most_one, is_empty, is_single, is_within, list_members, lists, overlaps, overlaps_outside,
@@ -148,14 +148,14 @@ fn cover_within(
   claim if succeeds { is_best(sets.rows, confirmed, limit, result) }
 
   var cover = take_obvious_members(edit sets, confirmed, edit effort)
-  found = cover_groups(sets, confirmed, limit - cost_of(cover, confirmed), edit effort)
+  found = cover_components(sets, confirmed, limit - cost_of(cover, confirmed), edit effort)
   members = try found
   cover.extend(members)
   cover
 }
 
 // The same, for sets that have no obvious members.
-fn cover_groups(
+fn cover_components(
   take sets: Sets,
   confirmed: [u64],
   limit: Cost,
@@ -164,23 +164,23 @@ fn cover_groups(
   claim if succeeds { is_best(sets.rows, confirmed, limit, result) }
 
   spec rows = sets.rows
-  groups = separate_groups(sets, edit effort)
-  spec all = groups
-  bounds = groups.map(group => lower_bound(group, confirmed))
+  components = separate_components(sets, edit effort)
+  spec all = components
+  bounds = components.map(component => lower_bound(component, confirmed))
   var cover = List<Size>(), spare = limit - bounds.sum()
 
-  // What each group is known to cost.
+  // What each component is known to cost.
   spec var costs: [Int] = bounds
   proof sets_need_the_sum(rows, confirmed, all, costs)
   if spare < 0 { return none }
 
-  for at, group in take groups {
+  for at, component in take components {
     invariant spare >= 0
       and spare == limit - costs.sum()
       and total_cost(cover, confirmed) == costs[..at].sum()
     invariant every done in all[..at] { hits_all(cover, done.rows) }
 
-    found = cover_group(group, confirmed, bounds[at], bounds[at] + spare, edit effort)
+    found = cover_component(component, confirmed, bounds[at], bounds[at] + spare, edit effort)
     spec costs = costs.with_item_at(at, cost_or_over(found, confirmed, bounds[at] + spare))
     proof sets_need_the_sum(rows, confirmed, all, costs)
     members = try found
@@ -193,19 +193,19 @@ fn cover_groups(
 }
 
 // The same, for sets that each have several members, and that cost at least `bound` to cover.
-fn cover_group(
-  take group: Sets,
+fn cover_component(
+  take component: Sets,
   confirmed: [u64],
   bound: Cost,
   limit: Cost,
   edit effort: Effort,
 ) -> List<Size>? {
-  proved require needs(group.rows, confirmed, bound)
-  claim if succeeds { is_best(group.rows, confirmed, limit, result) }
+  proved require needs(component.rows, confirmed, bound)
+  claim if succeeds { is_best(component.rows, confirmed, limit, result) }
 
-  spec rows = group.rows
-  busiest = busiest_member(group, edit effort)
-  others = without_sets_of(group, busiest)
+  spec rows = component.rows
+  busiest = busiest_member(component, edit effort)
+  others = without_sets_of(component, busiest)
   spec other_rows = others.rows
   with_it = cover_within(others, confirmed, limit - cost_of([busiest], confirmed), edit effort)
     .map(rest => rest + [busiest])
@@ -213,9 +213,9 @@ fn cover_group(
 
   to_beat = with_it.map(members => cost_of(members, confirmed)) else limit + 1
   if to_beat == bound { return with_it }
-  group.remove_everywhere(busiest)
-  spec rest = group.rows
-  without_it = cover_within(group, confirmed, to_beat - 1, edit effort)
+  component.remove_everywhere(busiest)
+  spec rest = component.rows
+  without_it = cover_within(component, confirmed, to_beat - 1, edit effort)
   spec cost = cost_or_over(without_it, confirmed, to_beat - 1)
   proof needs_either_way(rows, confirmed, busiest, other_rows, rest, cost)
   without_it else with_it
@@ -357,44 +357,44 @@ inline fn note_members(set: [u64], edit seen: [u64], edit is_shared: [u64]) {
   }
 }
 
-// Splits the sets into as many groups as it can, so that no two groups share a member.
-fn separate_groups(take sets: Sets, edit effort: Effort) -> List<Sets> {
+// Splits the sets into as many components as it can, so that no two components share a member.
+fn separate_components(take sets: Sets, edit effort: Effort) -> List<Sets> {
   claim if succeeds {
-    are_separate(result) and every group in result { are_among(group.rows, sets.rows) }
+    are_separate(result) and every component in result { are_among(component.rows, sets.rows) }
   }
 
   claim if succeeds {
     every row in sets.rows {
-      any group in result { group.rows.has(row) }
+      any component in result { component.rows.has(row) }
     }
   }
 
   spec rows = sets.rows
-  var groups = List<Sets>()
+  var components = List<Sets>()
   while sets.size > 0 {
-    invariant are_separate(groups) and are_among(sets.rows, rows)
-    invariant every group in groups {
-      are_among(group.rows, rows) and are_apart(group.rows, sets.rows)
+    invariant are_separate(components) and are_among(sets.rows, rows)
+    invariant every component in components {
+      are_among(component.rows, rows) and are_apart(component.rows, sets.rows)
     }
 
     invariant every row in rows {
-      sets.rows.has(row) or any group in groups { group.rows.has(row) }
+      sets.rows.has(row) or any component in components { component.rows.has(row) }
     }
 
     effort.spend(4 * pass_cost(sets))
-    group = split_off_group(edit sets, edit effort)
-    prove every earlier in groups {
-      are_apart(earlier.rows, group.rows) and are_apart(earlier.rows, sets.rows)
+    component = split_off_component(edit sets, edit effort)
+    prove every earlier in components {
+      are_apart(earlier.rows, component.rows) and are_apart(earlier.rows, sets.rows)
     }
 
-    groups.push(group)
+    components.push(component)
   }
 
-  groups
+  components
 }
 
-// Removes and returns the first set's group.
-inline fn split_off_group(edit sets: Sets, edit effort: Effort) -> Sets {
+// Removes and returns the first set's component.
+inline fn split_off_component(edit sets: Sets, edit effort: Effort) -> Sets {
   claim if succeeds {
     are_apart(result.rows, sets.rows)
       and are_among(result.rows, old sets.rows)
@@ -403,11 +403,11 @@ inline fn split_off_group(edit sets: Sets, edit effort: Effort) -> Sets {
   }
 
   reached = linked_to_first(sets, edit effort)
-  var group = copy sets
-  group.retain(reached, should_overlap: true)
+  var component = copy sets
+  component.retain(reached, should_overlap: true)
   sets.retain(reached, should_overlap: false)
 
-  group
+  component
 }
 
 // Returns the members of the first set, of the sets that share one of those, and so on.

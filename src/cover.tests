@@ -59,12 +59,12 @@ test "a cover is as small as the plain version's" (seed: u64) {
   if cover.size > 0 { expect cover_of(conflicts, cover.size - 1) is none }
 }
 
-test "separate groups are covered when their questions are mixed across words" (seed: u64) {
+test "separate components are covered when their questions are mixed across words" (seed: u64) {
   var rng = random.new(seed), conflicts = List<List<Size>>(), smallest = 0
-  for group in 0..8 {
+  for component in 0..8 {
     own = random_conflicts(edit rng)
     smallest += plain_smallest_size(own)
-    conflicts.append(own.map(conflict => conflict.map(question => Size(8 * question + group))))
+    conflicts.append(own.map(conflict => conflict.map(question => Size(8 * question + component))))
   }
 
   cover = full_cover(conflicts)
@@ -109,14 +109,14 @@ fn plain_best_rank(conflicts: [List<Size>], confirmed: [Size]) -> (Int, Int) {
 test "a cover has the fewest confirmed questions, and then the fewest others" (seed: u64) {
   var rng = random.new(seed), conflicts = List<List<Size>>(), confirmed = List<Size>()
   var best = (0, 0)
-  for group in 0..rng.between(1, 8) {
+  for component in 0..rng.between(1, 8) {
     own = random_conflicts(edit rng)
     own_confirmed =
       rng.sample(List.filled_by(question_count, at => Size(at)), rng.below(question_count + 1))
     (referred, asked) = plain_best_rank(own, own_confirmed)
     best = (best.0 + referred, best.1 + asked)
-    conflicts.append(own.map(conflict => conflict.map(question => Size(8 * question + group))))
-    confirmed.append(own_confirmed.map(question => Size(8 * question + group)))
+    conflicts.append(own.map(conflict => conflict.map(question => Size(8 * question + component))))
+    confirmed.append(own_confirmed.map(question => Size(8 * question + component)))
   }
 
   cover = full_cover(conflicts, confirmed)

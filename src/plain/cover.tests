@@ -1,8 +1,8 @@
 // Finds a cheapest cover of some conflicts: a set of questions that has one from each of them.
 //
-// It takes the questions that it has no choice about, splits what's left into groups that share no
-// question, and tries each group with and without its busiest question. It abandons a subset as
-// soon as that can't beat the best so far.
+// It takes the questions that it has no choice about, splits what's left into components that share
+// no question, and tries each component with and without its busiest question. It abandons a subset
+// as soon as that can't beat the best so far.
 
 // No test has as many questions as this.
 pub const confirmed_price = 1_000_000
@@ -42,13 +42,13 @@ pub fn cheapest_cover(conflicts: [List<Size>], confirmed: [Size], limit: Int) ->
 fn cover_within(take sets: Sets, limit: Int) -> List<Size>? {
   var cover = sets.take_obvious_members()
   confirmed = copy sets.confirmed
-  groups = separate_groups(sets)
-  bounds = groups.map(group => group.lower_bound())
+  components = separate_components(sets)
+  bounds = components.map(component => component.lower_bound())
   var spare = limit - price_of(cover, confirmed) - bounds.sum()
   if spare < 0 { return none }
 
-  for at, group in take groups {
-    members = try cover_group(group, bounds[at], bounds[at] + spare)
+  for at, component in take components {
+    members = try cover_component(component, bounds[at], bounds[at] + spare)
     spare -= price_of(members, confirmed) - bounds[at]
     cover.extend(members)
   }
@@ -57,17 +57,20 @@ fn cover_within(take sets: Sets, limit: Int) -> List<Size>? {
 }
 
 // The same, for sets that each have several members, and that need at least `bound` to cover.
-fn cover_group(take group: Sets, bound: Int, limit: Int) -> List<Size>? {
-  busiest = group.busiest_member()
-  var others = copy group
+fn cover_component(take component: Sets, bound: Int, limit: Int) -> List<Size>? {
+  busiest = component.busiest_member()
+  var others = copy component
   others.retain(set => set[busiest >> 6] & bit(busiest) == 0)
-  with_it =
-    cover_within(others, limit - price_of([busiest], group.confirmed)).map(rest => rest + [busiest])
+  with_it = cover_within(others, limit - price_of([busiest], component.confirmed))
+    .map(rest => rest + [busiest])
 
-  to_beat = with_it.map(cover => price_of(cover, group.confirmed)) else limit + 1
+  to_beat = with_it.map(cover => price_of(cover, component.confirmed)) else limit + 1
   if to_beat == bound { return with_it }
-  for word in busiest >> 6..group.words.size by group.width { group.words[word] &= ~bit(busiest) }
-  cover_within(group, to_beat - 1) else with_it
+  for word in busiest >> 6..component.words.size by component.width {
+    component.words[word] &= ~bit(busiest)
+  }
+
+  cover_within(component, to_beat - 1) else with_it
 }
 
 // Sets of bits, one after another, with `width` words for each. None is empty.
@@ -127,9 +130,9 @@ fn Sets.drop_lone_members(edit self) {
   }
 }
 
-// Splits the sets into as many groups as it can, so that no two groups share a member.
-fn separate_groups(take sets: Sets) -> List<Sets> {
-  var groups = List<Sets>()
+// Splits the sets into as many components as it can, so that no two components share a member.
+fn separate_components(take sets: Sets) -> List<Sets> {
+  var components = List<Sets>()
   while not sets.words.is_empty() {
     var reached = copy sets.words[..sets.width], reached_count = 0
     while count(reached) > reached_count {
@@ -139,13 +142,13 @@ fn separate_groups(take sets: Sets) -> List<Sets> {
       }
     }
 
-    var group = copy sets
-    group.retain(set => overlaps(set, reached))
+    var component = copy sets
+    component.retain(set => overlaps(set, reached))
     sets.retain(set => not overlaps(set, reached))
-    groups.push(group)
+    components.push(component)
   }
 
-  groups
+  components
 }
 
 // Counts sets that have no member in common, since a cover needs a member for each of those.

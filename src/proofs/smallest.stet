@@ -271,7 +271,7 @@ proof fn only_members_are_needed(
   }
 }
 
-// Separate groups
+// Separate components
 
 spec fn mentions(sets: [[u64]], member: Int) -> Bool {
   any set in sets { has(set, member) }
@@ -286,38 +286,43 @@ spec fn are_among(part: [[u64]], sets: [[u64]]) -> Bool {
   every set in part { sets.has(set) }
 }
 
-spec fn are_separate(groups: [Sets]) -> Bool {
-  every at in 0..groups.size {
-    every other in 0..at { are_apart(groups[other].rows, groups[at].rows) }
+spec fn are_separate(components: [Sets]) -> Bool {
+  every at in 0..components.size {
+    every other in 0..at { are_apart(components[other].rows, components[at].rows) }
   }
 }
 
-proof fn groups_need_their_sum(groups: [Sets], confirmed: [u64], costs: [Int], members: [Size]) {
-  require are_separate(groups), costs.size == groups.size
-  require every at, group in groups {
-    needs(group.rows, confirmed, costs[at]) and hits_all(members, group.rows)
+proof fn components_need_their_sum(
+  components: [Sets],
+  confirmed: [u64],
+  costs: [Int],
+  members: [Size],
+) {
+  require are_separate(components), costs.size == components.size
+  require every at, component in components {
+    needs(component.rows, confirmed, costs[at]) and hits_all(members, component.rows)
   }
 
   claim total_cost(members, confirmed) >= costs.sum()
 
-  if groups.is_empty() { return }
-  last = groups.size - 1
-  rows = groups[last].rows
+  if components.is_empty() { return }
+  last = components.size - 1
+  rows = components[last].rows
   inside = members.filter(member => mentions(rows, member))
   outside = members.filter(member => not mentions(rows, member))
-  prove hits_all(inside, groups[last].rows)
-  prove every at in 0..last { hits_all(outside, groups[at].rows) } by {
-    unfold are_apart(groups[at].rows, groups[last].rows)
+  prove hits_all(inside, components[last].rows)
+  prove every at in 0..last { hits_all(outside, components[at].rows) } by {
+    unfold are_apart(components[at].rows, components[last].rows)
   }
 
   cost_splits(members, confirmed, member => mentions(rows, member))
-  groups_need_their_sum(groups[..last], confirmed, costs[..last], outside)
+  components_need_their_sum(components[..last], confirmed, costs[..last], outside)
 }
 
-proof fn sets_need_the_sum(sets: [[u64]], confirmed: [u64], groups: [Sets], costs: [Int]) {
-  require are_separate(groups), costs.size == groups.size
-  require every at, group in groups {
-    needs(group.rows, confirmed, costs[at]) and are_among(group.rows, sets)
+proof fn sets_need_the_sum(sets: [[u64]], confirmed: [u64], components: [Sets], costs: [Int]) {
+  require are_separate(components), costs.size == components.size
+  require every at, component in components {
+    needs(component.rows, confirmed, costs[at]) and are_among(component.rows, sets)
   }
 
   claim needs(sets, confirmed, costs.sum())
@@ -325,7 +330,7 @@ proof fn sets_need_the_sum(sets: [[u64]], confirmed: [u64], groups: [Sets], cost
   prove every members: Members {
     if hits_all(members.list, sets) { total_cost(members.list, confirmed) >= costs.sum() }
   } by {
-    groups_need_their_sum(groups, confirmed, costs, members.list)
+    components_need_their_sum(components, confirmed, costs, members.list)
   }
 }
 
