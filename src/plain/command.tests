@@ -1,5 +1,10 @@
-// This folder has the program as it was before it was tuned. The tests compare the two, down to
-// which of several smallest sets is printed. Don't tune it, and don't share code with it.
+// This folder has a second, untuned version of the check. It gains each rule that the program does,
+// but has no allowance of work and no --out. The tests compare the two, down to which of several
+// smallest sets is printed.
+//
+// Don't tune it. It shares just these with the program, so it can't show a mistake in them: the
+// types in entry.stet and questionnaire.stet, the definitions in mended.stet, and
+// `occupied_fields`, which is proved to match a scan of one bit at a time. Don't share any more.
 import server/scenarios { CommandResult }
 import ./checker { Checker }
 import ./forms_file
