@@ -9,7 +9,7 @@ import system
 import ./earlier_report { may_replace }
 import ./job { Job }
 import ./layout { Problem }
-import ./output { Output }
+import ./output { Delivery, Output }
 import ./pieces { Sizes }
 import ./rules_file
 import ./survey
@@ -74,8 +74,8 @@ fn check_forms(job: Job, options: Options, sizes: Sizes) -> Output {
   path = options.forms.path()
   if survey.try_to_check_from_disk(job, path, sizes) is some(held) { return held }
 
-  output = if options.out is none { Output.printing() } else { Output.holding() }
-  survey.check_in_memory(job, read_text(path), sizes, output) catch Problem(problem) {
+  delivery: Delivery = if options.out is none { :printed } else { :held }
+  survey.check_in_memory(job, read_text(path), sizes, delivery) catch Problem(problem) {
     fail BadInput { path, message: problem.message() }
   }
 }

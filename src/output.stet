@@ -2,32 +2,30 @@
 import io
 import ./report { Report, Totals }
 
+// Whether the forms' lines are printed as soon as they're known, or are all held until the end.
+pub type Delivery = printed | held
+
+// Prints the lines that a piece has so far, and takes them out of its report. The piece starts on
+// `first_line` of the file.
+pub fn print_unless_held(edit report: Report, first_line: Size, delivery: Delivery) {
+  if delivery is :printed { print(report.take_text(first_line)) }
+}
+
+// The totals so far, and the lines that haven't been printed, in order.
 pub type Output {
-  pub readonly is_holding: Bool,
   pub readonly totals: Totals = Totals {},
   pub readonly held_bytes: Size = 0,
   held: List<List<u8>> = [],
 }
 
-pub fn Output.printing() -> Output { Output { is_holding: false } }
-pub fn Output.holding() -> Output { Output { is_holding: true } }
+pub fn Output.new() -> Output { Output {} }
 
-// Adds the report on the next piece, which starts on `first_line` of the file.
+// Counts the next piece's forms, and holds any lines that are left in its report.
 pub fn Output.add(edit self, take report: Report, first_line: Size) {
   @totals.add(report.totals)
   text = report.take_text(first_line)
-  if @is_holding {
-    @held_bytes += text.size
-    @held.push(text)
-  } else {
-    print(text)
-  }
-}
-
-// Prints what an unfinished piece has reported so far, so that it needn't wait for a slow form. If
-// lines are being held, it leaves them in the report.
-pub fn Output.print_early(self, edit report: Report, first_line: Size) {
-  if not @is_holding { print(report.take_text(first_line)) }
+  @held_bytes += text.size
+  @held.push(text)
 }
 
 // Passes what hasn't been printed to `add`: any lines that were held, and then the summary.

@@ -8,15 +8,15 @@ import cores
 import io
 import ./job { Job }
 import ./layout { Layout, Problem, first_rows }
-import ./output { Output }
+import ./output { Delivery, Output, print_unless_held }
 import ./pieces { Piece, Pieces, Sizes }
 import ./source { Source }
 
 // The rows before `position` have been reported, and the next starts on `line`.
 type Progress { position: Size, line: Size, output: Output }
 
-fn Progress.new(layout: Layout, take output: Output) -> Progress {
-  Progress { position: layout.header_bytes, line: layout.header_lines + 1, output }
+fn Progress.new(layout: Layout) -> Progress {
+  Progress { position: layout.header_bytes, line: layout.header_lines + 1, output: Output.new() }
 }
 
 fn Progress.add(edit self, take piece: Piece) {
@@ -24,19 +24,21 @@ fn Progress.add(edit self, take piece: Piece) {
   (@position, @line) = (piece.end, @line + piece.line_count)
 }
 
-// Checks a text that has been read whole, and returns `output` with its report added.
-pub fn check_in_memory(job: Job, take text: Text, sizes: Sizes, take output: Output) -> Output {
+// Checks a text that has been read whole.
+pub fn check_in_memory(job: Job, take text: Text, sizes: Sizes, delivery: Delivery) -> Output {
   layout = job.layout_of(text)
   source = Source.memory(text.into_bytes())
   pieces = Pieces.new(job, layout, source, sizes)
   done = cores.fold(
     pieces.starts(),
     :in_order,
-    Progress.new(layout, output),
+    Progress.new(layout),
     from => pieces.guess(from),
     (edit progress, take guess) => {
       end = guess.end
-      piece = guess.piece_at(progress.position) else check_in_turn(pieces, progress, end)
+      var piece =
+        guess.piece_at(progress.position) else check_in_turn(pieces, progress, end, delivery)
+      print_unless_held(edit piece.report, progress.line, delivery)
       progress.add(piece)
     },
   )
@@ -44,11 +46,12 @@ pub fn check_in_memory(job: Job, take text: Text, sizes: Sizes, take output: Out
   take done.output
 }
 
-// Checks the rows from where `progress` has got to, as far as `end`.
-fn check_in_turn(pieces: Pieces, progress: Progress, end: Size) -> Piece {
+// Checks the rows from where `progress` has got to, as far as `end`. Each form's lines can be
+// printed at once, so that a slow form doesn't hold back the earlier ones' results.
+fn check_in_turn(pieces: Pieces, progress: Progress, end: Size, delivery: Delivery) -> Piece {
   pieces.check_even_if_slow(
     pieces.reader(progress.position, end),
-    after_row: (edit report) => progress.output.print_early(edit report, progress.line),
+    after_row: (edit report) => print_unless_held(edit report, progress.line, delivery),
   ) catch Problem(problem) {
     fail problem.after(progress.line)
   }
@@ -76,7 +79,7 @@ fn check_from_disk(job: Job, source: Source, sizes: Sizes) -> Output {
   done = cores.fold(
     pieces.starts(),
     :in_order,
-    Progress.new(layout, Output.holding()),
+    Progress.new(layout),
     from => pieces.guess(from),
     (edit progress, take guess) => {
       end = guess.end
