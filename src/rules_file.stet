@@ -70,7 +70,7 @@ type Parser {
   declared: Map<Text, Declared> = Map(),  // By the question's name.
   offers: List<Offer> = [],
   offer_of: Map<Text, Size> = Map(),  // By the list's text.
-  // For each offer, by the text of a condition's list.
+  // For each offer, the answers that a condition's list names, by the list's text.
   selections: List<Map<Text, List<Bool>>> = [],
 }
 
